@@ -1,0 +1,103 @@
+// Every version of every file that's still needed, and the recipes that link them.
+//
+// A version is needed while a name refers to it, or while a needed version's recipe has it as an
+// input. What it reads as never changes, since an edit makes a new version.
+import ./blocks { Contents }
+
+// Names one exact version of a file, in the file system that it came from. Ids are never reused,
+// and a later version has a greater id.
+pub type VersionId { number: Size }
+
+VersionId is Ordered
+
+VersionId is Shown {
+  fn text(self) -> Text { "version {@number}" }
+}
+
+pub data Recipe {
+  // What to do, in whatever form the routine that runs recipes understands.
+  command: Text,
+  inputs: List<VersionId>,
+  // The cost of one run, not counting its inputs. Any unit will do if all recipes use the same.
+  work: u32,
+}
+
+// A version that a recipe made. It has no contents while it's emptied.
+pub data Derived { recipe: Recipe, size: Size, checksum: u64, contents: Contents? }
+
+pub type Version = original(Contents) | derived(Derived)
+
+pub fn Version.inputs(self) -> [VersionId] {
+  match self {
+    :original(_) => []
+    :derived(derived) => derived.recipe.inputs
+  }
+}
+
+pub fn Version.contents(self) -> read Contents? {
+  match self {
+    :original(contents) => contents
+    :derived(derived) => try derived.contents
+  }
+}
+
+// The dependents are the versions that have this one as an input.
+type Node { version: Version, is_named: Bool, dependents: Set<VersionId> }
+
+pub type Versions { nodes: Map<VersionId, Node> = Map(), next_number: Size = 0 }
+
+pub fn Versions.new() -> Versions { Versions {} }
+
+pub fn Versions.has(self, id: VersionId) -> Bool { @nodes.has(id) }
+
+pub fn Versions.at(self, id: VersionId) -> read Version { @nodes[id].version }
+
+// Adds a version, which counts as named until it's released.
+pub fn Versions.add(edit self, take version: Version) -> VersionId {
+  id = VersionId { number: @next_number }
+  @next_number += 1
+  for input in version.inputs() { @nodes[input].dependents.add(id) }
+  @nodes[id] = Node { version, is_named: true, dependents: Set() }
+  id
+}
+
+// Records that a version has lost its name. Removes and returns every version that's no longer
+// needed, which is none of them if a recipe still has this one as an input.
+pub fn Versions.release(edit self, id: VersionId) -> List<(VersionId, Version)> {
+  @nodes[id].is_named = false
+
+  var removed = List<(VersionId, Version)>(), to_check: List<VersionId> = [id]
+  while to_check.pop() is some(next) {
+    node = @nodes.get(next) else continue
+    if node.is_named or not node.dependents.is_empty() { continue }
+    version = @remove(next)
+    to_check.extend(version.inputs())
+    removed.push((next, version))
+  }
+
+  removed
+}
+
+// Returns the versions that `release` would remove.
+pub fn Versions.released_with(self, id: VersionId) -> List<VersionId> {
+  if not @nodes[id].dependents.is_empty() { return [] }
+
+  var found: List<VersionId> = [id], lost_dependents = Map<VersionId, Int>(), done = 0
+  while done < found.size {
+    for input in Set.of(@at(found[done]).inputs()) {
+      lost_dependents.increment(input)
+      node = @nodes[input]
+      if not node.is_named and lost_dependents[input] == node.dependents.size { found.push(input) }
+    }
+
+    done += 1
+  }
+
+  found
+}
+
+fn Versions.remove(edit self, id: VersionId) -> Version {
+  node = @nodes.swap_remove(id) else panic("only a version that exists is removed")
+  for input in node.version.inputs() { @nodes[input].dependents.swap_remove(id) }
+  node.version
+}
