@@ -1,0 +1,49 @@
+import remake { FileSystem, Shortage }
+
+test "a file reads as it was last written" {
+  var files = FileSystem.new(4, 4)
+  first = files.write("logo", "draft")
+  second = files.write("logo", "final cut")
+  expect files.open("logo") == "final cut".bytes
+  expect first != second and files.version("logo") == second
+  expect files.free_blocks() == 1
+}
+
+test "a write that doesn't fit changes nothing" {
+  var files = FileSystem.new(3, 4)
+  files.write("a", "1234")
+  files.write("b", "1234")
+  expect files.write("a", "123456789") fails :full(Shortage {
+    needed_blocks: 3,
+    available_blocks: 2,
+  })
+
+  expect files.open("a") == "1234".bytes and files.free_blocks() == 1
+}
+
+test "a file on a full disk can be written over" {
+  var files = FileSystem.new(2, 4)
+  files.write("a", "12345678")
+  files.write("a", "abcdefgh")
+  files.write("empty", "")
+  expect files.open("a") == "abcdefgh".bytes and files.open("empty").is_empty()
+}
+
+test "removing a file frees its blocks and its name" {
+  var files = FileSystem.new(2, 4)
+  files.write("a", "12345")
+  files.remove("a")
+  expect files.free_blocks() == 2 and files.list().is_empty()
+  expect files.open("a") fails :missing("a")
+  expect files.remove("a") fails :missing("a")
+}
+
+test "a rename replaces another file, but not the file itself" {
+  var files = FileSystem.new(2, 4)
+  files.write("a", "old")
+  files.write("a.tmp", "new")
+  files.rename("a.tmp", "a")
+  files.rename("a", "a")
+  expect files.rename("a.tmp", "a") fails :missing("a.tmp")
+  expect files.list() == ["a"] and files.open("a") == "new".bytes and files.free_blocks() == 1
+}
