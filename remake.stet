@@ -10,6 +10,7 @@ import ./versions
 
 pub type BlockSize = blocks.BlockSize
 pub type Error = errors.Error
+pub type Recipe = versions.Recipe
 pub type Shortage = errors.Shortage
 pub type VersionId = versions.VersionId
 
@@ -23,6 +24,27 @@ pub fn FileSystem.new(capacity: u32, block_size: BlockSize = 4096) -> FileSystem
 // Saves an original, in place of any file with that name, and returns its version.
 pub fn FileSystem.write(edit self, name: Str, bytes: [u8]) -> ignorable VersionId fails Error {
   id = @store.add_original(bytes, @version(name))
+  @names[name] = id
+  id
+}
+
+// Makes a file by running a recipe, and returns its version. It may replace another derived file,
+// but not an original.
+//
+// `run` is given the recipe's command and its inputs' contents, in order. It has to give the same
+// bytes whenever it's given the same command and inputs.
+pub fn FileSystem.derive<E>(
+  edit self,
+  name: Str,
+  take recipe: Recipe,
+  run: fn(Str, [List<u8>]) -> List<u8> fails E,
+) -> ignorable VersionId fails Error | E {
+  replaced = @version(name)
+  if replaced is some(old_id) and @store.versions.at(old_id) is :original(_) {
+    fail Error.is_original(name)
+  }
+
+  id = @store.add_derived(recipe, replaced, run)
   @names[name] = id
   id
 }

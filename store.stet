@@ -1,7 +1,8 @@
 // Keeps the versions' contents on the disk. It knows versions only by id, and not by name.
+import crc
 import ./blocks { Disk }
 import ./errors { Error, Shortage }
-import ./versions { VersionId, Versions }
+import ./versions { Derived, Recipe, VersionId, Versions }
 
 pub type Store { pub readonly disk: Disk, pub readonly versions: Versions }
 
@@ -16,6 +17,29 @@ pub fn Store.add_original(edit self, bytes: [u8], replaced: VersionId?) -> Versi
 
   if replaced is some(id) { @release(id) }
   @versions.add(:original(@disk.store(bytes)))
+}
+
+// Runs a recipe and adds what it makes, in place of the version that had its name, if there was
+// one.
+pub fn Store.add_derived<E>(
+  edit self,
+  take recipe: Recipe,
+  replaced: VersionId?,
+  run: fn(Str, [List<u8>]) -> List<u8> fails E,
+) -> VersionId {
+  for input in recipe.inputs {
+    if not @versions.has(input) { fail Error.unknown_input(input) }
+  }
+
+  bytes = run(recipe.command, recipe.inputs.map(input => @read(input)))
+  check_room(@disk.blocks_for(bytes.size), @disk.free_blocks())
+  contents = @disk.store(bytes)
+  derived = Derived { recipe, size: bytes.size, checksum: crc.crc64(0, bytes), contents }
+
+  // The new version is added first, since the one that it replaces may be among its inputs.
+  id = @versions.add(:derived(derived))
+  if replaced is some(old_id) { @release(old_id) }
+  id
 }
 
 // Records that a version has lost its name, and frees the blocks that are no longer needed.
