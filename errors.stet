@@ -1,4 +1,5 @@
 // Why a call was refused.
+import ./fingerprint { Fingerprint }
 import ./versions { VersionId }
 
 pub type Error =
@@ -9,8 +10,11 @@ pub type Error =
   | unknown_input(VersionId)
   // The call would have lost an original.
   | is_original(Text)
+  // A recipe didn't make what it made the first time. It may be an input's recipe.
+  | mismatch(Mismatch)
 
 pub data Shortage { needed_blocks: Int, available_blocks: Int }
+pub data Mismatch { version: VersionId, command: Text, recorded: Fingerprint, rebuilt: Fingerprint }
 
 Error is Shown {
   fn text(self) -> Text {
@@ -21,6 +25,8 @@ Error is Shown {
           + "{shortage.available_blocks} available"
       :unknown_input(id) => "the recipe's input, {id}, no longer exists"
       :is_original(name) => "{name} is an original, which can't be made again"
+      :mismatch(wrong) =>
+        "\"{wrong.command}\" rebuilt {wrong.version} as {wrong.rebuilt}, not {wrong.recorded}"
     }
   }
 }

@@ -5,14 +5,28 @@ pub module
 
 import ./blocks
 import ./errors
+import ./fingerprint
 import ./store { Store }
 import ./versions
 
 pub type BlockSize = blocks.BlockSize
 pub type Error = errors.Error
+pub type Fingerprint = fingerprint.Fingerprint
+pub type Mismatch = errors.Mismatch
 pub type Recipe = versions.Recipe
 pub type Shortage = errors.Shortage
 pub type VersionId = versions.VersionId
+
+pub type State = original | stored | emptied
+
+pub data FileInfo {
+  version: VersionId,
+  size: Size,
+  state: State,
+  // These are none for an original. The work includes the inputs that are emptied now.
+  recipe: Recipe?,
+  rebuild_work: Int?,
+}
 
 pub type FileSystem { names: Map<Text, VersionId>, store: Store }
 
@@ -49,7 +63,22 @@ pub fn FileSystem.derive<E>(
   id
 }
 
-pub fn FileSystem.open(self, name: Str) -> List<u8> fails Error { @store.read(@find(name)) }
+// Returns a file's contents. If they were dropped, it rebuilds them with `run`, which is as for
+// `derive`, and fails with :mismatch unless they have the recorded length and checksum.
+pub fn FileSystem.open<E>(
+  edit self,
+  name: Str,
+  run: fn(Str, [List<u8>]) -> List<u8> fails E,
+) -> List<u8> fails Error | E {
+  @store.open(@find(name), run)
+}
+
+// Empties a derived file now, without waiting for the disk to fill up.
+pub fn FileSystem.drop_contents(edit self, name: Str) fails Error {
+  id = @find(name)
+  if @store.versions.at(id) is :original(_) { fail Error.is_original(name) }
+  @store.drop_contents(id)
+}
 
 pub fn FileSystem.remove(edit self, name: Str) fails Error {
   id = @names.swap_remove(name) else fail Error.missing(name)
@@ -64,6 +93,27 @@ pub fn FileSystem.rename(edit self, name: Str, new_name: Str) fails Error {
 
 // Returns a file's current version, or none if there's no such file.
 pub fn FileSystem.version(self, name: Str) -> VersionId? { try @names.get(name) }
+
+// Describes a file without rebuilding it, or returns none if there's no such file.
+pub fn FileSystem.info(self, name: Str) -> FileInfo? {
+  version = try @version(name)
+  match @store.versions.at(version) {
+    :original(contents) => FileInfo {
+      version,
+      size: contents.size,
+      state: :original,
+      recipe: none,
+      rebuild_work: none,
+    }
+    :derived(derived) => FileInfo {
+      version,
+      size: derived.fingerprint.size,
+      state: if derived.contents is none { :emptied } else { :stored },
+      recipe: derived.recipe,
+      rebuild_work: @store.versions.rebuild_work(version),
+    }
+  }
+}
 
 // Returns the names of all the files, sorted.
 pub fn FileSystem.list(self) -> List<Text> { @names.keys().sorted() }

@@ -1,7 +1,8 @@
 // Keeps the versions' contents on the disk. It knows versions only by id, and not by name.
-import crc
 import ./blocks { Disk }
-import ./errors { Error, Shortage }
+import ./errors { Error, Mismatch, Shortage }
+import ./fingerprint { Fingerprint }
+import ./scratch { Scratch }
 import ./versions { Derived, Recipe, VersionId, Versions }
 
 pub type Store { pub readonly disk: Disk, pub readonly versions: Versions }
@@ -31,14 +32,17 @@ pub fn Store.add_derived<E>(
     if not @versions.has(input) { fail Error.unknown_input(input) }
   }
 
-  bytes = run(recipe.command, recipe.inputs.map(input => @read(input)))
-  check_room(@disk.blocks_for(bytes.size), @disk.free_blocks())
-  contents = @disk.store(bytes)
-  derived = Derived { recipe, size: bytes.size, checksum: crc.crc64(0, bytes), contents }
+  bytes = @run_recipe(recipe, run)
 
   // The new version is added first, since the one that it replaces may be among its inputs.
-  id = @versions.add(:derived(derived))
+  id = @versions.add(:derived(Derived {
+    recipe,
+    fingerprint: Fingerprint.of(bytes),
+    contents: none,
+  }))
+
   if replaced is some(old_id) { @release(old_id) }
+  _ = @keep_if_free(id, bytes)
   id
 }
 
@@ -49,12 +53,78 @@ pub fn Store.release(edit self, id: VersionId) {
   }
 }
 
-pub fn Store.read(self, id: VersionId) -> List<u8> {
-  @disk.read(@versions.at(id).contents() else panic("nothing is dropped yet"))
+// Returns a version's contents, rebuilding them if they were dropped.
+pub fn Store.open<E>(
+  edit self,
+  id: VersionId,
+  run: fn(Str, [List<u8>]) -> List<u8> fails E,
+) -> List<u8> {
+  if @versions.at(id).contents() is some(contents) { return @disk.read(contents) }
+
+  derived = copy @versions.derived_at(id)
+  bytes = @run_recipe(derived.recipe, run)
+  check_rebuilt(id, derived, bytes)
+  _ = @keep_if_free(id, bytes)
+  bytes
+}
+
+// Frees a derived version's blocks, if it has any.
+pub fn Store.drop_contents(edit self, id: VersionId) {
+  if @versions.swap_contents(id, none) is some(contents) { @disk.release(contents) }
+}
+
+// Runs a recipe, after rebuilding and checking each of the inputs that needs it, once.
+fn Store.run_recipe<E>(
+  edit self,
+  recipe: Recipe,
+  run: fn(Str, [List<u8>]) -> List<u8> fails E,
+) -> List<u8> {
+  // An input is older than what's made from it, so sorting puts it first.
+  emptied = @versions.emptied_inputs(recipe).sorted()
+  var scratch = Scratch.new()
+  scratch.plan_uses(recipe.inputs)
+  for id in emptied { scratch.plan_uses(@versions.at(id).inputs()) }
+
+  for id in emptied {
+    derived = @versions.derived_at(id)
+    bytes = run(derived.recipe.command, @read_inputs(derived.recipe, edit scratch))
+    check_rebuilt(id, derived, bytes)
+
+    // Nothing may be dropped here, since a later recipe may be counting on it.
+    if not @keep_if_free(id, bytes) { scratch.hold(id, bytes) }
+  }
+
+  run(recipe.command, @read_inputs(recipe, edit scratch))
+}
+
+fn Store.read_inputs(self, recipe: Recipe, edit scratch: Scratch) -> List<List<u8>> {
+  recipe.inputs.map(id => {
+    if @versions.at(id).contents() is some(contents) {
+      @disk.read(contents)
+    } else {
+      scratch.use(id)
+    }
+  })
+}
+
+// Puts an emptied version's contents on the disk, and returns true, if there are enough free
+// blocks.
+fn Store.keep_if_free(edit self, id: VersionId, bytes: [u8]) -> Bool {
+  if @disk.blocks_for(bytes.size) > @disk.free_blocks() { return false }
+  _ = @versions.swap_contents(id, @disk.store(bytes))
+  true
 }
 
 fn Store.blocks_freed_with(self, id: VersionId) -> Int {
   @versions.released_with(id).sum(each => @versions.at(each).contents()?.blocks.size else 0)
+}
+
+fn check_rebuilt(version: VersionId, derived: Derived, bytes: [u8]) {
+  recorded = derived.fingerprint
+  rebuilt = Fingerprint.of(bytes)
+  if rebuilt != recorded {
+    fail Error.mismatch(Mismatch { version, command: derived.recipe.command, recorded, rebuilt })
+  }
 }
 
 fn check_room(needed_blocks: Int, available_blocks: Int) {

@@ -3,6 +3,7 @@
 // A version is needed while a name refers to it, or while a needed version's recipe has it as an
 // input. What it reads as never changes, since an edit makes a new version.
 import ./blocks { Contents }
+import ./fingerprint { Fingerprint }
 
 // Names one exact version of a file, in the file system that it came from. Ids are never reused,
 // and a later version has a greater id.
@@ -23,7 +24,7 @@ pub data Recipe {
 }
 
 // A version that a recipe made. It has no contents while it's emptied.
-pub data Derived { recipe: Recipe, size: Size, checksum: u64, contents: Contents? }
+pub data Derived { recipe: Recipe, fingerprint: Fingerprint, contents: Contents? }
 
 pub type Version = original(Contents) | derived(Derived)
 
@@ -51,6 +52,45 @@ pub fn Versions.new() -> Versions { Versions {} }
 pub fn Versions.has(self, id: VersionId) -> Bool { @nodes.has(id) }
 
 pub fn Versions.at(self, id: VersionId) -> read Version { @nodes[id].version }
+
+// Returns a version that's known to have a recipe.
+pub fn Versions.derived_at(self, id: VersionId) -> read Derived {
+  :derived(derived) = @at(id) else panic("an original has no recipe")
+  derived
+}
+
+pub fn Versions.is_emptied(self, id: VersionId) -> Bool { @at(id).contents() is none }
+
+// Returns the versions that have to be rebuilt before a recipe can run: its emptied inputs, their
+// emptied inputs, and so on.
+pub fn Versions.emptied_inputs(self, recipe: Recipe) -> List<VersionId> {
+  var found = Set<VersionId>(), done = 0, inputs = recipe.inputs[..]
+  loop {
+    for input in inputs {
+      if @is_emptied(input) { found.add(input) }
+    }
+
+    if done == found.size { return found.into_list() }
+    inputs = @at(found.key_at(done)).inputs()
+    done += 1
+  }
+}
+
+// Returns the work of all the recipes that would run if a derived version were rebuilt now.
+pub fn Versions.rebuild_work(self, id: VersionId) -> Int {
+  recipe = @derived_at(id).recipe
+  Int(recipe.work) + @emptied_inputs(recipe).sum(input => Int(@derived_at(input).recipe.work))
+}
+
+// Fills or empties a derived version, and returns what it had. An original's contents can't be
+// changed in this way.
+pub fn Versions.swap_contents(edit self, id: VersionId, take contents: Contents?) -> Contents? {
+  if edit @nodes[id].version is :derived(derived) {
+    return replace(edit derived.contents, contents)
+  }
+
+  panic("an original is never emptied")
+}
 
 // Adds a version, which counts as named until it's released.
 pub fn Versions.add(edit self, take version: Version) -> VersionId {

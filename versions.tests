@@ -1,4 +1,5 @@
 import ./blocks { Disk }
+import ./fingerprint { Fingerprint }
 
 fn Versions.add_original(edit self) -> VersionId {
   var disk = Disk.new(0, 1)
@@ -7,7 +8,7 @@ fn Versions.add_original(edit self) -> VersionId {
 
 fn Versions.add_derived(edit self, take inputs: List<VersionId>) -> VersionId {
   recipe = Recipe { command: "", inputs, work: 1 }
-  @add(:derived(Derived { recipe, size: 0, checksum: 0, contents: none }))
+  @add(:derived(Derived { recipe, fingerprint: Fingerprint.of(""), contents: none }))
 }
 
 fn ids_of(removed: [(VersionId, Version)]) -> List<VersionId> {

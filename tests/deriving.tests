@@ -6,7 +6,7 @@ test "a recipe is given its inputs in order" {
   a = files.write("a", "A")
   b = files.write("b", "B")
   files.derive("poster", recipe("+", [b, a, b]), join)
-  expect files.open("poster") == "+BAB".bytes
+  expect files.open("poster", join) == "+BAB".bytes
 }
 
 test "an old input is kept until the last recipe that names it has gone" {
@@ -28,14 +28,14 @@ test "a derived file can be made from the version that it replaces" {
   var files = FileSystem.new(100, 1)
   first = files.derive("sketch", recipe("a", []), join)
   files.derive("sketch", recipe("b", [first]), join)
-  expect files.open("sketch") == "ba".bytes
+  expect files.open("sketch", join) == "ba".bytes
 }
 
 test "an export can't be saved over an original" {
   var files = FileSystem.new(100, 1)
   logo = files.write("logo", "L")
   expect files.derive("logo", recipe("s", [logo]), join) fails :is_original("logo")
-  expect files.open("logo") == "L".bytes
+  expect files.open("logo", join) == "L".bytes
 }
 
 data Crashed {}
@@ -44,5 +44,5 @@ test "a recipe that fails leaves the old file in place" {
   var files = FileSystem.new(100, 1)
   files.derive("small", recipe("s", []), join)
   expect files.derive("small", recipe("t", []), (_, _) => fail Crashed {}) fails Crashed {}
-  expect files.open("small") == "s".bytes and files.free_blocks() == 99
+  expect files.open("small", join) == "s".bytes and files.free_blocks() == 99
 }

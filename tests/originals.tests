@@ -1,10 +1,11 @@
 import remake { FileSystem, Shortage }
+import ./helpers { join }
 
 test "a file reads as it was last written" {
   var files = FileSystem.new(4, 4)
   first = files.write("logo", "draft")
   second = files.write("logo", "final cut")
-  expect files.open("logo") == "final cut".bytes
+  expect files.open("logo", join) == "final cut".bytes
   expect first != second and files.version("logo") == second
   expect files.free_blocks() == 1
 }
@@ -18,7 +19,7 @@ test "a write that doesn't fit changes nothing" {
     available_blocks: 2,
   })
 
-  expect files.open("a") == "1234".bytes and files.free_blocks() == 1
+  expect files.open("a", join) == "1234".bytes and files.free_blocks() == 1
 }
 
 test "a file on a full disk can be written over" {
@@ -26,7 +27,7 @@ test "a file on a full disk can be written over" {
   files.write("a", "12345678")
   files.write("a", "abcdefgh")
   files.write("empty", "")
-  expect files.open("a") == "abcdefgh".bytes and files.open("empty").is_empty()
+  expect files.open("a", join) == "abcdefgh".bytes and files.open("empty", join).is_empty()
 }
 
 test "removing a file frees its blocks and its name" {
@@ -34,7 +35,7 @@ test "removing a file frees its blocks and its name" {
   files.write("a", "12345")
   files.remove("a")
   expect files.free_blocks() == 2 and files.list().is_empty()
-  expect files.open("a") fails :missing("a")
+  expect files.open("a", join) fails :missing("a")
   expect files.remove("a") fails :missing("a")
 }
 
@@ -45,5 +46,5 @@ test "a rename replaces another file, but not the file itself" {
   files.rename("a.tmp", "a")
   files.rename("a", "a")
   expect files.rename("a.tmp", "a") fails :missing("a.tmp")
-  expect files.list() == ["a"] and files.open("a") == "new".bytes and files.free_blocks() == 1
+  expect files.list() == ["a"] and files.open("a", join) == "new".bytes and files.free_blocks() == 1
 }
