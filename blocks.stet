@@ -42,7 +42,7 @@ pub fn Disk.read(self, contents: Contents) -> List<u8> {
   bytes
 }
 
-pub fn Disk.release(edit self, take contents: Contents) {
+pub fn Disk.release(edit self, contents: Contents) {
   // Going backward leaves the blocks to be reused in their old order, which keeps runs together.
   for block in reverse contents.blocks {
     @holders[block] -= 1

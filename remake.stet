@@ -35,7 +35,8 @@ pub fn FileSystem.new(capacity: u32, block_size: BlockSize = 4096) -> FileSystem
   FileSystem { names: Map(), store: Store.new(blocks.Disk.new(capacity, block_size)) }
 }
 
-// Saves an original, in place of any file with that name, and returns its version.
+// Saves an original, in place of any file with that name, and returns its version. It drops other
+// contents if it needs their blocks, and fails with :full, changing nothing, if that won't do.
 pub fn FileSystem.write(edit self, name: Str, bytes: [u8]) -> ignorable VersionId fails Error {
   id = @store.add_original(bytes, @version(name))
   @names[name] = id
@@ -43,7 +44,7 @@ pub fn FileSystem.write(edit self, name: Str, bytes: [u8]) -> ignorable VersionI
 }
 
 // Makes a file by running a recipe, and returns its version. It may replace another derived file,
-// but not an original.
+// but not an original. If there's no way to make room for it, it starts out emptied.
 //
 // `run` is given the recipe's command and its inputs' contents, in order. It has to give the same
 // bytes whenever it's given the same command and inputs.
@@ -72,6 +73,10 @@ pub fn FileSystem.open<E>(
 ) -> List<u8> fails Error | E {
   @store.open(@find(name), run)
 }
+
+// Drops contents, as a write would, until at least `count` blocks are free. If that's more than
+// `available_blocks`, it fails and drops nothing.
+pub fn FileSystem.make_room(edit self, count: Size) fails Error { @store.make_room(count) }
 
 // Empties a derived file now, without waiting for the disk to fill up.
 pub fn FileSystem.drop_contents(edit self, name: Str) fails Error {
@@ -119,5 +124,8 @@ pub fn FileSystem.info(self, name: Str) -> FileInfo? {
 pub fn FileSystem.list(self) -> List<Text> { @names.keys().sorted() }
 
 pub fn FileSystem.free_blocks(self) -> Int { @store.disk.free_blocks() }
+
+// Returns how many blocks would be free if everything that can be remade were dropped.
+pub fn FileSystem.available_blocks(self) -> Int { @store.available_blocks() }
 
 fn FileSystem.find(self, name: Str) -> VersionId { @version(name) else fail Error.missing(name) }

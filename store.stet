@@ -1,22 +1,36 @@
 // Keeps the versions' contents on the disk. It knows versions only by id, and not by name.
 import ./blocks { Disk }
+import ./drop_queue { DropQueue }
 import ./errors { Error, Mismatch, Shortage }
 import ./fingerprint { Fingerprint }
 import ./scratch { Scratch }
 import ./versions { Derived, Recipe, VersionId, Versions }
 
-pub type Store { pub readonly disk: Disk, pub readonly versions: Versions }
+pub type Store { pub readonly disk: Disk, pub readonly versions: Versions, queue: DropQueue }
 
-pub fn Store.new(take disk: Disk) -> Store { Store { disk, versions: Versions.new() } }
+pub fn Store.new(take disk: Disk) -> Store {
+  Store { disk, versions: Versions.new(), queue: DropQueue.new() }
+}
+
+// Returns how many blocks would be free if everything that can be remade were dropped.
+pub fn Store.available_blocks(self) -> Int { @disk.free_blocks() + @queue.blocks }
+
+// Drops contents until `needed` blocks are free. If that's impossible, it fails and drops nothing.
+pub fn Store.make_room(edit self, needed: Size) {
+  check_room(needed, @available_blocks())
+  @drop_until_free(needed)
+}
 
 // Adds an original, in place of the version that had its name, if there was one.
 pub fn Store.add_original(edit self, bytes: [u8], replaced: VersionId?) -> VersionId {
   needed = @disk.blocks_for(bytes.size)
-  if needed > @disk.free_blocks() {
-    check_room(needed, @disk.free_blocks() + (replaced.map(id => @blocks_freed_with(id)) else 0))
+  if needed > @available_blocks() {
+    regained = replaced.map(id => @original_blocks_freed_with(id)) else 0
+    check_room(needed, @available_blocks() + regained)
   }
 
   if replaced is some(id) { @release(id) }
+  @drop_until_free(needed)
   @versions.add(:original(@disk.store(bytes)))
 }
 
@@ -42,13 +56,14 @@ pub fn Store.add_derived<E>(
   }))
 
   if replaced is some(old_id) { @release(old_id) }
-  _ = @keep_if_free(id, bytes)
+  @keep_if_possible(id, bytes)
   id
 }
 
 // Records that a version has lost its name, and frees the blocks that are no longer needed.
 pub fn Store.release(edit self, id: VersionId) {
-  for (_, version) in take @versions.release(id) {
+  for (removed, version) in @versions.release(id) {
+    @queue.remove(removed)
     if version.contents() is some(contents) { @disk.release(contents) }
   }
 }
@@ -64,13 +79,20 @@ pub fn Store.open<E>(
   derived = copy @versions.derived_at(id)
   bytes = @run_recipe(derived.recipe, run)
   check_rebuilt(id, derived, bytes)
-  _ = @keep_if_free(id, bytes)
+  @keep_if_possible(id, bytes)
   bytes
 }
 
 // Frees a derived version's blocks, if it has any.
 pub fn Store.drop_contents(edit self, id: VersionId) {
+  @queue.remove(id)
   if @versions.swap_contents(id, none) is some(contents) { @disk.release(contents) }
+}
+
+fn Store.drop_until_free(edit self, needed: Size) {
+  while @disk.free_blocks() < needed {
+    @drop_contents(@queue.best(@versions) else panic("the caller checked that there's room"))
+  }
 }
 
 // Runs a recipe, after rebuilding and checking each of the inputs that needs it, once.
@@ -91,7 +113,8 @@ fn Store.run_recipe<E>(
     check_rebuilt(id, derived, bytes)
 
     // Nothing may be dropped here, since a later recipe may be counting on it.
-    if not @keep_if_free(id, bytes) { scratch.hold(id, bytes) }
+    fits = @disk.blocks_for(bytes.size) <= @disk.free_blocks()
+    if fits { @fill(id, bytes) } else { scratch.hold(id, bytes) }
   }
 
   run(recipe.command, @read_inputs(recipe, edit scratch))
@@ -107,16 +130,24 @@ fn Store.read_inputs(self, recipe: Recipe, edit scratch: Scratch) -> List<List<u
   })
 }
 
-// Puts an emptied version's contents on the disk, and returns true, if there are enough free
-// blocks.
-fn Store.keep_if_free(edit self, id: VersionId, bytes: [u8]) -> Bool {
-  if @disk.blocks_for(bytes.size) > @disk.free_blocks() { return false }
-  _ = @versions.swap_contents(id, @disk.store(bytes))
-  true
+// Puts an emptied version's contents on the disk, dropping others for it if that would make room.
+fn Store.keep_if_possible(edit self, id: VersionId, bytes: [u8]) {
+  needed = @disk.blocks_for(bytes.size)
+  if needed > @available_blocks() { return }
+  @drop_until_free(needed)
+  @fill(id, bytes)
 }
 
-fn Store.blocks_freed_with(self, id: VersionId) -> Int {
-  @versions.released_with(id).sum(each => @versions.at(each).contents()?.blocks.size else 0)
+fn Store.fill(edit self, id: VersionId, bytes: [u8]) {
+  _ = @versions.swap_contents(id, @disk.store(bytes))
+  @queue.add(@versions, id, @disk.blocks_for(bytes.size))
+}
+
+// Derived versions are left out, since their blocks already count as available.
+fn Store.original_blocks_freed_with(self, id: VersionId) -> Int {
+  @versions.released_with(id).sum(released => {
+    if @versions.at(released) is :original(contents) { contents.blocks.size } else { 0 }
+  })
 }
 
 fn check_rebuilt(version: VersionId, derived: Derived, bytes: [u8]) {

@@ -53,6 +53,8 @@ pub fn Versions.has(self, id: VersionId) -> Bool { @nodes.has(id) }
 
 pub fn Versions.at(self, id: VersionId) -> read Version { @nodes[id].version }
 
+pub fn Versions.dependents(self, id: VersionId) -> read Set<VersionId> { @nodes[id].dependents }
+
 // Returns a version that's known to have a recipe.
 pub fn Versions.derived_at(self, id: VersionId) -> read Derived {
   :derived(derived) = @at(id) else panic("an original has no recipe")

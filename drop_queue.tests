@@ -1,0 +1,25 @@
+import ./fingerprint { Fingerprint }
+import ./versions { Derived, Recipe }
+
+fn add_version(edit versions: Versions) -> VersionId {
+  recipe = Recipe { command: "", inputs: [], work: 1 }
+  versions.add(:derived(Derived { recipe, fingerprint: Fingerprint.of(""), contents: none }))
+}
+
+test "outdated entries don't pile up while nothing is chosen" {
+  var versions = Versions.new(), queue = DropQueue.new()
+  id = add_version(edit versions)
+  for _ in 0..1000 {
+    queue.add(versions, id, 1)
+    queue.remove(id)
+  }
+
+  expect queue.heap.size <= 2 and queue.best(versions) is none
+}
+
+test "the largest sizes and costs are compared exactly" {
+  var versions = Versions.new()
+  older = Entry { id: add_version(edit versions), blocks: 0xffff_ffff, work: 1 << 62 }
+  newer = Entry { id: add_version(edit versions), blocks: 0xffff_ffff, work: (1 << 62) - 1 }
+  expect goes_before(newer, older) and not goes_before(older, newer)
+}
