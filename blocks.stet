@@ -1,4 +1,5 @@
 // The simulated disk: a fixed number of equal blocks, which knows nothing of files or recipes.
+// Contents may share blocks, and a shared block is copied before it's written to.
 
 pub type BlockSize = Size where it > 0
 
@@ -48,6 +49,73 @@ pub fn Disk.release(edit self, contents: Contents) {
     @holders[block] -= 1
     if @holders[block] == 0 { @vacant.push(block) }
   }
+}
+
+// Returns how many blocks would become free if all of these were released.
+pub fn Disk.blocks_freed_by(self, released: [read Contents]) -> Int {
+  var lost_holders = Map<u32, Int>()
+  for contents in released {
+    for block in contents.blocks { lost_holders.increment(block) }
+  }
+
+  lost_holders.count((block, lost) => lost == @holders[block])
+}
+
+// Returns contents that read the same, and take no more blocks until one of the two is patched.
+pub fn Disk.share(edit self, contents: Contents) -> Contents {
+  for block in contents.blocks { @holders[block] += 1 }
+  contents
+}
+
+// Returns how many free blocks it takes to write `size` bytes at `offset`. With `will_share`,
+// that's for contents which are shared first.
+pub fn Disk.blocks_to_patch(
+  self,
+  contents: Contents,
+  offset: Size,
+  size: Size,
+  will_share: Bool,
+) -> Size {
+  require offset <= contents.size
+
+  if size == 0 { return 0 }
+  end = @blocks_for(offset + size)
+  touched = contents.blocks[offset / @block_size..min(end, contents.blocks.size)]
+  copied = touched.count(block => will_share or @holders[block] > 1)
+  copied + max(end - contents.blocks.size, 0)
+}
+
+// Writes bytes at an offset, growing the contents if they go past the end.
+pub fn Disk.patch(edit self, edit contents: Contents, offset: Size, bytes: [u8]) {
+  require offset <= contents.size
+  require @blocks_to_patch(contents, offset, bytes.size, false) <= @free_blocks()
+
+  var done = 0
+  while done < bytes.size {
+    index = (offset + done) / @block_size
+    skipped = (offset + done) % @block_size
+    piece = bytes[done..].first_items(@block_size - skipped)
+    if index == contents.blocks.size {
+      contents.blocks.push(@store_block(piece))
+    } else {
+      contents.blocks[index] = @unshare(contents.blocks[index])
+      start = @start_of(contents.blocks[index]) + skipped
+      @bytes[start..start + piece.size].copy_from(piece)
+    }
+
+    done += piece.size
+  }
+
+  contents.size = max(contents.size, offset + bytes.size)
+}
+
+// Trades one holder's claim on a block for a block with the same bytes and no other holder.
+fn Disk.unshare(edit self, block: u32) -> u32 {
+  if @holders[block] == 1 { return block }
+  @holders[block] -= 1
+  own = @store_block([])
+  @bytes.copy_items(@start_of(block), @start_of(own), @block_size)
+  own
 }
 
 fn Disk.start_of(self, block: u32) -> Int { Int(block) * @block_size }

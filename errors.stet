@@ -10,6 +10,10 @@ pub type Error =
   | unknown_input(VersionId)
   // The call would have lost an original.
   | is_original(Text)
+  // Only an original can be edited in part, since a recipe says what the whole of a file is.
+  | not_original(Text)
+  // An edit would start beyond the end of its file, which has this size.
+  | past_end(Size)
   // A recipe didn't make what it made the first time. It may be an input's recipe.
   | mismatch(Mismatch)
 
@@ -25,6 +29,9 @@ Error is Shown {
           + "{shortage.available_blocks} available"
       :unknown_input(id) => "the recipe's input, {id}, no longer exists"
       :is_original(name) => "{name} is an original, which can't be made again"
+      :not_original(name) => "{name} is made by a recipe, so it can only be replaced as a whole"
+      :past_end(size) =>
+        "the edit starts past the end of a file of {size.with_noun("byte", "bytes")}"
       :mismatch(wrong) =>
         "\"{wrong.command}\" rebuilt {wrong.version} as {wrong.rebuilt}, not {wrong.recorded}"
     }

@@ -43,6 +43,17 @@ pub fn FileSystem.write(edit self, name: Str, bytes: [u8]) -> ignorable VersionI
   id
 }
 
+// Writes over part of an original, or adds to its end, and returns its new version. If a recipe
+// names the old version, only the blocks that the edit touches are kept twice.
+pub fn FileSystem.write_at(edit self, name: Str, offset: Size, bytes: [u8]) -> ignorable VersionId
+    fails Error {
+  old_id = @find(name)
+  if @store.versions.at(old_id) is :derived(_) { fail Error.not_original(name) }
+  id = @store.add_edited(old_id, offset, bytes)
+  @names[name] = id
+  id
+}
+
 // Makes a file by running a recipe, and returns its version. It may replace another derived file,
 // but not an original. If there's no way to make room for it, it starts out emptied.
 //

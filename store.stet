@@ -1,5 +1,5 @@
 // Keeps the versions' contents on the disk. It knows versions only by id, and not by name.
-import ./blocks { Disk }
+import ./blocks { Contents, Disk }
 import ./drop_queue { DropQueue }
 import ./errors { Error, Mismatch, Shortage }
 import ./fingerprint { Fingerprint }
@@ -32,6 +32,24 @@ pub fn Store.add_original(edit self, bytes: [u8], replaced: VersionId?) -> Versi
   if replaced is some(id) { @release(id) }
   @drop_until_free(needed)
   @versions.add(:original(@disk.store(bytes)))
+}
+
+// Adds an original that's an edited copy of another, in place of that one. The two share the blocks
+// that the edit doesn't touch.
+pub fn Store.add_edited(edit self, id: VersionId, offset: Size, bytes: [u8]) -> VersionId {
+  :original(before) = @versions.at(id) else panic("only an original is edited")
+  if offset > before.size { fail Error.past_end(before.size) }
+  is_needed = not @versions.dependents(id).is_empty()
+  @make_room(@disk.blocks_to_patch(before, offset, bytes.size, will_share: is_needed))
+
+  // If no recipe needs the old version, the new one takes over its blocks.
+  var contents = match take @versions.release(id).pop() {
+    some((_, :original(unneeded))) => unneeded
+    else => @disk.share(@versions.at(id).contents() else panic("an original has contents"))
+  }
+
+  @disk.patch(edit contents, offset, bytes)
+  @versions.add(:original(contents))
 }
 
 // Runs a recipe and adds what it makes, in place of the version that had its name, if there was
@@ -145,9 +163,12 @@ fn Store.fill(edit self, id: VersionId, bytes: [u8]) {
 
 // Derived versions are left out, since their blocks already count as available.
 fn Store.original_blocks_freed_with(self, id: VersionId) -> Int {
-  @versions.released_with(id).sum(released => {
-    if @versions.at(released) is :original(contents) { contents.blocks.size } else { 0 }
-  })
+  var originals = List<read Contents>()
+  for released in @versions.released_with(id) {
+    if @versions.at(released) is :original(contents) { originals.push(contents) }
+  }
+
+  @disk.blocks_freed_by(originals)
 }
 
 fn check_rebuilt(version: VersionId, derived: Derived, bytes: [u8]) {
