@@ -1,0 +1,191 @@
+// Takes the same steps in the package and in the model, and compares all that a caller can see.
+import random
+import remake { FileSystem, Recipe, VersionId }
+import ./model { Model }
+
+// The first number of each step picks a name.
+type Step =
+  | write(u8, u8)
+  | write_at(u8, u8, u8)
+  | derive(u8, u8, List<u8>, u32)
+  | open(u8)
+  | open_wrongly(u8)
+  | drop_contents(u8)
+  | remove(u8)
+  | rename(u8, u8)
+  | make_room(u8)
+
+// `ids` has the package's id for each of the model's versions.
+type Pair { files: FileSystem, model: Model, ids: List<VersionId> = [] }
+
+fn Pair.new(capacity: u32, block_size: Int) -> Pair {
+  Pair { files: FileSystem.new(capacity, block_size), model: Model { capacity, block_size } }
+}
+
+fn name_of(pick: u8) -> Text { "file {pick % 12}" }
+
+// Returns up to 11 bytes that depend on all of the seed's.
+fn scramble(seed: [u8], size: u8) -> List<u8> {
+  var state: u32 = 1
+  for byte in seed { state = state *% 31 +% u32(byte) }
+  List.filled_by(size % 12, i => u8.wrap((Int(state) >> i) + i))
+}
+
+// A command is the model's id for the version, and then the size to make.
+fn run(command: Str, inputs: [List<u8>]) -> List<u8> {
+  size = command.split(' ').last()?.to_int() else panic("a command ends with a size")
+  scramble(concat([command, inputs.join("|")]), u8(size))
+}
+
+fn run_and_log(command: Str, inputs: [List<u8>], edit ran: List<Int>) -> List<u8> {
+  ran.push(command.cut(' ').0.to_int() else panic("a command starts with an id"))
+  run(command, inputs)
+}
+
+fn Pair.write(edit self, name: Str, size: u8) {
+  bytes = scramble("{@ids.size}", size)
+  if @model.write(name, bytes) {
+    @ids.push(@files.write(name, bytes))
+  } else {
+    expect @files.write(name, bytes) fails :full(_)
+  }
+}
+
+fn Pair.write_at(edit self, name: Str, pick: u8, size: u8) {
+  version = copy @model.versions[@model.names.get(name) else return]
+  offset = Int(pick) % (version.bytes.size + 1)
+  bytes = scramble("{@ids.size}", size % 6)
+  if not version.is_original {
+    expect @files.write_at(name, offset, bytes) fails :not_original(_)
+  } else if @model.write_at(name, offset, bytes) {
+    @ids.push(@files.write_at(name, offset, bytes))
+  } else {
+    expect @files.write_at(name, offset, bytes) fails :full(_)
+  }
+}
+
+fn Pair.derive(edit self, name: Str, size: u8, picks: [u8], work: u32) {
+  // Counting from the newest makes long chains likely.
+  known = @model.needed().reversed()
+  inputs: List<Int> = if known.is_empty() { [] } else { picks.map(n => known[Int(n) % known.size]) }
+  recipe = Recipe { command: "{@ids.size} {size}", inputs: inputs.map(id => @ids[id]), work }
+  if @model.names.get(name) is some(id) and @model.versions[id].is_original {
+    expect @files.derive(name, recipe, run) fails :is_original(_)
+    return
+  }
+
+  bytes = run(recipe.command, inputs.map(id => @model.versions[id].bytes))
+  var ran = List<Int>()
+  @ids.push(@files.derive(name, recipe, (command, given) => run_and_log(command, given, edit ran)))
+  expect ran == @model.derive(name, bytes, inputs, work)
+}
+
+fn Pair.open(edit self, name: Str) {
+  id = copy @model.names.get(name) else {
+    expect @files.open(name, run) fails :missing(_)
+    return
+  }
+
+  var ran = List<Int>()
+  bytes = @files.open(name, (command, inputs) => run_and_log(command, inputs, edit ran))
+  expect bytes == @model.versions[id].bytes
+  expect ran == @model.open(id)
+}
+
+fn Pair.open_wrongly(edit self, name: Str) {
+  if @model.versions[@model.names.get(name) else return].is_stored { return }
+  expect @files.open(name, (command, inputs) => {
+    var bytes = run(command, inputs)
+    if bytes.is_empty() { bytes.push(0) } else { bytes[0] ^= 1 }
+    bytes
+  }) fails :mismatch(_)
+}
+
+fn Pair.drop_contents(edit self, name: Str) {
+  edit version = @model.versions[@model.names.get(name) else return]
+  if version.is_original {
+    expect @files.drop_contents(name) fails :is_original(_)
+  } else {
+    version.is_stored = false
+    @files.drop_contents(name)
+  }
+}
+
+fn Pair.step(edit self, step: Step) {
+  match step {
+    :write(name, size) => @write(name_of(name), size)
+    :write_at(name, offset, size) => @write_at(name_of(name), offset, size)
+    :derive(name, size, picks, work) => @derive(name_of(name), size, picks, work)
+    :open(name) => @open(name_of(name))
+    :open_wrongly(name) => @open_wrongly(name_of(name))
+    :drop_contents(name) => @drop_contents(name_of(name))
+    :remove(name) => if @model.names.swap_remove(name_of(name)) is not none {
+      @files.remove(name_of(name))
+    }
+    :rename(name, new_name) => if @model.names.swap_remove(name_of(name)) is some(id) {
+      @model.names[name_of(new_name)] = id
+      @files.rename(name_of(name), name_of(new_name))
+    }
+    :make_room(count) => if @model.make_room(count % 16) {
+      @files.make_room(count % 16)
+    } else {
+      expect @files.make_room(count % 16) fails :full(_)
+    }
+  }
+
+  @compare()
+}
+
+fn Pair.compare(self) {
+  expect @files.list() == @model.names.keys().sorted()
+  expect @files.free_blocks() == @model.free()
+  expect @files.available_blocks() == @model.available()
+  for name, id in @model.names {
+    version = @model.versions[id]
+    info = @files.info(name) else panic("it was listed")
+    expect info.version == @ids[id] and info.size == version.bytes.size
+    if version.is_original {
+      expect info.state == :original
+    } else {
+      expect info.state == if version.is_stored { :stored } else { :emptied }
+      expect info.rebuild_work == @model.work(id)
+    }
+  }
+}
+
+// Every file still reads as it should, and removing them all gives back every block.
+fn Pair.finish(edit self) {
+  for name in @files.list() { @open(name) }
+  for name in @files.list() { @files.remove(name) }
+  expect @files.free_blocks() == @model.capacity
+}
+
+test "it agrees with the model" (capacity: u8, block_size: u8, steps: List<Step>) {
+  var pair = Pair.new(capacity % 40, block_size % 4 + 1)
+  for step in steps { pair.step(step) }
+  pair.finish()
+}
+
+// Generated lists are short, so these runs are for the deep chains that only a long history makes.
+test "it agrees with the model over a long history" {
+  set_time_limit(120s)
+  var pair = Pair.new(each(12, 25, 50), each(1, 3)), rng = random.new(u64(each(0..5)))
+  for _ in 0..400 {
+    name = u8(rng.below(12))
+    a = u8(rng.below(256))
+    b = u8(rng.below(256))
+    pair.step(match rng.below(20) {
+      0 => :write(name % 3, a)
+      1 | 2 => :write_at(name % 3, a, b)
+      3..=8 => :derive(name, a, List.filled_by(rng.below(3), _ => u8(rng.below(8))), b % 20)
+      9..=13 => :open(name)
+      14 => :open_wrongly(name)
+      15 => :drop_contents(name)
+      16 => :remove(name)
+      17 => :rename(name, a)
+      else => :make_room(a)
+    })
+  }
+
+  pair.finish()
+}

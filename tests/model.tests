@@ -1,0 +1,142 @@
+// A slow and plain file system, written from SPEC.md and NOTES.md. It calls nothing of the
+// package's, never forgets a version's bytes, and works out everything else afresh when asked.
+
+pub data Version {
+  bytes: List<u8>,
+  // A label for each block, which two versions have in common if they share that block.
+  blocks: List<Int>,
+  is_original: Bool,
+  is_stored: Bool,
+  inputs: List<Int> = [],
+  work: Int = 0,
+}
+
+// A version's id is its position in `versions`.
+pub data Model {
+  capacity: Int,
+  block_size: Int,
+  versions: List<Version> = [],
+  names: Map<Text, Int> = Map(),
+  last_label: Int = 0,
+}
+
+pub fn Model.needed(self) -> List<Int> {
+  var needed = Set.of(@names.values())
+  for id in reverse 0..@versions.size {
+    if needed.has(id) { needed.extend(@versions[id].inputs) }
+  }
+
+  needed.keys().sorted()
+}
+
+fn Model.blocks_without(self, counts: fn(Version) -> Bool) -> Int {
+  counted = @needed().filter(id => counts(@versions[id]))
+  @capacity - Set.of(counted.flat_map(id => @versions[id].blocks)).size
+}
+
+pub fn Model.free(self) -> Int { @blocks_without(version => version.is_stored) }
+pub fn Model.available(self) -> Int { @blocks_without(version => version.is_original) }
+
+// Returns the versions whose recipes have to run to make this one, oldest first.
+pub fn Model.to_run(self, id: Int) -> List<Int> {
+  var found = Set.of([id])
+  for each in reverse 0..=id {
+    if found.has(each) {
+      found.extend(@versions[each].inputs.filter(n => not @versions[n].is_stored))
+    }
+  }
+
+  found.keys().sorted()
+}
+
+pub fn Model.work(self, id: Int) -> Int { @to_run(id).sum(each => @versions[each].work) }
+
+// Returns false, and changes nothing, if it can't.
+pub fn Model.make_room(edit self, count: Int) -> Bool {
+  if count > @available() { return false }
+  while @free() < count {
+    candidates = @needed().filter(id => {
+      version = @versions[id]
+      version.is_stored and not version.is_original and version.blocks.size > 0
+    })
+
+    best = candidates.min_by(id => {
+      size = @versions[id].blocks.size
+      (F64(@work(id)) / F64(size), -size, id)
+    }) else panic("there's something to drop")
+
+    @versions[best].is_stored = false
+  }
+
+  true
+}
+
+pub fn Model.write(edit self, name: Str, bytes: [u8]) -> Bool {
+  blocks = @new_blocks(bytes.size)
+  @add_original(name, bytes, blocks)
+}
+
+pub fn Model.write_at(edit self, name: Str, offset: Int, change: [u8]) -> Bool {
+  before = copy @versions[@names[name]]
+  var bytes = copy before.bytes
+  for i, byte in change {
+    if offset + i == bytes.size { bytes.push(byte) } else { bytes[offset + i] = byte }
+  }
+
+  var blocks = @new_blocks(bytes.size)
+  for index, label in before.blocks {
+    is_touched =
+      change.size > 0 and offset / @block_size <= index <= (offset + change.size - 1) / @block_size
+    if not is_touched { blocks[index] = label }
+  }
+
+  @add_original(name, bytes, blocks)
+}
+
+// Returns the versions whose recipes ran.
+pub fn Model.derive(edit self, name: Str, bytes: [u8], inputs: [Int], work: Int) -> List<Int> {
+  blocks = @new_blocks(bytes.size)
+  @versions.push(Version { bytes, blocks, is_original: false, is_stored: false, inputs, work })
+  id = @versions.size - 1
+  ran = @rebuild_inputs(id)
+  @names[name] = id
+  @versions[id].is_stored = @make_room(blocks.size)
+  ran
+}
+
+// Returns the versions whose recipes ran.
+pub fn Model.open(edit self, id: Int) -> List<Int> {
+  if @versions[id].is_stored { return [] }
+  ran = @rebuild_inputs(id)
+  @versions[id].is_stored = @make_room(@versions[id].blocks.size)
+  ran
+}
+
+fn Model.rebuild_inputs(edit self, id: Int) -> List<Int> {
+  ran = @to_run(id)
+  for input in ran[..ran.size - 1] {
+    @versions[input].is_stored = @versions[input].blocks.size <= @free()
+  }
+
+  ran
+}
+
+// Overfills a copy of the disk, and keeps that if it can be made to fit.
+fn Model.add_original(edit self, name: Str, bytes: [u8], blocks: [Int]) -> Bool {
+  var after = copy self
+  after.versions.push(Version { bytes, blocks, is_original: true, is_stored: true })
+  after.names[name] = @versions.size
+  if not after.make_room(0) { return false }
+  self = after
+  true
+}
+
+fn Model.new_blocks(edit self, size: Int) -> List<Int> {
+  var labels = List<Int>()
+  for _ in 0..size by @block_size {
+    @last_label += 1
+    labels.push(@last_label)
+  }
+
+  labels
+}
