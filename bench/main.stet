@@ -1,0 +1,97 @@
+// Times the package on large files, on many files, and on awkward shapes of recipes.
+import random
+import remake { FileSystem, Recipe, VersionId }
+
+const block = 4096
+
+// A command is the size to make. The routine does next to nothing, so the times are the package's.
+fn run(command: Str, inputs: [List<u8>]) -> List<u8> {
+  size = command.to_int() else panic("a command is a size")
+  List.filled(size, inputs.first()?.first() else 0)
+}
+
+fn recipe(blocks: Int, input: VersionId, work: Int) -> Recipe {
+  Recipe { command: "{blocks * block}", inputs: [input], work: u32(work) }
+}
+
+fn time<E>(label: Str, count: Int, step: fn(Int) fails E) {
+  start = Clock.monotonic()
+  for n in 0..count { step(n) }
+  elapsed = Clock.monotonic() - start
+  each = (F64(elapsed.micros()) / F64(count)).to_fixed(1)
+  Console.print("{label}: {count.with_commas()} in {elapsed.ms()} ms, {each} us each")
+}
+
+fn large_files() {
+  blocks = 16_384  // 64 MiB
+  var files = FileSystem.new(u32(blocks * 16)), ids = List<VersionId>()
+  bytes = List.filled(blocks * block, u8(7))
+  time("write 64 MiB", 8, n => ids.push(files.write("photo {n}", bytes)))
+  time("derive 64 MiB", 16, n => _ = files.derive("export {n}", recipe(blocks, ids[n % 8], 1), run))
+  time("open 64 MiB", 8, n => _ = files.open("photo {n}", run))
+  time("rebuild 64 MiB", 8, n => _ = files.open("export {n}", run))
+  time(
+    "edit 4 KiB of 64 MiB",
+    blocks,
+    n => _ = files.write_at("photo 0", n * block, bytes[..block]),
+  )
+}
+
+// Each photo has a render, and eight previews of that. The disk holds about a third of it all.
+fn many_files() {
+  photos = 50_000
+  var files = FileSystem.new(u32(photos * 4)), rng = random.new(1), render: VersionId? = none
+  bytes = List.filled(block, u8(7))
+  time("add a file under pressure", photos * 10, n => {
+    if n % 10 == 0 {
+      files.write("{n}", bytes)
+    } else if n % 10 == 1 {
+      photo = files.version("{n - 1}") else panic("it was just written")
+      render = files.derive("{n}", recipe(3, photo, 50 + rng.below(100)), run)
+    } else {
+      input = render else panic("it was just derived")
+      files.derive("{n}", recipe(1, input, 1 + rng.below(40)), run)
+    }
+  })
+
+  time("open one at random", photos * 10, _ => _ = files.open("{rng.below(photos * 10)}", run))
+  time("remove one", photos * 10, n => files.remove("{n}"))
+}
+
+fn long_chain(capacity: u32) {
+  links = 10_000
+  var files = FileSystem.new(capacity)
+  var last = files.write("photo", "x")
+  time("extend a chain on {capacity} blocks", links, n => {
+    last = files.derive("{n}", recipe(1, last, 1), run)
+  })
+
+  time("drop all of the chain", 1, _ => files.make_room(files.available_blocks()))
+  time("rebuild all of the chain", 1, _ => _ = files.open("{links - 1}", run))
+}
+
+// One render, which keeps being dropped and rebuilt, has all the previews.
+fn wide_fan() {
+  previews = 100_000
+  var files = FileSystem.new(u32(previews / 2)), rng = random.new(1)
+  render = files.derive("render", recipe(4, files.write("photo", "x"), 5), run)
+  time("add a preview of one render", previews, n => {
+    files.derive("{n}", recipe(1, render, 1 + rng.below(40)), run)
+  })
+
+  time("open one of those at random", 10_000, _ => _ = files.open("{rng.below(previews)}", run))
+  time("rebuild and drop the render", 100, _ => {
+    files.drop_contents("render")
+    files.make_room(files.free_blocks() + 1)
+    _ = files.open("render", run)
+    files.make_room(files.free_blocks() + 1)
+  })
+}
+
+fn main() {
+  large_files()
+  many_files()
+  long_chain(100)
+  long_chain(2)
+  wide_fan()
+}
