@@ -46,6 +46,13 @@ pub fn Version.contents(self) -> read Contents? {
 type Node { version: Version, is_named: Bool, dependents: Set<VersionId> }
 
 pub type Versions { nodes: Map<VersionId, Node> = Map(), next_number: Size = 0 }
+  claim every id, _ in @nodes { id.number < @next_number }
+  // Every input is still here, is older than what's made from it, and knows that it's needed.
+  claim every id, node in @nodes {
+    every input in node.version.inputs() {
+      input.number < id.number and @nodes.get(input) is some(used) and used.dependents.has(id)
+    }
+  }
 
 pub fn Versions.new() -> Versions { Versions {} }
 
@@ -87,6 +94,10 @@ pub fn Versions.rebuild_work(self, id: VersionId) -> Int {
 // Fills or empties a derived version, and returns what it had. An original's contents can't be
 // changed in this way.
 pub fn Versions.swap_contents(edit self, id: VersionId, take contents: Contents?) -> Contents? {
+  claim every other: VersionId {
+    @has(other) == (old self).has(other) and @named(other) == (old self).named(other)
+  }
+
   if edit @nodes[id].version is :derived(derived) {
     return replace(edit derived.contents, contents)
   }
@@ -96,9 +107,26 @@ pub fn Versions.swap_contents(edit self, id: VersionId, take contents: Contents?
 
 // Adds a version, which counts as named until it's released.
 pub fn Versions.add(edit self, take version: Version) -> VersionId {
+  proved require every input in version.inputs() { @has(input) }
+  claim not (old self).has(result) and @named(result) == (old version).record()
+  claim every other: VersionId { other == result or @named(other) == (old self).named(other) }
+
   id = VersionId { number: @next_number }
   @next_number += 1
-  for input in version.inputs() { @nodes[input].dependents.add(id) }
+  inputs = version.inputs()
+  for at, input in inputs {
+    invariant every other: VersionId { @nodes.has(other) == (old @nodes).has(other) }
+    invariant every other, before in old @nodes {
+      @nodes[other].version == before.version
+        and @nodes[other].is_named == before.is_named
+        and every dependent in before.dependents { @nodes[other].dependents.has(dependent) }
+    }
+
+    invariant every i in 0..at { @nodes[inputs[i]].dependents.has(id) }
+
+    @nodes[input].dependents.add(id)
+  }
+
   @nodes[id] = Node { version, is_named: true, dependents: Set() }
   id
 }
@@ -106,6 +134,8 @@ pub fn Versions.add(edit self, take version: Version) -> VersionId {
 // Records that a version has lost its name. Removes and returns every version that's no longer
 // needed, which is none of them if a recipe still has this one as an input.
 pub fn Versions.release(edit self, id: VersionId) -> List<(VersionId, Version)> {
+  claim every other: VersionId { other == id or @named(other) == (old self).named(other) }
+
   @nodes[id].is_named = false
 
   var removed = List<(VersionId, Version)>(), to_check: List<VersionId> = [id]
@@ -139,7 +169,46 @@ pub fn Versions.released_with(self, id: VersionId) -> List<VersionId> {
 }
 
 fn Versions.remove(edit self, id: VersionId) -> Version {
+  proved require @nodes.get(id) is some(unneeded) and unneeded.dependents.is_empty()
+  claim every other: VersionId { other == id or @named(other) == (old self).named(other) }
+  claim not @has(id)
+
   node = @nodes.swap_remove(id) else panic("only a version that exists is removed")
   for input in node.version.inputs() { @nodes[input].dependents.swap_remove(id) }
   node.version
+}
+
+// The rest is only for claims, and is never compiled.
+
+// All of a version that mustn't change: an original's blocks, or else its recipe and fingerprint.
+pub spec fn Version.record(self) -> Version {
+  match self {
+    :original(_) => self
+    :derived(derived) => :derived(Derived { ..derived, contents: none })
+  }
+}
+
+// The record of a version that still has its name.
+pub spec fn Versions.named(self, id: VersionId) -> Version? {
+  node = try @nodes.get(id)
+  if node.is_named { node.version.record() } else { none }
+}
+
+// A version is stored, or all of its inputs have a route to stored data, with no cycle on the way.
+pub spec fn Versions.has_route(self, id: VersionId) -> Bool {
+  decreases id.number
+
+  node = @nodes.get(id) else return false
+  node.version.contents() is not none
+    or every input in node.version.inputs() { input.number < id.number and @has_route(input) }
+}
+
+pub proof fn Versions.every_version_has_a_route(self, id: VersionId) {
+  require @has(id)
+  claim @has_route(id)
+  decreases id.number
+
+  prove every input in @at(id).inputs() { @has_route(input) } by {
+    @every_version_has_a_route(input)
+  }
 }
