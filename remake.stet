@@ -3,6 +3,7 @@
 
 pub module
 
+import crc
 import ./blocks
 import ./errors
 import ./fingerprint
@@ -29,6 +30,11 @@ pub data FileInfo {
 }
 
 pub type FileSystem { names: Map<Text, VersionId>, store: Store }
+  // Every name has a version of its own, which is kept for it.
+  claim every _, id in @names { @store.versions.named(id) is not none }
+  claim every name, id in @names {
+    every other, other_id in @names { name == other or id != other_id }
+  }
 
 // Returns an empty file system on a simulated disk of `capacity` blocks.
 pub fn FileSystem.new(capacity: u32, block_size: BlockSize = 4096) -> FileSystem {
@@ -38,6 +44,13 @@ pub fn FileSystem.new(capacity: u32, block_size: BlockSize = 4096) -> FileSystem
 // Saves an original, in place of any file with that name, and returns its version. It drops other
 // contents if it needs their blocks, and fails with :full, changing nothing, if that won't do.
 pub fn FileSystem.write(edit self, name: Str, bytes: [u8]) -> ignorable VersionId fails Error {
+  claim if succeeds {
+    @record(name) is some(:original(saved)) and saved.size == bytes.size
+  }
+
+  claim every other: Text { other == name or @record(other) == (old self).record(other) }
+  claim if fails { identical(self, old self) }
+
   id = @store.add_original(bytes, @version(name))
   @names[name] = id
   id
@@ -47,6 +60,13 @@ pub fn FileSystem.write(edit self, name: Str, bytes: [u8]) -> ignorable VersionI
 // names the old version, only the blocks that the edit touches are kept twice.
 pub fn FileSystem.write_at(edit self, name: Str, offset: Size, bytes: [u8]) -> ignorable VersionId
     fails Error {
+  claim if succeeds {
+    @record(name) is some(:original(_)) and @version(name) == result
+  }
+
+  claim every other: Text { other == name or @record(other) == (old self).record(other) }
+  claim if fails { identical(self, old self) }
+
   old_id = @find(name)
   if @store.versions.at(old_id) is :derived(_) { fail Error.not_original(name) }
   id = @store.add_edited(old_id, offset, bytes)
@@ -65,6 +85,15 @@ pub fn FileSystem.derive<E>(
   take recipe: Recipe,
   run: fn(Str, [List<u8>]) -> List<u8> fails E,
 ) -> ignorable VersionId fails Error | E {
+  claim if succeeds {
+    @record(name) is some(:derived(made)) and made.recipe == old recipe
+  }
+
+  claim every other: Text { other == name or @record(other) == (old self).record(other) }
+  claim if fails or (old self).record(name) is some(:original(_)) {
+    @record(name) == (old self).record(name)
+  }
+
   replaced = @version(name)
   if replaced is some(old_id) and @store.versions.at(old_id) is :original(_) {
     fail Error.is_original(name)
@@ -82,27 +111,54 @@ pub fn FileSystem.open<E>(
   name: Str,
   run: fn(Str, [List<u8>]) -> List<u8> fails E,
 ) -> List<u8> fails Error | E {
+  claim every file: Text { @record(file) == (old self).record(file) }
+  claim if succeeds and (old self).dropped_fingerprint(name) is some(recorded) {
+    result.size == recorded.size and crc.crc64(0, result) == recorded.checksum
+  }
+
   @store.open(@find(name), run)
 }
 
 // Drops contents, as a write would, until at least `count` blocks are free. If that's more than
 // `available_blocks`, it fails and drops nothing.
-pub fn FileSystem.make_room(edit self, count: Size) fails Error { @store.make_room(count) }
+pub fn FileSystem.make_room(edit self, count: Size) fails Error {
+  claim every file: Text { @record(file) == (old self).record(file) }
+  claim fails == (count > (old self).available_blocks())
+  claim if succeeds { @free_blocks() >= count } else { identical(self, old self) }
+
+  @store.make_room(count)
+}
 
 // Empties a derived file now, without waiting for the disk to fill up.
 pub fn FileSystem.drop_contents(edit self, name: Str) fails Error {
+  claim if succeeds { @dropped_fingerprint(name) is not none }
+  claim every file: Text { @record(file) == (old self).record(file) }
+
   id = @find(name)
   if @store.versions.at(id) is :original(_) { fail Error.is_original(name) }
   @store.drop_contents(id)
 }
 
 pub fn FileSystem.remove(edit self, name: Str) fails Error {
+  claim fails == ((old self).record(name) is none) and @record(name) is none
+  claim every other: Text { other == name or @record(other) == (old self).record(other) }
+
   id = @names.swap_remove(name) else fail Error.missing(name)
   @store.release(id)
 }
 
 // Gives a file a new name, in place of any other file with that name. It keeps its version.
 pub fn FileSystem.rename(edit self, name: Str, new_name: Str) fails Error {
+  claim if succeeds {
+    @record(new_name) == (old self).record(name)
+  } else {
+    identical(self, old self)
+  }
+
+  claim every other: Text {
+    other == name or other == new_name or @record(other) == (old self).record(other)
+  }
+
   id = @names.swap_remove(name) else fail Error.missing(name)
   if @names.put(new_name, id) is some(replaced) { @store.release(replaced) }
 }
@@ -140,3 +196,21 @@ pub fn FileSystem.free_blocks(self) -> Int { @store.disk.free_blocks() }
 pub fn FileSystem.available_blocks(self) -> Int { @store.available_blocks() }
 
 fn FileSystem.find(self, name: Str) -> VersionId { @version(name) else fail Error.missing(name) }
+
+// The rest is only for claims, and is never compiled.
+
+// What makes a file what it is: an original's size and blocks, or else its recipe and fingerprint.
+spec fn FileSystem.record(self, name: Str) -> versions.Version? {
+  @store.versions.named(try @names.get(name))
+}
+
+// The fingerprint of a file that's emptied.
+spec fn FileSystem.dropped_fingerprint(self, name: Str) -> Fingerprint? {
+  @store.versions.dropped_fingerprint(try @names.get(name))
+}
+
+pub proof fn FileSystem.every_file_has_a_route(self, name: Str) {
+  claim if @names.get(name) is some(id) { @store.versions.has_route(id) }
+
+  if @names.get(name) is some(id) { @store.versions.every_version_has_a_route(id) }
+}

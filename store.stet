@@ -17,12 +17,24 @@ pub fn Store.available_blocks(self) -> Int { @disk.free_blocks() + @queue.blocks
 
 // Drops contents until `needed` blocks are free. If that's impossible, it fails and drops nothing.
 pub fn Store.make_room(edit self, needed: Size) {
+  claim @versions.keeps_files(old @versions)
+  claim fails == (needed > (old self).available_blocks())
+  claim if succeeds { @disk.free_blocks() >= needed } else { identical(self, old self) }
+
   check_room(needed, @available_blocks())
   @drop_until_free(needed)
 }
 
 // Adds an original, in place of the version that had its name, if there was one.
 pub fn Store.add_original(edit self, bytes: [u8], replaced: VersionId?) -> VersionId {
+  proved require if replaced is some(old_id) { @versions.named(old_id) is not none }
+  claim if succeeds {
+    @versions.named(result) is some(:original(saved)) and saved.size == bytes.size
+  }
+
+  claim if succeeds { @versions.replaces(old @versions, replaced, result) }
+  claim if fails { identical(self, old self) }
+
   needed = @disk.blocks_for(bytes.size)
   if needed > @available_blocks() {
     regained = replaced.map(id => @original_blocks_freed_with(id)) else 0
@@ -37,6 +49,11 @@ pub fn Store.add_original(edit self, bytes: [u8], replaced: VersionId?) -> Versi
 // Adds an original that's an edited copy of another, in place of that one. The two share the blocks
 // that the edit doesn't touch.
 pub fn Store.add_edited(edit self, id: VersionId, offset: Size, bytes: [u8]) -> VersionId {
+  proved require @versions.named(id) is not none
+  claim if succeeds { @versions.named(result) is some(:original(_)) }
+  claim if succeeds { @versions.replaces(old @versions, id, result) }
+  claim if fails { identical(self, old self) }
+
   :original(before) = @versions.at(id) else panic("only an original is edited")
   if offset > before.size { fail Error.past_end(before.size) }
   is_needed = not @versions.dependents(id).is_empty()
@@ -60,6 +77,17 @@ pub fn Store.add_derived<E>(
   replaced: VersionId?,
   run: fn(Str, [List<u8>]) -> List<u8> fails E,
 ) -> VersionId {
+  proved require if replaced is some(old_id) { @versions.named(old_id) is not none }
+  claim if succeeds {
+    @versions.named(result) is some(:derived(made)) and made.recipe == old recipe
+  }
+
+  claim if succeeds {
+    @versions.replaces(old @versions, replaced, result)
+  } else {
+    @versions.keeps_files(old @versions)
+  }
+
   for input in recipe.inputs {
     if not @versions.has(input) { fail Error.unknown_input(input) }
   }
@@ -80,6 +108,11 @@ pub fn Store.add_derived<E>(
 
 // Records that a version has lost its name, and frees the blocks that are no longer needed.
 pub fn Store.release(edit self, id: VersionId) {
+  claim @versions.has_issued(id)
+  claim every other: VersionId {
+    other == id or @versions.named(other) == (old @versions).named(other)
+  }
+
   for (removed, version) in @versions.release(id) {
     @queue.remove(removed)
     if version.contents() is some(contents) { @disk.release(contents) }
@@ -92,6 +125,11 @@ pub fn Store.open<E>(
   id: VersionId,
   run: fn(Str, [List<u8>]) -> List<u8> fails E,
 ) -> List<u8> {
+  claim @versions.keeps_files(old @versions)
+  claim if succeeds and (old @versions).dropped_fingerprint(id) is some(recorded) {
+    Fingerprint.of(result) == recorded
+  }
+
   if @versions.at(id).contents() is some(contents) { return @disk.read(contents) }
 
   derived = copy @versions.derived_at(id)
@@ -103,11 +141,16 @@ pub fn Store.open<E>(
 
 // Frees a derived version's blocks, if it has any.
 pub fn Store.drop_contents(edit self, id: VersionId) {
+  claim @versions.dropped_fingerprint(id) is not none
+  claim @versions.keeps_files(old @versions)
+
   @queue.remove(id)
   if @versions.swap_contents(id, none) is some(contents) { @disk.release(contents) }
 }
 
 fn Store.drop_until_free(edit self, needed: Size) {
+  claim @versions.keeps_files(old @versions)
+
   while @disk.free_blocks() < needed {
     @drop_contents(@queue.best(@versions) else panic("the caller checked that there's room"))
   }
@@ -119,6 +162,8 @@ fn Store.run_recipe<E>(
   recipe: Recipe,
   run: fn(Str, [List<u8>]) -> List<u8> fails E,
 ) -> List<u8> {
+  claim @versions.keeps_files(old @versions)
+
   // An input is older than what's made from it, so sorting puts it first.
   emptied = @versions.emptied_inputs(recipe).sorted()
   var scratch = Scratch.new()
@@ -150,6 +195,8 @@ fn Store.read_inputs(self, recipe: Recipe, edit scratch: Scratch) -> List<List<u
 
 // Puts an emptied version's contents on the disk, dropping others for it if that would make room.
 fn Store.keep_if_possible(edit self, id: VersionId, bytes: [u8]) {
+  claim @versions.keeps_files(old @versions)
+
   needed = @disk.blocks_for(bytes.size)
   if needed > @available_blocks() { return }
   @drop_until_free(needed)
@@ -157,6 +204,8 @@ fn Store.keep_if_possible(edit self, id: VersionId, bytes: [u8]) {
 }
 
 fn Store.fill(edit self, id: VersionId, bytes: [u8]) {
+  claim @versions.keeps_files(old @versions)
+
   _ = @versions.swap_contents(id, @disk.store(bytes))
   @queue.add(@versions, id, @disk.blocks_for(bytes.size))
 }

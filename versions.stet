@@ -46,7 +46,7 @@ pub fn Version.contents(self) -> read Contents? {
 type Node { version: Version, is_named: Bool, dependents: Set<VersionId> }
 
 pub type Versions { nodes: Map<VersionId, Node> = Map(), next_number: Size = 0 }
-  claim every id, _ in @nodes { id.number < @next_number }
+  claim every id, _ in @nodes { @has_issued(id) }
   // Every input is still here, is older than what's made from it, and knows that it's needed.
   claim every id, node in @nodes {
     every input in node.version.inputs() {
@@ -94,9 +94,8 @@ pub fn Versions.rebuild_work(self, id: VersionId) -> Int {
 // Fills or empties a derived version, and returns what it had. An original's contents can't be
 // changed in this way.
 pub fn Versions.swap_contents(edit self, id: VersionId, take contents: Contents?) -> Contents? {
-  claim every other: VersionId {
-    @has(other) == (old self).has(other) and @named(other) == (old self).named(other)
-  }
+  claim @keeps_files(old self)
+  claim (@dropped_fingerprint(id) is none) == (old contents is not none)
 
   if edit @nodes[id].version is :derived(derived) {
     return replace(edit derived.contents, contents)
@@ -108,7 +107,7 @@ pub fn Versions.swap_contents(edit self, id: VersionId, take contents: Contents?
 // Adds a version, which counts as named until it's released.
 pub fn Versions.add(edit self, take version: Version) -> VersionId {
   proved require every input in version.inputs() { @has(input) }
-  claim not (old self).has(result) and @named(result) == (old version).record()
+  claim not (old self).has_issued(result) and @named(result) == (old version).record()
   claim every other: VersionId { other == result or @named(other) == (old self).named(other) }
 
   id = VersionId { number: @next_number }
@@ -134,6 +133,7 @@ pub fn Versions.add(edit self, take version: Version) -> VersionId {
 // Records that a version has lost its name. Removes and returns every version that's no longer
 // needed, which is none of them if a recipe still has this one as an input.
 pub fn Versions.release(edit self, id: VersionId) -> List<(VersionId, Version)> {
+  claim @has_issued(id)
   claim every other: VersionId { other == id or @named(other) == (old self).named(other) }
 
   @nodes[id].is_named = false
@@ -188,10 +188,39 @@ pub spec fn Version.record(self) -> Version {
   }
 }
 
+pub spec fn Versions.has_issued(self, id: VersionId) -> Bool { id.number < @next_number }
+
 // The record of a version that still has its name.
 pub spec fn Versions.named(self, id: VersionId) -> Version? {
   node = try @nodes.get(id)
   if node.is_named { node.version.record() } else { none }
+}
+
+// The fingerprint of a version that's emptied.
+pub spec fn Versions.dropped_fingerprint(self, id: VersionId) -> Fingerprint? {
+  :derived(derived) = (try @nodes.get(id)).version else return none
+  if derived.contents is none { derived.fingerprint } else { none }
+}
+
+// No version has come or gone, and each named one has the record that it had.
+pub spec fn Versions.keeps_files(self, before: Versions) -> Bool {
+  every id: VersionId {
+    @has(id) == before.has(id)
+      and @has_issued(id) == before.has_issued(id)
+      and @named(id) == before.named(id)
+  }
+}
+
+// `added` is a new named version, and no other has changed, apart from the one that it replaced.
+pub spec fn Versions.replaces(
+  self,
+  before: Versions,
+  replaced: VersionId?,
+  added: VersionId,
+) -> Bool {
+  @named(added) is not none and before.named(added) is none and every id: VersionId {
+    id == added or id == replaced or @named(id) == before.named(id)
+  }
 }
 
 // A version is stored, or all of its inputs have a route to stored data, with no cycle on the way.
