@@ -1,0 +1,23 @@
+import ./blocks { Disk }
+import ./versions { Versions }
+
+test "each refusal says what was wrong" {
+  var disk = Disk.new(0, 1), versions = Versions.new()
+  version = versions.add(:original(disk.store("")))
+
+  // The first checksum is CRC-64/XZ's published check value.
+  recorded = Fingerprint.of("123456789")
+  wrong = Mismatch { version, command: "blur", recorded, rebuilt: Fingerprint.of("") }
+  expect "{Error.mismatch(wrong)}"
+    == "\"blur\" rebuilt version 0 as 0 bytes with checksum "
+      + "0000000000000000, not 9 bytes with checksum 995dc9bbdf1939fa"
+
+  shortage = Shortage { needed_blocks: 1, available_blocks: 0 }
+  expect "{Error.full(shortage)}" == "the disk is full: 1 block needed, 0 available"
+  expect "{Error.missing("a")}" == "there is no file named a"
+  expect "{Error.unknown_input(version)}" == "the recipe's input, version 0, no longer exists"
+  expect "{Error.is_original("a")}" == "a is an original, which can't be made again"
+  expect "{Error.not_original("a")}"
+    == "a is made by a recipe, so it can only be replaced as a whole"
+  expect "{Error.past_end(4)}" == "the edit starts past the end of a file of 4 bytes"
+}
