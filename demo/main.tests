@@ -1,0 +1,18 @@
+import system { FakeLog, FakeStdout }
+
+test "the negative is rebuilt from the old logo" {
+  var stdout = FakeStdout.new()
+  code = with Console = edit stdout, Log = FakeLog.new() { main() }
+  expect code == 0
+  expect stdout.out.ends_with("""
+      (running enlarge)
+      (running invert)
+    ####..####
+    ####..####
+    ##......##
+    ##......##
+    ..........
+    ..........
+
+    """)
+}
