@@ -14,3 +14,17 @@
 5. Under pressure, what goes first is what frees the most blocks for the least rebuilding work, counting inputs that would need rebuilding too.
 6. Old blocks are kept for as long as a recipe needs them, and no longer.
 7. A write is refused only if dropping everything that can be remade wouldn't make room, and a refused write changes nothing.
+
+## Other rules
+- Names are any text, compared exactly. There are no folders.
+- `write` and `rename` replace whatever had the name, even an original. `derive` refuses to replace an original.
+- `write` always takes new blocks. Only `write_at` shares blocks with the old version.
+- `write_at` refuses a derived file, and an offset past the end, so files have no holes.
+- Every write and edit makes a new version, even if no byte changes. A rename doesn't.
+- A version id doesn't keep its version alive: only a name or a recipe does. An id means nothing in another file system.
+- An old version of a derived file, kept for another recipe, can be emptied like any other. An old version of an original can't.
+- Only contents take blocks. Names and recipes take none.
+- In a tie for dropping, the file with more blocks goes first, and then the older. A recipe with no work goes before all others, and a file with no blocks is never chosen.
+- A file that has just been derived or rebuilt is put on the disk, and others are dropped for it, even ones that cost more to remake. If that can't make room, nothing is dropped and it stays emptied, so `derive` and `open` never fail for lack of space.
+- An input that's rebuilt along the way is kept only if there are free blocks for it. It stays even if the call then fails.
+- After a mismatch or a failed routine, the file stays emptied, with its recipe, and can be opened again.
