@@ -35,10 +35,12 @@ pub type FileSystem { names: Map<Text, VersionId>, store: Store }
   claim every name, id in @names {
     every other, other_id in @names { name == other or id != other_id }
   }
+  // No call changes a version that's still here, even one that has lost its name.
+  claim every method { @store.versions.keeps_records(old @store.versions) }
 
 // Returns an empty file system on a simulated disk of `capacity` blocks.
 pub fn FileSystem.new(capacity: u32, block_size: BlockSize = 4096) -> FileSystem {
-  FileSystem { names: Map(), store: Store.new(blocks.Disk.new(capacity, block_size)) }
+  FileSystem { names: Map(), store: Store.new(capacity, block_size) }
 }
 
 // Saves an original, in place of any file with that name, and returns its version. It drops other

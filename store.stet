@@ -1,5 +1,5 @@
 // Keeps the versions' contents on the disk. It knows versions only by id, and not by name.
-import ./blocks { Contents, Disk }
+import ./blocks { BlockSize, Contents, Disk }
 import ./drop_queue { DropQueue }
 import ./errors { Error, Mismatch, Shortage }
 import ./fingerprint { Fingerprint }
@@ -7,8 +7,18 @@ import ./scratch { Scratch }
 import ./versions { Derived, Recipe, VersionId, Versions }
 
 pub type Store { pub readonly disk: Disk, pub readonly versions: Versions, queue: DropQueue }
+  // The disk counts as a block's holders just the versions that have it. So a block is never free
+  // while a version has it, and never in use while none does.
+  claim every block: u32 { @disk.holders_of(block) == @versions.holders_of(block) }
+  claim every id: VersionId {
+    if @versions.get(id) is some(version) and version.contents() is some(contents) {
+      @disk.has_blocks_of(contents)
+    }
+  }
+  claim every method { @versions.keeps_records(old @versions) }
 
-pub fn Store.new(take disk: Disk) -> Store {
+pub fn Store.new(capacity: u32, block_size: BlockSize) -> Store {
+  disk = Disk.new(capacity, block_size)
   Store { disk, versions: Versions.new(), queue: DropQueue.new() }
 }
 
@@ -59,13 +69,25 @@ pub fn Store.add_edited(edit self, id: VersionId, offset: Size, bytes: [u8]) -> 
   is_needed = not @versions.dependents(id).is_empty()
   @make_room(@disk.blocks_to_patch(before, offset, bytes.size, will_share: is_needed))
 
+  prove @versions.get(id) == (old @versions).get(id)
+
   // If no recipe needs the old version, the new one takes over its blocks.
   var contents = match take @versions.release(id).pop() {
     some((_, :original(unneeded))) => unneeded
     else => @disk.share(@versions.at(id).contents() else panic("an original has contents"))
   }
 
+  prove (old @versions).get(id) == :original(contents)
+  prove every block: u32 {
+    @disk.holders_of(block) == @versions.holders_of(block) + Int(contents.blocks.has(block))
+  }
+
   @disk.patch(edit contents, offset, bytes)
+  prove every block: u32 {
+    @disk.holders_of(block) == @versions.holders_of(block) + Int(contents.blocks.has(block))
+  }
+
+  proof @versions.counts_each_holder()
   @versions.add(:original(contents))
 }
 
@@ -110,13 +132,26 @@ pub fn Store.add_derived<E>(
 pub fn Store.release(edit self, id: VersionId) {
   claim @versions.has_issued(id)
   claim every other: VersionId {
-    other == id or @versions.named(other) == (old @versions).named(other)
+    @versions.is_named(other) == (other != id and (old @versions).is_named(other))
   }
 
-  for (removed, version) in @versions.release(id) {
-    @queue.remove(removed)
+  claim every other: VersionId {
+    not @versions.has(other) or @versions.get(other) == (old @versions).get(other)
+  }
+
+  removed = @versions.release(id)
+  for at, (gone, version) in removed {
+    invariant @disk.block_size == old @disk.block_size
+    invariant every block: u32 {
+      @disk.holders_of(block)
+        == (old @disk).holders_of(block) - removed[..at].count(done => done.1.holds(block))
+    }
+
+    @queue.remove(gone)
     if version.contents() is some(contents) { @disk.release(contents) }
   }
+
+  proof @versions.counts_each_holder()
 }
 
 // Returns a version's contents, rebuilding them if they were dropped.
@@ -142,6 +177,10 @@ pub fn Store.open<E>(
 // Frees a derived version's blocks, if it has any.
 pub fn Store.drop_contents(edit self, id: VersionId) {
   claim @versions.dropped_fingerprint(id) is not none
+  claim every other: VersionId {
+    other == id or @versions.get(other) == (old @versions).get(other)
+  }
+
   claim @versions.keeps_files(old @versions)
 
   @queue.remove(id)
@@ -150,6 +189,8 @@ pub fn Store.drop_contents(edit self, id: VersionId) {
 
 fn Store.drop_until_free(edit self, needed: Size) {
   claim @versions.keeps_files(old @versions)
+  claim @disk.free_blocks() >= needed
+  claim @versions.only_empties(old @versions)
 
   while @disk.free_blocks() < needed {
     @drop_contents(@queue.best(@versions) else panic("the caller checked that there's room"))
@@ -163,6 +204,10 @@ fn Store.run_recipe<E>(
   run: fn(Str, [List<u8>]) -> List<u8> fails E,
 ) -> List<u8> {
   claim @versions.keeps_files(old @versions)
+  claim every id: VersionId {
+    @versions.get(id) == (old @versions).get(id)
+      or any input in recipe.inputs { id.is_at_most(input) }
+  }
 
   // An input is older than what's made from it, so sorting puts it first.
   emptied = @versions.emptied_inputs(recipe).sorted()
@@ -170,7 +215,12 @@ fn Store.run_recipe<E>(
   scratch.plan_uses(recipe.inputs)
   for id in emptied { scratch.plan_uses(@versions.at(id).inputs()) }
 
-  for id in emptied {
+  for at, id in emptied {
+    invariant @versions.keeps_files(old @versions)
+    invariant every other: VersionId {
+      @versions.get(other) == (old @versions).get(other) or emptied[..at].has(other)
+    }
+
     derived = @versions.derived_at(id)
     bytes = run(derived.recipe.command, @read_inputs(derived.recipe, edit scratch))
     check_rebuilt(id, derived, bytes)
@@ -195,6 +245,7 @@ fn Store.read_inputs(self, recipe: Recipe, edit scratch: Scratch) -> List<List<u
 
 // Puts an emptied version's contents on the disk, dropping others for it if that would make room.
 fn Store.keep_if_possible(edit self, id: VersionId, bytes: [u8]) {
+  proved require @versions.dropped_fingerprint(id) is not none
   claim @versions.keeps_files(old @versions)
 
   needed = @disk.blocks_for(bytes.size)
@@ -204,6 +255,11 @@ fn Store.keep_if_possible(edit self, id: VersionId, bytes: [u8]) {
 }
 
 fn Store.fill(edit self, id: VersionId, bytes: [u8]) {
+  proved require @versions.dropped_fingerprint(id) is not none
+  claim every other: VersionId {
+    other == id or @versions.get(other) == (old @versions).get(other)
+  }
+
   claim @versions.keeps_files(old @versions)
 
   _ = @versions.swap_contents(id, @disk.store(bytes))

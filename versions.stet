@@ -53,8 +53,20 @@ pub type Versions { nodes: Map<VersionId, Node> = Map(), next_number: Size = 0 }
       input.number < id.number and @nodes.get(input) is some(used) and used.dependents.has(id)
     }
   }
+  // No version is listed as a dependent unless it really is one.
+  claim every id, node in @nodes {
+    every dependent in node.dependents {
+      @nodes.get(dependent) is some(user) and user.version.inputs().has(id)
+    }
+  }
+  claim every method { @keeps_records(old self) }
 
-pub fn Versions.new() -> Versions { Versions {} }
+pub fn Versions.new() -> Versions {
+  claim every id: VersionId { not result.has(id) }
+  claim every block: u32 { result.holders_of(block) == 0 }
+
+  Versions {}
+}
 
 pub fn Versions.has(self, id: VersionId) -> Bool { @nodes.has(id) }
 
@@ -73,9 +85,26 @@ pub fn Versions.is_emptied(self, id: VersionId) -> Bool { @at(id).contents() is 
 // Returns the versions that have to be rebuilt before a recipe can run: its emptied inputs, their
 // emptied inputs, and so on.
 pub fn Versions.emptied_inputs(self, recipe: Recipe) -> List<VersionId> {
+  claim result.all_distinct(id => id)
+  claim every id in result {
+    @dropped_fingerprint(id) is not none and any input in recipe.inputs { id.is_at_most(input) }
+  }
+
   var found = Set<VersionId>(), done = 0, inputs = recipe.inputs[..]
   loop {
+    invariant every id in found {
+      @dropped_fingerprint(id) is not none and any input in recipe.inputs { id.is_at_most(input) }
+    }
+
+    invariant every id in inputs {
+      any input in recipe.inputs { id.is_at_most(input) }
+    }
+
     for input in inputs {
+      invariant every id in found {
+        @dropped_fingerprint(id) is not none and any top in recipe.inputs { id.is_at_most(top) }
+      }
+
       if @is_emptied(input) { found.add(input) }
     }
 
@@ -95,7 +124,14 @@ pub fn Versions.rebuild_work(self, id: VersionId) -> Int {
 // changed in this way.
 pub fn Versions.swap_contents(edit self, id: VersionId, take contents: Contents?) -> Contents? {
   claim @keeps_files(old self)
-  claim (@dropped_fingerprint(id) is none) == (old contents is not none)
+  claim (old self).get(id) is some(:derived(before))
+    and result == before.contents
+    and @get(id) == :derived(Derived { ..before, contents })
+  claim every other: VersionId { other == id or @get(other) == (old self).get(other) }
+  claim every block: u32 {
+    @holders_of(block) + Int((old self).holds(id, block))
+      == (old self).holders_of(block) + Int(@holds(id, block))
+  }
 
   if edit @nodes[id].version is :derived(derived) {
     return replace(edit derived.contents, contents)
@@ -107,8 +143,15 @@ pub fn Versions.swap_contents(edit self, id: VersionId, take contents: Contents?
 // Adds a version, which counts as named until it's released.
 pub fn Versions.add(edit self, take version: Version) -> VersionId {
   proved require every input in version.inputs() { @has(input) }
-  claim not (old self).has_issued(result) and @named(result) == (old version).record()
-  claim every other: VersionId { other == result or @named(other) == (old self).named(other) }
+  claim not (old self).has_issued(result) and @get(result) == version and @is_named(result)
+  claim every other: VersionId {
+    other == result
+      or (@get(other) == (old self).get(other) and @is_named(other) == (old self).is_named(other))
+  }
+
+  claim every block: u32 {
+    @holders_of(block) == (old self).holders_of(block) + Int(version.holds(block))
+  }
 
   id = VersionId { number: @next_number }
   @next_number += 1
@@ -118,10 +161,13 @@ pub fn Versions.add(edit self, take version: Version) -> VersionId {
     invariant every other, before in old @nodes {
       @nodes[other].version == before.version
         and @nodes[other].is_named == before.is_named
-        and every dependent in before.dependents { @nodes[other].dependents.has(dependent) }
+        and every dependent: VersionId {
+          @nodes[other].dependents.has(dependent)
+            == (before.dependents.has(dependent) or (dependent == id and inputs[..at].has(other)))
+        }
     }
 
-    invariant every i in 0..at { @nodes[inputs[i]].dependents.has(id) }
+    invariant every block: u32 { holders_in(@nodes, block) == holders_in(old @nodes, block) }
 
     @nodes[input].dependents.add(id)
   }
@@ -134,12 +180,36 @@ pub fn Versions.add(edit self, take version: Version) -> VersionId {
 // needed, which is none of them if a recipe still has this one as an input.
 pub fn Versions.release(edit self, id: VersionId) -> List<(VersionId, Version)> {
   claim @has_issued(id)
-  claim every other: VersionId { other == id or @named(other) == (old self).named(other) }
+  claim every other: VersionId {
+    @is_named(other) == (other != id and (old self).is_named(other))
+  }
+
+  claim @is_rest_of(old self, result)
+  claim every other: VersionId { not @has(other) or @get(other) == (old self).get(other) }
+  claim if (old self).at(id) is :original(_) {
+    result.size == Int((old self).dependents(id).is_empty())
+      and every (gone, _) in result { gone == id }
+  }
 
   @nodes[id].is_named = false
 
   var removed = List<(VersionId, Version)>(), to_check: List<VersionId> = [id]
   while to_check.pop() is some(next) {
+    invariant @next_number == old @next_number
+    invariant every other: VersionId {
+      @is_named(other) == (other != id and (old self).is_named(other))
+    }
+
+    invariant @is_rest_of(old self, removed)
+    invariant if (old self).at(id) is :original(_) {
+      (every other in to_check { other == id })
+        and (every (gone, _) in removed { gone == id })
+        and removed.size == Int(not @has(id))
+        and (to_check.has(id) or @has(id) == not (old self).dependents(id).is_empty())
+        and (@has(id) or (old self).dependents(id).is_empty())
+        and (not @has(id) or @dependents(id).is_empty() == (old self).dependents(id).is_empty())
+    }
+
     node = @nodes.get(next) else continue
     if node.is_named or not node.dependents.is_empty() { continue }
     version = @remove(next)
@@ -170,11 +240,36 @@ pub fn Versions.released_with(self, id: VersionId) -> List<VersionId> {
 
 fn Versions.remove(edit self, id: VersionId) -> Version {
   proved require @nodes.get(id) is some(unneeded) and unneeded.dependents.is_empty()
-  claim every other: VersionId { other == id or @named(other) == (old self).named(other) }
-  claim not @has(id)
+  claim not @has(id) and result == (old self).at(id) and @next_number == old @next_number
+  claim every other: VersionId {
+    other == id
+      or (@get(other) == (old self).get(other) and @is_named(other) == (old self).is_named(other))
+  }
+
+  claim every block: u32 {
+    @holders_of(block) == (old self).holders_of(block) - Int(result.holds(block))
+  }
 
   node = @nodes.swap_remove(id) else panic("only a version that exists is removed")
-  for input in node.version.inputs() { @nodes[input].dependents.swap_remove(id) }
+  spec rest = @nodes
+  inputs = node.version.inputs()
+  for at, input in inputs {
+    invariant every other: VersionId { @nodes.has(other) == rest.has(other) }
+    invariant every other, before in rest {
+      @nodes[other].version == before.version
+        and @nodes[other].is_named == before.is_named
+        and every dependent: VersionId {
+          @nodes[other].dependents.has(dependent)
+            == (before.dependents.has(dependent)
+              and not (dependent == id and inputs[..at].has(other)))
+        }
+    }
+
+    invariant every block: u32 { holders_in(@nodes, block) == holders_in(rest, block) }
+
+    @nodes[input].dependents.swap_remove(id)
+  }
+
   node.version
 }
 
@@ -190,10 +285,59 @@ pub spec fn Version.record(self) -> Version {
 
 pub spec fn Versions.has_issued(self, id: VersionId) -> Bool { id.number < @next_number }
 
+pub spec fn Versions.get(self, id: VersionId) -> Version? { (try @nodes.get(id)).version }
+
+pub spec fn Versions.is_named(self, id: VersionId) -> Bool {
+  @nodes.get(id) is some(node) and node.is_named
+}
+
 // The record of a version that still has its name.
 pub spec fn Versions.named(self, id: VersionId) -> Version? {
   node = try @nodes.get(id)
   if node.is_named { node.version.record() } else { none }
+}
+
+pub spec fn Version.holds(self, block: u32) -> Bool {
+  @contents() is some(contents) and contents.blocks.has(block)
+}
+
+pub spec fn Versions.holds(self, id: VersionId, block: u32) -> Bool {
+  @get(id) is some(version) and version.holds(block)
+}
+
+// The number of versions whose contents have this block.
+pub spec fn Versions.holders_of(self, block: u32) -> Int { holders_in(@nodes, block) }
+
+spec fn holders_in(nodes: Map<VersionId, Node>, block: u32) -> Int {
+  nodes.entry_list().count(entry => entry.value.version.holds(block))
+}
+
+// An id never comes to mean something else, whether or not its version still has a name.
+pub spec fn Versions.keeps_records(self, before: Versions) -> Bool {
+  @next_number >= before.next_number and every id: VersionId {
+    if @get(id) is some(now) and before.has_issued(id) {
+      before.get(id) is some(was) and now.record() == was.record()
+    }
+  }
+}
+
+// These versions and the removed ones together are just the ones that there were before.
+pub spec fn Versions.is_rest_of(self, before: Versions, removed: [(VersionId, Version)]) -> Bool {
+  (every (id, version) in removed { before.get(id) == version and not @has(id) })
+    and (every id: VersionId {
+      @get(id) == before.get(id) or any (gone, _) in removed { gone == id }
+    })
+    and every block: u32 {
+      before.holders_of(block) == @holders_of(block) + removed.count(gone => gone.1.holds(block))
+    }
+}
+
+pub proof fn Versions.counts_each_holder(self) {
+  claim every id: VersionId {
+    if @get(id) is some(version) and version.contents() is some(contents) {
+      every block in contents.blocks { @holders_of(block) > 0 }
+    }
+  }
 }
 
 // The fingerprint of a version that's emptied.
@@ -202,12 +346,21 @@ pub spec fn Versions.dropped_fingerprint(self, id: VersionId) -> Fingerprint? {
   if derived.contents is none { derived.fingerprint } else { none }
 }
 
-// No version has come or gone, and each named one has the record that it had.
+// No version has come or gone, or lost its name, and each has the record that it had.
 pub spec fn Versions.keeps_files(self, before: Versions) -> Bool {
-  every id: VersionId {
+  @next_number == before.next_number and every id: VersionId {
     @has(id) == before.has(id)
-      and @has_issued(id) == before.has_issued(id)
-      and @named(id) == before.named(id)
+      and @is_named(id) == before.is_named(id)
+      and if @has(id) { @at(id).record() == before.at(id).record() }
+  }
+}
+
+pub spec fn VersionId.is_at_most(self, other: VersionId) -> Bool { @number <= other.number }
+
+// Every version is as it was, or else has been emptied.
+pub spec fn Versions.only_empties(self, before: Versions) -> Bool {
+  every id: VersionId {
+    @get(id) == before.get(id) or @dropped_fingerprint(id) is not none
   }
 }
 
