@@ -4,7 +4,13 @@
 pub type BlockSize = Size where it > 0
 
 // Says where some bytes are on the disk. Whoever holds one has to give it back with `release`.
-pub type Contents { pub readonly size: Size, pub readonly blocks: List<u32> }
+pub type Contents {
+  pub readonly size: Size,
+  pub readonly blocks: List<u32>,
+  // What was written, which only claims can read. `Disk.has` says that the blocks really hold it.
+  pub readonly written: ProofOnly<List<u8>>,
+}
+  claim @written.size == @size
   claim has_no_repeats(@blocks)
 
 pub type Disk {
@@ -17,7 +23,7 @@ pub type Disk {
   // The blocks in `bytes` that have no holder.
   vacant: List<u32> = [],
 }
-  claim @holders.size <= @capacity
+  claim @holders.size <= @capacity and @bytes.size == @holders.size * @block_size
   // A block is only handed out while nobody holds it, and every such block can be.
   claim every block in @vacant { block < @holders.size and @holders[block] == 0 }
   claim has_no_repeats(@vacant)
@@ -39,7 +45,11 @@ pub fn Disk.blocks_for(self, size: Size) -> Size { size.ceil_div(@block_size) }
 
 pub fn Disk.store(edit self, bytes: [u8]) -> Contents {
   require @blocks_for(bytes.size) <= @free_blocks()
-  claim result.size == bytes.size and @has_blocks_of(result)
+  claim result.written == bytes and @has(result)
+  claim every block: u32 {
+    (old self).holders_of(block) == 0 or @bytes_of(block) == (old self).bytes_of(block)
+  }
+
   claim @free_blocks() == (old self).free_blocks() - result.blocks.size
   claim every block in result.blocks { (old self).holders_of(block) == 0 }
   claim every block: u32 {
@@ -58,16 +68,32 @@ pub fn Disk.store(edit self, bytes: [u8]) -> Contents {
       @holders_of(block) == (old self).holders_of(block) + Int(blocks.has(block))
     }
 
+    invariant every block: u32 {
+      (old self).holders_of(block) == 0 or @bytes_of(block) == (old self).bytes_of(block)
+    }
+
+    invariant identical(
+      _rest,
+      bytes[min(blocks.size * @block_size, bytes.size)..].chunks(@block_size),
+    )
+    invariant every i, block in blocks { @has_piece(block, bytes, i) }
+
+    prove piece == bytes[blocks.size * @block_size..].first_items(@block_size)
     blocks.push(@store_block(piece))
   }
 
-  Contents { size: bytes.size, blocks }
+  Contents { size: bytes.size, blocks, written: proof_only(bytes) }
 }
 
 pub fn Disk.read(self, contents: Contents) -> List<u8> {
+  proved require @has(contents)
+  claim result == contents.written
+
   var bytes = List<u8>()
   bytes.reserve_exact(contents.size)
-  for block in contents.blocks {
+  for at, block in contents.blocks {
+    invariant bytes == contents.written[..min(at * @block_size, contents.size)]
+
     start = @start_of(block)
     bytes.extend(@bytes[start..start + min(@block_size, contents.size - bytes.size)])
   }
@@ -76,6 +102,7 @@ pub fn Disk.read(self, contents: Contents) -> List<u8> {
 }
 
 pub fn Disk.release(edit self, contents: Contents) {
+  claim every block: u32 { @bytes_of(block) == (old self).bytes_of(block) }
   claim every block: u32 {
     @holders_of(block) == (old self).holders_of(block) - Int(contents.blocks.has(block))
   }
@@ -111,6 +138,7 @@ pub fn Disk.blocks_freed_by(self, released: [read Contents]) -> Int {
 // Returns contents that read the same, and take no more blocks until one of the two is patched.
 pub fn Disk.share(edit self, contents: Contents) -> Contents {
   proved require every block in contents.blocks { @holders_of(block) > 0 }
+  claim every block: u32 { @bytes_of(block) == (old self).bytes_of(block) }
   claim result == contents and @free_blocks() == (old self).free_blocks()
   claim every block: u32 {
     @holders_of(block) == (old self).holders_of(block) + Int(contents.blocks.has(block))
@@ -149,8 +177,15 @@ pub fn Disk.blocks_to_patch(
 pub fn Disk.patch(edit self, edit contents: Contents, offset: Size, bytes: [u8]) {
   require offset <= contents.size
   require @blocks_to_patch(contents, offset, bytes.size, false) <= @free_blocks()
-  proved require @has_blocks_of(contents)
-  claim @has_blocks_of(contents) and contents.size == max(old contents.size, offset + bytes.size)
+  proved require @has(contents)
+  claim @has(contents) and contents.written == patched(old contents.written, offset, bytes)
+
+  // A block is only written to if nobody else holds it.
+  claim every block: u32 {
+    (old self).holders_of(block) == Int((old contents).blocks.has(block))
+      or @bytes_of(block) == (old self).bytes_of(block)
+  }
+
   claim @free_blocks()
     == (old self).free_blocks()
       - (old self).blocks_to_patch(old contents, offset, bytes.size, false)
@@ -164,6 +199,8 @@ pub fn Disk.patch(edit self, edit contents: Contents, offset: Size, bytes: [u8])
   }
 
   spec before = contents.blocks
+  spec was = contents.written
+  spec after = patched(was, offset, bytes)
   spec first = offset / @block_size
   spec var next = first
   var done = 0
@@ -181,6 +218,15 @@ pub fn Disk.patch(edit self, edit contents: Contents, offset: Size, bytes: [u8])
         + max(next - before.size, 0)
     invariant @capacity == old @capacity and @block_size == old @block_size
     invariant has_no_repeats(contents.blocks)
+    invariant every block: u32 {
+      (old self).holders_of(block) == Int(before.has(block))
+        or @bytes_of(block) == (old self).bytes_of(block)
+    }
+
+    invariant every i, block in contents.blocks {
+      if i < next { @has_piece(block, after, i) } else { @has_piece(block, was, i) }
+    }
+
     invariant every block in contents.blocks {
       @holders_of(block) > 0
         and ((old contents).blocks.has(block) or (old self).holders_of(block) == 0)
@@ -206,8 +252,7 @@ pub fn Disk.patch(edit self, edit contents: Contents, offset: Size, bytes: [u8])
       contents.blocks.push(@store_block(piece))
     } else {
       contents.blocks[index] = @unshare(contents.blocks[index])
-      start = @start_of(contents.blocks[index]) + skipped
-      @bytes[start..start + piece.size].copy_from(piece)
+      @write_in(contents.blocks[index], skipped, piece)
     }
 
     done += piece.size
@@ -215,13 +260,18 @@ pub fn Disk.patch(edit self, edit contents: Contents, offset: Size, bytes: [u8])
   }
 
   contents.size = max(contents.size, offset + bytes.size)
+  contents.written = proof_only(after)
 }
 
 // Trades one holder's claim on a block for a block with the same bytes and no other holder.
 fn Disk.unshare(edit self, block: u32) -> u32 {
   proved require @holders_of(block) > 0
   proved require @holders_of(block) == 1 or @free_blocks() > 0
-  claim @holders_of(result) == 1
+  claim @holders_of(result) == 1 and @bytes_of(result) == (old self).bytes_of(block)
+  claim every other: u32 {
+    other == result or @bytes_of(other) == (old self).bytes_of(other)
+  }
+
   claim if (old self).holders_of(block) == 1 {
     result == block
   } else {
@@ -245,7 +295,12 @@ fn Disk.start_of(self, block: u32) -> Int { Int(block) * @block_size }
 // Takes a free block, and puts `piece` at its start.
 fn Disk.store_block(edit self, piece: [u8]) -> u32 {
   proved require @free_blocks() > 0
-  claim (old self).holders_of(result) == 0
+  proved require piece.size <= @block_size
+  claim (old self).holders_of(result) == 0 and @bytes_of(result)[..piece.size] == piece
+  claim every other: u32 {
+    other == result or @bytes_of(other) == (old self).bytes_of(other)
+  }
+
   claim @free_blocks() == (old self).free_blocks() - 1
   claim every block: u32 {
     @holders_of(block) == (old self).holders_of(block) + Int(block == result)
@@ -253,8 +308,7 @@ fn Disk.store_block(edit self, piece: [u8]) -> u32 {
 
   if @vacant.pop() is some(block) {
     @holders[block] = 1
-    start = @start_of(block)
-    @bytes[start..start + piece.size].copy_from(piece)
+    @write_in(block, 0, piece)
     return block
   }
 
@@ -264,16 +318,57 @@ fn Disk.store_block(edit self, piece: [u8]) -> u32 {
   u32(@holders.size - 1)
 }
 
+fn Disk.write_in(edit self, block: u32, skipped: Size, piece: [u8]) {
+  proved require @holders_of(block) > 0 and skipped + piece.size <= @block_size
+  claim @holders == old @holders and @vacant == old @vacant
+  claim @bytes_of(block) == patched((old self).bytes_of(block), skipped, piece)
+  claim every other: u32 {
+    other == block or @bytes_of(other) == (old self).bytes_of(other)
+  }
+
+  start = @start_of(block) + skipped
+  @bytes[start..start + piece.size].copy_from(piece)
+}
+
 // The rest is only for claims, and is never compiled.
 
 pub spec fn Disk.holders_of(self, block: Int) -> Int {
   if 0 <= block < @holders.size { @holders[block] } else { 0 }
 }
 
-// The contents have as many blocks as their size takes, and none of those is free.
-pub spec fn Disk.has_blocks_of(self, contents: Contents) -> Bool {
+// A block that has never been used counts as zeros.
+pub spec fn Disk.bytes_of(self, block: u32) -> [u8] {
+  opaque
+
+  claim result.size == @block_size
+
+  if block >= @holders.size { return repeated_byte(0, @block_size) }
+  @bytes[block * @block_size..block * @block_size + @block_size]
+}
+
+// The contents' blocks aren't free, and hold what was written, in order.
+pub spec fn Disk.has(self, contents: Contents) -> Bool {
   contents.blocks.size == contents.size.ceil_div(@block_size)
-    and every block in contents.blocks { @holders_of(block) > 0 }
+    and every i, block in contents.blocks {
+      @holders_of(block) > 0 and @has_piece(block, contents.written, i)
+    }
+}
+
+spec fn Disk.has_piece(self, block: u32, whole: [u8], index: Int) -> Bool {
+  is_piece(@bytes_of(block), whole, index * @block_size)
+}
+
+// A block's bytes are those of `whole` from `start` on, as far as it goes.
+spec fn is_piece(bytes: [u8], whole: [u8], start: Int) -> Bool {
+  opaque
+  start >= 0 and every k in 0..min(bytes.size, whole.size - start) { bytes[k] == whole[start + k] }
+}
+
+// What a file reads as after `bytes` are written at an offset inside it, or at its end.
+pub spec fn patched(before: [u8], offset: Int, bytes: [u8]) -> [u8] {
+  require 0 <= offset <= before.size
+
+  before[..offset] + bytes + before[min(offset + bytes.size, before.size)..]
 }
 
 spec fn has_no_repeats(blocks: [u32]) -> Bool {

@@ -47,7 +47,7 @@ pub fn FileSystem.new(capacity: u32, block_size: BlockSize = 4096) -> FileSystem
 // contents if it needs their blocks, and fails with :full, changing nothing, if that won't do.
 pub fn FileSystem.write(edit self, name: Str, bytes: [u8]) -> ignorable VersionId fails Error {
   claim if succeeds {
-    @record(name) is some(:original(saved)) and saved.size == bytes.size
+    @record(name) is some(:original(saved)) and saved.written == bytes
   }
 
   claim every other: Text { other == name or @record(other) == (old self).record(other) }
@@ -63,7 +63,11 @@ pub fn FileSystem.write(edit self, name: Str, bytes: [u8]) -> ignorable VersionI
 pub fn FileSystem.write_at(edit self, name: Str, offset: Size, bytes: [u8]) -> ignorable VersionId
     fails Error {
   claim if succeeds {
-    @record(name) is some(:original(_)) and @version(name) == result
+    (old self).record(name) is some(:original(was))
+      and offset <= was.size
+      and @record(name) is some(:original(saved))
+      and saved.written == blocks.patched(was.written, offset, bytes)
+      and @version(name) == result
   }
 
   claim every other: Text { other == name or @record(other) == (old self).record(other) }
@@ -114,6 +118,10 @@ pub fn FileSystem.open<E>(
   run: fn(Str, [List<u8>]) -> List<u8> fails E,
 ) -> List<u8> fails Error | E {
   claim every file: Text { @record(file) == (old self).record(file) }
+  claim if (old self).record(name) is some(:original(saved)) {
+    succeeds and result == saved.written
+  }
+
   claim if succeeds and (old self).dropped_fingerprint(name) is some(recorded) {
     result.size == recorded.size and crc.crc64(0, result) == recorded.checksum
   }

@@ -1,5 +1,5 @@
 // Keeps the versions' contents on the disk. It knows versions only by id, and not by name.
-import ./blocks { BlockSize, Contents, Disk }
+import ./blocks { BlockSize, Contents, Disk, patched }
 import ./drop_queue { DropQueue }
 import ./errors { Error, Mismatch, Shortage }
 import ./fingerprint { Fingerprint }
@@ -12,7 +12,7 @@ pub type Store { pub readonly disk: Disk, pub readonly versions: Versions, queue
   claim every block: u32 { @disk.holders_of(block) == @versions.holders_of(block) }
   claim every id: VersionId {
     if @versions.get(id) is some(version) and version.contents() is some(contents) {
-      @disk.has_blocks_of(contents)
+      @disk.has(contents)
     }
   }
   claim every method { @versions.keeps_records(old @versions) }
@@ -39,7 +39,7 @@ pub fn Store.make_room(edit self, needed: Size) {
 pub fn Store.add_original(edit self, bytes: [u8], replaced: VersionId?) -> VersionId {
   proved require if replaced is some(old_id) { @versions.named(old_id) is not none }
   claim if succeeds {
-    @versions.named(result) is some(:original(saved)) and saved.size == bytes.size
+    @versions.named(result) is some(:original(saved)) and saved.written == bytes
   }
 
   claim if succeeds { @versions.replaces(old @versions, replaced, result) }
@@ -60,7 +60,13 @@ pub fn Store.add_original(edit self, bytes: [u8], replaced: VersionId?) -> Versi
 // that the edit doesn't touch.
 pub fn Store.add_edited(edit self, id: VersionId, offset: Size, bytes: [u8]) -> VersionId {
   proved require @versions.named(id) is not none
-  claim if succeeds { @versions.named(result) is some(:original(_)) }
+  claim if succeeds {
+    (old @versions).get(id) is some(:original(was))
+      and offset <= was.size
+      and @versions.named(result) is some(:original(saved))
+      and saved.written == patched(was.written, offset, bytes)
+  }
+
   claim if succeeds { @versions.replaces(old @versions, id, result) }
   claim if fails { identical(self, old self) }
 
@@ -142,6 +148,7 @@ pub fn Store.release(edit self, id: VersionId) {
   removed = @versions.release(id)
   for at, (gone, version) in removed {
     invariant @disk.block_size == old @disk.block_size
+    invariant every block: u32 { @disk.bytes_of(block) == (old @disk).bytes_of(block) }
     invariant every block: u32 {
       @disk.holders_of(block)
         == (old @disk).holders_of(block) - removed[..at].count(done => done.1.holds(block))
@@ -161,6 +168,10 @@ pub fn Store.open<E>(
   run: fn(Str, [List<u8>]) -> List<u8> fails E,
 ) -> List<u8> {
   claim @versions.keeps_files(old @versions)
+  claim if (old @versions).get(id) is some(version) and version.contents() is some(contents) {
+    succeeds and result == contents.written
+  }
+
   claim if succeeds and (old @versions).dropped_fingerprint(id) is some(recorded) {
     Fingerprint.of(result) == recorded
   }
