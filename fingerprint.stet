@@ -5,6 +5,8 @@ import crc
 pub data Fingerprint { size: Size, checksum: u64 }
 
 pub fn Fingerprint.of(bytes: [u8]) -> Fingerprint {
+  claim result.matches(bytes)
+
   Fingerprint { size: bytes.size, checksum: crc.crc64(0, bytes) }
 }
 
@@ -12,4 +14,8 @@ Fingerprint is Shown {
   fn text(self) -> Text {
     "{@size.with_noun("byte", "bytes")} with checksum {@checksum.hex(16)}"
   }
+}
+
+pub spec fn Fingerprint.matches(self, bytes: [u8]) -> Bool {
+  @size == bytes.size and @checksum == crc.crc64_of(0, bytes)
 }

@@ -95,6 +95,15 @@ pub fn FileSystem.derive<E>(
     @record(name) is some(:derived(made)) and made.recipe == old recipe
   }
 
+  // What's recorded is the length and checksum of what the routine made from the recipe's inputs.
+  claim if succeeds {
+    last store.call_routine(command, given) returned bytes
+      and command == recipe.command
+      and (old @store.versions).are_inputs_of(recipe, given)
+      and @record(name) is some(:derived(made))
+      and made.fingerprint.matches(bytes)
+  }
+
   claim every other: Text { other == name or @record(other) == (old self).record(other) }
   claim if fails or (old self).record(name) is some(:original(_)) {
     @record(name) == (old self).record(name)
@@ -122,8 +131,13 @@ pub fn FileSystem.open<E>(
     succeeds and result == saved.written
   }
 
-  claim if succeeds and (old self).dropped_fingerprint(name) is some(recorded) {
-    result.size == recorded.size and crc.crc64(0, result) == recorded.checksum
+  claim if succeeds and (old self).record(name) is some(:derived(made)) {
+    result.size == made.fingerprint.size and crc.crc64(0, result) == made.fingerprint.checksum
+  }
+
+  // A recipe is run on the versions that it names, whatever has become of their files since.
+  claim before store.call_routine(command, given) {
+    (old @store.versions).has_recipe(command, given)
   }
 
   @store.open(@find(name), run)

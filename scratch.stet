@@ -2,7 +2,7 @@
 // So a long chain of recipes needs memory for just a link or two.
 import ./versions { VersionId }
 
-pub type Scratch { uses_left: Map<VersionId, Int>, held: Map<VersionId, List<u8>> }
+pub type Scratch { uses_left: Map<VersionId, Int>, pub readonly held: Map<VersionId, List<u8>> }
 
 pub fn Scratch.new() -> Scratch { Scratch { uses_left: Map(), held: Map() } }
 
@@ -15,6 +15,13 @@ pub fn Scratch.hold(edit self, id: VersionId, take bytes: List<u8>) { @held[id] 
 
 // Returns an input's contents, for one of its planned uses.
 pub fn Scratch.use(edit self, id: VersionId) -> List<u8> {
+  claim (old @held).get(id) == result
+
+  // It's let go at its last use, and not before.
+  claim @uses_left.get(id) == (old @uses_left)[id] - 1
+  claim @held.get(id) == if @uses_left[id] > 0 { result } else { none }
+  claim every other: VersionId { other == id or @held.get(other) == (old @held).get(other) }
+
   @uses_left[id] -= 1
   if @uses_left[id] > 0 { return @held[id] }
   @held.swap_remove(id) else panic("an input is rebuilt before the recipes that use it")

@@ -12,7 +12,7 @@ pub type Store { pub readonly disk: Disk, pub readonly versions: Versions, queue
   claim every block: u32 { @disk.holders_of(block) == @versions.holders_of(block) }
   claim every id: VersionId {
     if @versions.get(id) is some(version) and version.contents() is some(contents) {
-      @disk.has(contents)
+      @disk.has(contents) and @versions.may_read_as(id, contents.written)
     }
   }
   claim every method { @versions.keeps_records(old @versions) }
@@ -111,6 +111,14 @@ pub fn Store.add_derived<E>(
   }
 
   claim if succeeds {
+    last call_routine(command, given) returned bytes
+      and command == recipe.command
+      and (old @versions).are_inputs_of(recipe, given)
+      and @versions.named(result) is some(:derived(made))
+      and made.fingerprint.matches(bytes)
+  }
+
+  claim if succeeds {
     @versions.replaces(old @versions, replaced, result)
   } else {
     @versions.keeps_files(old @versions)
@@ -168,13 +176,9 @@ pub fn Store.open<E>(
   run: fn(Str, [List<u8>]) -> List<u8> fails E,
 ) -> List<u8> {
   claim @versions.keeps_files(old @versions)
-  claim if (old @versions).get(id) is some(version) and version.contents() is some(contents) {
-    succeeds and result == contents.written
-  }
-
-  claim if succeeds and (old @versions).dropped_fingerprint(id) is some(recorded) {
-    Fingerprint.of(result) == recorded
-  }
+  claim if succeeds { (old @versions).may_read_as(id, result) }
+  claim if (old @versions).dropped_fingerprint(id) is none { succeeds }
+  claim before call_routine(command, given) { (old @versions).has_recipe(command, given) }
 
   if @versions.at(id).contents() is some(contents) { return @disk.read(contents) }
 
@@ -220,6 +224,18 @@ fn Store.run_recipe<E>(
       or any input in recipe.inputs { id.is_at_most(input) }
   }
 
+  claim before call_routine(command, given) {
+    (old @versions).has_recipe(command, given)
+      or (command == recipe.command and (old @versions).are_inputs_of(recipe, given))
+  }
+
+  claim if succeeds {
+    last call_routine(command, given) returned bytes
+      and command == recipe.command
+      and (old @versions).are_inputs_of(recipe, given)
+      and bytes == result
+  }
+
   // An input is older than what's made from it, so sorting puts it first.
   emptied = @versions.emptied_inputs(recipe).sorted()
   var scratch = Scratch.new()
@@ -228,12 +244,13 @@ fn Store.run_recipe<E>(
 
   for at, id in emptied {
     invariant @versions.keeps_files(old @versions)
+    invariant every input, bytes in scratch.held { @versions.may_read_as(input, bytes) }
     invariant every other: VersionId {
       @versions.get(other) == (old @versions).get(other) or emptied[..at].has(other)
     }
 
     derived = @versions.derived_at(id)
-    bytes = run(derived.recipe.command, @read_inputs(derived.recipe, edit scratch))
+    bytes = call_routine(derived.recipe.command, @read_inputs(derived.recipe, edit scratch), run)
     check_rebuilt(id, derived, bytes)
 
     // Nothing may be dropped here, since a later recipe may be counting on it.
@@ -241,10 +258,14 @@ fn Store.run_recipe<E>(
     if fits { @fill(id, bytes) } else { scratch.hold(id, bytes) }
   }
 
-  run(recipe.command, @read_inputs(recipe, edit scratch))
+  call_routine(recipe.command, @read_inputs(recipe, edit scratch), run)
 }
 
 fn Store.read_inputs(self, recipe: Recipe, edit scratch: Scratch) -> List<List<u8>> {
+  proved require every id, bytes in scratch.held { @versions.may_read_as(id, bytes) }
+  claim @versions.are_inputs_of(recipe, result)
+  claim every id, bytes in scratch.held { @versions.may_read_as(id, bytes) }
+
   recipe.inputs.map(id => {
     if @versions.at(id).contents() is some(contents) {
       @disk.read(contents)
@@ -256,7 +277,7 @@ fn Store.read_inputs(self, recipe: Recipe, edit scratch: Scratch) -> List<List<u
 
 // Puts an emptied version's contents on the disk, dropping others for it if that would make room.
 fn Store.keep_if_possible(edit self, id: VersionId, bytes: [u8]) {
-  proved require @versions.dropped_fingerprint(id) is not none
+  proved require @versions.dropped_fingerprint(id) is some(recorded) and recorded.matches(bytes)
   claim @versions.keeps_files(old @versions)
 
   needed = @disk.blocks_for(bytes.size)
@@ -266,7 +287,7 @@ fn Store.keep_if_possible(edit self, id: VersionId, bytes: [u8]) {
 }
 
 fn Store.fill(edit self, id: VersionId, bytes: [u8]) {
-  proved require @versions.dropped_fingerprint(id) is not none
+  proved require @versions.dropped_fingerprint(id) is some(recorded) and recorded.matches(bytes)
   claim every other: VersionId {
     other == id or @versions.get(other) == (old @versions).get(other)
   }
@@ -287,7 +308,18 @@ fn Store.original_blocks_freed_with(self, id: VersionId) -> Int {
   @disk.blocks_freed_by(originals)
 }
 
+// Claims can't name the calls of a closure, so the caller's routine is always run through this.
+fn call_routine<E>(
+  command: Str,
+  given: [List<u8>],
+  run: fn(Str, [List<u8>]) -> List<u8> fails E,
+) -> List<u8> {
+  run(command, given)
+}
+
 fn check_rebuilt(version: VersionId, derived: Derived, bytes: [u8]) {
+  claim succeeds == derived.fingerprint.matches(bytes)
+
   recorded = derived.fingerprint
   rebuilt = Fingerprint.of(bytes)
   if rebuilt != recorded {

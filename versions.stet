@@ -297,6 +297,30 @@ pub spec fn Versions.named(self, id: VersionId) -> Version? {
   if node.is_named { node.version.record() } else { none }
 }
 
+// An original reads as just what was written. A derived version reads as something that has its
+// recorded length and checksum.
+pub spec fn Versions.may_read_as(self, id: VersionId, bytes: [u8]) -> Bool {
+  version = @get(id) else return false
+  match version {
+    :original(contents) => bytes == contents.written
+    :derived(derived) => derived.fingerprint.matches(bytes)
+  }
+}
+
+// These are the contents of the exact versions that a recipe names, in its order.
+pub spec fn Versions.are_inputs_of(self, recipe: Recipe, given: [List<u8>]) -> Bool {
+  given.size == recipe.inputs.size and every i, id in recipe.inputs { @may_read_as(id, given[i]) }
+}
+
+// Some version's recipe has this command, and names inputs that read as these.
+pub spec fn Versions.has_recipe(self, command: Str, given: [List<u8>]) -> Bool {
+  any id: VersionId {
+    @get(id) is some(:derived(made))
+      and made.recipe.command == command
+      and @are_inputs_of(made.recipe, given)
+  }
+}
+
 pub spec fn Version.holds(self, block: u32) -> Bool {
   @contents() is some(contents) and contents.blocks.has(block)
 }
