@@ -35,6 +35,12 @@ pub type FileSystem { names: Map<Text, VersionId>, store: Store }
   claim every name, id in @names {
     every other, other_id in @names { name == other or id != other_id }
   }
+  // No version is kept for a name that it has lost.
+  claim every id: VersionId {
+    if @store.versions.is_named(id) {
+      any _, named in @names { named == id }
+    }
+  }
   // No call changes a version that's still here, even one that has lost its name.
   claim every method { @store.versions.keeps_records(old @store.versions) }
 
@@ -237,4 +243,20 @@ pub proof fn FileSystem.every_file_has_a_route(self, name: Str) {
   claim if @names.get(name) is some(id) { @store.versions.has_route(id) }
 
   if @names.get(name) is some(id) { @store.versions.every_version_has_a_route(id) }
+}
+
+// A block is in use just when some version has it, and a version is only kept while a file needs
+// it.
+pub proof fn FileSystem.keeps_just_what_is_needed(self, block: u32) {
+  claim (@store.disk.holders_of(block) > 0) == any id: VersionId {
+    @store.versions.is_needed(id, none) and @store.versions.holds(id, block)
+  }
+
+  prove every id: VersionId {
+    @store.versions.is_needed(id, none) == @store.versions.has(id)
+  } by {
+    @store.versions.every_version_is_needed(id)
+  }
+
+  @store.versions.counts_each_holder()
 }

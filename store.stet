@@ -15,6 +15,7 @@ pub type Store { pub readonly disk: Disk, pub readonly versions: Versions, queue
       @disk.has(contents) and @versions.may_read_as(id, contents.written)
     }
   }
+  claim @versions.has_no_leftovers()
   claim every method { @versions.keeps_records(old @versions) }
 
 pub fn Store.new(capacity: u32, block_size: BlockSize) -> Store {

@@ -124,6 +124,7 @@ pub fn Versions.rebuild_work(self, id: VersionId) -> Int {
 // changed in this way.
 pub fn Versions.swap_contents(edit self, id: VersionId, take contents: Contents?) -> Contents? {
   claim @keeps_files(old self)
+  claim if (old self).has_no_leftovers() { @has_no_leftovers() }
   claim (old self).get(id) is some(:derived(before))
     and result == before.contents
     and @get(id) == :derived(Derived { ..before, contents })
@@ -143,6 +144,7 @@ pub fn Versions.swap_contents(edit self, id: VersionId, take contents: Contents?
 // Adds a version, which counts as named until it's released.
 pub fn Versions.add(edit self, take version: Version) -> VersionId {
   proved require every input in version.inputs() { @has(input) }
+  claim if (old self).has_no_leftovers() { @has_no_leftovers() }
   claim not (old self).has_issued(result) and @get(result) == version and @is_named(result)
   claim every other: VersionId {
     other == result
@@ -185,6 +187,7 @@ pub fn Versions.release(edit self, id: VersionId) -> List<(VersionId, Version)> 
   }
 
   claim @is_rest_of(old self, result)
+  claim if (old self).has_no_leftovers() { @has_no_leftovers() }
   claim every other: VersionId { not @has(other) or @get(other) == (old self).get(other) }
   claim if (old self).at(id) is :original(_) {
     result.size == Int((old self).dependents(id).is_empty())
@@ -201,6 +204,10 @@ pub fn Versions.release(edit self, id: VersionId) -> List<(VersionId, Version)> 
     }
 
     invariant @is_rest_of(old self, removed)
+    invariant if (old self).has_no_leftovers() {
+      every other, node in @nodes { node.is_in_use() or to_check.has(other) }
+    }
+
     invariant if (old self).at(id) is :original(_) {
       (every other in to_check { other == id })
         and (every (gone, _) in removed { gone == id })
@@ -240,6 +247,10 @@ pub fn Versions.released_with(self, id: VersionId) -> List<VersionId> {
 
 fn Versions.remove(edit self, id: VersionId) -> Version {
   proved require @nodes.get(id) is some(unneeded) and unneeded.dependents.is_empty()
+  claim every other, node in @nodes {
+    node.is_in_use() or not (old @nodes)[other].is_in_use() or result.inputs().has(other)
+  }
+
   claim not @has(id) and result == (old self).at(id) and @next_number == old @next_number
   claim every other: VersionId {
     other == id
@@ -321,6 +332,35 @@ pub spec fn Versions.has_recipe(self, command: Str, given: [List<u8>]) -> Bool {
   }
 }
 
+spec fn Node.is_in_use(self) -> Bool { @is_named or not @dependents.is_empty() }
+
+// Every version has a name, or is an input of another.
+pub spec fn Versions.has_no_leftovers(self) -> Bool {
+  opaque
+  every _, node in @nodes { node.is_in_use() }
+}
+
+// A version has a name, or is an input of one that's needed. If `unnamed` is given, this is what
+// would be needed once that version had lost its name.
+pub spec fn Versions.is_needed(self, id: VersionId, unnamed: VersionId?) -> Bool {
+  decreases @next_number - id.number
+
+  node = @nodes.get(id) else return false
+  (node.is_named and id != unnamed) or any user in node.dependents { @is_needed(user, unnamed) }
+}
+
+pub proof fn Versions.every_version_is_needed(self, id: VersionId) {
+  require @has_no_leftovers()
+  claim @is_needed(id, none) == @has(id)
+  decreases @next_number - id.number
+
+  if @nodes.get(id) is some(node) {
+    prove every user in node.dependents { @is_needed(user, none) } by {
+      @every_version_is_needed(user)
+    }
+  }
+}
+
 pub spec fn Version.holds(self, block: u32) -> Bool {
   @contents() is some(contents) and contents.blocks.has(block)
 }
@@ -357,6 +397,10 @@ pub spec fn Versions.is_rest_of(self, before: Versions, removed: [(VersionId, Ve
 }
 
 pub proof fn Versions.counts_each_holder(self) {
+  claim every block: u32 {
+    @holders_of(block) == 0 or any id: VersionId { @holds(id, block) }
+  }
+
   claim every id: VersionId {
     if @get(id) is some(version) and version.contents() is some(contents) {
       every block in contents.blocks { @holders_of(block) > 0 }
@@ -396,7 +440,7 @@ pub spec fn Versions.replaces(
   added: VersionId,
 ) -> Bool {
   @named(added) is not none and before.named(added) is none and every id: VersionId {
-    id == added or id == replaced or @named(id) == before.named(id)
+    id == added or @named(id) == if id == replaced { none } else { before.named(id) }
   }
 }
 
