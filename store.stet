@@ -16,6 +16,9 @@ pub type Store { pub readonly disk: Disk, pub readonly versions: Versions, queue
     }
   }
   claim @versions.has_no_leftovers()
+  // The queue has every derived version that has blocks, and dropping one frees all of those.
+  claim every id: VersionId { @queue.blocks_of(id) == @versions.droppable_blocks(id) }
+  claim @versions.only_originals_share()
   claim every method { @versions.keeps_records(old @versions) }
 
 pub fn Store.new(capacity: u32, block_size: BlockSize) -> Store {
@@ -157,6 +160,15 @@ pub fn Store.release(edit self, id: VersionId) {
   removed = @versions.release(id)
   for at, (gone, version) in removed {
     invariant @disk.block_size == old @disk.block_size
+    invariant every other: VersionId {
+      @queue.blocks_of(other)
+        == if removed[..at].any(done => done.0 == other) {
+          0
+        } else {
+          (old @queue).blocks_of(other)
+        }
+    }
+
     invariant every block: u32 { @disk.bytes_of(block) == (old @disk).bytes_of(block) }
     invariant every block: u32 {
       @disk.holders_of(block)
@@ -193,12 +205,15 @@ pub fn Store.open<E>(
 // Frees a derived version's blocks, if it has any.
 pub fn Store.drop_contents(edit self, id: VersionId) {
   claim @versions.dropped_fingerprint(id) is not none
+  claim @disk.free_blocks() == (old @disk).free_blocks() + (old @versions).droppable_blocks(id)
+  claim @available_blocks() == (old self).available_blocks()
   claim every other: VersionId {
     other == id or @versions.get(other) == (old @versions).get(other)
   }
 
   claim @versions.keeps_files(old @versions)
 
+  proof @versions.counts_each_holder()
   @queue.remove(id)
   if @versions.swap_contents(id, none) is some(contents) { @disk.release(contents) }
 }
@@ -295,6 +310,7 @@ fn Store.fill(edit self, id: VersionId, bytes: [u8]) {
 
   claim @versions.keeps_files(old @versions)
 
+  proof @versions.counts_each_holder()
   _ = @versions.swap_contents(id, @disk.store(bytes))
   @queue.add(@versions, id, @disk.blocks_for(bytes.size))
 }

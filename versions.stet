@@ -361,6 +361,25 @@ pub proof fn Versions.every_version_is_needed(self, id: VersionId) {
   }
 }
 
+// The blocks of a derived version that's stored, and otherwise 0.
+pub spec fn Versions.droppable_blocks(self, id: VersionId) -> Int {
+  some(:derived(derived)) = @get(id) else return 0
+  derived.contents?.blocks.size else 0
+}
+
+// No derived version shares a block with any other version.
+pub spec fn Versions.only_originals_share(self) -> Bool {
+  every id: VersionId {
+    every other: VersionId {
+      every block: u32 {
+        if id != other and @holds(id, block) and @holds(other, block) {
+          @get(id) is some(:original(_))
+        }
+      }
+    }
+  }
+}
+
 pub spec fn Version.holds(self, block: u32) -> Bool {
   @contents() is some(contents) and contents.blocks.has(block)
 }
@@ -397,6 +416,14 @@ pub spec fn Versions.is_rest_of(self, before: Versions, removed: [(VersionId, Ve
 }
 
 pub proof fn Versions.counts_each_holder(self) {
+  claim every id: VersionId {
+    every block: u32 {
+      if @holds(id, block) and @holders_of(block) > 1 {
+        any other: VersionId { other != id and @holds(other, block) }
+      }
+    }
+  }
+
   claim every block: u32 {
     @holders_of(block) == 0 or any id: VersionId { @holds(id, block) }
   }
