@@ -376,3 +376,25 @@ spec fn has_no_repeats(blocks: [u32]) -> Bool {
     every i in 0..j { blocks[i] != blocks[j] }
   }
 }
+
+pub spec fn Disk.all_blocks(self) -> [u32] { blocks_below(@capacity) }
+
+spec fn blocks_below(end: u32) -> [u32] {
+  claim result.size == end and every i, block in result { block == i }
+  claim every block: u32 { result.has(block) == (block < end) }
+
+  if end == 0 { [] } else { blocks_below(end - 1) + [end - 1] }
+}
+
+pub proof fn Disk.counts_free_blocks(self) {
+  claim @free_blocks() == @all_blocks().count(block => @holders_of(block) == 0)
+  claim every block: u32 { @holders_of(block) == 0 or @all_blocks().has(block) }
+
+  prove every n in 0..=@holders.size {
+    @all_blocks()[..n].count(block => @holders_of(block) == 0)
+      == @holders[..n].count(count => count == 0)
+  }
+
+  prove @all_blocks()[@holders.size..].count(block => @holders_of(block) == 0)
+    == @capacity - @holders.size
+}

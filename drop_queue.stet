@@ -128,3 +128,11 @@ pub spec fn DropQueue.blocks_of(self, id: VersionId) -> Int { @entries.get(id)?.
 pub spec fn DropQueue.has_blocks_as(self, before: DropQueue) -> Bool {
   @blocks == before.blocks and every id: VersionId { @blocks_of(id) == before.blocks_of(id) }
 }
+
+pub spec fn DropQueue.ids(self) -> [VersionId] {
+  claim result.all_distinct(id => id)
+  claim every id: VersionId { result.has(id) == (@blocks_of(id) > 0) }
+  claim result.sum(id => @blocks_of(id)) == @blocks
+
+  @entries.entry_list().map(pair => pair.key)
+}

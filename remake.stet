@@ -260,3 +260,10 @@ pub proof fn FileSystem.keeps_just_what_is_needed(self, block: u32) {
 
   @store.versions.counts_each_holder()
 }
+
+// All of the disk is available, apart from the blocks of the originals that files need.
+pub proof fn FileSystem.only_originals_take_room(self) {
+  claim @available_blocks() == @store.room_without(none)
+
+  @store.available_is_all_but_originals()
+}

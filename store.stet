@@ -1,4 +1,6 @@
 // Keeps the versions' contents on the disk. It knows versions only by id, and not by name.
+part proofs/store
+
 import ./blocks { BlockSize, Contents, Disk, patched }
 import ./drop_queue { DropQueue }
 import ./errors { Error, Mismatch, Shortage }
@@ -348,4 +350,12 @@ fn check_room(needed_blocks: Int, available_blocks: Int) {
   if needed_blocks > available_blocks {
     fail Error.full(Shortage { needed_blocks, available_blocks })
   }
+}
+
+// The rest is only for claims, and is never compiled.
+
+// The blocks that no needed original has. If `unnamed` is given, that version counts as having lost
+// its name.
+pub spec fn Store.room_without(self, unnamed: VersionId?) -> Int {
+  @disk.all_blocks().count(block => not @versions.must_keep(block, unnamed))
 }

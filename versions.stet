@@ -2,8 +2,11 @@
 //
 // A version is needed while a name refers to it, or while a needed version's recipe has it as an
 // input. What it reads as never changes, since an edit makes a new version.
+part proofs/versions
+
 import ./blocks { Contents }
 import ./fingerprint { Fingerprint }
+import ./proofs/counting
 
 // Names one exact version of a file, in the file system that it came from. Ids are never reused,
 // and a later version has a greater id.
@@ -349,18 +352,6 @@ pub spec fn Versions.is_needed(self, id: VersionId, unnamed: VersionId?) -> Bool
   (node.is_named and id != unnamed) or any user in node.dependents { @is_needed(user, unnamed) }
 }
 
-pub proof fn Versions.every_version_is_needed(self, id: VersionId) {
-  require @has_no_leftovers()
-  claim @is_needed(id, none) == @has(id)
-  decreases @next_number - id.number
-
-  if @nodes.get(id) is some(node) {
-    prove every user in node.dependents { @is_needed(user, none) } by {
-      @every_version_is_needed(user)
-    }
-  }
-}
-
 // The blocks of a derived version that's stored, and otherwise 0.
 pub spec fn Versions.droppable_blocks(self, id: VersionId) -> Int {
   some(:derived(derived)) = @get(id) else return 0
@@ -377,6 +368,13 @@ pub spec fn Versions.only_originals_share(self) -> Bool {
         }
       }
     }
+  }
+}
+
+// Some original that's needed has this block, so no dropping can free it.
+pub spec fn Versions.must_keep(self, block: u32, unnamed: VersionId?) -> Bool {
+  any id: VersionId {
+    @get(id) is some(:original(_)) and @holds(id, block) and @is_needed(id, unnamed)
   }
 }
 
@@ -413,26 +411,6 @@ pub spec fn Versions.is_rest_of(self, before: Versions, removed: [(VersionId, Ve
     and every block: u32 {
       before.holders_of(block) == @holders_of(block) + removed.count(gone => gone.1.holds(block))
     }
-}
-
-pub proof fn Versions.counts_each_holder(self) {
-  claim every id: VersionId {
-    every block: u32 {
-      if @holds(id, block) and @holders_of(block) > 1 {
-        any other: VersionId { other != id and @holds(other, block) }
-      }
-    }
-  }
-
-  claim every block: u32 {
-    @holders_of(block) == 0 or any id: VersionId { @holds(id, block) }
-  }
-
-  claim every id: VersionId {
-    if @get(id) is some(version) and version.contents() is some(contents) {
-      every block in contents.blocks { @holders_of(block) > 0 }
-    }
-  }
 }
 
 // The fingerprint of a version that's emptied.
@@ -478,14 +456,4 @@ pub spec fn Versions.has_route(self, id: VersionId) -> Bool {
   node = @nodes.get(id) else return false
   node.version.contents() is not none
     or every input in node.version.inputs() { input.number < id.number and @has_route(input) }
-}
-
-pub proof fn Versions.every_version_has_a_route(self, id: VersionId) {
-  require @has(id)
-  claim @has_route(id)
-  decreases id.number
-
-  prove every input in @at(id).inputs() { @has_route(input) } by {
-    @every_version_has_a_route(input)
-  }
 }
