@@ -1,5 +1,6 @@
 // The simulated disk: a fixed number of equal blocks, which knows nothing of files or recipes.
 // Contents may share blocks, and a shared block is copied before it's written to.
+import ./proofs/counting
 
 pub type BlockSize = Size where it > 0
 
@@ -45,6 +46,7 @@ pub fn Disk.blocks_for(self, size: Size) -> Size { size.ceil_div(@block_size) }
 
 pub fn Disk.store(edit self, bytes: [u8]) -> Contents {
   require @blocks_for(bytes.size) <= @free_blocks()
+  proved require bytes.size.ceil_div(@block_size) <= @free_blocks()
   claim result.written == bytes and @has(result)
   claim every block: u32 {
     (old self).holders_of(block) == 0 or @bytes_of(block) == (old self).bytes_of(block)
@@ -127,12 +129,42 @@ pub fn Disk.release(edit self, contents: Contents) {
 
 // Returns how many blocks would become free if all of these were released.
 pub fn Disk.blocks_freed_by(self, released: [read Contents]) -> Int {
+  proved require every contents in released { @has(contents) }
+  claim result
+    == @all_blocks().count(block => 0 < holders_among(released, block) == @holders_of(block))
+
   var lost_holders = Map<u32, Int>()
-  for contents in released {
-    for block in contents.blocks { lost_holders.increment(block) }
+  for done, contents in released {
+    invariant every block, lost in lost_holders { lost > 0 and @holders_of(block) > 0 }
+    invariant every block: u32 {
+      (lost_holders.get(block) else 0) == holders_among(released[..done], block)
+    }
+
+    for at, block in contents.blocks {
+      invariant every other, lost in lost_holders { lost > 0 and @holders_of(other) > 0 }
+      invariant every other: u32 {
+        (lost_holders.get(other) else 0)
+          == holders_among(released[..done], other) + Int(contents.blocks[..at].has(other))
+      }
+
+      lost_holders.increment(block)
+    }
   }
 
-  lost_holders.count((block, lost) => lost == @holders[block])
+  spec touched = lost_holders.entry_list().map(pair => pair.key)
+  prove every block: u32 { touched.has(block) == lost_holders.has(block) }
+  proof counting.count_of_subset(
+    touched,
+    @all_blocks(),
+    block => holders_among(released, block) == @holders_of(block),
+  )
+  prove every pair in lost_holders.entry_list() { pair.value == holders_among(released, pair.key) }
+  prove lost_holders.entry_list().count(pair => pair.value == @holders_of(pair.key))
+    == touched.count(block => holders_among(released, block) == @holders_of(block))
+  prove every block in @all_blocks() { touched.has(block) == (0 < holders_among(released, block)) }
+  freed = lost_holders.count((block, lost) => lost == @holders[block])
+  prove freed == lost_holders.entry_list().count(pair => pair.value == @holders_of(pair.key))
+  freed
 }
 
 // Returns contents that read the same, and take no more blocks until one of the two is patched.
@@ -165,11 +197,21 @@ pub fn Disk.blocks_to_patch(
   will_share: Bool,
 ) -> Size {
   require offset <= contents.size
+  claim result == @blocks_to_write(contents, offset, size, will_share)
 
   if size == 0 { return 0 }
   end = @blocks_for(offset + size)
   touched = contents.blocks[offset / @block_size..min(end, contents.blocks.size)]
   copied = touched.count(block => will_share or @holders[block] > 1)
+  spec first = offset / @block_size
+  prove every n in 0..=touched.size {
+    touched[..n].count(block => will_share or @holders_of(block) > 1)
+      == range_list(first, first + n).count(index => @takes_a_block(contents, index, will_share))
+  }
+
+  prove range_list(first + touched.size, end)
+      .count(index => @takes_a_block(contents, index, will_share))
+    == end - first - touched.size
   copied + max(end - contents.blocks.size, 0)
 }
 
@@ -177,6 +219,7 @@ pub fn Disk.blocks_to_patch(
 pub fn Disk.patch(edit self, edit contents: Contents, offset: Size, bytes: [u8]) {
   require offset <= contents.size
   require @blocks_to_patch(contents, offset, bytes.size, false) <= @free_blocks()
+  proved require @blocks_to_write(contents, offset, bytes.size, false) <= @free_blocks()
   proved require @has(contents)
   claim @has(contents) and contents.written == patched(old contents.written, offset, bytes)
 
@@ -188,7 +231,7 @@ pub fn Disk.patch(edit self, edit contents: Contents, offset: Size, bytes: [u8])
 
   claim @free_blocks()
     == (old self).free_blocks()
-      - (old self).blocks_to_patch(old contents, offset, bytes.size, false)
+      - (old self).blocks_to_write(old contents, offset, bytes.size, false)
   claim every block in contents.blocks {
     (old contents).blocks.has(block) or (old self).holders_of(block) == 0
   }
@@ -378,6 +421,28 @@ spec fn has_no_repeats(blocks: [u32]) -> Bool {
 }
 
 pub spec fn Disk.all_blocks(self) -> [u32] { blocks_below(@capacity) }
+
+// An edit takes a block for each one that it touches and that's shared, or past the end.
+pub spec fn Disk.blocks_to_write(
+  self,
+  contents: Contents,
+  offset: Int,
+  size: Int,
+  will_share: Bool,
+) -> Int {
+  if size == 0 { return 0 }
+  range_list(offset / @block_size, (offset + size).ceil_div(@block_size))
+    .count(index => @takes_a_block(contents, index, will_share))
+}
+
+spec fn Disk.takes_a_block(self, contents: Contents, index: Int, will_share: Bool) -> Bool {
+  block = contents.blocks.get(index) else return true
+  will_share or @holders_of(block) > 1
+}
+
+pub spec fn holders_among(several: [read Contents], block: u32) -> Int {
+  several.count(contents => contents.blocks.has(block))
+}
 
 spec fn blocks_below(end: u32) -> [u32] {
   claim result.size == end and every i, block in result { block == i }

@@ -59,6 +59,11 @@ pub fn FileSystem.write(edit self, name: Str, bytes: [u8]) -> ignorable VersionI
   claim every other: Text { other == name or @record(other) == (old self).record(other) }
   claim if fails { identical(self, old self) }
 
+  // It's refused just when the originals that would still be needed leave too few blocks.
+  claim fails
+    == (bytes.size.ceil_div(old @store.disk.block_size)
+      > (old @store).room_without((old self).version(name)))
+
   id = @store.add_original(bytes, @version(name))
   @names[name] = id
   id
@@ -78,6 +83,9 @@ pub fn FileSystem.write_at(edit self, name: Str, offset: Size, bytes: [u8]) -> i
 
   claim every other: Text { other == name or @record(other) == (old self).record(other) }
   claim if fails { identical(self, old self) }
+
+  claim succeeds
+    == ((old self).version(name) is some(id) and (old @store).can_edit(id, offset, bytes.size))
 
   old_id = @find(name)
   if @store.versions.at(old_id) is :derived(_) { fail Error.not_original(name) }

@@ -1,7 +1,7 @@
 // Keeps the versions' contents on the disk. It knows versions only by id, and not by name.
 part proofs/store
 
-import ./blocks { BlockSize, Contents, Disk, patched }
+import ./blocks { BlockSize, Contents, Disk, holders_among, patched }
 import ./drop_queue { DropQueue }
 import ./errors { Error, Mismatch, Shortage }
 import ./fingerprint { Fingerprint }
@@ -22,6 +22,9 @@ pub type Store { pub readonly disk: Disk, pub readonly versions: Versions, queue
   claim every id: VersionId { @queue.blocks_of(id) == @versions.droppable_blocks(id) }
   claim @versions.only_originals_share()
   claim every method { @versions.keeps_records(old @versions) }
+  claim every method {
+    @disk.capacity == old @disk.capacity and @disk.block_size == old @disk.block_size
+  }
 
 pub fn Store.new(capacity: u32, block_size: BlockSize) -> Store {
   disk = Disk.new(capacity, block_size)
@@ -50,14 +53,22 @@ pub fn Store.add_original(edit self, bytes: [u8], replaced: VersionId?) -> Versi
 
   claim if succeeds { @versions.replaces(old @versions, replaced, result) }
   claim if fails { identical(self, old self) }
+  claim fails == (bytes.size.ceil_div(old @disk.block_size) > (old self).room_without(replaced))
 
+  proof @available_is_all_but_originals()
+  proof @losing_a_name_only_adds_room(replaced)
   needed = @disk.blocks_for(bytes.size)
   if needed > @available_blocks() {
     regained = replaced.map(id => @original_blocks_freed_with(id)) else 0
     check_room(needed, @available_blocks() + regained)
   }
 
-  if replaced is some(id) { @release(id) }
+  prove needed <= @room_without(replaced)
+  if replaced is some(id) {
+    @release(id)
+    proof @has_room_after_release(old self, id)
+  }
+
   @drop_until_free(needed)
   @versions.add(:original(@disk.store(bytes)))
 }
@@ -74,14 +85,20 @@ pub fn Store.add_edited(edit self, id: VersionId, offset: Size, bytes: [u8]) -> 
   }
 
   claim if succeeds { @versions.replaces(old @versions, id, result) }
+  claim fails == not (old self).can_edit(id, offset, bytes.size)
   claim if fails { identical(self, old self) }
 
   :original(before) = @versions.at(id) else panic("only an original is edited")
   if offset > before.size { fail Error.past_end(before.size) }
+  proof @available_is_all_but_originals()
+  spec was = before
   is_needed = not @versions.dependents(id).is_empty()
   @make_room(@disk.blocks_to_patch(before, offset, bytes.size, will_share: is_needed))
 
   prove @versions.get(id) == (old @versions).get(id)
+
+  spec cost = (old @disk).blocks_to_write(was, offset, bytes.size, is_needed)
+  prove cost <= @disk.free_blocks() and is_needed == @versions.is_input(id)
 
   // If no recipe needs the old version, the new one takes over its blocks.
   var contents = match take @versions.release(id).pop() {
@@ -94,6 +111,7 @@ pub fn Store.add_edited(edit self, id: VersionId, offset: Size, bytes: [u8]) -> 
     @disk.holders_of(block) == @versions.holders_of(block) + Int(contents.blocks.has(block))
   }
 
+  prove @disk.blocks_to_write(contents, offset, bytes.size, false) <= cost
   @disk.patch(edit contents, offset, bytes)
   prove every block: u32 {
     @disk.holders_of(block) == @versions.holders_of(block) + Int(contents.blocks.has(block))
@@ -161,7 +179,7 @@ pub fn Store.release(edit self, id: VersionId) {
 
   removed = @versions.release(id)
   for at, (gone, version) in removed {
-    invariant @disk.block_size == old @disk.block_size
+    invariant @disk.block_size == old @disk.block_size and @disk.capacity == old @disk.capacity
     invariant every other: VersionId {
       @queue.blocks_of(other)
         == if removed[..at].any(done => done.0 == other) {
@@ -221,9 +239,11 @@ pub fn Store.drop_contents(edit self, id: VersionId) {
 }
 
 fn Store.drop_until_free(edit self, needed: Size) {
+  proved require needed <= @disk.free_blocks() + @queue.blocks
   claim @versions.keeps_files(old @versions)
-  claim @disk.free_blocks() >= needed
+  claim @disk.free_blocks() >= needed and @available_blocks() == (old self).available_blocks()
   claim @versions.only_empties(old @versions)
+  claim every block: u32 { @disk.holders_of(block) <= (old @disk).holders_of(block) }
 
   while @disk.free_blocks() < needed {
     @drop_contents(@queue.best(@versions) else panic("the caller checked that there's room"))
@@ -305,6 +325,7 @@ fn Store.keep_if_possible(edit self, id: VersionId, bytes: [u8]) {
 }
 
 fn Store.fill(edit self, id: VersionId, bytes: [u8]) {
+  proved require bytes.size.ceil_div(@disk.block_size) <= @disk.free_blocks()
   proved require @versions.dropped_fingerprint(id) is some(recorded) and recorded.matches(bytes)
   claim every other: VersionId {
     other == id or @versions.get(other) == (old @versions).get(other)
@@ -319,9 +340,33 @@ fn Store.fill(edit self, id: VersionId, bytes: [u8]) {
 
 // Derived versions are left out, since their blocks already count as available.
 fn Store.original_blocks_freed_with(self, id: VersionId) -> Int {
+  claim result == @room_without(id) - @room_without(none)
+
   var originals = List<read Contents>()
-  for released in @versions.released_with(id) {
-    if @versions.at(released) is :original(contents) { originals.push(contents) }
+  spec var ids: [VersionId] = []
+  released = @versions.released_with(id)
+  for at, gone in released {
+    invariant ids.all_distinct(each => each)
+    invariant every other: VersionId {
+      ids.has(other) == (released[..at].has(other) and @versions.get(other) is some(:original(_)))
+    }
+
+    invariant every contents in originals { @disk.has(contents) }
+    invariant every block: u32 {
+      holders_among(originals, block) == ids.count(each => @versions.holds(each, block))
+    }
+
+    if @versions.at(gone) is :original(contents) {
+      originals.push(contents)
+      spec ids = ids + [gone]
+    }
+  }
+
+  prove every block in @disk.all_blocks() {
+    Int(0 < holders_among(originals, block) == @disk.holders_of(block))
+      == Int(not @versions.must_keep(block, id)) - Int(not @versions.must_keep(block, none))
+  } by {
+    @is_freed_with(id, ids, block)
   }
 
   @disk.blocks_freed_by(originals)
@@ -358,4 +403,11 @@ fn check_room(needed_blocks: Int, available_blocks: Int) {
 // its name.
 pub spec fn Store.room_without(self, unnamed: VersionId?) -> Int {
   @disk.all_blocks().count(block => not @versions.must_keep(block, unnamed))
+}
+
+// An edit is of an original, starts inside it or at its end, and would fit with everything dropped.
+pub spec fn Store.can_edit(self, id: VersionId, offset: Int, size: Int) -> Bool {
+  some(:original(contents)) = @versions.get(id) else return false
+  offset <= contents.size
+    and @disk.blocks_to_write(contents, offset, size, @versions.is_input(id)) <= @room_without(none)
 }

@@ -232,11 +232,50 @@ pub fn Versions.release(edit self, id: VersionId) -> List<(VersionId, Version)> 
 
 // Returns the versions that `release` would remove.
 pub fn Versions.released_with(self, id: VersionId) -> List<VersionId> {
-  if not @nodes[id].dependents.is_empty() { return [] }
+  proved require @has_no_leftovers()
+  claim result.all_distinct(gone => gone)
+  claim every other: VersionId {
+    result.has(other) == (@has(other) and not @is_needed(other, id))
+  }
+
+  if not @nodes[id].dependents.is_empty() {
+    proof @the_rest_are_needed([], id)
+    return []
+  }
 
   var found: List<VersionId> = [id], lost_dependents = Map<VersionId, Int>(), done = 0
   while done < found.size {
-    for input in Set.of(@at(found[done]).inputs()) {
+    invariant 0 <= done <= found.size and found.all_distinct(gone => gone)
+    invariant every gone in found { @has(gone) and not @is_needed(gone, id) }
+    invariant every other, node in @nodes {
+      (lost_dependents.get(other) else 0) == node.users_among(found[..done])
+        and found.has(other) == (other == id or node.goes_with(found[..done]))
+    }
+
+    spec counted = found[..done]
+    spec user = found[done]
+    inputs = Set.of(@at(found[done]).inputs())
+    prove every other, node in @nodes {
+      node.dependents.has(user) == inputs.has(other)
+        and node.users_among(counted + [user]) == node.users_among(counted) + Int(inputs.has(other))
+    } by {
+      node.counts_one_more(counted, user)
+    }
+
+    for input in inputs {
+      invariant done < found.size
+        and found[..done + 1] == counted + [user]
+        and found.all_distinct(gone => gone)
+      invariant every gone in found { @has(gone) and not @is_needed(gone, id) }
+      invariant every other, node in @nodes {
+        if _rest.has(other) {
+          (lost_dependents.get(other) else 0) == node.users_among(counted) and not found.has(other)
+        } else {
+          (lost_dependents.get(other) else 0) == node.users_among(counted + [user])
+            and found.has(other) == (other == id or node.goes_with(counted + [user]))
+        }
+      }
+
       lost_dependents.increment(input)
       node = @nodes[input]
       if not node.is_named and lost_dependents[input] == node.dependents.size { found.push(input) }
@@ -245,6 +284,7 @@ pub fn Versions.released_with(self, id: VersionId) -> List<VersionId> {
     done += 1
   }
 
+  proof @the_rest_are_needed(found, id)
   found
 }
 
@@ -305,6 +345,10 @@ pub spec fn Versions.is_named(self, id: VersionId) -> Bool {
   @nodes.get(id) is some(node) and node.is_named
 }
 
+pub spec fn Versions.is_input(self, id: VersionId) -> Bool {
+  @nodes.get(id) is some(node) and not node.dependents.is_empty()
+}
+
 // The record of a version that still has its name.
 pub spec fn Versions.named(self, id: VersionId) -> Version? {
   node = try @nodes.get(id)
@@ -336,6 +380,18 @@ pub spec fn Versions.has_recipe(self, command: Str, given: [List<u8>]) -> Bool {
 }
 
 spec fn Node.is_in_use(self) -> Bool { @is_named or not @dependents.is_empty() }
+
+spec fn Node.users_among(self, ids: [VersionId]) -> Int {
+  claim 0 <= result <= @dependents.size
+  claim (result == @dependents.size) == every user in @dependents { ids.has(user) }
+
+  @dependents.keys().count(user => ids.has(user))
+}
+
+// This version has no use once these have gone.
+spec fn Node.goes_with(self, gone: [VersionId]) -> Bool {
+  not @is_named and every user in @dependents { gone.has(user) }
+}
 
 // Every version has a name, or is an input of another.
 pub spec fn Versions.has_no_leftovers(self) -> Bool {
@@ -424,6 +480,7 @@ pub spec fn Versions.keeps_files(self, before: Versions) -> Bool {
   @next_number == before.next_number and every id: VersionId {
     @has(id) == before.has(id)
       and @is_named(id) == before.is_named(id)
+      and @is_input(id) == before.is_input(id)
       and if @has(id) { @at(id).record() == before.at(id).record() }
   }
 }

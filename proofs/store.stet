@@ -17,3 +17,53 @@ pub proof fn Store.available_is_all_but_originals(self) {
       == Int(@disk.holders_of(block) == 0) + Int(@versions.any_holds(ids, block))
   }
 }
+
+proof fn Store.losing_a_name_only_adds_room(self, unnamed: VersionId?) {
+  claim @room_without(unnamed) >= @room_without(none)
+
+  @versions.all_are_needed()
+  prove every block in @disk.all_blocks() {
+    if @versions.must_keep(block, unnamed) { @versions.must_keep(block, none) }
+  }
+}
+
+// The originals that go with a name are all of a block's holders just when it no longer has to be
+// kept.
+proof fn Store.is_freed_with(self, unnamed: VersionId, ids: [VersionId], block: u32) {
+  require ids.all_distinct(id => id)
+  require every id: VersionId {
+    ids.has(id)
+      == (@versions.get(id) is some(:original(_)) and not @versions.is_needed(id, unnamed))
+  }
+
+  claim Int(0 < ids.count(id => @versions.holds(id, block)) == @disk.holders_of(block))
+    == Int(not @versions.must_keep(block, unnamed)) - Int(not @versions.must_keep(block, none))
+
+  @versions.all_are_needed()
+  @versions.counts_holders_among(ids, block)
+  count_range(ids, id => @versions.holds(id, block))
+}
+
+proof fn Store.has_room_after_release(self, before: Store, unnamed: VersionId) {
+  require @disk.capacity == before.disk.capacity
+  require every id: VersionId {
+    not @versions.has(id) or @versions.get(id) == before.versions.get(id)
+  }
+
+  require every id: VersionId {
+    @versions.is_named(id) == (id != unnamed and before.versions.is_named(id))
+  }
+
+  claim @available_blocks() >= before.room_without(unnamed)
+
+  @available_is_all_but_originals()
+  prove every id: VersionId {
+    if @versions.has(id) { before.versions.is_needed(id, unnamed) }
+  } by {
+    @versions.was_needed(before.versions, unnamed, id)
+  }
+
+  prove every block in @disk.all_blocks() {
+    if @versions.must_keep(block, none) { before.versions.must_keep(block, unnamed) }
+  }
+}

@@ -78,3 +78,81 @@ pub proof fn Versions.derived_blocks_add_up(self, ids: [VersionId], all: [u32]) 
       == rest.sum(id => @droppable_blocks(id)) + @droppable_blocks(last)
   }
 }
+
+proof fn Node.counts_one_more(self, ids: [VersionId], next: VersionId) {
+  require not ids.has(next)
+  claim @users_among(ids + [next]) == @users_among(ids) + Int(@dependents.has(next))
+
+  users = @dependents.keys()
+  if users.find(next) is some(at) {
+    count_differs_at(users, at, user => (ids + [next]).has(user), user => ids.has(user))
+  }
+}
+
+// If a list has every version whose only uses are in that list, all the others are needed.
+proof fn Versions.the_rest_are_needed(self, gone: [VersionId], unnamed: VersionId) {
+  require @leaves_nothing_unused(gone, unnamed)
+  claim every id, _ in @nodes { gone.has(id) or @is_needed(id, unnamed) } by {
+    @one_of_the_rest_is_needed(gone, unnamed, id)
+  }
+}
+
+proof fn Versions.one_of_the_rest_is_needed(
+  self,
+  gone: [VersionId],
+  unnamed: VersionId,
+  id: VersionId,
+) {
+  require @leaves_nothing_unused(gone, unnamed), @has(id)
+  claim gone.has(id) or @is_needed(id, unnamed)
+  decreases @next_number - id.number
+
+  prove every user in @nodes[id].dependents { gone.has(user) or @is_needed(user, unnamed) } by {
+    @one_of_the_rest_is_needed(gone, unnamed, user)
+  }
+}
+
+spec fn Versions.leaves_nothing_unused(self, gone: [VersionId], unnamed: VersionId) -> Bool {
+  every id, node in @nodes {
+    gone.has(id)
+      or (node.is_named and id != unnamed)
+      or any user in node.dependents { not gone.has(user) }
+  }
+}
+
+// As many of these hold a block as there are holders, just when they're all of its holders.
+pub proof fn Versions.counts_holders_among(self, ids: [VersionId], block: u32) {
+  require ids.all_distinct(id => id), every id in ids { @has(id) }
+  claim (ids.count(id => @holds(id, block)) == @holders_of(block))
+    == every id: VersionId { not @holds(id, block) or ids.has(id) }
+
+  all = @nodes.entry_list().map(pair => pair.key)
+  prove every id: VersionId { all.has(id) == @has(id) }
+  counting.count_of_subset(ids, all, id => @holds(id, block))
+  prove @holders_of(block) == all.count(id => @holds(id, block))
+  prove @holders_of(block)
+    == all.count(id => ids.has(id) and @holds(id, block))
+      + all.count(id => not ids.has(id) and @holds(id, block))
+  count_range(all, id => not ids.has(id) and @holds(id, block))
+}
+
+// What's left after a release is what would have been needed without that name.
+pub proof fn Versions.was_needed(self, before: Versions, unnamed: VersionId, id: VersionId) {
+  require @has_no_leftovers(), @has(id)
+  require every other: VersionId { not @has(other) or @get(other) == before.get(other) }
+  require every other: VersionId {
+    @is_named(other) == (other != unnamed and before.is_named(other))
+  }
+
+  claim before.is_needed(id, unnamed)
+  decreases @next_number - id.number
+
+  prove before.get(id) == @get(id) and before.is_named(id) == before.nodes[id].is_named
+  prove @is_named(id) == @nodes[id].is_named
+  prove every user in @nodes[id].dependents {
+    before.is_needed(user, unnamed) and before.nodes[id].dependents.has(user)
+  } by {
+    @was_needed(before, unnamed, user)
+    prove before.get(user) == @get(user)
+  }
+}
