@@ -206,6 +206,10 @@ pub fn FileSystem.version(self, name: Str) -> VersionId? { try @names.get(name) 
 
 // Describes a file without rebuilding it, or returns none if there's no such file.
 pub fn FileSystem.info(self, name: Str) -> FileInfo? {
+  claim if result is some(info) and info.rebuild_work is some(work) {
+    work == @store.versions.work_of(info.version, [])
+  }
+
   version = try @version(name)
   match @store.versions.at(version) {
     :original(contents) => FileInfo {

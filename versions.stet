@@ -2,7 +2,7 @@
 //
 // A version is needed while a name refers to it, or while a needed version's recipe has it as an
 // input. What it reads as never changes, since an edit makes a new version.
-part proofs/versions
+part proofs/versions, proofs/work
 
 import ./blocks { Contents }
 import ./fingerprint { Fingerprint }
@@ -93,34 +93,70 @@ pub fn Versions.emptied_inputs(self, recipe: Recipe) -> List<VersionId> {
     @dropped_fingerprint(id) is not none and any input in recipe.inputs { id.is_at_most(input) }
   }
 
+  claim every id: VersionId { result.has(id) == @would_run_for(recipe.inputs, id) }
+
   var found = Set<VersionId>(), done = 0, inputs = recipe.inputs[..]
   loop {
-    invariant every id in found {
-      @dropped_fingerprint(id) is not none and any input in recipe.inputs { id.is_at_most(input) }
-    }
-
+    invariant 0 <= done <= found.size
+    invariant inputs == if done == 0 { recipe.inputs } else { @inputs_of(found.keys()[done - 1]) }
+    invariant every id in found { @would_run_for(recipe.inputs, id) }
     invariant every id in inputs {
-      any input in recipe.inputs { id.is_at_most(input) }
+      @dropped_fingerprint(id) is none or @would_run_for(recipe.inputs, id)
     }
 
-    for input in inputs {
-      invariant every id in found {
-        @dropped_fingerprint(id) is not none and any top in recipe.inputs { id.is_at_most(top) }
-      }
+    invariant done == 0 or @has_emptied_inputs(found.keys(), recipe.inputs)
+    invariant every i in 0..done - 1 {
+      @has_emptied_inputs(found.keys(), @inputs_of(found.keys()[i]))
+    }
+
+    spec so_far = found.keys()
+    for at, input in inputs {
+      invariant so_far.is_prefix_of(found.keys())
+      invariant every id in found { @would_run_for(recipe.inputs, id) }
+      invariant @has_emptied_inputs(found.keys(), inputs[..at])
 
       if @is_emptied(input) { found.add(input) }
     }
 
-    if done == found.size { return found.into_list() }
+    if done == found.size {
+      prove every id in found {
+        every other: VersionId {
+          if @would_run(id, other, []) { found.has(other) }
+        }
+      } by {
+        @has_all_that_would_run(found.keys(), id)
+      }
+
+      return found.into_list()
+    }
+
+    spec middle = found.keys()[done]
     inputs = @at(found.key_at(done)).inputs()
+    prove every first in recipe.inputs {
+      every input in inputs {
+        if @would_run(first, middle, []) and @dropped_fingerprint(input) is not none {
+          @would_run(first, input, [])
+        }
+      }
+    } by {
+      @would_run_its_input(first, middle, input)
+    }
+
     done += 1
   }
 }
 
 // Returns the work of all the recipes that would run if a derived version were rebuilt now.
 pub fn Versions.rebuild_work(self, id: VersionId) -> Int {
+  claim result == @work_of(id, [])
+
   recipe = @derived_at(id).recipe
-  Int(recipe.work) + @emptied_inputs(recipe).sum(input => Int(@derived_at(input).recipe.work))
+  emptied = @emptied_inputs(recipe)
+  prove every other: VersionId { emptied.has(other) == @would_run(id, other, []) }
+  proof counting.sum_of_subset(emptied, ids_below(id.number), other => @own_work(other))
+  prove emptied.sum(other => @own_work(other))
+    == ids_below(id.number).sum(other => @share_of(id, other, []))
+  Int(recipe.work) + emptied.sum(input => Int(@derived_at(input).recipe.work))
 }
 
 // Fills or empties a derived version, and returns what it had. An original's contents can't be
@@ -513,4 +549,55 @@ pub spec fn Versions.has_route(self, id: VersionId) -> Bool {
   node = @nodes.get(id) else return false
   node.version.contents() is not none
     or every input in node.version.inputs() { input.number < id.number and @has_route(input) }
+}
+
+pub spec fn Versions.inputs_of(self, id: VersionId) -> [VersionId] {
+  version = @get(id) else return []
+  version.inputs()
+}
+
+pub spec fn Versions.counts_as_emptied(self, id: VersionId, also: [VersionId]) -> Bool {
+  @dropped_fingerprint(id) is not none or also.has(id)
+}
+
+// Rebuilding `id` would rebuild `other` first, since a chain of emptied inputs leads to it. The
+// versions in `also` count as emptied, whether or not they are.
+pub spec fn Versions.would_run(self, id: VersionId, other: VersionId, also: [VersionId]) -> Bool {
+  claim if result { other.number < id.number and @counts_as_emptied(other, also) }
+  decreases id.number
+
+  any input in @inputs_of(id) {
+    @counts_as_emptied(input, also) and (input == other or @would_run(input, other, also))
+  }
+}
+
+// The same, for a recipe that has these inputs.
+pub spec fn Versions.would_run_for(self, inputs: [VersionId], other: VersionId) -> Bool {
+  any input in inputs {
+    @dropped_fingerprint(input) is not none and (input == other or @would_run(input, other, []))
+  }
+}
+
+pub spec fn Versions.own_work(self, id: VersionId) -> Int {
+  if @get(id) is some(:derived(derived)) { derived.recipe.work } else { 0 }
+}
+
+// The work of a version's own recipe, and once each of the others that its rebuild would run.
+pub spec fn Versions.work_of(self, id: VersionId, also: [VersionId]) -> Int {
+  opaque
+
+  claim result >= @own_work(id)
+
+  @own_work(id) + ids_below(id.number).sum(other => @share_of(id, other, also))
+}
+
+spec fn Versions.share_of(self, id: VersionId, other: VersionId, also: [VersionId]) -> Int {
+  if @would_run(id, other, also) { @own_work(other) } else { 0 }
+}
+
+spec fn ids_below(end: Size) -> [VersionId] {
+  claim result.size == end and every i, id in result { id.number == i }
+  claim every id: VersionId { result.has(id) == (id.number < end) }
+
+  if end == 0 { [] } else { ids_below(end - 1) + [VersionId { number: end - 1 }] }
 }

@@ -1,0 +1,165 @@
+// Lemmas about what a rebuild would run, and how much work that is.
+part of versions
+
+// What an input of a rebuilt version needs, the rebuild needs too.
+proof fn Versions.would_run_its_input(self, id: VersionId, middle: VersionId, input: VersionId) {
+  require @would_run(id, middle, []),
+    @inputs_of(middle).has(input),
+    @dropped_fingerprint(input) is not none
+  claim @would_run(id, input, [])
+  decreases id.number
+
+  prove every first in @inputs_of(id) {
+    if @would_run(first, middle, []) { @would_run(first, input, []) }
+  } by {
+    @would_run_its_input(first, middle, input)
+  }
+}
+
+// A list that has the emptied inputs of each of its members has all that they would run.
+proof fn Versions.has_all_that_would_run(self, found: [VersionId], id: VersionId) {
+  require found.has(id)
+  require every member in found { @has_emptied_inputs(found, @inputs_of(member)) }
+  claim every other: VersionId {
+    if @would_run(id, other, []) { found.has(other) }
+  }
+
+  decreases id.number
+
+  prove every input in @inputs_of(id) {
+    if found.has(input) {
+      every other: VersionId {
+        if @would_run(input, other, []) { found.has(other) }
+      }
+    }
+  } by {
+    @has_all_that_would_run(found, input)
+  }
+}
+
+spec fn Versions.has_emptied_inputs(self, found: [VersionId], inputs: [VersionId]) -> Bool {
+  every input in inputs { @dropped_fingerprint(input) is none or found.has(input) }
+}
+
+// A rebuild gets no cheaper while every input that counted as emptied still does.
+pub proof fn Versions.work_does_not_fall(
+  self,
+  also: [VersionId],
+  before: Versions,
+  also_before: [VersionId],
+  id: VersionId,
+) {
+  require @keeps_emptied(also, before, also_before), @has(id), before.has(id)
+  claim before.work_of(id, also_before) <= @work_of(id, also)
+
+  prove every other in ids_below(id.number) {
+    before.share_of(id, other, also_before) <= @share_of(id, other, also)
+  } by {
+    @still_would_run(also, before, also_before, id, other)
+  }
+
+  sum_le(
+    ids_below(id.number),
+    other => before.share_of(id, other, also_before),
+    other => @share_of(id, other, also),
+  )
+  prove @own_work(id) == before.own_work(id)
+}
+
+proof fn Versions.still_would_run(
+  self,
+  also: [VersionId],
+  before: Versions,
+  also_before: [VersionId],
+  id: VersionId,
+  other: VersionId,
+) {
+  require @keeps_emptied(also, before, also_before), @has(id), before.has(id)
+  claim if before.would_run(id, other, also_before) {
+    @would_run(id, other, also) and @own_work(other) == before.own_work(other)
+  }
+
+  decreases id.number
+
+  prove @get(id) is some(now) and before.get(id) is some(was) and now.record() == was.record()
+  prove @inputs_of(id) == before.inputs_of(id)
+  prove every input in @inputs_of(id) {
+    @is_input(input)
+      and @has(input)
+      and before.has(input)
+      and @own_work(input) == before.own_work(input)
+  }
+
+  prove every input in @inputs_of(id) {
+    if before.would_run(input, other, also_before) {
+      @would_run(input, other, also) and @own_work(other) == before.own_work(other)
+    }
+  } by {
+    @still_would_run(also, before, also_before, input, other)
+  }
+}
+
+pub spec fn Versions.keeps_emptied(
+  self,
+  also: [VersionId],
+  before: Versions,
+  also_before: [VersionId],
+) -> Bool {
+  @keeps_records(before) and every id: VersionId {
+    if @is_input(id) and before.counts_as_emptied(id, also_before) { @counts_as_emptied(id, also) }
+  }
+}
+
+// Refilled versions make no difference to one that doesn't reach them through emptied inputs.
+pub proof fn Versions.work_ignores_unreached(
+  self,
+  refilled: [VersionId],
+  reached: [VersionId],
+  id: VersionId,
+) {
+  require @reaches_out_from(refilled, reached),
+    every input in @inputs_of(id) { not reached.has(input) }
+  claim @work_of(id, refilled) <= @work_of(id, [])
+
+  prove every other in ids_below(id.number) {
+    @share_of(id, other, refilled) <= @share_of(id, other, [])
+  } by {
+    @would_run_anyway(refilled, reached, id, other)
+  }
+
+  sum_le(
+    ids_below(id.number),
+    other => @share_of(id, other, refilled),
+    other => @share_of(id, other, []),
+  )
+}
+
+proof fn Versions.would_run_anyway(
+  self,
+  refilled: [VersionId],
+  reached: [VersionId],
+  id: VersionId,
+  other: VersionId,
+) {
+  require @reaches_out_from(refilled, reached),
+    every input in @inputs_of(id) { not reached.has(input) }
+  claim if @would_run(id, other, refilled) { @would_run(id, other, []) }
+  decreases id.number
+
+  prove every input in @inputs_of(id) {
+    if @dropped_fingerprint(input) is not none and @would_run(input, other, refilled) {
+      @would_run(input, other, [])
+    }
+  } by {
+    @would_run_anyway(refilled, reached, input, other)
+  }
+}
+
+// `reached` has all of `start`, and each emptied version that's made from one that it has.
+pub spec fn Versions.reaches_out_from(self, start: [VersionId], reached: [VersionId]) -> Bool {
+  (every id in start { reached.has(id) }) and every id: VersionId {
+    every input in @inputs_of(id) {
+      if reached.has(input) and @dropped_fingerprint(id) is not none { reached.has(id) }
+    }
+  }
+}
