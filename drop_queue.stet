@@ -3,9 +3,12 @@
 // A version's rebuilding work depends on which of its inputs are emptied, so it keeps changing. The
 // queue holds an estimate that's never too high, and corrects it only when the version comes to the
 // front. If the front's estimate is exact, nothing behind it can be a better choice.
+part proofs/drop_queue
+
 import ./versions { VersionId, Versions }
 
 type Entry { id: VersionId, blocks: Size, work: Int }
+  claim @blocks > 0
 
 pub type DropQueue {
   // The current entry of each derived version that has blocks.
@@ -18,11 +21,11 @@ pub type DropQueue {
   pub readonly blocks: Int = 0,
 }
   claim @blocks == @entries.values().sum(entry => entry.blocks)
-  claim every id, entry in @entries {
-    entry.id == id and entry.blocks > 0 and @heap.items().has(entry)
-  }
+  claim every id, entry in @entries { entry.id == id and @heap.items().has(entry) }
+  claim is_heap(@heap.items(), goes_before)
 
 pub fn DropQueue.new() -> DropQueue {
+  claim every id: VersionId { result.estimate_of(id) is none }
   claim every id: VersionId { result.blocks_of(id) == 0 }
 
   DropQueue {}
@@ -32,6 +35,16 @@ pub fn DropQueue.new() -> DropQueue {
 pub fn DropQueue.add(edit self, versions: Versions, id: VersionId, blocks: Size) {
   proved require @blocks_of(id) == 0
   claim @blocks == old @blocks + blocks
+  claim @estimate_of(id) == if blocks > 0 { versions.own_work(id) } else { none }
+  claim every other: VersionId {
+    other == id or @estimate_of(other) == (old self).estimate_of(other)
+  }
+
+  claim every other: VersionId {
+    @refilled_ids().has(other)
+      == ((old self).refilled_ids().has(other) or (other == id and versions.is_input(id)))
+  }
+
   claim every other: VersionId {
     @blocks_of(other) == if other == id { blocks } else { (old self).blocks_of(other) }
   }
@@ -45,6 +58,14 @@ pub fn DropQueue.add(edit self, versions: Versions, id: VersionId, blocks: Size)
 pub fn DropQueue.remove(edit self, id: VersionId) {
   claim @blocks == old @blocks - (old self).blocks_of(id)
   claim every other: VersionId {
+    other == id or @estimate_of(other) == (old self).estimate_of(other)
+  }
+
+  claim every other: VersionId {
+    @refilled_ids().has(other) == ((old self).refilled_ids().has(other) and other != id)
+  }
+
+  claim every other: VersionId {
     @blocks_of(other) == if other == id { 0 } else { (old self).blocks_of(other) }
   }
 
@@ -54,17 +75,24 @@ pub fn DropQueue.remove(edit self, id: VersionId) {
 
 // Returns the version that frees the most blocks for the least rebuilding work, if any has blocks.
 pub fn DropQueue.best(edit self, versions: Versions) -> VersionId? {
-  claim @has_blocks_as(old self)
-  claim if result is some(id) { @blocks_of(id) > 0 } else { @blocks == 0 }
+  proved require @is_never_too_high(versions) and @has_all_of(versions)
+  claim @has_blocks_as(old self) and @is_never_too_high(versions)
+  claim if result is some(id) { versions.is_first_to_drop(id) } else { @blocks == 0 }
 
   @lower_estimates(versions)
   loop {
-    invariant @has_blocks_as(old self)
+    invariant @has_blocks_as(old self) and @is_never_too_high(versions) and @refilled.is_empty()
 
+    prove @refilled_ids() == []
+    proof goes_before_is_an_order(@heap.items())
     front = copy try @heap.peek()
     if @entries.get(front.id) == front {
       work = versions.rebuild_work(front.id)
-      if work == front.work { return front.id }
+      if work == front.work {
+        proof @exact_front_is_first(versions, front)
+        return front.id
+      }
+
       @put(Entry { ..front, work })  // This makes the front outdated.
     } else {
       @heap.pop(goes_before)
@@ -84,14 +112,37 @@ fn goes_before(a: Entry, b: Entry) -> Bool {
 // Resets each estimate that may have counted a refilled input, to its own recipe's work. Those are
 // of the input's dependents, and of theirs in turn where they're emptied.
 fn DropQueue.lower_estimates(edit self, versions: Versions) {
-  claim @has_blocks_as(old self)
+  proved require @is_never_too_high(versions) and @has_all_of(versions)
+  claim @has_blocks_as(old self) and @is_never_too_high(versions) and @refilled.is_empty()
 
+  spec refilled = @refilled_ids()
   var reached = replace(edit @refilled, Set()), done = 0
   while done < reached.size {
-    invariant @has_blocks_as(old self)
+    invariant @has_blocks_as(old self) and @refilled.is_empty() and 0 <= done <= reached.size
+    invariant every id in refilled { reached.has(id) }
+    invariant every id, entry in @entries { entry.work <= versions.work_of(id, refilled) }
+    invariant every i in 0..done {
+      every id: VersionId {
+        if versions.inputs_of(id).has(reached.keys()[i]) { @is_dealt_with(versions, reached, id) }
+      }
+    }
 
-    for id in versions.dependents(reached.key_at(done)) {
-      invariant @has_blocks_as(old self)
+    spec so_far = reached.keys()
+    dependents = versions.dependents(reached.key_at(done))
+    proof versions.lists_its_dependents(so_far[done])
+    for id in dependents {
+      invariant @has_blocks_as(old self) and @refilled.is_empty()
+      invariant so_far.is_prefix_of(reached.keys())
+      invariant every other, entry in @entries { entry.work <= versions.work_of(other, refilled) }
+      invariant every i in 0..done {
+        every other: VersionId {
+          if versions.inputs_of(other).has(so_far[i]) { @is_dealt_with(versions, reached, other) }
+        }
+      }
+
+      invariant every other in dependents {
+        _rest.has(other) or @is_dealt_with(versions, reached, other)
+      }
 
       if versions.is_emptied(id) {
         reached.add(id)
@@ -102,6 +153,14 @@ fn DropQueue.lower_estimates(edit self, versions: Versions) {
     }
 
     done += 1
+  }
+
+  prove @refilled_ids() == [] and versions.reaches_out_from(refilled, reached.keys())
+  prove every id, entry in @entries { entry.work <= versions.work_of(id, []) } by {
+    if entry.work > versions.own_work(id) {
+      prove @blocks_of(id) == versions.droppable_blocks(id)
+      versions.work_ignores_unreached(refilled, reached.keys(), id)
+    }
   }
 }
 
@@ -115,6 +174,8 @@ fn DropQueue.put(edit self, entry: Entry) {
   }
 
   if @entries.put(entry.id, entry) is none { @blocks += entry.blocks }
+  proof goes_before_is_an_order(@heap.items() + [entry])
+  proof goes_before_is_an_order(@entries.values())
   @heap.push(entry, goes_before)
 
   // Without this, outdated entries would pile up for as long as the disk never filled.
@@ -135,4 +196,30 @@ pub spec fn DropQueue.ids(self) -> [VersionId] {
   claim result.sum(id => @blocks_of(id)) == @blocks
 
   @entries.entry_list().map(pair => pair.key)
+}
+
+pub spec fn DropQueue.estimate_of(self, id: VersionId) -> Int? { (try @entries.get(id)).work }
+
+pub spec fn DropQueue.refilled_ids(self) -> [VersionId] { @refilled.keys() }
+
+// It has every derived version that has blocks, with the right number of them.
+pub spec fn DropQueue.has_all_of(self, versions: Versions) -> Bool {
+  every id: VersionId { @blocks_of(id) == versions.droppable_blocks(id) }
+}
+
+// No estimate is above what the work would be if the refilled inputs were still emptied.
+pub spec fn DropQueue.is_never_too_high(self, versions: Versions) -> Bool {
+  opaque
+  every id, entry in @entries { entry.work <= versions.work_of(id, @refilled_ids()) }
+}
+
+// An emptied version is to be followed in turn, and a stored one's estimate has been reset.
+spec fn DropQueue.is_dealt_with(
+  self,
+  versions: Versions,
+  reached: Set<VersionId>,
+  id: VersionId,
+) -> Bool {
+  if versions.dropped_fingerprint(id) is not none { return reached.has(id) }
+  (@estimate_of(id) else 0) <= versions.own_work(id)
 }

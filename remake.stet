@@ -43,6 +43,13 @@ pub type FileSystem { names: Map<Text, VersionId>, store: Store }
   }
   // No call changes a version that's still here, even one that has lost its name.
   claim every method { @store.versions.keeps_records(old @store.versions) }
+  // What's dropped for room is what frees the most blocks for the least work, at that moment.
+  claim every pub method except [drop_contents] {
+    before Store.drop_contents(store, id) { store.versions.is_first_to_drop(id) }
+  }
+
+// Contents are emptied in just one way, so that no drop gets round the rule above.
+claim never uses versions.Versions.swap_contents except [Store.drop_contents, Store.fill]
 
 // Returns an empty file system on a simulated disk of `capacity` blocks.
 pub fn FileSystem.new(capacity: u32, block_size: BlockSize = 4096) -> FileSystem {
@@ -63,6 +70,10 @@ pub fn FileSystem.write(edit self, name: Str, bytes: [u8]) -> ignorable VersionI
   claim fails
     == (bytes.size.ceil_div(old @store.disk.block_size)
       > (old @store).room_without((old self).version(name)))
+
+  claim before Store.drop_contents(store, _) {
+    store.disk.free_blocks() < bytes.size.ceil_div(store.disk.block_size)
+  }
 
   id = @store.add_original(bytes, @version(name))
   @names[name] = id
@@ -163,6 +174,7 @@ pub fn FileSystem.make_room(edit self, count: Size) fails Error {
   claim every file: Text { @record(file) == (old self).record(file) }
   claim fails == (count > (old self).available_blocks())
   claim if succeeds { @free_blocks() >= count } else { identical(self, old self) }
+  claim before Store.drop_contents(store, _) { store.disk.free_blocks() < count }
 
   @store.make_room(count)
 }

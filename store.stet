@@ -1,7 +1,7 @@
 // Keeps the versions' contents on the disk. It knows versions only by id, and not by name.
 part proofs/store
 
-import ./blocks { BlockSize, Contents, Disk, holders_among, patched }
+import ./blocks { BlockSize, Contents, Disk, holders_among }
 import ./drop_queue { DropQueue }
 import ./errors { Error, Mismatch, Shortage }
 import ./fingerprint { Fingerprint }
@@ -12,18 +12,18 @@ pub type Store { pub readonly disk: Disk, pub readonly versions: Versions, queue
   // The disk counts as a block's holders just the versions that have it. So a block is never free
   // while a version has it, and never in use while none does.
   claim every block: u32 { @disk.holders_of(block) == @versions.holders_of(block) }
-  claim every id: VersionId {
-    if @versions.get(id) is some(version) and version.contents() is some(contents) {
-      @disk.has(contents) and @versions.may_read_as(id, contents.written)
-    }
-  }
+  claim is_intact(@versions, @disk)
   claim @versions.has_no_leftovers()
   // The queue has every derived version that has blocks, and dropping one frees all of those.
-  claim every id: VersionId { @queue.blocks_of(id) == @versions.droppable_blocks(id) }
+  claim @queue.has_all_of(@versions)
   claim @versions.only_originals_share()
+  claim @queue.is_never_too_high(@versions)
   claim every method { @versions.keeps_records(old @versions) }
   claim every method {
     @disk.capacity == old @disk.capacity and @disk.block_size == old @disk.block_size
+  }
+  claim every method {
+    before Store.drop_contents(store, dropped) { store.versions.is_first_to_drop(dropped) }
   }
 
 pub fn Store.new(capacity: u32, block_size: BlockSize) -> Store {
@@ -39,6 +39,9 @@ pub fn Store.make_room(edit self, needed: Size) {
   claim @versions.keeps_files(old @versions)
   claim fails == (needed > (old self).available_blocks())
   claim if succeeds { @disk.free_blocks() >= needed } else { identical(self, old self) }
+  claim @versions.only_empties(old @versions)
+  claim every block: u32 { @disk.holders_of(block) <= (old @disk).holders_of(block) }
+  claim before Store.drop_contents(store, _) { store.disk.free_blocks() < needed }
 
   check_room(needed, @available_blocks())
   @drop_until_free(needed)
@@ -54,6 +57,9 @@ pub fn Store.add_original(edit self, bytes: [u8], replaced: VersionId?) -> Versi
   claim if succeeds { @versions.replaces(old @versions, replaced, result) }
   claim if fails { identical(self, old self) }
   claim fails == (bytes.size.ceil_div(old @disk.block_size) > (old self).room_without(replaced))
+  claim before Store.drop_contents(store, _) {
+    store.disk.free_blocks() < bytes.size.ceil_div(store.disk.block_size)
+  }
 
   proof @available_is_all_but_originals()
   proof @losing_a_name_only_adds_room(replaced)
@@ -70,7 +76,10 @@ pub fn Store.add_original(edit self, bytes: [u8], replaced: VersionId?) -> Versi
   }
 
   @drop_until_free(needed)
-  @versions.add(:original(@disk.store(bytes)))
+  spec earlier = @versions
+  added = @versions.add(:original(@disk.store(bytes)))
+  proof @queue.stays_low(@versions, @queue, earlier)
+  added
 }
 
 // Adds an original that's an edited copy of another, in place of that one. The two share the blocks
@@ -78,10 +87,7 @@ pub fn Store.add_original(edit self, bytes: [u8], replaced: VersionId?) -> Versi
 pub fn Store.add_edited(edit self, id: VersionId, offset: Size, bytes: [u8]) -> VersionId {
   proved require @versions.named(id) is not none
   claim if succeeds {
-    (old @versions).get(id) is some(:original(was))
-      and offset <= was.size
-      and @versions.named(result) is some(:original(saved))
-      and saved.written == patched(was.written, offset, bytes)
+    @versions.is_edit_of(result, old @versions, id, offset, bytes)
   }
 
   claim if succeeds { @versions.replaces(old @versions, id, result) }
@@ -90,35 +96,67 @@ pub fn Store.add_edited(edit self, id: VersionId, offset: Size, bytes: [u8]) -> 
 
   :original(before) = @versions.at(id) else panic("only an original is edited")
   if offset > before.size { fail Error.past_end(before.size) }
-  proof @available_is_all_but_originals()
-  spec was = before
   is_needed = not @versions.dependents(id).is_empty()
+  proof @available_is_all_but_originals()
   @make_room(@disk.blocks_to_patch(before, offset, bytes.size, will_share: is_needed))
+  proof @edit_costs_no_more(old self, id, offset, bytes.size)
+  @replace_with_edited(id, offset, bytes)
+}
 
-  prove @versions.get(id) == (old @versions).get(id)
+fn Store.replace_with_edited(edit self, id: VersionId, offset: Size, bytes: [u8]) -> VersionId {
+  proved require @versions.is_named(id)
+    and @edit_cost(id, offset, bytes.size) is some(cost)
+    and cost <= @disk.free_blocks()
+  claim @versions.is_edit_of(result, old @versions, id, offset, bytes)
+  claim @versions.replaces(old @versions, id, result)
 
-  spec cost = (old @disk).blocks_to_write(was, offset, bytes.size, is_needed)
-  prove cost <= @disk.free_blocks() and is_needed == @versions.is_input(id)
-
-  // If no recipe needs the old version, the new one takes over its blocks.
-  var contents = match take @versions.release(id).pop() {
-    some((_, :original(unneeded))) => unneeded
-    else => @disk.share(@versions.at(id).contents() else panic("an original has contents"))
-  }
-
-  prove (old @versions).get(id) == :original(contents)
-  prove every block: u32 {
-    @disk.holders_of(block) == @versions.holders_of(block) + Int(contents.blocks.has(block))
-  }
-
-  prove @disk.blocks_to_write(contents, offset, bytes.size, false) <= cost
+  var contents = hand_over(edit @versions, edit @disk, id)
+  proof @disk.sharing_first_costs_the_same(
+    old @disk,
+    contents,
+    offset,
+    bytes.size,
+    (old @versions).is_input(id),
+  )
+  proof stays_intact(@versions, @disk, old @versions, old @disk)
+  spec (released, unpatched) = (@versions, @disk)
   @disk.patch(edit contents, offset, bytes)
-  prove every block: u32 {
-    @disk.holders_of(block) == @versions.holders_of(block) + Int(contents.blocks.has(block))
+  proof @versions.counts_each_holder()
+  proof stays_intact(@versions, @disk, released, unpatched)
+  added = @versions.add(:original(contents))
+  proof @queue.stays_low(@versions, @queue, old @versions)
+  added
+}
+
+// Takes away an original's name, and returns its contents for a new version to hold. If no recipe
+// needs the old version, it goes. Otherwise the two share the blocks.
+fn hand_over(edit versions: Versions, edit disk: Disk, id: VersionId) -> Contents {
+  spec stays = (old versions).is_input(id)
+
+  proved require versions.has_no_leftovers()
+  proved require versions.get(id) is some(:original(contents)) and disk.has(contents)
+  claim (old versions).get(id) == :original(result)
+  claim versions.has_no_leftovers() and versions.keeps_records(old versions)
+  claim every other: VersionId {
+    versions.get(other)
+        == (if other == id and not stays { none } else { (old versions).get(other) })
+      and versions.is_named(other) == (other != id and (old versions).is_named(other))
   }
 
-  proof @versions.counts_each_holder()
-  @versions.add(:original(contents))
+  claim disk.capacity == old disk.capacity and disk.block_size == old disk.block_size
+  claim disk.free_blocks() == (old disk).free_blocks()
+  claim every block: u32 {
+    disk.bytes_of(block) == (old disk).bytes_of(block)
+      and disk.holders_of(block)
+        == (old disk).holders_of(block) + Int(stays and result.blocks.has(block))
+      and versions.holders_of(block)
+        == (old versions).holders_of(block) - Int(not stays and result.blocks.has(block))
+  }
+
+  match take versions.release(id).pop() {
+    some((_, :original(unneeded))) => unneeded
+    else => disk.share(versions.at(id).contents() else panic("an original has contents"))
+  }
 }
 
 // Runs a recipe and adds what it makes, in place of the version that had its name, if there was
@@ -154,6 +192,8 @@ pub fn Store.add_derived<E>(
 
   bytes = @run_recipe(recipe, run)
 
+  spec earlier = @versions
+
   // The new version is added first, since the one that it replaces may be among its inputs.
   id = @versions.add(:derived(Derived {
     recipe,
@@ -161,6 +201,7 @@ pub fn Store.add_derived<E>(
     contents: none,
   }))
 
+  proof @queue.stays_low(@versions, @queue, earlier)
   if replaced is some(old_id) { @release(old_id) }
   @keep_if_possible(id, bytes)
   id
@@ -195,11 +236,18 @@ pub fn Store.release(edit self, id: VersionId) {
         == (old @disk).holders_of(block) - removed[..at].count(done => done.1.holds(block))
     }
 
+    invariant every other: VersionId {
+      not @versions.has(other)
+        or (@queue.estimate_of(other) == (old @queue).estimate_of(other)
+          and @queue.refilled_ids().has(other) == (old @queue).refilled_ids().has(other))
+    }
+
     @queue.remove(gone)
     if version.contents() is some(contents) { @disk.release(contents) }
   }
 
   proof @versions.counts_each_holder()
+  proof @queue.stays_low(@versions, old @queue, old @versions)
 }
 
 // Returns a version's contents, rebuilding them if they were dropped.
@@ -236,6 +284,7 @@ pub fn Store.drop_contents(edit self, id: VersionId) {
   proof @versions.counts_each_holder()
   @queue.remove(id)
   if @versions.swap_contents(id, none) is some(contents) { @disk.release(contents) }
+  proof @queue.stays_low(@versions, old @queue, old @versions)
 }
 
 fn Store.drop_until_free(edit self, needed: Size) {
@@ -243,6 +292,7 @@ fn Store.drop_until_free(edit self, needed: Size) {
   claim @versions.keeps_files(old @versions)
   claim @disk.free_blocks() >= needed and @available_blocks() == (old self).available_blocks()
   claim @versions.only_empties(old @versions)
+  claim before Store.drop_contents(store, _) { store.disk.free_blocks() < needed }
   claim every block: u32 { @disk.holders_of(block) <= (old @disk).holders_of(block) }
 
   while @disk.free_blocks() < needed {
@@ -288,7 +338,9 @@ fn Store.run_recipe<E>(
     }
 
     derived = @versions.derived_at(id)
-    bytes = call_routine(derived.recipe.command, @read_inputs(derived.recipe, edit scratch), run)
+    given = @read_inputs(derived.recipe, edit scratch)
+    proof @versions.had_this_recipe(old @versions, id, given)
+    bytes = call_routine(derived.recipe.command, given, run)
     check_rebuilt(id, derived, bytes)
 
     // Nothing may be dropped here, since a later recipe may be counting on it.
@@ -331,11 +383,12 @@ fn Store.fill(edit self, id: VersionId, bytes: [u8]) {
     other == id or @versions.get(other) == (old @versions).get(other)
   }
 
-  claim @versions.keeps_files(old @versions)
+  claim @versions.keeps_files(old @versions) and @versions.dropped_fingerprint(id) is none
 
   proof @versions.counts_each_holder()
   _ = @versions.swap_contents(id, @disk.store(bytes))
   @queue.add(@versions, id, @disk.blocks_for(bytes.size))
+  proof @queue.stays_low(@versions, old @queue, old @versions)
 }
 
 // Derived versions are left out, since their blocks already count as available.
@@ -399,15 +452,29 @@ fn check_room(needed_blocks: Int, available_blocks: Int) {
 
 // The rest is only for claims, and is never compiled.
 
+// Each stored version's blocks hold its own bytes, which for a derived one match its fingerprint.
+spec fn is_intact(versions: Versions, disk: Disk) -> Bool {
+  every id: VersionId {
+    if versions.get(id) is some(version) and version.contents() is some(contents) {
+      disk.has(contents) and versions.may_read_as(id, contents.written)
+    }
+  }
+}
+
 // The blocks that no needed original has. If `unnamed` is given, that version counts as having lost
 // its name.
 pub spec fn Store.room_without(self, unnamed: VersionId?) -> Int {
   @disk.all_blocks().count(block => not @versions.must_keep(block, unnamed))
 }
 
-// An edit is of an original, starts inside it or at its end, and would fit with everything dropped.
-pub spec fn Store.can_edit(self, id: VersionId, offset: Int, size: Int) -> Bool {
-  some(:original(contents)) = @versions.get(id) else return false
-  offset <= contents.size
-    and @disk.blocks_to_write(contents, offset, size, @versions.is_input(id)) <= @room_without(none)
+// The blocks that an edit takes, or none unless it starts inside an original or at its end.
+spec fn Store.edit_cost(self, id: VersionId, offset: Size, size: Size) -> Int? {
+  some(:original(contents)) = @versions.get(id) else return none
+  if offset > contents.size { return none }
+  @disk.blocks_to_write(contents, offset, size, @versions.is_input(id))
+}
+
+// The edit is a valid one, and would fit with everything dropped.
+pub spec fn Store.can_edit(self, id: VersionId, offset: Size, size: Size) -> Bool {
+  @edit_cost(id, offset, size) is some(cost) and cost <= @room_without(none)
 }

@@ -4,7 +4,7 @@
 // input. What it reads as never changes, since an edit makes a new version.
 part proofs/versions, proofs/work
 
-import ./blocks { Contents }
+import ./blocks { Contents, patched }
 import ./fingerprint { Fingerprint }
 import ./proofs/counting
 
@@ -229,8 +229,7 @@ pub fn Versions.release(edit self, id: VersionId) -> List<(VersionId, Version)> 
   claim if (old self).has_no_leftovers() { @has_no_leftovers() }
   claim every other: VersionId { not @has(other) or @get(other) == (old self).get(other) }
   claim if (old self).at(id) is :original(_) {
-    result.size == Int((old self).dependents(id).is_empty())
-      and every (gone, _) in result { gone == id }
+    result.size == Int(not (old self).is_input(id)) and every (gone, _) in result { gone == id }
   }
 
   @nodes[id].is_named = false
@@ -408,6 +407,7 @@ pub spec fn Versions.are_inputs_of(self, recipe: Recipe, given: [List<u8>]) -> B
 
 // Some version's recipe has this command, and names inputs that read as these.
 pub spec fn Versions.has_recipe(self, command: Str, given: [List<u8>]) -> Bool {
+  opaque
   any id: VersionId {
     @get(id) is some(:derived(made))
       and made.recipe.command == command
@@ -537,9 +537,27 @@ pub spec fn Versions.replaces(
   replaced: VersionId?,
   added: VersionId,
 ) -> Bool {
-  @named(added) is not none and before.named(added) is none and every id: VersionId {
-    id == added or @named(id) == if id == replaced { none } else { before.named(id) }
-  }
+  @is_named(added)
+    and not before.has_issued(added)
+    and @keeps_records(before)
+    and every id: VersionId {
+      id == added or @is_named(id) == (id != replaced and before.is_named(id))
+    }
+}
+
+// `edited` is an original that reads as `id` did, apart from these bytes at this offset.
+pub spec fn Versions.is_edit_of(
+  self,
+  edited: VersionId,
+  before: Versions,
+  id: VersionId,
+  offset: Size,
+  bytes: [u8],
+) -> Bool {
+  before.get(id) is some(:original(was))
+    and offset <= was.size
+    and @get(edited) is some(:original(saved))
+    and saved.written == patched(was.written, offset, bytes)
 }
 
 // A version is stored, or all of its inputs have a route to stored data, with no cycle on the way.
@@ -600,4 +618,20 @@ spec fn ids_below(end: Size) -> [VersionId] {
   claim every id: VersionId { result.has(id) == (id.number < end) }
 
   if end == 0 { [] } else { ids_below(end - 1) + [VersionId { number: end - 1 }] }
+}
+
+// It frees more blocks per unit of work. In a tie it's the larger, and then the older.
+pub spec fn Versions.drops_before(self, id: VersionId, other: VersionId) -> Bool {
+  blocks = @droppable_blocks(id)
+  other_blocks = @droppable_blocks(other)
+  lead = blocks * @work_of(other, []) - other_blocks * @work_of(id, [])
+  lead > 0 or (lead == 0 and (blocks > other_blocks or (blocks == other_blocks and id < other)))
+}
+
+// Of all the derived versions that have blocks, this is the one that should go.
+pub spec fn Versions.is_first_to_drop(self, id: VersionId) -> Bool {
+  opaque
+  @droppable_blocks(id) > 0 and every other: VersionId {
+    other == id or @droppable_blocks(other) == 0 or @drops_before(id, other)
+  }
 }

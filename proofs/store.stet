@@ -67,3 +67,39 @@ proof fn Store.has_room_after_release(self, before: Store, unnamed: VersionId) {
     if @versions.must_keep(block, none) { before.versions.must_keep(block, unnamed) }
   }
 }
+
+// What's stored stays intact if no block that it has is freed or written to.
+proof fn stays_intact(
+  versions: Versions,
+  disk: Disk,
+  versions_before: Versions,
+  disk_before: Disk,
+) {
+  require is_intact(versions_before, disk_before), disk.block_size == disk_before.block_size
+  require every id: VersionId {
+    not versions.has(id) or versions.get(id) == versions_before.get(id)
+  }
+
+  require every block: u32 {
+    versions.holders_of(block) == 0
+      or (disk.holders_of(block) > 0 and disk.bytes_of(block) == disk_before.bytes_of(block))
+  }
+
+  claim is_intact(versions, disk)
+
+  versions.counts_each_holder()
+}
+
+// Making room can't make an edit any dearer.
+proof fn Store.edit_costs_no_more(self, before: Store, id: VersionId, offset: Size, size: Size) {
+  require @versions.keeps_files(before.versions), @disk.block_size == before.disk.block_size
+  require every block: u32 { @disk.holders_of(block) <= before.disk.holders_of(block) }
+  claim if before.edit_cost(id, offset, size) is some(was) {
+    @edit_cost(id, offset, size) is some(cost) and cost <= was
+  }
+
+  if before.versions.get(id) is some(:original(contents)) {
+    prove @versions.get(id) == before.versions.get(id)
+      and @versions.is_input(id) == before.versions.is_input(id)
+  }
+}

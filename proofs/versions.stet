@@ -156,3 +156,21 @@ pub proof fn Versions.was_needed(self, before: Versions, unnamed: VersionId, id:
     prove before.get(user) == @get(user)
   }
 }
+
+pub proof fn Versions.lists_its_dependents(self, id: VersionId) {
+  require @has(id)
+  claim every user: VersionId { @inputs_of(user).has(id) == @dependents(id).has(user) }
+}
+
+pub proof fn Versions.had_this_recipe(self, before: Versions, id: VersionId, given: [List<u8>]) {
+  require @keeps_files(before)
+  claim if @get(id) is some(:derived(made)) and @are_inputs_of(made.recipe, given) {
+    before.has_recipe(made.recipe.command, given)
+  }
+
+  prove if @get(id) is some(:derived(made)) and @are_inputs_of(made.recipe, given) {
+    before.get(id) is some(:derived(was))
+      and was.recipe == made.recipe
+      and before.are_inputs_of(was.recipe, given)
+  }
+}
