@@ -326,37 +326,98 @@ fn Store.run_recipe<E>(
 
   // An input is older than what's made from it, so sorting puts it first.
   emptied = @versions.emptied_inputs(recipe).sorted()
+  spec planned = @versions
+  prove planned.is_plan_for(recipe, emptied)
+  prove every j in 0..emptied.size {
+    every i in 0..j { emptied[i] < emptied[j] }
+  }
+
   var scratch = Scratch.new()
   scratch.plan_uses(recipe.inputs)
-  for id in emptied { scratch.plan_uses(@versions.at(id).inputs()) }
+  for at, id in emptied {
+    invariant scratch.held.is_empty()
+    invariant every input: VersionId {
+      scratch.uses_of(input) == planned.uses_by(recipe, emptied[..at], input)
+    }
+
+    scratch.plan_uses(@versions.at(id).inputs())
+  }
 
   for at, id in emptied {
     invariant @versions.keeps_files(old @versions)
-    invariant every input, bytes in scratch.held { @versions.may_read_as(input, bytes) }
+    invariant @holds_right_bytes(scratch)
     invariant every other: VersionId {
-      @versions.get(other) == (old @versions).get(other) or emptied[..at].has(other)
+      @versions.get(other) == planned.get(other) or emptied[..at].has(other)
     }
 
-    derived = @versions.derived_at(id)
-    given = @read_inputs(derived.recipe, edit scratch)
-    proof @versions.had_this_recipe(old @versions, id, given)
-    bytes = call_routine(derived.recipe.command, given, run)
-    check_rebuilt(id, derived, bytes)
+    // An input that isn't on the disk is held from when it's rebuilt until its last use.
+    invariant every input: VersionId {
+      if @versions.dropped_fingerprint(input) is not none {
+        scratch.uses_of(input) == planned.uses_by(recipe, emptied[at..], input)
+          and scratch.held.has(input) == (emptied[..at].has(input) and scratch.uses_of(input) > 0)
+      }
+    }
 
-    // Nothing may be dropped here, since a later recipe may be counting on it.
-    fits = @disk.blocks_for(bytes.size) <= @disk.free_blocks()
-    if fits { @fill(id, bytes) } else { scratch.hold(id, bytes) }
+    proof planned.plan_is_in_order(recipe, emptied, at)
+    proof @versions.had_this_recipe(planned, id)
+    prove @versions.get(id) == planned.get(id) and @versions.inputs_of(id) == planned.inputs_of(id)
+    prove emptied[at] == id and not emptied[..at].has(id)
+    @rebuild_input(id, edit scratch, run)
   }
 
   call_routine(recipe.command, @read_inputs(recipe, edit scratch), run)
 }
 
-fn Store.read_inputs(self, recipe: Recipe, edit scratch: Scratch) -> List<List<u8>> {
-  proved require every id, bytes in scratch.held { @versions.may_read_as(id, bytes) }
-  claim @versions.are_inputs_of(recipe, result)
-  claim every id, bytes in scratch.held { @versions.may_read_as(id, bytes) }
+// Rebuilds and checks an input, and puts it on the disk if there's room, or else in `scratch`.
+fn Store.rebuild_input<E>(
+  edit self,
+  id: VersionId,
+  edit scratch: Scratch,
+  run: fn(Str, [List<u8>]) -> List<u8> fails E,
+) {
+  proved require @versions.dropped_fingerprint(id) is not none and @holds_right_bytes(scratch)
+  proved require @has_at_hand(scratch, @versions.inputs_of(id))
+  proved require scratch.uses_of(id) > 0 and not scratch.held.has(id)
+  claim @versions.keeps_files(old @versions)
+  claim every other: VersionId {
+    other == id or @versions.get(other) == (old @versions).get(other)
+  }
 
+  claim before call_routine(command, given) { (old @versions).is_recipe_of(id, command, given) }
+  claim if succeeds { @holds_right_bytes(scratch) }
+  claim if succeeds {
+    every input: VersionId {
+      if @versions.dropped_fingerprint(input) is not none {
+        scratch.uses_of(input)
+            == (old scratch).uses_of(input) - (old @versions).inputs_of(id).count_of(input)
+          and scratch.held.has(input)
+            == ((input == id or (old scratch).held.has(input)) and scratch.uses_of(input) > 0)
+      }
+    }
+  }
+
+  derived = @versions.derived_at(id)
+  prove derived.recipe.inputs == @versions.inputs_of(id) and not derived.recipe.inputs.has(id)
+  bytes = call_routine(derived.recipe.command, @read_inputs(derived.recipe, edit scratch), run)
+  check_rebuilt(id, derived, bytes)
+
+  // Nothing may be dropped here, since a later recipe may be counting on it.
+  fits = @disk.blocks_for(bytes.size) <= @disk.free_blocks()
+  if fits { @fill(id, bytes) } else { scratch.hold(id, bytes) }
+}
+
+fn Store.read_inputs(self, recipe: Recipe, edit scratch: Scratch) -> List<List<u8>> {
+  proved require @holds_right_bytes(scratch) and @has_at_hand(scratch, recipe.inputs)
+  claim @holds_right_bytes(scratch)
+  claim @versions.are_inputs_of(recipe, result)
+  claim @has_used(scratch, old scratch, recipe.inputs)
+
+  spec var done = 0
   recipe.inputs.map(id => {
+    invariant 0 <= done <= recipe.inputs.size
+      and @has_used(scratch, old scratch, recipe.inputs[..done])
+
+    spec done += 1
     if @versions.at(id).contents() is some(contents) {
       @disk.read(contents)
     } else {
@@ -458,6 +519,28 @@ spec fn is_intact(versions: Versions, disk: Disk) -> Bool {
     if versions.get(id) is some(version) and version.contents() is some(contents) {
       disk.has(contents) and versions.may_read_as(id, contents.written)
     }
+  }
+}
+
+spec fn Store.holds_right_bytes(self, scratch: Scratch) -> Bool {
+  every id, bytes in scratch.held { @versions.may_read_as(id, bytes) }
+}
+
+// Each of these inputs is on the disk, or is held for as many uses as it has here.
+spec fn Store.has_at_hand(self, scratch: Scratch, inputs: [VersionId]) -> Bool {
+  every id in inputs {
+    @versions.dropped_fingerprint(id) is none
+      or (scratch.held.has(id) and scratch.uses_of(id) >= inputs.count_of(id))
+  }
+}
+
+// Each of these inputs that's emptied has had one use, and what has none left is no longer held.
+spec fn Store.has_used(self, scratch: Scratch, before: Scratch, inputs: [VersionId]) -> Bool {
+  every id: VersionId {
+    scratch.uses_of(id)
+        == before.uses_of(id)
+          - (if @versions.dropped_fingerprint(id) is none { 0 } else { inputs.count_of(id) })
+      and scratch.held.get(id) == if scratch.uses_of(id) > 0 { before.held.get(id) } else { none }
   }
 }
 

@@ -94,10 +94,15 @@ pub fn Versions.emptied_inputs(self, recipe: Recipe) -> List<VersionId> {
   }
 
   claim every id: VersionId { result.has(id) == @would_run_for(recipe.inputs, id) }
+  claim @is_plan_for(recipe, result)
 
   var found = Set<VersionId>(), done = 0, inputs = recipe.inputs[..]
   loop {
     invariant 0 <= done <= found.size
+    invariant every id in found {
+      recipe.inputs.has(id) or any user in found { @inputs_of(user).has(id) }
+    }
+
     invariant inputs == if done == 0 { recipe.inputs } else { @inputs_of(found.keys()[done - 1]) }
     invariant every id in found { @would_run_for(recipe.inputs, id) }
     invariant every id in inputs {
@@ -112,6 +117,7 @@ pub fn Versions.emptied_inputs(self, recipe: Recipe) -> List<VersionId> {
     spec so_far = found.keys()
     for at, input in inputs {
       invariant so_far.is_prefix_of(found.keys())
+      invariant every id in found { so_far.has(id) or inputs.has(id) }
       invariant every id in found { @would_run_for(recipe.inputs, id) }
       invariant @has_emptied_inputs(found.keys(), inputs[..at])
 
@@ -405,14 +411,15 @@ pub spec fn Versions.are_inputs_of(self, recipe: Recipe, given: [List<u8>]) -> B
   given.size == recipe.inputs.size and every i, id in recipe.inputs { @may_read_as(id, given[i]) }
 }
 
-// Some version's recipe has this command, and names inputs that read as these.
+// This version's recipe has this command, and names inputs that read as these.
+pub spec fn Versions.is_recipe_of(self, id: VersionId, command: Str, given: [List<u8>]) -> Bool {
+  @get(id) is some(:derived(made))
+    and made.recipe.command == command
+    and @are_inputs_of(made.recipe, given)
+}
+
 pub spec fn Versions.has_recipe(self, command: Str, given: [List<u8>]) -> Bool {
-  opaque
-  any id: VersionId {
-    @get(id) is some(:derived(made))
-      and made.recipe.command == command
-      and @are_inputs_of(made.recipe, given)
-  }
+  any id: VersionId { @is_recipe_of(id, command, given) }
 }
 
 spec fn Node.is_in_use(self) -> Bool { @is_named or not @dependents.is_empty() }
@@ -587,6 +594,20 @@ pub spec fn Versions.would_run(self, id: VersionId, other: VersionId, also: [Ver
   any input in @inputs_of(id) {
     @counts_as_emptied(input, also) and (input == other or @would_run(input, other, also))
   }
+}
+
+// The list has the emptied inputs of the recipe and of its own members, and nothing else.
+pub spec fn Versions.is_plan_for(self, recipe: Recipe, plan: [VersionId]) -> Bool {
+  every id: VersionId {
+    plan.has(id)
+      == (@dropped_fingerprint(id) is not none
+        and (recipe.inputs.has(id) or any user in plan { @inputs_of(user).has(id) }))
+  }
+}
+
+// How many times the recipe and those of these versions name an input.
+pub spec fn Versions.uses_by(self, recipe: Recipe, users: [VersionId], input: VersionId) -> Int {
+  recipe.inputs.count_of(input) + users.sum(user => @inputs_of(user).count_of(input))
 }
 
 // The same, for a recipe that has these inputs.

@@ -162,15 +162,13 @@ pub proof fn Versions.lists_its_dependents(self, id: VersionId) {
   claim every user: VersionId { @inputs_of(user).has(id) == @dependents(id).has(user) }
 }
 
-pub proof fn Versions.had_this_recipe(self, before: Versions, id: VersionId, given: [List<u8>]) {
+pub proof fn Versions.had_this_recipe(self, before: Versions, id: VersionId) {
   require @keeps_files(before)
-  claim if @get(id) is some(:derived(made)) and @are_inputs_of(made.recipe, given) {
-    before.has_recipe(made.recipe.command, given)
-  }
-
-  prove if @get(id) is some(:derived(made)) and @are_inputs_of(made.recipe, given) {
-    before.get(id) is some(:derived(was))
-      and was.recipe == made.recipe
-      and before.are_inputs_of(was.recipe, given)
+  claim every command: Text {
+    every given: List<List<u8>> {
+      if @is_recipe_of(id, command, given) {
+        before.is_recipe_of(id, command, given) and before.has_recipe(command, given)
+      }
+    }
   }
 }

@@ -163,3 +163,27 @@ pub spec fn Versions.reaches_out_from(self, start: [VersionId], reached: [Versio
     }
   }
 }
+
+// In order of age, each version comes after its emptied inputs, and before something that uses it.
+pub proof fn Versions.plan_is_in_order(self, recipe: Recipe, plan: [VersionId], at: Int) {
+  require @is_plan_for(recipe, plan), 0 <= at < plan.size
+  require every j in 0..plan.size {
+    every i in 0..j { plan[i] < plan[j] }
+  }
+
+  claim @uses_by(recipe, plan[at + 1..], plan[at]) > 0
+  claim every input in @inputs_of(plan[at]) {
+    @dropped_fingerprint(input) is none or plan[..at].has(input)
+  }
+
+  claim every input: VersionId {
+    @uses_by(recipe, plan[at..], input)
+        == @uses_by(recipe, plan[at + 1..], input) + @inputs_of(plan[at]).count_of(input)
+      and @uses_by(recipe, plan[at + 1..], input) >= 0
+  }
+
+  prove plan.has(plan[at])
+  prove every j in 0..plan.size {
+    if @inputs_of(plan[j]).has(plan[at]) { j > at and @inputs_of(plan[j]).count_of(plan[at]) > 0 }
+  }
+}
