@@ -264,9 +264,9 @@ spec fn FileSystem.dropped_fingerprint(self, name: Str) -> Fingerprint? {
 }
 
 pub proof fn FileSystem.every_file_has_a_route(self, name: Str) {
-  claim if @names.get(name) is some(id) { @store.versions.has_route(id) }
+  claim if @names.get(name) is some(id) { @store.versions.has_route(id, @store.disk) }
 
-  if @names.get(name) is some(id) { @store.versions.every_version_has_a_route(id) }
+  if @names.get(name) is some(id) { @store.versions.every_version_has_a_route(id, @store.disk) }
 }
 
 // A block is in use just when some version has it, and a version is only kept while a file needs

@@ -12,7 +12,7 @@ pub type Store { pub readonly disk: Disk, pub readonly versions: Versions, queue
   // The disk counts as a block's holders just the versions that have it. So a block is never free
   // while a version has it, and never in use while none does.
   claim every block: u32 { @disk.holders_of(block) == @versions.holders_of(block) }
-  claim is_intact(@versions, @disk)
+  claim @versions.is_intact_on(@disk)
   claim @versions.has_no_leftovers()
   // The queue has every derived version that has blocks, and dropping one frees all of those.
   claim @queue.has_all_of(@versions)
@@ -512,15 +512,6 @@ fn check_room(needed_blocks: Int, available_blocks: Int) {
 }
 
 // The rest is only for claims, and is never compiled.
-
-// Each stored version's blocks hold its own bytes, which for a derived one match its fingerprint.
-spec fn is_intact(versions: Versions, disk: Disk) -> Bool {
-  every id: VersionId {
-    if versions.get(id) is some(version) and version.contents() is some(contents) {
-      disk.has(contents) and versions.may_read_as(id, contents.written)
-    }
-  }
-}
 
 spec fn Store.holds_right_bytes(self, scratch: Scratch) -> Bool {
   every id, bytes in scratch.held { @versions.may_read_as(id, bytes) }

@@ -4,7 +4,7 @@
 // input. What it reads as never changes, since an edit makes a new version.
 part proofs/versions, proofs/work
 
-import ./blocks { Contents, patched }
+import ./blocks { Contents, Disk, patched }
 import ./fingerprint { Fingerprint }
 import ./proofs/counting
 
@@ -567,13 +567,25 @@ pub spec fn Versions.is_edit_of(
     and saved.written == patched(was.written, offset, bytes)
 }
 
-// A version is stored, or all of its inputs have a route to stored data, with no cycle on the way.
-pub spec fn Versions.has_route(self, id: VersionId) -> Bool {
+// The disk holds a version's bytes, or all of its inputs have a route to such data, with no cycle.
+pub spec fn Versions.has_route(self, id: VersionId, disk: Disk) -> Bool {
   decreases id.number
 
-  node = @nodes.get(id) else return false
-  node.version.contents() is not none
-    or every input in node.version.inputs() { input.number < id.number and @has_route(input) }
+  version = @get(id) else return false
+  if version.contents() is some(contents) {
+    return disk.has(contents) and @may_read_as(id, contents.written)
+  }
+
+  every input in version.inputs() { input.number < id.number and @has_route(input, disk) }
+}
+
+// Each stored version's blocks hold its own bytes, which for a derived one match its fingerprint.
+pub spec fn Versions.is_intact_on(self, disk: Disk) -> Bool {
+  every id: VersionId {
+    if @get(id) is some(version) and version.contents() is some(contents) {
+      disk.has(contents) and @may_read_as(id, contents.written)
+    }
+  }
 }
 
 pub spec fn Versions.inputs_of(self, id: VersionId) -> [VersionId] {

@@ -1,4 +1,3 @@
-import ./blocks { Disk }
 import ./fingerprint { Fingerprint }
 
 fn Versions.add_original(edit self) -> VersionId {

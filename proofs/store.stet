@@ -75,7 +75,7 @@ proof fn stays_intact(
   versions_before: Versions,
   disk_before: Disk,
 ) {
-  require is_intact(versions_before, disk_before), disk.block_size == disk_before.block_size
+  require versions_before.is_intact_on(disk_before), disk.block_size == disk_before.block_size
   require every id: VersionId {
     not versions.has(id) or versions.get(id) == versions_before.get(id)
   }
@@ -85,7 +85,7 @@ proof fn stays_intact(
       or (disk.holders_of(block) > 0 and disk.bytes_of(block) == disk_before.bytes_of(block))
   }
 
-  claim is_intact(versions, disk)
+  claim versions.is_intact_on(disk)
 
   versions.counts_each_holder()
 }

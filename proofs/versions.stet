@@ -33,13 +33,13 @@ pub proof fn Versions.counts_each_holder(self) {
   }
 }
 
-pub proof fn Versions.every_version_has_a_route(self, id: VersionId) {
-  require @has(id)
-  claim @has_route(id)
+pub proof fn Versions.every_version_has_a_route(self, id: VersionId, disk: Disk) {
+  require @has(id), @is_intact_on(disk)
+  claim @has_route(id, disk)
   decreases id.number
 
-  prove every input in @at(id).inputs() { @has_route(input) } by {
-    @every_version_has_a_route(input)
+  prove every input in @at(id).inputs() { @has_route(input, disk) } by {
+    @every_version_has_a_route(input, disk)
   }
 }
 
