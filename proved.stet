@@ -21,3 +21,25 @@ pub fn derive_with_any_routine(edit files: FileSystem, name: Str, take recipe: R
 pub fn open_with_any_routine(edit files: FileSystem, name: Str) -> List<u8> {
   files.open(name, (command, inputs) => run_any(command, inputs))
 }
+
+// This says in the package's own calls, with no term of the proofs, what the claims add up to: an
+// original reads as it was written, whatever is then done with another file on the same disk.
+pub fn original_outlives_other_calls(
+  edit files: FileSystem,
+  name: Str,
+  bytes: [u8],
+  other: Str,
+  other_bytes: [u8],
+  offset: Size,
+  take recipe: Recipe,
+) -> Bool {
+  require name != other
+  claim succeeds and result
+
+  _ = files.write(name, bytes) catch _ { return true }
+  _ = files.derive(other, recipe, (command, inputs) => run_any(command, inputs)) catch _ {}
+  _ = files.write(other, other_bytes) catch _ {}
+  _ = files.write_at(other, offset, other_bytes) catch _ {}
+  files.remove(other) catch _ {}
+  files.open(name, (command, inputs) => run_any(command, inputs)) == bytes
+}

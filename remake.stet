@@ -53,6 +53,9 @@ claim never uses versions.Versions.swap_contents except [Store.drop_contents, St
 
 // Returns an empty file system on a simulated disk of `capacity` blocks.
 pub fn FileSystem.new(capacity: u32, block_size: BlockSize = 4096) -> FileSystem {
+  claim result.free_blocks() == capacity and result.store.disk.block_size == block_size
+  claim every name: Text { result.version(name) is none }
+
   FileSystem { names: Map(), store: Store.new(capacity, block_size) }
 }
 
@@ -60,7 +63,7 @@ pub fn FileSystem.new(capacity: u32, block_size: BlockSize = 4096) -> FileSystem
 // contents if it needs their blocks, and fails with :full, changing nothing, if that won't do.
 pub fn FileSystem.write(edit self, name: Str, bytes: [u8]) -> ignorable VersionId fails Error {
   claim if succeeds {
-    @record(name) is some(:original(saved)) and saved.written == bytes
+    @record(name) is some(:original(saved)) and saved.written == bytes and @version(name) == result
   }
 
   claim every other: Text { other == name or @record(other) == (old self).record(other) }
@@ -117,7 +120,15 @@ pub fn FileSystem.derive<E>(
   run: fn(Str, [List<u8>]) -> List<u8> fails E,
 ) -> ignorable VersionId fails Error | E {
   claim if succeeds {
-    @record(name) is some(:derived(made)) and made.recipe == old recipe
+    @record(name) is some(:derived(made)) and made.recipe == old recipe and @version(name) == result
+  }
+
+  claim if succeeds { @is_stored_if_it_fits(name) }
+  claim if fails {
+    (old self).record(name) is some(:original(_))
+      or (any input in recipe.inputs { not (old @store.versions).has(input) })
+      or store.call_routine failed _
+      or store.check_rebuilt failed _
   }
 
   // What's recorded is the length and checksum of what the routine made from the recipe's inputs.
@@ -160,6 +171,11 @@ pub fn FileSystem.open<E>(
     result.size == made.fingerprint.size and crc.crc64(0, result) == made.fingerprint.checksum
   }
 
+  claim if succeeds { @is_stored_if_it_fits(name) }
+  claim if fails {
+    (old self).record(name) is none or store.call_routine failed _ or store.check_rebuilt failed _
+  }
+
   // A recipe is run on the versions that it names, whatever has become of their files since.
   claim before store.call_routine(command, given) {
     (old @store.versions).has_recipe(command, given)
@@ -181,7 +197,12 @@ pub fn FileSystem.make_room(edit self, count: Size) fails Error {
 
 // Empties a derived file now, without waiting for the disk to fill up.
 pub fn FileSystem.drop_contents(edit self, name: Str) fails Error {
-  claim if succeeds { @dropped_fingerprint(name) is not none }
+  claim succeeds == ((old self).record(name) is some(:derived(_)))
+  claim if succeeds { @dropped_fingerprint(name) is not none } else { identical(self, old self) }
+  claim every id: VersionId {
+    id == @version(name) or @store.versions.get(id) == (old @store.versions).get(id)
+  }
+
   claim every file: Text { @record(file) == (old self).record(file) }
 
   id = @find(name)
@@ -199,8 +220,11 @@ pub fn FileSystem.remove(edit self, name: Str) fails Error {
 
 // Gives a file a new name, in place of any other file with that name. It keeps its version.
 pub fn FileSystem.rename(edit self, name: Str, new_name: Str) fails Error {
+  claim fails == ((old self).record(name) is none)
   claim if succeeds {
     @record(new_name) == (old self).record(name)
+      and @version(new_name) == (old self).version(name)
+      and (name == new_name or @record(name) is none)
   } else {
     identical(self, old self)
   }
@@ -253,9 +277,14 @@ fn FileSystem.find(self, name: Str) -> VersionId { @version(name) else fail Erro
 
 // The rest is only for claims, and is never compiled.
 
-// What makes a file what it is: an original's size and blocks, or else its recipe and fingerprint.
+// What makes a file what it is: an original's bytes and blocks, or else its recipe and fingerprint.
 spec fn FileSystem.record(self, name: Str) -> versions.Version? {
   @store.versions.named(try @names.get(name))
+}
+
+// A file is only emptied if it wouldn't fit with everything else dropped.
+spec fn FileSystem.is_stored_if_it_fits(self, name: Str) -> Bool {
+  @names.get(name) is some(id) and @store.is_stored_if_it_fits(id)
 }
 
 // The fingerprint of a file that's emptied.

@@ -172,6 +172,13 @@ pub fn Store.add_derived<E>(
     @versions.named(result) is some(:derived(made)) and made.recipe == old recipe
   }
 
+  claim if succeeds { @is_stored_if_it_fits(result) }
+  claim if fails {
+    (any input in recipe.inputs { not (old @versions).has(input) })
+      or call_routine failed _
+      or check_rebuilt failed _
+  }
+
   claim if succeeds {
     last call_routine(command, given) returned bytes
       and command == recipe.command
@@ -259,6 +266,8 @@ pub fn Store.open<E>(
   claim @versions.keeps_files(old @versions)
   claim if succeeds { (old @versions).may_read_as(id, result) }
   claim if (old @versions).dropped_fingerprint(id) is none { succeeds }
+  claim if succeeds { @is_stored_if_it_fits(id) }
+  claim if fails { call_routine failed _ or check_rebuilt failed _ }
   claim before call_routine(command, given) { (old @versions).has_recipe(command, given) }
 
   if @versions.at(id).contents() is some(contents) { return @disk.read(contents) }
@@ -324,6 +333,8 @@ fn Store.run_recipe<E>(
       and bytes == result
   }
 
+  claim if fails { call_routine failed _ or check_rebuilt failed _ }
+
   // An input is older than what's made from it, so sorting puts it first.
   emptied = @versions.emptied_inputs(recipe).sorted()
   spec planned = @versions
@@ -384,6 +395,7 @@ fn Store.rebuild_input<E>(
   }
 
   claim before call_routine(command, given) { (old @versions).is_recipe_of(id, command, given) }
+  claim if fails { call_routine failed _ or check_rebuilt failed _ }
   claim if succeeds { @holds_right_bytes(scratch) }
   claim if succeeds {
     every input: VersionId {
@@ -429,7 +441,10 @@ fn Store.read_inputs(self, recipe: Recipe, edit scratch: Scratch) -> List<List<u
 // Puts an emptied version's contents on the disk, dropping others for it if that would make room.
 fn Store.keep_if_possible(edit self, id: VersionId, bytes: [u8]) {
   proved require @versions.dropped_fingerprint(id) is some(recorded) and recorded.matches(bytes)
-  claim @versions.keeps_files(old @versions)
+  claim @versions.keeps_files(old @versions) and @is_stored_if_it_fits(id)
+  claim before Store.drop_contents(store, _) {
+    store.disk.free_blocks() < bytes.size.ceil_div(store.disk.block_size)
+  }
 
   needed = @disk.blocks_for(bytes.size)
   if needed > @available_blocks() { return }
@@ -512,6 +527,11 @@ fn check_room(needed_blocks: Int, available_blocks: Int) {
 }
 
 // The rest is only for claims, and is never compiled.
+
+pub spec fn Store.is_stored_if_it_fits(self, id: VersionId) -> Bool {
+  recorded = @versions.dropped_fingerprint(id) else return true
+  recorded.size.ceil_div(@disk.block_size) > @disk.free_blocks() + @queue.blocks
+}
 
 spec fn Store.holds_right_bytes(self, scratch: Scratch) -> Bool {
   every id, bytes in scratch.held { @versions.may_read_as(id, bytes) }
