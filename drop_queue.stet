@@ -3,7 +3,7 @@
 // A version's rebuilding work depends on which of its inputs are emptied, so it keeps changing. The
 // queue holds an estimate that's never too high, and corrects it only when the version comes to the
 // front. If the front's estimate is exact, nothing behind it can be a better choice.
-part proofs/drop_queue
+part terms/drop_queue, proofs/drop_queue
 
 import ./versions { VersionId, Versions }
 
@@ -180,46 +180,4 @@ fn DropQueue.put(edit self, entry: Entry) {
 
   // Without this, outdated entries would pile up for as long as the disk never filled.
   if @heap.size > 2 * @entries.size { @heap = Heap.of(@entries.values(), goes_before) }
-}
-
-// The rest is only for claims, and is never compiled.
-
-pub spec fn DropQueue.blocks_of(self, id: VersionId) -> Int { @entries.get(id)?.blocks else 0 }
-
-pub spec fn DropQueue.has_blocks_as(self, before: DropQueue) -> Bool {
-  @blocks == before.blocks and every id: VersionId { @blocks_of(id) == before.blocks_of(id) }
-}
-
-pub spec fn DropQueue.ids(self) -> [VersionId] {
-  claim result.all_distinct(id => id)
-  claim every id: VersionId { result.has(id) == (@blocks_of(id) > 0) }
-  claim result.sum(id => @blocks_of(id)) == @blocks
-
-  @entries.entry_list().map(pair => pair.key)
-}
-
-pub spec fn DropQueue.estimate_of(self, id: VersionId) -> Int? { (try @entries.get(id)).work }
-
-pub spec fn DropQueue.refilled_ids(self) -> [VersionId] { @refilled.keys() }
-
-// It has every derived version that has blocks, with the right number of them.
-pub spec fn DropQueue.has_all_of(self, versions: Versions) -> Bool {
-  every id: VersionId { @blocks_of(id) == versions.droppable_blocks(id) }
-}
-
-// No estimate is above what the work would be if the refilled inputs were still emptied.
-pub spec fn DropQueue.is_never_too_high(self, versions: Versions) -> Bool {
-  opaque
-  every id, entry in @entries { entry.work <= versions.work_of(id, @refilled_ids()) }
-}
-
-// An emptied version is to be followed in turn, and a stored one's estimate has been reset.
-spec fn DropQueue.is_dealt_with(
-  self,
-  versions: Versions,
-  reached: Set<VersionId>,
-  id: VersionId,
-) -> Bool {
-  if versions.dropped_fingerprint(id) is not none { return reached.has(id) }
-  (@estimate_of(id) else 0) <= versions.own_work(id)
 }

@@ -1,0 +1,48 @@
+// The terms that claims use for what's in store.stet. None of this is compiled.
+part of store
+
+// The blocks that no needed original has. If `unnamed` is given, that version counts as having lost
+// its name.
+pub spec fn Store.room_without(self, unnamed: VersionId?) -> Int {
+  @disk.all_blocks().count(block => not @versions.must_keep(block, unnamed))
+}
+
+// The blocks that an edit takes, or none unless it starts inside an original or at its end.
+spec fn Store.edit_cost(self, id: VersionId, offset: Size, size: Size) -> Int? {
+  some(:original(contents)) = @versions.get(id) else return none
+  if offset > contents.size { return none }
+  @disk.blocks_to_write(contents, offset, size, @versions.is_input(id))
+}
+
+// The edit is a valid one, and would fit with everything dropped.
+pub spec fn Store.can_edit(self, id: VersionId, offset: Size, size: Size) -> Bool {
+  @edit_cost(id, offset, size) is some(cost) and cost <= @room_without(none)
+}
+
+// If the version is emptied, it's too large for what dropping everything else would free.
+pub spec fn Store.is_stored_if_it_fits(self, id: VersionId) -> Bool {
+  recorded = @versions.dropped_fingerprint(id) else return true
+  recorded.size.ceil_div(@disk.block_size) > @disk.free_blocks() + @queue.blocks
+}
+
+spec fn Store.holds_right_bytes(self, scratch: Scratch) -> Bool {
+  every id, bytes in scratch.held { @versions.may_read_as(id, bytes) }
+}
+
+// Each of these inputs is on the disk, or is held for as many uses as it has here.
+spec fn Store.has_at_hand(self, scratch: Scratch, inputs: [VersionId]) -> Bool {
+  every id in inputs {
+    @versions.dropped_fingerprint(id) is none
+      or (scratch.held.has(id) and scratch.uses_of(id) >= inputs.count_of(id))
+  }
+}
+
+// Each of these inputs that's emptied has had one use, and what has none left is no longer held.
+spec fn Store.has_used(self, scratch: Scratch, before: Scratch, inputs: [VersionId]) -> Bool {
+  every id: VersionId {
+    scratch.uses_of(id)
+        == before.uses_of(id)
+          - (if @versions.dropped_fingerprint(id) is none { 0 } else { inputs.count_of(id) })
+      and scratch.held.get(id) == if scratch.uses_of(id) > 0 { before.held.get(id) } else { none }
+  }
+}
