@@ -63,26 +63,20 @@ pub fn Disk.store(edit self, bytes: [u8]) -> Contents {
   var blocks = List<u32>()
   blocks.reserve_exact(@blocks_for(bytes.size))
   for piece in bytes.chunks(@block_size) {
-    invariant @capacity == old @capacity and @block_size == old @block_size
     invariant blocks.size + _rest.remaining().size == @blocks_for(bytes.size)
     invariant @free_blocks() == (old self).free_blocks() - blocks.size
-    invariant has_no_repeats(blocks)
-    invariant every block in blocks { (old self).holders_of(block) == 0 }
     invariant every block: u32 {
       @holders_of(block) == (old self).holders_of(block) + Int(blocks.has(block))
-    }
-
-    invariant every block: u32 {
-      (old self).holders_of(block) == 0 or @bytes_of(block) == (old self).bytes_of(block)
     }
 
     invariant identical(
       _rest,
       bytes[min(blocks.size * @block_size, bytes.size)..].chunks(@block_size),
     )
+
+    // Each block so far holds its own piece of the bytes.
     invariant every i, block in blocks { @has_piece(block, bytes, i) }
 
-    prove piece == bytes[blocks.size * @block_size..].first_items(@block_size)
     blocks.push(@store_block(piece))
   }
 
@@ -205,12 +199,9 @@ pub fn Disk.blocks_to_patch(
   end = @blocks_for(offset + size)
   touched = contents.blocks[offset / @block_size..min(end, contents.blocks.size)]
   copied = touched.count(block => will_share or @holders[block] > 1)
-  spec first = offset / @block_size
-  prove every n in 0..=touched.size {
-    touched[..n].count(block => will_share or @holders_of(block) > 1)
-      == range_list(first, first + n).count(index => @takes_a_block(contents, index, will_share))
-  }
 
+  // Each block past the old end counts.
+  spec first = offset / @block_size
   prove range_list(first + touched.size, end)
       .count(index => @takes_a_block(contents, index, will_share))
     == end - first - touched.size
@@ -261,13 +252,9 @@ pub fn Disk.patch(edit self, edit contents: Contents, offset: Size, bytes: [u8])
     invariant (old self).free_blocks() - @free_blocks()
       == before[first..min(next, before.size)].count(block => (old self).holders_of(block) > 1)
         + max(next - before.size, 0)
-    invariant @capacity == old @capacity and @block_size == old @block_size
     invariant has_no_repeats(contents.blocks)
-    invariant every block: u32 {
-      (old self).holders_of(block) == Int(before.has(block))
-        or @bytes_of(block) == (old self).bytes_of(block)
-    }
 
+    // The blocks before `next` hold the new bytes, and the rest still hold the old ones.
     invariant every i, block in contents.blocks {
       if i < next { @has_piece(block, after, i) } else { @has_piece(block, was, i) }
     }
@@ -286,7 +273,6 @@ pub fn Disk.patch(edit self, edit contents: Contents, offset: Size, bytes: [u8])
     skipped = (offset + done) % @block_size
     piece = bytes[done..].first_items(@block_size - skipped)
     prove index == next and next < @blocks_for(offset + bytes.size)
-    prove next + 1 == @blocks_for(offset + done + piece.size)
     spec end = min(@blocks_for(offset + bytes.size), before.size)
     prove before[first..min(next + 1, before.size)].count(block => (old self).holders_of(block) > 1)
       <= before[first..end].count(block => (old self).holders_of(block) > 1)

@@ -111,13 +111,6 @@ fn Store.replace_with_edited(edit self, id: VersionId, offset: Size, bytes: [u8]
   claim @versions.replaces(old @versions, id, result)
 
   var contents = hand_over(edit @versions, edit @disk, id)
-  proof @disk.sharing_first_costs_the_same(
-    old @disk,
-    contents,
-    offset,
-    bytes.size,
-    (old @versions).is_input(id),
-  )
   proof stays_intact(@versions, @disk, old @versions, old @disk)
   spec (released, unpatched) = (@versions, @disk)
   @disk.patch(edit contents, offset, bytes)
@@ -284,6 +277,7 @@ pub fn Store.drop_contents(edit self, id: VersionId) {
   claim @versions.dropped_fingerprint(id) is not none
   claim @disk.free_blocks() == (old @disk).free_blocks() + (old @versions).droppable_blocks(id)
   claim @available_blocks() == (old self).available_blocks()
+  claim every block: u32 { @disk.holders_of(block) <= (old @disk).holders_of(block) }
   claim every other: VersionId {
     other == id or @versions.get(other) == (old @versions).get(other)
   }
@@ -305,6 +299,9 @@ fn Store.drop_until_free(edit self, needed: Size) {
   claim every block: u32 { @disk.holders_of(block) <= (old @disk).holders_of(block) }
 
   while @disk.free_blocks() < needed {
+    invariant @versions.keeps_files(old @versions) and @versions.only_empties(old @versions)
+    invariant every block: u32 { @disk.holders_of(block) <= (old @disk).holders_of(block) }
+
     @drop_contents(@queue.best(@versions) else panic("the caller checked that there's room"))
   }
 }
@@ -428,6 +425,12 @@ fn Store.read_inputs(self, recipe: Recipe, edit scratch: Scratch) -> List<List<u
   recipe.inputs.map(id => {
     invariant 0 <= done <= recipe.inputs.size
       and @has_used(scratch, old scratch, recipe.inputs[..done])
+
+    prove id == recipe.inputs[done]
+    prove every other: VersionId {
+      recipe.inputs[..done + 1].count_of(other)
+        == recipe.inputs[..done].count_of(other) + Int(other == id)
+    }
 
     spec done += 1
     if @versions.at(id).contents() is some(contents) {

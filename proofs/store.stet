@@ -97,9 +97,4 @@ proof fn Store.edit_costs_no_more(self, before: Store, id: VersionId, offset: Si
   claim if before.edit_cost(id, offset, size) is some(was) {
     @edit_cost(id, offset, size) is some(cost) and cost <= was
   }
-
-  if before.versions.get(id) is some(:original(contents)) {
-    prove @versions.get(id) == before.versions.get(id)
-      and @versions.is_input(id) == before.versions.is_input(id)
-  }
 }

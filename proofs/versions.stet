@@ -64,29 +64,18 @@ pub proof fn Versions.derived_blocks_add_up(self, ids: [VersionId], all: [u32]) 
       and version.contents() is some(contents) {
     rest = ids[..ids.size - 1]
     @derived_blocks_add_up(rest, all)
-    prove every block in contents.blocks { @holds(last, block) and @any_holds(ids, block) }
     counting.count_of_subset(contents.blocks, all, _ => true)
     prove every block in all {
       Int(@any_holds(ids, block)) == Int(@any_holds(rest, block)) + Int(contents.blocks.has(block))
     }
 
     prove all.count(block => contents.blocks.has(block)) == @droppable_blocks(last)
-    prove all.count(block => @any_holds(ids, block))
-      == all.count(block => @any_holds(rest, block))
-        + all.count(block => contents.blocks.has(block))
-    prove ids.sum(id => @droppable_blocks(id))
-      == rest.sum(id => @droppable_blocks(id)) + @droppable_blocks(last)
   }
 }
 
 proof fn Node.counts_one_more(self, ids: [VersionId], next: VersionId) {
   require not ids.has(next)
   claim @users_among(ids + [next]) == @users_among(ids) + Int(@dependents.has(next))
-
-  users = @dependents.keys()
-  if users.find(next) is some(at) {
-    count_differs_at(users, at, user => (ids + [next]).has(user), user => ids.has(user))
-  }
 }
 
 // If a list has every version whose only uses are in that list, all the others are needed.
@@ -127,13 +116,7 @@ pub proof fn Versions.counts_holders_among(self, ids: [VersionId], block: u32) {
     == every id: VersionId { not @holds(id, block) or ids.has(id) }
 
   all = @nodes.entry_list().map(pair => pair.key)
-  prove every id: VersionId { all.has(id) == @has(id) }
   counting.count_of_subset(ids, all, id => @holds(id, block))
-  prove @holders_of(block) == all.count(id => @holds(id, block))
-  prove @holders_of(block)
-    == all.count(id => ids.has(id) and @holds(id, block))
-      + all.count(id => not ids.has(id) and @holds(id, block))
-  count_range(all, id => not ids.has(id) and @holds(id, block))
 }
 
 // What's left after a release is what would have been needed without that name.

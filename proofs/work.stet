@@ -57,13 +57,6 @@ pub proof fn Versions.work_does_not_fall(
   } by {
     @still_would_run(also, before, also_before, id, other)
   }
-
-  sum_le(
-    ids_below(id.number),
-    other => before.share_of(id, other, also_before),
-    other => @share_of(id, other, also),
-  )
-  prove @own_work(id) == before.own_work(id)
 }
 
 proof fn Versions.still_would_run(
@@ -126,12 +119,6 @@ pub proof fn Versions.work_ignores_unreached(
   } by {
     @would_run_anyway(refilled, reached, id, other)
   }
-
-  sum_le(
-    ids_below(id.number),
-    other => @share_of(id, other, refilled),
-    other => @share_of(id, other, []),
-  )
 }
 
 proof fn Versions.would_run_anyway(
@@ -180,10 +167,5 @@ pub proof fn Versions.plan_is_in_order(self, recipe: Recipe, plan: [VersionId], 
     @uses_by(recipe, plan[at..], input)
         == @uses_by(recipe, plan[at + 1..], input) + @inputs_of(plan[at]).count_of(input)
       and @uses_by(recipe, plan[at + 1..], input) >= 0
-  }
-
-  prove plan.has(plan[at])
-  prove every j in 0..plan.size {
-    if @inputs_of(plan[j]).has(plan[at]) { j > at and @inputs_of(plan[j]).count_of(plan[at]) > 0 }
   }
 }
