@@ -43,20 +43,39 @@ A recipe's `work` is your estimate of one run, in any unit, such as milliseconds
 demo/main.stet is a longer example: `stet build demo/main.stet -o tmp/demo && tmp/demo`.
 
 ## What's proved
-These hold for calls that return or fail, whatever bytes your routine returns, and if it fails.
-- Every emptied file has a complete route back to stored data: each version that its recipe names still exists, and is stored or has such a route itself. A recipe with no inputs is its own route.
-- No call changes a file that it wasn't asked to change. An original keeps its length and the same blocks, and a derived file keeps its recipe, length and checksum. Opening, dropping and making room change none of those for any file, and `derive` never replaces an original.
-- A `write`, `write_at`, `rename` or `make_room` that's refused changes nothing at all.
+These hold for every disk and block size, whatever bytes your routine returns, and if it fails.
+
+**Your data**
+- Opening an original always succeeds, and gives the bytes that you wrote, with each of your edits in its place.
+- No call changes a file that it wasn't asked to change, or any old version that's kept for a recipe. An original keeps its bytes, and a derived file its recipe, length and checksum. `derive` never replaces an original, and no original is ever emptied.
+- Every emptied file has a complete route back to stored data: each version that its recipe names still exists, and either has blocks on the disk that hold its bytes, or has such a route itself. A recipe with no inputs is its own route.
+- `derive` records the length and CRC-64 of what your routine made.
+- Your routine is given just the versions that a recipe names, in order, however their files have been edited since. An original comes byte for byte, and a derived input with its recorded length and checksum.
+
+**Space**
+- A block is in use just when a needed version has it. A version is needed while it has a name, or is an input of one that's needed.
+- `available_blocks` is all of the disk but the blocks of needed originals.
+- `write` is refused just when the originals that it would leave take too many blocks. `write_at` of a valid offset in an original, and `make_room`, are refused just when they need more than is available. A refused `write`, `write_at`, `rename`, `make_room` or `drop_contents` changes nothing at all.
+- `derive` and `open` never fail for lack of space, and leave their file stored if any dropping could make it fit.
+- Whatever is dropped for room has, at that moment, the most blocks per unit of work, counting each emptied input that it would have to rebuild once. A tie goes to the larger, and then the older. `write` and `make_room` stop dropping as soon as they have enough.
+- A rebuilt input that doesn't fit on the disk is held in memory until its last use in that call, and no longer.
+
+**Where the proofs stop**
+- They're about calls that return or fail, and don't rule out a panic or an endless loop.
+- Of a derived file's bytes they know the length and CRC-64, and no more. A CRC catches accidents, but not a routine that sets out to forge one.
+- They see your routine only through `call_routine` in store.stet, which is one line, and take the claims of Stet's own library as given.
+
+The claims are in remake.stet, and on the types of the other modules. terms/ defines their words, and proofs/ has the lemmas. `stet doc FILE --code` prints a module without its proofs.
 
 ## What's checked on every call
-- Opening an emptied file returns contents only if they have the recorded length and checksum. It's proved that `open` can't get round that check. Rebuilt inputs are checked in the same way, which is only tested. A CRC catches accidents, but not a routine that sets out to forge one.
+- What your routine rebuilds, whether it's the file or one of its inputs, is compared with the recorded length and checksum. It's proved that nothing gets round that check: a derived file's blocks only ever hold bytes that match, and `open` returns no others.
 
 ## What's only tested
-These are compared with a plain model, over generated and long random histories.
-- The bytes in the blocks: that a file reads as it was written, and that an export rebuilds to the same bytes after its inputs are edited.
-- Which contents are dropped, and that a write is refused only when there's no way to make room.
-- That old blocks are freed once no recipe needs them.
-- That a rebuild runs each recipe once, and that no call panics.
+Most of these are compared with a plain model, over generated and long random histories.
+- That a routine which repeats itself rebuilds an export to the very same bytes, running each recipe once.
+- That no call panics or hangs. tests/real_sizes.tests and test/large_disk.stet try real block sizes, a disk of 70,000 blocks, and a block that 300 versions share.
+- That `write_at`, `derive` and `open` drop no more than they need, and which rebuilt inputs stay on the disk.
+- Which refusal you get and what it says, what `list` and `info` report apart from the work, and the default block size.
 
 ## Speed
 These are from bench/main.stet, on one core, with a routine that does next to nothing.
