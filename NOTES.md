@@ -27,4 +27,5 @@
 - In a tie for dropping, the file with more blocks goes first, and then the older. A recipe with no work goes before all others, and a file with no blocks is never chosen.
 - A file that has just been derived or rebuilt is put on the disk, and others are dropped for it, even ones that cost more to remake. If that can't make room, nothing is dropped and it stays emptied, so `derive` and `open` never fail for lack of space.
 - An input that's rebuilt along the way is kept only if there are free blocks for it, and then stays even if the call fails. Otherwise it's held in memory until its last use in that call.
+- A rebuild runs each recipe once, after its inputs. That's oldest first, unless a depth-first order would hold less in memory on a full disk.
 - After a mismatch or a failed routine, the file stays emptied, with its recipe, and can be opened again.

@@ -75,6 +75,7 @@ Most of these are compared with a plain model, over generated and long random hi
 - That a routine which repeats itself rebuilds an export to the very same bytes, running each recipe once.
 - That no call panics or hangs. tests/real_sizes.tests and test/large_disk.stet try real block sizes, a disk of 70,000 blocks, and a block that 300 versions share.
 - That `write_at`, `derive` and `open` drop no more than they need, and which rebuilt inputs stay on the disk.
+- How much a rebuild holds in memory at once. On a full disk, tests/memory.tests has a batch rebuilt one photo at a time, in whatever order its files were made.
 - Which refusal you get and what it says, what `list` and `info` report apart from the work, and the default block size.
 
 ## Speed

@@ -332,13 +332,8 @@ fn Store.run_recipe<E>(
 
   claim if fails { call_routine failed _ or check_rebuilt failed _ }
 
-  // An input is older than what's made from it, so sorting puts it first.
-  emptied = @versions.emptied_inputs(recipe).sorted()
+  emptied = @versions.rebuild_plan(recipe)
   spec planned = @versions
-  prove planned.is_plan_for(recipe, emptied)
-  prove every j in 0..emptied.size {
-    every i in 0..j { emptied[i] < emptied[j] }
-  }
 
   var scratch = Scratch.new()
   scratch.plan_uses(recipe.inputs)
@@ -370,6 +365,15 @@ fn Store.run_recipe<E>(
     proof @versions.had_this_recipe(planned, id)
     prove @versions.get(id) == planned.get(id) and @versions.inputs_of(id) == planned.inputs_of(id)
     prove emptied[at] == id and not emptied[..at].has(id)
+
+    // Each emptied input was rebuilt earlier, and is still held, since this use is yet to come.
+    prove every input in planned.inputs_of(id) {
+      if @versions.dropped_fingerprint(input) is not none {
+        emptied[..at].has(input)
+          and scratch.uses_of(input) >= planned.inputs_of(id).count_of(input) > 0
+      }
+    }
+
     @rebuild_input(id, edit scratch, run)
   }
 

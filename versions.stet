@@ -7,6 +7,7 @@ part terms/versions, proofs/versions, proofs/work
 import ./blocks { Contents, Disk, patched }
 import ./fingerprint { Fingerprint }
 import ./proofs/counting
+import ./schedule { Job, schedule }
 
 // Names one exact version of a file, in the file system that it came from. Ids are never reused,
 // and a later version has a greater id.
@@ -150,6 +151,70 @@ pub fn Versions.emptied_inputs(self, recipe: Recipe) -> List<VersionId> {
 
     done += 1
   }
+}
+
+// Returns the same versions, in the order to rebuild them.
+pub fn Versions.rebuild_plan(self, recipe: Recipe) -> List<VersionId> {
+  claim @is_plan_for(recipe, result) and @has_inputs_first(result)
+  claim every id in result {
+    any input in recipe.inputs { id.is_at_most(input) }
+  }
+
+  // An input is older than what's made from it, so sorting puts it first.
+  emptied = @emptied_inputs(recipe).sorted()
+  if emptied.size <= 1 { return emptied }
+  jobs = emptied.map(id => {
+    derived = @derived_at(id)
+    Job { size: derived.fingerprint.size, inputs: positions_in(emptied, derived.recipe.inputs) }
+  })
+
+  prove every j in 0..emptied.size {
+    every i in 0..j { emptied[i] < emptied[j] }
+  }
+
+  prove every at, job in jobs {
+    every input: Size {
+      job.inputs.has(input)
+        == (input < emptied.size and @inputs_of(emptied[at]).has(emptied[input]))
+    }
+  }
+
+  prove every at, job in jobs {
+    every input in job.inputs { emptied[input] < emptied[at] }
+  }
+
+  order = schedule(jobs, positions_in(emptied, recipe.inputs))
+  plan = order.map(at => emptied[at])
+  prove every at, id in emptied { order.has(at) and plan.has(id) }
+  prove every id: VersionId { plan.has(id) == emptied.has(id) }
+  prove every turn, id in plan {
+    every at, input in emptied {
+      if @inputs_of(id).has(input) { order[..turn].has(at) and plan[..turn].has(input) }
+    }
+  }
+
+  plan
+}
+
+// Returns where these ids are in a sorted list, once each, leaving out those that it doesn't have.
+fn positions_in(sorted: [VersionId], ids: [VersionId]) -> List<Size> {
+  proved require every j in 0..sorted.size {
+    every i in 0..j { sorted[i] < sorted[j] }
+  }
+
+  claim every at: Size { result.has(at) == (at < sorted.size and ids.has(sorted[at])) }
+
+  var found = Set<Size>()
+  for done, id in ids {
+    invariant every at: Size {
+      found.has(at) == (at < sorted.size and ids[..done].has(sorted[at]))
+    }
+
+    at = sorted.partition_point(other => other < id)
+    if sorted.get(at) == id { found.add(at) }
+  }
+
+  found.into_list()
 }
 
 // Returns the work of all the recipes that would run if a derived version were rebuilt now.

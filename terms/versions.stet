@@ -268,6 +268,13 @@ pub spec fn Versions.is_plan_for(self, recipe: Recipe, plan: [VersionId]) -> Boo
   }
 }
 
+// No version is in the list twice, and each comes after its emptied inputs.
+pub spec fn Versions.has_inputs_first(self, plan: [VersionId]) -> Bool {
+  plan.all_distinct(id => id) and every at, id in plan {
+    every input in @inputs_of(id) { @dropped_fingerprint(input) is none or plan[..at].has(input) }
+  }
+}
+
 // How many times the recipe and those of these versions name an input.
 pub spec fn Versions.uses_by(self, recipe: Recipe, users: [VersionId], input: VersionId) -> Int {
   recipe.inputs.count_of(input) + users.sum(user => @inputs_of(user).count_of(input))

@@ -77,7 +77,7 @@ fn Pair.derive(edit self, name: Str, size: u8, picks: [u8], work: u32) {
   bytes = run(recipe.command, inputs.map(id => @model.versions[id].bytes))
   var ran = List<Int>()
   @ids.push(@files.derive(name, recipe, (command, given) => run_and_log(command, given, edit ran)))
-  expect ran == @model.derive(name, bytes, inputs, work)
+  @model.derive(name, bytes, inputs, work, ran)
 }
 
 fn Pair.open(edit self, name: Str) {
@@ -89,7 +89,7 @@ fn Pair.open(edit self, name: Str) {
   var ran = List<Int>()
   bytes = @files.open(name, (command, inputs) => run_and_log(command, inputs, edit ran))
   expect bytes == @model.versions[id].bytes
-  expect ran == @model.open(id)
+  @model.open(id, ran)
 }
 
 fn Pair.open_wrongly(edit self, name: Str) {

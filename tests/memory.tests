@@ -51,6 +51,16 @@ test "a contact sheet holds one render at a time, though the renders were all ma
   expect most_held(files, rebuild_order(files)) == 1000 + 50
 }
 
+test "a template that all the layers share doesn't have them all made at once" {
+  var files = List<File>()
+  template = add(edit files, 10)
+  fronts = List.filled_by(50, _ => add(edit files, 1000, [template]))
+  backs = List.filled_by(50, _ => add(edit files, 1000, [template]))
+  cards = List.filled_by(50, n => add(edit files, 1, [fronts[n], backs[n]]))
+  add(edit files, 1, cards)
+  expect most_held(files, rebuild_order(files)) <= 10 + 2 * 1000 + 50
+}
+
 // Returns the same files, made in another order. Each still comes after its inputs.
 fn shuffled(files: [File], seed: u64) -> List<File> {
   var rng = random.new(seed), result = List<File>(), moved_to = Map<Int, Int>()

@@ -93,32 +93,35 @@ pub fn Model.write_at(edit self, name: Str, offset: Int, change: [u8]) -> Bool {
   @add_original(name, bytes, blocks)
 }
 
-// Returns the versions whose recipes ran.
-pub fn Model.derive(edit self, name: Str, bytes: [u8], inputs: [Int], work: Int) -> List<Int> {
+// `ran` is the versions whose recipes the package ran, in its order.
+pub fn Model.derive(edit self, name: Str, bytes: [u8], inputs: [Int], work: Int, ran: [Int]) {
   blocks = @new_blocks(bytes.size)
   @versions.push(Version { bytes, blocks, is_original: false, is_stored: false, inputs, work })
   id = @versions.size - 1
-  ran = @rebuild_inputs(id)
+  @rebuild_inputs(id, ran)
   @names[name] = id
   @versions[id].is_stored = @make_room(blocks.size)
-  ran
 }
 
-// Returns the versions whose recipes ran.
-pub fn Model.open(edit self, id: Int) -> List<Int> {
-  if @versions[id].is_stored { return [] }
-  ran = @rebuild_inputs(id)
-  @versions[id].is_stored = @make_room(@versions[id].blocks.size)
-  ran
-}
-
-fn Model.rebuild_inputs(edit self, id: Int) -> List<Int> {
-  ran = @to_run(id)
-  for input in ran[..ran.size - 1] {
-    @versions[input].is_stored = @versions[input].blocks.size <= @free()
+pub fn Model.open(edit self, id: Int, ran: [Int]) {
+  if @versions[id].is_stored {
+    expect ran.is_empty()
+    return
   }
 
-  ran
+  @rebuild_inputs(id, ran)
+  @versions[id].is_stored = @make_room(@versions[id].blocks.size)
+}
+
+// Just the recipes that are needed have to run, once each, in any order that puts inputs first.
+fn Model.rebuild_inputs(edit self, id: Int, ran: [Int]) {
+  expect ran.sorted() == @to_run(id)
+  for at, made in ran {
+    expect @versions[made].inputs.all(input => not ran[at..].has(input))
+    if made != id {
+      @versions[made].is_stored = @versions[made].blocks.size <= @free()
+    }
+  }
 }
 
 // Overfills a copy of the disk, and keeps that if it can be made to fit.

@@ -1,0 +1,134 @@
+// Chooses the order in which a rebuild runs its recipes. What each one makes may have to be held in
+// memory until its last use, so one order can take far more memory than another.
+//
+// Finding the best order is NP-hard, so this tries three, and keeps the one that holds the least.
+
+// A recipe to run, with the size of what it makes. Its inputs are earlier jobs, by position,
+// and each is listed once.
+pub data Job { size: Size, inputs: List<Size> }
+
+// Returns the jobs' positions, in the order to run them. The `wanted` ones are held to the end.
+pub fn schedule(jobs: [Job], wanted: [Size]) -> List<Size> {
+  proved require has_earlier_inputs(jobs) and every at in wanted { at < jobs.size }
+  claim is_schedule(jobs, result)
+
+  var best = List.filled_by(jobs.size, at => Size(at))
+  extra = extra_memory(jobs)
+  for is_eager in [false, true] {
+    invariant is_schedule(jobs, best)
+
+    order = depth_first(jobs, wanted, extra, is_eager)
+    if most_held(jobs, wanted, order) < most_held(jobs, wanted, best) { best = order }
+  }
+
+  best
+}
+
+// Finishes each input before it starts on the next, beginning with the one that takes the most
+// extra memory, since least is held then. If `is_eager`, a job also runs as soon as its inputs are
+// made, so that an input with several users needn't wait for the last of them to be asked for.
+fn depth_first(jobs: [Job], wanted: [Size], extra: [Int], is_eager: Bool) -> List<Size> {
+  proved require has_earlier_inputs(jobs) and every at in wanted { at < jobs.size }
+  claim is_schedule(jobs, result)
+
+  users = users_of(jobs)
+  var order = Set<Size>(), inputs_left = jobs.map(job => job.inputs.size)
+
+  // This is a stack, with the wanted jobs on top. All of them are below, so that none is missed.
+  var to_run = List.filled_by(jobs.size, at => Size(at)) + hardest_last(wanted, extra)
+  while to_run.pop() is some(next) {
+    invariant is_in_order(jobs, order.keys())
+    invariant every at: Size { (order.has(at) or to_run.has(at)) == (at < jobs.size) }
+
+    if order.has(next) { continue }
+    missing = jobs[next].inputs.filter(input => not order.has(input))
+    if not missing.is_empty() {
+      to_run.push(next)
+      to_run.append(hardest_last(missing, extra))
+      continue
+    }
+
+    order.add(next)
+    for user in reverse users[next] {
+      invariant every at: Size { (order.has(at) or to_run.has(at)) == (at < jobs.size) }
+
+      inputs_left[user] -= 1
+      if is_eager and inputs_left[user] == 0 { to_run.push(user) }
+    }
+  }
+
+  order.into_list()
+}
+
+fn hardest_last(positions: [Size], extra: [Int]) -> List<Size> {
+  claim every at: Size { result.has(at) == positions.has(at) }
+
+  positions.sorted_by(at => (extra[at], -at))
+}
+
+fn users_of(jobs: [Job]) -> List<List<Size>> {
+  claim every listed in result {
+    every user in listed { user < jobs.size }
+  }
+
+  var users = List.filled(jobs.size, List<Size>())
+  for at, job in jobs {
+    for input in job.inputs { users[input].push(at) }
+  }
+
+  users
+}
+
+// Returns what each job holds while it's made depth first, beyond its own size. That's exact if no
+// input is shared.
+fn extra_memory(jobs: [Job]) -> List<Int> {
+  var extra = List<Int>()
+  for job in jobs {
+    var held = 0, most = 0
+    for input in reverse hardest_last(job.inputs, extra) {
+      held += jobs[input].size
+      most = max(most, held + extra[input])
+    }
+
+    extra.push(max(most - job.size, held))
+  }
+
+  extra
+}
+
+// Returns the most bytes that are held at once, if none of them go on the disk.
+fn most_held(jobs: [Job], wanted: [Size], order: [Size]) -> Int {
+  var uses_left = List.filled(jobs.size, 0), held = 0, most = 0
+  for input in wanted + jobs.flat_map(job => job.inputs) { uses_left[input] += 1 }
+  for at in order {
+    held += jobs[at].size
+    most = max(most, held)
+    for input in jobs[at].inputs {
+      uses_left[input] -= 1
+      if uses_left[input] == 0 { held -= jobs[input].size }
+    }
+  }
+
+  most
+}
+
+// The rest is only for claims, and is never compiled.
+
+pub spec fn has_earlier_inputs(jobs: [Job]) -> Bool {
+  every at, job in jobs {
+    every input in job.inputs { input < at }
+  }
+}
+
+// Each job runs once, after its inputs.
+pub spec fn is_schedule(jobs: [Job], order: [Size]) -> Bool {
+  order.all_distinct(at => at)
+    and (every at: Size { order.has(at) == (at < jobs.size) })
+    and is_in_order(jobs, order)
+}
+
+spec fn is_in_order(jobs: [Job], order: [Size]) -> Bool {
+  every turn, at in order {
+    at < jobs.size and every input in jobs[at].inputs { order[..turn].has(input) }
+  }
+}
