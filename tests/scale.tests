@@ -1,6 +1,6 @@
 // Choosing what to drop mustn't take time for every pair of files. These tests are large enough
 // that code which did would reach a test's limit.
-import remake { FileSystem }
+import remake { FileSystem, VersionId }
 import ./helpers { recipe }
 
 const many = 40_000
@@ -20,4 +20,52 @@ test "a small write doesn't visit all of a mosaic's thumbnails for each of its t
 
   files.write("scan", List.filled(files.free_blocks() + 1, u8(0)))
   expect files.info("tile 0")?.state == :emptied and files.info("tile 1")?.state == :stored
+}
+
+// What the files that are to be dropped are all made from.
+type Base = chain | gathering
+
+// Adds a derived file that's to be emptied once everything has been made.
+fn add_step(
+  edit files: FileSystem,
+  edit steps: List<Text>,
+  take inputs: List<VersionId>,
+) -> VersionId {
+  name = "step {steps.size}"
+  steps.push(name)
+  files.derive(name, recipe("", inputs), one_byte)
+}
+
+test "a write takes time for the files behind those that it drops, and not for each pair" {
+  var files = FileSystem.new(3 * many + 2, 1), steps = List<Text>()
+  var base = add_step(edit files, edit steps, [])
+  match each(Base.all) {
+    :chain => for _ in 1..many { base = add_step(edit files, edit steps, [base]) }
+    :gathering => {
+      parts = List.filled_by(many, _ => add_step(edit files, edit steps, []))
+      base = add_step(edit files, edit steps, parts)
+    }
+  }
+
+  has_own_step = each(false, true)
+  for n in 0..many {
+    input = if has_own_step { add_step(edit files, edit steps, [base]) } else { base }
+    files.derive("{n}", recipe("", [input]), one_byte)
+  }
+
+  for name in steps { files.drop_contents(name) }
+  dropped = each(1, many)
+  files.write("scan", List.filled(files.free_blocks() + dropped, u8(0)))
+  expect files.free_blocks() == 0 and files.available_blocks() == many - dropped
+}
+
+test "one write drops all of a long chain, link by link" {
+  var files = FileSystem.new(many + 1, 1), last = files.write("photo", "x")
+  work: u32 = each(0, 1)
+  for n in 0..many {
+    last = files.derive("{n}", recipe("", [last], work), one_byte)
+  }
+
+  files.write("scan", List.filled(many, u8(0)))
+  expect files.available_blocks() == 0
 }
