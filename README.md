@@ -87,4 +87,8 @@ These are from bench/main.stet, on one core, with a routine that does next to no
 | Add or open one of 500,000 small files, on a full disk | 2 µs, 3 µs |
 | Edit one block of a 64 MiB file | 0.5 µs |
 
-Three costs grow with the data. The first edit after a recipe names a file copies its list of blocks. Weighing a file for dropping visits its emptied inputs, which takes 0.5 ms behind a chain of 10,000. And refilling an input makes the next drop visit what was made from it, which takes 14 ms for 100,000 previews.
+These costs grow with the data:
+- The first edit after a recipe names a file copies its list of blocks.
+- Weighing a file for dropping visits its emptied inputs, which takes 0.3 ms behind a chain of 10,000. Files with one emptied input each share that visit within a call. Those with more don't: behind a mosaic of 8,000 emptied thumbnails, dropping one of 8,000 tiles takes 2 ms, but 2 s if they also have an emptied watermark.
+- Refilling an input makes the next drop visit what was made from it, which takes 14 ms for 100,000 previews.
+- On a full disk, a rebuild holds its inputs in memory, with no limit. It picks the best of three orders, which isn't always the best there is, and the routine gets all of a recipe's inputs at once.

@@ -6,6 +6,7 @@
 part terms/drop_queue, proofs/drop_queue
 
 import ./versions { VersionId, Versions }
+import ./work_cache { WorkCache }
 
 type Entry { id: VersionId, blocks: Size, work: Int }
   claim @blocks > 0
@@ -74,20 +75,23 @@ pub fn DropQueue.remove(edit self, id: VersionId) {
 }
 
 // Returns the version that frees the most blocks for the least rebuilding work, if any has blocks.
-pub fn DropQueue.best(edit self, versions: Versions) -> VersionId? {
+pub fn DropQueue.best(edit self, versions: Versions, edit cache: WorkCache) -> VersionId? {
   proved require @is_never_too_high(versions) and @has_all_of(versions)
+  proved require cache.is_right_for(versions)
+  claim cache.is_right_for(versions)
   claim @has_blocks_as(old self) and @is_never_too_high(versions)
   claim if result is some(id) { versions.is_first_to_drop(id) } else { @blocks == 0 }
 
   @lower_estimates(versions)
   loop {
     invariant @has_blocks_as(old self) and @is_never_too_high(versions) and @refilled.is_empty()
+    invariant cache.is_right_for(versions)
 
     prove @refilled_ids() == []
     proof goes_before_is_an_order(@heap.items())
     front = copy try @heap.peek()
     if @entries.get(front.id) == front {
-      work = versions.rebuild_work(front.id)
+      work = cache.rebuild_work(versions, front.id)
       if work == front.work {
         proof @exact_front_is_first(versions, front)
         return front.id

@@ -14,7 +14,8 @@ test "outdated entries don't pile up while nothing is chosen" {
     queue.remove(id)
   }
 
-  expect queue.heap.size <= 2 and queue.best(versions) is none
+  var cache = WorkCache.new()
+  expect queue.heap.size <= 2 and queue.best(versions, edit cache) is none
 }
 
 test "the largest sizes and costs are compared exactly" {

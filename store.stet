@@ -7,6 +7,7 @@ import ./errors { Error, Mismatch, Shortage }
 import ./fingerprint { Fingerprint }
 import ./scratch { Scratch }
 import ./versions { Derived, Recipe, VersionId, Versions }
+import ./work_cache { WorkCache }
 
 pub type Store { pub readonly disk: Disk, pub readonly versions: Versions, queue: DropQueue }
   // The disk counts as a block's holders just the versions that have it. So a block is never free
@@ -298,11 +299,17 @@ fn Store.drop_until_free(edit self, needed: Size) {
   claim before Store.drop_contents(store, _) { store.disk.free_blocks() < needed }
   claim every block: u32 { @disk.holders_of(block) <= (old @disk).holders_of(block) }
 
+  var cache = WorkCache.new()
   while @disk.free_blocks() < needed {
+    invariant cache.is_right_for(@versions)
     invariant @versions.keeps_files(old @versions) and @versions.only_empties(old @versions)
     invariant every block: u32 { @disk.holders_of(block) <= (old @disk).holders_of(block) }
 
-    @drop_contents(@queue.best(@versions) else panic("the caller checked that there's room"))
+    id = @queue.best(@versions, edit cache) else panic("the caller checked that there's room")
+    cache.note_drop(@versions, id)
+    spec earlier = @versions
+    @drop_contents(id)
+    proof cache.stays_right(@versions, earlier, id)
   }
 }
 

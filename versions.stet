@@ -86,6 +86,15 @@ pub fn Versions.derived_at(self, id: VersionId) -> read Derived {
 
 pub fn Versions.is_emptied(self, id: VersionId) -> Bool { @at(id).contents() is none }
 
+// Returns a version's emptied input, if it has just one.
+pub fn Versions.only_emptied_input(self, id: VersionId) -> VersionId? {
+  claim if result is some(input) { @is_only_emptied_input(input, id) }
+
+  inputs = @at(id).inputs()
+  first = try inputs.first_where(input => @is_emptied(input))
+  if inputs.all(input => input == first or not @is_emptied(input)) { first } else { none }
+}
+
 // Returns the versions that have to be rebuilt before a recipe can run: its emptied inputs, their
 // emptied inputs, and so on.
 pub fn Versions.emptied_inputs(self, recipe: Recipe) -> List<VersionId> {

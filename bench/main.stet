@@ -88,10 +88,33 @@ fn wide_fan() {
   })
 }
 
+// The tiles are all cut from one mosaic, which is emptied along with its thumbnails.
+fn tiled_mosaic(has_watermark: Bool) {
+  count = 8000
+  var files = FileSystem.new(u32(2 * count + 3))
+  photo = files.write("photo", "x")
+  thumbnails = List.filled_by(count, n => files.derive("thumbnail {n}", recipe(1, photo, 1), run))
+  mosaic = files.derive("mosaic", Recipe { command: "1", inputs: thumbnails, work: 1 }, run)
+  watermark = files.derive("watermark", recipe(1, photo, 1), run)
+  inputs: List<VersionId> = if has_watermark { [mosaic, watermark] } else { [mosaic] }
+  for n in 0..count {
+    files.derive("tile {n}", Recipe { command: "1", inputs, work: 5 }, run)
+  }
+
+  for name in files.list() {
+    if name != "photo" and not name.starts_with("tile") { files.drop_contents(name) }
+  }
+
+  label = "drop one of the tiles, each with {inputs.size.with_noun("input", "inputs")}"
+  time(label, 1, _ => files.make_room(files.free_blocks() + 1))
+}
+
 fn main() {
   large_files()
   many_files()
   long_chain(100)
   long_chain(2)
   wide_fan()
+  tiled_mosaic(has_watermark: false)
+  tiled_mosaic(has_watermark: true)
 }

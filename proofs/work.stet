@@ -41,6 +41,27 @@ spec fn Versions.has_emptied_inputs(self, found: [VersionId], inputs: [VersionId
   every input in inputs { @dropped_fingerprint(input) is none or found.has(input) }
 }
 
+pub proof fn Versions.work_adds_to_its_input(self, id: VersionId, input: VersionId) {
+  require @is_only_emptied_input(input, id)
+  claim @work_of(id, []) == @own_work(id) + @work_of(input, [])
+
+  all = ids_below(id.number)
+  prove input.number < id.number
+  prove every other in all {
+    @would_run(id, other, []) == (other == input or @would_run(input, other, []))
+  }
+
+  sum_differs_at(
+    all,
+    input.number,
+    other => @share_of(id, other, []),
+    other => @share_of(input, other, []),
+  )
+  counting.sum_of_subset(ids_below(input.number), all, other => @share_of(input, other, []))
+  prove all.sum(other => @share_of(input, other, []))
+    == ids_below(input.number).sum(other => @share_of(input, other, []))
+}
+
 // A rebuild gets no cheaper while every input that counted as emptied still does.
 pub proof fn Versions.work_does_not_fall(
   self,

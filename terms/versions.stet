@@ -241,6 +241,18 @@ pub spec fn Versions.counts_as_emptied(self, id: VersionId, also: [VersionId]) -
   @dropped_fingerprint(id) is not none or also.has(id)
 }
 
+pub spec fn Versions.is_only_emptied_input(self, input: VersionId, id: VersionId) -> Bool {
+  @inputs_of(id).has(input) and every other in @inputs_of(id) {
+    (@dropped_fingerprint(other) is not none) == (other == input)
+  }
+}
+
+pub spec fn Versions.has_emptied_user(self, id: VersionId) -> Bool {
+  any user: VersionId {
+    @inputs_of(user).has(id) and @dropped_fingerprint(user) is not none
+  }
+}
+
 // Rebuilding `id` would rebuild `other` first, since a chain of emptied inputs leads to it. The
 // versions in `also` count as emptied, whether or not they are.
 pub spec fn Versions.would_run(self, id: VersionId, other: VersionId, also: [VersionId]) -> Bool {

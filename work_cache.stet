@@ -1,0 +1,85 @@
+// Remembers the rebuilding work of emptied versions, while one call is dropping contents. Without
+// it, each of a thousand tiles would visit all that their emptied mosaic was made from.
+import ./versions { VersionId, Versions }
+
+pub type WorkCache { known: Map<VersionId, Int> }
+
+pub fn WorkCache.new() -> WorkCache {
+  claim result.is_empty()
+
+  WorkCache { known: Map() }
+}
+
+// Returns what `Versions.rebuild_work` would.
+pub fn WorkCache.rebuild_work(edit self, versions: Versions, id: VersionId) -> Int {
+  proved require @is_right_for(versions)
+  claim result == versions.work_of(id, []) and @is_right_for(versions)
+
+  // With just one emptied input, a version's work is that input's and its own. With more it isn't a
+  // sum, since they may have inputs in common.
+  var chain = List<VersionId>(), last = id
+  while not @known.has(last) and versions.only_emptied_input(last) is some(input) {
+    invariant is_chain(versions, chain, id, last)
+
+    chain.push(last)
+    last = input
+  }
+
+  var work = @known.get(last) else versions.rebuild_work(last)
+  while chain.pop() is some(user) {
+    invariant is_chain(versions, chain, id, last)
+    invariant work == versions.work_of(last, []) and @is_right_for(versions)
+
+    proof versions.work_adds_to_its_input(user, last)
+    @known[last] = work
+    work += versions.derived_at(user).recipe.work
+    last = user
+  }
+
+  work
+}
+
+// Call this before a version is emptied, which adds to the work of the emptied ones made from it.
+pub fn WorkCache.note_drop(edit self, versions: Versions, id: VersionId) {
+  proved require versions.has(id)
+  claim @is_empty() or (identical(self, old self) and not versions.has_emptied_user(id))
+
+  if @known.is_empty() { return }
+  proof versions.lists_its_dependents(id)
+  if versions.dependents(id).any(user => versions.is_emptied(user)) { @known = Map() }
+}
+
+// The rest is only for claims, and is never compiled.
+
+pub spec fn WorkCache.is_empty(self) -> Bool { @known.is_empty() }
+
+pub spec fn WorkCache.is_right_for(self, versions: Versions) -> Bool {
+  every id, work in @known {
+    versions.dropped_fingerprint(id) is not none and work == versions.work_of(id, [])
+  }
+}
+
+// It leads from `first` to `last`, and each version is the only emptied input of the one before.
+spec fn is_chain(
+  versions: Versions,
+  chain: [VersionId],
+  first: VersionId,
+  last: VersionId,
+) -> Bool {
+  (chain.first() else last) == first and every at, id in chain {
+    versions.is_only_emptied_input(chain.get(at + 1) else last, id)
+  }
+}
+
+pub proof fn WorkCache.stays_right(self, versions: Versions, before: Versions, dropped: VersionId) {
+  require @is_right_for(before), @is_empty() or not before.has_emptied_user(dropped)
+  require versions.keeps_files(before), versions.dropped_fingerprint(dropped) is not none
+  require every id: VersionId { id == dropped or versions.get(id) == before.get(id) }
+  claim @is_right_for(versions)
+
+  prove every id, _ in @known { versions.work_of(id, []) == before.work_of(id, []) } by {
+    before.work_ignores_unreached([dropped], [dropped], id)
+    before.work_does_not_fall([dropped], versions, [], id)
+    versions.work_does_not_fall([], before, [], id)
+  }
+}
