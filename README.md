@@ -57,7 +57,8 @@ These hold for every disk and block size, whatever bytes your routine returns, a
 - `available_blocks` is all of the disk but the blocks of needed originals.
 - `write` is refused just when the originals that it would leave take too many blocks. `write_at` of a valid offset in an original, and `make_room`, are refused just when they need more than is available. A refused `write`, `write_at`, `rename`, `make_room` or `drop_contents` changes nothing at all.
 - `derive` and `open` never fail for lack of space, and leave their file stored if any dropping could make it fit.
-- Whatever is dropped for room has, at that moment, the most blocks per unit of work, counting each emptied input that it would have to rebuild once. A tie goes to the larger, and then the older. `write` and `make_room` stop dropping as soon as they have enough.
+- Whatever is dropped for room has, at that moment, the most blocks per unit of work, counting each emptied input that it would have to rebuild once. A tie goes to the larger, and then the older.
+- Contents are only dropped while a call is short of blocks, and only if dropping can give it enough, unless you ask by `drop_contents`. `remove` and `rename` drop none. A drop isn't undone if a later, larger one would have been enough by itself.
 - A rebuilt input that doesn't fit on the disk is held in memory until its last use in that call, and no longer.
 
 **Where the proofs stop**
@@ -74,7 +75,7 @@ The claims are in remake.stet, and on the types of the other modules. terms/ def
 Most of these are compared with a plain model, over generated and long random histories.
 - That a routine which repeats itself rebuilds an export to the very same bytes, running each recipe once.
 - That no call panics or hangs. tests/real_sizes.tests and test/large_disk.stet try real block sizes, a disk of 70,000 blocks, and a block that 300 versions share.
-- That `write_at`, `derive` and `open` drop no more than they need, and which rebuilt inputs stay on the disk.
+- Which rebuilt inputs stay on the disk.
 - How much a rebuild holds in memory at once. On a full disk, tests/memory.tests has a batch rebuilt one photo at a time, in whatever order its files were made.
 - Which refusal you get and what it says, what `list` and `info` report apart from the work, and the default block size.
 

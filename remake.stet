@@ -100,6 +100,10 @@ pub fn FileSystem.write_at(edit self, name: Str, offset: Size, bytes: [u8]) -> i
 
   claim succeeds
     == ((old self).version(name) is some(id) and (old @store).can_edit(id, offset, bytes.size))
+  claim before Store.drop_contents(now, _) {
+    (old self).version(name) is some(id)
+      and (old @store).edit_lacks_room(now, id, offset, bytes.size)
+  }
 
   old_id = @find(name)
   if @store.versions.at(old_id) is :derived(_) { fail Error.not_original(name) }
@@ -129,6 +133,10 @@ pub fn FileSystem.derive<E>(
       or (any input in recipe.inputs { not (old @store.versions).has(input) })
       or store.call_routine failed _
       or store.check_rebuilt failed _
+  }
+
+  claim before Store.drop_contents(now, _) {
+    last store.call_routine(_, _) returned bytes and now.needs_drop_for(bytes.size)
   }
 
   // What's recorded is the length and checksum of what the routine made from the recipe's inputs.
@@ -176,6 +184,10 @@ pub fn FileSystem.open<E>(
     (old self).record(name) is none or store.call_routine failed _ or store.check_rebuilt failed _
   }
 
+  claim before Store.drop_contents(now, _) {
+    (old self).dropped_fingerprint(name) is some(recorded) and now.needs_drop_for(recorded.size)
+  }
+
   // A recipe is run on the versions that it names, whatever has become of their files since.
   claim before store.call_routine(command, given) {
     (old @store.versions).has_recipe(command, given)
@@ -212,6 +224,7 @@ pub fn FileSystem.drop_contents(edit self, name: Str) fails Error {
 
 pub fn FileSystem.remove(edit self, name: Str) fails Error {
   claim fails == ((old self).record(name) is none) and @record(name) is none
+  claim Store.drop_contents never called
   claim every other: Text { other == name or @record(other) == (old self).record(other) }
 
   id = @names.swap_remove(name) else fail Error.missing(name)
@@ -221,6 +234,7 @@ pub fn FileSystem.remove(edit self, name: Str) fails Error {
 // Gives a file a new name, in place of any other file with that name. It keeps its version.
 pub fn FileSystem.rename(edit self, name: Str, new_name: Str) fails Error {
   claim fails == ((old self).record(name) is none)
+  claim Store.drop_contents never called
   claim if succeeds {
     @record(new_name) == (old self).record(name)
       and @version(new_name) == (old self).version(name)

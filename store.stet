@@ -94,6 +94,9 @@ pub fn Store.add_edited(edit self, id: VersionId, offset: Size, bytes: [u8]) -> 
   claim if succeeds { @versions.replaces(old @versions, id, result) }
   claim fails == not (old self).can_edit(id, offset, bytes.size)
   claim if fails { identical(self, old self) }
+  claim before Store.drop_contents(now, _) {
+    (old self).edit_lacks_room(now, id, offset, bytes.size)
+  }
 
   :original(before) = @versions.at(id) else panic("only an original is edited")
   if offset > before.size { fail Error.past_end(before.size) }
@@ -187,6 +190,10 @@ pub fn Store.add_derived<E>(
     @versions.keeps_files(old @versions)
   }
 
+  claim before Store.drop_contents(now, _) {
+    last call_routine(_, _) returned bytes and now.needs_drop_for(bytes.size)
+  }
+
   for input in recipe.inputs {
     if not @versions.has(input) { fail Error.unknown_input(input) }
   }
@@ -263,6 +270,9 @@ pub fn Store.open<E>(
   claim if succeeds { @is_stored_if_it_fits(id) }
   claim if fails { call_routine failed _ or check_rebuilt failed _ }
   claim before call_routine(command, given) { (old @versions).has_recipe(command, given) }
+  claim before Store.drop_contents(now, _) {
+    (old @versions).dropped_fingerprint(id) is some(recorded) and now.needs_drop_for(recorded.size)
+  }
 
   if @versions.at(id).contents() is some(contents) { return @disk.read(contents) }
 
@@ -296,7 +306,10 @@ fn Store.drop_until_free(edit self, needed: Size) {
   claim @versions.keeps_files(old @versions)
   claim @disk.free_blocks() >= needed and @available_blocks() == (old self).available_blocks()
   claim @versions.only_empties(old @versions)
-  claim before Store.drop_contents(store, _) { store.disk.free_blocks() < needed }
+  claim before Store.drop_contents(store, _) {
+    store.disk.free_blocks() < needed <= store.disk.free_blocks() + store.queue.blocks
+  }
+
   claim every block: u32 { @disk.holders_of(block) <= (old @disk).holders_of(block) }
 
   var cache = WorkCache.new()
@@ -456,9 +469,7 @@ fn Store.read_inputs(self, recipe: Recipe, edit scratch: Scratch) -> List<List<u
 fn Store.keep_if_possible(edit self, id: VersionId, bytes: [u8]) {
   proved require @versions.dropped_fingerprint(id) is some(recorded) and recorded.matches(bytes)
   claim @versions.keeps_files(old @versions) and @is_stored_if_it_fits(id)
-  claim before Store.drop_contents(store, _) {
-    store.disk.free_blocks() < bytes.size.ceil_div(store.disk.block_size)
-  }
+  claim before Store.drop_contents(now, _) { now.needs_drop_for(bytes.size) }
 
   needed = @disk.blocks_for(bytes.size)
   if needed > @available_blocks() { return }

@@ -19,6 +19,22 @@ pub spec fn Store.can_edit(self, id: VersionId, offset: Size, size: Size) -> Boo
   @edit_cost(id, offset, size) is some(cost) and cost <= @room_without(none)
 }
 
+// The edit is a valid one, and takes more blocks than `now` has free.
+pub spec fn Store.edit_lacks_room(
+  self,
+  now: Store,
+  id: VersionId,
+  offset: Size,
+  size: Size,
+) -> Bool {
+  @edit_cost(id, offset, size) is some(cost) and now.disk.free_blocks() < cost
+}
+
+// This many bytes don't fit yet, and dropping can make them.
+pub spec fn Store.needs_drop_for(self, size: Int) -> Bool {
+  @disk.free_blocks() < size.ceil_div(@disk.block_size) <= @disk.free_blocks() + @queue.blocks
+}
+
 // If the version is emptied, it's too large for what dropping everything else would free.
 pub spec fn Store.is_stored_if_it_fits(self, id: VersionId) -> Bool {
   recorded = @versions.dropped_fingerprint(id) else return true
