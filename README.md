@@ -69,7 +69,7 @@ These hold for every disk and block size, whatever bytes your routine returns, a
 The claims are in remake.stet, and on the types of the other modules. terms/ defines their words, and proofs/ has the lemmas. `stet doc FILE --code` prints a module without its proofs.
 
 ## What's checked on every call
-- What your routine rebuilds, whether it's the file or one of its inputs, is compared with the recorded length and checksum. It's proved that nothing gets round that check: a derived file's blocks only ever hold bytes that match, and `open` returns no others.
+- What your routine rebuilds, whether it's the file or one of its inputs, is compared with the recorded length and checksum. It's proved that nothing gets round that check: a derived file's blocks only ever hold bytes that match, and `open` returns no others. It's also proved that a mismatch is never a false alarm: what's compared is what your routine has just made from that version's own recipe.
 
 ## What's only tested
 Most of these are compared with a plain model, over generated and long random histories.

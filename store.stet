@@ -26,6 +26,15 @@ pub type Store { pub readonly disk: Disk, pub readonly versions: Versions, queue
   claim every method {
     before Store.drop_contents(store, dropped) { store.versions.is_first_to_drop(dropped) }
   }
+  // A mismatch is always the routine's doing: it's what that has just made from the version's own
+  // recipe that's checked.
+  claim every method {
+    before check_rebuilt(versions, checked, rebuilt) {
+      last call_routine(command, given) returned made
+        and made == rebuilt
+        and versions.is_recipe_of(checked, command, given)
+    }
+  }
 
 pub fn Store.new(capacity: u32, block_size: BlockSize) -> Store {
   disk = Disk.new(capacity, block_size)
@@ -276,9 +285,9 @@ pub fn Store.open<E>(
 
   if @versions.at(id).contents() is some(contents) { return @disk.read(contents) }
 
-  derived = copy @versions.derived_at(id)
-  bytes = @run_recipe(derived.recipe, run)
-  check_rebuilt(id, derived, bytes)
+  recipe = copy @versions.derived_at(id).recipe
+  bytes = @run_recipe(recipe, run)
+  check_rebuilt(@versions, id, bytes)
   @keep_if_possible(id, bytes)
   bytes
 }
@@ -432,7 +441,7 @@ fn Store.rebuild_input<E>(
   derived = @versions.derived_at(id)
   prove derived.recipe.inputs == @versions.inputs_of(id) and not derived.recipe.inputs.has(id)
   bytes = call_routine(derived.recipe.command, @read_inputs(derived.recipe, edit scratch), run)
-  check_rebuilt(id, derived, bytes)
+  check_rebuilt(@versions, id, bytes)
 
   // Nothing may be dropped here, since a later recipe may be counting on it.
   fits = @disk.blocks_for(bytes.size) <= @disk.free_blocks()
@@ -535,9 +544,10 @@ fn call_routine<E>(
   run(command, given)
 }
 
-fn check_rebuilt(version: VersionId, derived: Derived, bytes: [u8]) {
-  claim succeeds == derived.fingerprint.matches(bytes)
+fn check_rebuilt(versions: Versions, version: VersionId, bytes: [u8]) {
+  claim succeeds == versions.may_read_as(version, bytes)
 
+  derived = versions.derived_at(version)
   recorded = derived.fingerprint
   rebuilt = Fingerprint.of(bytes)
   if rebuilt != recorded {
