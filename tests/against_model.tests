@@ -9,7 +9,9 @@ type Step =
   | write_at(u8, u8, u8)
   | derive(u8, u8, List<u8>, u32)
   | open(u8)
-  | open_wrongly(u8)
+  // In these two, the second number picks which of the call's recipes goes wrong.
+  | open_wrongly(u8, u8)
+  | derive_and_crash(u8, u8, u8)
   | drop_contents(u8)
   | remove(u8)
   | rename(u8, u8)
@@ -92,13 +94,38 @@ fn Pair.open(edit self, name: Str) {
   @model.open(id, ran)
 }
 
-fn Pair.open_wrongly(edit self, name: Str) {
-  if @model.versions[@model.names.get(name) else return].is_stored { return }
+fn Pair.open_wrongly(edit self, name: Str, pick: u8) {
+  id = copy @model.names.get(name) else return
+  if @model.versions[id].is_stored { return }
+  good_runs = Int(pick) % @model.to_run(id).size
+  var ran = List<Int>()
   expect @files.open(name, (command, inputs) => {
-    var bytes = run(command, inputs)
+    var bytes = run_and_log(command, inputs, edit ran)
+    if ran.size <= good_runs { return bytes }
     if bytes.is_empty() { bytes.push(0) } else { bytes[0] ^= 1 }
     bytes
   }) fails :mismatch(_)
+
+  expect ran.size == good_runs + 1
+  @model.keep_rebuilt(ran[..good_runs])
+}
+
+data Crashed {}
+
+// Tries to replace a file with one that's made from another.
+fn Pair.derive_and_crash(edit self, name: Str, pick: u8, input_name: Str) {
+  input = copy @model.names.get(input_name) else return
+  if @model.names.get(name) is some(id) and @model.versions[id].is_original { return }
+  to_rebuild = if @model.versions[input].is_stored { 0 } else { @model.to_run(input).size }
+  good_runs = Int(pick) % (to_rebuild + 1)
+  recipe = Recipe { command: "crash", inputs: [@ids[input]], work: 1 }
+  var ran = List<Int>()
+  expect @files.derive(name, recipe, (command, given) => {
+    if ran.size == good_runs { fail Crashed {} }
+    run_and_log(command, given, edit ran)
+  }) fails Crashed {}
+
+  @model.keep_rebuilt(ran)
 }
 
 fn Pair.drop_contents(edit self, name: Str) {
@@ -117,7 +144,8 @@ fn Pair.step(edit self, step: Step) {
     :write_at(name, offset, size) => @write_at(name_of(name), offset, size)
     :derive(name, size, picks, work) => @derive(name_of(name), size, picks, work)
     :open(name) => @open(name_of(name))
-    :open_wrongly(name) => @open_wrongly(name_of(name))
+    :open_wrongly(name, pick) => @open_wrongly(name_of(name), pick)
+    :derive_and_crash(name, pick, input) => @derive_and_crash(name_of(name), pick, name_of(input))
     :drop_contents(name) => @drop_contents(name_of(name))
     :remove(name) => if @model.names.swap_remove(name_of(name)) is not none {
       @files.remove(name_of(name))
@@ -174,15 +202,16 @@ test "it agrees with the model over a long history" {
     name = u8(rng.below(12))
     a = u8(rng.below(256))
     b = u8(rng.below(256))
-    pair.step(match rng.below(20) {
+    pair.step(match rng.below(21) {
       0 => :write(name % 3, a)
       1 | 2 => :write_at(name % 3, a, b)
       3..=8 => :derive(name, a, List.filled_by(rng.below(3), _ => u8(rng.below(8))), b % 20)
       9..=13 => :open(name)
-      14 => :open_wrongly(name)
+      14 => :open_wrongly(name, a)
       15 => :drop_contents(name)
       16 => :remove(name)
       17 => :rename(name, a)
+      18 => :derive_and_crash(name, a, b)
       else => :make_room(a)
     })
   }

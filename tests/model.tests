@@ -113,14 +113,18 @@ pub fn Model.open(edit self, id: Int, ran: [Int]) {
   @versions[id].is_stored = @make_room(@versions[id].blocks.size)
 }
 
-// Just the recipes that are needed have to run, once each, in any order that puts inputs first.
+// Just the recipes that are needed have to run, once each.
 fn Model.rebuild_inputs(edit self, id: Int, ran: [Int]) {
-  expect ran.sorted() == @to_run(id)
+  expect ran.sorted() == @to_run(id) and ran.last() == id
+  @keep_rebuilt(ran[..ran.size - 1])
+}
+
+// These inputs were rebuilt, in any order that puts their own inputs first.
+pub fn Model.keep_rebuilt(edit self, ran: [Int]) {
   for at, made in ran {
-    expect @versions[made].inputs.all(input => not ran[at..].has(input))
-    if made != id {
-      @versions[made].is_stored = @versions[made].blocks.size <= @free()
-    }
+    expect not @versions[made].is_stored and not ran[..at].has(made)
+    expect @versions[made].inputs.all(input => @versions[input].is_stored or ran[..at].has(input))
+    @versions[made].is_stored = @versions[made].blocks.size <= @free()
   }
 }
 
