@@ -2,9 +2,15 @@
 
 ## Open questions about the spec
 - **Is the disk saved anywhere?** The spec speaks of simulated blocks, so the whole file system lives in memory.
-- **What is "the most blocks for the least work"?** It's taken as a ratio. The contents with the most blocks per unit of work go first, one at a time, until there's room. That isn't always the cheapest set that would make just enough room.
-- **Whose work counts?** A file's own recipe, and once each the emptied inputs that it would have to rebuild. What a drop adds to the cost of files that are already empty isn't counted.
+- **What is "the most blocks for the least work"?** It's taken as a ratio. The contents with the most blocks per unit of work go first, one at a time, until there's room. That isn't always the cheapest set that would make just enough room: a write of 10 blocks can drop nine small files, and then a large one that would have done by itself. The alternative is to spare those that turn out not to be needed.
+- **Whose work counts?** A file's own recipe, and once each the emptied inputs that it would have to rebuild. What a drop adds to the cost of files that are already empty isn't counted. Counting it would favor keeping a render that has many emptied previews.
 - **Who measures work?** The caller states it in each recipe, in a unit of their choice.
+- **May a cheap file push out a dear one?** A file that has just been derived or rebuilt is always put on the disk, so a preview with a work of 1 can empty a render with a work of 1,000,000. The alternative is to weigh the new file too, and rebuild it on every open if it loses.
+- **Should a dear input be kept once it's rebuilt?** It's only kept in free blocks, so on a full disk each emptied preview that's opened runs the render again. The alternative is to drop cheaper files for it.
+- **May an export be renamed over an original?** `rename` allows it, and the original is lost, although `derive` refuses to replace one. The alternative is to refuse that too, so that the caller has to `remove` the original first.
+- **Should an id from another file system be refused?** An id is only a number, so it silently names whichever version has that number here. So does one that was issued before the caller went back to an earlier copy of the file system. To tell them apart, `new` would need randomness, or a label from the caller.
+- **Is a recipe with no inputs a route to stored data?** It's accepted, as for a generated pattern. But if its routine reads something outside, such as a scanner, the only copy can be dropped. The alternative is to refuse such recipes.
+- **Could anyone want to forge a checksum?** CRC-64 only catches accidents. If the routine isn't trusted, it should be a slower hash, such as SHA-256.
 
 ## Rules that must always hold
 1. An original is never discarded. It reads as I wrote it until I change or remove it.
@@ -21,7 +27,7 @@
 - `write` always takes new blocks. Only `write_at` shares blocks with the old version.
 - `write_at` refuses a derived file, and an offset past the end, so files have no holes.
 - Every write and edit makes a new version, even if no byte changes. A rename doesn't.
-- A version id doesn't keep its version alive: only a name or a recipe does. An id means nothing in another file system.
+- A version id doesn't keep its version alive: only a name or a recipe does.
 - An old version of a derived file, kept for another recipe, can be emptied like any other. An old version of an original can't.
 - Only contents take blocks. Names and recipes take none.
 - In a tie for dropping, the file with more blocks goes first, and then the older. A recipe with no work goes before all others, and a file with no blocks is never chosen.

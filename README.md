@@ -25,6 +25,8 @@ fn main() {
 
 **Your routine has to give the same bytes for the same command and inputs.** If it doesn't, a dropped file can't be opened until it does. So put all settings in the command, and save anything with a timestamp or randomness in it as an original. The routine may fail, and its failure is passed on to you.
 
+**Only give a file system the versions that it returned.** One from another file system isn't detected, and may name an unrelated file.
+
 | Call | What it does |
 |-|-|
 | `FileSystem.new(capacity, block_size)` | Makes an empty disk of up to 2^32 − 1 blocks, of 4,096 bytes by default. A block takes memory once it's first used. |
@@ -66,7 +68,7 @@ These hold for every disk and block size, whatever bytes your routine returns, a
 - Of a derived file's bytes they know the length and CRC-64, and no more. A CRC catches accidents, but not a routine that sets out to forge one.
 - They see your routine only through `call_routine` in store.stet, which is one line, and take the claims of Stet's own library as given.
 
-The claims are in remake.stet, and on the types of the other modules. terms/ defines their words, and proofs/ has the lemmas. `stet doc FILE --code` prints a module without its proofs.
+The claims are in remake.stet, and on the types of the other modules. terms/ defines most of their words, and proofs/ has most of the lemmas. `stet doc FILE --code` prints a module without its proofs.
 
 ## What's checked on every call
 - What your routine rebuilds, whether it's the file or one of its inputs, is compared with the recorded length and checksum. It's proved that nothing gets round that check: a derived file's blocks only ever hold bytes that match, and `open` returns no others. It's also proved that a mismatch is never a false alarm: what's compared is what your routine has just made from that version's own recipe.

@@ -9,8 +9,8 @@ import ./fingerprint { Fingerprint }
 import ./proofs/counting
 import ./schedule { Job, schedule }
 
-// Names one exact version of a file, in the file system that it came from. Ids are never reused,
-// and a later version has a greater id.
+// Names one exact version of a file, in the file system that it came from. That never reuses an id,
+// and a later version has a greater one.
 pub type VersionId { number: Size }
 
 VersionId is Ordered
