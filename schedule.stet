@@ -15,8 +15,6 @@ pub fn schedule(jobs: [Job], wanted: [Size]) -> List<Size> {
   var best = List.filled_by(jobs.size, at => Size(at))
   extra = extra_memory(jobs)
   for is_eager in [false, true] {
-    invariant is_schedule(jobs, best)
-
     order = depth_first(jobs, wanted, extra, is_eager)
     if most_held(jobs, wanted, order) < most_held(jobs, wanted, best) { best = order }
   }

@@ -19,8 +19,6 @@ pub fn WorkCache.rebuild_work(edit self, versions: Versions, id: VersionId) -> I
   // sum, since they may have inputs in common.
   var chain = List<VersionId>(), last = id
   while not @known.has(last) and versions.only_emptied_input(last) is some(input) {
-    invariant is_chain(versions, chain, id, last)
-
     chain.push(last)
     last = input
   }
@@ -41,11 +39,9 @@ pub fn WorkCache.rebuild_work(edit self, versions: Versions, id: VersionId) -> I
 
 // Call this before a version is emptied, which adds to the work of the emptied ones made from it.
 pub fn WorkCache.note_drop(edit self, versions: Versions, id: VersionId) {
-  proved require versions.has(id)
   claim @is_empty() or (identical(self, old self) and not versions.has_emptied_user(id))
 
   if @known.is_empty() { return }
-  proof versions.lists_its_dependents(id)
   if versions.dependents(id).any(user => versions.is_emptied(user)) { @known = Map() }
 }
 

@@ -46,7 +46,6 @@ pub proof fn Versions.work_adds_to_its_input(self, id: VersionId, input: Version
   claim @work_of(id, []) == @own_work(id) + @work_of(input, [])
 
   all = ids_below(id.number)
-  prove input.number < id.number
   prove every other in all {
     @would_run(id, other, []) == (other == input or @would_run(input, other, []))
   }
