@@ -43,6 +43,15 @@ pub type FileSystem { names: Map<Text, VersionId>, store: Store }
   }
   // No call changes a version that's still here, even one that has lost its name.
   claim every method { @store.versions.keeps_records(old @store.versions) }
+  // No call gives an original's name to a derived file, and only two leave that name unused.
+  claim every pub method {
+    every name: Text {
+      not ((old self).names_original(name) and @names_derived(name))
+    }
+  }
+  claim every pub method except [remove, rename] {
+    every name: Text { not (old self).names_original(name) or @names_original(name) }
+  }
   // What's dropped for room is what frees the most blocks for the least work, at that moment.
   claim every pub method except [drop_contents] {
     before Store.drop_contents(store, id) { store.versions.is_first_to_drop(id) }
@@ -295,6 +304,10 @@ fn FileSystem.find(self, name: Str) -> VersionId { @version(name) else fail Erro
 spec fn FileSystem.record(self, name: Str) -> versions.Version? {
   @store.versions.named(try @names.get(name))
 }
+
+spec fn FileSystem.names_original(self, name: Str) -> Bool { @record(name) is some(:original(_)) }
+
+spec fn FileSystem.names_derived(self, name: Str) -> Bool { @record(name) is some(:derived(_)) }
 
 // A file is only emptied if it wouldn't fit with everything else dropped.
 spec fn FileSystem.is_stored_if_it_fits(self, name: Str) -> Bool {

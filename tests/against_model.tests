@@ -1,6 +1,6 @@
 // Takes the same steps in the package and in the model, and compares all that a caller can see.
 import random
-import remake { FileSystem, Recipe, VersionId }
+import remake { Error, FileSystem, Recipe, VersionId }
 import ./model { Model }
 
 // The first number of each step picks a name.
@@ -138,6 +138,16 @@ fn Pair.drop_contents(edit self, name: Str) {
   }
 }
 
+fn Pair.rename(edit self, name: Str, new_name: Str) {
+  if not @model.names.has(name) {
+    expect @files.rename(name, new_name) fails Error.missing(name)
+  } else if @model.rename(name, new_name) {
+    @files.rename(name, new_name)
+  } else {
+    expect @files.rename(name, new_name) fails Error.is_original(new_name)
+  }
+}
+
 fn Pair.step(edit self, step: Step) {
   match step {
     :write(name, size) => @write(name_of(name), size)
@@ -150,10 +160,7 @@ fn Pair.step(edit self, step: Step) {
     :remove(name) => if @model.names.swap_remove(name_of(name)) is not none {
       @files.remove(name_of(name))
     }
-    :rename(name, new_name) => if @model.names.swap_remove(name_of(name)) is some(id) {
-      @model.names[name_of(new_name)] = id
-      @files.rename(name_of(name), name_of(new_name))
-    }
+    :rename(name, new_name) => @rename(name_of(name), name_of(new_name))
     :make_room(count) => if @model.make_room(count % 16) {
       @files.make_room(count % 16)
     } else {

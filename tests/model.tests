@@ -93,6 +93,16 @@ pub fn Model.write_at(edit self, name: Str, offset: Int, change: [u8]) -> Bool {
   @add_original(name, bytes, blocks)
 }
 
+// Returns false, and changes nothing, if an export would take an original's name.
+pub fn Model.rename(edit self, name: Str, new_name: Str) -> Bool {
+  id = copy @names[name]
+  is_over_original = @names.get(new_name) is some(other) and @versions[other].is_original
+  if is_over_original and not @versions[id].is_original { return false }
+  @names.swap_remove(name)
+  @names[new_name] = id
+  true
+}
+
 // `ran` is the versions whose recipes the package ran, in its order.
 pub fn Model.derive(edit self, name: Str, bytes: [u8], inputs: [Int], work: Int, ran: [Int]) {
   blocks = @new_blocks(bytes.size)
