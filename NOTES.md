@@ -7,7 +7,6 @@
 - **Who measures work?** The caller states it in each recipe, in a unit of their choice.
 - **May a cheap file push out a dear one?** A file that has just been derived or rebuilt is always put on the disk, so a preview with a work of 1 can empty a render with a work of 1,000,000. The alternative is to weigh the new file too, and rebuild it on every open if it loses.
 - **Should a dear input be kept once it's rebuilt?** It's only kept in free blocks, so on a full disk each emptied preview that's opened runs the render again. The alternative is to drop cheaper files for it.
-- **May an export be renamed over an original?** `rename` allows it, and the original is lost, although `derive` refuses to replace one. The alternative is to refuse that too, so that the caller has to `remove` the original first.
 - **Should an id from another file system be refused?** An id is only a number, so it silently names whichever version has that number here. So does one that was issued before the caller went back to an earlier copy of the file system. To tell them apart, `new` would need randomness, or a label from the caller.
 - **Is a recipe with no inputs a route to stored data?** It's accepted, as for a generated pattern. But if its routine reads something outside, such as a scanner, the only copy can be dropped. The alternative is to refuse such recipes.
 - **Could anyone want to forge a checksum?** CRC-64 only catches accidents. If the routine isn't trusted, it should be a slower hash, such as SHA-256.
@@ -20,10 +19,13 @@
 5. Under pressure, what goes first is what frees the most blocks for the least rebuilding work, counting inputs that would need rebuilding too.
 6. Old blocks are kept for as long as a recipe needs them, and no longer.
 7. A write is refused only if dropping everything that can be remade wouldn't make room, and a refused write changes nothing.
+8. An original only loses its name when I remove it, rename it, or put another original in its place. No export ever takes it.
+9. A refused rename changes nothing.
 
 ## Other rules
 - Names are any text, compared exactly. There are no folders.
-- `write` and `rename` replace whatever had the name, even an original. `derive` refuses to replace an original.
+- `write`, and a `rename` of an original, replace whatever had the name, even an original.
+- `derive`, and a `rename` of a derived file, refuse a name that an original has, and the refusal names that original. That holds even if the file is emptied, or was made from that original. A `rename` of a missing file is refused as missing, whatever the new name.
 - `write` always takes new blocks. Only `write_at` shares blocks with the old version.
 - `write_at` refuses a derived file, and an offset past the end, so files have no holes.
 - Every write and edit makes a new version, even if no byte changes. A rename doesn't.

@@ -34,7 +34,7 @@ fn main() {
 | `write_at(name, offset, bytes)` | Edits or extends an original, and returns its new version, which shares the untouched blocks with the old one. |
 | `derive(name, recipe, run)` | Runs a recipe, records the length and CRC-64 of what it makes, and returns the new file's version. |
 | `open(name, run)` | Returns a file's contents, rebuilding it and its inputs if they were dropped. |
-| `remove(name)`, `rename(name, new_name)` | Remove or rename a file. What other recipes need of it stays. |
+| `remove(name)`, `rename(name, new_name)` | Remove or rename a file. What other recipes need of it stays. To give an original's name to a derived file, by `rename` or `derive`, remove the original first. |
 | `make_room(count)` | Drops contents until that many blocks are free, as the calls above do when they need to. |
 | `drop_contents(name)` | Empties one derived file. |
 | `list()`, `version(name)`, `info(name)` | Give the names, a file's version, and its size, state, recipe and rebuilding work. |
@@ -49,7 +49,8 @@ These hold for every disk and block size, whatever bytes your routine returns, a
 
 **Your data**
 - Opening an original always succeeds, and gives the bytes that you wrote, with each of your edits in its place.
-- No call changes a file that it wasn't asked to change, or any old version that's kept for a recipe. An original keeps its bytes, and a derived file its recipe, length and checksum. `derive` never replaces an original, and no original is ever emptied.
+- No call changes a file that it wasn't asked to change, or any old version that's kept for a recipe. An original keeps its bytes, and a derived file its recipe, length and checksum. No original is ever emptied.
+- An original only loses its name when you remove it, rename it, or put another original in its place. No call gives that name to a derived file. `rename` is refused just when it would do that, or its file is missing.
 - Every emptied file has a complete route back to stored data: each version that its recipe names still exists, and either has blocks on the disk that hold its bytes, or has such a route itself. A recipe with no inputs is its own route.
 - `derive` records the length and CRC-64 of what your routine made.
 - Your routine is given just the versions that a recipe names, in order, however their files have been edited since. An original comes byte for byte, and a derived input with its recorded length and checksum.

@@ -162,12 +162,8 @@ pub fn FileSystem.derive<E>(
     @record(name) == (old self).record(name)
   }
 
-  replaced = @version(name)
-  if replaced is some(old_id) and @store.versions.at(old_id) is :original(_) {
-    fail Error.is_original(name)
-  }
-
-  id = @store.add_derived(recipe, replaced, run)
+  @check_not_original(name)
+  id = @store.add_derived(recipe, @version(name), run)
   @names[name] = id
   id
 }
@@ -240,9 +236,12 @@ pub fn FileSystem.remove(edit self, name: Str) fails Error {
   @store.release(id)
 }
 
-// Gives a file a new name, in place of any other file with that name. It keeps its version.
+// Gives a file a new name, in place of any other file with that name. It keeps its version. A
+// derived file can't replace an original, so that fails with :is_original and changes nothing.
 pub fn FileSystem.rename(edit self, name: Str, new_name: Str) fails Error {
-  claim fails == ((old self).record(name) is none)
+  claim fails
+    == ((old self).record(name) is none
+      or ((old self).names_derived(name) and (old self).names_original(new_name)))
   claim Store.drop_contents never called
   claim if succeeds {
     @record(new_name) == (old self).record(name)
@@ -256,7 +255,9 @@ pub fn FileSystem.rename(edit self, name: Str, new_name: Str) fails Error {
     other == name or other == new_name or @record(other) == (old self).record(other)
   }
 
-  id = @names.swap_remove(name) else fail Error.missing(name)
+  id = @find(name)
+  if @store.versions.at(id) is :derived(_) { @check_not_original(new_name) }
+  @names.swap_remove(name)
   if @names.put(new_name, id) is some(replaced) { @store.release(replaced) }
 }
 
@@ -297,6 +298,13 @@ pub fn FileSystem.free_blocks(self) -> Int { @store.disk.free_blocks() }
 pub fn FileSystem.available_blocks(self) -> Int { @store.available_blocks() }
 
 fn FileSystem.find(self, name: Str) -> VersionId { @version(name) else fail Error.missing(name) }
+
+// Call this before a name is given to a derived file.
+fn FileSystem.check_not_original(self, name: Str) {
+  if @version(name) is some(id) and @store.versions.at(id) is :original(_) {
+    fail Error.is_original(name)
+  }
+}
 
 // The rest is only for claims, and is never compiled.
 
