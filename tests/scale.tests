@@ -1,7 +1,7 @@
 // Choosing what to drop mustn't take time for every pair of files. These tests are large enough
 // that code which did would reach a test's limit.
 import remake { FileSystem, VersionId }
-import ./helpers { recipe }
+import ./helpers { emptied, recipe }
 
 const many = 40_000
 
@@ -20,6 +20,34 @@ test "a small write doesn't visit all of a mosaic's thumbnails for each of its t
 
   files.write("scan", List.filled(files.free_blocks() + 1, u8(0)))
   expect files.info("tile 0")?.state == :emptied and files.info("tile 1")?.state == :stored
+}
+
+test "a small write doesn't stall behind tiles that also have an emptied watermark" {
+  count = each(8000, many)
+  var files = FileSystem.new(u32(2 * count + 3), 1)
+  photo = files.write("photo", "x")
+  thumbnails =
+    List.filled_by(count, n => files.derive("thumbnail {n}", recipe("", [photo]), one_byte))
+  mosaic = files.derive("mosaic", recipe("", thumbnails), one_byte)
+  watermark = files.derive("watermark", recipe("", [photo]), one_byte)
+  turns: List<List<VersionId>> = [
+    [mosaic, watermark],
+    [watermark, mosaic],
+    [watermark, photo, mosaic, watermark],
+  ]
+  turns_taken = each(1, 3)
+  for n in 0..count {
+    files.derive("tile {n}", recipe("", turns[n % turns_taken], work: 5), one_byte)
+  }
+
+  for n in 0..count { files.drop_contents("thumbnail {n}") }
+  for name in ["mosaic", "watermark"] { files.drop_contents(name) }
+  files.write("filler", List.filled(count + 2, u8(0)))
+  expect files.free_blocks() == 0
+
+  files.write("note", "x")
+  expect emptied(files).filter(name => name.starts_with("tile")) == ["tile 0"]
+  expect files.info("tile 0")?.rebuild_work == count + 7
 }
 
 // What the files that are to be dropped are all made from.
