@@ -1,5 +1,6 @@
 // Choosing what to drop mustn't take time for every pair of files. These tests are large enough
 // that code which did would reach a test's limit.
+import random
 import remake { FileSystem, VersionId }
 import ./helpers { emptied, recipe }
 
@@ -85,6 +86,30 @@ test "a write takes time for the files behind those that it drops, and not for e
   dropped = each(1, many)
   files.write("scan", List.filled(files.free_blocks() + dropped, u8(0)))
   expect files.free_blocks() == 0 and files.available_blocks() == many - dropped
+}
+
+test "files with the same emptied inputs are weighed together, however their recipes list them" {
+  var files = FileSystem.new(4 * many, 1), steps = List<Text>(), rng = random.new(1)
+  parts = List.filled_by(many, _ => add_step(edit files, edit steps, []))
+
+  // Ten inputs have far more orders than there are files. They overlap, so their work isn't a sum.
+  bases = List.filled_by(10, n => add_step(edit files, edit steps, parts[n * many / 20..]))
+  has_own_step = each(false, true)
+  for n in 0..many {
+    var inputs = copy bases
+    for _ in 0..rng.below(10) { inputs.push(bases[rng.below(bases.size)]) }
+    inputs.push(files.write("caption {n}", ""))
+    rng.shuffle(edit inputs)
+    if has_own_step { inputs = [add_step(edit files, edit steps, inputs)] }
+    files.derive("{n}", recipe("", inputs), one_byte)
+  }
+
+  for name in steps { files.drop_contents(name) }
+  dropped = each(1, many)
+  files.write("scan", List.filled(files.free_blocks() + dropped, u8(0)))
+  expect files.free_blocks() == 0 and files.available_blocks() == many - dropped
+  expect files.info("0")?.state == :emptied
+  expect files.info("0")?.rebuild_work == many + bases.size + Int(has_own_step) + 1
 }
 
 test "one write drops all of a long chain, link by link" {
