@@ -2,12 +2,17 @@
 // it, each of a thousand tiles would visit all that their emptied mosaic was made from.
 import ./versions { VersionId, Versions }
 
-pub type WorkCache { known: Map<VersionId, Int> }
+pub type WorkCache {
+  // The work of an emptied version.
+  known: Map<VersionId, Int> = Map(),
+  // The work of several emptied versions together, which are listed in order and once each.
+  known_together: Map<List<VersionId>, Int> = Map(),
+}
 
 pub fn WorkCache.new() -> WorkCache {
   claim result.is_empty()
 
-  WorkCache { known: Map() }
+  WorkCache {}
 }
 
 // Returns what `Versions.rebuild_work` would.
@@ -23,7 +28,7 @@ pub fn WorkCache.rebuild_work(edit self, versions: Versions, id: VersionId) -> I
     last = input
   }
 
-  var work = @known.get(last) else versions.rebuild_work(last)
+  var work = @known.get(last) else @weigh_by_inputs(versions, last)
   while chain.pop() is some(user) {
     invariant is_chain(versions, chain, id, last)
     invariant work == versions.work_of(last, []) and @is_right_for(versions)
@@ -37,22 +42,39 @@ pub fn WorkCache.rebuild_work(edit self, versions: Versions, id: VersionId) -> I
   work
 }
 
+// Does the same, but visits a set of emptied inputs just once for all the versions that have it.
+fn WorkCache.weigh_by_inputs(edit self, versions: Versions, id: VersionId) -> Int {
+  proved require @is_right_for(versions)
+  claim result == versions.work_of(id, []) and @is_right_for(versions)
+
+  recipe = versions.derived_at(id).recipe
+  var inputs = recipe.inputs.filter(input => versions.is_emptied(input))
+  if inputs.is_empty() { return recipe.work }
+  inputs.sort()
+  inputs.dedup()
+  if @known_together.get(inputs) is some(inputs_work) { return recipe.work + inputs_work }
+
+  work = versions.rebuild_work(id)
+  @known_together[inputs] = work - recipe.work
+  work
+}
+
 // Call this before a version is emptied, which adds to the work of the emptied ones made from it.
 pub fn WorkCache.note_drop(edit self, versions: Versions, id: VersionId) {
   claim @is_empty() or (identical(self, old self) and not versions.has_emptied_user(id))
 
-  if @known.is_empty() { return }
-  if versions.dependents(id).any(user => versions.is_emptied(user)) { @known = Map() }
+  if @is_empty() { return }
+  if versions.dependents(id).any(user => versions.is_emptied(user)) { self = WorkCache.new() }
 }
+
+pub fn WorkCache.is_empty(self) -> Bool { @known.is_empty() and @known_together.is_empty() }
 
 // The rest is only for claims, and is never compiled.
 
-pub spec fn WorkCache.is_empty(self) -> Bool { @known.is_empty() }
-
 pub spec fn WorkCache.is_right_for(self, versions: Versions) -> Bool {
-  every id, work in @known {
+  (every id, work in @known {
     versions.dropped_fingerprint(id) is not none and work == versions.work_of(id, [])
-  }
+  }) and every inputs, work in @known_together { versions.is_work_of_inputs(inputs, work) }
 }
 
 // It leads from `first` to `last`, and each version is the only emptied input of the one before.

@@ -247,6 +247,12 @@ pub spec fn Versions.is_only_emptied_input(self, input: VersionId, id: VersionId
   }
 }
 
+pub spec fn Versions.are_emptied_inputs(self, inputs: [VersionId], id: VersionId) -> Bool {
+  every other: VersionId {
+    inputs.has(other) == (@inputs_of(id).has(other) and @dropped_fingerprint(other) is not none)
+  }
+}
+
 pub spec fn Versions.has_emptied_user(self, id: VersionId) -> Bool {
   any user: VersionId {
     @inputs_of(user).has(id) and @dropped_fingerprint(user) is not none
@@ -305,6 +311,13 @@ pub spec fn Versions.work_of(self, id: VersionId, also: [VersionId]) -> Int {
   claim result >= @own_work(id)
 
   @own_work(id) + ids_below(id.number).sum(other => @share_of(id, other, also))
+}
+
+// These are all emptied, and add this much work to any version whose emptied inputs they are.
+pub spec fn Versions.is_work_of_inputs(self, inputs: [VersionId], work: Int) -> Bool {
+  (every input in inputs { @dropped_fingerprint(input) is not none }) and every id: VersionId {
+    if @are_emptied_inputs(inputs, id) { @work_of(id, []) == @own_work(id) + work }
+  }
 }
 
 spec fn Versions.share_of(self, id: VersionId, other: VersionId, also: [VersionId]) -> Int {

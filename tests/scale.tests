@@ -2,7 +2,7 @@
 // that code which did would reach a test's limit.
 import random
 import remake { FileSystem, VersionId }
-import ./helpers { emptied, recipe }
+import ./helpers { recipe }
 
 const many = 40_000
 
@@ -47,8 +47,8 @@ test "a small write doesn't stall behind tiles that also have an emptied waterma
   expect files.free_blocks() == 0
 
   files.write("note", "x")
-  expect emptied(files).filter(name => name.starts_with("tile")) == ["tile 0"]
-  expect files.info("tile 0")?.rebuild_work == count + 7
+  expect files.info("tile 0")?.state == :emptied and files.info("tile 0")?.rebuild_work == count + 7
+  expect files.free_blocks() == 0 and files.available_blocks() == count - 1  // The other tiles.
 }
 
 // What the files that are to be dropped are all made from.
