@@ -112,6 +112,21 @@ test "files with the same emptied inputs are weighed together, however their rec
   expect files.info("0")?.rebuild_work == many + bases.size + Int(has_own_step) + 1
 }
 
+test "a large write doesn't visit the mosaic again for each tile that has an emptied preview" {
+  var files = FileSystem.new(4 * many, 1), steps = List<Text>()
+  thumbnails = List.filled_by(many, _ => add_step(edit files, edit steps, []))
+  mosaic = add_step(edit files, edit steps, thumbnails)
+  watermark = add_step(edit files, edit steps, [])
+  for n in 0..many {
+    tile = files.derive("tile {n}", recipe("", [mosaic, watermark]), one_byte)
+    _ = add_step(edit files, edit steps, [tile])
+  }
+
+  for name in steps { files.drop_contents(name) }
+  files.write("scan", List.filled(files.available_blocks(), u8(0)))
+  expect files.available_blocks() == 0
+}
+
 test "one write drops all of a long chain, link by link" {
   var files = FileSystem.new(many + 1, 1), last = files.write("photo", "x")
   work: u32 = each(0, 1)
