@@ -127,6 +127,26 @@ test "a large write doesn't visit the mosaic again for each tile that has an emp
   expect files.available_blocks() == 0
 }
 
+test "whatever is made from the files that it drops, a write doesn't take time for each pair" {
+  var files = FileSystem.new(4 * many + 2, 1), steps = List<Text>()
+  parts = List.filled_by(many, _ => add_step(edit files, edit steps, []))
+  bases = List.filled_by(each(1, 2), _ => add_step(edit files, edit steps, parts))
+  tiles = List.filled_by(many, n => files.derive("{n}", recipe("", bases), one_byte))
+
+  // There's an emptied file for each tile, or one for them all. Each of those has a stored icon,
+  // which goes before the tiles or else after them.
+  group_size = each(1, many)
+  icon_work: u32 = each(1, 1_000_000)
+  for group in tiles.chunks(group_size) {
+    user = add_step(edit files, edit steps, group)
+    files.derive("icon of {user}", recipe("", [user], icon_work), one_byte)
+  }
+
+  for name in steps { files.drop_contents(name) }
+  files.write("scan", List.filled(files.available_blocks(), u8(0)))
+  expect files.available_blocks() == 0
+}
+
 test "one write drops all of a long chain, link by link" {
   var files = FileSystem.new(many + 1, 1), last = files.write("photo", "x")
   work: u32 = each(0, 1)
