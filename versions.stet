@@ -236,7 +236,12 @@ pub fn Versions.rebuild_work(self, id: VersionId) -> Int {
   proof counting.sum_of_subset(emptied, ids_below(id.number), other => @own_work(other))
   prove emptied.sum(other => @own_work(other))
     == ids_below(id.number).sum(other => @share_of(id, other, []))
-  Int(recipe.work) + emptied.sum(input => Int(@derived_at(input).recipe.work))
+  Int(recipe.work) + @total_work(emptied)
+}
+
+// Returns the work of running each of these versions' own recipes.
+pub fn Versions.total_work(self, ids: [VersionId]) -> Int {
+  ids.sum(id => Int(@derived_at(id).recipe.work))
 }
 
 // Fills or empties a derived version, and returns what it had. An original's contents can't be

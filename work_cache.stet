@@ -7,6 +7,8 @@ pub type WorkCache {
   known: Map<VersionId, Int> = Map(),
   // The work of several emptied versions together, which are listed in order and once each.
   known_together: Map<List<VersionId>, Int> = Map(),
+  // The emptied versions that were visited for `known_together`.
+  visited: Set<VersionId> = Set(),
 }
 
 pub fn WorkCache.new() -> WorkCache {
@@ -54,20 +56,28 @@ fn WorkCache.weigh_by_inputs(edit self, versions: Versions, id: VersionId) -> In
   inputs.dedup()
   if @known_together.get(inputs) is some(inputs_work) { return recipe.work + inputs_work }
 
-  work = versions.rebuild_work(id)
-  @known_together[inputs] = work - recipe.work
-  work
+  emptied = versions.emptied_inputs(recipe)
+  inputs_work = versions.total_work(emptied)
+  @known_together[inputs] = inputs_work
+  @visited.extend(emptied)
+  recipe.work + inputs_work
 }
 
 // Call this before a version is emptied, which adds to the work of the emptied ones made from it.
+// If none of those has been counted, all that's remembered stays right.
 pub fn WorkCache.note_drop(edit self, versions: Versions, id: VersionId) {
-  claim @is_empty() or (identical(self, old self) and not versions.has_emptied_user(id))
+  claim @is_empty() or (identical(self, old self) and not @has_counted_user(versions, id))
 
   if @is_empty() { return }
-  if versions.dependents(id).any(user => versions.is_emptied(user)) { self = WorkCache.new() }
+  if versions.dependents(id).any(user => @has_counted(user)) { self = WorkCache.new() }
 }
 
-pub fn WorkCache.is_empty(self) -> Bool { @known.is_empty() and @known_together.is_empty() }
+// Some work that's remembered includes this version's.
+fn WorkCache.has_counted(self, id: VersionId) -> Bool { @known.has(id) or @visited.has(id) }
+
+pub fn WorkCache.is_empty(self) -> Bool {
+  @known.is_empty() and @known_together.is_empty() and @visited.is_empty()
+}
 
 // The rest is only for claims, and is never compiled.
 
@@ -75,6 +85,10 @@ pub spec fn WorkCache.is_right_for(self, versions: Versions) -> Bool {
   (every id, work in @known {
     versions.dropped_fingerprint(id) is not none and work == versions.work_of(id, [])
   }) and every inputs, work in @known_together { versions.is_work_of_inputs(inputs, work) }
+}
+
+pub spec fn WorkCache.has_counted_user(self, versions: Versions, id: VersionId) -> Bool {
+  any user: VersionId { versions.inputs_of(user).has(id) and @has_counted(user) }
 }
 
 // It leads from `first` to `last`, and each version is the only emptied input of the one before.
@@ -90,7 +104,7 @@ spec fn is_chain(
 }
 
 pub proof fn WorkCache.stays_right(self, versions: Versions, before: Versions, dropped: VersionId) {
-  require @is_right_for(before), @is_empty() or not before.has_emptied_user(dropped)
+  require @is_right_for(before), @is_empty() or not @has_counted_user(before, dropped)
   require versions.keeps_files(before), versions.dropped_fingerprint(dropped) is not none
   require every id: VersionId { id == dropped or versions.get(id) == before.get(id) }
   claim @is_right_for(versions)

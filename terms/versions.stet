@@ -253,12 +253,6 @@ pub spec fn Versions.are_emptied_inputs(self, inputs: [VersionId], id: VersionId
   }
 }
 
-pub spec fn Versions.has_emptied_user(self, id: VersionId) -> Bool {
-  any user: VersionId {
-    @inputs_of(user).has(id) and @dropped_fingerprint(user) is not none
-  }
-}
-
 // Rebuilding `id` would rebuild `other` first, since a chain of emptied inputs leads to it. The
 // versions in `also` count as emptied, whether or not they are.
 pub spec fn Versions.would_run(self, id: VersionId, other: VersionId, also: [VersionId]) -> Bool {
