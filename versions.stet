@@ -232,15 +232,14 @@ pub fn Versions.rebuild_work(self, id: VersionId) -> Int {
 
   recipe = @derived_at(id).recipe
   emptied = @emptied_inputs(recipe)
-  prove every other: VersionId { emptied.has(other) == @would_run(id, other, []) }
-  proof counting.sum_of_subset(emptied, ids_below(id.number), other => @own_work(other))
-  prove emptied.sum(other => @own_work(other))
-    == ids_below(id.number).sum(other => @share_of(id, other, []))
+  proof @work_is_own_and_inputs(id, emptied)
   Int(recipe.work) + @total_work(emptied)
 }
 
 // Returns the work of running each of these versions' own recipes.
 pub fn Versions.total_work(self, ids: [VersionId]) -> Int {
+  claim result == ids.sum(id => @own_work(id))
+
   ids.sum(id => Int(@derived_at(id).recipe.work))
 }
 

@@ -34,6 +34,7 @@ pub fn WorkCache.rebuild_work(edit self, versions: Versions, id: VersionId) -> I
   while chain.pop() is some(user) {
     invariant is_chain(versions, chain, id, last)
     invariant work == versions.work_of(last, []) and @is_right_for(versions)
+    invariant @has_counted_inputs(versions, last)
 
     proof versions.work_adds_to_its_input(user, last)
     @known[last] = work
@@ -48,16 +49,20 @@ pub fn WorkCache.rebuild_work(edit self, versions: Versions, id: VersionId) -> I
 fn WorkCache.weigh_by_inputs(edit self, versions: Versions, id: VersionId) -> Int {
   proved require @is_right_for(versions)
   claim result == versions.work_of(id, []) and @is_right_for(versions)
+  claim @has_counted_inputs(versions, id)
 
   recipe = versions.derived_at(id).recipe
   var inputs = recipe.inputs.filter(input => versions.is_emptied(input))
   if inputs.is_empty() { return recipe.work }
   inputs.sort()
   inputs.dedup()
+  prove versions.are_emptied_inputs(inputs, id)
   if @known_together.get(inputs) is some(inputs_work) { return recipe.work + inputs_work }
 
   emptied = versions.emptied_inputs(recipe)
   inputs_work = versions.total_work(emptied)
+  proof versions.work_is_own_and_inputs(id, emptied)
+  proof versions.same_inputs_add_the_same(inputs, id)
   @known_together[inputs] = inputs_work
   @visited.extend(emptied)
   recipe.work + inputs_work
@@ -81,10 +86,23 @@ pub fn WorkCache.is_empty(self) -> Bool {
 
 // The rest is only for claims, and is never compiled.
 
+// All that's remembered is exact, and has counted every version that it depends on.
 pub spec fn WorkCache.is_right_for(self, versions: Versions) -> Bool {
-  (every id, work in @known {
-    versions.dropped_fingerprint(id) is not none and work == versions.work_of(id, [])
-  }) and every inputs, work in @known_together { versions.is_work_of_inputs(inputs, work) }
+  (every id, work in @known { work == versions.work_of(id, []) })
+    and (every inputs, work in @known_together {
+      versions.is_work_of_inputs(inputs, work) and every input in inputs { @has_counted(input) }
+    })
+    and every id: VersionId {
+      if @has_counted(id) {
+        versions.dropped_fingerprint(id) is not none and @has_counted_inputs(versions, id)
+      }
+    }
+}
+
+spec fn WorkCache.has_counted_inputs(self, versions: Versions, id: VersionId) -> Bool {
+  every input in versions.inputs_of(id) {
+    versions.dropped_fingerprint(input) is none or @has_counted(input)
+  }
 }
 
 pub spec fn WorkCache.has_counted_user(self, versions: Versions, id: VersionId) -> Bool {
@@ -106,12 +124,31 @@ spec fn is_chain(
 pub proof fn WorkCache.stays_right(self, versions: Versions, before: Versions, dropped: VersionId) {
   require @is_right_for(before), @is_empty() or not @has_counted_user(before, dropped)
   require versions.keeps_files(before), versions.dropped_fingerprint(dropped) is not none
+  require before.dropped_fingerprint(dropped) is none
   require every id: VersionId { id == dropped or versions.get(id) == before.get(id) }
   claim @is_right_for(versions)
 
-  prove every id, _ in @known { versions.work_of(id, []) == before.work_of(id, []) } by {
-    before.work_ignores_unreached([dropped], [dropped], id)
-    before.work_does_not_fall([dropped], versions, [], id)
-    versions.work_does_not_fall([], before, [], id)
+  counted = @known.keys() + @visited.keys()
+  prove every id: VersionId { counted.has(id) == @has_counted(id) }
+  prove every id: VersionId {
+    versions.inputs_of(id) == before.inputs_of(id) and versions.own_work(id) == before.own_work(id)
+  }
+
+  prove every id: VersionId {
+    if @has_counted_inputs(before, id) and not before.inputs_of(id).has(dropped) {
+      versions.work_of(id, []) == before.work_of(id, [])
+    }
+  } by {
+    versions.work_ignores_drop(before, dropped, counted, id)
+  }
+
+  prove every inputs, _ in @known_together {
+    every id: VersionId {
+      if versions.are_emptied_inputs(inputs, id) {
+        not before.inputs_of(id).has(dropped)
+          and before.are_emptied_inputs(inputs, id)
+          and @has_counted_inputs(before, id)
+      }
+    }
   }
 }

@@ -61,6 +61,96 @@ pub proof fn Versions.work_adds_to_its_input(self, id: VersionId, input: Version
     == ids_below(input.number).sum(other => @share_of(input, other, []))
 }
 
+pub proof fn Versions.work_is_own_and_inputs(self, id: VersionId, emptied: [VersionId]) {
+  require emptied.all_distinct(other => other)
+  require every other: VersionId { emptied.has(other) == @would_run_for(@inputs_of(id), other) }
+  claim @work_of(id, []) == @own_work(id) + emptied.sum(other => @own_work(other))
+
+  prove every other: VersionId { emptied.has(other) == @would_run(id, other, []) }
+
+  counting.sum_of_subset(emptied, ids_below(id.number), other => @own_work(other))
+  prove emptied.sum(other => @own_work(other))
+    == ids_below(id.number).sum(other => @share_of(id, other, []))
+}
+
+// What emptied inputs add to one version's work, they add to that of any other that has just those.
+pub proof fn Versions.same_inputs_add_the_same(self, inputs: [VersionId], id: VersionId) {
+  require @are_emptied_inputs(inputs, id)
+  claim @is_work_of_inputs(inputs, @work_of(id, []) - @own_work(id))
+
+  emptied = ids_below(id.number).filter(other => @would_run(id, other, []))
+  prove emptied.all_distinct(other => other)
+  prove every other: VersionId { emptied.has(other) == @would_run_for(inputs, other) }
+  prove every user: VersionId {
+    if @are_emptied_inputs(inputs, user) {
+      @work_of(user, []) == @own_work(user) + emptied.sum(other => @own_work(other))
+    }
+  } by {
+    @work_is_own_and_inputs(user, emptied)
+  }
+}
+
+// A drop makes no difference to a version that doesn't reach it through emptied inputs.
+pub proof fn Versions.work_ignores_drop(
+  self,
+  before: Versions,
+  dropped: VersionId,
+  apart: [VersionId],
+  id: VersionId,
+) {
+  require @keeps_files(before),
+    every other: VersionId { other == dropped or @get(other) == before.get(other) }
+  require before.stays_among(apart, dropped, id),
+    every member in apart { before.stays_among(apart, dropped, member) }
+  claim @work_of(id, []) == before.work_of(id, [])
+
+  prove every other: VersionId { @own_work(other) == before.own_work(other) }
+  prove every other in ids_below(id.number) {
+    @share_of(id, other, []) == before.share_of(id, other, [])
+  } by {
+    @would_run_as_before(before, dropped, apart, id, other)
+  }
+}
+
+proof fn Versions.would_run_as_before(
+  self,
+  before: Versions,
+  dropped: VersionId,
+  apart: [VersionId],
+  id: VersionId,
+  other: VersionId,
+) {
+  require @keeps_files(before),
+    every each: VersionId { each == dropped or @get(each) == before.get(each) }
+  require before.stays_among(apart, dropped, id),
+    every member in apart { before.stays_among(apart, dropped, member) }
+  claim @would_run(id, other, []) == before.would_run(id, other, [])
+  decreases id.number
+
+  prove @inputs_of(id) == before.inputs_of(id)
+  prove every input in @inputs_of(id) {
+    @dropped_fingerprint(input) == before.dropped_fingerprint(input)
+  }
+
+  prove every input in @inputs_of(id) {
+    if apart.has(input) {
+      @would_run(input, other, []) == before.would_run(input, other, [])
+    }
+  } by {
+    @would_run_as_before(before, dropped, apart, input, other)
+  }
+}
+
+// A version's emptied inputs are all in `apart`, and `dropped` isn't one of its inputs.
+pub spec fn Versions.stays_among(
+  self,
+  apart: [VersionId],
+  dropped: VersionId,
+  id: VersionId,
+) -> Bool {
+  @has_emptied_inputs(apart, @inputs_of(id)) and not @inputs_of(id).has(dropped)
+}
+
 // A rebuild gets no cheaper while every input that counted as emptied still does.
 pub proof fn Versions.work_does_not_fall(
   self,

@@ -307,9 +307,9 @@ pub spec fn Versions.work_of(self, id: VersionId, also: [VersionId]) -> Int {
   @own_work(id) + ids_below(id.number).sum(other => @share_of(id, other, also))
 }
 
-// These are all emptied, and add this much work to any version whose emptied inputs they are.
+// These add this much work to any version whose emptied inputs they are.
 pub spec fn Versions.is_work_of_inputs(self, inputs: [VersionId], work: Int) -> Bool {
-  (every input in inputs { @dropped_fingerprint(input) is not none }) and every id: VersionId {
+  every id: VersionId {
     if @are_emptied_inputs(inputs, id) { @work_of(id, []) == @own_work(id) + work }
   }
 }
