@@ -1,4 +1,5 @@
 import ./blocks { Disk }
+import ./remake { FileSystem }
 import ./versions { Versions }
 
 test "each refusal says what was wrong" {
@@ -20,4 +21,11 @@ test "each refusal says what was wrong" {
   expect "{Error.not_original("a")}"
     == "a is made by a recipe, so it can only be replaced as a whole"
   expect "{Error.past_end(4)}" == "the edit starts past the end of a file of 4 bytes"
+}
+
+test "a full disk's refusal has commas in both of its numbers" {
+  var files = FileSystem.new(5000, 1), said = ""
+  files.write("scan", "s".repeat(1000))
+  files.make_room(12_000) catch e { said = "{e}" }
+  expect said == "the disk is full: 12,000 blocks needed, 4,000 available"
 }
