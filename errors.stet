@@ -26,7 +26,7 @@ Error is Shown {
       :missing(name) => "there is no file named {name}"
       :full(shortage) =>
         "the disk is full: {shortage.needed_blocks.with_noun("block", "blocks")} needed, "
-          + "{shortage.available_blocks} available"
+          + "{shortage.available_blocks.with_commas()} available"
       :unknown_input(id) => "the recipe's input, {id}, no longer exists"
       :is_original(name) => "{name} is an original, which can't be made again"
       :not_original(name) => "{name} is made by a recipe, so it can only be replaced as a whole"
