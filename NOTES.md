@@ -32,6 +32,7 @@
 - A version id doesn't keep its version alive: only a name or a recipe does.
 - An old version of a derived file, kept for another recipe, can be emptied like any other. An old version of an original can't.
 - Only contents take blocks. Names and recipes take none.
+- Where many files have the same emptied inputs, choosing what to drop takes time in proportion to the number of files. README.md gives the limits.
 - In a tie for dropping, the file with more blocks goes first, and then the older. A recipe with no work goes before all others, and a file with no blocks is never chosen.
 - A file that has just been derived or rebuilt is put on the disk, and others are dropped for it, even ones that cost more to remake. If that can't make room, nothing is dropped and it stays emptied, so `derive` and `open` never fail for lack of space.
 - An input that's rebuilt along the way is kept only if there are free blocks for it, and then stays even if the call fails. Otherwise it's held in memory until its last use in that call.

@@ -79,6 +79,7 @@ Most of these are compared with a plain model, over generated and long random hi
 - That a routine which repeats itself rebuilds an export to the very same bytes, running each recipe once.
 - That no call panics or hangs. tests/real_sizes.tests and test/large_disk.stet try real block sizes, a disk of 70,000 blocks, and a block that 300 versions share.
 - Which rebuilt inputs stay on the disk.
+- How long it takes to choose what to drop. tests/scale.tests puts 40,000 files behind the same emptied inputs.
 - How much a rebuild holds in memory at once. On a full disk, tests/memory.tests has a batch rebuilt one photo at a time, in whatever order its files were made.
 - Which refusal you get and what it says, what `list` and `info` report apart from the work, and the default block size.
 
@@ -93,6 +94,8 @@ These are from bench/main.stet, on one core, with a routine that does next to no
 
 These costs grow with the data:
 - The first edit after a recipe names a file copies its list of blocks.
-- Weighing a file for dropping visits its emptied inputs, which takes 0.3 ms behind a chain of 10,000. Files with one emptied input each share that visit within a call. Those with more don't: behind a mosaic of 8,000 emptied thumbnails, dropping one of 8,000 tiles takes 2 ms, but 2 s if they also have an emptied watermark.
+- Weighing a file for dropping visits its emptied inputs, which takes 0.3 ms behind a chain of 10,000. Within a call, files with the same emptied inputs share that visit, in any order, with repeats, and whatever stored inputs they have besides. Behind a mosaic of 8,000 emptied thumbnails and an emptied watermark, dropping one of 8,000 tiles takes 3 ms.
+- Files with two or more emptied inputs are weighed one by one if those inputs differ. That same drop takes 3 s if each tile has an emptied watermark of its own, and twice the files take four times as long.
+- Dropping an input of an emptied file that the call has already visited makes it start its visits again.
 - Refilling an input makes the next drop visit what was made from it, which takes 14 ms for 100,000 previews.
 - On a full disk, a rebuild holds its inputs in memory, with no limit. It picks the best of three orders, which isn't always the best there is, and the routine gets all of a recipe's inputs at once.

@@ -88,16 +88,19 @@ fn wide_fan() {
   })
 }
 
-// The tiles are all cut from one mosaic, which is emptied along with its thumbnails.
-fn tiled_mosaic(has_watermark: Bool) {
+// The tiles are all cut from one mosaic, which is emptied along with its thumbnails. They take
+// turns with the watermarks, which are emptied too.
+fn tiled_mosaic(watermark_count: Size) {
   count = 8000
-  var files = FileSystem.new(u32(2 * count + 3))
+  var files = FileSystem.new(u32(2 * count + 2 + watermark_count))
   photo = files.write("photo", "x")
   thumbnails = List.filled_by(count, n => files.derive("thumbnail {n}", recipe(1, photo, 1), run))
   mosaic = files.derive("mosaic", Recipe { command: "1", inputs: thumbnails, work: 1 }, run)
-  watermark = files.derive("watermark", recipe(1, photo, 1), run)
-  inputs: List<VersionId> = if has_watermark { [mosaic, watermark] } else { [mosaic] }
+  watermarks =
+    List.filled_by(watermark_count, n => files.derive("watermark {n}", recipe(1, photo, 1), run))
   for n in 0..count {
+    var inputs: List<VersionId> = [mosaic]
+    if watermark_count > 0 { inputs.push(watermarks[n % watermark_count]) }
     files.derive("tile {n}", Recipe { command: "1", inputs, work: 5 }, run)
   }
 
@@ -105,7 +108,7 @@ fn tiled_mosaic(has_watermark: Bool) {
     if name != "photo" and not name.starts_with("tile") { files.drop_contents(name) }
   }
 
-  label = "drop one of the tiles, each with {inputs.size.with_noun("input", "inputs")}"
+  label = "drop one of the tiles, with {watermark_count.with_noun("watermark")}"
   time(label, 1, _ => files.make_room(files.free_blocks() + 1))
 }
 
@@ -115,6 +118,5 @@ fn main() {
   long_chain(100)
   long_chain(2)
   wide_fan()
-  tiled_mosaic(has_watermark: false)
-  tiled_mosaic(has_watermark: true)
+  for watermark_count in [0, 1, 8000] { tiled_mosaic(watermark_count) }
 }
