@@ -1,6 +1,6 @@
 # remake
 
-A Stet package: a file system that frees space by dropping the contents of files that can be made again, such as previews and exports. It keeps their names and recipes, and rebuilds them when they're opened. Its disk is simulated, in memory, and nothing is saved.
+A Stet package: a file system that frees space by dropping the contents of files that can be made again, such as previews and exports. It keeps their names and recipes, and rebuilds them when they're opened. Its disk is simulated, in memory, and nothing is saved. A disk whose used blocks don't fit in memory stops the program.
 
 Add it to a program with `stet add PATH_TO_THIS_FOLDER studio/remake`.
 
@@ -25,7 +25,7 @@ fn main() {
 
 **Your routine has to give the same bytes for the same command and inputs.** If it doesn't, a dropped file can't be opened until it does. So put all settings in the command, and save anything with a timestamp or randomness in it as an original. The routine may fail, and its failure is passed on to you.
 
-**Only give a file system the versions that it returned.** One from another file system isn't detected, and may name an unrelated file.
+**Only give a file system the versions that it returned.** One from another file system isn't detected, and may name an unrelated file. If you go back to an earlier copy of a file system, the same goes for a version that was issued after that copy was made.
 
 | Call | What it does |
 |-|-|
