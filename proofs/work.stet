@@ -104,7 +104,6 @@ pub proof fn Versions.work_ignores_drop(
     every member in apart { before.stays_among(apart, dropped, member) }
   claim @work_of(id, []) == before.work_of(id, [])
 
-  prove every other: VersionId { @own_work(other) == before.own_work(other) }
   prove every other in ids_below(id.number) {
     @share_of(id, other, []) == before.share_of(id, other, [])
   } by {
@@ -127,7 +126,6 @@ proof fn Versions.would_run_as_before(
   claim @would_run(id, other, []) == before.would_run(id, other, [])
   decreases id.number
 
-  prove @inputs_of(id) == before.inputs_of(id)
   prove every input in @inputs_of(id) {
     @dropped_fingerprint(input) == before.dropped_fingerprint(input)
   }
