@@ -9,10 +9,12 @@ None.
 3. Editing an input never changes what an existing export reads as.
 4. I never get rebuilt contents whose length or checksum differs from the recorded one.
 5. Under pressure, what goes first is what frees the most blocks for the least rebuilding work, counting inputs that would need rebuilding too.
-6. Old blocks are kept for as long as a recipe needs them, and no longer.
+6. Old blocks are kept for as long as a recipe needs them, and no longer, even after a failed refresh.
 7. A write is refused only if dropping everything that can be remade wouldn't make room, and a refused write changes nothing.
 8. An original only loses its name when I remove it, rename it, or put another original in its place. No export ever takes it.
 9. A refused rename changes nothing.
+10. After a refresh succeeds, every file that I named is up to date, and reads as if made afresh from today's inputs.
+11. A refresh never changes an original, a file that's up to date, or a file that it didn't need for those I named.
 
 ## Other rules
 - The disk is in memory, and nothing is saved. One whose used blocks don't fit in memory stops the program.
@@ -37,3 +39,18 @@ None.
 - An input that's rebuilt along the way is kept only if there are free blocks for it, and then stays even if the call fails. Otherwise it's held in memory until its last use in that call.
 - A rebuild runs each recipe once, after its inputs. That's oldest first, unless a depth-first order would hold less in memory on a full disk. Its memory has no limit.
 - After a mismatch or a failed routine, the file stays emptied, with its recipe, and can be opened again.
+- Writing, editing or deriving under a name that's in use makes a new version of that file.
+- A rename takes a file's old versions along, and those of the file that it replaces join them.
+- A removed file's versions belong to no file, even if its name is used again.
+- An input is a *step* if it belongs to no file, or to the same file as the version that's made from it. Any other input is *superseded* if it isn't its file's current version, even if the bytes are the same.
+- A derived version is out of date if any input is superseded or is itself out of date. An original never is.
+- The reports change nothing and run no recipe.
+- An old version is one that's kept but has no name. Its blocks are those that it has on the disk and that no newer version shares, so an emptied one has none. Older and newer go by when a version was made, whatever has been renamed since.
+- A file is made from a version if its current version is, at any depth. No version is made from itself, and nothing is made from one that no longer exists.
+- `refresh` takes its names in turn. For a file that's out of date, it first brings each input's file up to date, in the recipe's order, and then remakes the file from their current versions, with the same command and work.
+- A step stays as it is unless it's out of date. Then it's remade with no name, and belongs where the old one did.
+- Nothing is remade twice in one refresh, so files that shared a step share the new one.
+- Each remaking follows `derive`'s rules for rebuilding inputs, freeing blocks and dropping, so a full disk never refuses it.
+- A refresh is refused before anything runs or changes if a name is missing, and names the first such. Otherwise it's refused if a file would have to be brought up to date before itself, and names a file on that circle.
+- If the routine fails or a rebuilt input mismatches, a refresh stops. Files already remade stay so, the others keep their versions, and a new step that nothing uses goes.
+- The reports and a refresh's planning don't take time for every pair of files, or fail on a long chain. No other call is slowed by how many old versions a file has.
