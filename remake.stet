@@ -6,6 +6,7 @@ pub module
 import crc
 import ./blocks
 import ./errors
+import ./files { Files }
 import ./fingerprint
 import ./store { Store }
 import ./versions
@@ -29,16 +30,16 @@ pub data FileInfo {
   rebuild_work: Int?,
 }
 
-pub type FileSystem { names: Map<Text, VersionId>, store: Store }
+pub type FileSystem { files: Files, store: Store }
   // Every name has a version of its own, which is kept for it.
-  claim every _, id in @names { @store.versions.named(id) is not none }
-  claim every name, id in @names {
-    every other, other_id in @names { name == other or id != other_id }
+  claim every _, id in @files.names { @store.versions.named(id) is not none }
+  claim every name, id in @files.names {
+    every other, other_id in @files.names { name == other or id != other_id }
   }
   // No version is kept for a name that it has lost.
   claim every id: VersionId {
     if @store.versions.is_named(id) {
-      any _, named in @names { named == id }
+      any _, named in @files.names { named == id }
     }
   }
   // No call changes a version that's still here, even one that has lost its name.
@@ -65,7 +66,7 @@ pub fn FileSystem.new(capacity: u32, block_size: BlockSize = 4096) -> FileSystem
   claim result.free_blocks() == capacity and result.store.disk.block_size == block_size
   claim every name: Text { result.version(name) is none }
 
-  FileSystem { names: Map(), store: Store.new(capacity, block_size) }
+  FileSystem { files: Files.new(), store: Store.new(capacity, block_size) }
 }
 
 // Saves an original, in place of any file with that name, and returns its version. It drops other
@@ -88,7 +89,7 @@ pub fn FileSystem.write(edit self, name: Str, bytes: [u8]) -> ignorable VersionI
   }
 
   id = @store.add_original(bytes, @version(name))
-  @names[name] = id
+  @files.put(name, id, @store.versions)
   id
 }
 
@@ -117,7 +118,7 @@ pub fn FileSystem.write_at(edit self, name: Str, offset: Size, bytes: [u8]) -> i
   old_id = @find(name)
   if @store.versions.at(old_id) is :derived(_) { fail Error.not_original(name) }
   id = @store.add_edited(old_id, offset, bytes)
-  @names[name] = id
+  @files.put(name, id, @store.versions)
   id
 }
 
@@ -164,7 +165,7 @@ pub fn FileSystem.derive<E>(
 
   @check_not_original(name)
   id = @store.add_derived(recipe, @version(name), run)
-  @names[name] = id
+  @files.put(name, id, @store.versions)
   id
 }
 
@@ -232,7 +233,7 @@ pub fn FileSystem.remove(edit self, name: Str) fails Error {
   claim Store.drop_contents never called
   claim every other: Text { other == name or @record(other) == (old self).record(other) }
 
-  id = @names.swap_remove(name) else fail Error.missing(name)
+  id = @files.remove(name) else fail Error.missing(name)
   @store.release(id)
 }
 
@@ -257,12 +258,11 @@ pub fn FileSystem.rename(edit self, name: Str, new_name: Str) fails Error {
 
   id = @find(name)
   if @store.versions.at(id) is :derived(_) { @check_not_original(new_name) }
-  @names.swap_remove(name)
-  if @names.put(new_name, id) is some(replaced) { @store.release(replaced) }
+  if @files.rename(name, new_name) is some(replaced) { @store.release(replaced) }
 }
 
 // Returns a file's current version, or none if there's no such file.
-pub fn FileSystem.version(self, name: Str) -> VersionId? { try @names.get(name) }
+pub fn FileSystem.version(self, name: Str) -> VersionId? { try @files.names.get(name) }
 
 // Describes a file without rebuilding it, or returns none if there's no such file.
 pub fn FileSystem.info(self, name: Str) -> FileInfo? {
@@ -290,7 +290,7 @@ pub fn FileSystem.info(self, name: Str) -> FileInfo? {
 }
 
 // Returns the names of all the files, sorted.
-pub fn FileSystem.list(self) -> List<Text> { @names.keys().sorted() }
+pub fn FileSystem.list(self) -> List<Text> { @files.names.keys().sorted() }
 
 pub fn FileSystem.free_blocks(self) -> Int { @store.disk.free_blocks() }
 
@@ -310,7 +310,7 @@ fn FileSystem.check_not_original(self, name: Str) {
 
 // What makes a file what it is: an original's bytes and blocks, or else its recipe and fingerprint.
 spec fn FileSystem.record(self, name: Str) -> versions.Version? {
-  @store.versions.named(try @names.get(name))
+  @store.versions.named(try @files.names.get(name))
 }
 
 spec fn FileSystem.names_original(self, name: Str) -> Bool { @record(name) is some(:original(_)) }
@@ -319,18 +319,20 @@ spec fn FileSystem.names_derived(self, name: Str) -> Bool { @record(name) is som
 
 // A file is only emptied if it wouldn't fit with everything else dropped.
 spec fn FileSystem.is_stored_if_it_fits(self, name: Str) -> Bool {
-  @names.get(name) is some(id) and @store.is_stored_if_it_fits(id)
+  @files.names.get(name) is some(id) and @store.is_stored_if_it_fits(id)
 }
 
 // The fingerprint of a file that's emptied.
 spec fn FileSystem.dropped_fingerprint(self, name: Str) -> Fingerprint? {
-  @store.versions.dropped_fingerprint(try @names.get(name))
+  @store.versions.dropped_fingerprint(try @files.names.get(name))
 }
 
 pub proof fn FileSystem.every_file_has_a_route(self, name: Str) {
-  claim if @names.get(name) is some(id) { @store.versions.has_route(id, @store.disk) }
+  claim if @files.names.get(name) is some(id) { @store.versions.has_route(id, @store.disk) }
 
-  if @names.get(name) is some(id) { @store.versions.every_version_has_a_route(id, @store.disk) }
+  if @files.names.get(name) is some(id) {
+    @store.versions.every_version_has_a_route(id, @store.disk)
+  }
 }
 
 // A block is in use just when some version has it, and a version is only kept while a file needs

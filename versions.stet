@@ -74,6 +74,8 @@ pub fn Versions.new() -> Versions {
 
 pub fn Versions.has(self, id: VersionId) -> Bool { @nodes.has(id) }
 
+pub fn Versions.count(self) -> Size { @nodes.size }
+
 pub fn Versions.at(self, id: VersionId) -> read Version { @nodes[id].version }
 
 pub fn Versions.dependents(self, id: VersionId) -> read Set<VersionId> { @nodes[id].dependents }
