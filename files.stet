@@ -32,6 +32,9 @@ pub fn Files.name_of(self, id: VersionId) -> Str? {
   try @files[@root_of(try @positions.get(id))].name
 }
 
+// Returns the current version of the file that a version belongs to, if any.
+pub fn Files.current_of(self, id: VersionId) -> VersionId? { @names[try @name_of(id)] }
+
 // Makes a new version the current one of the file with this name, which is created if need be.
 pub fn Files.put(edit self, name: Str, id: VersionId, versions: Versions) {
   if @names.put(name, id) is some(replaced) {

@@ -30,6 +30,16 @@ pub data FileInfo {
   rebuild_work: Int?,
 }
 
+// A version that has lost its name, and is kept because a recipe needs it.
+pub data OldVersion {
+  version: VersionId,
+  // The name of the file that it belongs to, or none if that has been removed.
+  file: Text?,
+  state: State,
+  // The blocks that it has on the disk, and that no newer version shares.
+  blocks: Size,
+}
+
 pub type FileSystem { files: Files, store: Store }
   // Every name has a version of its own, which is kept for it.
   claim every _, id in @files.names { @store.versions.named(id) is not none }
@@ -271,18 +281,19 @@ pub fn FileSystem.info(self, name: Str) -> FileInfo? {
   }
 
   version = try @version(name)
+  state = state_of(@store.versions.at(version))
   match @store.versions.at(version) {
     :original(contents) => FileInfo {
       version,
       size: contents.size,
-      state: :original,
+      state,
       recipe: none,
       rebuild_work: none,
     }
     :derived(derived) => FileInfo {
       version,
       size: derived.fingerprint.size,
-      state: if derived.contents is none { :emptied } else { :stored },
+      state,
       recipe: derived.recipe,
       rebuild_work: @store.versions.rebuild_work(version),
     }
@@ -291,6 +302,27 @@ pub fn FileSystem.info(self, name: Str) -> FileInfo? {
 
 // Returns the names of all the files, sorted.
 pub fn FileSystem.list(self) -> List<Text> { @files.names.keys().sorted() }
+
+// Returns the versions that are kept but have no name, oldest first.
+pub fn FileSystem.old_versions(self) -> List<OldVersion> {
+  var found = List<OldVersion>(), newer_blocks = Set<u32>()
+  for id in reverse @store.versions.ids() {
+    version = @store.versions.at(id)
+    if @files.current_of(id) != id {
+      found.push(OldVersion {
+        version: id,
+        file: @files.name_of(id),
+        state: state_of(version),
+        blocks: version.blocks().count(block => not newer_blocks.has(block)),
+      })
+    }
+
+    newer_blocks.extend(version.blocks())
+  }
+
+  found.reverse()
+  found
+}
 
 pub fn FileSystem.free_blocks(self) -> Int { @store.disk.free_blocks() }
 
@@ -303,6 +335,13 @@ fn FileSystem.find(self, name: Str) -> VersionId { @version(name) else fail Erro
 fn FileSystem.check_not_original(self, name: Str) {
   if @version(name) is some(id) and @store.versions.at(id) is :original(_) {
     fail Error.is_original(name)
+  }
+}
+
+fn state_of(version: versions.Version) -> State {
+  match version {
+    :original(_) => :original
+    :derived(derived) => if derived.contents is none { :emptied } else { :stored }
   }
 }
 

@@ -46,6 +46,11 @@ pub fn Version.contents(self) -> read Contents? {
   }
 }
 
+pub fn Version.blocks(self) -> [u32] {
+  contents = @contents() else return []
+  contents.blocks
+}
+
 // The dependents are the versions that have this one as an input.
 type Node { version: Version, is_named: Bool, dependents: Set<VersionId> }
 
@@ -75,6 +80,9 @@ pub fn Versions.new() -> Versions {
 pub fn Versions.has(self, id: VersionId) -> Bool { @nodes.has(id) }
 
 pub fn Versions.count(self) -> Size { @nodes.size }
+
+// Returns all the versions, oldest first. So each comes after its inputs.
+pub fn Versions.ids(self) -> List<VersionId> { @nodes.keys().sorted() }
 
 pub fn Versions.at(self, id: VersionId) -> read Version { @nodes[id].version }
 

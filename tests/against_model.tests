@@ -1,6 +1,6 @@
 // Takes the same steps in the package and in the model, and compares all that a caller can see.
 import random
-import remake { Error, FileSystem, Recipe, VersionId }
+import remake { Error, FileSystem, OldVersion, Recipe, VersionId }
 import ./model { Model }
 
 // The first number of each step picks a name.
@@ -157,9 +157,7 @@ fn Pair.step(edit self, step: Step) {
     :open_wrongly(name, pick) => @open_wrongly(name_of(name), pick)
     :derive_and_crash(name, pick, input) => @derive_and_crash(name_of(name), pick, name_of(input))
     :drop_contents(name) => @drop_contents(name_of(name))
-    :remove(name) => if @model.names.swap_remove(name_of(name)) is not none {
-      @files.remove(name_of(name))
-    }
+    :remove(name) => if @model.remove(name_of(name)) { @files.remove(name_of(name)) }
     :rename(name, new_name) => @rename(name_of(name), name_of(new_name))
     :make_room(count) => if @model.make_room(count % 16) {
       @files.make_room(count % 16)
@@ -186,6 +184,22 @@ fn Pair.compare(self) {
       expect info.rebuild_work == @model.work(id)
     }
   }
+
+  expect @files.old_versions() == @model.old_versions().map(id => {
+    version = @model.versions[id]
+    OldVersion {
+      version: @ids[id],
+      file: version.file,
+      state: if version.is_original {
+        :original
+      } else if version.is_stored {
+        :stored
+      } else {
+        :emptied
+      },
+      blocks: @model.own_blocks(id),
+    }
+  })
 }
 
 // Every file still reads as it should, and removing them all gives back every block.

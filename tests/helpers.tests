@@ -1,4 +1,4 @@
-import remake { FileSystem, Recipe, VersionId }
+import remake { FileSystem, Recipe, State, VersionId }
 
 // Runs a recipe by putting its command in front of its inputs.
 pub fn join(command: Str, inputs: [List<u8>]) -> List<u8> {
@@ -24,4 +24,24 @@ pub fn commands_to_open(edit files: FileSystem, name: Str) -> List<Text> {
   })
 
   commands
+}
+
+// The originals "poster" and "logo", a render of the poster, and two exports of the render.
+pub fn poster_and_exports() -> FileSystem {
+  var files = FileSystem.new(100, 4)
+  poster = files.write("poster", "AAAAAAAA")
+  logo = files.write("logo", "LL")
+  render = files.derive("render", recipe("r", [poster]), join)
+  files.derive("web", recipe("w", [render, logo]), join)
+  files.derive("thumb", recipe("t", [render]), join)
+  files
+}
+
+pub fn version_of(files: FileSystem, name: Str) -> VersionId {
+  files.version(name) else panic("the test made this file")
+}
+
+// Gives each old version's file, state and blocks.
+pub fn old_files(files: FileSystem) -> List<(Text?, State, Int)> {
+  files.old_versions().map(kept => (kept.file, kept.state, Int(kept.blocks)))
 }

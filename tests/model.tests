@@ -2,6 +2,8 @@
 // package's, never forgets a version's bytes, and works out everything else afresh when asked.
 
 pub data Version {
+  // The name of the file that it belongs to.
+  file: Text?,
   bytes: List<u8>,
   // A label for each block, which two versions have in common if they share that block.
   blocks: List<Int>,
@@ -36,6 +38,15 @@ fn Model.blocks_without(self, counts: fn(Version) -> Bool) -> Int {
 
 pub fn Model.free(self) -> Int { @blocks_without(version => version.is_stored) }
 pub fn Model.available(self) -> Int { @blocks_without(version => version.is_original) }
+
+pub fn Model.old_versions(self) -> List<Int> { @needed().filter(id => not @names.values().has(id)) }
+
+// Counts the blocks that a version has on the disk, and that no newer version shares.
+pub fn Model.own_blocks(self, id: Int) -> Int {
+  if not @versions[id].is_stored { return 0 }
+  newer = @needed().filter(other => other > id)
+  @versions[id].blocks.count(label => not newer.any(other => @versions[other].blocks.has(label)))
+}
 
 // Returns the versions whose recipes have to run to make this one, oldest first.
 pub fn Model.to_run(self, id: Int) -> List<Int> {
@@ -100,13 +111,35 @@ pub fn Model.rename(edit self, name: Str, new_name: Str) -> Bool {
   if is_over_original and not @versions[id].is_original { return false }
   @names.swap_remove(name)
   @names[new_name] = id
+  @move_versions(name, new_name)
   true
+}
+
+// Returns false if there's no such file.
+pub fn Model.remove(edit self, name: Str) -> Bool {
+  @move_versions(name, none)
+  @names.swap_remove(name) is not none
+}
+
+fn Model.move_versions(edit self, name: Str, new_name: Str?) {
+  for edit version in @versions {
+    if version.file == name { version.file = new_name }
+  }
 }
 
 // `ran` is the versions whose recipes the package ran, in its order.
 pub fn Model.derive(edit self, name: Str, bytes: [u8], inputs: [Int], work: Int, ran: [Int]) {
   blocks = @new_blocks(bytes.size)
-  @versions.push(Version { bytes, blocks, is_original: false, is_stored: false, inputs, work })
+  @versions.push(Version {
+    file: name,
+    bytes,
+    blocks,
+    is_original: false,
+    is_stored: false,
+    inputs,
+    work,
+  })
+
   id = @versions.size - 1
   @rebuild_inputs(id, ran)
   @names[name] = id
@@ -141,7 +174,7 @@ pub fn Model.keep_rebuilt(edit self, ran: [Int]) {
 // Overfills a copy of the disk, and keeps that if it can be made to fit.
 fn Model.add_original(edit self, name: Str, bytes: [u8], blocks: [Int]) -> Bool {
   var after = copy self
-  after.versions.push(Version { bytes, blocks, is_original: true, is_stored: true })
+  after.versions.push(Version { file: name, bytes, blocks, is_original: true, is_stored: true })
   after.names[name] = @versions.size
   if not after.make_room(0) { return false }
   self = after
