@@ -35,6 +35,17 @@ pub fn Files.name_of(self, id: VersionId) -> Str? {
 // Returns the current version of the file that a version belongs to, if any.
 pub fn Files.current_of(self, id: VersionId) -> VersionId? { @names[try @name_of(id)] }
 
+// Returns the sorted names of the files whose current versions are among these.
+pub fn Files.names_among(self, ids: Set<VersionId>) -> List<Text> {
+  var found = List<Text>()
+  for id in ids {
+    if @name_of(id) is some(name) and @names[name] == id { found.push(name) }
+  }
+
+  found.sort()
+  found
+}
+
 // Makes a new version the current one of the file with this name, which is created if need be.
 pub fn Files.put(edit self, name: Str, id: VersionId, versions: Versions) {
   if @names.put(name, id) is some(replaced) {

@@ -324,6 +324,12 @@ pub fn FileSystem.old_versions(self) -> List<OldVersion> {
   found
 }
 
+// Returns the sorted names of the files that are made from a version, at any depth.
+pub fn FileSystem.made_from(self, version: VersionId) -> List<Text> {
+  if not @store.versions.has(version) { return [] }
+  @files.names_among(@store.versions.made_from(version))
+}
+
 pub fn FileSystem.free_blocks(self) -> Int { @store.disk.free_blocks() }
 
 // Returns how many blocks would be free if everything that can be remade were dropped.

@@ -96,6 +96,17 @@ pub fn Versions.derived_at(self, id: VersionId) -> read Derived {
 
 pub fn Versions.is_emptied(self, id: VersionId) -> Bool { @at(id).contents() is none }
 
+// Returns the versions that were made from this one, at any depth.
+pub fn Versions.made_from(self, id: VersionId) -> Set<VersionId> {
+  var found = copy @dependents(id), done = 0
+  while done < found.size {
+    found.add_all(@dependents(found.key_at(done)))
+    done += 1
+  }
+
+  found
+}
+
 // Returns a version's emptied input, if it has just one.
 pub fn Versions.only_emptied_input(self, id: VersionId) -> VersionId? {
   claim if result is some(input) { @is_only_emptied_input(input, id) }

@@ -16,6 +16,7 @@ type Step =
   | remove(u8)
   | rename(u8, u8)
   | make_room(u8)
+  | made_from(u8)
 
 // `ids` has the package's id for each of the model's versions.
 type Pair { files: FileSystem, model: Model, ids: List<VersionId> = [] }
@@ -148,6 +149,13 @@ fn Pair.rename(edit self, name: Str, new_name: Str) {
   }
 }
 
+// It counts from the newest version, and may pick one that has gone.
+fn Pair.check_made_from(self, pick: u8) {
+  if @ids.is_empty() { return }
+  id = @ids.size - 1 - Int(pick) % @ids.size
+  expect @files.made_from(@ids[id]) == @model.made_from(id)
+}
+
 fn Pair.step(edit self, step: Step) {
   match step {
     :write(name, size) => @write(name_of(name), size)
@@ -159,6 +167,7 @@ fn Pair.step(edit self, step: Step) {
     :drop_contents(name) => @drop_contents(name_of(name))
     :remove(name) => if @model.remove(name_of(name)) { @files.remove(name_of(name)) }
     :rename(name, new_name) => @rename(name_of(name), name_of(new_name))
+    :made_from(pick) => @check_made_from(pick)
     :make_room(count) => if @model.make_room(count % 16) {
       @files.make_room(count % 16)
     } else {
@@ -235,6 +244,8 @@ test "it agrees with the model over a long history" {
       18 => :derive_and_crash(name, a, b)
       else => :make_room(a)
     })
+
+    pair.check_made_from(b % 32)
   }
 
   pair.finish()

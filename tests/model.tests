@@ -48,6 +48,15 @@ pub fn Model.own_blocks(self, id: Int) -> Int {
   @versions[id].blocks.count(label => not newer.any(other => @versions[other].blocks.has(label)))
 }
 
+pub fn Model.made_from(self, source: Int) -> List<Text> {
+  var found = Set<Int>()
+  for id, version in @versions {
+    if version.inputs.any(input => input == source or found.has(input)) { found.add(id) }
+  }
+
+  @names.keys().filter(name => found.has(@names[name])).sorted()
+}
+
 // Returns the versions whose recipes have to run to make this one, oldest first.
 pub fn Model.to_run(self, id: Int) -> List<Int> {
   var found = Set.of([id])

@@ -48,3 +48,17 @@ test "old versions follow a rename, join the file that replaces theirs, and outl
   files.write("final", "DDDD")
   expect old_files(files) == [(none, :original, 2), (none, :original, 1)]
 }
+
+test "the files made from a version are found through versions that have no name" {
+  var files = poster_and_exports()
+  poster = version_of(files, "poster")
+  expect files.made_from(poster) == ["render", "thumb", "web"]
+  expect files.made_from(version_of(files, "logo")) == ["web"]
+  expect files.made_from(version_of(files, "web")).is_empty()
+
+  files.derive("render", recipe("x", []), join)
+  expect files.made_from(poster) == ["thumb", "web"]
+
+  for name in ["poster", "thumb", "web"] { files.remove(name) }
+  expect files.made_from(poster).is_empty()
+}
