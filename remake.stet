@@ -8,6 +8,7 @@ import ./blocks
 import ./errors
 import ./files { Files }
 import ./fingerprint
+import ./freshness
 import ./store { Store }
 import ./versions
 
@@ -302,6 +303,11 @@ pub fn FileSystem.info(self, name: Str) -> FileInfo? {
 
 // Returns the names of all the files, sorted.
 pub fn FileSystem.list(self) -> List<Text> { @files.names.keys().sorted() }
+
+// Returns the sorted names of the files that are out of date. README.md says what that means.
+pub fn FileSystem.out_of_date(self) -> List<Text> {
+  @files.names_among(freshness.out_of_date(@store.versions, @files))
+}
 
 // Returns the versions that are kept but have no name, oldest first.
 pub fn FileSystem.old_versions(self) -> List<OldVersion> {

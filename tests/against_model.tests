@@ -194,6 +194,7 @@ fn Pair.compare(self) {
     }
   }
 
+  expect @files.out_of_date() == @model.out_of_date()
   expect @files.old_versions() == @model.old_versions().map(id => {
     version = @model.versions[id]
     OldVersion {

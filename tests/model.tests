@@ -48,6 +48,30 @@ pub fn Model.own_blocks(self, id: Int) -> Int {
   @versions[id].blocks.count(label => not newer.any(other => @versions[other].blocks.has(label)))
 }
 
+fn Model.is_step(self, input: Int, user: Int) -> Bool {
+  @versions[input].file is none or @versions[input].file == @versions[user].file
+}
+
+fn Model.is_superseded(self, input: Int, user: Int) -> Bool {
+  not @is_step(input, user) and @versions[input].file is some(name) and @names[name] != input
+}
+
+fn Model.out_of_date_versions(self) -> Set<Int> {
+  var found = Set<Int>()
+  for id in @needed() {
+    if @versions[id].inputs.any(input => @is_superseded(input, id) or found.has(input)) {
+      found.add(id)
+    }
+  }
+
+  found
+}
+
+pub fn Model.out_of_date(self) -> List<Text> {
+  found = @out_of_date_versions()
+  @names.keys().filter(name => found.has(@names[name])).sorted()
+}
+
 pub fn Model.made_from(self, source: Int) -> List<Text> {
   var found = Set<Int>()
   for id, version in @versions {

@@ -62,3 +62,39 @@ test "the files made from a version are found through versions that have no name
   for name in ["poster", "thumb", "web"] { files.remove(name) }
   expect files.made_from(poster).is_empty()
 }
+
+test "a new version puts all that was made from the old one out of date, even with the same bytes" {
+  var files = poster_and_exports()
+  expect files.out_of_date().is_empty()
+
+  files.write("logo", "LL")
+  expect files.out_of_date() == ["web"]
+  files.write_at("poster", 0, "")
+  expect files.out_of_date() == ["render", "thumb", "web"]
+}
+
+test "a step isn't superseded, but passes on that it's out of date" {
+  var files = poster_and_exports()
+  files.remove("render")
+  files.derive("render", recipe("unrelated", []), join)
+  files.derive("thumb", recipe("s", [version_of(files, "thumb")]), join)
+  expect files.out_of_date().is_empty()
+
+  files.write("poster", "CCCC")
+  expect files.out_of_date() == ["thumb", "web"]
+  files.remove("poster")
+  expect files.out_of_date().is_empty()
+}
+
+test "exports follow a file that's renamed as a backup" {
+  var files = poster_and_exports()
+  files.rename("poster", "poster.bak")
+  files.write("poster", "CCCC")
+  expect files.out_of_date().is_empty()
+}
+
+test "a file that's renamed over its own input has that as a step" {
+  var files = poster_and_exports()
+  files.rename("thumb", "render")
+  expect files.out_of_date() == ["web"]
+}
