@@ -16,6 +16,8 @@ pub type Error =
   | past_end(Size)
   // A recipe didn't make what it made the first time. It may be an input's recipe.
   | mismatch(Mismatch)
+  // A refresh would have to bring this file up to date before itself.
+  | circle(Text)
 
 pub data Shortage { needed_blocks: Int, available_blocks: Int }
 pub data Mismatch { version: VersionId, command: Text, recorded: Fingerprint, rebuilt: Fingerprint }
@@ -34,6 +36,7 @@ Error is Shown {
         "the edit starts past the end of a file of {size.with_noun("byte", "bytes")}"
       :mismatch(wrong) =>
         "\"{wrong.command}\" rebuilt {wrong.version} as {wrong.rebuilt}, not {wrong.recorded}"
+      :circle(name) => "{name} would have to be brought up to date before itself"
     }
   }
 }

@@ -21,6 +21,7 @@ test "each refusal says what was wrong" {
   expect "{Error.not_original("a")}"
     == "a is made by a recipe, so it can only be replaced as a whole"
   expect "{Error.past_end(4)}" == "the edit starts past the end of a file of 4 bytes"
+  expect "{Error.circle("a")}" == "a would have to be brought up to date before itself"
 }
 
 test "a full disk's refusal has commas in both of its numbers" {

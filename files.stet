@@ -32,16 +32,15 @@ pub fn Files.name_of(self, id: VersionId) -> Str? {
   try @files[@root_of(try @positions.get(id))].name
 }
 
-// Returns the current version of the file that a version belongs to, if any.
-pub fn Files.current_of(self, id: VersionId) -> VersionId? { @names[try @name_of(id)] }
+// Returns that name only if the version is its file's current one.
+pub fn Files.current_name(self, id: VersionId) -> Text? {
+  name = try @name_of(id)
+  if @names[name] == id { name } else { none }
+}
 
 // Returns the sorted names of the files whose current versions are among these.
 pub fn Files.names_among(self, ids: Set<VersionId>) -> List<Text> {
-  var found = List<Text>()
-  for id in ids {
-    if @name_of(id) is some(name) and @names[name] == id { found.push(name) }
-  }
-
+  var found = ids.filter_map(id => @current_name(id))
   found.sort()
   found
 }
@@ -57,6 +56,11 @@ pub fn Files.put(edit self, name: Str, id: VersionId, versions: Versions) {
   }
 
   if max(@positions.size, @files.size) > 2 * versions.count() + min_sweep_size { @sweep(versions) }
+}
+
+// Makes a new version belong where another does, without making it current.
+pub fn Files.put_beside(edit self, other: VersionId, id: VersionId) {
+  if @positions.get(other) is some(position) { @positions[id] = position }
 }
 
 // Leaves a file's versions with no file, and returns its current one, or none if it's missing.

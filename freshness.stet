@@ -1,8 +1,9 @@
-// Works out what's out of date.
+// Works out what's out of date, and in what order to remake it.
 //
 // An input is a step if it belongs to no file, or to the same file as the version that's made from
 // it. Any other input is superseded if it isn't its file's current version. A version is out of
 // date if any of its inputs is superseded, or is itself out of date.
+import ./errors { Error }
 import ./files { Files }
 import ./versions { VersionId, Versions }
 
@@ -10,18 +11,62 @@ import ./versions { VersionId, Versions }
 pub fn out_of_date(versions: Versions, files: Files) -> Set<VersionId> {
   var found = Set<VersionId>()
   for id in versions.ids() {
-    if versions.at(id)
-        .inputs()
-        .any(input => source_of(files, input, id) != input or found.has(input)) {
-      found.add(id)
-    }
+    if has_stale_input(versions, files, id, found) { found.add(id) }
   }
 
   found
 }
 
+// Returns the versions to remake so that the wanted ones are up to date, in order. It visits only
+// what those lead to, once each, and fails with :circle if one of them leads to itself.
+pub fn plan(versions: Versions, files: Files, wanted: [VersionId]) -> List<VersionId> {
+  var stale = Set<VersionId>(), finished = Set<VersionId>()
+
+  // This is the search's stack, since a chain may be too long for recursion. Each version on it is
+  // waiting for the next, and has a count of the inputs that it has dealt with.
+  var path = List<VersionId>(), inputs_done = Map<VersionId, Size>()
+  for first in wanted {
+    if finished.has(first) { continue }
+    path.push(first)
+    inputs_done[first] = 0
+    while path.last() is some(id) {
+      input = versions.at(id).inputs().get(inputs_done[id]) else {
+        if has_stale_input(versions, files, id, stale) { stale.add(id) }
+        finished.add(id)
+        inputs_done.swap_remove(id)
+        path.pop()
+        continue
+      }
+
+      source = source_of(files, input, id)
+      if finished.has(source) {
+        inputs_done[id] += 1
+      } else if inputs_done.has(source) {
+        fail Error.circle(file_on_circle(files, path, source))
+      } else {
+        path.push(source)
+        inputs_done[source] = 0
+      }
+    }
+  }
+
+  stale.into_list()
+}
+
 // Returns what stands today for an input of `user`. That's the input itself unless it's superseded.
-fn source_of(files: Files, input: VersionId, user: VersionId) -> VersionId {
+pub fn source_of(files: Files, input: VersionId, user: VersionId) -> VersionId {
   name = files.name_of(input) else return input
   if files.name_of(user) == name { input } else { files.names[name] }
+}
+
+// One of the version's inputs is superseded, or is among the stale ones.
+fn has_stale_input(versions: Versions, files: Files, id: VersionId, stale: Set<VersionId>) -> Bool {
+  versions.at(id).inputs().any(input => source_of(files, input, id) != input or stale.has(input))
+}
+
+// The end of the path leads back to `start`, which may be a step and have no name.
+fn file_on_circle(files: Files, path: [VersionId], start: VersionId) -> Text {
+  circle = path[(path.find(start) else panic("the start is on the path"))..]
+  circle.filter_map(id => files.current_name(id)).first()
+    else panic("a step is older than its user, so steps alone make no circle")
 }

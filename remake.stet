@@ -9,6 +9,7 @@ import ./errors
 import ./files { Files }
 import ./fingerprint
 import ./freshness
+import ./refresh
 import ./store { Store }
 import ./versions
 
@@ -213,6 +214,20 @@ pub fn FileSystem.open<E>(
   @store.open(@find(name), run)
 }
 
+// Brings these files up to date in turn, each after its inputs, and returns the names of the files
+// that it remade, in order. Each is remade as `derive` would, with the same `run`.
+//
+// It fails with :missing or :circle before anything runs or changes. After any other failure, the
+// files that it had remade stay so.
+pub fn FileSystem.refresh<E>(
+  edit self,
+  names: [Text],
+  run: fn(Str, [List<u8>]) -> List<u8> fails E,
+) -> ignorable List<Text> fails Error | E {
+  wanted = names.map(name => @find(name))
+  refresh.refresh(edit @files, edit @store, wanted, run)
+}
+
 // Drops contents, as a write would, until at least `count` blocks are free. If that's more than
 // `available_blocks`, it fails and drops nothing.
 pub fn FileSystem.make_room(edit self, count: Size) fails Error {
@@ -314,7 +329,7 @@ pub fn FileSystem.old_versions(self) -> List<OldVersion> {
   var found = List<OldVersion>(), newer_blocks = Set<u32>()
   for id in reverse @store.versions.ids() {
     version = @store.versions.at(id)
-    if @files.current_of(id) != id {
+    if @files.current_name(id) is none {
       found.push(OldVersion {
         version: id,
         file: @files.name_of(id),
