@@ -72,6 +72,59 @@ pub fn Model.out_of_date(self) -> List<Text> {
   @names.keys().filter(name => found.has(@names[name])).sorted()
 }
 
+// One version that a refresh makes again. A step has no name.
+pub data Remaking { old_id: Int, name: Text?, inputs: List<Int> }
+
+// Each of these files would have to be brought up to date before itself.
+pub data Circle { names: List<Text> }
+
+// Returns what a refresh of these files would remake, in order, for `add_remade` to carry out.
+pub fn Model.plan_refresh(self, names: [Text]) -> List<Remaking> {
+  var model = copy self, plan = List<Remaking>()
+  for name in names { _ = model.refresh_file(name, [], edit plan) }
+  plan
+}
+
+// These two return the version to use from now on. `waiting` has the files that are waiting for it.
+fn Model.refresh_file(edit self, name: Str, waiting: [Text], edit plan: List<Remaking>) -> Int {
+  if waiting.find(name) is some(at) { fail Circle { names: waiting[at..] } }
+  @refresh_version(@names[name], name, waiting + [name], edit plan)
+}
+
+fn Model.refresh_version(
+  edit self,
+  id: Int,
+  name: Text?,
+  waiting: [Text],
+  edit plan: List<Remaking>,
+) -> Int {
+  if plan.find_where(done => done.old_id == id) is some(at) {
+    return @versions.size - plan.size + at
+  }
+
+  if not @out_of_date_versions().has(id) { return id }
+  var inputs = List<Int>()
+  for input in copy @versions[id].inputs {
+    if not @is_step(input, id) and copy @versions[input].file is some(file) {
+      inputs.push(@refresh_file(file, waiting, edit plan))
+    } else {
+      inputs.push(@refresh_version(input, none, waiting, edit plan))
+    }
+  }
+
+  remaking = Remaking { old_id: id, name, inputs }
+  @add_remade(remaking, [])
+  plan.push(remaking)
+  @versions.size - 1
+}
+
+// This takes no account of space, so it's for a disk that never fills.
+pub fn Model.add_remade(edit self, remaking: Remaking, bytes: [u8]) {
+  blocks = @new_blocks(bytes.size)
+  if remaking.name is some(name) { @names[name] = @versions.size }
+  @versions.push(Version { ..@versions[remaking.old_id], bytes, blocks, inputs: remaking.inputs })
+}
+
 pub fn Model.made_from(self, source: Int) -> List<Text> {
   var found = Set<Int>()
   for id, version in @versions {
