@@ -112,6 +112,21 @@ fn tiled_mosaic(watermark_count: Size) {
   time(label, 1, _ => files.make_room(files.free_blocks() + 1))
 }
 
+// The poster is saved through a temporary name, and each of its versions has a proof.
+fn many_old_versions() {
+  count = 100_000
+  var files = FileSystem.new(u32(2 * count + 1)), stale = List<Text>()
+  time("save a poster and make its proof", count, n => {
+    version = files.write("tmp", "x")
+    files.rename("tmp", "poster")
+    files.derive("proof {n}", recipe(1, version, 1), run)
+  })
+
+  time("list the old versions", 1, _ => _ = files.old_versions())
+  time("list what's out of date", 1, _ => stale = files.out_of_date())
+  time("refresh all of that", 1, _ => _ = files.refresh(stale, run))
+}
+
 fn main() {
   large_files()
   many_files()
@@ -119,4 +134,5 @@ fn main() {
   long_chain(2)
   wide_fan()
   for watermark_count in [0, 1, 8000] { tiled_mosaic(watermark_count) }
+  many_old_versions()
 }
