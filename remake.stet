@@ -54,6 +54,16 @@ pub type FileSystem { files: Files, store: Store }
       any _, named in @files.names { named == id }
     }
   }
+  // A new version never finds itself in a file by accident.
+  claim every id: VersionId { @files.file_of(id) is none or @store.versions.has_issued(id) }
+  // Only two calls move a version that's kept from its file.
+  claim every pub method except [remove, rename] {
+    every id: VersionId {
+      if @store.versions.has(id) and (old @store.versions).has(id) {
+        @files.file_of(id) == (old @files).file_of(id)
+      }
+    }
+  }
   // No call changes a version that's still here, even one that has lost its name.
   claim every method { @store.versions.keeps_records(old @store.versions) }
   // No call gives an original's name to a derived file, and only two leave that name unused.
@@ -257,6 +267,7 @@ pub fn FileSystem.drop_contents(edit self, name: Str) fails Error {
 pub fn FileSystem.remove(edit self, name: Str) fails Error {
   claim fails == ((old self).record(name) is none) and @record(name) is none
   claim Store.drop_contents never called
+  claim @files.has_moved(old @files, name, none)
   claim every other: Text { other == name or @record(other) == (old self).record(other) }
 
   id = @files.remove(name) else fail Error.missing(name)
@@ -270,6 +281,7 @@ pub fn FileSystem.rename(edit self, name: Str, new_name: Str) fails Error {
     == ((old self).record(name) is none
       or ((old self).names_derived(name) and (old self).names_original(new_name)))
   claim Store.drop_contents never called
+  claim if succeeds { @files.has_moved(old @files, name, new_name) }
   claim if succeeds {
     @record(new_name) == (old self).record(name)
       and @version(new_name) == (old self).version(name)
