@@ -3,14 +3,23 @@
 // An input is a step if it belongs to no file, or to the same file as the version that's made from
 // it. Any other input is superseded if it isn't its file's current version. A version is out of
 // date if any of its inputs is superseded, or is itself out of date.
+part terms/freshness
+
 import ./errors { Error }
 import ./files { Files }
 import ./versions { VersionId, Versions }
 
 // Returns all the versions that are out of date.
 pub fn out_of_date(versions: Versions, files: Files) -> Set<VersionId> {
+  claim every id: VersionId { result.has(id) == is_out_of_date(versions, files, id) }
+
   var found = Set<VersionId>()
-  for id in versions.ids() {
+  ids = versions.ids()
+  for at, id in ids {
+    invariant every other: VersionId {
+      found.has(other) == (ids[..at].has(other) and is_out_of_date(versions, files, other))
+    }
+
     if has_stale_input(versions, files, id, found) { found.add(id) }
   }
 
@@ -55,12 +64,17 @@ pub fn plan(versions: Versions, files: Files, wanted: [VersionId]) -> List<Versi
 
 // Returns what stands today for an input of `user`. That's the input itself unless it's superseded.
 pub fn source_of(files: Files, input: VersionId, user: VersionId) -> VersionId {
+  claim result == todays(files, input, user)
+
   name = files.name_of(input) else return input
   if files.name_of(user) == name { input } else { files.names[name] }
 }
 
 // One of the version's inputs is superseded, or is among the stale ones.
 fn has_stale_input(versions: Versions, files: Files, id: VersionId, stale: Set<VersionId>) -> Bool {
+  claim result
+    == any input in versions.inputs_of(id) { is_superseded(files, input, id) or stale.has(input) }
+
   versions.at(id).inputs().any(input => source_of(files, input, id) != input or stale.has(input))
 }
 

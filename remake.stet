@@ -333,14 +333,38 @@ pub fn FileSystem.list(self) -> List<Text> { @files.names.keys().sorted() }
 
 // Returns the sorted names of the files that are out of date. README.md says what that means.
 pub fn FileSystem.out_of_date(self) -> List<Text> {
+  claim every name: Text { result.has(name) == @is_out_of_date(name) }
+
   @files.names_among(freshness.out_of_date(@store.versions, @files))
 }
 
 // Returns the versions that are kept but have no name, oldest first.
 pub fn FileSystem.old_versions(self) -> List<OldVersion> {
+  claim every id: VersionId {
+    result.any(kept => kept.version == id)
+      == (@store.versions.has(id) and not @store.versions.is_named(id))
+  }
+
+  claim every kept in result { @is_described_by(kept) }
+
   var found = List<OldVersion>(), newer_blocks = Set<u32>()
-  for id in reverse @store.versions.ids() {
+  ids = @store.versions.ids()
+  for at, id in reverse ids {
+    invariant every other: VersionId {
+      found.any(kept => kept.version == other)
+        == (ids[at..].has(other) and not @store.versions.is_named(other))
+    }
+
+    invariant every kept in found { @is_described_by(kept) }
+    invariant every block: u32 {
+      newer_blocks.has(block) == any newer in ids[at..] { @store.versions.holds(newer, block) }
+    }
+
     version = @store.versions.at(id)
+    prove every block in version.blocks() {
+      newer_blocks.has(block) == @store.versions.newer_one_holds(id, block)
+    }
+
     if @files.current_name(id) is none {
       found.push(OldVersion {
         version: id,
@@ -359,6 +383,10 @@ pub fn FileSystem.old_versions(self) -> List<OldVersion> {
 
 // Returns the sorted names of the files that are made from a version, at any depth.
 pub fn FileSystem.made_from(self, version: VersionId) -> List<Text> {
+  claim every name: Text {
+    result.has(name) == (@version(name) is some(id) and @store.versions.is_made_from(id, version))
+  }
+
   if not @store.versions.has(version) { return [] }
   @files.names_among(@store.versions.made_from(version))
 }
@@ -394,6 +422,17 @@ spec fn FileSystem.record(self, name: Str) -> versions.Version? {
 spec fn FileSystem.names_original(self, name: Str) -> Bool { @record(name) is some(:original(_)) }
 
 spec fn FileSystem.names_derived(self, name: Str) -> Bool { @record(name) is some(:derived(_)) }
+
+spec fn FileSystem.is_out_of_date(self, name: Str) -> Bool {
+  @files.names.get(name) is some(id) and freshness.is_out_of_date(@store.versions, @files, id)
+}
+
+spec fn FileSystem.is_described_by(self, kept: OldVersion) -> Bool {
+  kept.file == @files.file_of(kept.version)
+    and @store.versions.get(kept.version) is some(version)
+    and kept.blocks
+      == version.blocks().count(block => not @store.versions.newer_one_holds(kept.version, block))
+}
 
 // A file is only emptied if it wouldn't fit with everything else dropped.
 spec fn FileSystem.is_stored_if_it_fits(self, name: Str) -> Bool {

@@ -82,7 +82,12 @@ pub fn Versions.has(self, id: VersionId) -> Bool { @nodes.has(id) }
 pub fn Versions.count(self) -> Size { @nodes.size }
 
 // Returns all the versions, oldest first. So each comes after its inputs.
-pub fn Versions.ids(self) -> List<VersionId> { @nodes.keys().sorted() }
+pub fn Versions.ids(self) -> List<VersionId> {
+  claim every id: VersionId { result.has(id) == @has(id) }
+  claim is_oldest_first(result)
+
+  @nodes.keys().sorted()
+}
 
 pub fn Versions.at(self, id: VersionId) -> read Version { @nodes[id].version }
 
@@ -98,10 +103,23 @@ pub fn Versions.is_emptied(self, id: VersionId) -> Bool { @at(id).contents() is 
 
 // Returns the versions that were made from this one, at any depth.
 pub fn Versions.made_from(self, id: VersionId) -> Set<VersionId> {
+  claim every other: VersionId { result.has(other) == @is_made_from(other, id) }
+
   var found = copy @dependents(id), done = 0
   while done < found.size {
+    invariant 0 <= done <= found.size
+    invariant every other in found { @is_made_from(other, id) }
+    invariant every user: VersionId { not @inputs_of(user).has(id) or found.has(user) }
+    invariant every i in 0..done {
+      every user: VersionId { not @inputs_of(user).has(found.keys()[i]) or found.has(user) }
+    }
+
     found.add_all(@dependents(found.key_at(done)))
     done += 1
+  }
+
+  prove every other: VersionId { not @is_made_from(other, id) or found.has(other) } by {
+    @has_all_made_from(found.keys(), id, other)
   }
 
   found

@@ -155,3 +155,19 @@ pub proof fn Versions.had_this_recipe(self, before: Versions, id: VersionId) {
     }
   }
 }
+
+// A list that has the users of a version and of its own members has all that's made from it.
+proof fn Versions.has_all_made_from(self, found: [VersionId], source: VersionId, id: VersionId) {
+  require every user: VersionId {
+    every input in @inputs_of(user) {
+      found.has(user) or (input != source and not found.has(input))
+    }
+  }
+
+  claim not @is_made_from(id, source) or found.has(id)
+  decreases id.number
+
+  prove every input in @inputs_of(id) { not @is_made_from(input, source) or found.has(input) } by {
+    @has_all_made_from(found, source, input)
+  }
+}

@@ -43,6 +43,23 @@ pub spec fn Versions.dropped_fingerprint(self, id: VersionId) -> Fingerprint? {
 
 pub spec fn VersionId.is_at_most(self, other: VersionId) -> Bool { @number <= other.number }
 
+// An older version has a smaller one.
+pub spec fn VersionId.order(self) -> Int { @number }
+
+pub spec fn is_oldest_first(ids: [VersionId]) -> Bool {
+  every j in 0..ids.size {
+    every i in 0..j { ids[i] < ids[j] }
+  }
+}
+
+// A chain of one or more inputs leads from `id` to `source`.
+pub spec fn Versions.is_made_from(self, id: VersionId, source: VersionId) -> Bool {
+  claim if result { @has(source) }
+  decreases id.number
+
+  any input in @inputs_of(id) { input == source or @is_made_from(input, source) }
+}
+
 // ---- What a version reads as
 
 // An original reads as just what was written. A derived version reads as something that has its
@@ -169,6 +186,10 @@ pub spec fn Version.holds(self, block: u32) -> Bool {
 
 pub spec fn Versions.holds(self, id: VersionId, block: u32) -> Bool {
   @get(id) is some(version) and version.holds(block)
+}
+
+pub spec fn Versions.newer_one_holds(self, id: VersionId, block: u32) -> Bool {
+  any newer: VersionId { id < newer and @holds(newer, block) }
 }
 
 // The number of versions whose contents have this block.
