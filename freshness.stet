@@ -29,18 +29,67 @@ pub fn out_of_date(versions: Versions, files: Files) -> Set<VersionId> {
 // Returns the versions to remake so that the wanted ones are up to date, in order. It visits only
 // what those lead to, once each, and fails with :circle if one of them leads to itself.
 pub fn plan(versions: Versions, files: Files, wanted: [VersionId]) -> List<VersionId> {
+  claim if succeeds {
+    is_in_order(versions, files, result)
+      and (every id in wanted { result.has(id) == is_out_of_date(versions, files, id) })
+      and every id in result { is_needed_for(versions, files, wanted, id) }
+  }
+
+  claim if fails {
+    fails Error.circle(name) and is_on_circle(versions, files, wanted, name)
+  }
+
   var stale = Set<VersionId>(), finished = Set<VersionId>()
 
   // This is the search's stack, since a chain may be too long for recursion. Each version on it is
   // waiting for the next, and has a count of the inputs that it has dealt with.
   var path = List<VersionId>(), inputs_done = Map<VersionId, Size>()
-  for first in wanted {
+  for at, first in wanted {
+    invariant path.is_empty() and inputs_done.is_empty()
+    invariant is_in_order(versions, files, stale.keys())
+    invariant every id: VersionId {
+      stale.has(id) == (finished.has(id) and is_out_of_date(versions, files, id))
+    }
+
+    invariant every id in stale { is_needed_for(versions, files, wanted, id) }
+    invariant every id in wanted[..at] { finished.has(id) }
+
     if finished.has(first) { continue }
     path.push(first)
     inputs_done[first] = 0
     while path.last() is some(id) {
+      invariant is_in_order(versions, files, stale.keys())
+      invariant every other: VersionId {
+        stale.has(other) == (finished.has(other) and is_out_of_date(versions, files, other))
+      }
+
+      invariant every other in stale { is_needed_for(versions, files, wanted, other) }
+      invariant every other in wanted[..at] { finished.has(other) }
+      invariant if path.is_empty() {
+        finished.has(first)
+      } else {
+        path[0] == first and is_path(versions, files, wanted, path)
+      }
+
+      invariant path.all_distinct(other => other)
+      invariant every other: VersionId { inputs_done.has(other) == path.has(other) }
+      invariant every user, count in inputs_done {
+        not finished.has(user) and every i, input in versions.inputs_of(user) {
+          i >= count or finished.has(todays(files, input, user))
+        }
+      }
+
       input = versions.at(id).inputs().get(inputs_done[id]) else {
-        if has_stale_input(versions, files, id, stale) { stale.add(id) }
+        prove every each in versions.inputs_of(id) { finished.has(todays(files, each, id)) }
+        prove not stale.has(id) and is_needed_for(versions, files, wanted, id)
+        spec earlier = stale.keys()
+        if has_stale_input(versions, files, id, stale) {
+          prove is_out_of_date(versions, files, id)
+          proof stays_in_order(versions, files, earlier, id)
+          stale.add(id)
+          prove stale.keys() == earlier + [id]
+        }
+
         finished.add(id)
         inputs_done.swap_remove(id)
         path.pop()
@@ -80,7 +129,19 @@ fn has_stale_input(versions: Versions, files: Files, id: VersionId, stale: Set<V
 
 // The end of the path leads back to `start`, which may be a step and have no name.
 fn file_on_circle(files: Files, path: [VersionId], start: VersionId) -> Text {
+  claim path.find(start) is some(at) and files.names.get(result) is some(id) and path[at..].has(id)
+
   circle = path[(path.find(start) else panic("the start is on the path"))..]
   circle.filter_map(id => files.current_name(id)).first()
     else panic("a step is older than its user, so steps alone make no circle")
+}
+
+proof fn stays_in_order(versions: Versions, files: Files, plan: [VersionId], id: VersionId) {
+  require is_in_order(versions, files, plan), not plan.has(id), is_out_of_date(versions, files, id)
+  require every input in versions.inputs_of(id) {
+    plan.has(todays(files, input, id))
+      or not is_out_of_date(versions, files, todays(files, input, id))
+  }
+
+  claim is_in_order(versions, files, plan + [id])
 }

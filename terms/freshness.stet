@@ -23,3 +23,51 @@ pub spec fn todays(files: Files, input: VersionId, user: VersionId) -> VersionId
   name = files.file_of(input) else return input
   files.names.get(name) else input
 }
+
+// ---- What a refresh has to visit
+
+// `source` has to be up to date before `user` can be.
+spec fn waits_for(versions: Versions, files: Files, user: VersionId, source: VersionId) -> Bool {
+  any input in versions.inputs_of(user) { todays(files, input, user) == source }
+}
+
+// It starts at a wanted version, and each one waits for the next.
+spec fn is_path(versions: Versions, files: Files, wanted: [VersionId], path: [VersionId]) -> Bool {
+  path.size > 0
+    and wanted.has(path[0])
+    and every i in 1..path.size { waits_for(versions, files, path[i - 1], path[i]) }
+}
+
+// The version is wanted, or a wanted one waits for it, at any depth.
+pub spec fn is_needed_for(
+  versions: Versions,
+  files: Files,
+  wanted: [VersionId],
+  id: VersionId,
+) -> Bool {
+  opaque
+  any path: List<VersionId> { is_path(versions, files, wanted, path) and path.last() == id }
+}
+
+// A wanted version leads to a circle of versions that wait for each other, and this file is on it.
+pub spec fn is_on_circle(versions: Versions, files: Files, wanted: [VersionId], name: Str) -> Bool {
+  opaque
+  any path: List<VersionId> {
+    is_path(versions, files, wanted, path) and any at, start in path {
+      waits_for(versions, files, path[path.size - 1], start)
+        and files.names.get(name) is some(id)
+        and path[at..].has(id)
+    }
+  }
+}
+
+// Each version is in the list once, and is out of date. What it waits for is up to date, or
+// earlier.
+pub spec fn is_in_order(versions: Versions, files: Files, plan: [VersionId]) -> Bool {
+  plan.all_distinct(id => id) and every at, id in plan {
+    is_out_of_date(versions, files, id) and every input in versions.inputs_of(id) {
+      plan[..at].has(todays(files, input, id))
+        or not is_out_of_date(versions, files, todays(files, input, id))
+    }
+  }
+}
