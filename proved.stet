@@ -22,6 +22,10 @@ pub fn open_with_any_routine(edit files: FileSystem, name: Str) -> List<u8> {
   files.open(name, (command, inputs) => run_any(command, inputs))
 }
 
+pub fn refresh_with_any_routine(edit files: FileSystem, names: [Text]) -> List<Text> {
+  files.refresh(names, (command, inputs) => run_any(command, inputs))
+}
+
 // This says in the package's own calls, with no term of the proofs, what the claims add up to: an
 // original reads as it was written, whatever is then done with another file on the same disk.
 pub fn original_outlives_other_calls(

@@ -234,8 +234,49 @@ pub fn FileSystem.refresh<E>(
   names: [Text],
   run: fn(Str, [List<u8>]) -> List<u8> fails E,
 ) -> ignorable List<Text> fails Error | E {
+  spec start = refresh.Snapshot { files: old @files, versions: old @store.versions }
+
+  claim if succeeds {
+    every name in names {
+      (old self).version(name) is some(was)
+        and @version(name) is some(id)
+        and not @is_out_of_date(name)
+        and refresh.is_made_afresh(@store.versions, id, start, was)
+    }
+  }
+
+  claim every file: Text {
+    (@version(file) == (old self).version(file) and @record(file) == (old self).record(file))
+      or ((old self).names_derived(file)
+        and (old self).is_out_of_date(file)
+        and (old self).is_needed_for(names, file)
+        and @names_derived(file))
+  }
+
+  claim if succeeds {
+    every file: Text {
+      result.has(file) == (@version(file) != (old self).version(file))
+    }
+  }
+
+  // It's refused for just two reasons, and a full disk isn't one of them.
+  claim if fails {
+    store.call_routine failed _
+      or store.check_rebuilt failed _
+      or (identical(self, old self)
+        and store.call_routine never called
+        and ((fails Error.missing(name) and names.has(name) and @version(name) is none)
+          or (fails Error.circle(name) and @is_on_circle(names, name))))
+  }
+
+  // Recipes are only run, and contents dropped, by the call that `derive` makes, and on its terms.
+  claim never uses Store.drop_contents except [Store.add_derived]
+  claim never uses store.call_routine except [Store.add_derived]
+
   wanted = names.map(name => @find(name))
-  refresh.refresh(edit @files, edit @store, wanted, run)
+  prove wanted == @versions_of(names)
+  plan = freshness.plan(@store.versions, @files, wanted)
+  refresh.carry_out(edit @files, edit @store, plan, run)
 }
 
 // Drops contents, as a write would, until at least `count` blocks are free. If that's more than
@@ -425,6 +466,22 @@ spec fn FileSystem.names_derived(self, name: Str) -> Bool { @record(name) is som
 
 spec fn FileSystem.is_out_of_date(self, name: Str) -> Bool {
   @files.names.get(name) is some(id) and freshness.is_out_of_date(@store.versions, @files, id)
+}
+
+// A refresh of these names has to have this file up to date, since it's named or is waited for.
+spec fn FileSystem.is_needed_for(self, names: [Text], file: Str) -> Bool {
+  @files.names.get(file) is some(id)
+    and freshness.is_needed_for(@store.versions, @files, @versions_of(names), id)
+}
+
+// All these names are in use, and lead to a file that would have to be up to date before itself.
+spec fn FileSystem.is_on_circle(self, names: [Text], file: Str) -> Bool {
+  (every name in names { @files.names.has(name) })
+    and freshness.is_on_circle(@store.versions, @files, @versions_of(names), file)
+}
+
+spec fn FileSystem.versions_of(self, names: [Text]) -> [VersionId] {
+  names.filter_map(name => @files.names.get(name))
 }
 
 spec fn FileSystem.is_described_by(self, kept: OldVersion) -> Bool {

@@ -179,6 +179,7 @@ pub fn Store.add_derived<E>(
   }
 
   claim if succeeds { @is_stored_if_it_fits(result) }
+  claim if succeeds { @versions.adds_only(old @versions, result) }
   claim if fails {
     (any input in recipe.inputs { not (old @versions).has(input) })
       or call_routine failed _

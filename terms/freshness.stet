@@ -10,6 +10,7 @@ pub spec fn is_superseded(files: Files, input: VersionId, user: VersionId) -> Bo
 }
 
 pub spec fn is_out_of_date(versions: Versions, files: Files, id: VersionId) -> Bool {
+  claim if result { versions.get(id) is some(:derived(_)) }
   decreases id.order()
 
   any input in versions.inputs_of(id) {

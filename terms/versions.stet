@@ -152,6 +152,10 @@ pub spec fn Versions.replaces(
     }
 }
 
+pub spec fn Versions.adds_only(self, before: Versions, added: VersionId) -> Bool {
+  every id: VersionId { id == added or before.has(id) or not @has(id) }
+}
+
 // `edited` is an original that reads as `id` did, apart from these bytes at this offset.
 pub spec fn Versions.is_edit_of(
   self,

@@ -1,0 +1,144 @@
+// Lemmas about a refresh.
+part of refresh
+
+proof fn Snapshot.is_up_to_date(self, start: Snapshot, id: VersionId) {
+  require @keeps_up_to_date(start), not start.is_out_of_date(id)
+  claim not @is_out_of_date(id)
+  decreases id.order()
+
+  prove every input in @versions.inputs_of(id) { not @is_out_of_date(input) } by {
+    @is_up_to_date(start, input)
+  }
+}
+
+proof fn Progress.has_made_afresh(self, versions: Versions, start: Snapshot, was: VersionId) {
+  require @has_right_recipes(versions, start), @has_new_versions(start), versions.has(@newest(was))
+  require @remade.has(was) or not start.is_out_of_date(was)
+  claim is_made_afresh(versions, @newest(was), start, was)
+  decreases @newest(was).order()
+
+  if @remade.get(was) is some(id) {
+    prove has_same_command(versions, id, start, was)
+      and @is_ready_for(start, was)
+      and @are_inputs_for(start, was, versions.inputs_of(id))
+    prove every i, input in start.versions.inputs_of(was) {
+      is_made_afresh(versions, versions.inputs_of(id)[i], start, todays(start.files, input, was))
+    } by {
+      prove versions.inputs_of(id)[i] == @newest(todays(start.files, input, was))
+      @has_made_afresh(versions, start, todays(start.files, input, was))
+    }
+  }
+}
+
+// A remaking that fails changes nothing that matters here.
+proof fn Progress.stays_sound(self, now: Snapshot, before: Snapshot, start: Snapshot) {
+  require @is_sound(before, start), identical(now.files, before.files)
+  require now.versions.keeps_files(before.versions)
+  claim @is_sound(now, start)
+
+  prove every id: VersionId { now.versions.inputs_of(id) == before.versions.inputs_of(id) }
+  prove now.keeps_up_to_date(start)
+  prove @has_right_recipes(now.versions, start)
+}
+
+proof fn Progress.keeps_right_recipes(
+  self,
+  versions: Versions,
+  earlier: Progress,
+  before: Versions,
+  start: Snapshot,
+  was: VersionId,
+  added: VersionId,
+) {
+  require earlier.has_right_recipes(before, start), earlier.is_next(start, was)
+  require @has_one_more(earlier, was, added), versions.keeps_records(before)
+  require every _, id in earlier.remade { before.has_issued(id) }
+  require has_same_command(versions, added, start, was)
+  require earlier.are_inputs_for(start, was, versions.inputs_of(added))
+  claim @has_right_recipes(versions, start)
+
+  prove every other, id in @remade {
+    @is_ready_for(start, other)
+      and if versions.has(id) {
+        has_same_command(versions, id, start, other)
+          and @are_inputs_for(start, other, versions.inputs_of(id))
+      }
+  } by {
+    prove earlier.is_ready_for(start, other)
+    prove every input in start.versions.inputs_of(other) {
+      todays(start.files, input, other) != was
+    }
+
+    if other != was and versions.has(id) {
+      prove before.has(id) and versions.inputs_of(id) == before.inputs_of(id)
+      prove has_same_command(before, id, start, other)
+        and earlier.are_inputs_for(start, other, before.inputs_of(id))
+    }
+  }
+}
+
+proof fn Progress.adds_one_up_to_date(
+  self,
+  now: Snapshot,
+  earlier: Progress,
+  before: Snapshot,
+  start: Snapshot,
+  was: VersionId,
+  added: VersionId,
+) {
+  require earlier.is_sound(before, start), earlier.is_next(start, was), before.versions.has(was)
+  require @has_one_more(earlier, was, added), now.follows(before), now.follows(start)
+  require @gives_the_names(now.files, start),
+    @keeps_new_versions(now, start),
+    @has_new_versions(start)
+  require earlier.are_inputs_for(start, was, now.versions.inputs_of(added))
+  require now.versions.adds_only(before.versions, added)
+  claim now.keeps_up_to_date(start)
+
+  prove every i, input in now.versions.inputs_of(added) {
+    not start.is_out_of_date(input) and not is_superseded(now.files, input, added)
+  } by {
+    source = todays(start.files, start.versions.inputs_of(was)[i], was)
+    prove source != was and input == @newest(source) and now.versions.has(input)
+    prove not is_superseded(start.files, source, was)
+    prove now.files.file_of(input) == start.files.file_of(source)
+  }
+
+  prove every id: VersionId {
+    if id != added and not start.is_out_of_date(id) {
+      every input in now.versions.inputs_of(id) {
+        not start.is_out_of_date(input) and not is_superseded(now.files, input, id)
+      }
+    }
+  } by {
+    if now.versions.has(id) {
+      prove now.versions.inputs_of(id) == before.versions.inputs_of(id)
+      prove every input in now.versions.inputs_of(id) {
+        not start.is_out_of_date(input)
+          and not is_superseded(before.files, input, id)
+          and now.files.file_of(input) == before.files.file_of(input)
+      }
+    }
+  }
+}
+
+// What was up to date or has been remade is up to date, once the steps have been released.
+proof fn Progress.has_finished(self, now: Snapshot, made: Snapshot, start: Snapshot) {
+  require @is_sound(made, start), identical(now.files, made.files), now.names_just([])
+  require every id: VersionId {
+    not now.versions.has(id) or now.versions.get(id) == made.versions.get(id)
+  }
+
+  claim every _, was in start.files.names {
+    if @remade.has(was) or not start.is_out_of_date(was) {
+      not now.is_out_of_date(@newest(was))
+        and is_made_afresh(now.versions, @newest(was), start, was)
+    }
+  } by {
+    prove now.keeps_up_to_date(start) and @has_right_recipes(now.versions, start)
+    if @remade.has(was) or not start.is_out_of_date(was) {
+      now.is_up_to_date(start, @newest(was))
+      @has_made_afresh(now.versions, start, was)
+    }
+  }
+}
