@@ -48,4 +48,10 @@ fn main() {
 
   Console.print("The negative is rebuilt from the logo as it was:")
   Console.print(files.open("negative", render).utf8_lossy())
+
+  for name in ["scan", "scan 2"] { files.remove(name) }
+  stale = files.out_of_date()
+  Console.print("\nThe scans go, and what's out of date is refreshed: {stale.join(", ")}")
+  files.refresh(stale, render)
+  Console.print(files.open("negative", render).utf8_lossy())
 }

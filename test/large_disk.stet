@@ -1,4 +1,4 @@
-// Takes a file of 70,000 blocks of the default size through an edit, a drop and a rebuild.
+// Takes a file of 70,000 blocks of the default size through an edit, a rebuild and a refresh.
 import remake { FileSystem, Recipe }
 
 const block = 4096
@@ -37,6 +37,13 @@ fn main() {
   check(files.info("preview")?.state == :emptied, "the preview makes way")
   check(files.open("scan", preview) == bytes, "the scan reads as it was edited")
   check(files.open("preview", preview) == expected, "the preview is of the old scan")
+
+  check(files.out_of_date() == ["preview"], "the preview is out of date")
+  check(files.made_from(original) == ["preview"], "the preview keeps the old scan")
+  check(files.old_versions().map(kept => kept.blocks) == [2], "the old scan alone has two blocks")
+  check(files.refresh(["preview"], preview) == ["preview"], "a full disk doesn't refuse a refresh")
+  check(files.open("preview", preview) == preview("", [bytes]), "the preview is of the new scan")
+  check(files.old_versions().is_empty() and files.free_blocks() == 2, "the old scan has gone")
 
   for name in files.list() { files.remove(name) }
   check(files.free_blocks() == blocks + 400, "every block comes back")
