@@ -170,11 +170,7 @@ fn Files.root_of(self, position: Size) -> Size {
   claim result == @roots[position]
 
   var at = position
-  while @files[at].joined is some(next) {
-    invariant at < @files.size and @roots[at] == @roots[position]
-
-    at = next
-  }
+  while @files[at].joined is some(next) { at = next }
 
   at
 }

@@ -18,13 +18,9 @@ proof fn Progress.has_made_afresh(self, versions: Versions, start: Snapshot, was
   decreases @newest(was).order()
 
   if @remade.get(was) is some(id) {
-    prove has_same_command(versions, id, start, was)
-      and @is_ready_for(start, was)
-      and @are_inputs_for(start, was, versions.inputs_of(id))
     prove every i, input in start.versions.inputs_of(was) {
       is_made_afresh(versions, versions.inputs_of(id)[i], start, todays(start.files, input, was))
     } by {
-      prove versions.inputs_of(id)[i] == @newest(todays(start.files, input, was))
       @has_made_afresh(versions, start, todays(start.files, input, was))
     }
   }
