@@ -185,6 +185,7 @@ fn Files.sweep(edit self, versions: Versions) {
   }
 
   var positions = Map<VersionId, Size>()
+  positions.reserve(@positions.size)  // It will fill up again.
   for id, _ in @positions {
     invariant every done, at in positions {
       versions.has(done) and at < @names.size and @file_of(done) == @names.key_at(at)
