@@ -3,7 +3,7 @@
 // An input is a step if it belongs to no file, or to the same file as the version that's made from
 // it. Any other input is superseded if it isn't its file's current version. A version is out of
 // date if any of its inputs is superseded, or is itself out of date.
-part terms/freshness
+part terms/freshness, proofs/freshness
 
 import ./errors { Error }
 import ./files { Files }
@@ -134,14 +134,4 @@ fn file_on_circle(files: Files, path: [VersionId], start: VersionId) -> Text {
   circle = path[(path.find(start) else panic("the start is on the path"))..]
   circle.filter_map(id => files.current_name(id)).first()
     else panic("a step is older than its user, so steps alone make no circle")
-}
-
-proof fn stays_in_order(versions: Versions, files: Files, plan: [VersionId], id: VersionId) {
-  require is_in_order(versions, files, plan), not plan.has(id), is_out_of_date(versions, files, id)
-  require every input in versions.inputs_of(id) {
-    plan.has(todays(files, input, id))
-      or not is_out_of_date(versions, files, todays(files, input, id))
-  }
-
-  claim is_in_order(versions, files, plan + [id])
 }

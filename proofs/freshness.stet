@@ -1,0 +1,12 @@
+// Lemmas about a refresh's plan.
+part of freshness
+
+proof fn stays_in_order(versions: Versions, files: Files, plan: [VersionId], id: VersionId) {
+  require is_in_order(versions, files, plan), not plan.has(id), is_out_of_date(versions, files, id)
+  require every input in versions.inputs_of(id) {
+    plan.has(todays(files, input, id))
+      or not is_out_of_date(versions, files, todays(files, input, id))
+  }
+
+  claim is_in_order(versions, files, plan + [id])
+}
