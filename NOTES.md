@@ -51,6 +51,7 @@ None.
 - A step stays as it is unless it's out of date. Then it's remade with no name, and belongs where the old one did.
 - Nothing is remade twice in one refresh, so files that shared a step share the new one.
 - Each remaking follows `derive`'s rules for rebuilding inputs, freeing blocks and dropping, so a full disk never refuses it.
+- As in any call, a refresh may empty other files for room, or refill an input that it rebuilds. That doesn't count as changing them.
 - A refresh is refused before anything runs or changes if a name is missing, and names the first such. Otherwise it's refused if a file would have to be brought up to date before itself, and names a file on that circle.
 - If the routine fails or a rebuilt input mismatches, a refresh stops. Files already remade stay so, the others keep their versions, and a new step that nothing uses goes.
 - The reports and a refresh's planning don't take time for every pair of files, or fail on a long chain. No other call is slowed by how many old versions a file has.

@@ -38,25 +38,45 @@ fn main() {
 | `make_room(count)` | Drops contents until that many blocks are free, as the calls above do when they need to. |
 | `drop_contents(name)` | Empties one derived file. |
 | `list()`, `version(name)`, `info(name)` | Give the names, a file's version, and its size, state, recipe and rebuilding work. |
+| `out_of_date()` | Gives the sorted names of the files that are out of date. |
+| `old_versions()` | Lists the versions that are kept but have no name, oldest first. Each has its file's name if any, its state, and its blocks on the disk that no newer version shares. |
+| `made_from(version)` | Gives the sorted names of the files that are made from a version, at any depth. |
+| `refresh(names, run)` | Brings those files up to date, each after its inputs, and returns the names of the files that it remade, in order. |
 | `free_blocks()`, `available_blocks()` | Count the blocks that are free now, and that would be with everything dropped. |
 
 A recipe's `work` is your estimate of one run, in any unit, such as milliseconds. What's dropped first is what has the most blocks per unit of work, counting the emptied inputs that it would have to rebuild too. errors.stet lists the refusals, and NOTES.md has the finer rules.
 
 demo/main.stet is a longer example: `stet build demo/main.stet -o tmp/demo && tmp/demo`.
 
+## Keeping files up to date
+An export goes on reading as it did when its inputs change, and keeps their old versions on the disk. `files.refresh(files.out_of_date(), run)` remakes all such exports from today's inputs, and the old versions go once nothing needs them.
+
+Writing, editing or deriving under a name that's in use makes a new version of that file, and so does renaming another file over it, so you can save through a temporary name. A file is out of date if one of its inputs is no longer its file's current version, or is itself out of date. An input that belongs to a removed file, or to the same file as what's made from it, is a *step*. It never counts as replaced, and is remade with no name if it's out of date.
+
+If your routine fails or a rebuilt input mismatches, a refresh stops, and what it had remade stays so. There are two limits:
+- **Circles can't be refreshed.** If you derive "render" again from "web", which was made from "render", each would have to be brought up to date before the other. They stay out of date, and a refresh that needs them is refused as `:circle`, before it remakes anything. Removing "web" doesn't help, since it stays as a step. Derive "render" from something else, or remove it.
+- **Exports follow a file that's renamed as a backup.** If you rename "poster" to "poster.bak" and write a new "poster", the exports belong with the backup, and aren't out of date. Write the backup as a copy, and then write over the poster.
+
 ## What's proved
 These hold for every disk and block size, whatever bytes your routine returns, and if it fails.
 
 **Your data**
 - Opening an original always succeeds, and gives the bytes that you wrote, with each of your edits in its place.
-- No call changes a file that it wasn't asked to change, or any old version that's kept for a recipe. An original keeps its bytes, and a derived file its recipe, length and checksum. No original is ever emptied.
+- No call changes a file that it wasn't asked to change, or didn't need for a refresh, or any old version that's kept for a recipe. An original keeps its bytes, and a derived file its recipe, length and checksum. No original is ever emptied.
 - An original only loses its name when you remove it, rename it, or put another original in its place. No call gives that name to a derived file. `rename` is refused just when it would do that, or its file is missing.
 - Every emptied file has a complete route back to stored data: each version that its recipe names still exists, and either has blocks on the disk that hold its bytes, or has such a route itself. A recipe with no inputs is its own route.
 - `derive` records the length and CRC-64 of what your routine made.
 - Your routine is given just the versions that a recipe names, in order, however their files have been edited since. An original comes byte for byte, and a derived input with its recorded length and checksum.
 
+**What's out of date**
+- A version that's kept stays with its file, unless a rename takes it along or a removal leaves it with none.
+- `out_of_date` and `made_from` have just the names that they should. `old_versions` has just the versions that are kept with no name, each with the right file and number of blocks.
+- After a refresh succeeds, every file that you named is up to date. If it wasn't before, it has its old command and work, and each input is today's: the version that was current or a step, or else one that was remade from that in the same way.
+- A refresh, even one that fails, only changes derived files that were out of date, and that you named or that those were waiting for. It returns just the names of the files that it changed.
+- A refresh only runs recipes and drops contents through the call that `derive` uses. If it fails, your routine failed or a rebuilt input mismatched, or else nothing ran or changed. Then it names one of your names that's missing, or if none is, a file on a circle that they lead to. So a full disk never refuses it.
+
 **Space**
-- A block is in use just when a needed version has it. A version is needed while it has a name, or is an input of one that's needed.
+- A block is in use just when a needed version has it, even after a failed refresh. A version is needed while it has a name, or is an input of one that's needed.
 - `available_blocks` is all of the disk but the blocks of needed originals.
 - `write` is refused just when the originals that it would leave take too many blocks. `write_at` of a valid offset in an original, and `make_room`, are refused just when they need more than is available. A refused `write`, `write_at`, `rename`, `make_room` or `drop_contents` changes nothing at all.
 - `derive` and `open` never fail for lack of space, and leave their file stored if any dropping could make it fit.
@@ -77,9 +97,13 @@ The claims are in remake.stet, and on the types of the other modules. terms/ def
 ## What's only tested
 Most of these are compared with a plain model, over generated and long random histories.
 - That a routine which repeats itself rebuilds an export to the very same bytes, running each recipe once.
+- That a refreshed file reads as your routine makes it from today's inputs, the order of remaking, and that nothing is remade twice. tests/refresh_against_model.tests also compares which recipes run, and what's on the disk, with deriving each version by hand.
+- That a missing name or a circle is always refused before anything runs, and that a failed refresh keeps what it had remade.
+- That the reports are in order and have no repeats, and an old version's state.
 - That no call panics or hangs. tests/real_sizes.tests and test/large_disk.stet try real block sizes, a disk of 70,000 blocks, and a block that 300 versions share.
 - Which rebuilt inputs stay on the disk.
 - How long it takes to choose what to drop. tests/scale.tests puts 40,000 files behind the same emptied inputs.
+- How long the reports, a refresh and a rename take. tests/refresh_scale.tests has chains of 100,000 files, and a file with as many versions.
 - How much a rebuild holds in memory at once. On a full disk, tests/memory.tests has a batch rebuilt one photo at a time, in whatever order its files were made.
 - Which refusal you get and what it says, what `list` and `info` report apart from the work, and the default block size.
 
@@ -91,6 +115,7 @@ These are from bench/main.stet, on one core, with a routine that does next to no
 | Write 64 MiB to new blocks, read it, or rebuild and check it | 45 ms, 6 ms, 17 ms |
 | Add or open one of 500,000 small files, on a full disk | 2 µs, 3 µs |
 | Edit one block of a 64 MiB file | 0.5 µs |
+| List 100,000 old versions, list as many files that are out of date, or refresh those | 25 ms, 25 ms, 190 ms |
 
 These costs grow with the data:
 - The first edit after a recipe names a file copies its list of blocks.
@@ -99,3 +124,6 @@ These costs grow with the data:
 - Dropping an input of an emptied file that the call has already visited makes it start its visits again.
 - Refilling an input makes the next drop visit what was made from it, which takes 14 ms for 100,000 previews.
 - On a full disk, a rebuild holds its inputs in memory, with no limit. It picks the best of three orders, which isn't always the best there is, and the routine gets all of a recipe's inputs at once.
+- `out_of_date` and `old_versions` visit every version, and the second its blocks too. A refresh visits all that the named files are made from, even if it's up to date, so give it many names in one call.
+- Each remaking costs what `derive` would. So where the new versions don't fit on the disk at all, each link of a chain rebuilds those before it.
+- Once as many versions or files have gone as are still kept, one call clears out the record of which file they belonged to. With 500,000 files, that takes 0.1 s in every 500,000 saves through a temporary name.

@@ -132,6 +132,22 @@ test "a circle that's entered at a step is refused with a file that's on it" {
   expect files.refresh(["print"], never_run) fails :circle("poster copy")
 }
 
+test "a circle outlasts a file on it that becomes a step, and ends with the file that closed it" {
+  var files = poster_and_exports()
+  files.derive("render", recipe("x", [version_of(files, "web")]), join)
+  files.remove("web")
+  expect files.refresh(["thumb"], never_run) fails :circle("render")
+
+  if each(false, true) {
+    files.remove("render")
+  } else {
+    files.derive("render", recipe("y", []), join)
+  }
+
+  files.refresh(files.list(), join)
+  expect files.out_of_date().is_empty()
+}
+
 test "an emptied input that's up to date is rebuilt and checked, and not remade" {
   var files = poster_and_exports()
   files.write("logo", "MM")
