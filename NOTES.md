@@ -1,7 +1,7 @@
 # Notes
 
 ## Open questions about the spec
-None.
+- Should writing an export's own bytes over it be skipped? The ticket says to skip any save that leaves a file's bytes as they are, but that clashes with rule 1. A write saves an original, and a skipped one would leave an export, which could then be emptied, refreshed to other bytes or derived over. So rule 1 wins, and that write isn't skipped. The cost is that an editor which saves an export on closing turns it into an original, puts what's made from it out of date, and can be refused on a full disk.
 
 ## Rules that must always hold
 1. An original is never discarded. It reads as I wrote it until I change or remove it.
@@ -15,15 +15,21 @@ None.
 9. A refused rename changes nothing.
 10. After a refresh succeeds, every file that I named is up to date, and reads as if made afresh from today's inputs.
 11. A refresh never changes an original, a file that's up to date, or a file that it didn't need for those I named.
+12. A save that changes even one byte, or the length, is never skipped.
+13. A save that's skipped changes nothing at all.
 
 ## Other rules
 - The disk is in memory, and nothing is saved. One whose used blocks don't fit in memory stops the program.
 - Names are any text, compared exactly. There are no folders.
 - `write`, and a `rename` of an original, replace whatever had the name, even an original.
 - `derive`, and a `rename` of a derived file, refuse a name that an original has, and the refusal names that original. That holds even if the file is emptied, or was made from that original. A `rename` of a missing file is refused as missing, whatever the new name.
-- `write` always takes new blocks. Only `write_at` shares blocks with the old version.
+- A `write` that isn't skipped takes new blocks for all its bytes. Only `write_at` shares blocks with the old version.
 - `write_at` refuses a derived file, and an offset past the end, so files have no holes.
-- Every write and edit makes a new version, even if no byte changes. A rename doesn't.
+- A write or an edit that would leave an original with exactly the bytes that it has now is skipped, even on a full disk, and returns the version that the file has. That includes an edit of no bytes, and writing no bytes over an original that has none.
+- Only the file's current bytes count for skipping, and not an earlier version's or another file's. Deriving, refreshing and renaming are never skipped for having the same bytes.
+- An edit of a derived file, of a missing one or past the end is refused even if it would change no byte.
+- An edit that isn't skipped takes blocks for all that it touches, even those whose bytes stay the same.
+- A small edit of a large file takes time for the edit's bytes and not the file's, whether it's skipped or not.
 - A version id doesn't keep its version alive: only a name or a recipe does.
 - A version id from another file system isn't detected, and nor is one that was issued after the copy that the caller has gone back to. It names whichever version has that number here, if any does.
 - A recipe with no inputs is accepted, and counts as a route to stored data.
@@ -39,7 +45,7 @@ None.
 - An input that's rebuilt along the way is kept only if there are free blocks for it, and then stays even if the call fails. Otherwise it's held in memory until its last use in that call.
 - A rebuild runs each recipe once, after its inputs. That's oldest first, unless a depth-first order would hold less in memory on a full disk. Its memory has no limit.
 - After a mismatch or a failed routine, the file stays emptied, with its recipe, and can be opened again.
-- Writing, editing or deriving under a name that's in use makes a new version of that file.
+- Writing, editing or deriving under a name that's in use makes a new version of that file, unless the save is skipped. A rename makes none.
 - A rename takes a file's old versions along, and those of the file that it replaces join them.
 - A removed file's versions belong to no file, even if its name is used again.
 - An input is a *step* if it belongs to no file, or to the same file as the version that's made from it. Any other input is *superseded* if it isn't its file's current version, even if the bytes are the same.
