@@ -30,11 +30,10 @@ fn large_files() {
   time("derive 64 MiB", 16, n => _ = files.derive("export {n}", recipe(blocks, ids[n % 8], 1), run))
   time("open 64 MiB", 8, n => _ = files.open("photo {n}", run))
   time("rebuild 64 MiB", 8, n => _ = files.open("export {n}", run))
-  time(
-    "edit 4 KiB of 64 MiB",
-    blocks,
-    n => _ = files.write_at("photo 0", n * block, bytes[..block]),
-  )
+
+  // Only a block's last byte changes, which is the slowest change to find.
+  edited = bytes[..block - 1] + [8]
+  time("edit 4 KiB of 64 MiB", blocks, n => _ = files.write_at("photo 0", n * block, edited))
 }
 
 // Each photo has a render, and eight previews of that. The disk holds about a third of it all.

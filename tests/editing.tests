@@ -8,7 +8,10 @@ test "an edit of any length at any offset changes just those bytes, and no expor
   change = "abcdefg".first_bytes(each(0..=7))
   files.derive("copy", recipe("", [files.write("photo", before)]), join)
   files.drop_contents("copy")
-  if each(true, false) { files.write("photo", before) }  // Then no recipe needs what's edited.
+  if each(true, false) {  // Then no recipe needs what's edited.
+    files.write("photo", "other")
+    files.write("photo", before)
+  }
 
   files.write_at("photo", offset, change)
   after = "{before[..offset]}{change}{before[min(offset + change.size, before.size)..]}"
@@ -49,8 +52,8 @@ test "an edit may drop the export of the version that it replaces" {
 
 test "a block that two old versions share is counted once when both would go" {
   var files = FileSystem.new(3, 1)
-  first = files.write("photo", "ab")
-  second = files.write_at("photo", 0, "")
+  first = files.write("photo", "zb")
+  second = files.write_at("photo", 0, "a")
   expect files.derive("x", recipe("", [first]), join) fails :unknown_input(_)
   files.derive("old", recipe("", [second]), join)
   third = files.write_at("photo", 0, "c")

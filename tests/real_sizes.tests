@@ -44,7 +44,7 @@ test "a disk of more than 65,536 blocks keeps them all apart" {
 
 test "a block that 300 old versions share stays until the last of them goes" {
   var files = FileSystem.new(1000, 4)
-  files.write("photo", "keep0000")
+  files.write("photo", "keep----")
   for n in 0..300 {
     files.derive("{n}", recipe("", [files.write_at("photo", 4, n.zero_pad(4))]), join)
     files.drop_contents("{n}")

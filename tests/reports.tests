@@ -67,9 +67,9 @@ test "a new version puts all that was made from the old one out of date, even wi
   var files = poster_and_exports()
   expect files.out_of_date().is_empty()
 
-  files.write("logo", "LL")
+  for bytes in ["MM", "LL"] { files.write("logo", bytes) }
   expect files.out_of_date() == ["web"]
-  files.write_at("poster", 0, "")
+  for bytes in ["B", "A"] { files.write_at("poster", 0, bytes) }
   expect files.out_of_date() == ["render", "thumb", "web"]
 }
 
