@@ -99,6 +99,25 @@ pub fn Disk.read(self, contents: Contents) -> List<u8> {
   bytes
 }
 
+// Returns whether the contents have these bytes at an offset. It only reads the blocks that those
+// would be in, and stops at the first that differs.
+pub fn Disk.has_bytes_at(self, contents: Contents, offset: Size, bytes: [u8]) -> Bool {
+  proved require @has(contents)
+
+  if bytes.size > contents.size - offset { return false }
+  var done = 0
+  while done < bytes.size {
+    index = (offset + done) / @block_size
+    skipped = (offset + done) % @block_size
+    piece = bytes[done..].first_items(@block_size - skipped)
+    start = @start_of(contents.blocks[index]) + skipped
+    if @bytes[start..start + piece.size] != piece { return false }
+    done += piece.size
+  }
+
+  true
+}
+
 pub fn Disk.release(edit self, contents: Contents) {
   claim every block: u32 { @bytes_of(block) == (old self).bytes_of(block) }
   claim every block: u32 {

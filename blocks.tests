@@ -14,6 +14,22 @@ test "a reused block shows nothing of what it held" {
   expect disk.bytes.size == 8
 }
 
+test "contents have just their own bytes at an offset, and none of what's left in a block" {
+  var disk = Disk.new(3, 3)
+  disk.release(disk.store("abcabcabc"))
+  text = "abcabcab".first_bytes(each(0, 6, 8))
+  contents = disk.store(text)
+  offset = each(0..=9)
+  var bytes = copy "abcabcabc".bytes[offset..each(offset..=9)]
+  expect disk.has_bytes_at(contents, offset, bytes) == (offset + bytes.size <= text.size)
+
+  for at in 0..bytes.size {
+    bytes[at] ^= 1
+    expect not disk.has_bytes_at(contents, offset, bytes)
+    bytes[at] ^= 1
+  }
+}
+
 type Step = store(List<u8>) | release(u8)
 
 test "storing and releasing leave other contents alone" (steps: List<Step>) {

@@ -93,6 +93,9 @@ pub fn FileSystem.new(capacity: u32, block_size: BlockSize = 4096) -> FileSystem
 
 // Saves an original, in place of any file with that name, and returns its version. It drops other
 // contents if it needs their blocks, and fails with :full, changing nothing, if that won't do.
+//
+// If the file is already an original with just these bytes, nothing changes, and it keeps its
+// version. A derived file is always replaced, or what was saved could be dropped or refreshed.
 pub fn FileSystem.write(edit self, name: Str, bytes: [u8]) -> ignorable VersionId fails Error {
   claim if succeeds {
     @record(name) is some(:original(saved)) and saved.written == bytes and @version(name) == result
@@ -110,6 +113,7 @@ pub fn FileSystem.write(edit self, name: Str, bytes: [u8]) -> ignorable VersionI
     store.disk.free_blocks() < bytes.size.ceil_div(store.disk.block_size)
   }
 
+  if @version(name) is some(current) and @store.is_original_with(current, bytes) { return current }
   id = @store.add_original(bytes, @version(name))
   @files.put(name, id, @store.versions)
   id

@@ -57,6 +57,13 @@ pub fn Store.make_room(edit self, needed: Size) {
   @drop_until_free(needed)
 }
 
+// Returns whether a version is an original with just these bytes.
+pub fn Store.is_original_with(self, id: VersionId, bytes: [u8]) -> Bool {
+  @versions.at(id) is :original(contents)
+    and contents.size == bytes.size
+    and @disk.has_bytes_at(contents, 0, bytes)
+}
+
 // Adds an original, in place of the version that had its name, if there was one.
 pub fn Store.add_original(edit self, bytes: [u8], replaced: VersionId?) -> VersionId {
   proved require if replaced is some(old_id) { @versions.named(old_id) is not none }

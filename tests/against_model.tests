@@ -6,6 +6,8 @@ import ./model { Model }
 // The first number of each step picks a name.
 type Step =
   | write(u8, u8)
+  // This writes the bytes that the second file has, which may be the same file.
+  | write_copy(u8, u8)
   | write_at(u8, u8, u8)
   | derive(u8, u8, List<u8>, u32)
   | open(u8)
@@ -45,10 +47,15 @@ fn run_and_log(command: Str, inputs: [List<u8>], edit ran: List<Int>) -> List<u8
   run(command, inputs)
 }
 
-fn Pair.write(edit self, name: Str, size: u8) {
-  bytes = scramble("{@ids.size}", size)
+// A save returns a new version just when the model has made one.
+fn Pair.note_save(edit self, name: Str, id: VersionId) {
+  if not @ids.has(id) { @ids.push(id) }
+  expect @ids.size == @model.versions.size and id == @ids[@model.names[name]]
+}
+
+fn Pair.write(edit self, name: Str, bytes: [u8]) {
   if @model.write(name, bytes) {
-    @ids.push(@files.write(name, bytes))
+    @note_save(name, @files.write(name, bytes))
   } else {
     expect @files.write(name, bytes) fails :full(_)
   }
@@ -158,7 +165,10 @@ fn Pair.check_made_from(self, pick: u8) {
 
 fn Pair.step(edit self, step: Step) {
   match step {
-    :write(name, size) => @write(name_of(name), size)
+    :write(name, size) => @write(name_of(name), scramble("{@ids.size}", size))
+    :write_copy(name, source) => if @model.names.get(name_of(source)) is some(id) {
+      @write(name_of(name), @model.versions[id].bytes)
+    }
     :write_at(name, offset, size) => @write_at(name_of(name), offset, size)
     :derive(name, size, picks, work) => @derive(name_of(name), size, picks, work)
     :open(name) => @open(name_of(name))
@@ -233,7 +243,7 @@ test "it agrees with the model over a long history" {
     name = u8(rng.below(12))
     a = u8(rng.below(256))
     b = u8(rng.below(256))
-    pair.step(match rng.below(21) {
+    pair.step(match rng.below(22) {
       0 => :write(name % 3, a)
       1 | 2 => :write_at(name % 3, a, b)
       3..=8 => :derive(name, a, List.filled_by(rng.below(3), _ => u8(rng.below(8))), b % 20)
@@ -243,6 +253,7 @@ test "it agrees with the model over a long history" {
       16 => :remove(name)
       17 => :rename(name, a)
       18 => :derive_and_crash(name, a, b)
+      19 => :write_copy(name % 3, name % 4)
       else => :make_room(a)
     })
 

@@ -15,6 +15,12 @@ pub fn emptied(files: FileSystem) -> List<Text> {
   files.list().filter(name => files.info(name)?.state == :emptied)
 }
 
+// All that a caller can see without opening a file.
+pub fn describe(files: FileSystem) -> Text {
+  infos = files.list().map(name => (name, files.info(name)))
+  "{infos} {files.old_versions()} {files.free_blocks()}"
+}
+
 // Opens a file, and returns the commands that ran.
 pub fn commands_to_open(edit files: FileSystem, name: Str) -> List<Text> {
   var commands = List<Text>()
@@ -27,8 +33,8 @@ pub fn commands_to_open(edit files: FileSystem, name: Str) -> List<Text> {
 }
 
 // The originals "poster" and "logo", a render of the poster, and two exports of the render.
-pub fn poster_and_exports() -> FileSystem {
-  var files = FileSystem.new(100, 4)
+pub fn poster_and_exports(capacity: u32 = 100) -> FileSystem {
+  var files = FileSystem.new(capacity, 4)
   poster = files.write("poster", "AAAAAAAA")
   logo = files.write("logo", "LL")
   render = files.derive("render", recipe("r", [poster]), join)

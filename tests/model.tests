@@ -169,6 +169,10 @@ pub fn Model.make_room(edit self, count: Int) -> Bool {
 }
 
 pub fn Model.write(edit self, name: Str, bytes: [u8]) -> Bool {
+  if @names.get(name) is some(id) and @versions[id].is_original and @versions[id].bytes == bytes {
+    return true
+  }
+
   blocks = @new_blocks(bytes.size)
   @add_original(name, bytes, blocks)
 }

@@ -59,7 +59,7 @@ fn Routine.run(edit self, command: Str, inputs: [List<u8>]) -> List<u8> {
 
 fn Trio.write(edit self, name: Str, size: u8) {
   bytes = "{@ids.size}....".first_bytes(size % 5).bytes
-  @ids.push(@by_hand.write(name, bytes) catch :full(_) { return })
+  @ids.push_unique(@by_hand.write(name, bytes) catch :full(_) { return })
   @files.write(name, bytes)
   expect @model.write(name, bytes)
 }

@@ -1,5 +1,5 @@
 import remake { FileSystem, OldVersion }
-import ./helpers { emptied, join, old_files, poster_and_exports, recipe, version_of }
+import ./helpers { describe, emptied, join, old_files, poster_and_exports, recipe, version_of }
 
 data Crashed {}
 
@@ -24,12 +24,6 @@ fn refresh_and_crash(edit files: FileSystem, names: [Text], crashes: Str) {
 fn never_run(_command: Str, _inputs: [List<u8>]) -> List<u8> { panic("no recipe should run") }
 
 fn read(edit files: FileSystem, name: Str) -> Text { files.open(name, join).utf8_lossy() }
-
-// All that a caller can see without opening a file.
-fn describe(files: FileSystem) -> Text {
-  infos = files.list().map(name => (name, files.info(name)))
-  "{infos} {files.old_versions()} {files.free_blocks()}"
-}
 
 test "a refresh remakes what's named and its inputs, and leaves the rest" {
   var files = poster_and_exports()
