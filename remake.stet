@@ -121,6 +121,8 @@ pub fn FileSystem.write(edit self, name: Str, bytes: [u8]) -> ignorable VersionI
 
 // Writes over part of an original, or adds to its end, and returns its new version. If a recipe
 // names the old version, only the blocks that the edit touches are kept twice.
+//
+// If the file already has these bytes there, nothing changes, and it keeps its version.
 pub fn FileSystem.write_at(edit self, name: Str, offset: Size, bytes: [u8]) -> ignorable VersionId
     fails Error {
   claim if succeeds {
@@ -143,6 +145,7 @@ pub fn FileSystem.write_at(edit self, name: Str, offset: Size, bytes: [u8]) -> i
 
   old_id = @find(name)
   if @store.versions.at(old_id) is :derived(_) { fail Error.not_original(name) }
+  if @store.is_original_with_part(old_id, offset, bytes) { return old_id }
   id = @store.add_edited(old_id, offset, bytes)
   @files.put(name, id, @store.versions)
   id

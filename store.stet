@@ -64,6 +64,11 @@ pub fn Store.is_original_with(self, id: VersionId, bytes: [u8]) -> Bool {
     and @disk.has_bytes_at(contents, 0, bytes)
 }
 
+// Returns whether a version is an original that has these bytes at an offset.
+pub fn Store.is_original_with_part(self, id: VersionId, offset: Size, bytes: [u8]) -> Bool {
+  @versions.at(id) is :original(contents) and @disk.has_bytes_at(contents, offset, bytes)
+}
+
 // Adds an original, in place of the version that had its name, if there was one.
 pub fn Store.add_original(edit self, bytes: [u8], replaced: VersionId?) -> VersionId {
   proved require if replaced is some(old_id) { @versions.named(old_id) is not none }

@@ -9,6 +9,8 @@ type Step =
   // This writes the bytes that the second file has, which may be the same file.
   | write_copy(u8, u8)
   | write_at(u8, u8, u8)
+  // This edits a file with its own bytes, apart from one that the last number may pick.
+  | write_back(u8, u8, u8, u8?)
   | derive(u8, u8, List<u8>, u32)
   | open(u8)
   // In these two, the second number picks which of the call's recipes goes wrong.
@@ -61,17 +63,23 @@ fn Pair.write(edit self, name: Str, bytes: [u8]) {
   }
 }
 
-fn Pair.write_at(edit self, name: Str, pick: u8, size: u8) {
+fn Pair.write_at(edit self, name: Str, pick: u8, bytes: [u8]) {
   version = copy @model.versions[@model.names.get(name) else return]
   offset = Int(pick) % (version.bytes.size + 1)
-  bytes = scramble("{@ids.size}", size % 6)
   if not version.is_original {
     expect @files.write_at(name, offset, bytes) fails :not_original(_)
   } else if @model.write_at(name, offset, bytes) {
-    @ids.push(@files.write_at(name, offset, bytes))
+    @note_save(name, @files.write_at(name, offset, bytes))
   } else {
     expect @files.write_at(name, offset, bytes) fails :full(_)
   }
+}
+
+fn Pair.write_back(edit self, name: Str, pick: u8, size: u8, changed: u8?) {
+  had = @model.versions[@model.names.get(name) else return].bytes
+  var bytes = copy had[Int(pick) % (had.size + 1)..].first_items(size % 12)
+  if changed is some(at) and not bytes.is_empty() { bytes[Int(at) % bytes.size] ^= 1 }
+  @write_at(name, pick, bytes)
 }
 
 fn Pair.derive(edit self, name: Str, size: u8, picks: [u8], work: u32) {
@@ -169,7 +177,9 @@ fn Pair.step(edit self, step: Step) {
     :write_copy(name, source) => if @model.names.get(name_of(source)) is some(id) {
       @write(name_of(name), @model.versions[id].bytes)
     }
-    :write_at(name, offset, size) => @write_at(name_of(name), offset, size)
+    :write_at(name, offset, size) =>
+      @write_at(name_of(name), offset, scramble("{@ids.size}", size % 6))
+    :write_back(name, offset, size, changed) => @write_back(name_of(name), offset, size, changed)
     :derive(name, size, picks, work) => @derive(name_of(name), size, picks, work)
     :open(name) => @open(name_of(name))
     :open_wrongly(name, pick) => @open_wrongly(name_of(name), pick)
@@ -243,7 +253,7 @@ test "it agrees with the model over a long history" {
     name = u8(rng.below(12))
     a = u8(rng.below(256))
     b = u8(rng.below(256))
-    pair.step(match rng.below(22) {
+    pair.step(match rng.below(24) {
       0 => :write(name % 3, a)
       1 | 2 => :write_at(name % 3, a, b)
       3..=8 => :derive(name, a, List.filled_by(rng.below(3), _ => u8(rng.below(8))), b % 20)
@@ -254,6 +264,8 @@ test "it agrees with the model over a long history" {
       17 => :rename(name, a)
       18 => :derive_and_crash(name, a, b)
       19 => :write_copy(name % 3, name % 4)
+      20 => :write_back(name % 3, a, b, none)
+      21 => :write_back(name % 3, a, b, name)
       else => :make_room(a)
     })
 

@@ -184,10 +184,11 @@ pub fn Model.write_at(edit self, name: Str, offset: Int, change: [u8]) -> Bool {
     if offset + i == bytes.size { bytes.push(byte) } else { bytes[offset + i] = byte }
   }
 
+  if bytes == before.bytes { return true }
+
   var blocks = @new_blocks(bytes.size)
   for index, label in before.blocks {
-    is_touched =
-      change.size > 0 and offset / @block_size <= index <= (offset + change.size - 1) / @block_size
+    is_touched = offset / @block_size <= index <= (offset + change.size - 1) / @block_size
     if not is_touched { blocks[index] = label }
   }
 

@@ -66,7 +66,7 @@ fn Trio.write(edit self, name: Str, size: u8) {
 
 fn Trio.write_at(edit self, name: Str) {
   bytes = [u8.wrap(@ids.size)]
-  @ids.push(@by_hand.write_at(name, 0, bytes) catch _ { return })
+  @ids.push_unique(@by_hand.write_at(name, 0, bytes) catch _ { return })
   @files.write_at(name, 0, bytes)
   expect @model.write_at(name, 0, bytes)
 }
