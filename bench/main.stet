@@ -34,6 +34,21 @@ fn large_files() {
   // Only a block's last byte changes, which is the slowest change to find.
   edited = bytes[..block - 1] + [8]
   time("edit 4 KiB of 64 MiB", blocks, n => _ = files.write_at("photo 0", n * block, edited))
+  time("skip such an edit", blocks, n => _ = files.write_at("photo 0", n * block, edited))
+}
+
+// A write has to compare all of a file to skip it, or to find that just its last byte has changed.
+fn saving_again() {
+  blocks = 16_384  // 64 MiB
+  var files = FileSystem.new(u32(blocks)), bytes = List.filled(blocks * block, u8(7))
+  files.write("photo", bytes)
+  time("skip a write of 64 MiB", 8, _ => _ = files.write("photo", bytes))
+  for (place, at) in [("first", 0), ("last", bytes.size - 1)] {
+    time("write 64 MiB with a new {place} byte", 8, _ => {
+      bytes[at] += 1
+      files.write("photo", bytes)
+    })
+  }
 }
 
 // Each photo has a render, and eight previews of that. The disk holds about a third of it all.
@@ -128,6 +143,7 @@ fn many_old_versions() {
 
 fn main() {
   large_files()
+  saving_again()
   many_files()
   long_chain(100)
   long_chain(2)
