@@ -103,10 +103,15 @@ pub fn Disk.read(self, contents: Contents) -> List<u8> {
 // would be in, and stops at the first that differs.
 pub fn Disk.has_bytes_at(self, contents: Contents, offset: Size, bytes: [u8]) -> Bool {
   proved require @has(contents)
+  claim result
+    == (offset + bytes.size <= contents.size
+      and contents.written[offset..offset + bytes.size] == bytes)
 
   if bytes.size > contents.size - offset { return false }
   var done = 0
   while done < bytes.size {
+    invariant 0 <= done <= bytes.size and contents.written[offset..offset + done] == bytes[..done]
+
     index = (offset + done) / @block_size
     skipped = (offset + done) % @block_size
     piece = bytes[done..].first_items(@block_size - skipped)

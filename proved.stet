@@ -47,3 +47,19 @@ pub fn original_outlives_other_calls(
   files.remove(other) catch _ {}
   files.open(name, (command, inputs) => run_any(command, inputs)) == bytes
 }
+
+// Nor does skipping ever lose a save: after a write and another, a file reads as the second, and
+// has kept its version just if the two were the same.
+pub fn second_write_is_never_lost(
+  edit files: FileSystem,
+  name: Str,
+  first: [u8],
+  second: [u8],
+) -> Bool {
+  claim succeeds and result
+
+  earlier = files.write(name, first) catch _ { return true }
+  later = files.write(name, second) catch _ { return first != second }
+  files.open(name, (command, inputs) => run_any(command, inputs)) == second
+    and (later == earlier) == (first == second)
+}

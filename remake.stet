@@ -97,17 +97,22 @@ pub fn FileSystem.new(capacity: u32, block_size: BlockSize = 4096) -> FileSystem
 // If the file is already an original with just these bytes, nothing changes, and it keeps its
 // version. A derived file is always replaced, or what was saved could be dropped or refreshed.
 pub fn FileSystem.write(edit self, name: Str, bytes: [u8]) -> ignorable VersionId fails Error {
+  spec is_skipped = (old self).record(name) is some(:original(was)) and was.written == bytes
+
   claim if succeeds {
     @record(name) is some(:original(saved)) and saved.written == bytes and @version(name) == result
   }
 
   claim every other: Text { other == name or @record(other) == (old self).record(other) }
-  claim if fails { identical(self, old self) }
+  claim if fails or is_skipped { identical(self, old self) }
+  claim if succeeds { is_skipped or not (old @store.versions).has_issued(result) }
 
-  // It's refused just when the originals that would still be needed leave too few blocks.
+  // Unless it's skipped, it's refused just when the originals that would still be needed leave too
+  // few blocks.
   claim fails
-    == (bytes.size.ceil_div(old @store.disk.block_size)
-      > (old @store).room_without((old self).version(name)))
+    == (not is_skipped
+      and bytes.size.ceil_div(old @store.disk.block_size)
+        > (old @store).room_without((old self).version(name)))
 
   claim before Store.drop_contents(store, _) {
     store.disk.free_blocks() < bytes.size.ceil_div(store.disk.block_size)
@@ -125,6 +130,10 @@ pub fn FileSystem.write(edit self, name: Str, bytes: [u8]) -> ignorable VersionI
 // If the file already has these bytes there, nothing changes, and it keeps its version.
 pub fn FileSystem.write_at(edit self, name: Str, offset: Size, bytes: [u8]) -> ignorable VersionId
     fails Error {
+  spec is_skipped = (old self).record(name) is some(:original(had))
+    and offset <= had.size
+    and blocks.patched(had.written, offset, bytes) == had.written
+
   claim if succeeds {
     (old self).record(name) is some(:original(was))
       and offset <= was.size
@@ -134,10 +143,12 @@ pub fn FileSystem.write_at(edit self, name: Str, offset: Size, bytes: [u8]) -> i
   }
 
   claim every other: Text { other == name or @record(other) == (old self).record(other) }
-  claim if fails { identical(self, old self) }
+  claim if fails or is_skipped { identical(self, old self) }
+  claim if succeeds { is_skipped or not (old @store.versions).has_issued(result) }
 
   claim succeeds
-    == ((old self).version(name) is some(id) and (old @store).can_edit(id, offset, bytes.size))
+    == (is_skipped
+      or ((old self).version(name) is some(id) and (old @store).can_edit(id, offset, bytes.size)))
   claim before Store.drop_contents(now, _) {
     (old self).version(name) is some(id)
       and (old @store).edit_lacks_room(now, id, offset, bytes.size)

@@ -59,6 +59,8 @@ pub fn Store.make_room(edit self, needed: Size) {
 
 // Returns whether a version is an original with just these bytes.
 pub fn Store.is_original_with(self, id: VersionId, bytes: [u8]) -> Bool {
+  claim result == (@versions.get(id) is some(:original(saved)) and saved.written == bytes)
+
   @versions.at(id) is :original(contents)
     and contents.size == bytes.size
     and @disk.has_bytes_at(contents, 0, bytes)
@@ -66,6 +68,11 @@ pub fn Store.is_original_with(self, id: VersionId, bytes: [u8]) -> Bool {
 
 // Returns whether a version is an original that has these bytes at an offset.
 pub fn Store.is_original_with_part(self, id: VersionId, offset: Size, bytes: [u8]) -> Bool {
+  claim result
+    == (@versions.get(id) is some(:original(saved))
+      and offset <= saved.size
+      and blocks.patched(saved.written, offset, bytes) == saved.written)
+
   @versions.at(id) is :original(contents) and @disk.has_bytes_at(contents, offset, bytes)
 }
 
