@@ -1,4 +1,4 @@
-// Takes a file of 70,000 blocks of the default size through an edit, a rebuild and a refresh.
+// Takes a file of 70,000 blocks of the default size through saves, a rebuild and a refresh.
 import remake { FileSystem, Recipe }
 
 const block = 4096
@@ -28,6 +28,9 @@ fn main() {
   files.derive("preview", Recipe { command: "", inputs: [original], work: 1 }, preview)
   expected = preview("", [bytes])
 
+  check(files.write("scan", bytes) == original, "a write of the same bytes is skipped")
+  check(files.write_at("scan", 1, bytes[1..]) == original, "an edit with the same bytes is skipped")
+
   offset = 69_000 * block - 2
   files.write_at("scan", offset, "edit")
   bytes[offset..offset + 4].copy_from("edit")
@@ -44,6 +47,11 @@ fn main() {
   check(files.refresh(["preview"], preview) == ["preview"], "a full disk doesn't refuse a refresh")
   check(files.open("preview", preview) == preview("", [bytes]), "the preview is of the new scan")
   check(files.old_versions().is_empty() and files.free_blocks() == 2, "the old scan has gone")
+
+  files.remove("preview")
+  bytes[bytes.size - 1] ^= 1
+  files.write("scan", bytes)
+  check(files.open("scan", preview) == bytes, "a write that changes just the last byte is saved")
 
   for name in files.list() { files.remove(name) }
   check(files.free_blocks() == blocks + 400, "every block comes back")
