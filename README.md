@@ -30,8 +30,8 @@ fn main() {
 | Call | What it does |
 |-|-|
 | `FileSystem.new(capacity, block_size)` | Makes an empty disk of up to 2^32 − 1 blocks, of 4,096 bytes by default. A block takes memory once it's first used. |
-| `write(name, bytes)` | Saves an original, and returns its version. |
-| `write_at(name, offset, bytes)` | Edits or extends an original, and returns its new version, which shares the untouched blocks with the old one. |
+| `write(name, bytes)` | Saves an original, and returns its version. It's skipped if that original already has just those bytes. |
+| `write_at(name, offset, bytes)` | Edits or extends an original, and returns its new version, which shares the untouched blocks with the old one. It's skipped if it would change no byte, nor the length. |
 | `derive(name, recipe, run)` | Runs a recipe, records the length and CRC-64 of what it makes, and returns the new file's version. |
 | `open(name, run)` | Returns a file's contents, rebuilding it and its inputs if they were dropped. |
 | `remove(name)`, `rename(name, new_name)` | Remove or rename a file. What other recipes need of it stays. To give an original's name to a derived file, by `rename` or `derive`, remove the original first. |
@@ -48,10 +48,15 @@ A recipe's `work` is your estimate of one run, in any unit, such as milliseconds
 
 demo/main.stet is a longer example: `stet build demo/main.stet -o tmp/demo && tmp/demo`.
 
+## Saves that change nothing
+A `write` or a `write_at` that would leave an original with exactly the bytes that it has now is skipped. It returns the version that the file already has, takes no block, drops nothing and puts nothing out of date, so it succeeds on a full disk too. Only the file's current bytes count, so going back to an earlier version's makes a new version. There are two limits:
+- **A save through a temporary name is never skipped.** Writing "tmp" and renaming it over "poster" takes new blocks and puts the poster's exports out of date, even with the same bytes. Write to "poster" itself.
+- **A write over a derived file is never skipped.** Even with the same bytes it makes that file an original, so that what you saved can't be dropped or refreshed, and puts what's made from it out of date.
+
 ## Keeping files up to date
 An export goes on reading as it did when its inputs change, and keeps their old versions on the disk. `files.refresh(files.out_of_date(), run)` remakes all such exports from today's inputs, and the old versions go once nothing needs them.
 
-Writing, editing or deriving under a name that's in use makes a new version of that file, and so does renaming another file over it, so you can save through a temporary name. A file is out of date if one of its inputs is no longer its file's current version, or is itself out of date. An input that belongs to a removed file, or to the same file as what's made from it, is a *step*. It never counts as replaced, and is remade with no name if it's out of date.
+Writing, editing or deriving under a name that's in use makes a new version of that file, unless the save is skipped. So does renaming another file over it, so you can save through a temporary name. A file is out of date if one of its inputs is no longer its file's current version, or is itself out of date. An input that belongs to a removed file, or to the same file as what's made from it, is a *step*. It never counts as replaced, and is remade with no name if it's out of date.
 
 If your routine fails or a rebuilt input mismatches, a refresh stops, and what it had remade stays so. There are two limits:
 - **Circles can't be refreshed.** If you derive "render" again from "web", which was made from "render", each would have to be brought up to date before the other. They stay out of date, and a refresh that needs them is refused as `:circle`, before it remakes anything. Removing "web" doesn't help, since it stays as a step. Derive "render" from something else, or remove it.
@@ -62,6 +67,7 @@ These hold for every disk and block size, whatever bytes your routine returns, a
 
 **Your data**
 - Opening an original always succeeds, and gives the bytes that you wrote, with each of your edits in its place.
+- A `write` or a `write_at` is skipped just when it would leave an original's bytes and length as they are. Then it succeeds, returns the version that the file has, and changes nothing at all. Any other that succeeds makes a new version.
 - No call changes a file that it wasn't asked to change, or didn't need for a refresh, or any old version that's kept for a recipe. An original keeps its bytes, and a derived file its recipe, length and checksum. No original is ever emptied.
 - An original only loses its name when you remove it, rename it, or put another original in its place. No call gives that name to a derived file. `rename` is refused just when it would do that, or its file is missing.
 - Every emptied file has a complete route back to stored data: each version that its recipe names still exists, and either has blocks on the disk that hold its bytes, or has such a route itself. A recipe with no inputs is its own route.
@@ -78,7 +84,7 @@ These hold for every disk and block size, whatever bytes your routine returns, a
 **Space**
 - A block is in use just when a needed version has it, even after a failed refresh. A version is needed while it has a name, or is an input of one that's needed.
 - `available_blocks` is all of the disk but the blocks of needed originals.
-- `write` is refused just when the originals that it would leave take too many blocks. `write_at` of a valid offset in an original, and `make_room`, are refused just when they need more than is available. A refused `write`, `write_at`, `rename`, `make_room` or `drop_contents` changes nothing at all.
+- A `write` that isn't skipped is refused just when the originals that it would leave take too many blocks. A `write_at` of a valid offset in an original that isn't skipped, and `make_room`, are refused just when they need more than is available. A refused `write`, `write_at`, `rename`, `make_room` or `drop_contents` changes nothing at all.
 - `derive` and `open` never fail for lack of space, and leave their file stored if any dropping could make it fit.
 - Whatever is dropped for room has, at that moment, the most blocks per unit of work, counting each emptied input that it would have to rebuild once. A tie goes to the larger, and then the older.
 - Contents are only dropped while a call is short of blocks, and only if dropping can give it enough, unless you ask by `drop_contents`. `remove` and `rename` drop none. A drop isn't undone if a later, larger one would have been enough by itself.
@@ -103,6 +109,7 @@ Most of these are compared with a plain model, over generated and long random hi
 - That no call panics or hangs. tests/real_sizes.tests and test/large_disk.stet try real block sizes, a disk of 70,000 blocks, and a block that 300 versions share.
 - Which rebuilt inputs stay on the disk.
 - How long it takes to choose what to drop. tests/scale.tests puts 40,000 files behind the same emptied inputs.
+- That a skipped edit takes no time for the rest of its file. tests/skipping.tests edits each block of 64 MiB.
 - How long the reports, a refresh and a rename take. tests/refresh_scale.tests has chains of 100,000 files, and a file with as many versions.
 - How much a rebuild holds in memory at once. On a full disk, tests/memory.tests has a batch rebuilt one photo at a time, in whatever order its files were made.
 - Which refusal you get and what it says, what `list` and `info` report apart from the work, and the default block size.
@@ -114,10 +121,12 @@ These are from bench/main.stet, on one core, with a routine that does next to no
 |-|-|
 | Write 64 MiB to new blocks, read it, or rebuild and check it | 45 ms, 6 ms, 17 ms |
 | Add or open one of 500,000 small files, on a full disk | 2 µs, 3 µs |
-| Edit one block of a 64 MiB file | 0.5 µs |
+| Edit one block of a 64 MiB file, or skip that edit | 0.6 µs, 0.2 µs |
+| Write over a 64 MiB file with the same bytes, a new first byte, or a new last byte | 5 ms, 6 ms, 11 ms |
 | List 100,000 old versions, list as many files that are out of date, or refresh those | 25 ms, 25 ms, 190 ms |
 
 These costs grow with the data:
+- A write of the same length as the original, or an edit inside it, first compares its bytes with the file's, up to the first block that differs.
 - The first edit after a recipe names a file copies its list of blocks.
 - Weighing a file for dropping visits its emptied inputs, which takes 0.3 ms behind a chain of 10,000. Within a call, files with the same emptied inputs share that visit, in any order, with repeats, and whatever stored inputs they have besides. Behind a mosaic of 8,000 emptied thumbnails and an emptied watermark, dropping one of 8,000 tiles takes 3 ms.
 - Files with two or more emptied inputs are weighed one by one if those inputs differ. That same drop takes 3 s if each tile has an emptied watermark of its own, and twice the files take four times as long.
