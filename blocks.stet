@@ -110,6 +110,7 @@ pub fn Disk.has_bytes_at(self, contents: Contents, offset: Size, bytes: [u8]) ->
   if bytes.size > contents.size - offset { return false }
   var done = 0
   while done < bytes.size {
+    // The bytes so far are the ones that were written there.
     invariant 0 <= done <= bytes.size and contents.written[offset..offset + done] == bytes[..done]
 
     index = (offset + done) / @block_size
