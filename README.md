@@ -68,7 +68,7 @@ These hold for every disk and block size, whatever bytes your routine returns, a
 **Your data**
 - Opening an original always succeeds, and gives the bytes that you wrote, with each of your edits in its place.
 - A `write` or a `write_at` is skipped just when it would leave an original's bytes and length as they are. Then it succeeds, returns the version that the file has, and changes nothing at all. Any other that succeeds makes a new version.
-- No call changes a file that it wasn't asked to change, or didn't need for a refresh, or any old version that's kept for a recipe. An original keeps its bytes, and a derived file its recipe, length and checksum. No original is ever emptied.
+- A call only changes the files that you asked it to, or that a refresh needed. Every other file stays as it was, and so does each old version that's kept for a recipe: an original keeps its bytes, and a derived file its recipe, length and checksum. Emptying or refilling a derived file doesn't count as a change. No original is ever emptied.
 - An original only loses its name when you remove it, rename it, or put another original in its place. No call gives that name to a derived file. `rename` is refused just when it would do that, or its file is missing.
 - Every emptied file has a complete route back to stored data: each version that its recipe names still exists, and either has blocks on the disk that hold its bytes, or has such a route itself. A recipe with no inputs is its own route.
 - `derive` records the length and CRC-64 of what your routine made.
@@ -76,23 +76,24 @@ These hold for every disk and block size, whatever bytes your routine returns, a
 
 **What's out of date**
 - A version that's kept stays with its file, unless a rename takes it along or a removal leaves it with none.
-- `out_of_date` and `made_from` have just the names that they should. `old_versions` has just the versions that are kept with no name, each with the right file and number of blocks.
-- After a refresh succeeds, every file that you named is up to date. If it wasn't before, it has its old command and work, and each input is today's: the version that was current or a step, or else one that was remade from that in the same way.
-- A refresh, even one that fails, only changes derived files that were out of date, and that you named or that those were waiting for. It returns just the names of the files that it changed.
-- A refresh only runs recipes and drops contents through the call that `derive` uses. If it fails, your routine failed or a rebuilt input mismatched, or else nothing ran or changed. Then it names one of your names that's missing, or if none is, a file on a circle that they lead to. So a full disk never refuses it.
+- `out_of_date` lists just the files that are out of date, and `made_from` just those that are made from its version. `old_versions` lists just the versions that are kept with no name, each with the right file and number of blocks.
+- After a refresh succeeds, every file that you named is up to date. One that was remade has its old command and work, and names today's inputs: each input file's current version, or the same step, remade first if that was out of date too.
+- A refresh, even one that fails, only changes derived files that were out of date, and that you named or that had to be brought up to date before those. It returns just the names of the files that it changed.
+- A refresh runs recipes and drops contents by the same rules as `derive`, and a full disk never refuses it.
+- A refresh only fails if your routine fails, a rebuilt input mismatches, one of your names is missing, or they're all there and lead to a circle. In the last two cases nothing has run or changed, and the refusal names the missing file, or one on the circle.
 
 **Space**
 - A block is in use just when a needed version has it, even after a failed refresh. A version is needed while it has a name, or is an input of one that's needed.
 - `available_blocks` is all of the disk but the blocks of needed originals.
-- A `write` that isn't skipped is refused just when the originals that it would leave take too many blocks. A `write_at` of a valid offset in an original that isn't skipped, and `make_room`, are refused just when they need more than is available. A refused `write`, `write_at`, `rename`, `make_room` or `drop_contents` changes nothing at all.
+- A `write` that isn't skipped is refused just when the originals that it would leave take too many blocks. `make_room` is refused just when it needs more blocks than are available, and so is a `write_at` that's valid and isn't skipped. A refused `write`, `write_at`, `rename`, `make_room` or `drop_contents` changes nothing at all.
 - `derive` and `open` never fail for lack of space, and leave their file stored if any dropping could make it fit.
 - Whatever is dropped for room has, at that moment, the most blocks per unit of work, counting each emptied input that it would have to rebuild once. A tie goes to the larger, and then the older.
 - Contents are only dropped while a call is short of blocks, and only if dropping can give it enough, unless you ask by `drop_contents`. `remove` and `rename` drop none. A drop isn't undone if a later, larger one would have been enough by itself.
-- A rebuilt input that doesn't fit on the disk is held in memory until its last use in that call, and no longer.
+- In an `open` or a `derive`, a rebuilt input that finds too few free blocks is held in memory until its last use in that call, and no longer. In a refresh that's only proved of each remaking by itself: on a full disk, an input that 800 exports share can be rebuilt 800 times.
 
 **Where the proofs stop**
 - They're about calls that return or fail, and don't rule out a panic or an endless loop.
-- Of a derived file's bytes they know the length and CRC-64, and no more. A CRC catches accidents, but not a routine that sets out to forge one.
+- Of a derived file's bytes they know the length and CRC-64, and no more. So other bytes with the same length and CRC would be accepted. That happens if a routine forges them, and also if a file ends with its own CRC-64 (xz's, little-endian), since all such files have the same checksum.
 - They see your routine only through `call_routine` in store.stet, which is one line, and take the claims of Stet's own library as given.
 
 The claims are in remake.stet, and on the types of the other modules. terms/ defines most of their words, and proofs/ has most of the lemmas. `stet doc FILE --code` prints a module without its proofs.
