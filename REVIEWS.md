@@ -30,3 +30,41 @@ Each of these follows the rules as they're written, but could hurt. The first fo
 - **Should an edit take blocks for bytes that it doesn't change?** With 3 blocks available, a `write_at` of all 4 blocks of a file that a recipe names is refused as full, though only its last byte differs.
 - **Should a version from an abandoned copy be refused?** After going back to an earlier copy, a recipe with such a version was silently given an unrelated file's bytes. You accepted this before.
 - **Is dropping quick enough where files have different emptied inputs?** Dropping one of 8,000 tiles, each with its own emptied watermark, took 4.8 s. Dropping 20,000 frames of no work, each made from the two before, took 16 s. You accepted this before too.
+
+## 2027-01-09, at fa4c123
+The code is the same as in the review above, so its two bugs stand. I looked where it didn't, from another project. I found two more bugs, both of time, and the second of its bugs is wider than it says. I found no way to lose an original.
+
+These all gave the right answers:
+- `stet release` of a program that imports the package, and of one whose routine opens files in a second file system.
+- A refresh whose routine waits and is canceled partway. It left no new step behind, and a second refresh finished the job.
+- 5,000,000 rounds of saving through a temporary name, refreshing and opening on a small disk, in the same 13 MiB as 100,000 rounds. Writing 2,100 MiB and reading it back took 2,112 MiB.
+- Dropping all of a chain of 20,000, with equal, rising, falling, zero and random work, in 40 ms or less.
+
+### Bugs, worst first
+Files have one block of 4 bytes and work 1, unless it says otherwise, and the routine does next to nothing.
+
+**1. Listing the files with their sizes takes minutes once they're emptied.**
+- Input: on a disk of 100,001 blocks, write a "photo" and derive a chain of 100,000 files, each from the one before, as in case 8 of the refresh ticket. Write a "scan" of 100,000 blocks, which empties them all. Then call `info(name)?.size` for each name in `list()`.
+- Right: well under a second, as it is before the scan (31 ms). `info` is the only call that gives a file's size or state without opening it, and the demo lists a disk in just this way. Emptied files are this package's ordinary state, and README.md's "Speed" names no cost for `info`.
+- Seen: 340 s. It needs no long chain. With the 8,000 tiles, emptied mosaic and emptied thumbnails of case 5 of the watermark ticket, a listing took 2 s, and with 40,000 it took 82 s. The answers are right.
+
+**2. A refresh that has to drop tiles takes time for every pair of tile and thumbnail.**
+- Input: on a disk of 80,005 blocks, make case 5 of the watermark ticket with 40,000 thumbnails and 40,000 tiles, and empty the thumbnails, the mosaic and the watermark. Write a "logo", and derive and empty 40,000 exports of it, each with work 1,000,000. Write a new logo, fill the free blocks with a scan, and refresh the exports in one call.
+- Right: about a second. NOTES.md says that where many files have the same emptied inputs, choosing what to drop "takes time in proportion to the number of files", and README.md that "within a call" they share one visit. From the same state, `make_room(40_000)` drops all the tiles in 18 ms.
+- Seen: 111 s, and 3 s with 8,000 of each. Each recipe ran just once, so this isn't the repeated rebuilding of the review above. The exports have nothing to do with the mosaic.
+- Likewise, refreshing bug 1's chain after a new photo took 146 s with 2 blocks available, and 2.5 s with 100. It too ran each recipe once.
+- "Each remaking costs what `derive` would" can be read as allowing both. I count it because the watermark ticket asked for this very stall to go.
+
+**3. The earlier review's bug 2 is wider: the CRC-64 needn't be at the file's end.**
+- Input: write "poster" (`AAAAAAAA`). Derive a file with a routine that returns `MAGIC`, then `Mon `, then `put_le64(crc.crc64(0, "Mon "))`, and then the poster. Empty it, and open it with the routine now stamping `Tue `, with that stamp's CRC.
+- Right: `:mismatch`, as happens when the stamp has no CRC after it.
+- Seen: `open` returned the `Tue ` bytes with no warning. So did a file that starts with the stamp and its CRC. A header or a record that's followed by its own CRC-64 can change unnoticed, where README.md only warns of a file that ends with one.
+
+### For the owner to decide
+Each of these follows the rules as they're written, but could hurt. The first four start from the ticket's poster, logo, render, web and thumb.
+- **Should reusing a scratch name change what an export shows?** Derive "tmp" from the poster and "a" from "tmp". Then derive "tmp" from the logo, for another job. Now "a" is out of date, and refreshing all that's out of date remakes it from the logo: `axAAAAAAAA` became `axLL`. Its old recipe is gone. README.md doesn't say to remove a scratch file between jobs.
+- **Should an export be able to keep an old version on purpose?** A before-and-after sheet of the poster's old and new versions is out of date as soon as it's made. Refreshing everything made it show the new poster twice, and freed the last copy of the old one.
+- **Should one failing recipe hold up all the others?** Change the poster, and have the routine always fail on `t`. Every `refresh(out_of_date(), run)` stops at thumb, so web is never remade, and the failure doesn't name the file.
+- **Should files that share a step still share it when they're refreshed one at a time?** That's how a caller would get past a failing recipe. With 800 exports of a removed render, it left 800 copies of the render, and 2,397 fewer free blocks. The next refresh of them all, in one call, ran the render 800 times and not once.
+- **Is dropping quick enough where work differs from file to file, as measured times do?** README.md says that a call may start its visits again, but gives no times. Take an emptied mosaic with 40,000 stored thumbnails and as many tiles. One write that empties them all took 57 ms with equal work, and 3.6 s with work from 1 to 1,000. With 80,000 of each, every thumbnail's work different, and tiles of 1 to 100 blocks, `make_room` took 54 s.
+- **Is it quick enough to open emptied files one after another?** README.md gives the cost of one refill, which adds up. Opening an emptied chain of 100,000 frames in order, with room for a tenth of them, took 184 s, though each recipe ran once.
