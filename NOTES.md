@@ -33,7 +33,7 @@
 - A version id doesn't keep its version alive: only a name or a recipe does.
 - A version id from another file system isn't detected, and nor is one that was issued after the copy that the caller has gone back to. It names whichever version has that number here, if any does.
 - A recipe with no inputs is accepted, and counts as a route to stored data.
-- The checksum is CRC-64, since the routine is trusted.
+- A wrong rebuild is refused whatever CRCs the file carries, and wherever they are. The routine is trusted, so forgeries needn't be caught.
 - An old version of a derived file, kept for another recipe, can be emptied like any other. An old version of an original can't.
 - Only contents take blocks. Names and recipes take none.
 - The caller states each recipe's work, in a unit of their choice.

@@ -32,7 +32,7 @@ fn main() {
 | `FileSystem.new(capacity, block_size)` | Makes an empty disk of up to 2^32 − 1 blocks, of 4,096 bytes by default. A block takes memory once it's first used. |
 | `write(name, bytes)` | Saves an original, and returns its version. It's skipped if that original already has just those bytes. |
 | `write_at(name, offset, bytes)` | Edits or extends an original, and returns its new version, which shares the untouched blocks with the old one. It's skipped if it would change no byte, nor the length. |
-| `derive(name, recipe, run)` | Runs a recipe, records the length and CRC-64 of what it makes, and returns the new file's version. |
+| `derive(name, recipe, run)` | Runs a recipe, records the length and checksum (XXH64) of what it makes, and returns the new file's version. |
 | `open(name, run)` | Returns a file's contents, rebuilding it and its inputs if they were dropped. |
 | `remove(name)`, `rename(name, new_name)` | Remove or rename a file. What other recipes need of it stays. To give an original's name to a derived file, by `rename` or `derive`, remove the original first. |
 | `make_room(count)` | Drops contents until that many blocks are free, as the calls above do when they need to. |
@@ -71,7 +71,7 @@ These hold for every disk and block size, whatever bytes your routine returns, a
 - A call only changes the files that you asked it to, or that a refresh needed. Every other file stays as it was, and so does each old version that's kept for a recipe: an original keeps its bytes, and a derived file its recipe, length and checksum. Emptying or refilling a derived file doesn't count as a change. No original is ever emptied.
 - An original only loses its name when you remove it, rename it, or put another original in its place. No call gives that name to a derived file. `rename` is refused just when it would do that, or its file is missing.
 - Every emptied file has a complete route back to stored data: each version that its recipe names still exists, and either has blocks on the disk that hold its bytes, or has such a route itself. A recipe with no inputs is its own route.
-- `derive` records the length and CRC-64 of what your routine made.
+- `derive` records the length and checksum of what your routine made.
 - Your routine is given just the versions that a recipe names, in order, however their files have been edited since. An original comes byte for byte, and a derived input with its recorded length and checksum.
 
 **What's out of date**
@@ -93,7 +93,7 @@ These hold for every disk and block size, whatever bytes your routine returns, a
 
 **Where the proofs stop**
 - They're about calls that return or fail, and don't rule out a panic or an endless loop.
-- Of a derived file's bytes they know the length and CRC-64, and no more. So other bytes with the same length and CRC would be accepted. That happens if a routine forges them, and also if a file ends with its own CRC-64 (xz's, little-endian), since all such files have the same checksum.
+- Of a derived file's bytes they know the length and 64-bit checksum, and no more. So other bytes with the same length and checksum would be accepted, and a routine could forge those.
 - They see your routine only through `call_routine` in store.stet, which is one line, and take the claims of Stet's own library as given.
 
 The claims are in remake.stet, and on the types of the other modules. terms/ defines most of their words, and proofs/ has most of the lemmas. `stet doc FILE --code` prints a module without its proofs.
@@ -104,6 +104,7 @@ The claims are in remake.stet, and on the types of the other modules. terms/ def
 ## What's only tested
 Most of these are compared with a plain model, over generated and long random histories.
 - That a routine which repeats itself rebuilds an export to the very same bytes, running each recipe once.
+- That other bytes get another checksum, whatever CRCs a file carries (tests/checksums.tests).
 - That a refreshed file reads as your routine makes it from today's inputs, the order of remaking, and that nothing is remade twice. tests/refresh_against_model.tests also compares which recipes run, and what's on the disk, with deriving each version by hand.
 - That a missing name or a circle is always refused before anything runs, and that a failed refresh keeps what it had remade.
 - That the reports are in order and have no repeats, and an old version's state.

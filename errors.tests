@@ -6,12 +6,12 @@ test "each refusal says what was wrong" {
   var disk = Disk.new(0, 1), versions = Versions.new()
   version = versions.add(:original(disk.store("")))
 
-  // The first checksum is CRC-64/XZ's published check value.
+  // The checksums are XXH64's well-known values for these bytes.
   recorded = Fingerprint.of("123456789")
   wrong = Mismatch { version, command: "blur", recorded, rebuilt: Fingerprint.of("") }
   expect "{Error.mismatch(wrong)}"
     == "\"blur\" rebuilt version 0 as 0 bytes with checksum "
-      + "0000000000000000, not 9 bytes with checksum 995dc9bbdf1939fa"
+      + "ef46db3751d8e999, not 9 bytes with checksum 8cb841db40e6ae83"
 
   shortage = Shortage { needed_blocks: 1, available_blocks: 0 }
   expect "{Error.full(shortage)}" == "the disk is full: 1 block needed, 0 available"

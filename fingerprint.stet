@@ -1,13 +1,14 @@
 // What's recorded of a derived file's contents, so that a rebuild can be checked against it.
-import crc
+import xxh
 
-// The checksum is xz's CRC-64. It catches accidents, but not a forgery.
+// The checksum is XXH64. It catches accidents, but not a forgery. A CRC wouldn't do, since it can't
+// see a change to bytes that are followed by their own CRC, as they are in many formats.
 pub data Fingerprint { size: Size, checksum: u64 }
 
 pub fn Fingerprint.of(bytes: [u8]) -> Fingerprint {
   claim result.matches(bytes)
 
-  Fingerprint { size: bytes.size, checksum: crc.crc64(0, bytes) }
+  Fingerprint { size: bytes.size, checksum: xxh.xxh64(bytes) }
 }
 
 Fingerprint is Shown {
@@ -17,5 +18,5 @@ Fingerprint is Shown {
 }
 
 pub spec fn Fingerprint.matches(self, bytes: [u8]) -> Bool {
-  @size == bytes.size and @checksum == crc.crc64_of(0, bytes)
+  @size == bytes.size and @checksum == xxh.xxh64_spec(bytes, 0)
 }

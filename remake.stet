@@ -3,7 +3,7 @@
 
 pub module
 
-import crc
+import xxh
 import ./blocks
 import ./errors
 import ./files { Files }
@@ -222,7 +222,7 @@ pub fn FileSystem.open<E>(
   }
 
   claim if succeeds and (old self).record(name) is some(:derived(made)) {
-    result.size == made.fingerprint.size and crc.crc64(0, result) == made.fingerprint.checksum
+    result.size == made.fingerprint.size and xxh.xxh64(result) == made.fingerprint.checksum
   }
 
   claim if succeeds { @is_stored_if_it_fits(name) }
