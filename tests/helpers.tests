@@ -11,6 +11,23 @@ pub fn recipe(command: Str, take inputs: List<VersionId>, work: u32 = 1) -> Reci
   Recipe { command, inputs, work }
 }
 
+// Runs any recipe by making one block of four bytes.
+pub fn one_block(_command: Str, _inputs: [List<u8>]) -> List<u8> { [0, 0, 0, 0] }
+
+// Writes an original of that many blocks of four bytes.
+pub fn write_blocks(edit files: FileSystem, name: Str, count: Size) {
+  files.write(name, List.filled(4 * count, u8(0)))
+}
+
+pub fn numbered(word: Str, count: Size) -> List<Text> { List.filled_by(count, n => "{word} {n}") }
+
+// Derives each file from the one before, and returns the last one's version.
+pub fn add_chain(edit files: FileSystem, first: VersionId, links: [Text]) -> ignorable VersionId {
+  var last = first
+  for name in links { last = files.derive(name, recipe(name, [last]), one_block) }
+  last
+}
+
 pub fn emptied(files: FileSystem) -> List<Text> {
   files.list().filter(name => files.info(name)?.state == :emptied)
 }

@@ -1,0 +1,42 @@
+// Describing files and refreshing them mustn't take time for every pair of files. These tests are
+// large enough that code which did would reach a test's limit.
+import remake { FileSystem }
+import ./helpers { add_chain, numbered, one_block, recipe, write_blocks }
+
+const many = 40_000
+
+fn total_size(files: FileSystem) -> Int {
+  files.list().sum(name => files.info(name)?.size else panic("it was listed"))
+}
+
+// The tiles are stored, and what they're made from is emptied, all the way back to the photo.
+fn tiles_of_a_mosaic() -> FileSystem {
+  var files = FileSystem.new(2 * many + 5, 4)
+  photo = files.write("photo", "AAAA")
+  names = numbered("thumbnail", many)
+  thumbnails = names.map(name => files.derive(name, recipe("", [photo]), one_block))
+  mosaic = files.derive("mosaic", recipe("", thumbnails), one_block)
+  watermark = files.derive("watermark", recipe("", [photo]), one_block)
+  for name in numbered("tile", many) {
+    files.derive(name, recipe("", [mosaic, watermark], work: 5), one_block)
+  }
+
+  for name in names + ["mosaic", "watermark"] { files.drop_contents(name) }
+  files
+}
+
+// All but three of its 100,000 links are emptied.
+fn chain_on_a_full_disk() -> FileSystem {
+  var files = FileSystem.new(100_001, 4)
+  add_chain(edit files, files.write("photo", "AAAA"), numbered("link", 100_000))
+  write_blocks(edit files, "scan", 99_997)
+  files
+}
+
+test "describing a tile takes no time for its mosaic's thumbnails" {
+  expect total_size(tiles_of_a_mosaic()) == 320_012
+}
+
+test "describing a link takes no time for those before it" {
+  expect total_size(chain_on_a_full_disk()) == 799_992
+}
