@@ -3,6 +3,7 @@
 
 pub module
 
+import cost
 import xxh
 import ./blocks
 import ./errors
@@ -363,6 +364,10 @@ pub fn FileSystem.version(self, name: Str) -> VersionId? { try @files.names.get(
 
 // Describes a file without rebuilding it, or returns none if there's no such file.
 pub fn FileSystem.info(self, name: Str) -> FileInfo? {
+  spec recipe_size = result?.recipe.map(made => made.command.size + made.inputs.size) else 0
+
+  // It takes time for the name and the recipe, and none for what the inputs were made from.
+  claim cost.steps() <= 20 + name.size + recipe_size
   claim if result is some(info) and info.rebuild_work is some(work) {
     work == @store.versions.work_of(info.version, [])
   }
