@@ -50,6 +50,7 @@
 - A removed file's versions belong to no file, even if its name is used again.
 - An input is a *step* if it belongs to no file, or to the same file as the version that's made from it. Any other input is *superseded* if it isn't its file's current version, even if the bytes are the same.
 - A derived version is out of date if any input is superseded or is itself out of date. An original never is.
+- Describing a file, with its version, size, state and recipe, takes no time for what its inputs were made from. Its rebuilding work is a call of its own.
 - The reports change nothing and run no recipe.
 - An old version is one that's kept but has no name. Its blocks are those that it has on the disk and that no newer version shares, so an emptied one has none. Older and newer go by when a version was made, whatever has been renamed since.
 - A file is made from a version if its current version is, at any depth. No version is made from itself, and nothing is made from one that no longer exists.

@@ -37,7 +37,8 @@ fn main() {
 | `remove(name)`, `rename(name, new_name)` | Remove or rename a file. What other recipes need of it stays. To give an original's name to a derived file, by `rename` or `derive`, remove the original first. |
 | `make_room(count)` | Drops contents until that many blocks are free, as the calls above do when they need to. |
 | `drop_contents(name)` | Empties one derived file. |
-| `list()`, `version(name)`, `info(name)` | Give the names, a file's version, and its size, state, recipe and rebuilding work. |
+| `list()`, `version(name)`, `info(name)` | Give the names, a file's version, and its size, state and recipe. |
+| `rebuild_work(name)` | Gives the work of a file's recipe and of the emptied inputs that it would have to rebuild, or none for an original or a missing file. |
 | `out_of_date()` | Gives the sorted names of the files that are out of date. |
 | `old_versions()` | Lists the versions that are kept but have no name, oldest first. Each has its file's name if any, its state, and its blocks on the disk that no newer version shares. |
 | `made_from(version)` | Gives the sorted names of the files that are made from a version, at any depth. |
@@ -91,6 +92,10 @@ These hold for every disk and block size, whatever bytes your routine returns, a
 - Contents are only dropped while a call is short of blocks, and only if dropping can give it enough, unless you ask by `drop_contents`. `remove` and `rename` drop none. A drop isn't undone if a later, larger one would have been enough by itself.
 - In an `open` or a `derive`, a rebuilt input that finds too few free blocks is held in memory until its last use in that call, and no longer. In a refresh that's only proved of each remaking by itself: on a full disk, an input that 800 exports share can be rebuilt 800 times.
 
+**Describing a file**
+- `info` takes time for the file's name and its own recipe, and none for what its inputs were made from. That's in Stet's count of steps, where a look-up costs the size of its key.
+- `rebuild_work` gives the work that dropping goes by, and none just for an original or a missing file.
+
 **Where the proofs stop**
 - They're about calls that return or fail, and don't rule out a panic or an endless loop.
 - Of a derived file's bytes they know the length and 64-bit checksum, and no more. So other bytes with the same length and checksum would be accepted, and a routine could forge those.
@@ -114,7 +119,7 @@ Most of these are compared with a plain model, over generated and long random hi
 - That a skipped edit takes no time for the rest of its file. tests/skipping.tests edits each block of 64 MiB.
 - How long the reports, a refresh and a rename take. tests/refresh_scale.tests has chains of 100,000 files, and a file with as many versions.
 - How much a rebuild holds in memory at once. On a full disk, tests/memory.tests has a batch rebuilt one photo at a time, in whatever order its files were made.
-- Which refusal you get and what it says, what `list` and `info` report apart from the work, and the default block size.
+- Which refusal you get and what it says, what `list` and `info` report, and the default block size.
 
 ## Speed
 These are from bench/main.stet, on one core, with a routine that does next to nothing.
@@ -130,6 +135,7 @@ These are from bench/main.stet, on one core, with a routine that does next to no
 These costs grow with the data:
 - A write of the same length as the original, or an edit inside it, first compares its bytes with the file's, up to the first block that differs.
 - The first edit after a recipe names a file copies its list of blocks.
+- `rebuild_work` visits all the emptied inputs behind its file, afresh in each call. That takes 2 ms behind 40,000 of them, so asking it of 40,000 such files takes over a minute. `info` visits none.
 - Weighing a file for dropping visits its emptied inputs, which takes 0.3 ms behind a chain of 10,000. Within a call, files with the same emptied inputs share that visit, in any order, with repeats, and whatever stored inputs they have besides. Behind a mosaic of 8,000 emptied thumbnails and an emptied watermark, dropping one of 8,000 tiles takes 3 ms.
 - Files with two or more emptied inputs are weighed one by one if those inputs differ. That same drop takes 3 s if each tile has an emptied watermark of its own, and twice the files take four times as long.
 - Dropping an input of an emptied file that the call has already visited makes it start its visits again.

@@ -28,9 +28,8 @@ pub data FileInfo {
   version: VersionId,
   size: Size,
   state: State,
-  // These are none for an original. The work includes the inputs that are emptied now.
+  // This is none for an original.
   recipe: Recipe?,
-  rebuild_work: Int?,
 }
 
 // A version that has lost its name, and is kept because a recipe needs it.
@@ -368,28 +367,30 @@ pub fn FileSystem.info(self, name: Str) -> FileInfo? {
 
   // It takes time for the name and the recipe, and none for what the inputs were made from.
   claim cost.steps() <= 20 + name.size + recipe_size
-  claim if result is some(info) and info.rebuild_work is some(work) {
-    work == @store.versions.work_of(info.version, [])
-  }
 
   version = try @version(name)
   state = state_of(@store.versions.at(version))
   match @store.versions.at(version) {
-    :original(contents) => FileInfo {
-      version,
-      size: contents.size,
-      state,
-      recipe: none,
-      rebuild_work: none,
-    }
+    :original(contents) => FileInfo { version, size: contents.size, state, recipe: none }
     :derived(derived) => FileInfo {
       version,
       size: derived.fingerprint.size,
       state,
       recipe: derived.recipe,
-      rebuild_work: @store.versions.rebuild_work(version),
     }
   }
+}
+
+// Returns the work of a file's recipe and of the emptied inputs that a rebuild would run now, or
+// none for an original or a missing file. It visits each of those inputs.
+pub fn FileSystem.rebuild_work(self, name: Str) -> Int? {
+  claim (result is not none) == @names_derived(name)
+  claim if result is some(work) and @version(name) is some(id) {
+    work == @store.versions.work_of(id, [])
+  }
+
+  id = try @version(name)
+  if @store.versions.at(id) is :original(_) { none } else { @store.versions.rebuild_work(id) }
 }
 
 // Returns the names of all the files, sorted.

@@ -21,7 +21,7 @@ fn render(command: Str, inputs: [List<u8>]) -> List<u8> {
 fn show(files: FileSystem) {
   for name in files.list() {
     info = files.info(name) else panic("it was just listed")
-    work = info.rebuild_work.map(amount => ", {amount} to rebuild") else ""
+    work = files.rebuild_work(name).map(amount => ", {amount} to rebuild") else ""
     Console.print("  {name.pad_end(10)}{info.size} bytes, {info.state.name}{work}")
   }
 

@@ -207,10 +207,10 @@ fn Pair.compare(self) {
     info = @files.info(name) else panic("it was listed")
     expect info.version == @ids[id] and info.size == version.bytes.size
     if version.is_original {
-      expect info.state == :original
+      expect info.state == :original and @files.rebuild_work(name) is none
     } else {
       expect info.state == if version.is_stored { :stored } else { :emptied }
-      expect info.rebuild_work == @model.work(id)
+      expect @files.rebuild_work(name) == @model.work(id)
     }
   }
 

@@ -34,7 +34,7 @@ pub fn emptied(files: FileSystem) -> List<Text> {
 
 // All that a caller can see without opening a file.
 pub fn describe(files: FileSystem) -> Text {
-  infos = files.list().map(name => (name, files.info(name)))
+  infos = files.list().map(name => (name, files.info(name), files.rebuild_work(name)))
   "{infos} {files.old_versions()} {files.free_blocks()}"
 }
 

@@ -21,7 +21,7 @@ test "an emptied file keeps its name, size and recipe, but no blocks" {
 
 test "an input that two recipes share is counted once, and rebuilt once" {
   var files = emptied_diamond(each(1, 3, 100))
-  expect files.info("top")?.rebuild_work == 1111
+  expect files.rebuild_work("top") == 1111
   expect commands_to_open(edit files, "top") == ["b", "l", "r", "t"]
   expect files.open("top", join) == "trbPlbP".bytes
 }

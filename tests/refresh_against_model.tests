@@ -179,6 +179,7 @@ fn Trio.compare(self) {
   var opened = copy @files  // Opening a file may change what's on the disk.
   for name, id in @model.names {
     expect @files.version(name) == @ids[id] and @files.info(name) == @by_hand.info(name)
+    expect @files.rebuild_work(name) == @by_hand.rebuild_work(name)
     expect opened.open(name, run) == @model.versions[id].bytes
   }
 }

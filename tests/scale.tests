@@ -47,7 +47,7 @@ test "a small write doesn't stall behind tiles that also have an emptied waterma
   expect files.free_blocks() == 0
 
   files.write("note", "x")
-  expect files.info("tile 0")?.state == :emptied and files.info("tile 0")?.rebuild_work == count + 7
+  expect files.info("tile 0")?.state == :emptied and files.rebuild_work("tile 0") == count + 7
   expect files.free_blocks() == 0 and files.available_blocks() == count - 1  // The other tiles.
 }
 
@@ -109,7 +109,7 @@ test "files with the same emptied inputs are weighed together, however their rec
   files.write("scan", List.filled(files.free_blocks() + dropped, u8(0)))
   expect files.free_blocks() == 0 and files.available_blocks() == many - dropped
   expect files.info("0")?.state == :emptied
-  expect files.info("0")?.rebuild_work == many + bases.size + Int(has_own_step) + 1
+  expect files.rebuild_work("0") == many + bases.size + Int(has_own_step) + 1
 }
 
 test "a large write doesn't visit the mosaic again for each tile that has an emptied preview" {

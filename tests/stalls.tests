@@ -34,7 +34,10 @@ fn chain_on_a_full_disk() -> FileSystem {
 }
 
 test "describing a tile takes no time for its mosaic's thumbnails" {
-  expect total_size(tiles_of_a_mosaic()) == 320_012
+  files = tiles_of_a_mosaic()
+  expect total_size(files) == 320_012
+  expect files.rebuild_work("tile 0") == 40_007
+  expect files.rebuild_work("photo") is none and files.rebuild_work("nothing") is none
 }
 
 test "describing a link takes no time for those before it" {
