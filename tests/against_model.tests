@@ -215,20 +215,11 @@ fn Pair.compare(self) {
   }
 
   expect @files.out_of_date() == @model.out_of_date()
-  expect @files.old_versions() == @model.old_versions().map(id => {
-    version = @model.versions[id]
-    OldVersion {
-      version: @ids[id],
-      file: version.file,
-      state: if version.is_original {
-        :original
-      } else if version.is_stored {
-        :stored
-      } else {
-        :emptied
-      },
-      blocks: @model.own_blocks(id),
-    }
+  expect @files.old_versions() == @model.old_versions().map(id => OldVersion {
+    version: @ids[id],
+    file: @model.versions[id].file,
+    state: @model.state(id),
+    blocks: @model.own_blocks(id),
   })
 }
 

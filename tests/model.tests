@@ -1,5 +1,6 @@
 // A slow and plain file system, written from SPEC.md and NOTES.md. It calls nothing of the
 // package's, never forgets a version's bytes, and works out everything else afresh when asked.
+import remake { State }
 
 pub data Version {
   // The name of the file that it belongs to.
@@ -19,11 +20,13 @@ pub data Model {
   block_size: Int,
   versions: List<Version> = [],
   names: Map<Text, Int> = Map(),
+  // The steps that a refresh has made, which it keeps until it ends.
+  steps: List<Int> = [],
   last_label: Int = 0,
 }
 
 pub fn Model.needed(self) -> List<Int> {
-  var needed = Set.of(@names.values())
+  var needed = Set.of(@names.values() + @steps)
   for id in reverse 0..@versions.size {
     if needed.has(id) { needed.extend(@versions[id].inputs) }
   }
@@ -46,6 +49,11 @@ pub fn Model.own_blocks(self, id: Int) -> Int {
   if not @versions[id].is_stored { return 0 }
   newer = @needed().filter(other => other > id)
   @versions[id].blocks.count(label => not newer.any(other => @versions[other].blocks.has(label)))
+}
+
+pub fn Model.state(self, id: Int) -> State {
+  version = @versions[id]
+  if version.is_original { :original } else if version.is_stored { :stored } else { :emptied }
 }
 
 fn Model.is_step(self, input: Int, user: Int) -> Bool {
@@ -78,7 +86,7 @@ pub data Remaking { old_id: Int, name: Text?, inputs: List<Int> }
 // Each of these files would have to be brought up to date before itself.
 pub data Circle { names: List<Text> }
 
-// Returns what a refresh of these files would remake, in order, for `add_remade` to carry out.
+// Returns what a refresh of these files would remake, in order, for `remake` to carry out.
 pub fn Model.plan_refresh(self, names: [Text]) -> List<Remaking> {
   var model = copy self, plan = List<Remaking>()
   for name in names { _ = model.refresh_file(name, [], edit plan) }
@@ -118,11 +126,37 @@ fn Model.refresh_version(
   @versions.size - 1
 }
 
-// This takes no account of space, so it's for a disk that never fills.
-pub fn Model.add_remade(edit self, remaking: Remaking, bytes: [u8]) {
+// The new version starts out emptied.
+fn Model.add_remade(edit self, remaking: Remaking, bytes: [u8]) {
   blocks = @new_blocks(bytes.size)
-  if remaking.name is some(name) { @names[name] = @versions.size }
-  @versions.push(Version { ..@versions[remaking.old_id], bytes, blocks, inputs: remaking.inputs })
+  id = @versions.size
+  if remaking.name is some(name) { @names[name] = id } else { @steps.push(id) }
+  was = copy @versions[remaking.old_id]
+  @versions.push(Version { ..was, bytes, blocks, is_stored: false, inputs: remaking.inputs })
+}
+
+pub fn Model.remake(edit self, remaking: Remaking, bytes: [u8]) {
+  @add_remade(remaking, bytes)
+  id = @versions.size - 1
+  @versions[id].is_stored = @make_room(@versions[id].blocks.size)
+}
+
+// Returns the versions that one call rebuilds, for each of the recipes with these inputs in turn.
+// It never runs the recipe of a version that it has made already, or that it found stored.
+pub fn Model.rebuilds_for(self, recipes: [List<Int>]) -> List<List<Int>> {
+  var rebuilt = Set<Int>()
+  recipes.map(inputs => {
+    var wanted = Set.of(inputs), found = List<Int>()
+    for id in reverse 0..@versions.size {
+      if wanted.has(id) and not @versions[id].is_stored and not rebuilt.has(id) {
+        wanted.extend(@versions[id].inputs)
+        found.push(id)
+      }
+    }
+
+    rebuilt.extend(found)
+    found
+  })
 }
 
 pub fn Model.made_from(self, source: Int) -> List<Text> {
@@ -258,8 +292,12 @@ pub fn Model.keep_rebuilt(edit self, ran: [Int]) {
   for at, made in ran {
     expect not @versions[made].is_stored and not ran[..at].has(made)
     expect @versions[made].inputs.all(input => @versions[input].is_stored or ran[..at].has(input))
-    @versions[made].is_stored = @versions[made].blocks.size <= @free()
+    @keep_if_free(made)
   }
+}
+
+pub fn Model.keep_if_free(edit self, id: Int) {
+  @versions[id].is_stored = @versions[id].blocks.size <= @free()
 }
 
 // Overfills a copy of the disk, and keeps that if it can be made to fit.
