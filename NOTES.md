@@ -17,6 +17,7 @@
 11. A refresh never changes an original, a file that's up to date, or a file that it didn't need for those I named.
 12. A save that changes even one byte, or the length, is never skipped.
 13. A save that's skipped changes nothing at all.
+14. One refresh never runs a version's recipe twice, whether to remake or rebuild it, and every rebuilt input is checked before it's used.
 
 ## Other rules
 - The disk is in memory, and nothing is saved. One whose used blocks don't fit in memory stops the program.
@@ -57,7 +58,9 @@
 - `refresh` takes its names in turn. For a file that's out of date, it first brings each input's file up to date, in the recipe's order, and then remakes the file from their current versions, with the same command and work.
 - A step stays as it is unless it's out of date. Then it's remade with no name, and belongs where the old one did.
 - Nothing is remade twice in one refresh, so files that shared a step share the new one.
-- Each remaking follows `derive`'s rules for rebuilding inputs, freeing blocks and dropping, so a full disk never refuses it.
+- Each remaking follows `derive`'s rules for freeing blocks and dropping, so a full disk never refuses it. It rebuilds only the inputs that are neither stored nor held.
+- Whatever a refresh still needs and isn't on the disk is held in memory until its last use in that call: an input that it rebuilt, a file that it remade, or one that it dropped. So it never rebuilds what was stored when it began. That memory has no limit, but a long chain holds only a few links, and nothing is held after the call.
+- What's held takes no blocks, counts as emptied when choosing what to drop, and isn't put on the disk if blocks come free later.
 - As in any call, a refresh may empty other files for room, or refill an input that it rebuilds. That doesn't count as changing them.
 - A refresh is refused before anything runs or changes if a name is missing, and names the first such. Otherwise it's refused if a file would have to be brought up to date before itself, and names a file on that circle.
 - If the routine fails or a rebuilt input mismatches, a refresh stops. Files already remade stay so, the others keep their versions, and a new step that nothing uses goes.

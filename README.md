@@ -59,6 +59,8 @@ An export goes on reading as it did when its inputs change, and keeps their old 
 
 Writing, editing or deriving under a name that's in use makes a new version of that file, unless the save is skipped. So does renaming another file over it, so you can save through a temporary name. A file is out of date if one of its inputs is no longer its file's current version, or is itself out of date. An input that belongs to a removed file, or to the same file as what's made from it, is a *step*. It never counts as replaced, and is remade with no name if it's out of date.
 
+One refresh runs no version's recipe twice, even on a full disk. What it still needs and can't keep on the disk, it holds in memory until its last use. That takes no blocks, and nothing is held after the call, so give one call all your names.
+
 If your routine fails or a rebuilt input mismatches, a refresh stops, and what it had remade stays so. There are two limits:
 - **Circles can't be refreshed.** If you derive "render" again from "web", which was made from "render", each would have to be brought up to date before the other. They stay out of date, and a refresh that needs them is refused as `:circle`, before it remakes anything. Removing "web" doesn't help, since it stays as a step. Derive "render" from something else, or remove it.
 - **Exports follow a file that's renamed as a backup.** If you rename "poster" to "poster.bak" and write a new "poster", the exports belong with the backup, and aren't out of date. Write the backup as a copy, and then write over the poster.
@@ -90,7 +92,7 @@ These hold for every disk and block size, whatever bytes your routine returns, a
 - `derive` and `open` never fail for lack of space, and leave their file stored if any dropping could make it fit.
 - Whatever is dropped for room has, at that moment, the most blocks per unit of work, counting each emptied input that it would have to rebuild once. A tie goes to the larger, and then the older.
 - Contents are only dropped while a call is short of blocks, and only if dropping can give it enough, unless you ask by `drop_contents`. `remove` and `rename` drop none. A drop isn't undone if a later, larger one would have been enough by itself.
-- In an `open` or a `derive`, a rebuilt input that finds too few free blocks is held in memory until its last use in that call, and no longer. In a refresh that's only proved of each remaking by itself: on a full disk, an input that 800 exports share can be rebuilt 800 times.
+- In an `open` or a `derive`, a rebuilt input that finds too few free blocks is held in memory until its last use in that call, and no longer.
 
 **Describing a file**
 - `info` takes time for the file's name and its own recipe, and none for what its inputs were made from. That's in Stet's count of steps, where a look-up costs the size of its key.
@@ -110,7 +112,7 @@ The claims are in remake.stet, and on the types of the other modules. terms/ def
 Most of these are compared with a plain model, over generated and long random histories.
 - That a routine which repeats itself rebuilds an export to the very same bytes, running each recipe once.
 - That other bytes get another checksum, whatever CRCs a file carries (tests/checksums.tests).
-- That a refreshed file reads as your routine makes it from today's inputs, the order of remaking, and that nothing is remade twice. tests/refresh_against_model.tests also compares which recipes run, and what's on the disk, with deriving each version by hand.
+- That a refreshed file reads as your routine makes it from today's inputs, the order of remaking, and that nothing is remade twice. tests/refresh_against_model.tests also compares which recipes run, and what's on the disk.
 - That a missing name or a circle is always refused before anything runs, and that a failed refresh keeps what it had remade.
 - That the reports are in order and have no repeats, and an old version's state.
 - That no call panics or hangs. tests/real_sizes.tests and test/large_disk.stet try real block sizes, a disk of 70,000 blocks, and a block that 300 versions share.
@@ -142,5 +144,5 @@ These costs grow with the data:
 - Refilling an input makes the next drop visit what was made from it, which takes 14 ms for 100,000 previews.
 - On a full disk, a rebuild holds its inputs in memory, with no limit. It picks the best of three orders, which isn't always the best there is, and the routine gets all of a recipe's inputs at once.
 - `out_of_date` and `old_versions` visit every version, and the second its blocks too. A refresh visits all that the named files are made from, even if it's up to date, so give it many names in one call.
-- Each remaking costs what `derive` would. So where the new versions don't fit on the disk at all, each link of a chain rebuilds those before it.
+- A refresh holds what it still needs in memory, with no limit. A long chain holds only a few links. But if it remakes 100 renders and then their exports, it holds each render that doesn't fit until its exports are done, so name the exports of one render together.
 - Once as many versions or files have gone as are still kept, one call clears out the record of which file they belonged to. With 500,000 files, that takes 0.1 s in every 500,000 saves through a temporary name.

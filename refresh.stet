@@ -3,13 +3,17 @@ part terms/refresh, proofs/refresh
 
 import ./files { Files }
 import ./freshness { is_superseded, todays }
+import ./scratch { Scratch }
 import ./store as storage { Store }
 import ./versions { Recipe, VersionId, Versions }
 
+// A version to make again, with the id and the inputs that the new one will have.
+type Remaking { id: VersionId, new_id: VersionId, inputs: List<VersionId> }
+
 // What one call has done so far.
 type Progress {
-  // The new version of each one that has been remade.
-  remade: Map<VersionId, VersionId> = Map(),
+  // The new version of each one that has been remade, which only claims can read.
+  remade: ProofOnly<SpecMap<VersionId, VersionId>> = proof_only(SpecMap()),
   names: List<Text> = [],
   // The store counts these new steps as named, which keeps them until their users are made.
   steps: List<VersionId> = [],
@@ -56,13 +60,28 @@ pub fn carry_out<E>(
     storage.call_routine failed _ or storage.check_rebuilt failed _
   }
 
-  var progress = Progress {}
+  var scratch = Scratch.new(), progress = Progress {}
+  remakings = plan_runs(files, store.versions, plan, edit scratch)
   prove start.keeps_up_to_date(start) and progress.has_right_recipes(start.versions, start)
-  for at, id in plan {
+  for at, next in remakings {
     invariant progress.is_sound(Snapshot { files, versions: store.versions }, start)
     invariant every other: VersionId { progress.remade.has(other) == plan[..at].has(other) }
+    invariant every done in remakings[..at] { progress.remade.get(done.id) == done.new_id }
+    invariant store.versions.issued() == start.versions.issued() + at
+    invariant scratch.is_sound(store.versions, [])
+    invariant every i in at..remakings.size {
+      scratch.inputs_for(remakings[i].new_id) == remakings[i].inputs
+    }
 
-    remake(edit files, edit store, edit progress, id, proof_only(start), run) catch failure {
+    remake(
+      edit files,
+      edit store,
+      edit progress,
+      edit scratch,
+      next,
+      proof_only(start),
+      run,
+    ) catch failure {
       release_steps(edit store, progress.steps)
       fail failure
     }
@@ -74,31 +93,57 @@ pub fn carry_out<E>(
   progress.names
 }
 
+// Works out each new version's inputs, and plans in `scratch` all the recipes that will run. Each
+// remaking adds one version, so their ids are known before they're made.
+fn plan_runs(
+  files: Files,
+  versions: Versions,
+  plan: [VersionId],
+  edit scratch: Scratch,
+) -> List<Remaking> {
+  proved require scratch.is_empty()
+  claim scratch.is_sound(versions, []) and result.size == plan.size
+
+  var remakings = List<Remaking>(), new_ids = Map<VersionId, VersionId>()
+  for at, id in plan {
+    inputs = versions.at(id).inputs().map(input => {
+      source = freshness.source_of(files, input, id)
+      new_ids.get(source) else source
+    })
+
+    new_id = versions.upcoming_id(at)
+    scratch.plan(versions, new_id, inputs)
+    new_ids[id] = new_id
+    remakings.push(Remaking { id, new_id, inputs })
+  }
+
+  remakings
+}
+
 // Derives a version again from today's inputs, which are up to date by now.
 fn remake<E>(
   edit files: Files,
   edit store: Store,
   edit progress: Progress,
-  id: VersionId,
+  edit scratch: Scratch,
+  remaking: Remaking,
   start: ProofOnly<Snapshot>,
   run: fn(Str, [List<u8>]) -> List<u8> fails E,
 ) {
   spec before = Snapshot { files: old files, versions: old store.versions }
 
   proved require progress.is_sound(Snapshot { files, versions: store.versions }, start)
-  proved require progress.is_next(start, id)
+  proved require progress.is_next(start, remaking.id)
   claim progress.is_sound(Snapshot { files, versions: store.versions }, start)
-  claim every other: VersionId {
-    progress.remade.has(other) == ((old progress).remade.has(other) or (succeeds and other == id))
-  }
-
   claim if fails {
     storage.call_routine failed _ or storage.check_rebuilt failed _
   }
 
-  recipe = progress.todays_recipe(files, store.versions, id, start)
-  name = files.current_name(id)
-  added = store.add_derived(recipe, if name is none { none } else { id }, run) catch failure {
+  id = remaking.id
+  was = store.versions.derived_at(id).recipe
+  recipe = Recipe { command: was.command, inputs: remaking.inputs, work: was.work }
+  replaced = if files.current_name(id) is none { none } else { id }
+  added = store.add_derived(recipe, replaced, edit scratch, run) catch failure {
     proof progress.stays_sound(Snapshot { files, versions: store.versions }, before, start)
     fail failure
   }
@@ -106,36 +151,6 @@ fn remake<E>(
   prove has_same_command(store.versions, added, start, id)
     and progress.are_inputs_for(start, id, store.versions.inputs_of(added))
   progress.record(edit files, store.versions, id, added, proof_only(before), start)
-}
-
-fn Progress.todays_recipe(
-  self,
-  files: Files,
-  versions: Versions,
-  id: VersionId,
-  start: ProofOnly<Snapshot>,
-) -> Recipe {
-  proved require @is_sound(Snapshot { files, versions }, start) and @is_next(start, id)
-  claim versions.has(id)
-    and start.versions.get(id) is some(:derived(was))
-    and result.command == was.recipe.command
-    and result.work == was.recipe.work
-  claim @are_inputs_for(start, id, result.inputs)
-  claim every input in result.inputs { versions.has(input) }
-
-  recipe = versions.derived_at(id).recipe
-  prove start.versions.inputs_of(id) == recipe.inputs
-  prove every input in recipe.inputs {
-    @newest(todays(files, input, id)) == @newest(todays(start.files, input, id))
-      and versions.has(@newest(todays(files, input, id)))
-  }
-
-  inputs = recipe.inputs.map(input => {
-    source = freshness.source_of(files, input, id)
-    @remade.get(source) else source
-  })
-
-  Recipe { ..recipe, inputs }
 }
 
 // Puts a version that has just been made in the old one's place, as a file's current one or a step.
@@ -162,7 +177,7 @@ fn Progress.record(
     @remade.has(other) == ((old @remade).has(other) or other == id)
   }
 
-  @remade[id] = added
+  @remade = proof_only(@remade.with_entry(id, added))
   if files.current_name(id) is some(name) {
     files.put(name, added, versions)
     @names.push(name)

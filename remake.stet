@@ -11,6 +11,7 @@ import ./files { Files }
 import ./fingerprint
 import ./freshness
 import ./refresh
+import ./scratch { Scratch }
 import ./store { Store }
 import ./versions
 
@@ -204,7 +205,9 @@ pub fn FileSystem.derive<E>(
   }
 
   @check_not_original(name)
-  id = @store.add_derived(recipe, @version(name), run)
+  var scratch = Scratch.new()
+  scratch.plan(@store.versions, @store.versions.upcoming_id(0), recipe.inputs)
+  id = @store.add_derived(recipe, @version(name), edit scratch, run)
   @files.put(name, id, @store.versions)
   id
 }
@@ -243,7 +246,8 @@ pub fn FileSystem.open<E>(
 }
 
 // Brings these files up to date in turn, each after its inputs, and returns the names of the files
-// that it remade, in order. Each is remade as `derive` would, with the same `run`.
+// that it remade, in order. Each is remade as `derive` would, with the same `run`, except that no
+// version's recipe runs twice: whatever the call still needs is held in memory if it isn't stored.
 //
 // It fails with :missing or :circle before anything runs or changes. After any other failure, the
 // files that it had remade stay so.

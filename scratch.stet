@@ -1,30 +1,93 @@
-// Holds the inputs that a rebuild has made but couldn't put on the disk, each until its last use.
-// So a long chain of recipes needs memory for just a link or two.
-import ./versions { VersionId }
+// Plans the recipes that one call will run, and holds what they need that isn't on the disk, each
+// until its last use. So no recipe has to run twice, and a long chain of them needs memory for just
+// a link or two.
+part terms/scratch, proofs/scratch
 
-pub type Scratch { uses_left: Map<VersionId, Int>, pub readonly held: Map<VersionId, List<u8>> }
+import ./blocks { Disk }
+import ./versions { Held, Recipe, VersionId, Versions }
+
+pub type Scratch {
+  uses_left: Map<VersionId, Int> = Map(),
+  pub readonly held: Held = Map(),
+  // The inputs of each version whose recipe is still to run, which only claims can read.
+  runs: ProofOnly<SpecMap<VersionId, List<VersionId>>> = proof_only(SpecMap()),
+}
+  claim every id: VersionId { @uses_of(id) == uses_by(@runs, id) }
   // Nothing is held after its last use.
   claim every id, _ in @held { @uses_of(id) > 0 }
 
-pub fn Scratch.new() -> Scratch { Scratch { uses_left: Map(), held: Map() } }
+pub fn Scratch.new() -> Scratch {
+  claim result.is_empty()
 
-// Notes that a recipe with these inputs is going to run.
-pub fn Scratch.plan_uses(edit self, inputs: [VersionId]) {
-  claim identical(@held, old @held)
-  claim every id: VersionId { @uses_of(id) == (old self).uses_of(id) + inputs.count_of(id) }
+  Scratch {}
+}
 
-  for at, input in inputs {
-    invariant every id: VersionId {
-      @uses_of(id) == (old self).uses_of(id) + inputs[..at].count_of(id)
+// Plans to make a new version from these inputs, which may be new ones that were planned earlier.
+// It also plans to rebuild each emptied version that this needs, unless that's planned already.
+pub fn Scratch.plan(edit self, versions: Versions, id: VersionId, inputs: [VersionId]) {
+  proved require @is_sound(versions, []) and not versions.has_issued(id) and not @is_to_run(id)
+  claim @is_sound(versions, []) and @inputs_for(id) == inputs
+  claim every other: VersionId {
+    other == id or versions.has(other) or @inputs_for(other) == (old self).inputs_for(other)
+  }
+
+  var unplanned = List<VersionId>()
+  @add_run(versions, id, inputs, edit unplanned)
+  while unplanned.pop() is some(next) {
+    invariant @is_sound(versions, unplanned) and @awaits_plans(versions, unplanned)
+    invariant @inputs_for(id) == inputs
+    invariant every other: VersionId {
+      other == id or versions.has(other) or @inputs_for(other) == (old self).inputs_for(other)
     }
 
-    @uses_left.get_or_insert(input, 0) += 1
+    @add_run(versions, next, versions.at(next).inputs(), edit unplanned)
   }
+}
+
+// Counts the uses that one run makes, and lists each emptied input that had none so far.
+fn Scratch.add_run(
+  edit self,
+  versions: Versions,
+  id: VersionId,
+  inputs: [VersionId],
+  edit unplanned: List<VersionId>,
+) {
+  proved require not @is_to_run(id) and unplanned.all_distinct(each => each)
+  proved require every other in unplanned { @uses_of(other) > 0 }
+  claim identical(@held, old @held) and unplanned.all_distinct(each => each)
+  claim every other: VersionId {
+    @inputs_for(other) == (if other == id { inputs } else { (old self).inputs_for(other) })
+      and @uses_of(other) == (old self).uses_of(other) + inputs.count_of(other)
+      and unplanned.has(other)
+        == ((old unplanned).has(other) or (old self).is_first_use(versions, inputs, other))
+  }
+
+  for at, input in inputs {
+    invariant unplanned.all_distinct(each => each)
+    invariant every other: VersionId {
+      (@uses_left.get(other) else 0) == (old self).uses_of(other) + inputs[..at].count_of(other)
+        and unplanned.has(other)
+          == ((old unplanned).has(other) or (old self).is_first_use(versions, inputs[..at], other))
+    }
+
+    edit uses = @uses_left.get_or_insert(input, 0)
+    uses += 1
+    if uses == 1 and versions.has(input) and versions.is_emptied(input) { unplanned.push(input) }
+  }
+
+  @runs = proof_only(@runs.with_entry(id, inputs))
+}
+
+// Returns whether a recipe that's still to run has this version as an input.
+pub fn Scratch.needs(self, id: VersionId) -> Bool {
+  claim result == (@uses_of(id) > 0)
+
+  (@uses_left.get(id) else 0) > 0
 }
 
 pub fn Scratch.hold(edit self, id: VersionId, take bytes: List<u8>) {
   proved require @uses_of(id) > 0
-  claim identical(@uses_left, old @uses_left)
+  claim @has_plan_of(old self)
   claim every other: VersionId {
     @held.get(other) == if other == id { bytes } else { (old @held).get(other) }
   }
@@ -32,22 +95,37 @@ pub fn Scratch.hold(edit self, id: VersionId, take bytes: List<u8>) {
   @held[id] = bytes
 }
 
-// Returns an input's contents, for one of its planned uses.
-pub fn Scratch.use(edit self, id: VersionId) -> List<u8> {
-  proved require @held.has(id)
-  claim (old @held).get(id) == result
-  claim every other: VersionId {
-    @uses_of(other) == (old self).uses_of(other) - Int(other == id)
+// Takes a run off the plan, and returns its inputs' contents, from memory or else from the disk.
+pub fn Scratch.start_run(
+  edit self,
+  id: VersionId,
+  inputs: [VersionId],
+  versions: Versions,
+  disk: Disk,
+) -> List<List<u8>> {
+  proved require @is_sound(versions, []) and @is_next(versions, id, inputs)
+  proved require versions.is_intact_on(disk)
+  claim result.size == inputs.size
+    and every i, input in inputs { versions.may_read_as(input, result[i]) }
+
+  claim @is_sound(versions, [id]) and @has_run(old self, id)
+
+  var given = List<List<u8>>()
+  for at, input in inputs {
+    invariant given.size == at and every i in 0..at { versions.may_read_as(inputs[i], given[i]) }
+    invariant every other: VersionId {
+      (@uses_left.get(other) else 0) == (old self).uses_of(other) - inputs[..at].count_of(other)
+        and @held.get(other)
+          == if (@uses_left.get(other) else 0) > 0 { (old @held).get(other) } else { none }
+    }
+
+    @uses_left[input] -= 1
+    held = if @uses_left[input] == 0 { @held.swap_remove(input) } else { copy @held.get(input) }
+    given.push(held else {
+      disk.read(versions.at(input).contents() else panic("an input is stored unless it's held"))
+    })
   }
 
-  claim @held.get(id) == if @uses_of(id) > 0 { result } else { none }
-  claim every other: VersionId { other == id or @held.get(other) == (old @held).get(other) }
-
-  @uses_left[id] -= 1
-  if @uses_left[id] > 0 { return @held[id] }
-  @held.swap_remove(id) else panic("an input is rebuilt before the recipes that use it")
+  @runs = proof_only(@runs.without(id))
+  given
 }
-
-// The rest is only for claims, and is never compiled.
-
-pub spec fn Scratch.uses_of(self, id: VersionId) -> Int { @uses_left.get(id) else 0 }

@@ -1,16 +1,35 @@
-import ./blocks { Disk }
-import ./versions { Versions }
+import ./fingerprint { Fingerprint }
+import ./versions { Derived }
+
+fn add_emptied(edit versions: Versions, take inputs: List<VersionId>) -> VersionId {
+  recipe = Recipe { command: "", inputs, work: 1 }
+  versions.add(:derived(Derived { recipe, fingerprint: Fingerprint.of("render"), contents: none }))
+}
 
 test "an input is held until its last planned use, and no longer" {
-  var disk = Disk.new(0, 1), versions = Versions.new(), scratch = Scratch.new()
-  id = versions.add(:original(disk.store("")))
-  uses = each(1, 2, 5)
-  scratch.plan_uses(List.filled(uses, id))
+  var versions = Versions.new(), scratch = Scratch.new()
+  id = add_emptied(edit versions, [])
+  (runs, repeats) = (each(1, 2, 5), each(1, 2))
+  inputs = List.filled(repeats, id)
+  for n in 0..runs { scratch.plan(versions, versions.upcoming_id(n), inputs) }
+  _ = scratch.start_run(id, [], versions, Disk.new(0, 1))
   scratch.hold(id, copy "render".bytes)
-  for _ in 0..uses {
+  for n in 0..runs {
     expect scratch.held.has(id)
-    expect scratch.use(id) == "render".bytes
+    given = scratch.start_run(versions.upcoming_id(n), inputs, versions, Disk.new(0, 1))
+    expect given == List.filled(repeats, copy "render".bytes)
   }
 
   expect scratch.held.is_empty()
+}
+
+test "an emptied chain that many runs need is held a link at a time" {
+  var versions = Versions.new(), scratch = Scratch.new(), links = List<VersionId>()
+  for _ in 0..10 { links.push(add_emptied(edit versions, links.last_items(1))) }
+  for n in 0..3 { scratch.plan(versions, versions.upcoming_id(n), links[9..]) }
+  for link in links {
+    _ = scratch.start_run(link, versions.at(link).inputs(), versions, Disk.new(0, 1))
+    scratch.hold(link, copy "render".bytes)
+    expect scratch.held.keys() == [link]
+  }
 }

@@ -54,7 +54,8 @@ pub fn Store.make_room(edit self, needed: Size) {
   claim before Store.drop_contents(store, _) { store.disk.free_blocks() < needed }
 
   check_room(needed, @available_blocks())
-  @drop_until_free(needed)
+  var scratch = Scratch.new()
+  @drop_until_free(needed, edit scratch)
 }
 
 // Returns whether a version is an original with just these bytes.
@@ -104,7 +105,8 @@ pub fn Store.add_original(edit self, bytes: [u8], replaced: VersionId?) -> Versi
     proof @has_room_after_release(old self, id)
   }
 
-  @drop_until_free(needed)
+  var scratch = Scratch.new()
+  @drop_until_free(needed, edit scratch)
   spec earlier = @versions
   added = @versions.add(:original(@disk.store(bytes)))
   proof @queue.stays_low(@versions, @queue, earlier)
@@ -185,14 +187,22 @@ fn hand_over(edit versions: Versions, edit disk: Disk, id: VersionId) -> Content
 }
 
 // Runs a recipe and adds what it makes, in place of the version that had its name, if there was
-// one.
+// one. It has to be planned in `scratch`, which holds on to whatever later recipes need.
 pub fn Store.add_derived<E>(
   edit self,
   take recipe: Recipe,
   replaced: VersionId?,
+  edit scratch: Scratch,
   run: fn(Str, [List<u8>]) -> List<u8> fails E,
 ) -> VersionId {
   proved require if replaced is some(old_id) { @versions.named(old_id) is not none }
+  proved require scratch.is_sound(@versions, []) and scratch.is_to_make(@versions, recipe.inputs)
+  claim if succeeds {
+    scratch.is_sound(@versions, [])
+      and scratch.keeps_later_runs(old scratch, @versions)
+      and @versions.has_issued_just(old @versions, result)
+  }
+
   claim if succeeds {
     @versions.named(result) is some(:derived(made)) and made.recipe == old recipe
   }
@@ -227,7 +237,7 @@ pub fn Store.add_derived<E>(
     if not @versions.has(input) { fail Error.unknown_input(input) }
   }
 
-  bytes = @run_recipe(recipe, run)
+  bytes = @run_recipe(@versions.upcoming_id(0), recipe, edit scratch, run)
 
   spec earlier = @versions
 
@@ -240,13 +250,14 @@ pub fn Store.add_derived<E>(
 
   proof @queue.stays_low(@versions, @queue, earlier)
   if replaced is some(old_id) { @release(old_id) }
-  @keep_if_possible(id, bytes)
+  @keep_if_possible(id, bytes, edit scratch)
+  if @versions.is_emptied(id) and scratch.needs(id) { scratch.hold(id, bytes) }
   id
 }
 
 // Records that a version has lost its name, and frees the blocks that are no longer needed.
 pub fn Store.release(edit self, id: VersionId) {
-  claim @versions.has_issued(id)
+  claim @versions.has_issued(id) and @versions.issued() == (old @versions).issued()
   claim every other: VersionId {
     @versions.is_named(other) == (other != id and (old @versions).is_named(other))
   }
@@ -306,9 +317,11 @@ pub fn Store.open<E>(
   if @versions.at(id).contents() is some(contents) { return @disk.read(contents) }
 
   recipe = copy @versions.derived_at(id).recipe
-  bytes = @run_recipe(recipe, run)
+  var scratch = Scratch.new()
+  scratch.plan(@versions, @versions.upcoming_id(0), recipe.inputs)
+  bytes = @run_recipe(@versions.upcoming_id(0), recipe, edit scratch, run)
   check_rebuilt(@versions, id, bytes)
-  @keep_if_possible(id, bytes)
+  @keep_if_possible(id, bytes, edit scratch)
   bytes
 }
 
@@ -330,8 +343,10 @@ pub fn Store.drop_contents(edit self, id: VersionId) {
   proof @queue.stays_low(@versions, old @queue, old @versions)
 }
 
-fn Store.drop_until_free(edit self, needed: Size) {
+// If it drops something that the call still needs, `scratch` holds that from then on.
+fn Store.drop_until_free(edit self, needed: Size, edit scratch: Scratch) {
   proved require needed <= @disk.free_blocks() + @queue.blocks
+  claim scratch.follows_drops(@versions, old scratch, old @versions)
   claim @versions.keeps_files(old @versions)
   claim @disk.free_blocks() >= needed and @available_blocks() == (old self).available_blocks()
   claim @versions.only_empties(old @versions)
@@ -344,10 +359,15 @@ fn Store.drop_until_free(edit self, needed: Size) {
   var cache = WorkCache.new()
   while @disk.free_blocks() < needed {
     invariant cache.is_right_for(@versions)
+    invariant scratch.follows_drops(@versions, old scratch, old @versions)
     invariant @versions.keeps_files(old @versions) and @versions.only_empties(old @versions)
     invariant every block: u32 { @disk.holders_of(block) <= (old @disk).holders_of(block) }
 
     id = @queue.best(@versions, edit cache) else panic("the caller checked that there's room")
+    if scratch.needs(id) and @versions.at(id).contents() is some(contents) {
+      scratch.hold(id, @disk.read(contents))
+    }
+
     cache.note_drop(@versions, id)
     spec earlier = @versions
     @drop_contents(id)
@@ -355,16 +375,29 @@ fn Store.drop_until_free(edit self, needed: Size) {
   }
 }
 
-// Runs a recipe, after rebuilding and checking each of the inputs that needs it, once.
+// Runs the recipe that's planned for a new version, after rebuilding and checking each of the
+// inputs that needs it.
 fn Store.run_recipe<E>(
   edit self,
+  id: VersionId,
   recipe: Recipe,
+  edit scratch: Scratch,
   run: fn(Str, [List<u8>]) -> List<u8> fails E,
 ) -> List<u8> {
+  proved require scratch.is_sound(@versions, []) and scratch.inputs_for(id) == recipe.inputs
+  proved require not @versions.has(id) and every input in recipe.inputs { @versions.has(input) }
+  claim if succeeds {
+    scratch.is_sound(@versions, []) and not scratch.is_to_run(id) and every other: VersionId {
+      other == id
+        or @versions.has(other)
+        or scratch.inputs_for(other) == (old scratch).inputs_for(other)
+    }
+  }
+
   claim @versions.keeps_files(old @versions)
-  claim every id: VersionId {
-    @versions.get(id) == (old @versions).get(id)
-      or any input in recipe.inputs { id.is_at_most(input) }
+  claim every other: VersionId {
+    @versions.get(other) == (old @versions).get(other)
+      or any input in recipe.inputs { other.is_at_most(input) }
   }
 
   claim before call_routine(command, given) {
@@ -381,52 +414,28 @@ fn Store.run_recipe<E>(
 
   claim if fails { call_routine failed _ or check_rebuilt failed _ }
 
-  emptied = @versions.rebuild_plan(recipe)
-  spec planned = @versions
-
-  var scratch = Scratch.new()
-  scratch.plan_uses(recipe.inputs)
-  for at, id in emptied {
-    invariant scratch.held.is_empty()
-    invariant every input: VersionId {
-      scratch.uses_of(input) == planned.uses_by(recipe, emptied[..at], input)
-    }
-
-    scratch.plan_uses(@versions.at(id).inputs())
+  rebuilds = @versions.rebuild_plan(recipe, scratch.held)
+  prove every rebuild in rebuilds { scratch.is_to_run(rebuild) } by {
+    scratch.has_planned(@versions, id, recipe, rebuilds, rebuild)
   }
 
-  for at, id in emptied {
-    invariant @versions.keeps_files(old @versions)
-    invariant @holds_right_bytes(scratch)
+  for at, rebuild in rebuilds {
+    invariant @versions.keeps_files(old @versions) and scratch.is_sound(@versions, [])
     invariant every other: VersionId {
-      @versions.get(other) == planned.get(other) or emptied[..at].has(other)
-    }
-
-    // An input that isn't on the disk is held from when it's rebuilt until its last use.
-    invariant every input: VersionId {
-      if @versions.dropped_fingerprint(input) is not none {
-        scratch.uses_of(input) == planned.uses_by(recipe, emptied[at..], input)
-          and scratch.held.has(input) == (emptied[..at].has(input) and scratch.uses_of(input) > 0)
+      if rebuilds[..at].has(other) {
+        not scratch.is_to_run(other)
+      } else {
+        @versions.get(other) == (old @versions).get(other)
+          and scratch.inputs_for(other) == (old scratch).inputs_for(other)
       }
     }
 
-    proof planned.plan_is_in_order(recipe, emptied, at)
-    proof @versions.had_this_recipe(planned, id)
-    prove @versions.get(id) == planned.get(id) and @versions.inputs_of(id) == planned.inputs_of(id)
-    prove emptied[at] == id and not emptied[..at].has(id)
-
-    // Each emptied input was rebuilt earlier, and is still held, since this use is yet to come.
-    prove every input in planned.inputs_of(id) {
-      if @versions.dropped_fingerprint(input) is not none {
-        emptied[..at].has(input)
-          and scratch.uses_of(input) >= planned.inputs_of(id).count_of(input) > 0
-      }
-    }
-
-    @rebuild_input(id, edit scratch, run)
+    proof @versions.had_this_recipe(old @versions, rebuild)
+    prove rebuilds[at] == rebuild and not rebuilds[..at].has(rebuild)
+    @rebuild_input(rebuild, edit scratch, run)
   }
 
-  call_routine(recipe.command, @read_inputs(recipe, edit scratch), run)
+  @run_planned(id, recipe, edit scratch, run)
 }
 
 // Rebuilds and checks an input, and puts it on the disk if there's room, or else in `scratch`.
@@ -436,9 +445,8 @@ fn Store.rebuild_input<E>(
   edit scratch: Scratch,
   run: fn(Str, [List<u8>]) -> List<u8> fails E,
 ) {
-  proved require @versions.dropped_fingerprint(id) is not none and @holds_right_bytes(scratch)
-  proved require @has_at_hand(scratch, @versions.inputs_of(id))
-  proved require scratch.uses_of(id) > 0 and not scratch.held.has(id)
+  proved require @versions.has(id) and scratch.is_sound(@versions, [])
+  proved require scratch.is_next(@versions, id, @versions.inputs_of(id))
   claim @versions.keeps_files(old @versions)
   claim every other: VersionId {
     other == id or @versions.get(other) == (old @versions).get(other)
@@ -446,63 +454,46 @@ fn Store.rebuild_input<E>(
 
   claim before call_routine(command, given) { (old @versions).is_recipe_of(id, command, given) }
   claim if fails { call_routine failed _ or check_rebuilt failed _ }
-  claim if succeeds { @holds_right_bytes(scratch) }
   claim if succeeds {
-    every input: VersionId {
-      if @versions.dropped_fingerprint(input) is not none {
-        scratch.uses_of(input)
-            == (old scratch).uses_of(input) - (old @versions).inputs_of(id).count_of(input)
-          and scratch.held.has(input)
-            == ((input == id or (old scratch).held.has(input)) and scratch.uses_of(input) > 0)
-      }
-    }
+    scratch.is_sound(@versions, []) and scratch.has_run(old scratch, id)
   }
 
-  derived = @versions.derived_at(id)
-  prove derived.recipe.inputs == @versions.inputs_of(id) and not derived.recipe.inputs.has(id)
-  bytes = call_routine(derived.recipe.command, @read_inputs(derived.recipe, edit scratch), run)
+  bytes = @run_planned(id, @versions.derived_at(id).recipe, edit scratch, run)
   check_rebuilt(@versions, id, bytes)
 
-  // Nothing may be dropped here, since a later recipe may be counting on it.
+  // An input only gets blocks that are free.
   fits = @disk.blocks_for(bytes.size) <= @disk.free_blocks()
   if fits { @fill(id, bytes) } else { scratch.hold(id, bytes) }
 }
 
-fn Store.read_inputs(self, recipe: Recipe, edit scratch: Scratch) -> List<List<u8>> {
-  proved require @holds_right_bytes(scratch) and @has_at_hand(scratch, recipe.inputs)
-  claim @holds_right_bytes(scratch)
-  claim @versions.are_inputs_of(recipe, result)
-  claim @has_used(scratch, old scratch, recipe.inputs)
+// Every recipe is run here, which takes it off the call's plan.
+fn Store.run_planned<E>(
+  self,
+  id: VersionId,
+  recipe: Recipe,
+  edit scratch: Scratch,
+  run: fn(Str, [List<u8>]) -> List<u8> fails E,
+) -> List<u8> {
+  proved require scratch.is_sound(@versions, []) and scratch.is_next(@versions, id, recipe.inputs)
+  claim call_routine.calls.size == 1
 
-  spec var done = 0
-  recipe.inputs.map(id => {
-    invariant 0 <= done <= recipe.inputs.size
-      and @has_used(scratch, old scratch, recipe.inputs[..done])
-
-    prove id == recipe.inputs[done]
-    prove every other: VersionId {
-      recipe.inputs[..done + 1].count_of(other)
-        == recipe.inputs[..done].count_of(other) + Int(other == id)
-    }
-
-    spec done += 1
-    if @versions.at(id).contents() is some(contents) {
-      @disk.read(contents)
-    } else {
-      scratch.use(id)
-    }
-  })
+  call_routine(recipe.command, scratch.start_run(id, recipe.inputs, @versions, @disk), run)
 }
 
 // Puts an emptied version's contents on the disk, dropping others for it if that would make room.
-fn Store.keep_if_possible(edit self, id: VersionId, bytes: [u8]) {
+fn Store.keep_if_possible(edit self, id: VersionId, bytes: [u8], edit scratch: Scratch) {
   proved require @versions.dropped_fingerprint(id) is some(recorded) and recorded.matches(bytes)
+  claim scratch.has_plan_of(old scratch)
+  claim if (old scratch).is_sound(old @versions, [id]) and not scratch.is_to_run(id) {
+    scratch.is_sound(@versions, [id])
+  }
+
   claim @versions.keeps_files(old @versions) and @is_stored_if_it_fits(id)
   claim before Store.drop_contents(now, _) { now.needs_drop_for(bytes.size) }
 
   needed = @disk.blocks_for(bytes.size)
   if needed > @available_blocks() { return }
-  @drop_until_free(needed)
+  @drop_until_free(needed, edit scratch)
   @fill(id, bytes)
 }
 

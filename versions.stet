@@ -32,6 +32,9 @@ pub data Derived { recipe: Recipe, fingerprint: Fingerprint, contents: Contents?
 
 pub type Version = original(Contents) | derived(Derived)
 
+// Contents that a call has in memory, and not on the disk.
+pub type Held = Map<VersionId, List<u8>>
+
 pub fn Version.inputs(self) -> [VersionId] {
   match self {
     :original(_) => []
@@ -80,6 +83,13 @@ pub fn Versions.new() -> Versions {
 pub fn Versions.has(self, id: VersionId) -> Bool { @nodes.has(id) }
 
 pub fn Versions.count(self) -> Size { @nodes.size }
+
+// Returns the id that a new version will get, if that many others are added before it.
+pub fn Versions.upcoming_id(self, others: Size) -> VersionId {
+  claim result.order() == @issued() + others
+
+  VersionId { number: @next_number + others }
+}
 
 // Returns all the versions, oldest first. So each comes after its inputs.
 pub fn Versions.ids(self) -> List<VersionId> {
@@ -135,15 +145,18 @@ pub fn Versions.only_emptied_input(self, id: VersionId) -> VersionId? {
 }
 
 // Returns the versions that have to be rebuilt before a recipe can run: its emptied inputs, their
-// emptied inputs, and so on.
-pub fn Versions.emptied_inputs(self, recipe: Recipe) -> List<VersionId> {
+// emptied inputs, and so on, stopping at any that are held.
+pub fn Versions.emptied_inputs(self, recipe: Recipe, held: Held = Map()) -> List<VersionId> {
   claim result.all_distinct(id => id)
   claim every id in result {
     @dropped_fingerprint(id) is not none and any input in recipe.inputs { id.is_at_most(input) }
   }
 
-  claim every id: VersionId { result.has(id) == @would_run_for(recipe.inputs, id) }
-  claim @is_plan_for(recipe, result)
+  claim if held.is_empty() {
+    every id: VersionId { result.has(id) == @would_run_for(recipe.inputs, id) }
+  }
+
+  claim @is_plan_for(recipe, held, result)
 
   var found = Set<VersionId>(), done = 0, inputs = recipe.inputs[..]
   loop {
@@ -153,33 +166,33 @@ pub fn Versions.emptied_inputs(self, recipe: Recipe) -> List<VersionId> {
     }
 
     invariant inputs == if done == 0 { recipe.inputs } else { @inputs_of(found.keys()[done - 1]) }
-    invariant every id in found { @would_run_for(recipe.inputs, id) }
+    invariant every id in found { @would_run_for(recipe.inputs, id) and not held.has(id) }
     invariant every id in inputs {
       @dropped_fingerprint(id) is none or @would_run_for(recipe.inputs, id)
     }
 
-    invariant done == 0 or @has_emptied_inputs(found.keys(), recipe.inputs)
+    invariant done == 0 or @has_absent_inputs(found.keys(), held, recipe.inputs)
     invariant every i in 0..done - 1 {
-      @has_emptied_inputs(found.keys(), @inputs_of(found.keys()[i]))
+      @has_absent_inputs(found.keys(), held, @inputs_of(found.keys()[i]))
     }
 
     spec so_far = found.keys()
     for at, input in inputs {
       invariant so_far.is_prefix_of(found.keys())
       invariant every id in found { so_far.has(id) or inputs.has(id) }
-      invariant every id in found { @would_run_for(recipe.inputs, id) }
-      invariant @has_emptied_inputs(found.keys(), inputs[..at])
+      invariant every id in found { @would_run_for(recipe.inputs, id) and not held.has(id) }
+      invariant @has_absent_inputs(found.keys(), held, inputs[..at])
 
-      if @is_emptied(input) { found.add(input) }
+      if @is_emptied(input) and not held.has(input) { found.add(input) }
     }
 
     if done == found.size {
       prove every id in found {
         every other: VersionId {
-          if @would_run(id, other, []) { found.has(other) }
+          if held.is_empty() and @would_run(id, other, []) { found.has(other) }
         }
       } by {
-        @has_all_that_would_run(found.keys(), id)
+        if held.is_empty() { @has_all_that_would_run(found.keys(), id) }
       }
 
       return found.into_list()
@@ -202,14 +215,14 @@ pub fn Versions.emptied_inputs(self, recipe: Recipe) -> List<VersionId> {
 }
 
 // Returns the same versions, in the order to rebuild them.
-pub fn Versions.rebuild_plan(self, recipe: Recipe) -> List<VersionId> {
-  claim @is_plan_for(recipe, result) and @has_inputs_first(result)
+pub fn Versions.rebuild_plan(self, recipe: Recipe, held: Held) -> List<VersionId> {
+  claim @is_plan_for(recipe, held, result) and @has_inputs_first(held, result)
   claim every id in result {
     any input in recipe.inputs { id.is_at_most(input) }
   }
 
   // An input is older than what's made from it, so sorting puts it first.
-  emptied = @emptied_inputs(recipe).sorted()
+  emptied = @emptied_inputs(recipe, held).sorted()
   if emptied.size <= 1 { return emptied }
   jobs = emptied.map(id => {
     derived = @derived_at(id)
@@ -307,6 +320,7 @@ pub fn Versions.swap_contents(edit self, id: VersionId, take contents: Contents?
 pub fn Versions.add(edit self, take version: Version) -> VersionId {
   proved require every input in version.inputs() { @has(input) }
   claim if (old self).has_no_leftovers() { @has_no_leftovers() }
+  claim @has_issued_just(old self, result)
   claim not (old self).has_issued(result) and @get(result) == version and @is_named(result)
   claim every other: VersionId {
     other == result
@@ -343,7 +357,7 @@ pub fn Versions.add(edit self, take version: Version) -> VersionId {
 // Records that a version has lost its name. Removes and returns every version that's no longer
 // needed, which is none of them if a recipe still has this one as an input.
 pub fn Versions.release(edit self, id: VersionId) -> List<(VersionId, Version)> {
-  claim @has_issued(id)
+  claim @has_issued(id) and @issued() == (old self).issued()
   claim every other: VersionId {
     @is_named(other) == (other != id and (old self).is_named(other))
   }

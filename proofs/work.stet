@@ -258,20 +258,3 @@ pub spec fn Versions.reaches_out_from(self, start: [VersionId], reached: [Versio
     }
   }
 }
-
-// Each version in a plan comes after its emptied inputs, and before something that uses it.
-pub proof fn Versions.plan_is_in_order(self, recipe: Recipe, plan: [VersionId], at: Int) {
-  require @is_plan_for(recipe, plan), 0 <= at < plan.size
-  require @has_inputs_first(plan)
-  claim not plan[..at].has(plan[at])
-  claim @uses_by(recipe, plan[at + 1..], plan[at]) > 0
-  claim every input in @inputs_of(plan[at]) {
-    @dropped_fingerprint(input) is none or plan[..at].has(input)
-  }
-
-  claim every input: VersionId {
-    @uses_by(recipe, plan[at..], input)
-        == @uses_by(recipe, plan[at + 1..], input) + @inputs_of(plan[at]).count_of(input)
-      and @uses_by(recipe, plan[at + 1..], input) >= 0
-  }
-}

@@ -40,25 +40,3 @@ pub spec fn Store.is_stored_if_it_fits(self, id: VersionId) -> Bool {
   recorded = @versions.dropped_fingerprint(id) else return true
   recorded.size.ceil_div(@disk.block_size) > @disk.free_blocks() + @queue.blocks
 }
-
-spec fn Store.holds_right_bytes(self, scratch: Scratch) -> Bool {
-  every id, bytes in scratch.held { @versions.may_read_as(id, bytes) }
-}
-
-// Each of these inputs is on the disk, or is held for as many uses as it has here.
-spec fn Store.has_at_hand(self, scratch: Scratch, inputs: [VersionId]) -> Bool {
-  every id in inputs {
-    @versions.dropped_fingerprint(id) is none
-      or (scratch.held.has(id) and scratch.uses_of(id) >= inputs.count_of(id))
-  }
-}
-
-// Each of these inputs that's emptied has had one use, and what has none left is no longer held.
-spec fn Store.has_used(self, scratch: Scratch, before: Scratch, inputs: [VersionId]) -> Bool {
-  every id: VersionId {
-    scratch.uses_of(id)
-        == before.uses_of(id)
-          - (if @versions.dropped_fingerprint(id) is none { 0 } else { inputs.count_of(id) })
-      and scratch.held.get(id) == if scratch.uses_of(id) > 0 { before.held.get(id) } else { none }
-  }
-}

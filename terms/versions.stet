@@ -7,6 +7,9 @@ pub spec fn Versions.get(self, id: VersionId) -> Version? { (try @nodes.get(id))
 
 pub spec fn Versions.has_issued(self, id: VersionId) -> Bool { id.number < @next_number }
 
+// The number of ids that have been given out.
+pub spec fn Versions.issued(self) -> Int { @next_number }
+
 pub spec fn Versions.is_named(self, id: VersionId) -> Bool {
   @nodes.get(id) is some(node) and node.is_named
 }
@@ -150,6 +153,10 @@ pub spec fn Versions.replaces(
     and every id: VersionId {
       id == added or @is_named(id) == (id != replaced and before.is_named(id))
     }
+}
+
+pub spec fn Versions.has_issued_just(self, before: Versions, added: VersionId) -> Bool {
+  added.number == before.next_number and @next_number == before.next_number + 1
 }
 
 pub spec fn Versions.adds_only(self, before: Versions, added: VersionId) -> Bool {
@@ -296,25 +303,34 @@ pub spec fn Versions.would_run_for(self, inputs: [VersionId], other: VersionId) 
   }
 }
 
-// The list has the emptied inputs of the recipe and of its own members, and nothing else.
-pub spec fn Versions.is_plan_for(self, recipe: Recipe, plan: [VersionId]) -> Bool {
+// The version's contents are neither on the disk nor in memory.
+pub spec fn Versions.is_absent(self, id: VersionId, held: Held) -> Bool {
+  @dropped_fingerprint(id) is not none and not held.has(id)
+}
+
+spec fn Versions.has_absent_inputs(
+  self,
+  found: [VersionId],
+  held: Held,
+  inputs: [VersionId],
+) -> Bool {
+  every input in inputs { not @is_absent(input, held) or found.has(input) }
+}
+
+// The list has the absent inputs of the recipe and of its own members, and nothing else.
+pub spec fn Versions.is_plan_for(self, recipe: Recipe, held: Held, plan: [VersionId]) -> Bool {
   every id: VersionId {
     plan.has(id)
-      == (@dropped_fingerprint(id) is not none
+      == (@is_absent(id, held)
         and (recipe.inputs.has(id) or any user in plan { @inputs_of(user).has(id) }))
   }
 }
 
-// No version is in the list twice, and each comes after its emptied inputs.
-pub spec fn Versions.has_inputs_first(self, plan: [VersionId]) -> Bool {
+// No version is in the list twice, and each comes after its absent inputs.
+pub spec fn Versions.has_inputs_first(self, held: Held, plan: [VersionId]) -> Bool {
   plan.all_distinct(id => id) and every at, id in plan {
-    every input in @inputs_of(id) { @dropped_fingerprint(input) is none or plan[..at].has(input) }
+    every input in @inputs_of(id) { not @is_absent(input, held) or plan[..at].has(input) }
   }
-}
-
-// How many times the recipe and those of these versions name an input.
-pub spec fn Versions.uses_by(self, recipe: Recipe, users: [VersionId], input: VersionId) -> Int {
-  recipe.inputs.count_of(input) + users.sum(user => @inputs_of(user).count_of(input))
 }
 
 // ---- Work, and the order of dropping
