@@ -43,3 +43,43 @@ test "describing a tile takes no time for its mosaic's thumbnails" {
 test "describing a link takes no time for those before it" {
   expect total_size(chain_on_a_full_disk()) == 799_992
 }
+
+// Refreshes files, and returns how many recipes ran.
+fn count_runs(edit files: FileSystem, names: [Text]) -> Int {
+  var runs = 0
+  files.refresh(names, (command, inputs) => {
+    runs += 1
+    one_block(command, inputs)
+  })
+
+  runs
+}
+
+test "a refresh that drops tiles doesn't visit their mosaic's thumbnails for each one" {
+  var files = tiles_of_a_mosaic()
+  logo = files.write("logo", "LLLL")
+  exports = numbered("export", many)
+  for name in exports {
+    files.derive(name, recipe("", [logo], work: 1_000_000), one_block)
+    files.drop_contents(name)
+  }
+
+  files.write("logo", "MMMM")
+  write_blocks(edit files, "scan", 40_002)
+  expect files.free_blocks() == 0
+
+  expect count_runs(edit files, exports) == many
+  expect files.list().filter(name => files.info(name)?.state == :stored)
+    == exports.sorted() + ["tile 39999"]
+  expect files.free_blocks() == 0 and files.available_blocks() == 40_001
+}
+
+test "a refresh that drops each link of a chain doesn't visit all those before it" {
+  var files = chain_on_a_full_disk()
+  files.write("photo", "BBBB")
+  expect files.available_blocks() == 2
+
+  expect count_runs(edit files, ["link 99999"]) == 100_000
+  expect files.out_of_date().is_empty() and files.old_versions().is_empty()
+  expect files.available_blocks() == 3
+}
