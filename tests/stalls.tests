@@ -1,6 +1,7 @@
 // Describing files and refreshing them mustn't take time for every pair of files. These tests are
 // large enough that code which did would reach a test's limit.
-import remake { FileSystem }
+import random
+import remake { FileSystem, VersionId }
 import ./helpers { add_chain, numbered, one_block, recipe, write_blocks }
 
 const many = 40_000
@@ -82,4 +83,92 @@ test "a refresh that drops each link of a chain doesn't visit all those before i
   expect count_runs(edit files, ["link 99999"]) == 100_000
   expect files.out_of_date().is_empty() and files.old_versions().is_empty()
   expect files.available_blocks() == 3
+}
+
+// What the tiles are made from.
+type Base = chain | mosaic | two_mosaics
+
+// Returns the names of the tiles, which have two blocks each. All that's behind them is emptied.
+fn add_tiles(edit files: FileSystem, base: Base) -> List<Text> {
+  var behind = numbered("part", many), inputs = List<VersionId>()
+  if base == :chain {
+    inputs.push(add_chain(edit files, files.write("photo", ""), behind))
+  } else {
+    parts = behind.map(name => files.derive(name, recipe("", []), one_block))
+    for name in numbered("mosaic", if base == :mosaic { 1 } else { 2 }) {
+      inputs.push(files.derive(name, recipe("", parts), one_block))
+      behind.push(name)
+    }
+  }
+
+  tiles = numbered("tile", many)
+  for name in tiles { files.derive(name, recipe("", inputs), two_blocks) }
+  for name in behind { files.drop_contents(name) }
+  tiles
+}
+
+fn two_blocks(_command: Str, _inputs: [List<u8>]) -> List<u8> { List.filled(8, u8(0)) }
+
+// A command is the number of blocks to make, or else says to make as many as the last input has.
+fn sized(command: Str, inputs: [List<u8>]) -> List<u8> {
+  size = command.to_int().map(blocks => 4 * blocks) else inputs[inputs.size - 1].size
+  List.filled(size, u8(0))
+}
+
+// What each remaking does, between one drop of a tile and the next, to files that have been
+// weighed.
+type Upset = releases_one | refills_one | drops_an_input
+
+// Adds an export that grows with the logo. It's weighed before any tile, and is dropped after them.
+fn add_export(edit files: FileSystem, name: Str, upset: Upset, costly: VersionId, logo: VersionId) {
+  step = "step of {name}"
+  var inputs: List<VersionId> = [costly]
+  match upset {
+    :releases_one => inputs.push(files.derive(step, recipe("3", [logo]), sized))
+    :refills_one => inputs.push(files.derive(step, recipe("1", [], work: 1_000_000), sized))
+    :drops_an_input => {
+      source = files.derive("source of {name}", recipe("1", [logo], work: 10), sized)
+      inputs.push(files.derive(step, recipe("3", [source], work: 0), sized))
+    }
+  }
+
+  files.derive(name, recipe("as the logo", inputs + [logo]), sized)
+  files.drop_contents(step)
+}
+
+test "whatever else a refresh does between drops, it doesn't take time for each pair of files" {
+  var files = FileSystem.new(8 * many, 4)
+  tiles = add_tiles(edit files, each(Base.all))
+  costly = files.derive("costly", recipe("10", [], work: 1_000_000), sized)
+  logo = files.write("logo", "LLLL")
+  exports = numbered("export", many / 2)
+  upset = each(Upset.all)
+  for name in exports { add_export(edit files, name, upset, costly, logo) }
+  files.drop_contents("costly")
+  write_blocks(edit files, "logo", 4)
+  write_blocks(edit files, "scan", files.free_blocks())
+
+  files.refresh(exports, sized)
+  expect exports.all(name => files.info(name)?.state == :stored)
+  expect tiles.count(name => files.info(name)?.state == :emptied) >= many / 8
+}
+
+test "a long chain is refreshed in good time, whatever branches off it and however little fits" {
+  var files = FileSystem.new(3 * many + 2, 4), rng = random.new(1)
+  var last = files.write("photo", "AAAA"), names = List<Text>()
+  depth = each(0, 1, 2)
+  most_work = each(1, 1000)
+  for n in 0..many {
+    var input = last
+    for level in 0..=depth {
+      names.push("{n} {level}")
+      work = u32(1 + rng.below(most_work))
+      input = files.derive("{n} {level}", recipe("", [input], work), one_block)
+      if level == 0 { last = input }
+    }
+  }
+
+  files.write("photo", "BBBB")
+  write_blocks(edit files, "scan", files.available_blocks() - each(1, 3, 50))
+  expect count_runs(edit files, names) == names.size
 }
