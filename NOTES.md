@@ -40,7 +40,7 @@
 - The caller states each recipe's work, in a unit of their choice.
 - Dropping goes by the ratio of blocks to work, one file at a time, until there's room. No drop is undone, even if a later one would have been enough by itself.
 - The work that counts is a file's own and that of its emptied inputs, once each. What a drop adds to the work of files that are already emptied doesn't count.
-- Where many files have the same emptied inputs, choosing what to drop takes time in proportion to the number of files. README.md gives the limits.
+- Where many files have the same emptied inputs, choosing what to drop takes time in proportion to the number of files, over a whole refresh as in one write. README.md gives the limits.
 - In a tie for dropping, the file with more blocks goes first, and then the older. A recipe with no work goes before all others, and a file with no blocks is never chosen.
 - A file that has just been derived or rebuilt is put on the disk, and others are dropped for it, even ones that cost more to remake. If that can't make room, nothing is dropped and it stays emptied, so `derive` and `open` never fail for lack of space.
 - An input that's rebuilt along the way is kept only if there are free blocks for it, and then stays even if the call fails. Otherwise it's held in memory until its last use in that call.

@@ -117,7 +117,7 @@ Most of these are compared with a plain model, over generated and long random hi
 - That the reports are in order and have no repeats, and an old version's state.
 - That no call panics or hangs. tests/real_sizes.tests and test/large_disk.stet try real block sizes, a disk of 70,000 blocks, and a block that 300 versions share.
 - Which rebuilt inputs stay on the disk.
-- How long it takes to choose what to drop. tests/scale.tests puts 40,000 files behind the same emptied inputs.
+- How long it takes to choose what to drop. tests/scale.tests puts 40,000 files behind the same emptied inputs, and tests/stalls.tests drops such files in a refresh.
 - That a skipped edit takes no time for the rest of its file. tests/skipping.tests edits each block of 64 MiB.
 - How long the reports, a refresh and a rename take. tests/refresh_scale.tests has chains of 100,000 files, and a file with as many versions.
 - How much a rebuild holds in memory at once. On a full disk, tests/memory.tests has a batch rebuilt one photo at a time, in whatever order its files were made.
@@ -138,10 +138,10 @@ These costs grow with the data:
 - A write of the same length as the original, or an edit inside it, first compares its bytes with the file's, up to the first block that differs.
 - The first edit after a recipe names a file copies its list of blocks.
 - `rebuild_work` visits all the emptied inputs behind its file, afresh in each call. That takes 2 ms behind 40,000 of them, so asking it of 40,000 such files takes over a minute. `info` visits none.
-- Weighing a file for dropping visits its emptied inputs, which takes 0.3 ms behind a chain of 10,000. Within a call, files with the same emptied inputs share that visit, in any order, with repeats, and whatever stored inputs they have besides. Behind a mosaic of 8,000 emptied thumbnails and an emptied watermark, dropping one of 8,000 tiles takes 3 ms.
+- Weighing a file for dropping visits its emptied inputs, which takes 0.3 ms behind a chain of 10,000. Within a call, even a whole refresh, files with the same emptied inputs share that visit, in any order, with repeats, and whatever stored inputs they have besides. Behind a mosaic of 8,000 emptied thumbnails and an emptied watermark, dropping one of 8,000 tiles takes 3 ms.
 - Files with two or more emptied inputs are weighed one by one if those inputs differ. That same drop takes 3 s if each tile has an emptied watermark of its own, and twice the files take four times as long.
-- Dropping an input of an emptied file that the call has already visited makes it start its visits again.
-- Refilling an input makes the next drop visit what was made from it, which takes 14 ms for 100,000 previews.
+- Dropping an input of an emptied file that the call has already visited makes it visit that file again, and the emptied ones made from it, if it has more to weigh behind them.
+- Refilling an input makes the next drop visit what was made from it, which takes 14 ms for 100,000 previews. That adds up if refills and drops take turns, in a refresh or from call to call.
 - On a full disk, a rebuild holds its inputs in memory, with no limit. It picks the best of three orders, which isn't always the best there is, and the routine gets all of a recipe's inputs at once.
 - `out_of_date` and `old_versions` visit every version, and the second its blocks too. A refresh visits all that the named files are made from, even if it's up to date, so give it many names in one call.
 - A refresh holds what it still needs in memory, with no limit. A long chain holds only a few links. But if it remakes 100 renders and then their exports, it holds each render that doesn't fit until its exports are done, so name the exports of one render together.

@@ -68,7 +68,7 @@ pub fn carry_out<E>(
     invariant every other: VersionId { progress.remade.has(other) == plan[..at].has(other) }
     invariant every done in remakings[..at] { progress.remade.get(done.id) == done.new_id }
     invariant store.versions.issued() == start.versions.issued() + at
-    invariant scratch.is_sound(store.versions, [])
+    invariant scratch.is_sound(store.versions, []) and scratch.work.is_right_for(store.versions)
     invariant every i in at..remakings.size {
       scratch.inputs_for(remakings[i].new_id) == remakings[i].inputs
     }

@@ -5,19 +5,22 @@ part terms/scratch, proofs/scratch
 
 import ./blocks { Disk }
 import ./versions { Held, Recipe, VersionId, Versions }
+import ./work_cache { WorkCache }
 
 pub type Scratch {
   uses_left: Map<VersionId, Int> = Map(),
   pub readonly held: Held = Map(),
   // The inputs of each version whose recipe is still to run, which only claims can read.
   runs: ProofOnly<SpecMap<VersionId, List<VersionId>>> = proof_only(SpecMap()),
+  // What the call has learned in choosing what to drop.
+  pub work: WorkCache = WorkCache.new(),
 }
-  claim every id: VersionId { @uses_of(id) == uses_by(@runs, id) }
+  claim every id: VersionId { (@uses_left.get(id) else 0) == uses_by(@runs, id) }
   // Nothing is held after its last use.
-  claim every id, _ in @held { @uses_of(id) > 0 }
+  claim every id, _ in @held { uses_by(@runs, id) > 0 }
 
 pub fn Scratch.new() -> Scratch {
-  claim result.is_empty()
+  claim result.is_empty() and every versions: Versions { result.work.is_right_for(versions) }
 
   Scratch {}
 }

@@ -197,6 +197,8 @@ pub fn Store.add_derived<E>(
 ) -> VersionId {
   proved require if replaced is some(old_id) { @versions.named(old_id) is not none }
   proved require scratch.is_sound(@versions, []) and scratch.is_to_make(@versions, recipe.inputs)
+  proved require scratch.work.is_right_for(@versions)
+  claim scratch.work.is_right_for(@versions)
   claim if succeeds {
     scratch.is_sound(@versions, [])
       and scratch.keeps_later_runs(old scratch, @versions)
@@ -250,6 +252,7 @@ pub fn Store.add_derived<E>(
 
   proof @queue.stays_low(@versions, @queue, earlier)
   if replaced is some(old_id) { @release(old_id) }
+  proof scratch.work.stays_right(@versions, earlier, none)
   @keep_if_possible(id, bytes, edit scratch)
   if @versions.is_emptied(id) and scratch.needs(id) { scratch.hold(id, bytes) }
   id
@@ -346,6 +349,8 @@ pub fn Store.drop_contents(edit self, id: VersionId) {
 // If it drops something that the call still needs, `scratch` holds that from then on.
 fn Store.drop_until_free(edit self, needed: Size, edit scratch: Scratch) {
   proved require needed <= @disk.free_blocks() + @queue.blocks
+  proved require scratch.work.is_right_for(@versions)
+  claim scratch.work.is_right_for(@versions)
   claim scratch.follows_drops(@versions, old scratch, old @versions)
   claim @versions.keeps_files(old @versions)
   claim @disk.free_blocks() >= needed and @available_blocks() == (old self).available_blocks()
@@ -356,22 +361,22 @@ fn Store.drop_until_free(edit self, needed: Size, edit scratch: Scratch) {
 
   claim every block: u32 { @disk.holders_of(block) <= (old @disk).holders_of(block) }
 
-  var cache = WorkCache.new()
   while @disk.free_blocks() < needed {
-    invariant cache.is_right_for(@versions)
+    invariant scratch.work.is_right_for(@versions)
     invariant scratch.follows_drops(@versions, old scratch, old @versions)
     invariant @versions.keeps_files(old @versions) and @versions.only_empties(old @versions)
     invariant every block: u32 { @disk.holders_of(block) <= (old @disk).holders_of(block) }
 
-    id = @queue.best(@versions, edit cache) else panic("the caller checked that there's room")
+    id = @queue.best(@versions, edit scratch.work)
+      else panic("the caller checked that there's room")
     if scratch.needs(id) and @versions.at(id).contents() is some(contents) {
       scratch.hold(id, @disk.read(contents))
     }
 
-    cache.note_drop(@versions, id)
+    scratch.work.forget(@versions, id)
     spec earlier = @versions
     @drop_contents(id)
-    proof cache.stays_right(@versions, earlier, id)
+    proof scratch.work.stays_right(@versions, earlier, id)
   }
 }
 
@@ -386,6 +391,8 @@ fn Store.run_recipe<E>(
 ) -> List<u8> {
   proved require scratch.is_sound(@versions, []) and scratch.inputs_for(id) == recipe.inputs
   proved require not @versions.has(id) and every input in recipe.inputs { @versions.has(input) }
+  proved require scratch.work.is_right_for(@versions)
+  claim scratch.work.is_right_for(@versions)
   claim if succeeds {
     scratch.is_sound(@versions, []) and not scratch.is_to_run(id) and every other: VersionId {
       other == id
@@ -421,6 +428,7 @@ fn Store.run_recipe<E>(
 
   for at, rebuild in rebuilds {
     invariant @versions.keeps_files(old @versions) and scratch.is_sound(@versions, [])
+    invariant scratch.work.is_right_for(@versions)
     invariant every other: VersionId {
       if rebuilds[..at].has(other) {
         not scratch.is_to_run(other)
@@ -447,6 +455,8 @@ fn Store.rebuild_input<E>(
 ) {
   proved require @versions.has(id) and scratch.is_sound(@versions, [])
   proved require scratch.is_next(@versions, id, @versions.inputs_of(id))
+  proved require scratch.work.is_right_for(@versions)
+  claim scratch.work.is_right_for(@versions)
   claim @versions.keeps_files(old @versions)
   claim every other: VersionId {
     other == id or @versions.get(other) == (old @versions).get(other)
@@ -463,7 +473,7 @@ fn Store.rebuild_input<E>(
 
   // An input only gets blocks that are free.
   fits = @disk.blocks_for(bytes.size) <= @disk.free_blocks()
-  if fits { @fill(id, bytes) } else { scratch.hold(id, bytes) }
+  if fits { @fill(id, bytes, edit scratch.work) } else { scratch.hold(id, bytes) }
 }
 
 // Every recipe is run here, which takes it off the call's plan.
@@ -483,6 +493,8 @@ fn Store.run_planned<E>(
 // Puts an emptied version's contents on the disk, dropping others for it if that would make room.
 fn Store.keep_if_possible(edit self, id: VersionId, bytes: [u8], edit scratch: Scratch) {
   proved require @versions.dropped_fingerprint(id) is some(recorded) and recorded.matches(bytes)
+  proved require scratch.work.is_right_for(@versions)
+  claim scratch.work.is_right_for(@versions)
   claim scratch.has_plan_of(old scratch)
   claim if (old scratch).is_sound(old @versions, [id]) and not scratch.is_to_run(id) {
     scratch.is_sound(@versions, [id])
@@ -494,12 +506,14 @@ fn Store.keep_if_possible(edit self, id: VersionId, bytes: [u8], edit scratch: S
   needed = @disk.blocks_for(bytes.size)
   if needed > @available_blocks() { return }
   @drop_until_free(needed, edit scratch)
-  @fill(id, bytes)
+  @fill(id, bytes, edit scratch.work)
 }
 
-fn Store.fill(edit self, id: VersionId, bytes: [u8]) {
+fn Store.fill(edit self, id: VersionId, bytes: [u8], edit cache: WorkCache) {
   proved require bytes.size.ceil_div(@disk.block_size) <= @disk.free_blocks()
   proved require @versions.dropped_fingerprint(id) is some(recorded) and recorded.matches(bytes)
+  proved require cache.is_right_for(@versions)
+  claim cache.is_right_for(@versions)
   claim every other: VersionId {
     other == id or @versions.get(other) == (old @versions).get(other)
   }
@@ -507,7 +521,9 @@ fn Store.fill(edit self, id: VersionId, bytes: [u8]) {
   claim @versions.keeps_files(old @versions) and @versions.dropped_fingerprint(id) is none
 
   proof @versions.counts_each_holder()
+  cache.forget(@versions, id)
   _ = @versions.swap_contents(id, @disk.store(bytes))
+  proof cache.stays_right(@versions, old @versions, id)
   @queue.add(@versions, id, @disk.blocks_for(bytes.size))
   proof @queue.stays_low(@versions, old @queue, old @versions)
 }

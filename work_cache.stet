@@ -1,18 +1,25 @@
-// Remembers the rebuilding work of emptied versions, while one call is dropping contents. Without
-// it, each of a thousand tiles would visit all that their emptied mosaic was made from.
+// Remembers the rebuilding work of emptied versions, for as long as one call lasts. Without it,
+// each of a thousand tiles would visit all that their emptied mosaic was made from.
 import ./versions { VersionId, Versions }
+
+// The work of several emptied versions together. Totals are numbered as they're worked out.
+type Total { work: Int, number: Size, emptied: ProofOnly<List<VersionId>> }
 
 pub type WorkCache {
   // The work of an emptied version.
   known: Map<VersionId, Int> = Map(),
-  // The work of several emptied versions together, which are listed in order and once each.
-  known_together: Map<List<VersionId>, Int> = Map(),
-  // The emptied versions that were visited for `known_together`.
-  visited: Set<VersionId> = Set(),
+  // The total for several emptied versions, which are listed in order and once each.
+  known_together: Map<List<VersionId>, Total> = Map(),
+  // The emptied versions that were visited for those, each with the number of the first total that
+  // visited it. An earlier total that lists it dates from before it was forgotten, so is stale.
+  visited: Map<VersionId, Size> = Map(),
+  next_total: Size = 0,
 }
+  claim every _, total in @known_together { total.number < @next_total }
+  claim every _, first in @visited { first < @next_total }
 
 pub fn WorkCache.new() -> WorkCache {
-  claim result.is_empty()
+  claim every versions: Versions { result.is_right_for(versions) }
 
   WorkCache {}
 }
@@ -57,46 +64,107 @@ fn WorkCache.weigh_by_inputs(edit self, versions: Versions, id: VersionId) -> In
   inputs.sort()
   inputs.dedup()
   prove versions.are_emptied_inputs(inputs, id)
-  if @known_together.get(inputs) is some(inputs_work) { return recipe.work + inputs_work }
+  if @known_together.get(inputs) is some(total) and @is_current(total, inputs) {
+    proof versions.work_is_own_and_inputs(id, total.emptied)
+    return recipe.work + total.work
+  }
 
   emptied = versions.emptied_inputs(recipe)
-  inputs_work = versions.total_work(emptied)
+  work = versions.total_work(emptied)
   proof versions.work_is_own_and_inputs(id, emptied)
-  proof versions.same_inputs_add_the_same(inputs, id)
-  @known_together[inputs] = inputs_work
-  @visited.extend(emptied)
-  recipe.work + inputs_work
+  for at, other in emptied {
+    invariant every each: VersionId {
+      @visited.get(each)
+        == ((old @visited).get(each) else if emptied[..at].has(each) { @next_total } else { none })
+    }
+
+    _ = @visited.get_or_insert(other, @next_total)
+  }
+
+  @known_together[inputs] = Total { work, number: @next_total, emptied: proof_only(emptied) }
+  @next_total += 1
+  recipe.work + work
 }
 
-// Call this before a version is emptied, which adds to the work of the emptied ones made from it.
-// If none of those has been counted, all that's remembered stays right.
-pub fn WorkCache.note_drop(edit self, versions: Versions, id: VersionId) {
-  claim @is_empty() or (identical(self, old self) and not @has_counted_user(versions, id))
+// None of these inputs has been forgotten since their total was worked out.
+fn WorkCache.is_current(self, total: Total, inputs: [VersionId]) -> Bool {
+  inputs.all(input => @visited.get(input) is some(first) and first <= total.number)
+}
+
+// Call this before a version is emptied or filled, which changes the work of the emptied ones that
+// are made from it. It forgets just those, so that it doesn't slow the weighing of other files.
+pub fn WorkCache.forget(edit self, versions: Versions, id: VersionId) {
+  proved require @is_right_for(versions)
+  claim @is_right_for(versions) and @is_apart_from(versions, id)
 
   if @is_empty() { return }
-  if versions.dependents(id).any(user => @has_counted(user)) { self = WorkCache.new() }
+  var reached = Set.of([id]), done = 0
+  while done < reached.size {
+    invariant 0 <= done <= reached.size and reached.has(id)
+    invariant every other: VersionId {
+      if reached.keys()[..done].has(other) {
+        not @has_counted(other)
+      } else {
+        @known.get(other) == (old @known).get(other)
+          and @visited.get(other) == (old @visited).get(other)
+      }
+    }
+
+    invariant every input in reached.keys()[..done] {
+      every user: VersionId {
+        if versions.inputs_of(user).has(input) and @has_counted(user) { reached.has(user) }
+      }
+    }
+
+    next = copy reached.key_at(done)
+    @known.swap_remove(next)
+    @visited.swap_remove(next)
+    reached.extend(@counted_users(versions, next))
+    done += 1
+  }
+}
+
+// A mosaic may have thousands of tiles and few of them counted, so this searches the shorter list.
+fn WorkCache.counted_users(self, versions: Versions, id: VersionId) -> List<VersionId> {
+  claim every user: VersionId {
+    result.has(user) == (versions.inputs_of(user).has(id) and @has_counted(user))
+  }
+
+  users = versions.dependents(id)
+  proof versions.lists_its_dependents(id)
+  is_shorter = users.size <= @known.size + @visited.size
+  candidates = if is_shorter { users.keys() } else { @known.keys() + @visited.keys() }
+  candidates.filter(user => users.has(user) and @has_counted(user))
 }
 
 // Some work that's remembered includes this version's.
 fn WorkCache.has_counted(self, id: VersionId) -> Bool { @known.has(id) or @visited.has(id) }
 
-pub fn WorkCache.is_empty(self) -> Bool {
-  @known.is_empty() and @known_together.is_empty() and @visited.is_empty()
-}
+fn WorkCache.is_empty(self) -> Bool { @known.is_empty() and @visited.is_empty() }
 
 // The rest is only for claims, and is never compiled.
 
-// All that's remembered is exact, and has counted every version that it depends on.
+// All that's remembered is exact, and has counted every version that it depends on. What it has of
+// versions that have gone doesn't matter, since their ids are never used again.
 pub spec fn WorkCache.is_right_for(self, versions: Versions) -> Bool {
-  (every id, work in @known { work == versions.work_of(id, []) })
-    and (every inputs, work in @known_together {
-      versions.is_work_of_inputs(inputs, work) and every input in inputs { @has_counted(input) }
+  opaque
+  (every id, work in @known { not versions.has(id) or work == versions.work_of(id, []) })
+    and (every inputs, total in @known_together {
+      if every input in inputs { versions.has(input) and @was_visited_for(total, input) } {
+        versions.is_work_of_inputs(inputs, total.emptied, total.work)
+      }
     })
     and every id: VersionId {
       if @has_counted(id) {
-        versions.dropped_fingerprint(id) is not none and @has_counted_inputs(versions, id)
+        versions.has_issued(id)
+          and (not versions.has(id) or versions.dropped_fingerprint(id) is not none)
+          and @has_counted_inputs(versions, id)
       }
     }
+}
+
+spec fn WorkCache.was_visited_for(self, total: Total, input: VersionId) -> Bool {
+  @visited.get(input) is some(first) and first <= total.number
 }
 
 spec fn WorkCache.has_counted_inputs(self, versions: Versions, id: VersionId) -> Bool {
@@ -105,8 +173,11 @@ spec fn WorkCache.has_counted_inputs(self, versions: Versions, id: VersionId) ->
   }
 }
 
-pub spec fn WorkCache.has_counted_user(self, versions: Versions, id: VersionId) -> Bool {
-  any user: VersionId { versions.inputs_of(user).has(id) and @has_counted(user) }
+// Nothing that's remembered depends on whether this version is stored.
+pub spec fn WorkCache.is_apart_from(self, versions: Versions, id: VersionId) -> Bool {
+  not @has_counted(id) and every user: VersionId {
+    not (versions.inputs_of(user).has(id) and @has_counted(user))
+  }
 }
 
 // It leads from `first` to `last`, and each version is the only emptied input of the one before.
@@ -121,34 +192,35 @@ spec fn is_chain(
   }
 }
 
-pub proof fn WorkCache.stays_right(self, versions: Versions, before: Versions, dropped: VersionId) {
-  require @is_right_for(before), @is_empty() or not @has_counted_user(before, dropped)
-  require versions.keeps_files(before), versions.dropped_fingerprint(dropped) is not none
-  require before.dropped_fingerprint(dropped) is none
-  require every id: VersionId { id == dropped or versions.get(id) == before.get(id) }
+// It stays right as versions come and go, and as one that it's apart from is emptied or filled.
+pub proof fn WorkCache.stays_right(
+  self,
+  versions: Versions,
+  before: Versions,
+  changed: VersionId?,
+) {
+  require @is_right_for(before), versions.keeps_records(before)
+  require if changed is some(id) { @is_apart_from(before, id) }
+  require every id: VersionId {
+    id == changed or not (versions.has(id) and before.has(id)) or versions.get(id) == before.get(id)
+  }
+
   claim @is_right_for(versions)
 
   counted = @known.keys() + @visited.keys()
   prove every id: VersionId { counted.has(id) == @has_counted(id) }
-  prove every id: VersionId {
-    versions.inputs_of(id) == before.inputs_of(id) and versions.own_work(id) == before.own_work(id)
+  prove versions.is_as_before_among(before, counted)
+  prove every id in counted {
+    if versions.has(id) { versions.work_of(id, []) == before.work_of(id, []) }
+  } by {
+    versions.work_is_as_before(before, counted, id)
   }
 
-  prove every id: VersionId {
-    if @has_counted_inputs(before, id) and not before.inputs_of(id).has(dropped) {
-      versions.work_of(id, []) == before.work_of(id, [])
+  prove every inputs, total in @known_together {
+    if every input in inputs { versions.has(input) and @was_visited_for(total, input) } {
+      versions.is_work_of_inputs(inputs, total.emptied, total.work)
     }
   } by {
-    versions.work_ignores_drop(before, dropped, counted, id)
-  }
-
-  prove every inputs, _ in @known_together {
-    every id: VersionId {
-      if versions.are_emptied_inputs(inputs, id) {
-        not before.inputs_of(id).has(dropped)
-          and before.are_emptied_inputs(inputs, id)
-          and @has_counted_inputs(before, id)
-      }
-    }
+    versions.total_is_as_before(before, counted, inputs, total.emptied, total.work)
   }
 }

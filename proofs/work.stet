@@ -73,57 +73,71 @@ pub proof fn Versions.work_is_own_and_inputs(self, id: VersionId, emptied: [Vers
     == ids_below(id.number).sum(other => @share_of(id, other, []))
 }
 
-// What emptied inputs add to one version's work, they add to that of any other that has just those.
-pub proof fn Versions.same_inputs_add_the_same(self, inputs: [VersionId], id: VersionId) {
-  require @are_emptied_inputs(inputs, id)
-  claim @is_work_of_inputs(inputs, @work_of(id, []) - @own_work(id))
-
-  emptied = ids_below(id.number).filter(other => @would_run(id, other, []))
-  prove emptied.all_distinct(other => other)
-  prove every other: VersionId { emptied.has(other) == @would_run_for(inputs, other) }
-  prove every user: VersionId {
-    if @are_emptied_inputs(inputs, user) {
-      @work_of(user, []) == @own_work(user) + emptied.sum(other => @own_work(other))
+// Each member that's still here has the inputs that it had, which are stored or emptied as they
+// were, and those that are emptied are members too.
+pub spec fn Versions.is_as_before_among(self, before: Versions, members: [VersionId]) -> Bool {
+  @keeps_records(before) and every id in members {
+    if @has(id) {
+      @get(id) == before.get(id) and every input in @inputs_of(id) {
+        @get(input) == before.get(input)
+          and (@dropped_fingerprint(input) is none or members.has(input))
+      }
     }
-  } by {
-    @work_is_own_and_inputs(user, emptied)
   }
 }
 
-// A drop makes no difference to a version that doesn't reach it through emptied inputs.
-pub proof fn Versions.work_ignores_drop(
+// What happens to other versions makes no difference to the work of such a member.
+pub proof fn Versions.work_is_as_before(
   self,
   before: Versions,
-  dropped: VersionId,
-  apart: [VersionId],
+  members: [VersionId],
   id: VersionId,
 ) {
-  require @keeps_files(before),
-    every other: VersionId { other == dropped or @get(other) == before.get(other) }
-  require before.stays_among(apart, dropped, id),
-    every member in apart { before.stays_among(apart, dropped, member) }
+  require @is_as_before_among(before, members), members.has(id), @has(id)
   claim @work_of(id, []) == before.work_of(id, [])
 
   prove every other in ids_below(id.number) {
     @share_of(id, other, []) == before.share_of(id, other, [])
   } by {
-    @would_run_as_before(before, dropped, apart, id, other)
+    @would_run_as_before(before, members, id, other)
   }
+}
+
+// Nor does it to the work of several together.
+pub proof fn Versions.total_is_as_before(
+  self,
+  before: Versions,
+  members: [VersionId],
+  inputs: [VersionId],
+  emptied: [VersionId],
+  work: Int,
+) {
+  require @is_as_before_among(before, members), before.is_work_of_inputs(inputs, emptied, work)
+  require every input in inputs { members.has(input) and @has(input) }
+  claim @is_work_of_inputs(inputs, emptied, work)
+
+  prove every input in inputs {
+    every other: VersionId {
+      @would_run(input, other, []) == before.would_run(input, other, [])
+        and (not @would_run(input, other, []) or @get(other) == before.get(other))
+    }
+  } by {
+    @would_run_as_before(before, members, input, other)
+  }
+
+  prove every id in emptied { @own_work(id) == before.own_work(id) }
 }
 
 proof fn Versions.would_run_as_before(
   self,
   before: Versions,
-  dropped: VersionId,
-  apart: [VersionId],
+  members: [VersionId],
   id: VersionId,
   other: VersionId,
 ) {
-  require @keeps_files(before),
-    every each: VersionId { each == dropped or @get(each) == before.get(each) }
-  require before.stays_among(apart, dropped, id),
-    every member in apart { before.stays_among(apart, dropped, member) }
+  require @is_as_before_among(before, members), members.has(id), @has(id)
   claim @would_run(id, other, []) == before.would_run(id, other, [])
+  claim if @would_run(id, other, []) { @get(other) == before.get(other) }
   decreases id.number
 
   prove every input in @inputs_of(id) {
@@ -131,22 +145,13 @@ proof fn Versions.would_run_as_before(
   }
 
   prove every input in @inputs_of(id) {
-    if apart.has(input) {
+    if members.has(input) {
       @would_run(input, other, []) == before.would_run(input, other, [])
+        and (not @would_run(input, other, []) or @get(other) == before.get(other))
     }
   } by {
-    @would_run_as_before(before, dropped, apart, input, other)
+    @would_run_as_before(before, members, input, other)
   }
-}
-
-// A version's emptied inputs are all in `apart`, and `dropped` isn't one of its inputs.
-pub spec fn Versions.stays_among(
-  self,
-  apart: [VersionId],
-  dropped: VersionId,
-  id: VersionId,
-) -> Bool {
-  @has_emptied_inputs(apart, @inputs_of(id)) and not @inputs_of(id).has(dropped)
 }
 
 // A rebuild gets no cheaper while every input that counted as emptied still does.

@@ -348,11 +348,16 @@ pub spec fn Versions.work_of(self, id: VersionId, also: [VersionId]) -> Int {
   @own_work(id) + ids_below(id.number).sum(other => @share_of(id, other, also))
 }
 
-// These add this much work to any version whose emptied inputs they are.
-pub spec fn Versions.is_work_of_inputs(self, inputs: [VersionId], work: Int) -> Bool {
-  every id: VersionId {
-    if @are_emptied_inputs(inputs, id) { @work_of(id, []) == @own_work(id) + work }
-  }
+// A recipe with these inputs would rebuild just the `emptied` versions, which take this much work.
+pub spec fn Versions.is_work_of_inputs(
+  self,
+  inputs: [VersionId],
+  emptied: [VersionId],
+  work: Int,
+) -> Bool {
+  emptied.all_distinct(id => id)
+    and work == emptied.sum(id => @own_work(id))
+    and every id: VersionId { emptied.has(id) == @would_run_for(inputs, id) }
 }
 
 spec fn Versions.share_of(self, id: VersionId, other: VersionId, also: [VersionId]) -> Int {
