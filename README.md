@@ -82,7 +82,8 @@ These hold for every disk and block size, whatever bytes your routine returns, a
 - `out_of_date` lists just the files that are out of date, and `made_from` just those that are made from its version. `old_versions` lists just the versions that are kept with no name, each with the right file and number of blocks.
 - After a refresh succeeds, every file that you named is up to date. One that was remade has its old command and work, and names today's inputs: each input file's current version, or the same step, remade first if that was out of date too.
 - A refresh, even one that fails, only changes derived files that were out of date, and that you named or that had to be brought up to date before those. It returns just the names of the files that it changed.
-- A refresh runs recipes and drops contents by the same rules as `derive`, and a full disk never refuses it.
+- One refresh never runs a version's recipe twice, whether to remake or rebuild it, and even if it fails.
+- A refresh checks rebuilt inputs and drops contents by the same rules as `derive`, and a full disk never refuses it.
 - A refresh only fails if your routine fails, a rebuilt input mismatches, one of your names is missing, or they're all there and lead to a circle. In the last two cases nothing has run or changed, and the refusal names the missing file, or one on the circle.
 
 **Space**
@@ -92,7 +93,7 @@ These hold for every disk and block size, whatever bytes your routine returns, a
 - `derive` and `open` never fail for lack of space, and leave their file stored if any dropping could make it fit.
 - Whatever is dropped for room has, at that moment, the most blocks per unit of work, counting each emptied input that it would have to rebuild once. A tie goes to the larger, and then the older.
 - Contents are only dropped while a call is short of blocks, and only if dropping can give it enough, unless you ask by `drop_contents`. `remove` and `rename` drop none. A drop isn't undone if a later, larger one would have been enough by itself.
-- In an `open` or a `derive`, a rebuilt input that finds too few free blocks is held in memory until its last use in that call, and no longer.
+- A rebuilt input that finds too few free blocks is held in memory until its last use in that call, and no longer. So is whatever a refresh still needs and has dropped, or has remade with no room for it.
 
 **Describing a file**
 - `info` takes time for the file's name and its own recipe, and none for what its inputs were made from. That's in Stet's count of steps, where a look-up costs the size of its key.
@@ -110,9 +111,9 @@ The claims are in remake.stet, and on the types of the other modules. terms/ def
 
 ## What's only tested
 Most of these are compared with a plain model, over generated and long random histories.
-- That a routine which repeats itself rebuilds an export to the very same bytes, running each recipe once.
+- That a routine which repeats itself rebuilds an export to the very same bytes, and that `open` and `derive` run each recipe once.
 - That other bytes get another checksum, whatever CRCs a file carries (tests/checksums.tests).
-- That a refreshed file reads as your routine makes it from today's inputs, the order of remaking, and that nothing is remade twice. tests/refresh_against_model.tests also compares which recipes run, and what's on the disk.
+- That a refreshed file reads as your routine makes it from today's inputs, and the order of remaking. tests/refresh_against_model.tests also compares which recipes run, and what's on the disk.
 - That a missing name or a circle is always refused before anything runs, and that a failed refresh keeps what it had remade.
 - That the reports are in order and have no repeats, and an old version's state.
 - That no call panics or hangs. tests/real_sizes.tests and test/large_disk.stet try real block sizes, a disk of 70,000 blocks, and a block that 300 versions share.

@@ -7,9 +7,6 @@ import ./scratch { Scratch }
 import ./store as storage { Store }
 import ./versions { Recipe, VersionId, Versions }
 
-// A version to make again, with the id and the inputs that the new one will have.
-type Remaking { id: VersionId, new_id: VersionId, inputs: List<VersionId> }
-
 // What one call has done so far.
 type Progress {
   // The new version of each one that has been remade, which only claims can read.
@@ -32,6 +29,8 @@ pub fn carry_out<E>(
   proved require freshness.is_in_order(store.versions, files, plan)
   claim Snapshot { files, versions: store.versions }.names_just([])
   claim Snapshot { files, versions: store.versions }.follows(start)
+  claim before Store.run_planned(_, next) { Store.run_planned(id: next) never called }
+  claim before Store.drop_contents(now, id) { now.versions.is_first_to_drop(id) }
   claim every name: Text {
     files.names.get(name) == start.files.names.get(name)
       or (start.files.names.get(name) is some(was)
@@ -61,63 +60,85 @@ pub fn carry_out<E>(
   }
 
   var scratch = Scratch.new(), progress = Progress {}
-  remakings = plan_runs(files, store.versions, plan, edit scratch)
+  inputs = plan_runs(files, store.versions, plan, edit scratch)
+  spec planned = scratch
   prove start.keeps_up_to_date(start) and progress.has_right_recipes(start.versions, start)
-  for at, next in remakings {
+  for at, id in plan {
     invariant progress.is_sound(Snapshot { files, versions: store.versions }, start)
     invariant every other: VersionId { progress.remade.has(other) == plan[..at].has(other) }
-    invariant every done in remakings[..at] { progress.remade.get(done.id) == done.new_id }
+    invariant progress.has_planned_ids(start, plan)
     invariant store.versions.issued() == start.versions.issued() + at
     invariant scratch.is_sound(store.versions, []) and scratch.work.is_right_for(store.versions)
-    invariant every i in at..remakings.size {
-      scratch.inputs_for(remakings[i].new_id) == remakings[i].inputs
-    }
+    invariant start.has_runs(scratch, inputs, at) and storage.has_kept_to_plan(scratch, planned)
 
+    proof progress.has_planned_inputs(start, plan, at, inputs[at])
+    spec earlier = progress
     remake(
       edit files,
       edit store,
       edit progress,
       edit scratch,
-      next,
+      id,
+      inputs[at],
       proof_only(start),
       run,
     ) catch failure {
+      spec made = Snapshot { files, versions: store.versions }
       release_steps(edit store, progress.steps)
+      proof progress.changes_just(Snapshot { files, versions: store.versions }, made, start, plan)
       fail failure
     }
+
+    proof progress.keeps_planned_ids(earlier, start, plan, at)
   }
 
   spec made = Snapshot { files, versions: store.versions }
   release_steps(edit store, progress.steps)
   proof progress.has_finished(Snapshot { files, versions: store.versions }, made, start)
+  proof progress.changes_just(Snapshot { files, versions: store.versions }, made, start, plan)
   progress.names
 }
 
-// Works out each new version's inputs, and plans in `scratch` all the recipes that will run. Each
-// remaking adds one version, so their ids are known before they're made.
+// Returns the inputs that each new version will have, and plans in `scratch` all the recipes that
+// will run. Each remaking adds one version, so their ids are known before they're made.
 fn plan_runs(
   files: Files,
   versions: Versions,
   plan: [VersionId],
   edit scratch: Scratch,
-) -> List<Remaking> {
-  proved require scratch.is_empty()
-  claim scratch.is_sound(versions, []) and result.size == plan.size
+) -> List<List<VersionId>> {
+  spec start = Snapshot { files, versions }
 
-  var remakings = List<Remaking>(), new_ids = Map<VersionId, VersionId>()
+  proved require scratch.is_empty()
+  claim scratch.is_sound(versions, []) and identical(scratch.work, old scratch.work)
+  claim result.size == plan.size and start.has_runs(scratch, result, 0)
+  claim every at, inputs in result { start.are_planned_inputs(plan, at, inputs) }
+
+  var planned = List<List<VersionId>>(), new_ids = Map<VersionId, VersionId>()
   for at, id in plan {
+    invariant scratch.is_sound(versions, []) and identical(scratch.work, old scratch.work)
+    invariant planned.size == at and start.has_runs(scratch, planned, 0)
+    invariant every i, inputs in planned { start.are_planned_inputs(plan, i, inputs) }
+    invariant every other: VersionId {
+      new_ids.has(other) == plan[..at].has(other)
+        and (other.order() < versions.issued() + at or not scratch.is_to_run(other))
+    }
+
+    invariant every was, added in new_ids { start.is_new_id(plan, was, added) }
+
     inputs = versions.at(id).inputs().map(input => {
       source = freshness.source_of(files, input, id)
       new_ids.get(source) else source
     })
 
+    prove start.are_planned_inputs(plan, at, inputs)
     new_id = versions.upcoming_id(at)
     scratch.plan(versions, new_id, inputs)
     new_ids[id] = new_id
-    remakings.push(Remaking { id, new_id, inputs })
+    planned.push(inputs)
   }
 
-  remakings
+  planned
 }
 
 // Derives a version again from today's inputs, which are up to date by now.
@@ -126,22 +147,40 @@ fn remake<E>(
   edit store: Store,
   edit progress: Progress,
   edit scratch: Scratch,
-  remaking: Remaking,
+  id: VersionId,
+  inputs: [VersionId],
   start: ProofOnly<Snapshot>,
   run: fn(Str, [List<u8>]) -> List<u8> fails E,
 ) {
   spec before = Snapshot { files: old files, versions: old store.versions }
 
   proved require progress.is_sound(Snapshot { files, versions: store.versions }, start)
-  proved require progress.is_next(start, remaking.id)
+  proved require progress.is_next(start, id) and progress.are_inputs_for(start, id, inputs)
+  proved require scratch.is_sound(store.versions, []) and scratch.is_to_make(store.versions, inputs)
+  proved require scratch.work.is_right_for(store.versions)
+  claim storage.has_kept_to_plan(scratch, old scratch)
+  claim before Store.run_planned(_, next) { storage.is_first_run(old scratch, next) }
   claim progress.is_sound(Snapshot { files, versions: store.versions }, start)
+  claim if succeeds {
+    progress.remade.get(id) is some(made)
+      and progress.has_one_more(old progress, id, made)
+      and store.versions.has_issued_just(before.versions, made)
+  }
+
+  claim if succeeds {
+    scratch.is_sound(store.versions, [])
+      and scratch.keeps_later_runs(old scratch, store.versions)
+      and scratch.work.is_right_for(store.versions)
+  } else {
+    identical(progress, old progress)
+  }
+
   claim if fails {
     storage.call_routine failed _ or storage.check_rebuilt failed _
   }
 
-  id = remaking.id
-  was = store.versions.derived_at(id).recipe
-  recipe = Recipe { command: was.command, inputs: remaking.inputs, work: was.work }
+  recipe = Recipe { ..store.versions.derived_at(id).recipe, inputs }
+  proof progress.has_inputs(before, start, id, inputs)
   replaced = if files.current_name(id) is none { none } else { id }
   added = store.add_derived(recipe, replaced, edit scratch, run) catch failure {
     proof progress.stays_sound(Snapshot { files, versions: store.versions }, before, start)
@@ -173,9 +212,7 @@ fn Progress.record(
   proved require has_same_command(versions, added, start, id)
     and @are_inputs_for(start, id, versions.inputs_of(added))
   claim @is_sound(Snapshot { files, versions }, start)
-  claim every other: VersionId {
-    @remade.has(other) == ((old @remade).has(other) or other == id)
-  }
+  claim @has_one_more(old self, id, added)
 
   @remade = proof_only(@remade.with_entry(id, added))
   if files.current_name(id) is some(name) {

@@ -208,6 +208,7 @@ pub fn FileSystem.derive<E>(
   var scratch = Scratch.new()
   scratch.plan(@store.versions, @store.versions.upcoming_id(0), recipe.inputs)
   id = @store.add_derived(recipe, @version(name), edit scratch, run)
+  prove every other, kept in @files.names { other == name or @store.versions.is_named(kept) }
   @files.put(name, id, @store.versions)
   id
 }
@@ -290,6 +291,10 @@ pub fn FileSystem.refresh<E>(
         and ((fails Error.missing(name) and names.has(name) and @version(name) is none)
           or (fails Error.circle(name) and @is_on_circle(names, name))))
   }
+
+  // No version's recipe runs twice, whether to remake it or to rebuild it.
+  claim before Store.run_planned(_, next) { Store.run_planned(id: next) never called }
+  claim never uses store.call_routine except [Store.run_planned]
 
   // Recipes are only run, and contents dropped, by the call that `derive` makes, and on its terms.
   claim never uses Store.drop_contents except [Store.add_derived]

@@ -112,6 +112,7 @@ pub fn Scratch.start_run(
     and every i, input in inputs { versions.may_read_as(input, result[i]) }
 
   claim @is_sound(versions, [id]) and @has_run(old self, id)
+  claim @uses_of(id) == (old self).uses_of(id)
 
   var given = List<List<u8>>()
   for at, input in inputs {

@@ -198,6 +198,8 @@ pub fn Store.add_derived<E>(
   proved require if replaced is some(old_id) { @versions.named(old_id) is not none }
   proved require scratch.is_sound(@versions, []) and scratch.is_to_make(@versions, recipe.inputs)
   proved require scratch.work.is_right_for(@versions)
+  claim has_kept_to_plan(scratch, old scratch)
+  claim before Store.run_planned(_, next) { is_first_run(old scratch, next) }
   claim scratch.work.is_right_for(@versions)
   claim if succeeds {
     scratch.is_sound(@versions, [])
@@ -241,7 +243,7 @@ pub fn Store.add_derived<E>(
 
   bytes = @run_recipe(@versions.upcoming_id(0), recipe, edit scratch, run)
 
-  spec earlier = @versions
+  spec (earlier, ran) = (@versions, scratch)
 
   // The new version is added first, since the one that it replaces may be among its inputs.
   id = @versions.add(:derived(Derived {
@@ -253,8 +255,10 @@ pub fn Store.add_derived<E>(
   proof @queue.stays_low(@versions, @queue, earlier)
   if replaced is some(old_id) { @release(old_id) }
   proof scratch.work.stays_right(@versions, earlier, none)
+  proof scratch.stays_sound(@versions, earlier, id)
   @keep_if_possible(id, bytes, edit scratch)
   if @versions.is_emptied(id) and scratch.needs(id) { scratch.hold(id, bytes) }
+  prove scratch.has_plan_of(ran) and ran.keeps_later_runs(old scratch, @versions)
   id
 }
 
@@ -392,6 +396,8 @@ fn Store.run_recipe<E>(
   proved require scratch.is_sound(@versions, []) and scratch.inputs_for(id) == recipe.inputs
   proved require not @versions.has(id) and every input in recipe.inputs { @versions.has(input) }
   proved require scratch.work.is_right_for(@versions)
+  claim has_kept_to_plan(scratch, old scratch)
+  claim before Store.run_planned(_, next) { is_first_run(old scratch, next) }
   claim scratch.work.is_right_for(@versions)
   claim if succeeds {
     scratch.is_sound(@versions, []) and not scratch.is_to_run(id) and every other: VersionId {
@@ -428,6 +434,7 @@ fn Store.run_recipe<E>(
 
   for at, rebuild in rebuilds {
     invariant @versions.keeps_files(old @versions) and scratch.is_sound(@versions, [])
+    invariant has_kept_to_plan(scratch, old scratch)
     invariant scratch.work.is_right_for(@versions)
     invariant every other: VersionId {
       if rebuilds[..at].has(other) {
@@ -443,6 +450,11 @@ fn Store.run_recipe<E>(
     @rebuild_input(rebuild, edit scratch, run)
   }
 
+  prove scratch.is_next(@versions, id, recipe.inputs)
+  prove every given: List<List<u8>> {
+    @versions.are_inputs_of(recipe, given) == (old @versions).are_inputs_of(recipe, given)
+  }
+
   @run_planned(id, recipe, edit scratch, run)
 }
 
@@ -456,6 +468,8 @@ fn Store.rebuild_input<E>(
   proved require @versions.has(id) and scratch.is_sound(@versions, [])
   proved require scratch.is_next(@versions, id, @versions.inputs_of(id))
   proved require scratch.work.is_right_for(@versions)
+  claim has_kept_to_plan(scratch, old scratch)
+  claim before Store.run_planned(_, next) { is_first_run(old scratch, next) }
   claim scratch.work.is_right_for(@versions)
   claim @versions.keeps_files(old @versions)
   claim every other: VersionId {
@@ -468,12 +482,15 @@ fn Store.rebuild_input<E>(
     scratch.is_sound(@versions, []) and scratch.has_run(old scratch, id)
   }
 
+  prove scratch.uses_of(id) > 0
   bytes = @run_planned(id, @versions.derived_at(id).recipe, edit scratch, run)
   check_rebuilt(@versions, id, bytes)
+  spec ran = scratch
 
   // An input only gets blocks that are free.
   fits = @disk.blocks_for(bytes.size) <= @disk.free_blocks()
   if fits { @fill(id, bytes, edit scratch.work) } else { scratch.hold(id, bytes) }
+  proof scratch.has_kept(@versions, ran, old @versions, id)
 }
 
 // Every recipe is run here, which takes it off the call's plan.
@@ -485,7 +502,20 @@ fn Store.run_planned<E>(
   run: fn(Str, [List<u8>]) -> List<u8> fails E,
 ) -> List<u8> {
   proved require scratch.is_sound(@versions, []) and scratch.is_next(@versions, id, recipe.inputs)
-  claim call_routine.calls.size == 1
+  claim scratch.is_sound(@versions, [id]) and scratch.has_run(old scratch, id)
+  claim scratch.uses_of(id) == (old scratch).uses_of(id)
+  claim identical(scratch.work, old scratch.work)
+  claim call_routine.calls.size == 1 and (succeeds or call_routine failed _)
+  claim before call_routine(command, given) {
+    command == recipe.command and @versions.are_inputs_of(recipe, given)
+  }
+
+  claim if succeeds {
+    last call_routine(command, given) returned bytes
+      and command == recipe.command
+      and @versions.are_inputs_of(recipe, given)
+      and bytes == result
+  }
 
   call_routine(recipe.command, scratch.start_run(id, recipe.inputs, @versions, @disk), run)
 }

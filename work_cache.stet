@@ -1,5 +1,7 @@
 // Remembers the rebuilding work of emptied versions, for as long as one call lasts. Without it,
 // each of a thousand tiles would visit all that their emptied mosaic was made from.
+part terms/work_cache, proofs/work_cache
+
 import ./versions { VersionId, Versions }
 
 // The work of several emptied versions together. Totals are numbered as they're worked out.
@@ -26,7 +28,7 @@ pub fn WorkCache.new() -> WorkCache {
 
 // Returns what `Versions.rebuild_work` would.
 pub fn WorkCache.rebuild_work(edit self, versions: Versions, id: VersionId) -> Int {
-  proved require @is_right_for(versions)
+  proved require @is_right_for(versions) and versions.has(id)
   claim result == versions.work_of(id, []) and @is_right_for(versions)
 
   // With just one emptied input, a version's work is that input's and its own. With more it isn't a
@@ -54,17 +56,27 @@ pub fn WorkCache.rebuild_work(edit self, versions: Versions, id: VersionId) -> I
 
 // Does the same, but visits a set of emptied inputs just once for all the versions that have it.
 fn WorkCache.weigh_by_inputs(edit self, versions: Versions, id: VersionId) -> Int {
-  proved require @is_right_for(versions)
+  proved require @is_right_for(versions) and versions.has(id)
   claim result == versions.work_of(id, []) and @is_right_for(versions)
   claim @has_counted_inputs(versions, id)
 
   recipe = versions.derived_at(id).recipe
   var inputs = recipe.inputs.filter(input => versions.is_emptied(input))
-  if inputs.is_empty() { return recipe.work }
+  if inputs.is_empty() {
+    proof versions.work_is_own_and_inputs(id, [])
+    return recipe.work
+  }
+
   inputs.sort()
   inputs.dedup()
   prove versions.are_emptied_inputs(inputs, id)
+  prove every other: VersionId {
+    versions.would_run_for(inputs, other) == versions.would_run_for(recipe.inputs, other)
+  }
+
   if @known_together.get(inputs) is some(total) and @is_current(total, inputs) {
+    prove every input in inputs { versions.has(input) and @was_visited_for(total, input) }
+    prove versions.is_work_of_inputs(inputs, total.emptied, total.work)
     proof versions.work_is_own_and_inputs(id, total.emptied)
     return recipe.work + total.work
   }
@@ -72,6 +84,14 @@ fn WorkCache.weigh_by_inputs(edit self, versions: Versions, id: VersionId) -> In
   emptied = versions.emptied_inputs(recipe)
   work = versions.total_work(emptied)
   proof versions.work_is_own_and_inputs(id, emptied)
+  @add_total(inputs, emptied, work)
+  proof @is_right_with_total(old self, versions, inputs, emptied, work)
+  recipe.work + work
+}
+
+fn WorkCache.add_total(edit self, inputs: [VersionId], emptied: [VersionId], work: Int) {
+  claim @has_one_more_total(old self, inputs, emptied, work)
+
   for at, other in emptied {
     invariant every each: VersionId {
       @visited.get(each)
@@ -83,11 +103,12 @@ fn WorkCache.weigh_by_inputs(edit self, versions: Versions, id: VersionId) -> In
 
   @known_together[inputs] = Total { work, number: @next_total, emptied: proof_only(emptied) }
   @next_total += 1
-  recipe.work + work
 }
 
 // None of these inputs has been forgotten since their total was worked out.
 fn WorkCache.is_current(self, total: Total, inputs: [VersionId]) -> Bool {
+  claim result == every input in inputs { @was_visited_for(total, input) }
+
   inputs.all(input => @visited.get(input) is some(first) and first <= total.number)
 }
 
@@ -141,86 +162,3 @@ fn WorkCache.counted_users(self, versions: Versions, id: VersionId) -> List<Vers
 fn WorkCache.has_counted(self, id: VersionId) -> Bool { @known.has(id) or @visited.has(id) }
 
 fn WorkCache.is_empty(self) -> Bool { @known.is_empty() and @visited.is_empty() }
-
-// The rest is only for claims, and is never compiled.
-
-// All that's remembered is exact, and has counted every version that it depends on. What it has of
-// versions that have gone doesn't matter, since their ids are never used again.
-pub spec fn WorkCache.is_right_for(self, versions: Versions) -> Bool {
-  opaque
-  (every id, work in @known { not versions.has(id) or work == versions.work_of(id, []) })
-    and (every inputs, total in @known_together {
-      if every input in inputs { versions.has(input) and @was_visited_for(total, input) } {
-        versions.is_work_of_inputs(inputs, total.emptied, total.work)
-      }
-    })
-    and every id: VersionId {
-      if @has_counted(id) {
-        versions.has_issued(id)
-          and (not versions.has(id) or versions.dropped_fingerprint(id) is not none)
-          and @has_counted_inputs(versions, id)
-      }
-    }
-}
-
-spec fn WorkCache.was_visited_for(self, total: Total, input: VersionId) -> Bool {
-  @visited.get(input) is some(first) and first <= total.number
-}
-
-spec fn WorkCache.has_counted_inputs(self, versions: Versions, id: VersionId) -> Bool {
-  every input in versions.inputs_of(id) {
-    versions.dropped_fingerprint(input) is none or @has_counted(input)
-  }
-}
-
-// Nothing that's remembered depends on whether this version is stored.
-pub spec fn WorkCache.is_apart_from(self, versions: Versions, id: VersionId) -> Bool {
-  not @has_counted(id) and every user: VersionId {
-    not (versions.inputs_of(user).has(id) and @has_counted(user))
-  }
-}
-
-// It leads from `first` to `last`, and each version is the only emptied input of the one before.
-spec fn is_chain(
-  versions: Versions,
-  chain: [VersionId],
-  first: VersionId,
-  last: VersionId,
-) -> Bool {
-  (chain.first() else last) == first and every at, id in chain {
-    versions.is_only_emptied_input(chain.get(at + 1) else last, id)
-  }
-}
-
-// It stays right as versions come and go, and as one that it's apart from is emptied or filled.
-pub proof fn WorkCache.stays_right(
-  self,
-  versions: Versions,
-  before: Versions,
-  changed: VersionId?,
-) {
-  require @is_right_for(before), versions.keeps_records(before)
-  require if changed is some(id) { @is_apart_from(before, id) }
-  require every id: VersionId {
-    id == changed or not (versions.has(id) and before.has(id)) or versions.get(id) == before.get(id)
-  }
-
-  claim @is_right_for(versions)
-
-  counted = @known.keys() + @visited.keys()
-  prove every id: VersionId { counted.has(id) == @has_counted(id) }
-  prove versions.is_as_before_among(before, counted)
-  prove every id in counted {
-    if versions.has(id) { versions.work_of(id, []) == before.work_of(id, []) }
-  } by {
-    versions.work_is_as_before(before, counted, id)
-  }
-
-  prove every inputs, total in @known_together {
-    if every input in inputs { versions.has(input) and @was_visited_for(total, input) } {
-      versions.is_work_of_inputs(inputs, total.emptied, total.work)
-    }
-  } by {
-    versions.total_is_as_before(before, counted, inputs, total.emptied, total.work)
-  }
-}

@@ -26,6 +26,54 @@ proof fn Progress.has_made_afresh(self, versions: Versions, start: Snapshot, was
   }
 }
 
+// The ids that were planned are the ones that the new versions have been given.
+proof fn Progress.has_planned_inputs(
+  self,
+  start: Snapshot,
+  plan: [VersionId],
+  at: Int,
+  inputs: [VersionId],
+) {
+  require 0 <= at < plan.size,
+    plan.all_distinct(id => id),
+    start.are_planned_inputs(plan, at, inputs)
+  require every id: VersionId { @remade.has(id) == plan[..at].has(id) }
+  require @has_planned_ids(start, plan)
+  claim @are_inputs_for(start, plan[at], inputs)
+}
+
+proof fn Progress.keeps_planned_ids(
+  self,
+  earlier: Progress,
+  start: Snapshot,
+  plan: [VersionId],
+  at: Int,
+) {
+  require earlier.has_planned_ids(start, plan), 0 <= at < plan.size
+  require @remade.get(plan[at]) is some(added)
+    and @has_one_more(earlier, plan[at], added)
+    and added.order() == start.versions.issued() + at
+  claim @has_planned_ids(start, plan)
+}
+
+// Today's inputs are all still here.
+proof fn Progress.has_inputs(
+  self,
+  now: Snapshot,
+  start: Snapshot,
+  was: VersionId,
+  inputs: [VersionId],
+) {
+  require @is_sound(now, start), @is_next(start, was), @are_inputs_for(start, was, inputs)
+  require now.versions.has(was)
+  claim every input in inputs { now.versions.has(input) }
+
+  prove now.versions.inputs_of(was) == start.versions.inputs_of(was)
+  prove every input in now.versions.inputs_of(was) {
+    now.versions.has(@newest(todays(start.files, input, was)))
+  }
+}
+
 // A remaking that fails changes nothing that matters here.
 proof fn Progress.stays_sound(self, now: Snapshot, before: Snapshot, start: Snapshot) {
   require @is_sound(before, start), identical(now.files, before.files)
@@ -136,5 +184,28 @@ proof fn Progress.has_finished(self, now: Snapshot, made: Snapshot, start: Snaps
       now.is_up_to_date(start, @newest(was))
       @has_made_afresh(now.versions, start, was)
     }
+  }
+}
+
+// Only the plan's files have new versions, and those are derived.
+proof fn Progress.changes_just(
+  self,
+  now: Snapshot,
+  made: Snapshot,
+  start: Snapshot,
+  plan: [VersionId],
+) {
+  require @is_sound(made, start), identical(now.files, made.files), now.names_just([])
+  require every was, _ in @remade { plan.has(was) }
+  require every id: VersionId {
+    not now.versions.has(id) or now.versions.get(id) == made.versions.get(id)
+  }
+
+  claim every name: Text {
+    now.files.names.get(name) == start.files.names.get(name)
+      or (start.files.names.get(name) is some(was)
+        and plan.has(was)
+        and now.files.names.get(name) is some(id)
+        and now.versions.get(id) is some(:derived(_)))
   }
 }

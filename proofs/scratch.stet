@@ -31,3 +31,33 @@ pub proof fn Scratch.has_planned(
     @has_planned(versions, id, recipe, rebuilds, user)
   }
 }
+
+// A plan stays sound when the version that it has just made is added, and others are released.
+pub proof fn Scratch.stays_sound(self, versions: Versions, before: Versions, added: VersionId) {
+  require @is_sound(before, []), not @is_to_run(added), versions.has_issued_just(before, added)
+  require every id: VersionId {
+    id == added or not versions.has(id) or versions.get(id) == before.get(id)
+  }
+
+  claim @is_sound(versions, [added])
+}
+
+// The version that has just been made is no exception once it's stored, or held if it's needed.
+pub proof fn Scratch.has_kept(
+  self,
+  versions: Versions,
+  before: Scratch,
+  earlier: Versions,
+  id: VersionId,
+) {
+  require before.is_sound(earlier, [id]), @has_plan_of(before), not @is_to_run(id)
+  require versions.keeps_files(earlier), versions.has(id), not @lacks(versions, id)
+  require every other: VersionId {
+    other == id
+      or (versions.get(other) == earlier.get(other) and @held.get(other) == before.held.get(other))
+  }
+
+  require @held.get(id) == before.held.get(id)
+    or (@held.get(id) is some(bytes) and versions.may_read_as(id, bytes))
+  claim @is_sound(versions, [])
+}

@@ -146,3 +146,33 @@ spec fn Progress.is_sound(self, now: Snapshot, start: Snapshot) -> Bool {
     and @keeps_new_versions(now, start)
     and @has_right_recipes(now.versions, start)
 }
+
+// ---- What's planned before anything runs
+
+// `added` is the id that the remaking of `was` will get, going by its place in the plan.
+spec fn Snapshot.is_new_id(self, plan: [VersionId], was: VersionId, added: VersionId) -> Bool {
+  plan.get(added.order() - @versions.issued()) == was
+}
+
+spec fn Progress.has_planned_ids(self, start: Snapshot, plan: [VersionId]) -> Bool {
+  opaque
+  every was, added in @remade { start.is_new_id(plan, was, added) }
+}
+
+// These are today's inputs for the version at this place, or the new ids of those remade before it.
+spec fn Snapshot.are_planned_inputs(self, plan: [VersionId], at: Int, inputs: [VersionId]) -> Bool {
+  opaque
+  id = plan.get(at) else return false
+  inputs.size == @versions.inputs_of(id).size and every i, input in @versions.inputs_of(id) {
+    source = todays(@files, input, id)
+    if plan[..at].has(source) { @is_new_id(plan, source, inputs[i]) } else { inputs[i] == source }
+  }
+}
+
+// Each new version from the `first` on is planned to have its own list of inputs.
+spec fn Snapshot.has_runs(self, scratch: Scratch, inputs: [List<VersionId>], first: Int) -> Bool {
+  every id: VersionId {
+    at = id.order() - @versions.issued()
+    if at >= first and inputs.get(at) is some(listed) { scratch.inputs_for(id) == listed }
+  }
+}

@@ -32,6 +32,7 @@ pub spec fn Scratch.has_run(self, before: Scratch, id: VersionId) -> Bool {
 // What's held has the right bytes. A version is to be rebuilt just if it's needed, and is neither
 // stored nor held, though those in `excepted` may have been left out for now.
 pub spec fn Scratch.is_sound(self, versions: Versions, excepted: [VersionId]) -> Bool {
+  opaque
   every id: VersionId {
     (if @held.get(id) is some(bytes) {
       versions.has_issued(id) and (not versions.has(id) or versions.may_read_as(id, bytes))

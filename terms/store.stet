@@ -40,3 +40,15 @@ pub spec fn Store.is_stored_if_it_fits(self, id: VersionId) -> Bool {
   recorded = @versions.dropped_fingerprint(id) else return true
   recorded.size.ceil_div(@disk.block_size) > @disk.free_blocks() + @queue.blocks
 }
+
+// Each recipe that has been run was on the plan, has left it, and has only been run once.
+pub spec fn has_kept_to_plan(scratch: Scratch, before: Scratch) -> Bool {
+  every id: VersionId {
+    Store.run_planned(id: id).calls.size + Int(scratch.is_to_run(id)) <= Int(before.is_to_run(id))
+  }
+}
+
+// This version's recipe was on the plan, and hasn't been run since.
+pub spec fn is_first_run(before: Scratch, id: VersionId) -> Bool {
+  before.is_to_run(id) and Store.run_planned(id: id) never called
+}

@@ -355,6 +355,7 @@ pub spec fn Versions.is_work_of_inputs(
   emptied: [VersionId],
   work: Int,
 ) -> Bool {
+  opaque
   emptied.all_distinct(id => id)
     and work == emptied.sum(id => @own_work(id))
     and every id: VersionId { emptied.has(id) == @would_run_for(inputs, id) }
