@@ -1,7 +1,7 @@
 # Notes
 
 ## Open questions about the spec
-- Should writing an export's own bytes over it be skipped? The ticket says to skip any save that leaves a file's bytes as they are, but that clashes with rule 1. A write saves an original, and a skipped one would leave an export, which could then be emptied, refreshed to other bytes or derived over. So rule 1 wins, and that write isn't skipped. The cost is that an editor which saves an export on closing turns it into an original, puts what's made from it out of date, and can be refused on a full disk.
+None.
 
 ## Rules that must always hold
 1. An original is never discarded. It reads as I wrote it until I change or remove it.

@@ -61,9 +61,15 @@ Writing, editing or deriving under a name that's in use makes a new version of t
 
 One refresh runs no version's recipe twice, even on a full disk. What it still needs and can't keep on the disk, it holds in memory until its last use. That takes no blocks, and nothing is held after the call, so give one call all your names.
 
-If your routine fails or a rebuilt input mismatches, a refresh stops, and what it had remade stays so. There are two limits:
-- **Circles can't be refreshed.** If you derive "render" again from "web", which was made from "render", each would have to be brought up to date before the other. They stay out of date, and a refresh that needs them is refused as `:circle`, before it remakes anything. Removing "web" doesn't help, since it stays as a step. Derive "render" from something else, or remove it.
+If your routine fails or a rebuilt input mismatches, a refresh stops, and what it had remade stays so. These are its limits, and what to do instead:
+- **Exports keep an original that you remove and write again.** The new one is another file, so they read as the old one and aren't out of date. Write over the original, or rename the new one over it, without removing it first.
 - **Exports follow a file that's renamed as a backup.** If you rename "poster" to "poster.bak" and write a new "poster", the exports belong with the backup, and aren't out of date. Write the backup as a copy, and then write over the poster.
+- **Exports follow a scratch name to its next job.** If you derive "print" from "tmp", and then reuse "tmp" for another job, a refresh remakes "print" from the second job's file. Remove "tmp" after each job, or give each job a name of its own.
+- **A before-and-after sheet loses its "before".** A sheet of a poster's old and new versions is out of date at once, and refreshing it gives the new one twice. Before you change the poster, write a copy under another name, and make the sheet from that copy.
+- **Circles can't be refreshed.** If you derive "render" again from "web", which was made from "render", each would have to be brought up to date before the other. They stay out of date, and a refresh that needs them is refused as `:circle`, before it remakes anything. Removing "web" doesn't help, since it stays as a step. Derive "render" from something else, or remove it.
+- **A touch-up through two scratch names makes a circle.** That's deriving "t1" from "thumb" and "t2" from "t1", and renaming "t2" over "thumb", even if you remove "t1". Derive every stage under one scratch name, or under "thumb" itself.
+- **One circle or failing recipe holds up a refresh of everything.** A circle stops the whole call, and a failing recipe all that comes after it. Leave that file, and those that are made from it, out of the names. A `:circle` names a file, but your routine's failure doesn't, so put the command in it.
+- **Files that are refreshed in separate calls stop sharing a step.** Each call makes its own copy, which takes blocks and is remade separately from then on. Refresh them in one call, or keep the name of the file that they share.
 
 ## What's proved
 These hold for every disk and block size, whatever bytes your routine returns, and if it fails.
@@ -115,6 +121,7 @@ Most of these are compared with a plain model, over generated and long random hi
 - That other bytes get another checksum, whatever CRCs a file carries (tests/checksums.tests).
 - That a refreshed file reads as your routine makes it from today's inputs, and the order of remaking. tests/refresh_against_model.tests also compares which recipes run, and what's on the disk.
 - That a missing name or a circle is always refused before anything runs, and that a failed refresh keeps what it had remade.
+- The limits of keeping files up to date, and what to do instead (tests/limits.tests).
 - That the reports are in order and have no repeats, and an old version's state.
 - That no call panics or hangs. tests/real_sizes.tests and test/large_disk.stet try real block sizes, a disk of 70,000 blocks, and a block that 300 versions share.
 - Which rebuilt inputs stay on the disk.
