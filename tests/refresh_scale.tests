@@ -1,20 +1,11 @@
 // The reports and a refresh's planning mustn't take time for every pair of files, or fail on a long
 // chain. These tests are large enough that code which did would reach a test's limit.
-import remake { FileSystem, VersionId }
-import ./helpers { recipe }
+import remake { FileSystem }
+import ./helpers { add_chain, numbered, recipe }
 
 const many = 100_000
 
 fn first_input(_command: Str, inputs: [List<u8>]) -> List<u8> { inputs[0] }
-
-fn numbered(word: Str) -> List<Text> { List.filled_by(many, n => "{word} {n}") }
-
-// Derives each file from the one before, and returns the last one's version.
-fn add_chain(edit files: FileSystem, first: VersionId, links: [Text]) -> VersionId {
-  var last = first
-  for name in links { last = files.derive(name, recipe("", [last]), first_input) }
-  last
-}
 
 // Saves a poster many times through a temporary name, and makes a proof of each version.
 fn add_proofs(edit files: FileSystem, poster: Str, proofs: [Text]) {
@@ -27,9 +18,9 @@ fn add_proofs(edit files: FileSystem, poster: Str, proofs: [Text]) {
 
 test "a long chain is reported, and refreshed from first to last" {
   var files = FileSystem.new(250_000, 4)
-  links = numbered("link")
+  links = numbered("link", many)
   photo = files.write("photo", "AAAA")
-  _ = add_chain(edit files, photo, links)
+  add_chain(edit files, photo, links)
   files.write("photo", "BBBB")
   expect files.out_of_date() == links.sorted() and files.made_from(photo) == links.sorted()
 
@@ -40,7 +31,7 @@ test "a long chain is reported, and refreshed from first to last" {
 
 test "a file's many old versions are reported, and go when their proofs are refreshed" {
   var files = FileSystem.new(250_000, 4)
-  proofs = numbered("proof")
+  proofs = numbered("proof", many)
   add_proofs(edit files, "poster", proofs)
   kept = files.old_versions()
   expect kept.size == many - 1 and kept.all(version => version.file == "poster")
@@ -75,14 +66,14 @@ test "a long chain of steps is remade once, however many ways lead to each" {
 test "a long circle is refused" {
   var files = FileSystem.new(250_000, 4)
   first = files.derive("first", recipe("", [files.write("photo", "AAAA")]), first_input)
-  last = add_chain(edit files, first, numbered("link"))
+  last = add_chain(edit files, first, numbered("link", many))
   files.derive("first", recipe("", [last]), first_input)
   expect files.refresh(["first"], first_input) fails :circle("first")
 }
 
 test "renaming a file doesn't visit its old versions, or those of the file that it replaces" {
   var files = FileSystem.new(250_000, 4)
-  add_proofs(edit files, "poster", numbered("proof"))
+  add_proofs(edit files, "poster", numbered("proof", many))
   for _ in 0..many {
     files.write("other", "BBBB")
     files.rename("poster", "other")
