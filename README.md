@@ -128,7 +128,7 @@ Most of these are compared with a plain model, over generated and long random hi
 - How long it takes to choose what to drop. tests/scale.tests puts 40,000 files behind the same emptied inputs, and tests/stalls.tests drops such files in a refresh.
 - That a skipped edit takes no time for the rest of its file. tests/skipping.tests edits each block of 64 MiB.
 - How long the reports, a refresh and a rename take. tests/refresh_scale.tests has chains of 100,000 files, and a file with as many versions.
-- How much a rebuild holds in memory at once. On a full disk, tests/memory.tests has a batch rebuilt one photo at a time, in whatever order its files were made.
+- How much a rebuild holds in memory at once. On a full disk, tests/memory.tests has a batch rebuilt one photo at a time, in whatever order its files were made. test/large_chain.stet refreshes 1,000 links of 1 MiB, which took 14 MiB when measured by hand.
 - Which refusal you get and what it says, what `list` and `info` report, and the default block size.
 
 ## Speed
@@ -140,7 +140,8 @@ These are from bench/main.stet, on one core, with a routine that does next to no
 | Add or open one of 500,000 small files, on a full disk | 2 µs, 3 µs |
 | Edit one block of a 64 MiB file, or skip that edit | 0.6 µs, 0.2 µs |
 | Write over a 64 MiB file with the same bytes, a new first byte, or a new last byte | 5 ms, 6 ms, 11 ms |
-| List 100,000 old versions, list as many files that are out of date, or refresh those | 25 ms, 25 ms, 190 ms |
+| List 100,000 old versions, list as many files that are out of date, or refresh those | 25 ms, 25 ms, 220 ms |
+| Describe each link of an emptied chain of 100,000, or refresh it with room for two | 9 ms, 220 ms |
 
 These costs grow with the data:
 - A write of the same length as the original, or an edit inside it, first compares its bytes with the file's, up to the first block that differs.

@@ -1,4 +1,5 @@
 # Reviews
+The bugs in both reviews have been fixed, and the owner has settled each question as the program has it.
 
 ## 2027-01-09, at 1bbf00f
 I called the package from another project, by `stet add`. I found two bugs, and no way to lose an original.

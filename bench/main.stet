@@ -141,6 +141,18 @@ fn many_old_versions() {
   time("refresh all of that", 1, _ => _ = files.refresh(stale, run))
 }
 
+// A scan leaves room for two links of the chain, so a refresh drops each one for the next.
+fn chain_on_a_full_disk() {
+  links = 100_000
+  var files = FileSystem.new(u32(links + 1)), last = files.write("photo", "x")
+  for n in 0..links { last = files.derive("{n}", recipe(1, last, 1), run) }
+  files.write("scan", List.filled((links - 3) * block, u8(7)))
+  time("describe a link of an emptied chain", links, n => _ = files.info("{n}"))
+  time("weigh its middle link", 1, _ => _ = files.rebuild_work("{links / 2}"))
+  files.write("photo", "y")
+  time("refresh all of that chain", 1, _ => _ = files.refresh(["{links - 1}"], run))
+}
+
 fn main() {
   large_files()
   saving_again()
@@ -150,4 +162,5 @@ fn main() {
   wide_fan()
   for watermark_count in [0, 1, 8000] { tiled_mosaic(watermark_count) }
   many_old_versions()
+  chain_on_a_full_disk()
 }
