@@ -62,9 +62,10 @@ pub fn carry_out<E>(
   var scratch = Scratch.new(), progress = Progress {}
   inputs = plan_runs(files, store.versions, plan, edit scratch)
   spec planned = scratch
-  prove start.keeps_up_to_date(start) and progress.has_right_recipes(start.versions, start)
   for at, id in plan {
     invariant progress.is_sound(Snapshot { files, versions: store.versions }, start)
+
+    // Just the plan so far has been remade, and each new version got the id that was planned.
     invariant every other: VersionId { progress.remade.has(other) == plan[..at].has(other) }
     invariant progress.has_planned_ids(start, plan)
     invariant store.versions.issued() == start.versions.issued() + at

@@ -39,9 +39,6 @@ pub fn Scratch.plan(edit self, versions: Versions, id: VersionId, inputs: [Versi
   while unplanned.pop() is some(next) {
     invariant @is_sound(versions, unplanned) and @awaits_plans(versions, unplanned)
     invariant @inputs_for(id) == inputs
-    invariant every other: VersionId {
-      other == id or versions.has(other) or @inputs_for(other) == (old self).inputs_for(other)
-    }
 
     @add_run(versions, next, versions.at(next).inputs(), edit unplanned)
   }

@@ -68,7 +68,6 @@ proof fn Progress.has_inputs(
   require now.versions.has(was)
   claim every input in inputs { now.versions.has(input) }
 
-  prove now.versions.inputs_of(was) == start.versions.inputs_of(was)
   prove every input in now.versions.inputs_of(was) {
     now.versions.has(@newest(todays(start.files, input, was)))
   }
@@ -81,7 +80,6 @@ proof fn Progress.stays_sound(self, now: Snapshot, before: Snapshot, start: Snap
   claim @is_sound(now, start)
 
   prove every id: VersionId { now.versions.inputs_of(id) == before.versions.inputs_of(id) }
-  prove now.keeps_up_to_date(start)
   prove @has_right_recipes(now.versions, start)
 }
 

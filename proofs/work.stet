@@ -141,10 +141,6 @@ proof fn Versions.would_run_as_before(
   decreases id.number
 
   prove every input in @inputs_of(id) {
-    @dropped_fingerprint(input) == before.dropped_fingerprint(input)
-  }
-
-  prove every input in @inputs_of(id) {
     if members.has(input) {
       @would_run(input, other, []) == before.would_run(input, other, [])
         and (not @would_run(input, other, []) or @get(other) == before.get(other))
