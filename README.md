@@ -102,7 +102,7 @@ These hold for every disk and block size, whatever bytes your routine returns, a
 - A rebuilt input that finds too few free blocks is held in memory until its last use in that call, and no longer. So is whatever a refresh still needs and has dropped, or has remade with no room for it.
 
 **Describing a file**
-- `info` takes time for the file's name and its own recipe, and none for what its inputs were made from. That's in Stet's count of steps, where a look-up costs the size of its key.
+- `info` looks up no version but its file's own.
 - `rebuild_work` gives the work that dropping goes by, and none just for an original or a missing file.
 
 **Where the proofs stop**
@@ -126,6 +126,7 @@ Most of these are compared with a plain model, over generated and long random hi
 - That no call panics or hangs. tests/real_sizes.tests and test/large_disk.stet try real block sizes, a disk of 70,000 blocks, and a block that 300 versions share.
 - Which rebuilt inputs stay on the disk.
 - How long it takes to choose what to drop. tests/scale.tests puts 40,000 files behind the same emptied inputs, and tests/stalls.tests drops such files in a refresh.
+- How long `info` takes. tests/stalls.tests describes 100,000 files whose inputs are emptied.
 - That a skipped edit takes no time for the rest of its file. tests/skipping.tests edits each block of 64 MiB.
 - How long the reports, a refresh and a rename take. tests/refresh_scale.tests has chains of 100,000 files, and a file with as many versions.
 - How much a rebuild holds in memory at once. On a full disk, tests/memory.tests has a batch rebuilt one photo at a time, in whatever order its files were made. test/large_chain.stet refreshes 1,000 links of 1 MiB, which took 14 MiB when measured by hand.

@@ -3,7 +3,6 @@
 
 pub module
 
-import cost
 import xxh
 import ./blocks
 import ./errors
@@ -372,10 +371,8 @@ pub fn FileSystem.version(self, name: Str) -> VersionId? { try @files.names.get(
 
 // Describes a file without rebuilding it, or returns none if there's no such file.
 pub fn FileSystem.info(self, name: Str) -> FileInfo? {
-  spec recipe_size = result?.recipe.map(made => made.command.size + made.inputs.size) else 0
-
-  // It takes time for the name and the recipe, and none for what the inputs were made from.
-  claim cost.steps() <= 20 + name.size + recipe_size
+  // It looks at no other version, so it takes no time for what the inputs were made from.
+  claim before versions.Versions.at(_, id) { id == @version(name) }
 
   version = try @version(name)
   state = state_of(@store.versions.at(version))
