@@ -1,5 +1,5 @@
 import remake { FileSystem }
-import ./helpers { join, recipe }
+import ./helpers { join, poster_and_exports, recipe, version_of }
 
 test "a recipe is given its inputs in order" {
   var files = FileSystem.new(100, 1)
@@ -45,4 +45,21 @@ test "a recipe that fails leaves the old file in place" {
   files.derive("small", recipe("s", []), join)
   expect files.derive("small", recipe("t", []), (_, _) => fail Crashed {}) fails Crashed {}
   expect files.open("small", join) == "s".bytes and files.free_blocks() == 99
+}
+
+test "an input that was rebuilt for a recipe that fails stays on the disk" {
+  var files = poster_and_exports(), commands = List<Text>()
+  thumb = files.version("thumb")
+  files.drop_contents("render")
+  expect files.free_blocks() == 91
+
+  expect files.derive("thumb", recipe("x", [version_of(files, "render")]), (command, inputs) => {
+    commands.push(command)
+    if command == "x" { fail Crashed {} }
+    join(command, inputs)
+  }) fails Crashed {}
+
+  expect commands == ["r", "x"]
+  expect files.info("render")?.state == :stored and files.free_blocks() == 88
+  expect files.version("thumb") == thumb and files.open("thumb", join) == "trAAAAAAAA".bytes
 }

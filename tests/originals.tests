@@ -48,3 +48,11 @@ test "a rename replaces another file, but not the file itself" {
   expect files.rename("a.tmp", "a") fails :missing("a.tmp")
   expect files.list() == ["a"] and files.open("a", join) == "new".bytes and files.free_blocks() == 1
 }
+
+test "names are any text, compared exactly, and there are no folders" {
+  var files = FileSystem.new(100, 4)
+  for at, name in ["poster", "a/b", "Poster", "", "a"] { files.write(name, "{at + 1}") }
+  files.remove("a")
+  expect files.list() == ["", "Poster", "a/b", "poster"] and files.free_blocks() == 96
+  expect files.list().map(name => files.open(name, join).utf8_lossy()) == ["4", "3", "2", "1"]
+}

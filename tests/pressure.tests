@@ -110,3 +110,21 @@ test "an export that's larger than the disk can still be read, and pushes nothin
   add(edit files, "huge", 50, 1)
   expect files.open("huge", join).size == 50 and emptied(files) == ["huge"]
 }
+
+test "a disk of no blocks stores just the files that have no bytes" {
+  var files = FileSystem.new(0, 4)
+  blank = files.write("blank", "")
+  files.derive("copy", recipe("", [blank]), join)
+  files.derive("mark", recipe("m", [blank]), join)
+  expect files.info("copy")?.state == :stored and emptied(files) == ["mark"]
+  expect files.open("mark", join) == "m".bytes and emptied(files) == ["mark"]
+
+  files.drop_contents("copy")
+  expect emptied(files) == ["copy", "mark"]
+  expect commands_to_open(edit files, "copy") == [""] and files.info("copy")?.state == :stored
+  expect files.open("copy", join).is_empty()
+
+  var said = ""
+  _ = files.write("note", "x") catch e { said = "{e}" }
+  expect said == "the disk is full: 1 block needed, 0 available"
+}

@@ -1,5 +1,5 @@
 import remake { FileSystem, Mismatch }
-import ./helpers { commands_to_open, emptied, join, recipe }
+import ./helpers { commands_to_open, emptied, join, poster_and_exports, recipe, version_of }
 
 // "left" and "right" are both made from "base", and "top" from the two of them. All are emptied.
 fn emptied_diamond(capacity: u32) -> FileSystem {
@@ -72,4 +72,16 @@ test "a chain of 20,000 emptied files is rebuilt on a full disk" {
   for n in 0..20_000 { files.drop_contents("{n}") }
   files.write("filler", List.filled(20_000, u8(0)))
   expect files.open("19999", join) == "x".bytes
+}
+
+test "the largest work adds up exactly" {
+  var files = poster_and_exports(), last = version_of(files, "logo")
+  for name in ["a", "b", "c"] {
+    last = files.derive(name, recipe(name, [last], work: 4_294_967_295), join)
+  }
+
+  for name in ["a", "b"] { files.drop_contents(name) }
+  expect files.rebuild_work("c") == 12_884_901_885
+  _ = files.open("b", join)
+  expect files.rebuild_work("c") == 4_294_967_295
 }

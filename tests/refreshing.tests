@@ -187,3 +187,44 @@ test "a full disk doesn't refuse a refresh, and what doesn't fit is emptied" {
   expect files.refresh(["web"], (command, inputs) => join(command.repeat(9), inputs)) == ["web"]
   expect emptied(files) == ["web"] and files.out_of_date().is_empty()
 }
+
+// The card and the web page are out of date, and the render that they share is emptied.
+fn with_card_and_new_logo() -> FileSystem {
+  var files = poster_and_exports(capacity: 15)
+  files.derive("card", recipe("c", [version_of(files, "render"), version_of(files, "logo")]), join)
+  files.write("logo", "MM")
+  expect emptied(files) == ["render"] and files.free_blocks() == 2
+  files
+}
+
+test "an input that was held in memory isn't stored when blocks come free" {
+  var files = with_card_and_new_logo()
+  expect refresh(edit files, ["card", "web"]) == (["r", "c", "w"], ["card", "web"])
+  expect emptied(files) == ["render"] and files.free_blocks() == 3
+  expect files.old_versions().is_empty() and read(edit files, "web") == "wrAAAAAAAAMM"
+}
+
+test "what a failed refresh held is rebuilt by the next" {
+  var files = with_card_and_new_logo()
+  card = files.version("card")
+  refresh_and_crash(edit files, ["card", "web"], crashes: "w")
+  expect files.version("card") != card and files.out_of_date() == ["web"]
+  expect emptied(files) == ["render"] and files.free_blocks() == 2
+
+  expect refresh(edit files, ["card", "web"]) == (["r", "w"], ["web"])
+  expect files.free_blocks() == 3 and files.available_blocks() == 12
+}
+
+test "a remade input that doesn't fit is held for its export, which takes the old versions' room" {
+  var files = poster_and_exports(capacity: 12)
+  files.write("logo", "MM")
+  files.remove("thumb")
+  files.write("poster", "B".repeat(20))
+  expect files.free_blocks() == 0 and files.available_blocks() == 3
+
+  expect refresh(edit files, ["web"]) == (["r", "w"], ["render", "web"])
+  expect emptied(files) == ["render"] and files.info("render")?.size == 21
+  expect files.info("web")?.state == :stored and read(edit files, "web") == "wr{"B".repeat(20)}MM"
+  expect files.old_versions().is_empty()
+  expect files.free_blocks() == 0 and files.available_blocks() == 6
+}
