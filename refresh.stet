@@ -3,9 +3,10 @@ part terms/refresh, proofs/refresh
 
 import ./files { Files }
 import ./freshness { is_superseded, todays }
-import ./scratch { Scratch }
+import ./pending_runs { PendingRuns }
 import ./store as storage { Store }
 import ./versions { Recipe, VersionId, Versions }
+import ./work_cache { WorkCache }
 
 // What one call has done so far.
 type Progress {
@@ -59,9 +60,9 @@ pub fn carry_out<E>(
     storage.call_routine failed _ or storage.check_rebuilt failed _
   }
 
-  var scratch = Scratch.new(), progress = Progress {}
-  inputs = plan_runs(files, store.versions, plan, edit scratch)
-  spec planned = scratch
+  var pending = PendingRuns.new(), cache = WorkCache.new(), progress = Progress {}
+  inputs = plan_runs(files, store.versions, plan, edit pending)
+  spec planned = pending
   for at, id in plan {
     invariant progress.is_sound(Snapshot { files, versions: store.versions }, start)
 
@@ -69,8 +70,8 @@ pub fn carry_out<E>(
     invariant every other: VersionId { progress.remade.has(other) == plan[..at].has(other) }
     invariant progress.has_planned_ids(start, plan)
     invariant store.versions.issued() == start.versions.issued() + at
-    invariant scratch.is_sound(store.versions, []) and scratch.work.is_right_for(store.versions)
-    invariant start.has_runs(scratch, inputs, at) and storage.has_kept_to_plan(scratch, planned)
+    invariant pending.is_sound(store.versions, []) and cache.is_right_for(store.versions)
+    invariant start.has_runs(pending, inputs, at) and storage.has_kept_to_plan(pending, planned)
 
     proof progress.has_planned_inputs(start, plan, at, inputs[at])
     spec earlier = progress
@@ -78,7 +79,8 @@ pub fn carry_out<E>(
       edit files,
       edit store,
       edit progress,
-      edit scratch,
+      edit pending,
+      edit cache,
       id,
       inputs[at],
       proof_only(start),
@@ -100,29 +102,29 @@ pub fn carry_out<E>(
   progress.names
 }
 
-// Returns the inputs that each new version will have, and plans in `scratch` all the recipes that
+// Returns the inputs that each new version will have, and plans in `pending` all the recipes that
 // will run. Each remaking adds one version, so their ids are known before they're made.
 fn plan_runs(
   files: Files,
   versions: Versions,
   plan: [VersionId],
-  edit scratch: Scratch,
+  edit pending: PendingRuns,
 ) -> List<List<VersionId>> {
   spec start = Snapshot { files, versions }
 
-  proved require scratch.is_empty()
-  claim scratch.is_sound(versions, []) and identical(scratch.work, old scratch.work)
-  claim result.size == plan.size and start.has_runs(scratch, result, 0)
+  proved require pending.is_empty()
+  claim pending.is_sound(versions, [])
+  claim result.size == plan.size and start.has_runs(pending, result, 0)
   claim every at, inputs in result { start.are_planned_inputs(plan, at, inputs) }
 
   var planned = List<List<VersionId>>(), new_ids = Map<VersionId, VersionId>()
   for at, id in plan {
-    invariant scratch.is_sound(versions, []) and identical(scratch.work, old scratch.work)
-    invariant planned.size == at and start.has_runs(scratch, planned, 0)
+    invariant pending.is_sound(versions, [])
+    invariant planned.size == at and start.has_runs(pending, planned, 0)
     invariant every i, inputs in planned { start.are_planned_inputs(plan, i, inputs) }
     invariant every other: VersionId {
       new_ids.has(other) == plan[..at].has(other)
-        and (other.order() < versions.issued() + at or not scratch.is_to_run(other))
+        and (other.order() < versions.issued() + at or not pending.is_to_run(other))
     }
 
     invariant every was, added in new_ids { start.is_new_id(plan, was, added) }
@@ -134,7 +136,7 @@ fn plan_runs(
 
     prove start.are_planned_inputs(plan, at, inputs)
     new_id = versions.upcoming_id(at)
-    scratch.plan(versions, new_id, inputs)
+    pending.plan(versions, new_id, inputs)
     new_ids[id] = new_id
     planned.push(inputs)
   }
@@ -147,7 +149,8 @@ fn remake<E>(
   edit files: Files,
   edit store: Store,
   edit progress: Progress,
-  edit scratch: Scratch,
+  edit pending: PendingRuns,
+  edit cache: WorkCache,
   id: VersionId,
   inputs: [VersionId],
   start: ProofOnly<Snapshot>,
@@ -157,10 +160,10 @@ fn remake<E>(
 
   proved require progress.is_sound(Snapshot { files, versions: store.versions }, start)
   proved require progress.is_next(start, id) and progress.are_inputs_for(start, id, inputs)
-  proved require scratch.is_sound(store.versions, []) and scratch.is_to_make(store.versions, inputs)
-  proved require scratch.work.is_right_for(store.versions)
-  claim storage.has_kept_to_plan(scratch, old scratch)
-  claim before Store.run_planned(_, next) { storage.is_first_run(old scratch, next) }
+  proved require pending.is_sound(store.versions, []) and pending.is_to_make(store.versions, inputs)
+  proved require cache.is_right_for(store.versions)
+  claim storage.has_kept_to_plan(pending, old pending)
+  claim before Store.run_planned(_, next) { storage.is_first_run(old pending, next) }
   claim progress.is_sound(Snapshot { files, versions: store.versions }, start)
   claim if succeeds {
     progress.remade.get(id) is some(made)
@@ -169,9 +172,9 @@ fn remake<E>(
   }
 
   claim if succeeds {
-    scratch.is_sound(store.versions, [])
-      and scratch.keeps_later_runs(old scratch, store.versions)
-      and scratch.work.is_right_for(store.versions)
+    pending.is_sound(store.versions, [])
+      and pending.keeps_later_runs(old pending, store.versions)
+      and cache.is_right_for(store.versions)
   } else {
     identical(progress, old progress)
   }
@@ -183,7 +186,7 @@ fn remake<E>(
   recipe = Recipe { ..store.versions.derived_at(id).recipe, inputs }
   proof progress.has_inputs(before, start, id, inputs)
   replaced = if files.current_name(id) is none { none } else { id }
-  added = store.add_derived(recipe, replaced, edit scratch, run) catch failure {
+  added = store.add_derived(recipe, replaced, edit pending, edit cache, run) catch failure {
     proof progress.stays_sound(Snapshot { files, versions: store.versions }, before, start)
     fail failure
   }

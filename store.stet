@@ -5,7 +5,7 @@ import ./blocks { BlockSize, Contents, Disk, holders_among }
 import ./drop_queue { DropQueue }
 import ./errors { Error, Mismatch, Shortage }
 import ./fingerprint { Fingerprint }
-import ./scratch { Scratch }
+import ./pending_runs { PendingRuns }
 import ./versions { Derived, Recipe, VersionId, Versions }
 import ./work_cache { WorkCache }
 
@@ -54,8 +54,15 @@ pub fn Store.make_room(edit self, needed: Size) {
   claim before Store.drop_contents(store, _) { store.disk.free_blocks() < needed }
 
   check_room(needed, @available_blocks())
-  var scratch = Scratch.new()
-  @drop_until_free(needed, edit scratch)
+  var cache = WorkCache.new()
+  while @disk.free_blocks() < needed {
+    invariant cache.is_right_for(@versions) and @available_blocks() >= needed
+    invariant @versions.keeps_files(old @versions) and @versions.only_empties(old @versions)
+    invariant every block: u32 { @disk.holders_of(block) <= (old @disk).holders_of(block) }
+
+    id = @choose_drop(edit cache)
+    @drop_chosen(id, edit cache)
+  }
 }
 
 // Returns whether a version is an original with just these bytes.
@@ -105,8 +112,7 @@ pub fn Store.add_original(edit self, bytes: [u8], replaced: VersionId?) -> Versi
     proof @has_room_after_release(old self, id)
   }
 
-  var scratch = Scratch.new()
-  @drop_until_free(needed, edit scratch)
+  @make_room(needed)
   spec earlier = @versions
   added = @versions.add(:original(@disk.store(bytes)))
   proof @queue.stays_low(@versions, @queue, earlier)
@@ -187,23 +193,24 @@ fn hand_over(edit versions: Versions, edit disk: Disk, id: VersionId) -> Content
 }
 
 // Runs a recipe and adds what it makes, in place of the version that had its name, if there was
-// one. It has to be planned in `scratch`, which holds on to whatever later recipes need.
+// one. It has to be planned in `pending`, which holds on to whatever later recipes need.
 pub fn Store.add_derived<E>(
   edit self,
   take recipe: Recipe,
   replaced: VersionId?,
-  edit scratch: Scratch,
+  edit pending: PendingRuns,
+  edit cache: WorkCache,
   run: fn(Str, [List<u8>]) -> List<u8> fails E,
 ) -> VersionId {
   proved require if replaced is some(old_id) { @versions.named(old_id) is not none }
-  proved require scratch.is_sound(@versions, []) and scratch.is_to_make(@versions, recipe.inputs)
-  proved require scratch.work.is_right_for(@versions)
-  claim has_kept_to_plan(scratch, old scratch)
-  claim before Store.run_planned(_, next) { is_first_run(old scratch, next) }
-  claim scratch.work.is_right_for(@versions)
+  proved require pending.is_sound(@versions, []) and pending.is_to_make(@versions, recipe.inputs)
+  proved require cache.is_right_for(@versions)
+  claim has_kept_to_plan(pending, old pending)
+  claim before Store.run_planned(_, next) { is_first_run(old pending, next) }
+  claim cache.is_right_for(@versions)
   claim if succeeds {
-    scratch.is_sound(@versions, [])
-      and scratch.keeps_later_runs(old scratch, @versions)
+    pending.is_sound(@versions, [])
+      and pending.keeps_later_runs(old pending, @versions)
       and @versions.has_issued_just(old @versions, result)
   }
 
@@ -241,9 +248,9 @@ pub fn Store.add_derived<E>(
     if not @versions.has(input) { fail Error.unknown_input(input) }
   }
 
-  bytes = @run_recipe(@versions.upcoming_id(0), recipe, edit scratch, run)
+  bytes = @run_recipe(@versions.upcoming_id(0), recipe, edit pending, edit cache, run)
 
-  spec (earlier, ran) = (@versions, scratch)
+  spec (earlier, ran) = (@versions, pending)
 
   // The new version is added first, since the one that it replaces may be among its inputs.
   id = @versions.add(:derived(Derived {
@@ -254,11 +261,11 @@ pub fn Store.add_derived<E>(
 
   proof @queue.stays_low(@versions, @queue, earlier)
   if replaced is some(old_id) { @release(old_id) }
-  proof scratch.work.stays_right(@versions, earlier, none)
-  proof scratch.stays_sound(@versions, earlier, id)
-  @keep_if_possible(id, bytes, edit scratch)
-  if @versions.is_emptied(id) and scratch.needs(id) { scratch.hold(id, bytes) }
-  prove scratch.has_plan_of(ran) and ran.keeps_later_runs(old scratch, @versions)
+  proof cache.stays_right(@versions, earlier, none)
+  proof pending.stays_sound(@versions, earlier, id)
+  @keep_if_possible(id, bytes, edit pending, edit cache)
+  if @versions.is_emptied(id) and pending.needs(id) { pending.hold(id, bytes) }
+  prove pending.has_plan_of(ran) and ran.keeps_later_runs(old pending, @versions)
   id
 }
 
@@ -324,11 +331,11 @@ pub fn Store.open<E>(
   if @versions.at(id).contents() is some(contents) { return @disk.read(contents) }
 
   recipe = copy @versions.derived_at(id).recipe
-  var scratch = Scratch.new()
-  scratch.plan(@versions, @versions.upcoming_id(0), recipe.inputs)
-  bytes = @run_recipe(@versions.upcoming_id(0), recipe, edit scratch, run)
+  var pending = PendingRuns.new(), cache = WorkCache.new()
+  pending.plan(@versions, @versions.upcoming_id(0), recipe.inputs)
+  bytes = @run_recipe(@versions.upcoming_id(0), recipe, edit pending, edit cache, run)
   check_rebuilt(@versions, id, bytes)
-  @keep_if_possible(id, bytes, edit scratch)
+  @keep_if_possible(id, bytes, edit pending, edit cache)
   bytes
 }
 
@@ -350,38 +357,50 @@ pub fn Store.drop_contents(edit self, id: VersionId) {
   proof @queue.stays_low(@versions, old @queue, old @versions)
 }
 
-// If it drops something that the call still needs, `scratch` holds that from then on.
-fn Store.drop_until_free(edit self, needed: Size, edit scratch: Scratch) {
-  proved require needed <= @disk.free_blocks() + @queue.blocks
-  proved require scratch.work.is_right_for(@versions)
-  claim scratch.work.is_right_for(@versions)
-  claim scratch.follows_drops(@versions, old scratch, old @versions)
-  claim @versions.keeps_files(old @versions)
+// Makes room as `make_room` does, in a call that has recipes to run. If it drops one of their
+// inputs, `pending` holds that from then on.
+fn Store.make_room_between_runs(
+  edit self,
+  needed: Size,
+  edit pending: PendingRuns,
+  edit cache: WorkCache,
+) {
+  proved require needed <= @disk.free_blocks() + @queue.blocks and cache.is_right_for(@versions)
+  claim cache.is_right_for(@versions)
+  claim pending.follows_drops(@versions, old pending, old @versions)
+  claim @versions.keeps_files(old @versions) and @versions.only_empties(old @versions)
   claim @disk.free_blocks() >= needed and @available_blocks() == (old self).available_blocks()
-  claim @versions.only_empties(old @versions)
   claim before Store.drop_contents(store, _) {
     store.disk.free_blocks() < needed <= store.disk.free_blocks() + store.queue.blocks
   }
 
-  claim every block: u32 { @disk.holders_of(block) <= (old @disk).holders_of(block) }
-
   while @disk.free_blocks() < needed {
-    invariant scratch.work.is_right_for(@versions)
-    invariant scratch.follows_drops(@versions, old scratch, old @versions)
+    invariant cache.is_right_for(@versions)
+    invariant pending.follows_drops(@versions, old pending, old @versions)
     invariant @versions.keeps_files(old @versions) and @versions.only_empties(old @versions)
-    invariant every block: u32 { @disk.holders_of(block) <= (old @disk).holders_of(block) }
 
-    id = @queue.best(@versions, edit scratch.work)
-      else panic("the caller checked that there's room")
-    if scratch.needs(id) and @versions.at(id).contents() is some(contents) {
-      scratch.hold(id, @disk.read(contents))
+    id = @choose_drop(edit cache)
+    if pending.needs(id) and @versions.at(id).contents() is some(contents) {
+      pending.hold(id, @disk.read(contents))
     }
 
-    scratch.work.forget(@versions, id)
-    spec earlier = @versions
-    @drop_contents(id)
-    proof scratch.work.stays_right(@versions, earlier, id)
+    @drop_chosen(id, edit cache)
   }
+}
+
+fn Store.choose_drop(edit self, edit cache: WorkCache) -> VersionId {
+  proved require cache.is_right_for(@versions)
+
+  @queue.best(@versions, edit cache) else panic("the caller checked that there's room")
+}
+
+fn Store.drop_chosen(edit self, id: VersionId, edit cache: WorkCache) {
+  proved require cache.is_right_for(@versions) and @versions.is_first_to_drop(id)
+  claim cache.is_right_for(@versions)
+
+  cache.forget(@versions, id)
+  @drop_contents(id)
+  proof cache.stays_right(@versions, old @versions, id)
 }
 
 // Runs the recipe that's planned for a new version, after rebuilding and checking each of the
@@ -390,20 +409,21 @@ fn Store.run_recipe<E>(
   edit self,
   id: VersionId,
   recipe: Recipe,
-  edit scratch: Scratch,
+  edit pending: PendingRuns,
+  edit cache: WorkCache,
   run: fn(Str, [List<u8>]) -> List<u8> fails E,
 ) -> List<u8> {
-  proved require scratch.is_sound(@versions, []) and scratch.inputs_for(id) == recipe.inputs
+  proved require pending.is_sound(@versions, []) and pending.inputs_for(id) == recipe.inputs
   proved require not @versions.has(id) and every input in recipe.inputs { @versions.has(input) }
-  proved require scratch.work.is_right_for(@versions)
-  claim has_kept_to_plan(scratch, old scratch)
-  claim before Store.run_planned(_, next) { is_first_run(old scratch, next) }
-  claim scratch.work.is_right_for(@versions)
+  proved require cache.is_right_for(@versions)
+  claim has_kept_to_plan(pending, old pending)
+  claim before Store.run_planned(_, next) { is_first_run(old pending, next) }
+  claim cache.is_right_for(@versions)
   claim if succeeds {
-    scratch.is_sound(@versions, []) and not scratch.is_to_run(id) and every other: VersionId {
+    pending.is_sound(@versions, []) and not pending.is_to_run(id) and every other: VersionId {
       other == id
         or @versions.has(other)
-        or scratch.inputs_for(other) == (old scratch).inputs_for(other)
+        or pending.inputs_for(other) == (old pending).inputs_for(other)
     }
   }
 
@@ -427,50 +447,51 @@ fn Store.run_recipe<E>(
 
   claim if fails { call_routine failed _ or check_rebuilt failed _ }
 
-  rebuilds = @versions.rebuild_plan(recipe, scratch.held)
-  prove every rebuild in rebuilds { scratch.is_to_run(rebuild) } by {
-    scratch.has_planned(@versions, id, recipe, rebuilds, rebuild)
+  rebuilds = @versions.rebuild_plan(recipe, pending.held)
+  prove every rebuild in rebuilds { pending.is_to_run(rebuild) } by {
+    pending.has_planned(@versions, id, recipe, rebuilds, rebuild)
   }
 
   for at, rebuild in rebuilds {
-    invariant @versions.keeps_files(old @versions) and scratch.is_sound(@versions, [])
-    invariant has_kept_to_plan(scratch, old scratch)
-    invariant scratch.work.is_right_for(@versions)
+    invariant @versions.keeps_files(old @versions) and pending.is_sound(@versions, [])
+    invariant has_kept_to_plan(pending, old pending)
+    invariant cache.is_right_for(@versions)
     invariant every other: VersionId {
       if rebuilds[..at].has(other) {
-        not scratch.is_to_run(other)
+        not pending.is_to_run(other)
       } else {
         @versions.get(other) == (old @versions).get(other)
-          and scratch.inputs_for(other) == (old scratch).inputs_for(other)
+          and pending.inputs_for(other) == (old pending).inputs_for(other)
       }
     }
 
     proof @versions.had_this_recipe(old @versions, rebuild)
     prove rebuilds[at] == rebuild and not rebuilds[..at].has(rebuild)
-    @rebuild_input(rebuild, edit scratch, run)
+    @rebuild_input(rebuild, edit pending, edit cache, run)
   }
 
-  prove scratch.is_next(@versions, id, recipe.inputs)
+  prove pending.is_next(@versions, id, recipe.inputs)
   prove every given: List<List<u8>> {
     @versions.are_inputs_of(recipe, given) == (old @versions).are_inputs_of(recipe, given)
   }
 
-  @run_planned(id, recipe, edit scratch, run)
+  @run_planned(id, recipe, edit pending, run)
 }
 
-// Rebuilds and checks an input, and puts it on the disk if there's room, or else in `scratch`.
+// Rebuilds and checks an input, and puts it on the disk if there's room, or else in `pending`.
 fn Store.rebuild_input<E>(
   edit self,
   id: VersionId,
-  edit scratch: Scratch,
+  edit pending: PendingRuns,
+  edit cache: WorkCache,
   run: fn(Str, [List<u8>]) -> List<u8> fails E,
 ) {
-  proved require @versions.has(id) and scratch.is_sound(@versions, [])
-  proved require scratch.is_next(@versions, id, @versions.inputs_of(id))
-  proved require scratch.work.is_right_for(@versions)
-  claim has_kept_to_plan(scratch, old scratch)
-  claim before Store.run_planned(_, next) { is_first_run(old scratch, next) }
-  claim scratch.work.is_right_for(@versions)
+  proved require @versions.has(id) and pending.is_sound(@versions, [])
+  proved require pending.is_next(@versions, id, @versions.inputs_of(id))
+  proved require cache.is_right_for(@versions)
+  claim has_kept_to_plan(pending, old pending)
+  claim before Store.run_planned(_, next) { is_first_run(old pending, next) }
+  claim cache.is_right_for(@versions)
   claim @versions.keeps_files(old @versions)
   claim every other: VersionId {
     other == id or @versions.get(other) == (old @versions).get(other)
@@ -479,18 +500,18 @@ fn Store.rebuild_input<E>(
   claim before call_routine(command, given) { (old @versions).is_recipe_of(id, command, given) }
   claim if fails { call_routine failed _ or check_rebuilt failed _ }
   claim if succeeds {
-    scratch.is_sound(@versions, []) and scratch.has_run(old scratch, id)
+    pending.is_sound(@versions, []) and pending.has_run(old pending, id)
   }
 
-  prove scratch.uses_of(id) > 0
-  bytes = @run_planned(id, @versions.derived_at(id).recipe, edit scratch, run)
+  prove pending.uses_of(id) > 0
+  bytes = @run_planned(id, @versions.derived_at(id).recipe, edit pending, run)
   check_rebuilt(@versions, id, bytes)
-  spec ran = scratch
+  spec ran = pending
 
   // An input only gets blocks that are free.
   fits = @disk.blocks_for(bytes.size) <= @disk.free_blocks()
-  if fits { @fill(id, bytes, edit scratch.work) } else { scratch.hold(id, bytes) }
-  proof scratch.has_kept(@versions, ran, old @versions, id)
+  if fits { @fill(id, bytes, edit cache) } else { pending.hold(id, bytes) }
+  proof pending.has_kept(@versions, ran, old @versions, id)
 }
 
 // Every recipe is run here, which takes it off the call's plan.
@@ -498,13 +519,12 @@ fn Store.run_planned<E>(
   self,
   id: VersionId,
   recipe: Recipe,
-  edit scratch: Scratch,
+  edit pending: PendingRuns,
   run: fn(Str, [List<u8>]) -> List<u8> fails E,
 ) -> List<u8> {
-  proved require scratch.is_sound(@versions, []) and scratch.is_next(@versions, id, recipe.inputs)
-  claim scratch.is_sound(@versions, [id]) and scratch.has_run(old scratch, id)
-  claim scratch.uses_of(id) == (old scratch).uses_of(id)
-  claim identical(scratch.work, old scratch.work)
+  proved require pending.is_sound(@versions, []) and pending.is_next(@versions, id, recipe.inputs)
+  claim pending.is_sound(@versions, [id]) and pending.has_run(old pending, id)
+  claim pending.uses_of(id) == (old pending).uses_of(id)
   claim call_routine.calls.size == 1 and (succeeds or call_routine failed _)
   claim before call_routine(command, given) {
     command == recipe.command and @versions.are_inputs_of(recipe, given)
@@ -517,17 +537,23 @@ fn Store.run_planned<E>(
       and bytes == result
   }
 
-  call_routine(recipe.command, scratch.start_run(id, recipe.inputs, @versions, @disk), run)
+  call_routine(recipe.command, pending.start_run(id, recipe.inputs, @versions, @disk), run)
 }
 
 // Puts an emptied version's contents on the disk, dropping others for it if that would make room.
-fn Store.keep_if_possible(edit self, id: VersionId, bytes: [u8], edit scratch: Scratch) {
+fn Store.keep_if_possible(
+  edit self,
+  id: VersionId,
+  bytes: [u8],
+  edit pending: PendingRuns,
+  edit cache: WorkCache,
+) {
   proved require @versions.dropped_fingerprint(id) is some(recorded) and recorded.matches(bytes)
-  proved require scratch.work.is_right_for(@versions)
-  claim scratch.work.is_right_for(@versions)
-  claim scratch.has_plan_of(old scratch)
-  claim if (old scratch).is_sound(old @versions, [id]) and not scratch.is_to_run(id) {
-    scratch.is_sound(@versions, [id])
+  proved require cache.is_right_for(@versions)
+  claim cache.is_right_for(@versions)
+  claim pending.has_plan_of(old pending)
+  claim if (old pending).is_sound(old @versions, [id]) and not pending.is_to_run(id) {
+    pending.is_sound(@versions, [id])
   }
 
   claim @versions.keeps_files(old @versions) and @is_stored_if_it_fits(id)
@@ -535,8 +561,8 @@ fn Store.keep_if_possible(edit self, id: VersionId, bytes: [u8], edit scratch: S
 
   needed = @disk.blocks_for(bytes.size)
   if needed > @available_blocks() { return }
-  @drop_until_free(needed, edit scratch)
-  @fill(id, bytes, edit scratch.work)
+  @make_room_between_runs(needed, edit pending, edit cache)
+  @fill(id, bytes, edit cache)
 }
 
 fn Store.fill(edit self, id: VersionId, bytes: [u8], edit cache: WorkCache) {

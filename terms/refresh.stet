@@ -170,9 +170,14 @@ spec fn Snapshot.are_planned_inputs(self, plan: [VersionId], at: Int, inputs: [V
 }
 
 // Each new version from the `first` on is planned to have its own list of inputs.
-spec fn Snapshot.has_runs(self, scratch: Scratch, inputs: [List<VersionId>], first: Int) -> Bool {
+spec fn Snapshot.has_runs(
+  self,
+  pending: PendingRuns,
+  inputs: [List<VersionId>],
+  first: Int,
+) -> Bool {
   every id: VersionId {
     at = id.order() - @versions.issued()
-    if at >= first and inputs.get(at) is some(listed) { scratch.inputs_for(id) == listed }
+    if at >= first and inputs.get(at) is some(listed) { pending.inputs_for(id) == listed }
   }
 }

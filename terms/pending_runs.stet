@@ -1,7 +1,7 @@
-// The terms that claims use for what's in scratch.stet. None of this is compiled.
-part of scratch
+// The terms that claims use for what's in pending_runs.stet. None of this is compiled.
+part of pending_runs
 
-pub spec fn Scratch.uses_of(self, id: VersionId) -> Int { @uses_left.get(id) else 0 }
+pub spec fn PendingRuns.uses_of(self, id: VersionId) -> Int { @uses_left.get(id) else 0 }
 
 // How many times these runs name an input.
 spec fn uses_by(runs: SpecMap<VersionId, List<VersionId>>, input: VersionId) -> Int {
@@ -10,20 +10,20 @@ spec fn uses_by(runs: SpecMap<VersionId, List<VersionId>>, input: VersionId) -> 
 }
 
 // The inputs of a version's recipe, if that's still to run.
-pub spec fn Scratch.inputs_for(self, id: VersionId) -> [VersionId]? { try @runs.get(id) }
+pub spec fn PendingRuns.inputs_for(self, id: VersionId) -> [VersionId]? { try @runs.get(id) }
 
-pub spec fn Scratch.is_to_run(self, id: VersionId) -> Bool { @runs.has(id) }
+pub spec fn PendingRuns.is_to_run(self, id: VersionId) -> Bool { @runs.has(id) }
 
-pub spec fn Scratch.is_empty(self) -> Bool {
+pub spec fn PendingRuns.is_empty(self) -> Bool {
   @held.is_empty() and every id: VersionId { @uses_of(id) == 0 and not @is_to_run(id) }
 }
 
-pub spec fn Scratch.has_plan_of(self, before: Scratch) -> Bool {
+pub spec fn PendingRuns.has_plan_of(self, before: PendingRuns) -> Bool {
   identical(@uses_left, before.uses_left) and identical(@runs, before.runs)
 }
 
 // This run has left the plan, and no other has come or gone.
-pub spec fn Scratch.has_run(self, before: Scratch, id: VersionId) -> Bool {
+pub spec fn PendingRuns.has_run(self, before: PendingRuns, id: VersionId) -> Bool {
   every other: VersionId {
     @inputs_for(other) == if other == id { none } else { before.inputs_for(other) }
   }
@@ -31,7 +31,7 @@ pub spec fn Scratch.has_run(self, before: Scratch, id: VersionId) -> Bool {
 
 // What's held has the right bytes. A version is to be rebuilt just if it's needed, and is neither
 // stored nor held, though those in `excepted` may have been left out for now.
-pub spec fn Scratch.is_sound(self, versions: Versions, excepted: [VersionId]) -> Bool {
+pub spec fn PendingRuns.is_sound(self, versions: Versions, excepted: [VersionId]) -> Bool {
   opaque
   every id: VersionId {
     (if @held.get(id) is some(bytes) {
@@ -45,15 +45,15 @@ pub spec fn Scratch.is_sound(self, versions: Versions, excepted: [VersionId]) ->
   }
 }
 
-pub spec fn Scratch.lacks(self, versions: Versions, id: VersionId) -> Bool {
+pub spec fn PendingRuns.lacks(self, versions: Versions, id: VersionId) -> Bool {
   @uses_of(id) > 0 and versions.is_absent(id, @held)
 }
 
 // All that has changed is that what was dropped is held, if it's still needed.
-pub spec fn Scratch.follows_drops(
+pub spec fn PendingRuns.follows_drops(
   self,
   versions: Versions,
-  before: Scratch,
+  before: PendingRuns,
   earlier: Versions,
 ) -> Bool {
   @has_plan_of(before) and every id: VersionId {
@@ -66,27 +66,37 @@ pub spec fn Scratch.follows_drops(
 }
 
 // This run is planned, and isn't waiting for any other.
-pub spec fn Scratch.is_next(self, versions: Versions, id: VersionId, inputs: [VersionId]) -> Bool {
+pub spec fn PendingRuns.is_next(
+  self,
+  versions: Versions,
+  id: VersionId,
+  inputs: [VersionId],
+) -> Bool {
   @inputs_for(id) == inputs
     and every input in inputs { versions.has(input) and not @is_to_run(input) }
 }
 
 // The next version that's added is planned to have these inputs.
-pub spec fn Scratch.is_to_make(self, versions: Versions, inputs: [VersionId]) -> Bool {
+pub spec fn PendingRuns.is_to_make(self, versions: Versions, inputs: [VersionId]) -> Bool {
   every id: VersionId { id.order() != versions.issued() or @inputs_for(id) == inputs }
 }
 
 // The plan is as it was for each version that has yet to be added.
-pub spec fn Scratch.keeps_later_runs(self, before: Scratch, versions: Versions) -> Bool {
+pub spec fn PendingRuns.keeps_later_runs(self, before: PendingRuns, versions: Versions) -> Bool {
   every id: VersionId {
     versions.has_issued(id) or @inputs_for(id) == before.inputs_for(id)
   }
 }
 
-spec fn Scratch.awaits_plans(self, versions: Versions, ids: [VersionId]) -> Bool {
+spec fn PendingRuns.awaits_plans(self, versions: Versions, ids: [VersionId]) -> Bool {
   ids.all_distinct(id => id) and every id in ids { @lacks(versions, id) and not @is_to_run(id) }
 }
 
-spec fn Scratch.is_first_use(self, versions: Versions, inputs: [VersionId], id: VersionId) -> Bool {
+spec fn PendingRuns.is_first_use(
+  self,
+  versions: Versions,
+  inputs: [VersionId],
+  id: VersionId,
+) -> Bool {
   inputs.has(id) and @uses_of(id) == 0 and versions.dropped_fingerprint(id) is not none
 }

@@ -7,29 +7,29 @@ fn add_emptied(edit versions: Versions, take inputs: List<VersionId>) -> Version
 }
 
 test "an input is held until its last planned use, and no longer" {
-  var versions = Versions.new(), scratch = Scratch.new()
+  var versions = Versions.new(), pending = PendingRuns.new()
   id = add_emptied(edit versions, [])
   (runs, repeats) = (each(1, 2, 5), each(1, 2))
   inputs = List.filled(repeats, id)
-  for n in 0..runs { scratch.plan(versions, versions.upcoming_id(n), inputs) }
-  _ = scratch.start_run(id, [], versions, Disk.new(0, 1))
-  scratch.hold(id, copy "render".bytes)
+  for n in 0..runs { pending.plan(versions, versions.upcoming_id(n), inputs) }
+  _ = pending.start_run(id, [], versions, Disk.new(0, 1))
+  pending.hold(id, copy "render".bytes)
   for n in 0..runs {
-    expect scratch.held.has(id)
-    given = scratch.start_run(versions.upcoming_id(n), inputs, versions, Disk.new(0, 1))
+    expect pending.held.has(id)
+    given = pending.start_run(versions.upcoming_id(n), inputs, versions, Disk.new(0, 1))
     expect given == List.filled(repeats, copy "render".bytes)
   }
 
-  expect scratch.held.is_empty()
+  expect pending.held.is_empty()
 }
 
 test "an emptied chain that many runs need is held a link at a time" {
-  var versions = Versions.new(), scratch = Scratch.new(), links = List<VersionId>()
+  var versions = Versions.new(), pending = PendingRuns.new(), links = List<VersionId>()
   for _ in 0..10 { links.push(add_emptied(edit versions, links.last_items(1))) }
-  for n in 0..3 { scratch.plan(versions, versions.upcoming_id(n), links[9..]) }
+  for n in 0..3 { pending.plan(versions, versions.upcoming_id(n), links[9..]) }
   for link in links {
-    _ = scratch.start_run(link, versions.at(link).inputs(), versions, Disk.new(0, 1))
-    scratch.hold(link, copy "render".bytes)
-    expect scratch.held.keys() == [link]
+    _ = pending.start_run(link, versions.at(link).inputs(), versions, Disk.new(0, 1))
+    pending.hold(link, copy "render".bytes)
+    expect pending.held.keys() == [link]
   }
 }

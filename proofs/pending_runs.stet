@@ -1,7 +1,7 @@
 // Lemmas about a call's plan.
-part of scratch
+part of pending_runs
 
-pub proof fn Scratch.counts_each_use(self) {
+pub proof fn PendingRuns.counts_each_use(self) {
   claim every id: VersionId { @uses_of(id) >= 0 }
   claim every id: VersionId {
     every input: VersionId {
@@ -11,7 +11,7 @@ pub proof fn Scratch.counts_each_use(self) {
 }
 
 // All that has to be rebuilt for a planned run is planned too.
-pub proof fn Scratch.has_planned(
+pub proof fn PendingRuns.has_planned(
   self,
   versions: Versions,
   id: VersionId,
@@ -33,7 +33,7 @@ pub proof fn Scratch.has_planned(
 }
 
 // A plan stays sound when the version that it has just made is added, and others are released.
-pub proof fn Scratch.stays_sound(self, versions: Versions, before: Versions, added: VersionId) {
+pub proof fn PendingRuns.stays_sound(self, versions: Versions, before: Versions, added: VersionId) {
   require @is_sound(before, []), not @is_to_run(added), versions.has_issued_just(before, added)
   require every id: VersionId {
     id == added or not versions.has(id) or versions.get(id) == before.get(id)
@@ -43,10 +43,10 @@ pub proof fn Scratch.stays_sound(self, versions: Versions, before: Versions, add
 }
 
 // The version that has just been made is no exception once it's stored, or held if it's needed.
-pub proof fn Scratch.has_kept(
+pub proof fn PendingRuns.has_kept(
   self,
   versions: Versions,
-  before: Scratch,
+  before: PendingRuns,
   earlier: Versions,
   id: VersionId,
 ) {

@@ -1,33 +1,30 @@
-// Plans the recipes that one call will run, and holds what they need that isn't on the disk, each
-// until its last use. So no recipe has to run twice, and a long chain of them needs memory for just
-// a link or two.
-part terms/scratch, proofs/scratch
+// The runs of recipes that one call has planned and has yet to make. Any input of theirs that the
+// call has in hand, and that isn't on the disk, is held here until its last use. So no recipe has
+// to run twice, and a long chain of them needs memory for just a link or two.
+part terms/pending_runs, proofs/pending_runs
 
 import ./blocks { Disk }
 import ./versions { Held, Recipe, VersionId, Versions }
-import ./work_cache { WorkCache }
 
-pub type Scratch {
+pub type PendingRuns {
   uses_left: Map<VersionId, Int> = Map(),
   pub readonly held: Held = Map(),
   // The inputs of each version whose recipe is still to run, which only claims can read.
   runs: ProofOnly<SpecMap<VersionId, List<VersionId>>> = proof_only(SpecMap()),
-  // What the call has learned in choosing what to drop.
-  pub work: WorkCache = WorkCache.new(),
 }
   claim every id: VersionId { (@uses_left.get(id) else 0) == uses_by(@runs, id) }
   // Nothing is held after its last use.
   claim every id, _ in @held { uses_by(@runs, id) > 0 }
 
-pub fn Scratch.new() -> Scratch {
-  claim result.is_empty() and every versions: Versions { result.work.is_right_for(versions) }
+pub fn PendingRuns.new() -> PendingRuns {
+  claim result.is_empty()
 
-  Scratch {}
+  PendingRuns {}
 }
 
 // Plans to make a new version from these inputs, which may be new ones that were planned earlier.
 // It also plans to rebuild each emptied version that this needs, unless that's planned already.
-pub fn Scratch.plan(edit self, versions: Versions, id: VersionId, inputs: [VersionId]) {
+pub fn PendingRuns.plan(edit self, versions: Versions, id: VersionId, inputs: [VersionId]) {
   proved require @is_sound(versions, []) and not versions.has_issued(id) and not @is_to_run(id)
   claim @is_sound(versions, []) and @inputs_for(id) == inputs
   claim every other: VersionId {
@@ -45,7 +42,7 @@ pub fn Scratch.plan(edit self, versions: Versions, id: VersionId, inputs: [Versi
 }
 
 // Counts the uses that one run makes, and lists each emptied input that had none so far.
-fn Scratch.add_run(
+fn PendingRuns.add_run(
   edit self,
   versions: Versions,
   id: VersionId,
@@ -79,13 +76,13 @@ fn Scratch.add_run(
 }
 
 // Returns whether a recipe that's still to run has this version as an input.
-pub fn Scratch.needs(self, id: VersionId) -> Bool {
+pub fn PendingRuns.needs(self, id: VersionId) -> Bool {
   claim result == (@uses_of(id) > 0)
 
   (@uses_left.get(id) else 0) > 0
 }
 
-pub fn Scratch.hold(edit self, id: VersionId, take bytes: List<u8>) {
+pub fn PendingRuns.hold(edit self, id: VersionId, take bytes: List<u8>) {
   proved require @uses_of(id) > 0
   claim @has_plan_of(old self)
   claim every other: VersionId {
@@ -96,7 +93,7 @@ pub fn Scratch.hold(edit self, id: VersionId, take bytes: List<u8>) {
 }
 
 // Takes a run off the plan, and returns its inputs' contents, from memory or else from the disk.
-pub fn Scratch.start_run(
+pub fn PendingRuns.start_run(
   edit self,
   id: VersionId,
   inputs: [VersionId],
