@@ -28,7 +28,7 @@ pub fn out_of_date(versions: Versions, files: Files) -> Set<VersionId> {
 
 // Returns the versions to remake so that the wanted ones are up to date, in order. It visits only
 // what those lead to, once each, and fails with :circle if one of them leads to itself.
-pub fn plan(versions: Versions, files: Files, wanted: [VersionId]) -> List<VersionId> {
+pub fn remaking_order(versions: Versions, files: Files, wanted: [VersionId]) -> List<VersionId> {
   claim if succeeds {
     is_in_order(versions, files, result)
       and (every id in wanted { result.has(id) == is_out_of_date(versions, files, id) })

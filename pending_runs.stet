@@ -93,7 +93,7 @@ pub fn PendingRuns.hold(edit self, id: VersionId, take bytes: List<u8>) {
 }
 
 // Takes a run off the plan, and returns its inputs' contents, from memory or else from the disk.
-pub fn PendingRuns.start_run(
+pub fn PendingRuns.take_inputs(
   edit self,
   id: VersionId,
   inputs: [VersionId],

@@ -1,4 +1,4 @@
-// Brings files up to date, by remaking the versions that freshness.stet plans.
+// Brings files up to date, by remaking the versions that freshness.stet puts in order.
 part terms/refresh, proofs/refresh
 
 import ./files { Files }
@@ -17,25 +17,25 @@ type Progress {
   steps: List<VersionId> = [],
 }
 
-// Remakes each version of a plan, and returns the names of those that were files' current ones.
-pub fn carry_out<E>(
+// Remakes these versions in turn, and returns the names of those that were files' current ones.
+pub fn remake_all<E>(
   edit files: Files,
   edit store: Store,
-  plan: [VersionId],
+  order: [VersionId],
   run: fn(Str, [List<u8>]) -> List<u8> fails E,
 ) -> List<Text> {
   spec start = Snapshot { files: old files, versions: old store.versions }
 
   proved require Snapshot { files, versions: store.versions }.names_just([])
-  proved require freshness.is_in_order(store.versions, files, plan)
+  proved require freshness.is_in_order(store.versions, files, order)
   claim Snapshot { files, versions: store.versions }.names_just([])
   claim Snapshot { files, versions: store.versions }.follows(start)
-  claim before Store.run_planned(_, next) { Store.run_planned(id: next) never called }
+  claim before Store.run_recipe(_, next) { Store.run_recipe(id: next) never called }
   claim before Store.drop_contents(now, id) { now.versions.is_first_to_drop(id) }
   claim every name: Text {
     files.names.get(name) == start.files.names.get(name)
       or (start.files.names.get(name) is some(was)
-        and plan.has(was)
+        and order.has(was)
         and files.names.get(name) is some(id)
         and store.versions.get(id) is some(:derived(_)))
   }
@@ -48,7 +48,7 @@ pub fn carry_out<E>(
 
   claim if succeeds {
     every name, was in start.files.names {
-      if plan.has(was) or not start.is_out_of_date(was) {
+      if order.has(was) or not start.is_out_of_date(was) {
         files.names.get(name) is some(id)
           and not freshness.is_out_of_date(store.versions, files, id)
           and is_made_afresh(store.versions, id, start, was)
@@ -61,19 +61,19 @@ pub fn carry_out<E>(
   }
 
   var pending = PendingRuns.new(), cache = WorkCache.new(), progress = Progress {}
-  inputs = plan_runs(files, store.versions, plan, edit pending)
+  inputs = plan_runs(files, store.versions, order, edit pending)
   spec planned = pending
-  for at, id in plan {
+  for at, id in order {
     invariant progress.is_sound(Snapshot { files, versions: store.versions }, start)
 
-    // Just the plan so far has been remade, and each new version got the id that was planned.
-    invariant every other: VersionId { progress.remade.has(other) == plan[..at].has(other) }
-    invariant progress.has_planned_ids(start, plan)
+    // Just the versions so far have been remade, and each new version got the id that was planned.
+    invariant every other: VersionId { progress.remade.has(other) == order[..at].has(other) }
+    invariant progress.has_planned_ids(start, order)
     invariant store.versions.issued() == start.versions.issued() + at
     invariant pending.is_sound(store.versions, []) and cache.is_right_for(store.versions)
     invariant start.has_runs(pending, inputs, at) and storage.has_kept_to_plan(pending, planned)
 
-    proof progress.has_planned_inputs(start, plan, at, inputs[at])
+    proof progress.has_planned_inputs(start, order, at, inputs[at])
     spec earlier = progress
     remake(
       edit files,
@@ -88,17 +88,17 @@ pub fn carry_out<E>(
     ) catch failure {
       spec made = Snapshot { files, versions: store.versions }
       release_steps(edit store, progress.steps)
-      proof progress.changes_just(Snapshot { files, versions: store.versions }, made, start, plan)
+      proof progress.changes_just(Snapshot { files, versions: store.versions }, made, start, order)
       fail failure
     }
 
-    proof progress.keeps_planned_ids(earlier, start, plan, at)
+    proof progress.keeps_planned_ids(earlier, start, order, at)
   }
 
   spec made = Snapshot { files, versions: store.versions }
   release_steps(edit store, progress.steps)
   proof progress.has_finished(Snapshot { files, versions: store.versions }, made, start)
-  proof progress.changes_just(Snapshot { files, versions: store.versions }, made, start, plan)
+  proof progress.changes_just(Snapshot { files, versions: store.versions }, made, start, order)
   progress.names
 }
 
@@ -107,34 +107,34 @@ pub fn carry_out<E>(
 fn plan_runs(
   files: Files,
   versions: Versions,
-  plan: [VersionId],
+  order: [VersionId],
   edit pending: PendingRuns,
 ) -> List<List<VersionId>> {
   spec start = Snapshot { files, versions }
 
   proved require pending.is_empty()
   claim pending.is_sound(versions, [])
-  claim result.size == plan.size and start.has_runs(pending, result, 0)
-  claim every at, inputs in result { start.are_planned_inputs(plan, at, inputs) }
+  claim result.size == order.size and start.has_runs(pending, result, 0)
+  claim every at, inputs in result { start.are_planned_inputs(order, at, inputs) }
 
   var planned = List<List<VersionId>>(), new_ids = Map<VersionId, VersionId>()
-  for at, id in plan {
+  for at, id in order {
     invariant pending.is_sound(versions, [])
     invariant planned.size == at and start.has_runs(pending, planned, 0)
-    invariant every i, inputs in planned { start.are_planned_inputs(plan, i, inputs) }
+    invariant every i, inputs in planned { start.are_planned_inputs(order, i, inputs) }
     invariant every other: VersionId {
-      new_ids.has(other) == plan[..at].has(other)
+      new_ids.has(other) == order[..at].has(other)
         and (other.order() < versions.issued() + at or not pending.is_to_run(other))
     }
 
-    invariant every was, added in new_ids { start.is_new_id(plan, was, added) }
+    invariant every was, added in new_ids { start.is_new_id(order, was, added) }
 
     inputs = versions.at(id).inputs().map(input => {
       source = freshness.source_of(files, input, id)
       new_ids.get(source) else source
     })
 
-    prove start.are_planned_inputs(plan, at, inputs)
+    prove start.are_planned_inputs(order, at, inputs)
     new_id = versions.upcoming_id(at)
     pending.plan(versions, new_id, inputs)
     new_ids[id] = new_id
@@ -163,7 +163,7 @@ fn remake<E>(
   proved require pending.is_sound(store.versions, []) and pending.is_to_make(store.versions, inputs)
   proved require cache.is_right_for(store.versions)
   claim storage.has_kept_to_plan(pending, old pending)
-  claim before Store.run_planned(_, next) { storage.is_first_run(old pending, next) }
+  claim before Store.run_recipe(_, next) { storage.is_first_run(old pending, next) }
   claim progress.is_sound(Snapshot { files, versions: store.versions }, start)
   claim if succeeds {
     progress.remade.get(id) is some(made)

@@ -293,8 +293,8 @@ pub fn FileSystem.refresh<E>(
   }
 
   // No version's recipe runs twice, whether to remake it or to rebuild it.
-  claim before Store.run_planned(_, next) { Store.run_planned(id: next) never called }
-  claim never uses store.call_routine except [Store.run_planned]
+  claim before Store.run_recipe(_, next) { Store.run_recipe(id: next) never called }
+  claim never uses store.call_routine except [Store.run_recipe]
 
   // Recipes are only run, and contents dropped, by the call that `derive` makes, and on its terms.
   claim never uses Store.drop_contents except [Store.add_derived]
@@ -302,8 +302,8 @@ pub fn FileSystem.refresh<E>(
 
   wanted = names.map(name => @find(name))
   prove wanted == @versions_of(names)
-  plan = freshness.plan(@store.versions, @files, wanted)
-  refresh.carry_out(edit @files, edit @store, plan, run)
+  order = freshness.remaking_order(@store.versions, @files, wanted)
+  refresh.remake_all(edit @files, edit @store, order, run)
 }
 
 // Drops contents, as a write would, until at least `count` blocks are free. If that's more than

@@ -206,7 +206,7 @@ pub fn Store.add_derived<E>(
   proved require pending.is_sound(@versions, []) and pending.is_to_make(@versions, recipe.inputs)
   proved require cache.is_right_for(@versions)
   claim has_kept_to_plan(pending, old pending)
-  claim before Store.run_planned(_, next) { is_first_run(old pending, next) }
+  claim before Store.run_recipe(_, next) { is_first_run(old pending, next) }
   claim cache.is_right_for(@versions)
   claim if succeeds {
     pending.is_sound(@versions, [])
@@ -248,7 +248,7 @@ pub fn Store.add_derived<E>(
     if not @versions.has(input) { fail Error.unknown_input(input) }
   }
 
-  bytes = @run_recipe(@versions.upcoming_id(0), recipe, edit pending, edit cache, run)
+  bytes = @rebuild_inputs_and_run(@versions.upcoming_id(0), recipe, edit pending, edit cache, run)
 
   spec (earlier, ran) = (@versions, pending)
 
@@ -333,7 +333,7 @@ pub fn Store.open<E>(
   recipe = copy @versions.derived_at(id).recipe
   var pending = PendingRuns.new(), cache = WorkCache.new()
   pending.plan(@versions, @versions.upcoming_id(0), recipe.inputs)
-  bytes = @run_recipe(@versions.upcoming_id(0), recipe, edit pending, edit cache, run)
+  bytes = @rebuild_inputs_and_run(@versions.upcoming_id(0), recipe, edit pending, edit cache, run)
   check_rebuilt(@versions, id, bytes)
   @keep_if_possible(id, bytes, edit pending, edit cache)
   bytes
@@ -405,7 +405,7 @@ fn Store.drop_chosen(edit self, id: VersionId, edit cache: WorkCache) {
 
 // Runs the recipe that's planned for a new version, after rebuilding and checking each of the
 // inputs that needs it.
-fn Store.run_recipe<E>(
+fn Store.rebuild_inputs_and_run<E>(
   edit self,
   id: VersionId,
   recipe: Recipe,
@@ -417,7 +417,7 @@ fn Store.run_recipe<E>(
   proved require not @versions.has(id) and every input in recipe.inputs { @versions.has(input) }
   proved require cache.is_right_for(@versions)
   claim has_kept_to_plan(pending, old pending)
-  claim before Store.run_planned(_, next) { is_first_run(old pending, next) }
+  claim before Store.run_recipe(_, next) { is_first_run(old pending, next) }
   claim cache.is_right_for(@versions)
   claim if succeeds {
     pending.is_sound(@versions, []) and not pending.is_to_run(id) and every other: VersionId {
@@ -447,7 +447,7 @@ fn Store.run_recipe<E>(
 
   claim if fails { call_routine failed _ or check_rebuilt failed _ }
 
-  rebuilds = @versions.rebuild_plan(recipe, pending.held)
+  rebuilds = @versions.rebuild_order(recipe, pending.held)
   prove every rebuild in rebuilds { pending.is_to_run(rebuild) } by {
     pending.has_planned(@versions, id, recipe, rebuilds, rebuild)
   }
@@ -475,7 +475,7 @@ fn Store.run_recipe<E>(
     @versions.are_inputs_of(recipe, given) == (old @versions).are_inputs_of(recipe, given)
   }
 
-  @run_planned(id, recipe, edit pending, run)
+  @run_recipe(id, recipe, edit pending, run)
 }
 
 // Rebuilds and checks an input, and puts it on the disk if there's room, or else in `pending`.
@@ -490,7 +490,7 @@ fn Store.rebuild_input<E>(
   proved require pending.is_next(@versions, id, @versions.inputs_of(id))
   proved require cache.is_right_for(@versions)
   claim has_kept_to_plan(pending, old pending)
-  claim before Store.run_planned(_, next) { is_first_run(old pending, next) }
+  claim before Store.run_recipe(_, next) { is_first_run(old pending, next) }
   claim cache.is_right_for(@versions)
   claim @versions.keeps_files(old @versions)
   claim every other: VersionId {
@@ -504,7 +504,7 @@ fn Store.rebuild_input<E>(
   }
 
   prove pending.uses_of(id) > 0
-  bytes = @run_planned(id, @versions.derived_at(id).recipe, edit pending, run)
+  bytes = @run_recipe(id, @versions.derived_at(id).recipe, edit pending, run)
   check_rebuilt(@versions, id, bytes)
   spec ran = pending
 
@@ -515,7 +515,7 @@ fn Store.rebuild_input<E>(
 }
 
 // Every recipe is run here, which takes it off the call's plan.
-fn Store.run_planned<E>(
+fn Store.run_recipe<E>(
   self,
   id: VersionId,
   recipe: Recipe,
@@ -537,7 +537,7 @@ fn Store.run_planned<E>(
       and bytes == result
   }
 
-  call_routine(recipe.command, pending.start_run(id, recipe.inputs, @versions, @disk), run)
+  call_routine(recipe.command, pending.take_inputs(id, recipe.inputs, @versions, @disk), run)
 }
 
 // Puts an emptied version's contents on the disk, dropping others for it if that would make room.

@@ -156,7 +156,7 @@ pub fn Versions.emptied_inputs(self, recipe: Recipe, held: Held = Map()) -> List
     every id: VersionId { result.has(id) == @would_run_for(recipe.inputs, id) }
   }
 
-  claim @is_plan_for(recipe, held, result)
+  claim @are_absent_inputs(recipe, held, result)
 
   var found = Set<VersionId>(), done = 0, inputs = recipe.inputs[..]
   loop {
@@ -215,8 +215,8 @@ pub fn Versions.emptied_inputs(self, recipe: Recipe, held: Held = Map()) -> List
 }
 
 // Returns the same versions, in the order to rebuild them.
-pub fn Versions.rebuild_plan(self, recipe: Recipe, held: Held) -> List<VersionId> {
-  claim @is_plan_for(recipe, held, result) and @has_inputs_first(held, result)
+pub fn Versions.rebuild_order(self, recipe: Recipe, held: Held) -> List<VersionId> {
+  claim @are_absent_inputs(recipe, held, result) and @has_inputs_first(held, result)
   claim every id in result {
     any input in recipe.inputs { id.is_at_most(input) }
   }
@@ -244,17 +244,17 @@ pub fn Versions.rebuild_plan(self, recipe: Recipe, held: Held) -> List<VersionId
     every input in job.inputs { emptied[input] < emptied[at] }
   }
 
-  order = schedule(jobs, positions_in(emptied, recipe.inputs))
-  plan = order.map(at => emptied[at])
-  prove every at, id in emptied { order.has(at) and plan.has(id) }
-  prove every id: VersionId { plan.has(id) == emptied.has(id) }
-  prove every turn, id in plan {
+  turns = schedule(jobs, positions_in(emptied, recipe.inputs))
+  order = turns.map(at => emptied[at])
+  prove every at, id in emptied { turns.has(at) and order.has(id) }
+  prove every id: VersionId { order.has(id) == emptied.has(id) }
+  prove every turn, id in order {
     every at, input in emptied {
-      if @inputs_of(id).has(input) { order[..turn].has(at) and plan[..turn].has(input) }
+      if @inputs_of(id).has(input) { turns[..turn].has(at) and order[..turn].has(input) }
     }
   }
 
-  plan
+  order
 }
 
 // Returns where these ids are in a sorted list, once each, leaving out those that it doesn't have.

@@ -30,30 +30,30 @@ proof fn Progress.has_made_afresh(self, versions: Versions, start: Snapshot, was
 proof fn Progress.has_planned_inputs(
   self,
   start: Snapshot,
-  plan: [VersionId],
+  order: [VersionId],
   at: Int,
   inputs: [VersionId],
 ) {
-  require 0 <= at < plan.size,
-    plan.all_distinct(id => id),
-    start.are_planned_inputs(plan, at, inputs)
-  require every id: VersionId { @remade.has(id) == plan[..at].has(id) }
-  require @has_planned_ids(start, plan)
-  claim @are_inputs_for(start, plan[at], inputs)
+  require 0 <= at < order.size,
+    order.all_distinct(id => id),
+    start.are_planned_inputs(order, at, inputs)
+  require every id: VersionId { @remade.has(id) == order[..at].has(id) }
+  require @has_planned_ids(start, order)
+  claim @are_inputs_for(start, order[at], inputs)
 }
 
 proof fn Progress.keeps_planned_ids(
   self,
   earlier: Progress,
   start: Snapshot,
-  plan: [VersionId],
+  order: [VersionId],
   at: Int,
 ) {
-  require earlier.has_planned_ids(start, plan), 0 <= at < plan.size
-  require @remade.get(plan[at]) is some(added)
-    and @has_one_more(earlier, plan[at], added)
+  require earlier.has_planned_ids(start, order), 0 <= at < order.size
+  require @remade.get(order[at]) is some(added)
+    and @has_one_more(earlier, order[at], added)
     and added.order() == start.versions.issued() + at
-  claim @has_planned_ids(start, plan)
+  claim @has_planned_ids(start, order)
 }
 
 // Today's inputs are all still here.
@@ -185,16 +185,16 @@ proof fn Progress.has_finished(self, now: Snapshot, made: Snapshot, start: Snaps
   }
 }
 
-// Only the plan's files have new versions, and those are derived.
+// Only the files that were to be remade have new versions, and those are derived.
 proof fn Progress.changes_just(
   self,
   now: Snapshot,
   made: Snapshot,
   start: Snapshot,
-  plan: [VersionId],
+  order: [VersionId],
 ) {
   require @is_sound(made, start), identical(now.files, made.files), now.names_just([])
-  require every was, _ in @remade { plan.has(was) }
+  require every was, _ in @remade { order.has(was) }
   require every id: VersionId {
     not now.versions.has(id) or now.versions.get(id) == made.versions.get(id)
   }
@@ -202,7 +202,7 @@ proof fn Progress.changes_just(
   claim every name: Text {
     now.files.names.get(name) == start.files.names.get(name)
       or (start.files.names.get(name) is some(was)
-        and plan.has(was)
+        and order.has(was)
         and now.files.names.get(name) is some(id)
         and now.versions.get(id) is some(:derived(_)))
   }

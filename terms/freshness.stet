@@ -64,10 +64,10 @@ pub spec fn is_on_circle(versions: Versions, files: Files, wanted: [VersionId], 
 
 // Each version is in the list once, and is out of date. What it waits for is up to date, or
 // earlier.
-pub spec fn is_in_order(versions: Versions, files: Files, plan: [VersionId]) -> Bool {
-  plan.all_distinct(id => id) and every at, id in plan {
+pub spec fn is_in_order(versions: Versions, files: Files, order: [VersionId]) -> Bool {
+  order.all_distinct(id => id) and every at, id in order {
     is_out_of_date(versions, files, id) and every input in versions.inputs_of(id) {
-      plan[..at].has(todays(files, input, id))
+      order[..at].has(todays(files, input, id))
         or not is_out_of_date(versions, files, todays(files, input, id))
     }
   }

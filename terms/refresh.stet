@@ -149,23 +149,28 @@ spec fn Progress.is_sound(self, now: Snapshot, start: Snapshot) -> Bool {
 
 // ---- What's planned before anything runs
 
-// `added` is the id that the remaking of `was` will get, going by its place in the plan.
-spec fn Snapshot.is_new_id(self, plan: [VersionId], was: VersionId, added: VersionId) -> Bool {
-  plan.get(added.order() - @versions.issued()) == was
+// `added` is the id that the remaking of `was` will get, going by its place in the order.
+spec fn Snapshot.is_new_id(self, order: [VersionId], was: VersionId, added: VersionId) -> Bool {
+  order.get(added.order() - @versions.issued()) == was
 }
 
-spec fn Progress.has_planned_ids(self, start: Snapshot, plan: [VersionId]) -> Bool {
+spec fn Progress.has_planned_ids(self, start: Snapshot, order: [VersionId]) -> Bool {
   opaque
-  every was, added in @remade { start.is_new_id(plan, was, added) }
+  every was, added in @remade { start.is_new_id(order, was, added) }
 }
 
 // These are today's inputs for the version at this place, or the new ids of those remade before it.
-spec fn Snapshot.are_planned_inputs(self, plan: [VersionId], at: Int, inputs: [VersionId]) -> Bool {
+spec fn Snapshot.are_planned_inputs(
+  self,
+  order: [VersionId],
+  at: Int,
+  inputs: [VersionId],
+) -> Bool {
   opaque
-  id = plan.get(at) else return false
+  id = order.get(at) else return false
   inputs.size == @versions.inputs_of(id).size and every i, input in @versions.inputs_of(id) {
     source = todays(@files, input, id)
-    if plan[..at].has(source) { @is_new_id(plan, source, inputs[i]) } else { inputs[i] == source }
+    if order[..at].has(source) { @is_new_id(order, source, inputs[i]) } else { inputs[i] == source }
   }
 }
 

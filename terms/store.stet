@@ -44,11 +44,11 @@ pub spec fn Store.is_stored_if_it_fits(self, id: VersionId) -> Bool {
 // Each recipe that has been run was on the plan, has left it, and has only been run once.
 pub spec fn has_kept_to_plan(pending: PendingRuns, before: PendingRuns) -> Bool {
   every id: VersionId {
-    Store.run_planned(id: id).calls.size + Int(pending.is_to_run(id)) <= Int(before.is_to_run(id))
+    Store.run_recipe(id: id).calls.size + Int(pending.is_to_run(id)) <= Int(before.is_to_run(id))
   }
 }
 
 // This version's recipe was on the plan, and hasn't been run since.
 pub spec fn is_first_run(before: PendingRuns, id: VersionId) -> Bool {
-  before.is_to_run(id) and Store.run_planned(id: id) never called
+  before.is_to_run(id) and Store.run_recipe(id: id) never called
 }

@@ -318,18 +318,18 @@ spec fn Versions.has_absent_inputs(
 }
 
 // The list has the absent inputs of the recipe and of its own members, and nothing else.
-pub spec fn Versions.is_plan_for(self, recipe: Recipe, held: Held, plan: [VersionId]) -> Bool {
+pub spec fn Versions.are_absent_inputs(self, recipe: Recipe, held: Held, ids: [VersionId]) -> Bool {
   every id: VersionId {
-    plan.has(id)
+    ids.has(id)
       == (@is_absent(id, held)
-        and (recipe.inputs.has(id) or any user in plan { @inputs_of(user).has(id) }))
+        and (recipe.inputs.has(id) or any user in ids { @inputs_of(user).has(id) }))
   }
 }
 
 // No version is in the list twice, and each comes after its absent inputs.
-pub spec fn Versions.has_inputs_first(self, held: Held, plan: [VersionId]) -> Bool {
-  plan.all_distinct(id => id) and every at, id in plan {
-    every input in @inputs_of(id) { not @is_absent(input, held) or plan[..at].has(input) }
+pub spec fn Versions.has_inputs_first(self, held: Held, order: [VersionId]) -> Bool {
+  order.all_distinct(id => id) and every at, id in order {
+    every input in @inputs_of(id) { not @is_absent(input, held) or order[..at].has(input) }
   }
 }
 
