@@ -22,11 +22,15 @@ pub fn PendingRuns.new() -> PendingRuns {
   PendingRuns {}
 }
 
-// Plans to make a new version from these inputs, which may be new ones that were planned earlier.
-// It also plans to rebuild each emptied version that this needs, unless that's planned already.
+// Plans to make a version from these inputs. It may be an emptied version, or a new one, whose
+// inputs may be new ones that were planned earlier. This also plans to rebuild each emptied version
+// that it needs, unless that's planned already.
 pub fn PendingRuns.plan(edit self, versions: Versions, id: VersionId, inputs: [VersionId]) {
-  proved require @is_sound(versions, []) and not versions.has_issued(id) and not @is_to_run(id)
-  claim @is_sound(versions, []) and @inputs_for(id) == inputs
+  proved require @is_sound(versions, []) and @rebuilds_only_inputs(versions, none)
+  proved require not @is_to_run(id)
+  proved require not versions.has_issued(id) or @may_rebuild(versions, id, inputs)
+  claim @is_sound(versions, []) and @rebuilds_only_inputs(versions, id)
+  claim @inputs_for(id) == inputs
   claim every other: VersionId {
     other == id or versions.has(other) or @inputs_for(other) == (old self).inputs_for(other)
   }
@@ -35,6 +39,7 @@ pub fn PendingRuns.plan(edit self, versions: Versions, id: VersionId, inputs: [V
   @add_run(versions, id, inputs, edit unplanned)
   while unplanned.pop() is some(next) {
     invariant @is_sound(versions, unplanned) and @awaits_plans(versions, unplanned)
+    invariant @rebuilds_only_inputs(versions, id) and every other in unplanned { other < id }
     invariant @inputs_for(id) == inputs
 
     @add_run(versions, next, versions.at(next).inputs(), edit unplanned)

@@ -119,7 +119,7 @@ fn plan_runs(
 
   var planned = List<List<VersionId>>(), new_ids = Map<VersionId, VersionId>()
   for at, id in order {
-    invariant pending.is_sound(versions, [])
+    invariant pending.is_sound(versions, []) and pending.rebuilds_only_inputs(versions, none)
     invariant planned.size == at and start.has_runs(pending, planned, 0)
     invariant every i, inputs in planned { start.are_planned_inputs(order, i, inputs) }
     invariant every other: VersionId {

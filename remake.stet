@@ -10,10 +10,8 @@ import ./files { Files }
 import ./fingerprint
 import ./freshness
 import ./refresh
-import ./pending_runs { PendingRuns }
 import ./store { Store }
 import ./versions
-import ./work_cache { WorkCache }
 
 pub type BlockSize = blocks.BlockSize
 pub type Error = errors.Error
@@ -205,9 +203,7 @@ pub fn FileSystem.derive<E>(
   }
 
   @check_not_original(name)
-  var pending = PendingRuns.new(), cache = WorkCache.new()
-  pending.plan(@store.versions, @store.versions.upcoming_id(0), recipe.inputs)
-  id = @store.add_derived(recipe, @version(name), edit pending, edit cache, run)
+  id = @store.derive(recipe, @version(name), run)
   prove every other, kept in @files.names { other == name or @store.versions.is_named(kept) }
   @files.put(name, id, @store.versions)
   id

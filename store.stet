@@ -193,7 +193,22 @@ fn hand_over(edit versions: Versions, edit disk: Disk, id: VersionId) -> Content
 }
 
 // Runs a recipe and adds what it makes, in place of the version that had its name, if there was
-// one. It has to be planned in `pending`, which holds on to whatever later recipes need.
+// one.
+pub inline fn Store.derive<E>(
+  edit self,
+  take recipe: Recipe,
+  replaced: VersionId?,
+  run: fn(Str, [List<u8>]) -> List<u8> fails E,
+) -> VersionId {
+  proved require if replaced is some(old_id) { @versions.named(old_id) is not none }
+
+  var pending = PendingRuns.new(), cache = WorkCache.new()
+  pending.plan(@versions, @versions.upcoming_id(0), recipe.inputs)
+  @add_derived(recipe, replaced, edit pending, edit cache, run)
+}
+
+// Does the same for a recipe that's planned already, under the id that the new version will get.
+// A refresh plans all of its recipes first, so that `pending` holds what the later ones need.
 pub fn Store.add_derived<E>(
   edit self,
   take recipe: Recipe,
@@ -332,8 +347,8 @@ pub fn Store.open<E>(
 
   recipe = copy @versions.derived_at(id).recipe
   var pending = PendingRuns.new(), cache = WorkCache.new()
-  pending.plan(@versions, @versions.upcoming_id(0), recipe.inputs)
-  bytes = @rebuild_inputs_and_run(@versions.upcoming_id(0), recipe, edit pending, edit cache, run)
+  pending.plan(@versions, id, recipe.inputs)
+  bytes = @rebuild_inputs_and_run(id, recipe, edit pending, edit cache, run)
   check_rebuilt(@versions, id, bytes)
   @keep_if_possible(id, bytes, edit pending, edit cache)
   bytes
@@ -403,8 +418,8 @@ fn Store.drop_chosen(edit self, id: VersionId, edit cache: WorkCache) {
   proof cache.stays_right(@versions, old @versions, id)
 }
 
-// Runs the recipe that's planned for a new version, after rebuilding and checking each of the
-// inputs that needs it.
+// Runs the recipe that's planned for a new or an emptied version, after rebuilding and checking
+// each of the inputs that needs it.
 fn Store.rebuild_inputs_and_run<E>(
   edit self,
   id: VersionId,
@@ -414,7 +429,7 @@ fn Store.rebuild_inputs_and_run<E>(
   run: fn(Str, [List<u8>]) -> List<u8> fails E,
 ) -> List<u8> {
   proved require pending.is_sound(@versions, []) and pending.inputs_for(id) == recipe.inputs
-  proved require not @versions.has(id) and every input in recipe.inputs { @versions.has(input) }
+  proved require every input in recipe.inputs { @versions.has(input) and input < id }
   proved require cache.is_right_for(@versions)
   claim has_kept_to_plan(pending, old pending)
   claim before Store.run_recipe(_, next) { is_first_run(old pending, next) }
@@ -503,14 +518,17 @@ fn Store.rebuild_input<E>(
     pending.is_sound(@versions, []) and pending.has_run(old pending, id)
   }
 
-  prove pending.uses_of(id) > 0
   bytes = @run_recipe(id, @versions.derived_at(id).recipe, edit pending, run)
   check_rebuilt(@versions, id, bytes)
   spec ran = pending
 
   // An input only gets blocks that are free.
-  fits = @disk.blocks_for(bytes.size) <= @disk.free_blocks()
-  if fits { @fill(id, bytes, edit cache) } else { pending.hold(id, bytes) }
+  if @disk.blocks_for(bytes.size) <= @disk.free_blocks() {
+    @fill(id, bytes, edit cache)
+  } else if pending.needs(id) {
+    pending.hold(id, bytes)
+  }
+
   proof pending.has_kept(@versions, ran, old @versions, id)
 }
 

@@ -29,8 +29,8 @@ pub spec fn PendingRuns.has_run(self, before: PendingRuns, id: VersionId) -> Boo
   }
 }
 
-// What's held has the right bytes. A version is to be rebuilt just if it's needed, and is neither
-// stored nor held, though those in `excepted` may have been left out for now.
+// What's held has the right bytes. No version that's stored or held is to be rebuilt, and every
+// other is if it's needed, though those in `excepted` may have been left out for now.
 pub spec fn PendingRuns.is_sound(self, versions: Versions, excepted: [VersionId]) -> Bool {
   opaque
   every id: VersionId {
@@ -38,10 +38,27 @@ pub spec fn PendingRuns.is_sound(self, versions: Versions, excepted: [VersionId]
       versions.has_issued(id) and (not versions.has(id) or versions.may_read_as(id, bytes))
     })
       and if @inputs_for(id) is some(inputs) {
-        not versions.has(id) or (@lacks(versions, id) and inputs == versions.inputs_of(id))
+        not versions.has(id) or @may_rebuild(versions, id, inputs)
       } else {
         not @lacks(versions, id) or excepted.has(id)
       }
+  }
+}
+
+// The version is neither stored nor held, and its recipe has these inputs.
+pub spec fn PendingRuns.may_rebuild(
+  self,
+  versions: Versions,
+  id: VersionId,
+  inputs: [VersionId],
+) -> Bool {
+  versions.is_absent(id, @held) and inputs == versions.inputs_of(id)
+}
+
+// Apart from the one that's `wanted` for itself, a version is only to be rebuilt for another run.
+pub spec fn PendingRuns.rebuilds_only_inputs(self, versions: Versions, wanted: VersionId?) -> Bool {
+  every id: VersionId {
+    id == wanted or not (versions.has(id) and @is_to_run(id)) or @uses_of(id) > 0
   }
 }
 
