@@ -70,7 +70,7 @@ pub fn remake_all<E>(
     invariant every other: VersionId { progress.remade.has(other) == order[..at].has(other) }
     invariant progress.has_planned_ids(start, order)
     invariant store.versions.issued() == start.versions.issued() + at
-    invariant pending.is_sound(store.versions, []) and cache.is_right_for(store.versions)
+    invariant storage.is_ready(pending, cache, store.versions)
     invariant start.has_runs(pending, inputs, at) and storage.has_kept_to_plan(pending, planned)
 
     proof progress.has_planned_inputs(start, order, at, inputs[at])
@@ -160,27 +160,18 @@ fn remake<E>(
 
   proved require progress.is_sound(Snapshot { files, versions: store.versions }, start)
   proved require progress.is_next(start, id) and progress.are_inputs_for(start, id, inputs)
-  proved require pending.is_sound(store.versions, []) and pending.is_to_make(store.versions, inputs)
-  proved require cache.is_right_for(store.versions)
-  claim storage.has_kept_to_plan(pending, old pending)
+  proved require storage.is_ready(pending, cache, store.versions)
+  proved require pending.is_to_make(store.versions, inputs)
+  claim storage.follows_plan(pending, old pending, cache, store.versions, succeeds)
   claim before Store.run_recipe(_, next) { storage.is_first_run(old pending, next) }
   claim progress.is_sound(Snapshot { files, versions: store.versions }, start)
   claim if succeeds {
     progress.remade.get(id) is some(made)
       and progress.has_one_more(old progress, id, made)
       and store.versions.has_issued_just(before.versions, made)
-  }
-
-  claim if succeeds {
-    pending.is_sound(store.versions, [])
       and pending.keeps_later_runs(old pending, store.versions)
-      and cache.is_right_for(store.versions)
   } else {
     identical(progress, old progress)
-  }
-
-  claim if fails {
-    storage.call_routine failed _ or storage.check_rebuilt failed _
   }
 
   recipe = Recipe { ..store.versions.derived_at(id).recipe, inputs }

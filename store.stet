@@ -202,6 +202,10 @@ pub inline fn Store.derive<E>(
 ) -> VersionId {
   proved require if replaced is some(old_id) { @versions.named(old_id) is not none }
 
+  for input in recipe.inputs {
+    if not @versions.has(input) { fail Error.unknown_input(input) }
+  }
+
   var pending = PendingRuns.new(), cache = WorkCache.new()
   pending.plan(@versions, @versions.upcoming_id(0), recipe.inputs)
   @add_derived(recipe, replaced, edit pending, edit cache, run)
@@ -218,14 +222,13 @@ pub fn Store.add_derived<E>(
   run: fn(Str, [List<u8>]) -> List<u8> fails E,
 ) -> VersionId {
   proved require if replaced is some(old_id) { @versions.named(old_id) is not none }
-  proved require pending.is_sound(@versions, []) and pending.is_to_make(@versions, recipe.inputs)
-  proved require cache.is_right_for(@versions)
-  claim has_kept_to_plan(pending, old pending)
+  proved require is_ready(pending, cache, @versions)
+    and pending.is_to_make(@versions, recipe.inputs)
+  proved require every input in recipe.inputs { @versions.has(input) }
+  claim follows_plan(pending, old pending, cache, @versions, succeeds)
   claim before Store.run_recipe(_, next) { is_first_run(old pending, next) }
-  claim cache.is_right_for(@versions)
   claim if succeeds {
-    pending.is_sound(@versions, [])
-      and pending.keeps_later_runs(old pending, @versions)
+    pending.keeps_later_runs(old pending, @versions)
       and @versions.has_issued_just(old @versions, result)
   }
 
@@ -235,12 +238,6 @@ pub fn Store.add_derived<E>(
 
   claim if succeeds { @is_stored_if_it_fits(result) }
   claim if succeeds { @versions.adds_only(old @versions, result) }
-  claim if fails {
-    (any input in recipe.inputs { not (old @versions).has(input) })
-      or call_routine failed _
-      or check_rebuilt failed _
-  }
-
   claim if succeeds {
     last call_routine(command, given) returned bytes
       and command == recipe.command
@@ -257,10 +254,6 @@ pub fn Store.add_derived<E>(
 
   claim before Store.drop_contents(now, _) {
     last call_routine(_, _) returned bytes and now.needs_drop_for(bytes.size)
-  }
-
-  for input in recipe.inputs {
-    if not @versions.has(input) { fail Error.unknown_input(input) }
   }
 
   bytes = @rebuild_inputs_and_run(@versions.upcoming_id(0), recipe, edit pending, edit cache, run)
@@ -428,14 +421,12 @@ fn Store.rebuild_inputs_and_run<E>(
   edit cache: WorkCache,
   run: fn(Str, [List<u8>]) -> List<u8> fails E,
 ) -> List<u8> {
-  proved require pending.is_sound(@versions, []) and pending.inputs_for(id) == recipe.inputs
+  proved require is_ready(pending, cache, @versions) and pending.inputs_for(id) == recipe.inputs
   proved require every input in recipe.inputs { @versions.has(input) and input < id }
-  proved require cache.is_right_for(@versions)
-  claim has_kept_to_plan(pending, old pending)
+  claim follows_plan(pending, old pending, cache, @versions, succeeds)
   claim before Store.run_recipe(_, next) { is_first_run(old pending, next) }
-  claim cache.is_right_for(@versions)
   claim if succeeds {
-    pending.is_sound(@versions, []) and not pending.is_to_run(id) and every other: VersionId {
+    not pending.is_to_run(id) and every other: VersionId {
       other == id
         or @versions.has(other)
         or pending.inputs_for(other) == (old pending).inputs_for(other)
@@ -460,17 +451,14 @@ fn Store.rebuild_inputs_and_run<E>(
       and bytes == result
   }
 
-  claim if fails { call_routine failed _ or check_rebuilt failed _ }
-
   rebuilds = @versions.rebuild_order(recipe, pending.held)
   prove every rebuild in rebuilds { pending.is_to_run(rebuild) } by {
     pending.has_planned(@versions, id, recipe, rebuilds, rebuild)
   }
 
   for at, rebuild in rebuilds {
-    invariant @versions.keeps_files(old @versions) and pending.is_sound(@versions, [])
-    invariant has_kept_to_plan(pending, old pending)
-    invariant cache.is_right_for(@versions)
+    invariant is_ready(pending, cache, @versions) and has_kept_to_plan(pending, old pending)
+    invariant @versions.keeps_files(old @versions)
     invariant every other: VersionId {
       if rebuilds[..at].has(other) {
         not pending.is_to_run(other)
@@ -501,22 +489,17 @@ fn Store.rebuild_input<E>(
   edit cache: WorkCache,
   run: fn(Str, [List<u8>]) -> List<u8> fails E,
 ) {
-  proved require @versions.has(id) and pending.is_sound(@versions, [])
+  proved require is_ready(pending, cache, @versions) and @versions.has(id)
   proved require pending.is_next(@versions, id, @versions.inputs_of(id))
-  proved require cache.is_right_for(@versions)
-  claim has_kept_to_plan(pending, old pending)
+  claim follows_plan(pending, old pending, cache, @versions, succeeds)
   claim before Store.run_recipe(_, next) { is_first_run(old pending, next) }
-  claim cache.is_right_for(@versions)
   claim @versions.keeps_files(old @versions)
   claim every other: VersionId {
     other == id or @versions.get(other) == (old @versions).get(other)
   }
 
   claim before call_routine(command, given) { (old @versions).is_recipe_of(id, command, given) }
-  claim if fails { call_routine failed _ or check_rebuilt failed _ }
-  claim if succeeds {
-    pending.is_sound(@versions, []) and pending.has_run(old pending, id)
-  }
+  claim if succeeds { pending.has_run(old pending, id) }
 
   bytes = @run_recipe(id, @versions.derived_at(id).recipe, edit pending, run)
   check_rebuilt(@versions, id, bytes)

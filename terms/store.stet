@@ -41,6 +41,29 @@ pub spec fn Store.is_stored_if_it_fits(self, id: VersionId) -> Bool {
   recorded.size.ceil_div(@disk.block_size) > @disk.free_blocks() + @queue.blocks
 }
 
+// What each function that runs planned recipes needs: the plan and the cache fit these versions.
+pub spec fn is_ready(pending: PendingRuns, cache: WorkCache, versions: Versions) -> Bool {
+  pending.is_sound(versions, []) and cache.is_right_for(versions)
+}
+
+// What each of those promises. It runs only what was `planned`, and nothing twice. It leaves things
+// ready for the next run, unless the routine fails or rebuilds an input wrongly.
+pub spec fn follows_plan(
+  pending: PendingRuns,
+  planned: PendingRuns,
+  cache: WorkCache,
+  versions: Versions,
+  has_succeeded: Bool,
+) -> Bool {
+  has_kept_to_plan(pending, planned)
+    and cache.is_right_for(versions)
+    and if has_succeeded {
+      pending.is_sound(versions, [])
+    } else {
+      call_routine failed _ or check_rebuilt failed _
+    }
+}
+
 // Each recipe that has been run was on the plan, has left it, and has only been run once.
 pub spec fn has_kept_to_plan(pending: PendingRuns, before: PendingRuns) -> Bool {
   every id: VersionId {
@@ -48,7 +71,8 @@ pub spec fn has_kept_to_plan(pending: PendingRuns, before: PendingRuns) -> Bool 
   }
 }
 
-// This version's recipe was on the plan, and hasn't been run since.
+// This version's recipe was on the plan, and hasn't been run since. Unlike `follows_plan`, which is
+// judged when a function ends, this is claimed before each run.
 pub spec fn is_first_run(before: PendingRuns, id: VersionId) -> Bool {
   before.is_to_run(id) and Store.run_recipe(id: id) never called
 }
