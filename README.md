@@ -108,7 +108,7 @@ These hold for every disk and block size, whatever bytes your routine returns, a
 **Where the proofs stop**
 - They're about calls that return or fail, and don't rule out a panic or an endless loop.
 - Of a derived file's bytes they know the length and 64-bit checksum, and no more. So other bytes with the same length and checksum would be accepted, and a routine could forge those.
-- They see your routine only through `call_routine` in store.stet, which is one line, and take the claims of Stet's own library as given.
+- They see your routine only through `call_routine` in store/running.stet, which is one line, and take the claims of Stet's own library as given.
 
 The claims are in remake.stet, and on the types of the other modules. terms/ defines most of their words, and proofs/ has most of the lemmas. `stet doc FILE --code` prints a module without its proofs.
 

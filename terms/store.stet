@@ -1,4 +1,4 @@
-// The terms that claims use for what's in store.stet. None of this is compiled.
+// The terms that claims use for what's in store.stet and store/. None of this is compiled.
 part of store
 
 // The blocks that no needed original has. If `unnamed` is given, that version counts as having lost
