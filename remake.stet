@@ -10,36 +10,20 @@ import ./files { Files }
 import ./fingerprint
 import ./freshness
 import ./refresh
+import ./reports
 import ./store { Store }
 import ./versions
 
 pub type BlockSize = blocks.BlockSize
 pub type Error = errors.Error
+pub type FileInfo = reports.FileInfo
 pub type Fingerprint = fingerprint.Fingerprint
 pub type Mismatch = errors.Mismatch
+pub type OldVersion = reports.OldVersion
 pub type Recipe = versions.Recipe
 pub type Shortage = errors.Shortage
+pub type State = reports.State
 pub type VersionId = versions.VersionId
-
-pub type State = original | stored | emptied
-
-pub data FileInfo {
-  version: VersionId,
-  size: Size,
-  state: State,
-  // This is none for an original.
-  recipe: Recipe?,
-}
-
-// A version that has lost its name, and is kept because a recipe needs it.
-pub data OldVersion {
-  version: VersionId,
-  // The name of the file that it belongs to, or none if that has been removed.
-  file: Text?,
-  state: State,
-  // The blocks that it has on the disk, and that no newer version shares.
-  blocks: Size,
-}
 
 pub type FileSystem { files: Files, store: Store }
   // Every name has a version of its own, which is kept for it.
@@ -372,16 +356,7 @@ pub fn FileSystem.info(self, name: Str) -> FileInfo? {
   claim before versions.Versions.at(_, id) { id == @version(name) }
 
   version = try @version(name)
-  state = state_of(@store.versions.at(version))
-  match @store.versions.at(version) {
-    :original(contents) => FileInfo { version, size: contents.size, state, recipe: none }
-    :derived(derived) => FileInfo {
-      version,
-      size: derived.fingerprint.size,
-      state,
-      recipe: derived.recipe,
-    }
-  }
+  reports.describe(version, @store.versions.at(version))
 }
 
 // Returns the work of a file's recipe and of the emptied inputs that a rebuild would run now, or
@@ -413,40 +388,9 @@ pub fn FileSystem.old_versions(self) -> List<OldVersion> {
       == (@store.versions.has(id) and not @store.versions.is_named(id))
   }
 
-  claim every kept in result { @is_described_by(kept) }
+  claim every kept in result { reports.is_description(kept, @store.versions, @files) }
 
-  var found = List<OldVersion>(), newer_blocks = Set<u32>()
-  ids = @store.versions.ids()
-  for at, id in reverse ids {
-    invariant every other: VersionId {
-      found.any(kept => kept.version == other)
-        == (ids[at..].has(other) and not @store.versions.is_named(other))
-    }
-
-    invariant every kept in found { @is_described_by(kept) }
-    invariant every block: u32 {
-      newer_blocks.has(block) == any newer in ids[at..] { @store.versions.holds(newer, block) }
-    }
-
-    version = @store.versions.at(id)
-    prove every block in version.blocks() {
-      newer_blocks.has(block) == @store.versions.newer_one_holds(id, block)
-    }
-
-    if @files.current_name(id) is none {
-      found.push(OldVersion {
-        version: id,
-        file: @files.name_of(id),
-        state: state_of(version),
-        blocks: version.blocks().count(block => not newer_blocks.has(block)),
-      })
-    }
-
-    newer_blocks.extend(version.blocks())
-  }
-
-  found.reverse()
-  found
+  reports.old_versions(@store.versions, @files)
 }
 
 // Returns the sorted names of the files that are made from a version, at any depth.
@@ -470,13 +414,6 @@ fn FileSystem.find(self, name: Str) -> VersionId { @version(name) else fail Erro
 fn FileSystem.check_not_original(self, name: Str) {
   if @version(name) is some(id) and @store.versions.at(id) is :original(_) {
     fail Error.is_original(name)
-  }
-}
-
-fn state_of(version: versions.Version) -> State {
-  match version {
-    :original(_) => :original
-    :derived(derived) => if derived.contents is none { :emptied } else { :stored }
   }
 }
 
@@ -509,13 +446,6 @@ spec fn FileSystem.is_on_circle(self, names: [Text], file: Str) -> Bool {
 
 spec fn FileSystem.versions_of(self, names: [Text]) -> [VersionId] {
   names.filter_map(name => @files.names.get(name))
-}
-
-spec fn FileSystem.is_described_by(self, kept: OldVersion) -> Bool {
-  kept.file == @files.file_of(kept.version)
-    and @store.versions.get(kept.version) is some(version)
-    and kept.blocks
-      == version.blocks().count(block => not @store.versions.newer_one_holds(kept.version, block))
 }
 
 // A file is only emptied if it wouldn't fit with everything else dropped.
