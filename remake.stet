@@ -13,6 +13,7 @@ import ./refresh
 import ./reports
 import ./store { Store }
 import ./versions
+import ./work_cache
 
 pub type BlockSize = blocks.BlockSize
 pub type Error = errors.Error
@@ -368,7 +369,11 @@ pub fn FileSystem.rebuild_work(self, name: Str) -> Int? {
   }
 
   id = try @version(name)
-  if @store.versions.at(id) is :original(_) { none } else { @store.versions.rebuild_work(id) }
+  if @store.versions.at(id) is :original(_) {
+    none
+  } else {
+    work_cache.rebuild_work(@store.versions, id)
+  }
 }
 
 // Returns the names of all the files, sorted.

@@ -2,13 +2,78 @@
 // memory until its last use, so one order can take far more memory than another.
 //
 // Finding the best order is NP-hard, so this tries three, and keeps the one that holds the least.
+import ./versions { Held, Recipe, VersionId, Versions }
 
 // A recipe to run, with the size of what it makes. Its inputs are earlier jobs, by position,
 // and each is listed once.
-pub data Job { size: Size, inputs: List<Size> }
+data Job { size: Size, inputs: List<Size> }
+
+// Returns the versions that have to be rebuilt before a recipe can run, in the order to do so.
+pub fn rebuild_order(versions: Versions, recipe: Recipe, held: Held) -> List<VersionId> {
+  claim versions.are_absent_inputs(recipe, held, result) and versions.has_inputs_first(held, result)
+  claim every id in result {
+    any input in recipe.inputs { id.is_at_most(input) }
+  }
+
+  // An input is older than what's made from it, so sorting puts it first.
+  emptied = versions.emptied_inputs(recipe, held).sorted()
+  if emptied.size <= 1 { return emptied }
+  jobs = emptied.map(id => {
+    derived = versions.derived_at(id)
+    Job { size: derived.fingerprint.size, inputs: positions_in(emptied, derived.recipe.inputs) }
+  })
+
+  prove every j in 0..emptied.size {
+    every i in 0..j { emptied[i] < emptied[j] }
+  }
+
+  prove every at, job in jobs {
+    every input: Size {
+      job.inputs.has(input)
+        == (input < emptied.size and versions.inputs_of(emptied[at]).has(emptied[input]))
+    }
+  }
+
+  prove every at, job in jobs {
+    every input in job.inputs { emptied[input] < emptied[at] }
+  }
+
+  turns = best_order(jobs, positions_in(emptied, recipe.inputs))
+  order = turns.map(at => emptied[at])
+  prove every at, id in emptied { turns.has(at) and order.has(id) }
+  prove every id: VersionId { order.has(id) == emptied.has(id) }
+  prove every turn, id in order {
+    every at, input in emptied {
+      if versions.inputs_of(id).has(input) { turns[..turn].has(at) and order[..turn].has(input) }
+    }
+  }
+
+  order
+}
+
+// Returns where these ids are in a sorted list, once each, leaving out those that it doesn't have.
+fn positions_in(sorted: [VersionId], ids: [VersionId]) -> List<Size> {
+  proved require every j in 0..sorted.size {
+    every i in 0..j { sorted[i] < sorted[j] }
+  }
+
+  claim every at: Size { result.has(at) == (at < sorted.size and ids.has(sorted[at])) }
+
+  var found = Set<Size>()
+  for done, id in ids {
+    invariant every at: Size {
+      found.has(at) == (at < sorted.size and ids[..done].has(sorted[at]))
+    }
+
+    at = sorted.partition_point(other => other < id)
+    if sorted.get(at) == id { found.add(at) }
+  }
+
+  found.into_list()
+}
 
 // Returns the jobs' positions, in the order to run them. The `wanted` ones are held to the end.
-pub fn schedule(jobs: [Job], wanted: [Size]) -> List<Size> {
+fn best_order(jobs: [Job], wanted: [Size]) -> List<Size> {
   proved require has_earlier_inputs(jobs) and every at in wanted { at < jobs.size }
   claim is_schedule(jobs, result)
 
@@ -112,14 +177,14 @@ fn most_held(jobs: [Job], wanted: [Size], order: [Size]) -> Int {
 
 // The rest is only for claims, and is never compiled.
 
-pub spec fn has_earlier_inputs(jobs: [Job]) -> Bool {
+spec fn has_earlier_inputs(jobs: [Job]) -> Bool {
   every at, job in jobs {
     every input in job.inputs { input < at }
   }
 }
 
 // Each job runs once, after its inputs.
-pub spec fn is_schedule(jobs: [Job], order: [Size]) -> Bool {
+spec fn is_schedule(jobs: [Job], order: [Size]) -> Bool {
   order.all_distinct(at => at)
     and (every at: Size { order.has(at) == (at < jobs.size) })
     and is_in_order(jobs, order)

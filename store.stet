@@ -9,6 +9,7 @@ import ./drop_queue { DropQueue }
 import ./errors { Error, Mismatch, Shortage }
 import ./fingerprint { Fingerprint }
 import ./pending_runs { PendingRuns }
+import ./schedule
 import ./versions { Derived, Recipe, VersionId, Versions }
 import ./work_cache { WorkCache }
 

@@ -7,7 +7,6 @@ part terms/versions, proofs/versions, proofs/work
 import ./blocks { Contents, Disk, patched }
 import ./fingerprint { Fingerprint }
 import ./proofs/counting
-import ./schedule { Job, schedule }
 
 // Names one exact version of a file, in the file system that it came from. That never reuses an id,
 // and a later version has a greater one.
@@ -135,15 +134,6 @@ pub fn Versions.made_from(self, id: VersionId) -> Set<VersionId> {
   found
 }
 
-// Returns a version's emptied input, if it has just one.
-pub fn Versions.only_emptied_input(self, id: VersionId) -> VersionId? {
-  claim if result is some(input) { @is_only_emptied_input(input, id) }
-
-  inputs = @at(id).inputs()
-  first = try inputs.first_where(input => @is_emptied(input))
-  if inputs.all(input => input == first or not @is_emptied(input)) { first } else { none }
-}
-
 // Returns the versions that have to be rebuilt before a recipe can run: its emptied inputs, their
 // emptied inputs, and so on, stopping at any that are held.
 pub fn Versions.emptied_inputs(self, recipe: Recipe, held: Held = Map()) -> List<VersionId> {
@@ -212,87 +202,6 @@ pub fn Versions.emptied_inputs(self, recipe: Recipe, held: Held = Map()) -> List
 
     done += 1
   }
-}
-
-// Returns the same versions, in the order to rebuild them.
-pub fn Versions.rebuild_order(self, recipe: Recipe, held: Held) -> List<VersionId> {
-  claim @are_absent_inputs(recipe, held, result) and @has_inputs_first(held, result)
-  claim every id in result {
-    any input in recipe.inputs { id.is_at_most(input) }
-  }
-
-  // An input is older than what's made from it, so sorting puts it first.
-  emptied = @emptied_inputs(recipe, held).sorted()
-  if emptied.size <= 1 { return emptied }
-  jobs = emptied.map(id => {
-    derived = @derived_at(id)
-    Job { size: derived.fingerprint.size, inputs: positions_in(emptied, derived.recipe.inputs) }
-  })
-
-  prove every j in 0..emptied.size {
-    every i in 0..j { emptied[i] < emptied[j] }
-  }
-
-  prove every at, job in jobs {
-    every input: Size {
-      job.inputs.has(input)
-        == (input < emptied.size and @inputs_of(emptied[at]).has(emptied[input]))
-    }
-  }
-
-  prove every at, job in jobs {
-    every input in job.inputs { emptied[input] < emptied[at] }
-  }
-
-  turns = schedule(jobs, positions_in(emptied, recipe.inputs))
-  order = turns.map(at => emptied[at])
-  prove every at, id in emptied { turns.has(at) and order.has(id) }
-  prove every id: VersionId { order.has(id) == emptied.has(id) }
-  prove every turn, id in order {
-    every at, input in emptied {
-      if @inputs_of(id).has(input) { turns[..turn].has(at) and order[..turn].has(input) }
-    }
-  }
-
-  order
-}
-
-// Returns where these ids are in a sorted list, once each, leaving out those that it doesn't have.
-fn positions_in(sorted: [VersionId], ids: [VersionId]) -> List<Size> {
-  proved require every j in 0..sorted.size {
-    every i in 0..j { sorted[i] < sorted[j] }
-  }
-
-  claim every at: Size { result.has(at) == (at < sorted.size and ids.has(sorted[at])) }
-
-  var found = Set<Size>()
-  for done, id in ids {
-    invariant every at: Size {
-      found.has(at) == (at < sorted.size and ids[..done].has(sorted[at]))
-    }
-
-    at = sorted.partition_point(other => other < id)
-    if sorted.get(at) == id { found.add(at) }
-  }
-
-  found.into_list()
-}
-
-// Returns the work of all the recipes that would run if a derived version were rebuilt now.
-pub fn Versions.rebuild_work(self, id: VersionId) -> Int {
-  claim result == @work_of(id, [])
-
-  recipe = @derived_at(id).recipe
-  emptied = @emptied_inputs(recipe)
-  proof @work_is_own_and_inputs(id, emptied)
-  Int(recipe.work) + @total_work(emptied)
-}
-
-// Returns the work of running each of these versions' own recipes.
-pub fn Versions.total_work(self, ids: [VersionId]) -> Int {
-  claim result == ids.sum(id => @own_work(id))
-
-  ids.sum(id => Int(@derived_at(id).recipe.work))
 }
 
 // Fills or empties a derived version, and returns what it had. An original's contents can't be

@@ -1,5 +1,5 @@
-// Remembers the rebuilding work of emptied versions, for as long as one call lasts. Without it,
-// each of a thousand tiles would visit all that their emptied mosaic was made from.
+// Adds up the work of rebuilding a version. A WorkCache remembers that for as long as one call
+// lasts, or each of a thousand tiles would visit all that their emptied mosaic was made from.
 part terms/work_cache, proofs/work_cache
 
 import ./versions { VersionId, Versions }
@@ -20,13 +20,39 @@ pub type WorkCache {
   claim every _, total in @known_together { total.number < @next_total }
   claim every _, first in @visited { first < @next_total }
 
+// Returns the work of all the recipes that would run if a derived version were rebuilt now.
+pub fn rebuild_work(versions: Versions, id: VersionId) -> Int {
+  claim result == versions.work_of(id, [])
+
+  recipe = versions.derived_at(id).recipe
+  emptied = versions.emptied_inputs(recipe)
+  proof versions.work_is_own_and_inputs(id, emptied)
+  Int(recipe.work) + total_work(versions, emptied)
+}
+
+// Returns the work of running each of these versions' own recipes.
+fn total_work(versions: Versions, ids: [VersionId]) -> Int {
+  claim result == ids.sum(id => versions.own_work(id))
+
+  ids.sum(id => Int(versions.derived_at(id).recipe.work))
+}
+
+// Returns a version's emptied input, if it has just one.
+fn only_emptied_input(versions: Versions, id: VersionId) -> VersionId? {
+  claim if result is some(input) { versions.is_only_emptied_input(input, id) }
+
+  inputs = versions.at(id).inputs()
+  first = try inputs.first_where(input => versions.is_emptied(input))
+  if inputs.all(input => input == first or not versions.is_emptied(input)) { first } else { none }
+}
+
 pub fn WorkCache.new() -> WorkCache {
   claim every versions: Versions { result.is_right_for(versions) }
 
   WorkCache {}
 }
 
-// Returns what `Versions.rebuild_work` would.
+// Returns what the plain `rebuild_work` would.
 pub fn WorkCache.rebuild_work(edit self, versions: Versions, id: VersionId) -> Int {
   proved require @is_right_for(versions) and versions.has(id)
   claim result == versions.work_of(id, []) and @is_right_for(versions)
@@ -34,7 +60,7 @@ pub fn WorkCache.rebuild_work(edit self, versions: Versions, id: VersionId) -> I
   // With just one emptied input, a version's work is that input's and its own. With more it isn't a
   // sum, since they may have inputs in common.
   var chain = List<VersionId>(), last = id
-  while not @known.has(last) and versions.only_emptied_input(last) is some(input) {
+  while not @known.has(last) and only_emptied_input(versions, last) is some(input) {
     chain.push(last)
     last = input
   }
@@ -82,7 +108,7 @@ fn WorkCache.weigh_by_inputs(edit self, versions: Versions, id: VersionId) -> In
   }
 
   emptied = versions.emptied_inputs(recipe)
-  work = versions.total_work(emptied)
+  work = total_work(versions, emptied)
   proof versions.work_is_own_and_inputs(id, emptied)
   @add_total(inputs, emptied, work)
   proof @is_right_with_total(old self, versions, inputs, emptied, work)

@@ -156,7 +156,7 @@ fn Store.rebuild_inputs_and_run<E>(
       and bytes == result
   }
 
-  rebuilds = @versions.rebuild_order(recipe, pending.held)
+  rebuilds = schedule.rebuild_order(@versions, recipe, pending.held)
   prove every rebuild in rebuilds { pending.is_to_run(rebuild) } by {
     pending.has_planned(@versions, id, recipe, rebuilds, rebuild)
   }
