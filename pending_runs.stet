@@ -4,7 +4,10 @@
 part terms/pending_runs, proofs/pending_runs
 
 import ./blocks { Disk }
-import ./versions { Held, Recipe, VersionId, Versions }
+import ./versions { Recipe, VersionId, Versions }
+
+// Contents that a call has in memory, and not on the disk.
+pub type Held = Map<VersionId, List<u8>>
 
 pub type PendingRuns {
   uses_left: Map<VersionId, Int> = Map(),

@@ -2,7 +2,10 @@
 // memory until its last use, so one order can take far more memory than another.
 //
 // Finding the best order is NP-hard, so this tries three, and keeps the one that holds the least.
-import ./versions { Held, Recipe, VersionId, Versions }
+part proofs/schedule
+
+import ./pending_runs { Held, are_absent_inputs, is_absent }
+import ./versions { Recipe, VersionId, Versions }
 
 // A recipe to run, with the size of what it makes. Its inputs are earlier jobs, by position,
 // and each is listed once.
@@ -10,44 +13,41 @@ data Job { size: Size, inputs: List<Size> }
 
 // Returns the versions that have to be rebuilt before a recipe can run, in the order to do so.
 pub fn rebuild_order(versions: Versions, recipe: Recipe, held: Held) -> List<VersionId> {
-  claim versions.are_absent_inputs(recipe, held, result) and versions.has_inputs_first(held, result)
+  claim are_absent_inputs(versions, recipe, held, result)
+    and has_inputs_first(versions, held, result)
   claim every id in result {
     any input in recipe.inputs { id.is_at_most(input) }
   }
 
   // An input is older than what's made from it, so sorting puts it first.
-  emptied = versions.emptied_inputs(recipe, held).sorted()
-  if emptied.size <= 1 { return emptied }
-  jobs = emptied.map(id => {
+  absent =
+    versions.inputs_where(recipe, id => versions.is_emptied(id) and not held.has(id)).sorted()
+  prove are_absent_inputs(versions, recipe, held, absent)
+  if absent.size <= 1 { return absent }
+  jobs = absent.map(id => {
     derived = versions.derived_at(id)
-    Job { size: derived.fingerprint.size, inputs: positions_in(emptied, derived.recipe.inputs) }
+    Job { size: derived.fingerprint.size, inputs: positions_in(absent, derived.recipe.inputs) }
   })
 
-  prove every j in 0..emptied.size {
-    every i in 0..j { emptied[i] < emptied[j] }
+  prove every j in 0..absent.size {
+    every i in 0..j { absent[i] < absent[j] }
   }
 
   prove every at, job in jobs {
     every input: Size {
       job.inputs.has(input)
-        == (input < emptied.size and versions.inputs_of(emptied[at]).has(emptied[input]))
+        == (input < absent.size and versions.inputs_of(absent[at]).has(absent[input]))
     }
   }
 
   prove every at, job in jobs {
-    every input in job.inputs { emptied[input] < emptied[at] }
+    every input in job.inputs { absent[input] < absent[at] }
   }
 
-  turns = best_order(jobs, positions_in(emptied, recipe.inputs))
-  order = turns.map(at => emptied[at])
-  prove every at, id in emptied { turns.has(at) and order.has(id) }
-  prove every id: VersionId { order.has(id) == emptied.has(id) }
-  prove every turn, id in order {
-    every at, input in emptied {
-      if versions.inputs_of(id).has(input) { turns[..turn].has(at) and order[..turn].has(input) }
-    }
-  }
-
+  turns = best_order(jobs, positions_in(absent, recipe.inputs))
+  order = turns.map(at => absent[at])
+  proof puts_inputs_first(versions, absent, jobs, turns, order)
+  proof has_the_same_inputs(versions, recipe, held, absent, order)
   order
 }
 
@@ -176,6 +176,15 @@ fn most_held(jobs: [Job], wanted: [Size], order: [Size]) -> Int {
 }
 
 // The rest is only for claims, and is never compiled.
+
+// No version is in the list twice, and each comes after its absent inputs.
+pub spec fn has_inputs_first(versions: Versions, held: Held, order: [VersionId]) -> Bool {
+  order.all_distinct(id => id) and every at, id in order {
+    every input in versions.inputs_of(id) {
+      not is_absent(versions, input, held) or order[..at].has(input)
+    }
+  }
+}
 
 spec fn has_earlier_inputs(jobs: [Job]) -> Bool {
   every at, job in jobs {

@@ -31,9 +31,6 @@ pub data Derived { recipe: Recipe, fingerprint: Fingerprint, contents: Contents?
 
 pub type Version = original(Contents) | derived(Derived)
 
-// Contents that a call has in memory, and not on the disk.
-pub type Held = Map<VersionId, List<u8>>
-
 pub fn Version.inputs(self) -> [VersionId] {
   match self {
     :original(_) => []
@@ -134,72 +131,48 @@ pub fn Versions.made_from(self, id: VersionId) -> Set<VersionId> {
   found
 }
 
-// Returns the versions that have to be rebuilt before a recipe can run: its emptied inputs, their
-// emptied inputs, and so on, stopping at any that are held.
-pub fn Versions.emptied_inputs(self, recipe: Recipe, held: Held = Map()) -> List<VersionId> {
+// Returns a recipe's inputs that pass a test, their own inputs that pass it, and so on.
+pub fn Versions.inputs_where(
+  self,
+  recipe: Recipe,
+  passes: pure fn(VersionId) -> Bool,
+) -> List<VersionId> {
   claim result.all_distinct(id => id)
+  claim every id in result { @is_input_of_any(id, recipe, result) and passes(id) }
+  claim every id in recipe.inputs { result.has(id) or not passes(id) }
+  claim every user in result {
+    every id in @inputs_of(user) { result.has(id) or not passes(id) }
+  }
+
   claim every id in result {
-    @dropped_fingerprint(id) is not none and any input in recipe.inputs { id.is_at_most(input) }
+    any input in recipe.inputs { id.is_at_most(input) }
   }
-
-  claim if held.is_empty() {
-    every id: VersionId { result.has(id) == @would_run_for(recipe.inputs, id) }
-  }
-
-  claim @are_absent_inputs(recipe, held, result)
 
   var found = Set<VersionId>(), done = 0, inputs = recipe.inputs[..]
   loop {
     invariant 0 <= done <= found.size
-    invariant every id in found {
-      recipe.inputs.has(id) or any user in found { @inputs_of(user).has(id) }
-    }
-
     invariant inputs == if done == 0 { recipe.inputs } else { @inputs_of(found.keys()[done - 1]) }
-    invariant every id in found { @would_run_for(recipe.inputs, id) and not held.has(id) }
-    invariant every id in inputs {
-      @dropped_fingerprint(id) is none or @would_run_for(recipe.inputs, id)
+    invariant every id in found { @is_input_of_any(id, recipe, found.keys()) and passes(id) }
+    invariant every id in found {
+      any input in recipe.inputs { id.is_at_most(input) }
     }
 
-    invariant done == 0 or @has_absent_inputs(found.keys(), held, recipe.inputs)
+    invariant done == 0 or every input in recipe.inputs { found.has(input) or not passes(input) }
     invariant every i in 0..done - 1 {
-      @has_absent_inputs(found.keys(), held, @inputs_of(found.keys()[i]))
+      every input in @inputs_of(found.keys()[i]) { found.has(input) or not passes(input) }
     }
 
     spec so_far = found.keys()
     for at, input in inputs {
       invariant so_far.is_prefix_of(found.keys())
-      invariant every id in found { so_far.has(id) or inputs.has(id) }
-      invariant every id in found { @would_run_for(recipe.inputs, id) and not held.has(id) }
-      invariant @has_absent_inputs(found.keys(), held, inputs[..at])
+      invariant every id in found { so_far.has(id) or (inputs.has(id) and passes(id)) }
+      invariant every id in inputs[..at] { found.has(id) or not passes(id) }
 
-      if @is_emptied(input) and not held.has(input) { found.add(input) }
+      if passes(input) { found.add(input) }
     }
 
-    if done == found.size {
-      prove every id in found {
-        every other: VersionId {
-          if held.is_empty() and @would_run(id, other, []) { found.has(other) }
-        }
-      } by {
-        if held.is_empty() { @has_all_that_would_run(found.keys(), id) }
-      }
-
-      return found.into_list()
-    }
-
-    spec middle = found.keys()[done]
+    if done == found.size { return found.into_list() }
     inputs = @at(found.key_at(done)).inputs()
-    prove every first in recipe.inputs {
-      every input in inputs {
-        if @would_run(first, middle, []) and @dropped_fingerprint(input) is not none {
-          @would_run(first, input, [])
-        }
-      }
-    } by {
-      @would_run_its_input(first, middle, input)
-    }
-
     done += 1
   }
 }

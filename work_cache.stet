@@ -2,7 +2,7 @@
 // lasts, or each of a thousand tiles would visit all that their emptied mosaic was made from.
 part terms/work_cache, proofs/work_cache
 
-import ./versions { VersionId, Versions }
+import ./versions { Recipe, VersionId, Versions }
 
 // The work of several emptied versions together. Totals are numbered as they're worked out.
 type Total { work: Int, number: Size, emptied: ProofOnly<List<VersionId>> }
@@ -25,9 +25,19 @@ pub fn rebuild_work(versions: Versions, id: VersionId) -> Int {
   claim result == versions.work_of(id, [])
 
   recipe = versions.derived_at(id).recipe
-  emptied = versions.emptied_inputs(recipe)
+  emptied = emptied_inputs(versions, recipe)
   proof versions.work_is_own_and_inputs(id, emptied)
   Int(recipe.work) + total_work(versions, emptied)
+}
+
+// Returns a recipe's emptied inputs, their emptied inputs, and so on.
+fn emptied_inputs(versions: Versions, recipe: Recipe) -> List<VersionId> {
+  claim result.all_distinct(id => id) and versions.are_emptied_behind(recipe, result)
+  claim every id: VersionId { result.has(id) == versions.would_run_for(recipe.inputs, id) }
+
+  emptied = versions.inputs_where(recipe, id => versions.is_emptied(id))
+  proof versions.finds_just_what_would_run(recipe, emptied)
+  emptied
 }
 
 // Returns the work of running each of these versions' own recipes.
@@ -107,7 +117,7 @@ fn WorkCache.weigh_by_inputs(edit self, versions: Versions, id: VersionId) -> In
     return recipe.work + total.work
   }
 
-  emptied = versions.emptied_inputs(recipe)
+  emptied = emptied_inputs(versions, recipe)
   work = total_work(versions, emptied)
   proof versions.work_is_own_and_inputs(id, emptied)
   @add_total(inputs, emptied, work)

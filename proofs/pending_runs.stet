@@ -20,7 +20,7 @@ pub proof fn PendingRuns.has_planned(
   rebuild: VersionId,
 ) {
   require @is_sound(versions, []), @inputs_for(id) == recipe.inputs
-  require versions.are_absent_inputs(recipe, @held, rebuilds), rebuilds.has(rebuild)
+  require are_absent_inputs(versions, recipe, @held, rebuilds), rebuilds.has(rebuild)
   claim @is_to_run(rebuild)
   decreases versions.issued() - rebuild.order()
 

@@ -1,6 +1,41 @@
 // Lemmas about what a rebuild would run, and how much work that is.
 part of versions
 
+// Following a recipe's emptied inputs finds just the versions that would be rebuilt for it.
+pub proof fn Versions.finds_just_what_would_run(self, recipe: Recipe, found: [VersionId]) {
+  require @are_emptied_behind(recipe, found)
+  claim every id: VersionId { found.has(id) == @would_run_for(recipe.inputs, id) }
+
+  prove every id in found { @would_run_for(recipe.inputs, id) } by {
+    @would_run_what_is_found(recipe, found, id)
+  }
+
+  prove every id in found {
+    every other: VersionId {
+      if @would_run(id, other, []) { found.has(other) }
+    }
+  } by {
+    @has_all_that_would_run(found, id)
+  }
+}
+
+proof fn Versions.would_run_what_is_found(self, recipe: Recipe, found: [VersionId], id: VersionId) {
+  require @are_emptied_behind(recipe, found), found.has(id)
+  claim @would_run_for(recipe.inputs, id)
+  decreases @next_number - id.number
+
+  prove every user in found {
+    if @inputs_of(user).has(id) { @would_run_for(recipe.inputs, id) }
+  } by {
+    @would_run_what_is_found(recipe, found, user)
+    prove every first in recipe.inputs {
+      if @would_run(first, user, []) { @would_run(first, id, []) }
+    } by {
+      @would_run_its_input(first, user, id)
+    }
+  }
+}
+
 // What an input of a rebuilt version needs, the rebuild needs too.
 proof fn Versions.would_run_its_input(self, id: VersionId, middle: VersionId, input: VersionId) {
   require @would_run(id, middle, []),

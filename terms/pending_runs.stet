@@ -45,6 +45,28 @@ pub spec fn PendingRuns.is_sound(self, versions: Versions, excepted: [VersionId]
   }
 }
 
+// The version's contents are neither on the disk nor in memory.
+pub spec fn is_absent(versions: Versions, id: VersionId, held: Held) -> Bool {
+  versions.dropped_fingerprint(id) is not none and not held.has(id)
+}
+
+// The list has the absent inputs of the recipe and of its own members, and nothing else.
+pub spec fn are_absent_inputs(
+  versions: Versions,
+  recipe: Recipe,
+  held: Held,
+  ids: [VersionId],
+) -> Bool {
+  opaque
+  (every id in ids {
+    is_absent(versions, id, held) and versions.is_input_of_any(id, recipe, ids)
+  })
+    and (every id in recipe.inputs { ids.has(id) or not is_absent(versions, id, held) })
+    and every user in ids {
+      every id in versions.inputs_of(user) { ids.has(id) or not is_absent(versions, id, held) }
+    }
+}
+
 // The version is neither stored nor held, and its recipe has these inputs.
 pub spec fn PendingRuns.may_rebuild(
   self,
@@ -52,7 +74,7 @@ pub spec fn PendingRuns.may_rebuild(
   id: VersionId,
   inputs: [VersionId],
 ) -> Bool {
-  versions.is_absent(id, @held) and inputs == versions.inputs_of(id)
+  is_absent(versions, id, @held) and inputs == versions.inputs_of(id)
 }
 
 // Apart from the one that's `wanted` for itself, a version is only to be rebuilt for another run.
@@ -63,7 +85,7 @@ pub spec fn PendingRuns.rebuilds_only_inputs(self, versions: Versions, wanted: V
 }
 
 pub spec fn PendingRuns.lacks(self, versions: Versions, id: VersionId) -> Bool {
-  @uses_of(id) > 0 and versions.is_absent(id, @held)
+  @uses_of(id) > 0 and is_absent(versions, id, @held)
 }
 
 // All that has changed is that what was dropped is held, if it's still needed.

@@ -63,6 +63,16 @@ pub spec fn Versions.is_made_from(self, id: VersionId, source: VersionId) -> Boo
   any input in @inputs_of(id) { input == source or @is_made_from(input, source) }
 }
 
+// The version is an input of this recipe, or of one of these users.
+pub spec fn Versions.is_input_of_any(
+  self,
+  id: VersionId,
+  recipe: Recipe,
+  users: [VersionId],
+) -> Bool {
+  recipe.inputs.has(id) or any user in users { @inputs_of(user).has(id) }
+}
+
 // ---- What a version reads as
 
 // An original reads as just what was written. A derived version reads as something that has its
@@ -303,33 +313,10 @@ pub spec fn Versions.would_run_for(self, inputs: [VersionId], other: VersionId) 
   }
 }
 
-// The version's contents are neither on the disk nor in memory.
-pub spec fn Versions.is_absent(self, id: VersionId, held: Held) -> Bool {
-  @dropped_fingerprint(id) is not none and not held.has(id)
-}
-
-spec fn Versions.has_absent_inputs(
-  self,
-  found: [VersionId],
-  held: Held,
-  inputs: [VersionId],
-) -> Bool {
-  every input in inputs { not @is_absent(input, held) or found.has(input) }
-}
-
-// The list has the absent inputs of the recipe and of its own members, and nothing else.
-pub spec fn Versions.are_absent_inputs(self, recipe: Recipe, held: Held, ids: [VersionId]) -> Bool {
+// The list has the emptied inputs of the recipe and of its own members, and nothing else.
+pub spec fn Versions.are_emptied_behind(self, recipe: Recipe, ids: [VersionId]) -> Bool {
   every id: VersionId {
-    ids.has(id)
-      == (@is_absent(id, held)
-        and (recipe.inputs.has(id) or any user in ids { @inputs_of(user).has(id) }))
-  }
-}
-
-// No version is in the list twice, and each comes after its absent inputs.
-pub spec fn Versions.has_inputs_first(self, held: Held, order: [VersionId]) -> Bool {
-  order.all_distinct(id => id) and every at, id in order {
-    every input in @inputs_of(id) { not @is_absent(input, held) or order[..at].has(input) }
+    ids.has(id) == (@dropped_fingerprint(id) is not none and @is_input_of_any(id, recipe, ids))
   }
 }
 
