@@ -13,7 +13,7 @@ type Progress {
   // The new version of each one that has been remade, which only claims can read.
   remade: ProofOnly<SpecMap<VersionId, VersionId>> = proof_only(SpecMap()),
   names: List<Text> = [],
-  // The store counts these new steps as named, which keeps them until their users are made.
+  // The new steps, which stay pinned until the call ends, so that they're there for their users.
   steps: List<VersionId> = [],
 }
 
@@ -26,9 +26,9 @@ pub fn remake_all<E>(
 ) -> List<Text> {
   spec start = Snapshot { files: old files, versions: old store.versions }
 
-  proved require Snapshot { files, versions: store.versions }.names_just([])
+  proved require Snapshot { files, versions: store.versions }.pins_just([])
   proved require freshness.is_in_order(store.versions, files, order)
-  claim Snapshot { files, versions: store.versions }.names_just([])
+  claim Snapshot { files, versions: store.versions }.pins_just([])
   claim Snapshot { files, versions: store.versions }.follows(start)
   claim before Store.run_recipe(_, next) { Store.run_recipe(id: next) never called }
   claim before Store.drop_contents(now, id) { now.versions.is_first_to_drop(id) }
@@ -219,7 +219,7 @@ fn Progress.record(
   }
 
   spec now = Snapshot { files, versions }
-  prove now.names_just(@steps)
+  prove now.pins_just(@steps)
   prove now.follows(start) and now.follows(before)
   prove @gives_the_names(files, start)
   prove @has_new_versions(start)
@@ -232,7 +232,7 @@ fn Progress.record(
 fn release_steps(edit store: Store, steps: [VersionId]) {
   claim store.versions.keeps_records(old store.versions)
   claim every id: VersionId {
-    store.versions.is_named(id) == ((old store.versions).is_named(id) and not steps.has(id))
+    store.versions.is_pinned(id) == ((old store.versions).is_pinned(id) and not steps.has(id))
       and (not store.versions.has(id) or store.versions.get(id) == (old store.versions).get(id))
   }
 
@@ -241,7 +241,8 @@ fn release_steps(edit store: Store, steps: [VersionId]) {
   for at, step in steps {
     invariant store.versions.keeps_records(old store.versions)
     invariant every id: VersionId {
-      store.versions.is_named(id) == ((old store.versions).is_named(id) and not steps[..at].has(id))
+      store.versions.is_pinned(id)
+          == ((old store.versions).is_pinned(id) and not steps[..at].has(id))
         and (not store.versions.has(id) or store.versions.get(id) == (old store.versions).get(id))
     }
 

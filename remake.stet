@@ -28,13 +28,13 @@ pub type VersionId = versions.VersionId
 
 pub type FileSystem { files: Files, store: Store }
   // Every name has a version of its own, which is kept for it.
-  claim every _, id in @files.names { @store.versions.named(id) is not none }
+  claim every _, id in @files.names { @store.versions.pinned_record(id) is not none }
   claim every name, id in @files.names {
     every other, other_id in @files.names { name == other or id != other_id }
   }
   // No version is kept for a name that it has lost.
   claim every id: VersionId {
-    if @store.versions.is_named(id) {
+    if @store.versions.is_pinned(id) {
       any _, named in @files.names { named == id }
     }
   }
@@ -189,7 +189,7 @@ pub fn FileSystem.derive<E>(
 
   @check_not_original(name)
   id = @store.derive(recipe, @version(name), run)
-  prove every other, kept in @files.names { other == name or @store.versions.is_named(kept) }
+  prove every other, kept in @files.names { other == name or @store.versions.is_pinned(kept) }
   @files.put(name, id, @store.versions)
   id
 }
@@ -390,7 +390,7 @@ pub fn FileSystem.out_of_date(self) -> List<Text> {
 pub fn FileSystem.old_versions(self) -> List<OldVersion> {
   claim every id: VersionId {
     result.any(kept => kept.version == id)
-      == (@store.versions.has(id) and not @store.versions.is_named(id))
+      == (@store.versions.has(id) and not @store.versions.is_pinned(id))
   }
 
   claim every kept in result { reports.is_description(kept, @store.versions, @files) }
@@ -426,7 +426,7 @@ fn FileSystem.check_not_original(self, name: Str) {
 
 // What makes a file what it is: an original's bytes and blocks, or else its recipe and fingerprint.
 spec fn FileSystem.record(self, name: Str) -> versions.Version? {
-  @store.versions.named(try @files.names.get(name))
+  @store.versions.pinned_record(try @files.names.get(name))
 }
 
 spec fn FileSystem.names_original(self, name: Str) -> Bool { @record(name) is some(:original(_)) }

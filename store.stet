@@ -45,11 +45,11 @@ pub fn Store.new(capacity: u32, block_size: BlockSize) -> Store {
   Store { disk, versions: Versions.new(), queue: DropQueue.new() }
 }
 
-// Records that a version has lost its name, and frees the blocks that are no longer needed.
+// Unpins a version, and frees the blocks that are no longer needed.
 pub fn Store.release(edit self, id: VersionId) {
   claim @versions.has_issued(id) and @versions.issued() == (old @versions).issued()
   claim every other: VersionId {
-    @versions.is_named(other) == (other != id and (old @versions).is_named(other))
+    @versions.is_pinned(other) == (other != id and (old @versions).is_pinned(other))
   }
 
   claim every other: VersionId {

@@ -1,7 +1,10 @@
 // Every version of every file that's still needed, and the recipes that link them.
 //
-// A version is needed while a name refers to it, or while a needed version's recipe has it as an
-// input. What it reads as never changes, since an edit makes a new version.
+// A version is pinned from when it's added until it's released. Each file's current version is
+// pinned, and so is each new step of a refresh until that ends. A version is needed while it's
+// pinned, or while a needed version's recipe has it as an input.
+//
+// What a version reads as never changes, since an edit makes a new one.
 part terms/versions, proofs/versions, proofs/work
 
 import ./blocks { Contents, Disk, patched }
@@ -51,7 +54,7 @@ pub fn Version.blocks(self) -> [u32] {
 }
 
 // The dependents are the versions that have this one as an input.
-type Node { version: Version, is_named: Bool, dependents: Set<VersionId> }
+type Node { version: Version, is_pinned: Bool, dependents: Set<VersionId> }
 
 pub type Versions { nodes: Map<VersionId, Node> = Map(), next_number: Size = 0 }
   claim every id, _ in @nodes { @has_issued(id) }
@@ -180,7 +183,7 @@ pub fn Versions.inputs_where(
 // Fills or empties a derived version, and returns what it had. An original's contents can't be
 // changed in this way.
 pub fn Versions.swap_contents(edit self, id: VersionId, take contents: Contents?) -> Contents? {
-  claim @keeps_files(old self)
+  claim @only_empties_or_fills(old self)
   claim if (old self).has_no_leftovers() { @has_no_leftovers() }
   claim (old self).get(id) is some(:derived(before))
     and result == before.contents
@@ -198,15 +201,15 @@ pub fn Versions.swap_contents(edit self, id: VersionId, take contents: Contents?
   panic("an original is never emptied")
 }
 
-// Adds a version, which counts as named until it's released.
+// Adds a version, which is pinned until it's released.
 pub fn Versions.add(edit self, take version: Version) -> VersionId {
   proved require every input in version.inputs() { @has(input) }
   claim if (old self).has_no_leftovers() { @has_no_leftovers() }
   claim @has_issued_just(old self, result)
-  claim not (old self).has_issued(result) and @get(result) == version and @is_named(result)
+  claim not (old self).has_issued(result) and @get(result) == version and @is_pinned(result)
   claim every other: VersionId {
     other == result
-      or (@get(other) == (old self).get(other) and @is_named(other) == (old self).is_named(other))
+      or (@get(other) == (old self).get(other) and @is_pinned(other) == (old self).is_pinned(other))
   }
 
   claim every block: u32 {
@@ -220,7 +223,7 @@ pub fn Versions.add(edit self, take version: Version) -> VersionId {
     invariant every other: VersionId { @nodes.has(other) == (old @nodes).has(other) }
     invariant every other, before in old @nodes {
       @nodes[other].version == before.version
-        and @nodes[other].is_named == before.is_named
+        and @nodes[other].is_pinned == before.is_pinned
         and every dependent: VersionId {
           @nodes[other].dependents.has(dependent)
             == (before.dependents.has(dependent) or (dependent == id and inputs[..at].has(other)))
@@ -232,16 +235,16 @@ pub fn Versions.add(edit self, take version: Version) -> VersionId {
     @nodes[input].dependents.add(id)
   }
 
-  @nodes[id] = Node { version, is_named: true, dependents: Set() }
+  @nodes[id] = Node { version, is_pinned: true, dependents: Set() }
   id
 }
 
-// Records that a version has lost its name. Removes and returns every version that's no longer
-// needed, which is none of them if a recipe still has this one as an input.
+// Unpins a version. Removes and returns every version that's no longer needed, which is none of
+// them if a recipe still has this one as an input.
 pub fn Versions.release(edit self, id: VersionId) -> List<(VersionId, Version)> {
   claim @has_issued(id) and @issued() == (old self).issued()
   claim every other: VersionId {
-    @is_named(other) == (other != id and (old self).is_named(other))
+    @is_pinned(other) == (other != id and (old self).is_pinned(other))
   }
 
   claim @is_rest_of(old self, result)
@@ -251,13 +254,13 @@ pub fn Versions.release(edit self, id: VersionId) -> List<(VersionId, Version)> 
     result.size == Int(not (old self).is_input(id)) and every (gone, _) in result { gone == id }
   }
 
-  @nodes[id].is_named = false
+  @nodes[id].is_pinned = false
 
   var removed = List<(VersionId, Version)>(), to_check: List<VersionId> = [id]
   while to_check.pop() is some(next) {
     invariant @next_number == old @next_number
     invariant every other: VersionId {
-      @is_named(other) == (other != id and (old self).is_named(other))
+      @is_pinned(other) == (other != id and (old self).is_pinned(other))
     }
 
     invariant @is_rest_of(old self, removed)
@@ -275,7 +278,7 @@ pub fn Versions.release(edit self, id: VersionId) -> List<(VersionId, Version)> 
     }
 
     node = @nodes.get(next) else continue
-    if node.is_named or not node.dependents.is_empty() { continue }
+    if node.is_pinned or not node.dependents.is_empty() { continue }
     version = @remove(next)
     to_check.extend(version.inputs())
     removed.push((next, version))
@@ -332,7 +335,7 @@ pub fn Versions.released_with(self, id: VersionId) -> List<VersionId> {
 
       lost_dependents.increment(input)
       node = @nodes[input]
-      if not node.is_named and lost_dependents[input] == node.dependents.size { found.push(input) }
+      if not node.is_pinned and lost_dependents[input] == node.dependents.size { found.push(input) }
     }
 
     done += 1
@@ -351,7 +354,7 @@ fn Versions.remove(edit self, id: VersionId) -> Version {
   claim not @has(id) and result == (old self).at(id) and @next_number == old @next_number
   claim every other: VersionId {
     other == id
-      or (@get(other) == (old self).get(other) and @is_named(other) == (old self).is_named(other))
+      or (@get(other) == (old self).get(other) and @is_pinned(other) == (old self).is_pinned(other))
   }
 
   claim every block: u32 {
@@ -365,7 +368,7 @@ fn Versions.remove(edit self, id: VersionId) -> Version {
     invariant every other: VersionId { @nodes.has(other) == rest.has(other) }
     invariant every other, before in rest {
       @nodes[other].version == before.version
-        and @nodes[other].is_named == before.is_named
+        and @nodes[other].is_pinned == before.is_pinned
         and every dependent: VersionId {
           @nodes[other].dependents.has(dependent)
             == (before.dependents.has(dependent)

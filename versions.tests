@@ -14,7 +14,7 @@ fn ids_of(removed: [(VersionId, Version)]) -> List<VersionId> {
   removed.map(((id, _)) => id).sorted()
 }
 
-test "a version that has lost its name stays until its last dependent goes" {
+test "a version that's released stays until its last dependent goes" {
   var versions = Versions.new()
   photo = versions.add_original()
   large = versions.add_derived([photo])
@@ -30,21 +30,21 @@ test "a version that has lost its name stays until its last dependent goes" {
 type Step = add(List<u8>) | release(u8)
 
 test "released_with says what release will remove" (steps: List<Step>) {
-  var versions = Versions.new(), named = List<VersionId>()
+  var versions = Versions.new(), pinned = List<VersionId>()
   for step in steps {
     match step {
-      _ if named.is_empty() => named.push(versions.add_original())
+      _ if pinned.is_empty() => pinned.push(versions.add_original())
       :add(picks) => {
-        named.push(versions.add_derived(picks.map(pick => named[Int(pick) % named.size])))
+        pinned.push(versions.add_derived(picks.map(pick => pinned[Int(pick) % pinned.size])))
       }
       :release(pick) => {
-        id = named.remove(Int(pick) % named.size)
+        id = pinned.remove(Int(pick) % pinned.size)
         expected = versions.released_with(id).sorted()
         expect ids_of(versions.release(id)) == expected
       }
     }
   }
 
-  for id in named { _ = versions.release(id) }
+  for id in pinned { _ = versions.release(id) }
   expect versions.nodes.is_empty()
 }

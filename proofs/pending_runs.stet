@@ -51,7 +51,7 @@ pub proof fn PendingRuns.has_kept(
   id: VersionId,
 ) {
   require before.is_sound(earlier, [id]), @has_plan_of(before), not @is_to_run(id)
-  require versions.keeps_files(earlier), versions.has(id), not @lacks(versions, id)
+  require versions.only_empties_or_fills(earlier), versions.has(id), not @lacks(versions, id)
   require every other: VersionId {
     other == id
       or (versions.get(other) == earlier.get(other) and @held.get(other) == before.held.get(other))

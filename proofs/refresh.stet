@@ -76,7 +76,7 @@ proof fn Progress.has_inputs(
 // A remaking that fails changes nothing that matters here.
 proof fn Progress.stays_sound(self, now: Snapshot, before: Snapshot, start: Snapshot) {
   require @is_sound(before, start), identical(now.files, before.files)
-  require now.versions.keeps_files(before.versions)
+  require now.versions.only_empties_or_fills(before.versions)
   claim @is_sound(now, start)
 
   prove every id: VersionId { now.versions.inputs_of(id) == before.versions.inputs_of(id) }
@@ -166,7 +166,7 @@ proof fn Progress.adds_one_up_to_date(
 
 // What was up to date or has been remade is up to date, once the steps have been released.
 proof fn Progress.has_finished(self, now: Snapshot, made: Snapshot, start: Snapshot) {
-  require @is_sound(made, start), identical(now.files, made.files), now.names_just([])
+  require @is_sound(made, start), identical(now.files, made.files), now.pins_just([])
   require every id: VersionId {
     not now.versions.has(id) or now.versions.get(id) == made.versions.get(id)
   }
@@ -193,7 +193,7 @@ proof fn Progress.changes_just(
   start: Snapshot,
   order: [VersionId],
 ) {
-  require @is_sound(made, start), identical(now.files, made.files), now.names_just([])
+  require @is_sound(made, start), identical(now.files, made.files), now.pins_just([])
   require every was, _ in @remade { order.has(was) }
   require every id: VersionId {
     not now.versions.has(id) or now.versions.get(id) == made.versions.get(id)

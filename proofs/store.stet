@@ -18,53 +18,53 @@ pub proof fn Store.available_is_all_but_originals(self) {
   }
 }
 
-proof fn Store.losing_a_name_only_adds_room(self, unnamed: VersionId?) {
-  claim @room_without(unnamed) >= @room_without(none)
+proof fn Store.unpinning_only_adds_room(self, unpinned: VersionId?) {
+  claim @room_without(unpinned) >= @room_without(none)
 
   @versions.all_are_needed()
   prove every block in @disk.all_blocks() {
-    if @versions.must_keep(block, unnamed) { @versions.must_keep(block, none) }
+    if @versions.must_keep(block, unpinned) { @versions.must_keep(block, none) }
   }
 }
 
-// The originals that go with a name are all of a block's holders just when it no longer has to be
+// The originals that a release frees are all of a block's holders just when it no longer has to be
 // kept.
-proof fn Store.is_freed_with(self, unnamed: VersionId, ids: [VersionId], block: u32) {
+proof fn Store.is_freed_with(self, unpinned: VersionId, ids: [VersionId], block: u32) {
   require ids.all_distinct(id => id)
   require every id: VersionId {
     ids.has(id)
-      == (@versions.get(id) is some(:original(_)) and not @versions.is_needed(id, unnamed))
+      == (@versions.get(id) is some(:original(_)) and not @versions.is_needed(id, unpinned))
   }
 
   claim Int(0 < ids.count(id => @versions.holds(id, block)) == @disk.holders_of(block))
-    == Int(not @versions.must_keep(block, unnamed)) - Int(not @versions.must_keep(block, none))
+    == Int(not @versions.must_keep(block, unpinned)) - Int(not @versions.must_keep(block, none))
 
   @versions.all_are_needed()
   @versions.counts_holders_among(ids, block)
   count_range(ids, id => @versions.holds(id, block))
 }
 
-proof fn Store.has_room_after_release(self, before: Store, unnamed: VersionId) {
+proof fn Store.has_room_after_release(self, before: Store, unpinned: VersionId) {
   require @disk.capacity == before.disk.capacity
   require every id: VersionId {
     not @versions.has(id) or @versions.get(id) == before.versions.get(id)
   }
 
   require every id: VersionId {
-    @versions.is_named(id) == (id != unnamed and before.versions.is_named(id))
+    @versions.is_pinned(id) == (id != unpinned and before.versions.is_pinned(id))
   }
 
-  claim @available_blocks() >= before.room_without(unnamed)
+  claim @available_blocks() >= before.room_without(unpinned)
 
   @available_is_all_but_originals()
   prove every id: VersionId {
-    if @versions.has(id) { before.versions.is_needed(id, unnamed) }
+    if @versions.has(id) { before.versions.is_needed(id, unpinned) }
   } by {
-    @versions.was_needed(before.versions, unnamed, id)
+    @versions.was_needed(before.versions, unpinned, id)
   }
 
   prove every block in @disk.all_blocks() {
-    if @versions.must_keep(block, none) { before.versions.must_keep(block, unnamed) }
+    if @versions.must_keep(block, none) { before.versions.must_keep(block, unpinned) }
   }
 }
 
@@ -92,7 +92,8 @@ proof fn stays_intact(
 
 // Making room can't make an edit any dearer.
 proof fn Store.edit_costs_no_more(self, before: Store, id: VersionId, offset: Size, size: Size) {
-  require @versions.keeps_files(before.versions), @disk.block_size == before.disk.block_size
+  require @versions.only_empties_or_fills(before.versions),
+    @disk.block_size == before.disk.block_size
   require every block: u32 { @disk.holders_of(block) <= before.disk.holders_of(block) }
   claim if before.edit_cost(id, offset, size) is some(was) {
     @edit_cost(id, offset, size) is some(cost) and cost <= was

@@ -79,32 +79,32 @@ proof fn Node.counts_one_more(self, ids: [VersionId], next: VersionId) {
 }
 
 // If a list has every version whose only uses are in that list, all the others are needed.
-proof fn Versions.the_rest_are_needed(self, gone: [VersionId], unnamed: VersionId) {
-  require @leaves_nothing_unused(gone, unnamed)
-  claim every id, _ in @nodes { gone.has(id) or @is_needed(id, unnamed) } by {
-    @one_of_the_rest_is_needed(gone, unnamed, id)
+proof fn Versions.the_rest_are_needed(self, gone: [VersionId], unpinned: VersionId) {
+  require @leaves_nothing_unused(gone, unpinned)
+  claim every id, _ in @nodes { gone.has(id) or @is_needed(id, unpinned) } by {
+    @one_of_the_rest_is_needed(gone, unpinned, id)
   }
 }
 
 proof fn Versions.one_of_the_rest_is_needed(
   self,
   gone: [VersionId],
-  unnamed: VersionId,
+  unpinned: VersionId,
   id: VersionId,
 ) {
-  require @leaves_nothing_unused(gone, unnamed), @has(id)
-  claim gone.has(id) or @is_needed(id, unnamed)
+  require @leaves_nothing_unused(gone, unpinned), @has(id)
+  claim gone.has(id) or @is_needed(id, unpinned)
   decreases @next_number - id.number
 
-  prove every user in @nodes[id].dependents { gone.has(user) or @is_needed(user, unnamed) } by {
-    @one_of_the_rest_is_needed(gone, unnamed, user)
+  prove every user in @nodes[id].dependents { gone.has(user) or @is_needed(user, unpinned) } by {
+    @one_of_the_rest_is_needed(gone, unpinned, user)
   }
 }
 
-spec fn Versions.leaves_nothing_unused(self, gone: [VersionId], unnamed: VersionId) -> Bool {
+spec fn Versions.leaves_nothing_unused(self, gone: [VersionId], unpinned: VersionId) -> Bool {
   every id, node in @nodes {
     gone.has(id)
-      or (node.is_named and id != unnamed)
+      or (node.is_pinned and id != unpinned)
       or any user in node.dependents { not gone.has(user) }
   }
 }
@@ -119,23 +119,23 @@ pub proof fn Versions.counts_holders_among(self, ids: [VersionId], block: u32) {
   counting.count_of_subset(ids, all, id => @holds(id, block))
 }
 
-// What's left after a release is what would have been needed without that name.
-pub proof fn Versions.was_needed(self, before: Versions, unnamed: VersionId, id: VersionId) {
+// What's left after a release is what would have been needed without that pin.
+pub proof fn Versions.was_needed(self, before: Versions, unpinned: VersionId, id: VersionId) {
   require @has_no_leftovers(), @has(id)
   require every other: VersionId { not @has(other) or @get(other) == before.get(other) }
   require every other: VersionId {
-    @is_named(other) == (other != unnamed and before.is_named(other))
+    @is_pinned(other) == (other != unpinned and before.is_pinned(other))
   }
 
-  claim before.is_needed(id, unnamed)
+  claim before.is_needed(id, unpinned)
   decreases @next_number - id.number
 
-  prove before.get(id) == @get(id) and before.is_named(id) == before.nodes[id].is_named
-  prove @is_named(id) == @nodes[id].is_named
+  prove before.get(id) == @get(id) and before.is_pinned(id) == before.nodes[id].is_pinned
+  prove @is_pinned(id) == @nodes[id].is_pinned
   prove every user in @nodes[id].dependents {
-    before.is_needed(user, unnamed) and before.nodes[id].dependents.has(user)
+    before.is_needed(user, unpinned) and before.nodes[id].dependents.has(user)
   } by {
-    @was_needed(before, unnamed, user)
+    @was_needed(before, unpinned, user)
     prove before.get(user) == @get(user)
   }
 }
@@ -146,7 +146,7 @@ pub proof fn Versions.lists_its_dependents(self, id: VersionId) {
 }
 
 pub proof fn Versions.had_this_recipe(self, before: Versions, id: VersionId) {
-  require @keeps_files(before)
+  require @only_empties_or_fills(before)
   claim every command: Text {
     every given: List<List<u8>> {
       if @is_recipe_of(id, command, given) {

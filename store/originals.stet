@@ -20,11 +20,11 @@ pub fn Store.is_original_with_part(self, id: VersionId, offset: Size, bytes: [u8
   @versions.at(id) is :original(contents) and @disk.has_bytes_at(contents, offset, bytes)
 }
 
-// Adds an original, in place of the version that had its name, if there was one.
+// Adds an original, and releases the version that it replaces, if there is one.
 pub fn Store.add_original(edit self, bytes: [u8], replaced: VersionId?) -> VersionId {
-  proved require if replaced is some(old_id) { @versions.named(old_id) is not none }
+  proved require if replaced is some(old_id) { @versions.pinned_record(old_id) is not none }
   claim if succeeds {
-    @versions.named(result) is some(:original(saved)) and saved.written == bytes
+    @versions.pinned_record(result) is some(:original(saved)) and saved.written == bytes
   }
 
   claim if succeeds { @versions.replaces(old @versions, replaced, result) }
@@ -35,7 +35,7 @@ pub fn Store.add_original(edit self, bytes: [u8], replaced: VersionId?) -> Versi
   }
 
   proof @available_is_all_but_originals()
-  proof @losing_a_name_only_adds_room(replaced)
+  proof @unpinning_only_adds_room(replaced)
   needed = @disk.blocks_for(bytes.size)
   if needed > @available_blocks() {
     regained = replaced.map(id => @original_blocks_freed_with(id)) else 0
@@ -92,7 +92,7 @@ fn Store.original_blocks_freed_with(self, id: VersionId) -> Int {
 // Adds an original that's an edited copy of another, in place of that one. The two share the blocks
 // that the edit doesn't touch.
 pub fn Store.add_edited(edit self, id: VersionId, offset: Size, bytes: [u8]) -> VersionId {
-  proved require @versions.named(id) is not none
+  proved require @versions.pinned_record(id) is not none
   claim if succeeds {
     @versions.is_edit_of(result, old @versions, id, offset, bytes)
   }
@@ -114,7 +114,7 @@ pub fn Store.add_edited(edit self, id: VersionId, offset: Size, bytes: [u8]) -> 
 }
 
 fn Store.replace_with_edited(edit self, id: VersionId, offset: Size, bytes: [u8]) -> VersionId {
-  proved require @versions.is_named(id)
+  proved require @versions.is_pinned(id)
     and @edit_cost(id, offset, bytes.size) is some(cost)
     and cost <= @disk.free_blocks()
   claim @versions.is_edit_of(result, old @versions, id, offset, bytes)
@@ -131,8 +131,8 @@ fn Store.replace_with_edited(edit self, id: VersionId, offset: Size, bytes: [u8]
   added
 }
 
-// Takes away an original's name, and returns its contents for a new version to hold. If no recipe
-// needs the old version, it goes. Otherwise the two share the blocks.
+// Releases an original, and returns its contents for a new version to hold. If no recipe needs the
+// old version, it goes. Otherwise the two share the blocks.
 fn hand_over(edit versions: Versions, edit disk: Disk, id: VersionId) -> Contents {
   spec stays = (old versions).is_input(id)
 
@@ -143,7 +143,7 @@ fn hand_over(edit versions: Versions, edit disk: Disk, id: VersionId) -> Content
   claim every other: VersionId {
     versions.get(other)
         == (if other == id and not stays { none } else { (old versions).get(other) })
-      and versions.is_named(other) == (other != id and (old versions).is_named(other))
+      and versions.is_pinned(other) == (other != id and (old versions).is_pinned(other))
   }
 
   claim disk.capacity == old disk.capacity and disk.block_size == old disk.block_size

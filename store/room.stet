@@ -6,7 +6,7 @@ pub fn Store.available_blocks(self) -> Int { @disk.free_blocks() + @queue.blocks
 
 // Drops contents until `needed` blocks are free. If that's impossible, it fails and drops nothing.
 pub fn Store.make_room(edit self, needed: Size) {
-  claim @versions.keeps_files(old @versions)
+  claim @versions.only_empties_or_fills(old @versions)
   claim fails == (needed > (old self).available_blocks())
   claim if succeeds { @disk.free_blocks() >= needed } else { identical(self, old self) }
   claim @versions.only_empties(old @versions)
@@ -17,7 +17,8 @@ pub fn Store.make_room(edit self, needed: Size) {
   var cache = WorkCache.new()
   while @disk.free_blocks() < needed {
     invariant cache.is_right_for(@versions) and @available_blocks() >= needed
-    invariant @versions.keeps_files(old @versions) and @versions.only_empties(old @versions)
+    invariant @versions.only_empties_or_fills(old @versions)
+      and @versions.only_empties(old @versions)
     invariant every block: u32 { @disk.holders_of(block) <= (old @disk).holders_of(block) }
 
     id = @choose_drop(edit cache)
@@ -36,7 +37,7 @@ fn Store.make_room_between_runs(
   proved require needed <= @disk.free_blocks() + @queue.blocks and cache.is_right_for(@versions)
   claim cache.is_right_for(@versions)
   claim pending.follows_drops(@versions, old pending, old @versions)
-  claim @versions.keeps_files(old @versions) and @versions.only_empties(old @versions)
+  claim @versions.only_empties_or_fills(old @versions) and @versions.only_empties(old @versions)
   claim @disk.free_blocks() >= needed and @available_blocks() == (old self).available_blocks()
   claim before Store.drop_contents(store, _) {
     store.disk.free_blocks() < needed <= store.disk.free_blocks() + store.queue.blocks
@@ -45,7 +46,8 @@ fn Store.make_room_between_runs(
   while @disk.free_blocks() < needed {
     invariant cache.is_right_for(@versions)
     invariant pending.follows_drops(@versions, old pending, old @versions)
-    invariant @versions.keeps_files(old @versions) and @versions.only_empties(old @versions)
+    invariant @versions.only_empties_or_fills(old @versions)
+      and @versions.only_empties(old @versions)
 
     id = @choose_drop(edit cache)
     if pending.needs(id) and @versions.at(id).contents() is some(contents) {
@@ -81,7 +83,7 @@ pub fn Store.drop_contents(edit self, id: VersionId) {
     other == id or @versions.get(other) == (old @versions).get(other)
   }
 
-  claim @versions.keeps_files(old @versions)
+  claim @versions.only_empties_or_fills(old @versions)
 
   proof @versions.counts_each_holder()
   @queue.remove(id)
@@ -105,7 +107,7 @@ fn Store.keep_if_possible(
     pending.is_sound(@versions, [id])
   }
 
-  claim @versions.keeps_files(old @versions) and @is_stored_if_it_fits(id)
+  claim @versions.only_empties_or_fills(old @versions) and @is_stored_if_it_fits(id)
   claim before Store.drop_contents(now, _) { now.needs_drop_for(bytes.size) }
 
   needed = @disk.blocks_for(bytes.size)
@@ -123,7 +125,7 @@ fn Store.fill(edit self, id: VersionId, bytes: [u8], edit cache: WorkCache) {
     other == id or @versions.get(other) == (old @versions).get(other)
   }
 
-  claim @versions.keeps_files(old @versions) and @versions.dropped_fingerprint(id) is none
+  claim @versions.only_empties_or_fills(old @versions) and @versions.dropped_fingerprint(id) is none
 
   proof @versions.counts_each_holder()
   cache.forget(@versions, id)

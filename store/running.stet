@@ -10,7 +10,7 @@ pub fn Store.open<E>(
   id: VersionId,
   run: fn(Str, [List<u8>]) -> List<u8> fails E,
 ) -> List<u8> {
-  claim @versions.keeps_files(old @versions)
+  claim @versions.only_empties_or_fills(old @versions)
   claim if succeeds { (old @versions).may_read_as(id, result) }
   claim if (old @versions).dropped_fingerprint(id) is none { succeeds }
   claim if succeeds { @is_stored_if_it_fits(id) }
@@ -31,15 +31,14 @@ pub fn Store.open<E>(
   bytes
 }
 
-// Runs a recipe and adds what it makes, in place of the version that had its name, if there was
-// one.
+// Runs a recipe, adds what it makes, and releases the version that it replaces, if there is one.
 pub inline fn Store.derive<E>(
   edit self,
   take recipe: Recipe,
   replaced: VersionId?,
   run: fn(Str, [List<u8>]) -> List<u8> fails E,
 ) -> VersionId {
-  proved require if replaced is some(old_id) { @versions.named(old_id) is not none }
+  proved require if replaced is some(old_id) { @versions.pinned_record(old_id) is not none }
 
   for input in recipe.inputs {
     if not @versions.has(input) { fail Error.unknown_input(input) }
@@ -60,7 +59,7 @@ pub fn Store.add_derived<E>(
   edit cache: WorkCache,
   run: fn(Str, [List<u8>]) -> List<u8> fails E,
 ) -> VersionId {
-  proved require if replaced is some(old_id) { @versions.named(old_id) is not none }
+  proved require if replaced is some(old_id) { @versions.pinned_record(old_id) is not none }
   proved require is_ready(pending, cache, @versions)
     and pending.is_to_make(@versions, recipe.inputs)
   proved require every input in recipe.inputs { @versions.has(input) }
@@ -72,7 +71,7 @@ pub fn Store.add_derived<E>(
   }
 
   claim if succeeds {
-    @versions.named(result) is some(:derived(made)) and made.recipe == old recipe
+    @versions.pinned_record(result) is some(:derived(made)) and made.recipe == old recipe
   }
 
   claim if succeeds { @is_stored_if_it_fits(result) }
@@ -81,14 +80,14 @@ pub fn Store.add_derived<E>(
     last call_routine(command, given) returned bytes
       and command == recipe.command
       and (old @versions).are_inputs_of(recipe, given)
-      and @versions.named(result) is some(:derived(made))
+      and @versions.pinned_record(result) is some(:derived(made))
       and made.fingerprint.matches(bytes)
   }
 
   claim if succeeds {
     @versions.replaces(old @versions, replaced, result)
   } else {
-    @versions.keeps_files(old @versions)
+    @versions.only_empties_or_fills(old @versions)
   }
 
   claim before Store.drop_contents(now, _) {
@@ -138,7 +137,7 @@ fn Store.rebuild_inputs_and_run<E>(
     }
   }
 
-  claim @versions.keeps_files(old @versions)
+  claim @versions.only_empties_or_fills(old @versions)
   claim every other: VersionId {
     @versions.get(other) == (old @versions).get(other)
       or any input in recipe.inputs { other.is_at_most(input) }
@@ -163,7 +162,7 @@ fn Store.rebuild_inputs_and_run<E>(
 
   for at, rebuild in rebuilds {
     invariant is_ready(pending, cache, @versions) and has_kept_to_plan(pending, old pending)
-    invariant @versions.keeps_files(old @versions)
+    invariant @versions.only_empties_or_fills(old @versions)
     invariant every other: VersionId {
       if rebuilds[..at].has(other) {
         not pending.is_to_run(other)
@@ -198,7 +197,7 @@ fn Store.rebuild_input<E>(
   proved require pending.is_next(@versions, id, @versions.inputs_of(id))
   claim follows_plan(pending, old pending, cache, @versions, succeeds)
   claim before Store.run_recipe(_, next) { is_first_run(old pending, next) }
-  claim @versions.keeps_files(old @versions)
+  claim @versions.only_empties_or_fills(old @versions)
   claim every other: VersionId {
     other == id or @versions.get(other) == (old @versions).get(other)
   }

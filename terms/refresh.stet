@@ -39,10 +39,10 @@ spec fn has_same_command(
     and now.recipe.inputs.size == before.recipe.inputs.size
 }
 
-// The store counts as named just the current versions and these steps.
-pub spec fn Snapshot.names_just(self, steps: [VersionId]) -> Bool {
+// Just the current versions and these steps are pinned.
+pub spec fn Snapshot.pins_just(self, steps: [VersionId]) -> Bool {
   every id: VersionId {
-    @versions.is_named(id) == (@files.is_current(id) or steps.has(id))
+    @versions.is_pinned(id) == (@files.is_current(id) or steps.has(id))
       and not (@files.is_current(id) and steps.has(id))
       and (@files.file_of(id) is none or @versions.has_issued(id))
   }
@@ -80,7 +80,7 @@ spec fn Progress.has_new_versions(self, start: Snapshot) -> Bool {
 // Each new version is kept for now, and belongs where the old one did.
 spec fn Progress.keeps_new_versions(self, now: Snapshot, start: Snapshot) -> Bool {
   every was, id in @remade {
-    now.versions.is_named(id) and now.files.file_of(id) == start.files.file_of(was)
+    now.versions.is_pinned(id) and now.files.file_of(id) == start.files.file_of(was)
   }
 }
 
@@ -138,7 +138,7 @@ spec fn Snapshot.keeps_up_to_date(self, start: Snapshot) -> Bool {
 
 // All that holds between one remaking and the next.
 spec fn Progress.is_sound(self, now: Snapshot, start: Snapshot) -> Bool {
-  now.names_just(@steps)
+  now.pins_just(@steps)
     and now.follows(start)
     and now.keeps_up_to_date(start)
     and @gives_the_names(now.files, start)

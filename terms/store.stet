@@ -1,10 +1,10 @@
 // The terms that claims use for what's in store.stet and store/. None of this is compiled.
 part of store
 
-// The blocks that no needed original has. If `unnamed` is given, that version counts as having lost
-// its name.
-pub spec fn Store.room_without(self, unnamed: VersionId?) -> Int {
-  @disk.all_blocks().count(block => not @versions.must_keep(block, unnamed))
+// The blocks that no needed original has. If `unpinned` is given, that version counts as having
+// been released.
+pub spec fn Store.room_without(self, unpinned: VersionId?) -> Int {
+  @disk.all_blocks().count(block => not @versions.must_keep(block, unpinned))
 }
 
 // The blocks that an edit takes, or none unless it starts inside an original or at its end.

@@ -10,8 +10,8 @@ pub spec fn Versions.has_issued(self, id: VersionId) -> Bool { id.number < @next
 // The number of ids that have been given out.
 pub spec fn Versions.issued(self) -> Int { @next_number }
 
-pub spec fn Versions.is_named(self, id: VersionId) -> Bool {
-  @nodes.get(id) is some(node) and node.is_named
+pub spec fn Versions.is_pinned(self, id: VersionId) -> Bool {
+  @nodes.get(id) is some(node) and node.is_pinned
 }
 
 pub spec fn Versions.is_input(self, id: VersionId) -> Bool {
@@ -32,10 +32,10 @@ pub spec fn Version.record(self) -> Version {
   }
 }
 
-// The record of a version that still has its name.
-pub spec fn Versions.named(self, id: VersionId) -> Version? {
+// The record of a version that's pinned.
+pub spec fn Versions.pinned_record(self, id: VersionId) -> Version? {
   node = try @nodes.get(id)
-  if node.is_named { node.version.record() } else { none }
+  if node.is_pinned { node.version.record() } else { none }
 }
 
 // The fingerprint of a version that's emptied.
@@ -124,7 +124,7 @@ pub spec fn Versions.has_route(self, id: VersionId, disk: Disk) -> Bool {
 
 // ---- What a call changes
 
-// An id never comes to mean something else, whether or not its version still has a name.
+// An id never comes to mean something else, whether or not its version is still pinned.
 pub spec fn Versions.keeps_records(self, before: Versions) -> Bool {
   @next_number >= before.next_number and every id: VersionId {
     if @get(id) is some(now) and before.has_issued(id) {
@@ -133,11 +133,12 @@ pub spec fn Versions.keeps_records(self, before: Versions) -> Bool {
   }
 }
 
-// No version has come or gone, or lost its name, and each has the record that it had.
-pub spec fn Versions.keeps_files(self, before: Versions) -> Bool {
+// No version has come or gone, or been released, and each has the record that it had. So the most
+// that can have happened to one is that it was emptied or filled.
+pub spec fn Versions.only_empties_or_fills(self, before: Versions) -> Bool {
   @next_number == before.next_number and every id: VersionId {
     @has(id) == before.has(id)
-      and @is_named(id) == before.is_named(id)
+      and @is_pinned(id) == before.is_pinned(id)
       and @is_input(id) == before.is_input(id)
       and if @has(id) { @at(id).record() == before.at(id).record() }
   }
@@ -150,18 +151,18 @@ pub spec fn Versions.only_empties(self, before: Versions) -> Bool {
   }
 }
 
-// `added` is a new named version, and no other has changed, apart from the one that it replaced.
+// `added` is a new pinned version, and no other has changed, apart from the one that it replaced.
 pub spec fn Versions.replaces(
   self,
   before: Versions,
   replaced: VersionId?,
   added: VersionId,
 ) -> Bool {
-  @is_named(added)
+  @is_pinned(added)
     and not before.has_issued(added)
     and @keeps_records(before)
     and every id: VersionId {
-      id == added or @is_named(id) == (id != replaced and before.is_named(id))
+      id == added or @is_pinned(id) == (id != replaced and before.is_pinned(id))
     }
 }
 
@@ -241,33 +242,33 @@ pub spec fn Versions.only_originals_share(self) -> Bool {
 
 // ---- What's needed
 
-// A version has a name, or is an input of one that's needed. If `unnamed` is given, this is what
-// would be needed once that version had lost its name.
-pub spec fn Versions.is_needed(self, id: VersionId, unnamed: VersionId?) -> Bool {
+// A version is pinned, or is an input of one that's needed. If `unpinned` is given, this is what
+// would be needed once that version had been released.
+pub spec fn Versions.is_needed(self, id: VersionId, unpinned: VersionId?) -> Bool {
   decreases @next_number - id.number
 
   node = @nodes.get(id) else return false
-  (node.is_named and id != unnamed) or any user in node.dependents { @is_needed(user, unnamed) }
+  (node.is_pinned and id != unpinned) or any user in node.dependents { @is_needed(user, unpinned) }
 }
 
 // Some original that's needed has this block, so no dropping can free it.
-pub spec fn Versions.must_keep(self, block: u32, unnamed: VersionId?) -> Bool {
+pub spec fn Versions.must_keep(self, block: u32, unpinned: VersionId?) -> Bool {
   any id: VersionId {
-    @get(id) is some(:original(_)) and @holds(id, block) and @is_needed(id, unnamed)
+    @get(id) is some(:original(_)) and @holds(id, block) and @is_needed(id, unpinned)
   }
 }
 
-// Every version has a name, or is an input of another.
+// Every version is pinned, or is an input of another.
 pub spec fn Versions.has_no_leftovers(self) -> Bool {
   opaque
   every _, node in @nodes { node.is_in_use() }
 }
 
-spec fn Node.is_in_use(self) -> Bool { @is_named or not @dependents.is_empty() }
+spec fn Node.is_in_use(self) -> Bool { @is_pinned or not @dependents.is_empty() }
 
 // This version has no use once these have gone.
 spec fn Node.goes_with(self, gone: [VersionId]) -> Bool {
-  not @is_named and every user in @dependents { gone.has(user) }
+  not @is_pinned and every user in @dependents { gone.has(user) }
 }
 
 spec fn Node.users_among(self, ids: [VersionId]) -> Int {
