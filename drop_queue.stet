@@ -148,7 +148,7 @@ fn DropQueue.lower_estimates(edit self, versions: Versions) {
         _rest.has(other) or @is_dealt_with(versions, reached, other)
       }
 
-      if versions.is_emptied(id) {
+      if versions.at(id).is_emptied() {
         reached.add(id)
       } else if @entries.get(id) is some(entry) {
         work = versions.derived_at(id).recipe.work

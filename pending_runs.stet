@@ -77,7 +77,9 @@ fn PendingRuns.add_run(
 
     edit uses = @uses_left.get_or_insert(input, 0)
     uses += 1
-    if uses == 1 and versions.has(input) and versions.is_emptied(input) { unplanned.push(input) }
+    if uses == 1 and versions.has(input) and versions.at(input).is_emptied() {
+      unplanned.push(input)
+    }
   }
 
   @runs = proof_only(@runs.with_entry(id, inputs))

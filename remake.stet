@@ -301,7 +301,7 @@ pub fn FileSystem.make_room(edit self, count: Size) fails Error {
 // Empties a derived file now, without waiting for the disk to fill up.
 pub fn FileSystem.drop_contents(edit self, name: Str) fails Error {
   claim succeeds == ((old self).record(name) is some(:derived(_)))
-  claim if succeeds { @dropped_fingerprint(name) is not none } else { identical(self, old self) }
+  claim if succeeds { @is_emptied(name) } else { identical(self, old self) }
   claim every id: VersionId {
     id == @version(name) or @store.versions.get(id) == (old @store.versions).get(id)
   }
@@ -456,6 +456,10 @@ spec fn FileSystem.versions_of(self, names: [Text]) -> [VersionId] {
 // A file is only emptied if it wouldn't fit with everything else dropped.
 spec fn FileSystem.is_stored_if_it_fits(self, name: Str) -> Bool {
   @files.names.get(name) is some(id) and @store.is_stored_if_it_fits(id)
+}
+
+spec fn FileSystem.is_emptied(self, name: Str) -> Bool {
+  @files.names.get(name) is some(id) and @store.versions.is_emptied(id)
 }
 
 // The fingerprint of a file that's emptied.

@@ -21,7 +21,7 @@ pub fn rebuild_order(versions: Versions, recipe: Recipe, held: Held) -> List<Ver
 
   // An input is older than what's made from it, so sorting puts it first.
   absent =
-    versions.inputs_where(recipe, id => versions.is_emptied(id) and not held.has(id)).sorted()
+    versions.inputs_where(recipe, id => versions.at(id).is_emptied() and not held.has(id)).sorted()
   prove are_absent_inputs(versions, recipe, held, absent)
   if absent.size <= 1 { return absent }
   jobs = absent.map(id => {

@@ -48,6 +48,8 @@ pub fn Version.contents(self) -> read Contents? {
   }
 }
 
+pub fn Version.is_emptied(self) -> Bool { @contents() is none }
+
 pub fn Version.blocks(self) -> [u32] {
   contents = @contents() else return []
   contents.blocks
@@ -107,8 +109,6 @@ pub fn Versions.derived_at(self, id: VersionId) -> read Derived {
   :derived(derived) = @at(id) else panic("an original has no recipe")
   derived
 }
-
-pub fn Versions.is_emptied(self, id: VersionId) -> Bool { @at(id).contents() is none }
 
 // Returns the versions that were made from this one, at any depth.
 pub fn Versions.made_from(self, id: VersionId) -> Set<VersionId> {

@@ -35,7 +35,7 @@ fn emptied_inputs(versions: Versions, recipe: Recipe) -> List<VersionId> {
   claim result.all_distinct(id => id) and versions.are_emptied_behind(recipe, result)
   claim every id: VersionId { result.has(id) == versions.would_run_for(recipe.inputs, id) }
 
-  emptied = versions.inputs_where(recipe, id => versions.is_emptied(id))
+  emptied = versions.inputs_where(recipe, id => versions.at(id).is_emptied())
   proof versions.finds_just_what_would_run(recipe, emptied)
   emptied
 }
@@ -52,8 +52,12 @@ fn only_emptied_input(versions: Versions, id: VersionId) -> VersionId? {
   claim if result is some(input) { versions.is_only_emptied_input(input, id) }
 
   inputs = versions.at(id).inputs()
-  first = try inputs.first_where(input => versions.is_emptied(input))
-  if inputs.all(input => input == first or not versions.is_emptied(input)) { first } else { none }
+  first = try inputs.first_where(input => versions.at(input).is_emptied())
+  if inputs.all(input => input == first or not versions.at(input).is_emptied()) {
+    first
+  } else {
+    none
+  }
 }
 
 pub fn WorkCache.new() -> WorkCache {
@@ -97,7 +101,7 @@ fn WorkCache.weigh_by_inputs(edit self, versions: Versions, id: VersionId) -> In
   claim @has_counted_inputs(versions, id)
 
   recipe = versions.derived_at(id).recipe
-  var inputs = recipe.inputs.filter(input => versions.is_emptied(input))
+  var inputs = recipe.inputs.filter(input => versions.at(input).is_emptied())
   if inputs.is_empty() {
     proof versions.work_is_own_and_inputs(id, [])
     return recipe.work

@@ -38,9 +38,7 @@ proof fn Versions.would_run_what_is_found(self, recipe: Recipe, found: [VersionI
 
 // What an input of a rebuilt version needs, the rebuild needs too.
 proof fn Versions.would_run_its_input(self, id: VersionId, middle: VersionId, input: VersionId) {
-  require @would_run(id, middle, []),
-    @inputs_of(middle).has(input),
-    @dropped_fingerprint(input) is not none
+  require @would_run(id, middle, []), @inputs_of(middle).has(input), @is_emptied(input)
   claim @would_run(id, input, [])
   decreases id.number
 
@@ -73,7 +71,7 @@ proof fn Versions.has_all_that_would_run(self, found: [VersionId], id: VersionId
 }
 
 spec fn Versions.has_emptied_inputs(self, found: [VersionId], inputs: [VersionId]) -> Bool {
-  every input in inputs { @dropped_fingerprint(input) is none or found.has(input) }
+  every input in inputs { not @is_emptied(input) or found.has(input) }
 }
 
 pub proof fn Versions.work_adds_to_its_input(self, id: VersionId, input: VersionId) {
@@ -114,8 +112,7 @@ pub spec fn Versions.is_as_before_among(self, before: Versions, members: [Versio
   @keeps_records(before) and every id in members {
     if @has(id) {
       @get(id) == before.get(id) and every input in @inputs_of(id) {
-        @get(input) == before.get(input)
-          and (@dropped_fingerprint(input) is none or members.has(input))
+        @get(input) == before.get(input) and (not @is_emptied(input) or members.has(input))
       }
     }
   }
@@ -278,9 +275,7 @@ proof fn Versions.would_run_anyway(
   decreases id.number
 
   prove every input in @inputs_of(id) {
-    if @dropped_fingerprint(input) is not none and @would_run(input, other, refilled) {
-      @would_run(input, other, [])
-    }
+    if @is_emptied(input) and @would_run(input, other, refilled) { @would_run(input, other, []) }
   } by {
     @would_run_anyway(refilled, reached, input, other)
   }
@@ -290,7 +285,7 @@ proof fn Versions.would_run_anyway(
 pub spec fn Versions.reaches_out_from(self, start: [VersionId], reached: [VersionId]) -> Bool {
   (every id in start { reached.has(id) }) and every id: VersionId {
     every input in @inputs_of(id) {
-      if reached.has(input) and @dropped_fingerprint(id) is not none { reached.has(id) }
+      if reached.has(input) and @is_emptied(id) { reached.has(id) }
     }
   }
 }

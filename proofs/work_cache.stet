@@ -12,7 +12,7 @@ proof fn WorkCache.is_right_with_total(
   require before.is_right_for(versions), @has_one_more_total(before, inputs, emptied, work)
   require versions.is_work_of_inputs(inputs, emptied, work)
   require every id in emptied {
-    versions.dropped_fingerprint(id) is not none and @has_counted_inputs(versions, id)
+    versions.is_emptied(id) and @has_counted_inputs(versions, id)
   }
 
   claim @is_right_for(versions)

@@ -75,7 +75,7 @@ fn Store.drop_chosen(edit self, id: VersionId, edit cache: WorkCache) {
 
 // Frees a derived version's blocks, if it has any.
 pub fn Store.drop_contents(edit self, id: VersionId) {
-  claim @versions.dropped_fingerprint(id) is not none
+  claim @versions.is_emptied(id)
   claim @disk.free_blocks() == (old @disk).free_blocks() + (old @versions).droppable_blocks(id)
   claim @available_blocks() == (old self).available_blocks()
   claim every block: u32 { @disk.holders_of(block) <= (old @disk).holders_of(block) }
@@ -125,7 +125,7 @@ fn Store.fill(edit self, id: VersionId, bytes: [u8], edit cache: WorkCache) {
     other == id or @versions.get(other) == (old @versions).get(other)
   }
 
-  claim @versions.only_empties_or_fills(old @versions) and @versions.dropped_fingerprint(id) is none
+  claim @versions.only_empties_or_fills(old @versions) and not @versions.is_emptied(id)
 
   proof @versions.counts_each_holder()
   cache.forget(@versions, id)

@@ -12,7 +12,7 @@ pub fn Store.open<E>(
 ) -> List<u8> {
   claim @versions.only_empties_or_fills(old @versions)
   claim if succeeds { (old @versions).may_read_as(id, result) }
-  claim if (old @versions).dropped_fingerprint(id) is none { succeeds }
+  claim if not (old @versions).is_emptied(id) { succeeds }
   claim if succeeds { @is_stored_if_it_fits(id) }
   claim if fails { call_routine failed _ or check_rebuilt failed _ }
   claim before call_routine(command, given) { (old @versions).has_recipe(command, given) }
@@ -110,7 +110,7 @@ pub fn Store.add_derived<E>(
   proof cache.stays_right(@versions, earlier, none)
   proof pending.stays_sound(@versions, earlier, id)
   @keep_if_possible(id, bytes, edit pending, edit cache)
-  if @versions.is_emptied(id) and pending.needs(id) { pending.hold(id, bytes) }
+  if @versions.at(id).is_emptied() and pending.needs(id) { pending.hold(id, bytes) }
   prove pending.has_plan_of(ran) and ran.keeps_later_runs(old pending, @versions)
   id
 }

@@ -37,6 +37,6 @@ spec fn DropQueue.is_dealt_with(
   reached: Set<VersionId>,
   id: VersionId,
 ) -> Bool {
-  if versions.dropped_fingerprint(id) is not none { return reached.has(id) }
+  if versions.is_emptied(id) { return reached.has(id) }
   (@estimate_of(id) else 0) <= versions.own_work(id)
 }

@@ -47,7 +47,7 @@ pub spec fn PendingRuns.is_sound(self, versions: Versions, excepted: [VersionId]
 
 // The version's contents are neither on the disk nor in memory.
 pub spec fn is_absent(versions: Versions, id: VersionId, held: Held) -> Bool {
-  versions.dropped_fingerprint(id) is not none and not held.has(id)
+  versions.is_emptied(id) and not held.has(id)
 }
 
 // The list has the absent inputs of the recipe and of its own members, and nothing else.
@@ -137,5 +137,5 @@ spec fn PendingRuns.is_first_use(
   inputs: [VersionId],
   id: VersionId,
 ) -> Bool {
-  inputs.has(id) and @uses_of(id) == 0 and versions.dropped_fingerprint(id) is not none
+  inputs.has(id) and @uses_of(id) == 0 and versions.is_emptied(id)
 }

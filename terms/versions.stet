@@ -44,6 +44,11 @@ pub spec fn Versions.dropped_fingerprint(self, id: VersionId) -> Fingerprint? {
   if derived.contents is none { derived.fingerprint } else { none }
 }
 
+// The version is still here, and has no contents. Code asks that of the Version itself.
+pub spec fn Versions.is_emptied(self, id: VersionId) -> Bool {
+  @dropped_fingerprint(id) is not none
+}
+
 pub spec fn VersionId.is_at_most(self, other: VersionId) -> Bool { @number <= other.number }
 
 // An older version has a smaller one.
@@ -146,9 +151,7 @@ pub spec fn Versions.only_empties_or_fills(self, before: Versions) -> Bool {
 
 // Every version is as it was, or else has been emptied.
 pub spec fn Versions.only_empties(self, before: Versions) -> Bool {
-  every id: VersionId {
-    @get(id) == before.get(id) or @dropped_fingerprint(id) is not none
-  }
+  every id: VersionId { @get(id) == before.get(id) or @is_emptied(id) }
 }
 
 // `added` is a new pinned version, and no other has changed, apart from the one that it replaced.
@@ -281,18 +284,17 @@ spec fn Node.users_among(self, ids: [VersionId]) -> Int {
 // ---- What a rebuild runs
 
 pub spec fn Versions.counts_as_emptied(self, id: VersionId, also: [VersionId]) -> Bool {
-  @dropped_fingerprint(id) is not none or also.has(id)
+  @is_emptied(id) or also.has(id)
 }
 
 pub spec fn Versions.is_only_emptied_input(self, input: VersionId, id: VersionId) -> Bool {
-  @inputs_of(id).has(input) and every other in @inputs_of(id) {
-    (@dropped_fingerprint(other) is not none) == (other == input)
-  }
+  @inputs_of(id).has(input)
+    and every other in @inputs_of(id) { @is_emptied(other) == (other == input) }
 }
 
 pub spec fn Versions.are_emptied_inputs(self, inputs: [VersionId], id: VersionId) -> Bool {
   every other: VersionId {
-    inputs.has(other) == (@inputs_of(id).has(other) and @dropped_fingerprint(other) is not none)
+    inputs.has(other) == (@inputs_of(id).has(other) and @is_emptied(other))
   }
 }
 
@@ -310,14 +312,14 @@ pub spec fn Versions.would_run(self, id: VersionId, other: VersionId, also: [Ver
 // The same, for a recipe that has these inputs.
 pub spec fn Versions.would_run_for(self, inputs: [VersionId], other: VersionId) -> Bool {
   any input in inputs {
-    @dropped_fingerprint(input) is not none and (input == other or @would_run(input, other, []))
+    @is_emptied(input) and (input == other or @would_run(input, other, []))
   }
 }
 
 // The list has the emptied inputs of the recipe and of its own members, and nothing else.
 pub spec fn Versions.are_emptied_behind(self, recipe: Recipe, ids: [VersionId]) -> Bool {
   every id: VersionId {
-    ids.has(id) == (@dropped_fingerprint(id) is not none and @is_input_of_any(id, recipe, ids))
+    ids.has(id) == (@is_emptied(id) and @is_input_of_any(id, recipe, ids))
   }
 }
 

@@ -14,7 +14,7 @@ pub spec fn WorkCache.is_right_for(self, versions: Versions) -> Bool {
     and every id: VersionId {
       if @has_counted(id) {
         versions.has_issued(id)
-          and (not versions.has(id) or versions.dropped_fingerprint(id) is not none)
+          and (not versions.has(id) or versions.is_emptied(id))
           and @has_counted_inputs(versions, id)
       }
     }
@@ -50,9 +50,7 @@ spec fn WorkCache.has_one_more_total(
 }
 
 spec fn WorkCache.has_counted_inputs(self, versions: Versions, id: VersionId) -> Bool {
-  every input in versions.inputs_of(id) {
-    versions.dropped_fingerprint(input) is none or @has_counted(input)
-  }
+  every input in versions.inputs_of(id) { not versions.is_emptied(input) or @has_counted(input) }
 }
 
 // Nothing that's remembered depends on whether this version is stored.
