@@ -20,7 +20,7 @@ pub fn out_of_date(versions: Versions, files: Files) -> Set<VersionId> {
       found.has(other) == (ids[..at].has(other) and is_out_of_date(versions, files, other))
     }
 
-    if has_stale_input(versions, files, id, found) { found.add(id) }
+    if needs_remaking(versions, files, id, found) { found.add(id) }
   }
 
   found
@@ -39,31 +39,31 @@ pub fn remaking_order(versions: Versions, files: Files, wanted: [VersionId]) -> 
     fails Error.circle(name) and is_on_circle(versions, files, wanted, name)
   }
 
-  var stale = Set<VersionId>(), finished = Set<VersionId>()
+  var found = Set<VersionId>(), finished = Set<VersionId>()
 
   // This is the search's stack, since a chain may be too long for recursion. Each version on it is
   // waiting for the next, and has a count of the inputs that it has dealt with.
   var path = List<VersionId>(), inputs_done = Map<VersionId, Size>()
   for at, first in wanted {
     invariant path.is_empty() and inputs_done.is_empty()
-    invariant is_in_order(versions, files, stale.keys())
+    invariant is_in_order(versions, files, found.keys())
     invariant every id: VersionId {
-      stale.has(id) == (finished.has(id) and is_out_of_date(versions, files, id))
+      found.has(id) == (finished.has(id) and is_out_of_date(versions, files, id))
     }
 
-    invariant every id in stale { is_needed_for(versions, files, wanted, id) }
+    invariant every id in found { is_needed_for(versions, files, wanted, id) }
     invariant every id in wanted[..at] { finished.has(id) }
 
     if finished.has(first) { continue }
     path.push(first)
     inputs_done[first] = 0
     while path.last() is some(id) {
-      invariant is_in_order(versions, files, stale.keys())
+      invariant is_in_order(versions, files, found.keys())
       invariant every other: VersionId {
-        stale.has(other) == (finished.has(other) and is_out_of_date(versions, files, other))
+        found.has(other) == (finished.has(other) and is_out_of_date(versions, files, other))
       }
 
-      invariant every other in stale { is_needed_for(versions, files, wanted, other) }
+      invariant every other in found { is_needed_for(versions, files, wanted, other) }
       invariant every other in wanted[..at] { finished.has(other) }
       invariant if path.is_empty() {
         finished.has(first)
@@ -81,13 +81,13 @@ pub fn remaking_order(versions: Versions, files: Files, wanted: [VersionId]) -> 
 
       input = versions.at(id).inputs().get(inputs_done[id]) else {
         prove every each in versions.inputs_of(id) { finished.has(todays(files, each, id)) }
-        prove not stale.has(id) and is_needed_for(versions, files, wanted, id)
-        spec earlier = stale.keys()
-        if has_stale_input(versions, files, id, stale) {
+        prove not found.has(id) and is_needed_for(versions, files, wanted, id)
+        spec earlier = found.keys()
+        if needs_remaking(versions, files, id, found) {
           prove is_out_of_date(versions, files, id)
           proof stays_in_order(versions, files, earlier, id)
-          stale.add(id)
-          prove stale.keys() == earlier + [id]
+          found.add(id)
+          prove found.keys() == earlier + [id]
         }
 
         finished.add(id)
@@ -108,7 +108,7 @@ pub fn remaking_order(versions: Versions, files: Files, wanted: [VersionId]) -> 
     }
   }
 
-  stale.into_list()
+  found.into_list()
 }
 
 // Returns what stands today for an input of `user`. That's the input itself unless it's superseded.
@@ -119,12 +119,12 @@ pub fn source_of(files: Files, input: VersionId, user: VersionId) -> VersionId {
   if files.name_of(user) == name { input } else { files.names[name] }
 }
 
-// One of the version's inputs is superseded, or is among the stale ones.
-fn has_stale_input(versions: Versions, files: Files, id: VersionId, stale: Set<VersionId>) -> Bool {
+// One of the version's inputs is superseded, or is among those found to be out of date.
+fn needs_remaking(versions: Versions, files: Files, id: VersionId, found: Set<VersionId>) -> Bool {
   claim result
-    == any input in versions.inputs_of(id) { is_superseded(files, input, id) or stale.has(input) }
+    == any input in versions.inputs_of(id) { is_superseded(files, input, id) or found.has(input) }
 
-  versions.at(id).inputs().any(input => source_of(files, input, id) != input or stale.has(input))
+  versions.at(id).inputs().any(input => source_of(files, input, id) != input or found.has(input))
 }
 
 // The end of the path leads back to `start`, which may be a step and have no name.

@@ -4,21 +4,28 @@ part terms/work_cache, proofs/work_cache
 
 import ./versions { Recipe, VersionId, Versions }
 
-// The work of several emptied versions together. Totals are numbered as they're worked out.
-type Total { work: Int, number: Size, emptied: ProofOnly<List<VersionId>> }
+// The work of several emptied versions together, and the time at which it was added up.
+type Total { work: Int, added_at: Size, emptied: ProofOnly<List<VersionId>> }
 
+// When a version is emptied or filled, each total that depends on it becomes wrong. Totals are
+// filed under whole lists of versions, so `forget` can't find those without a search, and leaves
+// them.
+//
+// Instead it takes the version out of `visited_since`, with all the visited ones that are made from
+// it. If they're visited again, they come back with a later time. So a total is still valid just if
+// each version in its list has been there ever since it was added up.
 pub type WorkCache {
   // The work of an emptied version.
   known: Map<VersionId, Int> = Map(),
   // The total for several emptied versions, which are listed in order and once each.
   known_together: Map<List<VersionId>, Total> = Map(),
-  // The emptied versions that were visited for those, each with the number of the first total that
-  // visited it. An earlier total that lists it dates from before it was forgotten, so is stale.
-  visited: Map<VersionId, Size> = Map(),
-  next_total: Size = 0,
+  // Each emptied version that was visited for a total, with the time at which it was put here.
+  visited_since: Map<VersionId, Size> = Map(),
+  // The time, which goes up by one with each total.
+  clock: Size = 0,
 }
-  claim every _, total in @known_together { total.number < @next_total }
-  claim every _, first in @visited { first < @next_total }
+  claim every _, total in @known_together { total.added_at < @clock }
+  claim every _, since in @visited_since { since < @clock }
 
 // Returns the work of all the recipes that would run if a derived version were rebuilt now.
 pub fn rebuild_work(versions: Versions, id: VersionId) -> Int {
@@ -114,7 +121,7 @@ fn WorkCache.weigh_by_inputs(edit self, versions: Versions, id: VersionId) -> In
     versions.would_run_for(inputs, other) == versions.would_run_for(recipe.inputs, other)
   }
 
-  if @known_together.get(inputs) is some(total) and @is_current(total, inputs) {
+  if @known_together.get(inputs) is some(total) and @is_valid(total, inputs) {
     prove every input in inputs { versions.has(input) and @was_visited_for(total, input) }
     prove versions.is_work_of_inputs(inputs, total.emptied, total.work)
     proof versions.work_is_own_and_inputs(id, total.emptied)
@@ -134,22 +141,22 @@ fn WorkCache.add_total(edit self, inputs: [VersionId], emptied: [VersionId], wor
 
   for at, other in emptied {
     invariant every each: VersionId {
-      @visited.get(each)
-        == ((old @visited).get(each) else if emptied[..at].has(each) { @next_total } else { none })
+      @visited_since.get(each)
+        == ((old @visited_since).get(each) else if emptied[..at].has(each) { @clock } else { none })
     }
 
-    _ = @visited.get_or_insert(other, @next_total)
+    _ = @visited_since.get_or_insert(other, @clock)
   }
 
-  @known_together[inputs] = Total { work, number: @next_total, emptied: proof_only(emptied) }
-  @next_total += 1
+  @known_together[inputs] = Total { work, added_at: @clock, emptied: proof_only(emptied) }
+  @clock += 1
 }
 
-// None of these inputs has been forgotten since their total was worked out.
-fn WorkCache.is_current(self, total: Total, inputs: [VersionId]) -> Bool {
+// None of these inputs has been forgotten since their total was added up.
+fn WorkCache.is_valid(self, total: Total, inputs: [VersionId]) -> Bool {
   claim result == every input in inputs { @was_visited_for(total, input) }
 
-  inputs.all(input => @visited.get(input) is some(first) and first <= total.number)
+  inputs.all(input => @visited_since.get(input) is some(since) and since <= total.added_at)
 }
 
 // Call this before a version is emptied or filled, which changes the work of the emptied ones that
@@ -167,7 +174,7 @@ pub fn WorkCache.forget(edit self, versions: Versions, id: VersionId) {
         not @has_counted(other)
       } else {
         @known.get(other) == (old @known).get(other)
-          and @visited.get(other) == (old @visited).get(other)
+          and @visited_since.get(other) == (old @visited_since).get(other)
       }
     }
 
@@ -179,7 +186,7 @@ pub fn WorkCache.forget(edit self, versions: Versions, id: VersionId) {
 
     next = copy reached.key_at(done)
     @known.swap_remove(next)
-    @visited.swap_remove(next)
+    @visited_since.swap_remove(next)
     reached.extend(@counted_users(versions, next))
     done += 1
   }
@@ -193,12 +200,12 @@ fn WorkCache.counted_users(self, versions: Versions, id: VersionId) -> List<Vers
 
   users = versions.dependents(id)
   proof versions.lists_its_dependents(id)
-  is_shorter = users.size <= @known.size + @visited.size
-  candidates = if is_shorter { users.keys() } else { @known.keys() + @visited.keys() }
+  is_shorter = users.size <= @known.size + @visited_since.size
+  candidates = if is_shorter { users.keys() } else { @known.keys() + @visited_since.keys() }
   candidates.filter(user => users.has(user) and @has_counted(user))
 }
 
 // Some work that's remembered includes this version's.
-fn WorkCache.has_counted(self, id: VersionId) -> Bool { @known.has(id) or @visited.has(id) }
+fn WorkCache.has_counted(self, id: VersionId) -> Bool { @known.has(id) or @visited_since.has(id) }
 
-fn WorkCache.is_empty(self) -> Bool { @known.is_empty() and @visited.is_empty() }
+fn WorkCache.is_empty(self) -> Bool { @known.is_empty() and @visited_since.is_empty() }

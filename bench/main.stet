@@ -129,7 +129,7 @@ fn tiled_mosaic(watermark_count: Size) {
 // The poster is saved through a temporary name, and each of its versions has a proof.
 fn many_old_versions() {
   count = 100_000
-  var files = FileSystem.new(u32(2 * count + 1)), stale = List<Text>()
+  var files = FileSystem.new(u32(2 * count + 1)), out_of_date = List<Text>()
   time("save a poster and make its proof", count, n => {
     version = files.write("tmp", "x")
     files.rename("tmp", "poster")
@@ -137,8 +137,8 @@ fn many_old_versions() {
   })
 
   time("list the old versions", 1, _ => _ = files.old_versions())
-  time("list what's out of date", 1, _ => stale = files.out_of_date())
-  time("refresh all of that", 1, _ => _ = files.refresh(stale, run))
+  time("list what's out of date", 1, _ => out_of_date = files.out_of_date())
+  time("refresh all of that", 1, _ => _ = files.refresh(out_of_date, run))
 }
 
 // A scan leaves room for two links of the chain, so a refresh drops each one for the next.

@@ -50,8 +50,8 @@ fn main() {
   Console.print(files.open("negative", render).utf8_lossy())
 
   for name in ["scan", "scan 2"] { files.remove(name) }
-  stale = files.out_of_date()
-  Console.print("\nThe scans go, and what's out of date is refreshed: {stale.join(", ")}")
-  files.refresh(stale, render)
+  out_of_date = files.out_of_date()
+  Console.print("\nThe scans go, and what's out of date is refreshed: {out_of_date.join(", ")}")
+  files.refresh(out_of_date, render)
   Console.print(files.open("negative", render).utf8_lossy())
 }

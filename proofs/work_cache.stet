@@ -33,7 +33,7 @@ pub proof fn WorkCache.stays_right(
 
   claim @is_right_for(versions)
 
-  counted = @known.keys() + @visited.keys()
+  counted = @known.keys() + @visited_since.keys()
   prove every id: VersionId { counted.has(id) == @has_counted(id) }
   prove versions.is_as_before_among(before, counted)
   prove every id in counted {

@@ -21,10 +21,10 @@ pub spec fn WorkCache.is_right_for(self, versions: Versions) -> Bool {
 }
 
 spec fn WorkCache.was_visited_for(self, total: Total, input: VersionId) -> Bool {
-  @visited.get(input) is some(first) and first <= total.number
+  @visited_since.get(input) is some(since) and since <= total.added_at
 }
 
-// It has this total too, and has counted what that visited. No earlier total has become current.
+// It has this total too, and has counted what that visited. No earlier total has become valid.
 spec fn WorkCache.has_one_more_total(
   self,
   before: WorkCache,
@@ -34,7 +34,7 @@ spec fn WorkCache.has_one_more_total(
 ) -> Bool {
   identical(@known, before.known)
     and (every id: VersionId {
-      @visited.has(id) == (before.visited.has(id) or emptied.has(id))
+      @visited_since.has(id) == (before.visited_since.has(id) or emptied.has(id))
     })
     and every listed, total in @known_together {
       if listed == inputs {

@@ -35,11 +35,14 @@ test "a file's many old versions are reported, and go when their proofs are refr
   add_proofs(edit files, "poster", proofs)
   kept = files.old_versions()
   expect kept.size == many - 1 and kept.all(version => version.file == "poster")
-  stale = files.out_of_date()
-  expect stale == proofs[..many - 1].sorted()
+  out_of_date = files.out_of_date()
+  expect out_of_date == proofs[..many - 1].sorted()
 
   // A refresh of one file doesn't take time for all the others.
-  for names in stale.chunks(each(many, 1)) { expect files.refresh(names, first_input) == names }
+  for names in out_of_date.chunks(each(many, 1)) {
+    expect files.refresh(names, first_input) == names
+  }
+
   expect files.old_versions().is_empty()
 }
 
