@@ -1,6 +1,7 @@
 // Takes the same steps in the package and in the model, and compares all that a caller can see.
 import random
 import remake { Error, FileSystem, OldVersion, Recipe, VersionId }
+import ./helpers { Crashed }
 import ./model { Model }
 
 // The first number of each step picks a name.
@@ -125,8 +126,6 @@ fn Pair.open_wrongly(edit self, name: Str, pick: u8) {
   expect ran.size == good_runs + 1
   @model.keep_rebuilt(ran[..good_runs])
 }
-
-data Crashed {}
 
 // Tries to replace a file with one that's made from another.
 fn Pair.derive_and_crash(edit self, name: Str, pick: u8, input_name: Str) {

@@ -1,5 +1,5 @@
 import remake { FileSystem }
-import ./helpers { join, poster_and_exports, recipe, version_of }
+import ./helpers { Crashed, join, join_unless, poster_and_exports, recipe, version_of }
 
 test "a recipe is given its inputs in order" {
   var files = FileSystem.new(100, 1)
@@ -38,8 +38,6 @@ test "an export can't be saved over an original" {
   expect files.open("logo", join) == "L".bytes
 }
 
-data Crashed {}
-
 test "a recipe that fails leaves the old file in place" {
   var files = FileSystem.new(100, 1)
   files.derive("small", recipe("s", []), join)
@@ -55,8 +53,7 @@ test "an input that was rebuilt for a recipe that fails stays on the disk" {
 
   expect files.derive("thumb", recipe("x", [version_of(files, "render")]), (command, inputs) => {
     commands.push(command)
-    if command == "x" { fail Crashed {} }
-    join(command, inputs)
+    join_unless("x", command, inputs)
   }) fails Crashed {}
 
   expect commands == ["r", "x"]

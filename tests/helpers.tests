@@ -7,6 +7,15 @@ pub fn join(command: Str, inputs: [List<u8>]) -> List<u8> {
   bytes
 }
 
+// The failure of a test's routine.
+pub data Crashed {}
+
+// Runs a recipe as `join` does, unless it has the command that crashes.
+pub fn join_unless(crashes: Str, command: Str, inputs: [List<u8>]) -> List<u8> {
+  if command == crashes { fail Crashed {} }
+  join(command, inputs)
+}
+
 pub fn recipe(command: Str, take inputs: List<VersionId>, work: u32 = 1) -> Recipe {
   Recipe { command, inputs, work }
 }
@@ -38,6 +47,8 @@ pub fn describe(files: FileSystem) -> Text {
   "{infos} {files.old_versions()} {files.free_blocks()}"
 }
 
+pub fn read(edit files: FileSystem, name: Str) -> Text { files.open(name, join).utf8_lossy() }
+
 // Opens a file, and returns the commands that ran.
 pub fn commands_to_open(edit files: FileSystem, name: Str) -> List<Text> {
   var commands = List<Text>()
@@ -47,6 +58,21 @@ pub fn commands_to_open(edit files: FileSystem, name: Str) -> List<Text> {
   })
 
   commands
+}
+
+// Refreshes files, and returns the commands that ran and the names that were remade.
+pub fn refresh(
+  edit files: FileSystem,
+  names: [Text],
+  run: fn(Str, [List<u8>]) -> List<u8>,
+) -> (List<Text>, List<Text>) {
+  var commands = List<Text>()
+  remade = files.refresh(names, (command, inputs) => {
+    commands.push(command)
+    run(command, inputs)
+  })
+
+  (commands, remade)
 }
 
 // The originals "poster" and "logo", a render of the poster, and two exports of the render.

@@ -1,11 +1,9 @@
 // The limits that README.md gives for keeping files up to date, each with what it says to do
 // instead.
 import remake { FileSystem }
-import ./helpers { join, old_files, poster_and_exports, recipe, version_of }
-
-data Crashed {}
-
-fn read(edit files: FileSystem, name: Str) -> Text { files.open(name, join).utf8_lossy() }
+import ./helpers {
+  Crashed, join, join_unless, old_files, poster_and_exports, read, recipe, version_of,
+}
 
 fn refresh_all(edit files: FileSystem) { files.refresh(files.out_of_date(), join) }
 
@@ -21,6 +19,21 @@ test "exports keep an original that's removed and written again, but follow one 
   expect files.out_of_date().is_empty() == is_removed
   refresh_all(edit files)
   expect read(edit files, "thumb") == if is_removed { "trAAAAAAAA" } else { "trBB" }
+}
+
+test "exports follow a file that's renamed as a backup, but not one that's copied" {
+  var files = poster_and_exports()
+  is_renamed = each(true, false)
+  if is_renamed {
+    files.rename("poster", "poster.bak")
+  } else {
+    files.write("poster.bak", files.open("poster", join))
+  }
+
+  files.write("poster", "CCCC")
+  expect files.out_of_date().is_empty() == is_renamed
+  refresh_all(edit files)
+  expect read(edit files, "thumb") == if is_renamed { "trAAAAAAAA" } else { "trCCCC" }
 }
 
 test "exports follow a scratch name to another job, unless it was removed in between" {
@@ -71,17 +84,15 @@ test "a touch-up through one scratch name, or under the file's own, can be refre
   expect read(edit files, "thumb") == "21trBB"
 }
 
-fn fail_on_thumb(command: Str, inputs: [List<u8>]) -> List<u8> {
-  if command == "t" { fail Crashed {} }
-  join(command, inputs)
-}
-
 test "a failing recipe holds up the files after it, unless its file is left out" {
   var files = poster_and_exports()
   files.write("poster", "BB")
-  expect files.refresh(files.out_of_date(), fail_on_thumb) fails Crashed {}
+  expect files.refresh(
+    files.out_of_date(),
+    (command, inputs) => join_unless("t", command, inputs),
+  ) fails Crashed {}
   expect files.out_of_date() == ["thumb", "web"]
-  expect files.refresh(["web"], fail_on_thumb) == ["web"]
+  expect files.refresh(["web"], (command, inputs) => join_unless("t", command, inputs)) == ["web"]
 }
 
 test "files that are refreshed in separate calls stop sharing a step, unless it has a name" {

@@ -37,7 +37,7 @@ test "in a tie the larger goes first, and then the older" {
 }
 
 // "preview" is the cheapest file to remake while "render" is stored, and otherwise the dearest.
-fn studio() -> FileSystem {
+fn preview_of_a_costly_render() -> FileSystem {
   var files = FileSystem.new(100, 1)
   render = add(edit files, "render", 10, 1000)
   middle = files.derive("middle", recipe("", [render], work: 0), join)
@@ -48,7 +48,7 @@ fn studio() -> FileSystem {
 }
 
 test "inputs that would need rebuilding count too" {
-  var with_render = studio(), without = studio()
+  var with_render = preview_of_a_costly_render(), without = preview_of_a_costly_render()
   without.drop_contents("render")
   expect drop_order(edit with_render) == ["preview", "other", "render"]
   expect drop_order(edit without) == ["other", "preview"]
@@ -64,7 +64,7 @@ test "a drop raises the cost of what was made from it, even within one write" {
 }
 
 test "an input that's rebuilt stops counting" {
-  var files = studio()
+  var files = preview_of_a_costly_render()
   files.drop_contents("render")
   files.make_room(files.free_blocks() + 1)
   expect emptied(files) == ["middle", "other", "render"]

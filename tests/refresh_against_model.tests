@@ -2,7 +2,7 @@
 // recipes it runs, what it leaves on the disk, and what each file then reads as.
 import random
 import remake { Error, FileSystem, Recipe, State, VersionId }
-import ./helpers { recipe }
+import ./helpers { Crashed, recipe }
 import ./model { Circle, Model, Remaking }
 
 // The routine goes wrong after some good runs. It gives other bytes if it's asked to and is
@@ -39,8 +39,6 @@ fn run(command: Str, inputs: [List<u8>]) -> List<u8> {
   for byte in concat([command, inputs.join("|")]) { state = state *% 31 +% u32(byte) }
   List.filled_by(state % 8, i => u8.wrap(state >> (3 * i + 3)))
 }
-
-data Crashed {}
 
 // A command, and the inputs that it was given.
 type Run = (Text, List<List<u8>>)

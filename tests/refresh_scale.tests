@@ -1,7 +1,7 @@
 // The reports and a refresh's planning mustn't take time for every pair of files, or fail on a long
 // chain. These tests are large enough that code which did would reach a test's limit.
 import remake { FileSystem }
-import ./helpers { add_chain, numbered, recipe }
+import ./helpers { add_chain, numbered, recipe, refresh }
 
 const many = 100_000
 
@@ -47,7 +47,7 @@ test "a file's many old versions are reported, and go when their proofs are refr
 }
 
 test "a long chain of steps is remade once, however many ways lead to each" {
-  var files = FileSystem.new(250_000, 4), last = files.write("photo", "AAAA"), runs = 0
+  var files = FileSystem.new(250_000, 4), last = files.write("photo", "AAAA")
   for _ in 0..many {
     last = files.derive("print", recipe("", [last, last]), first_input)
   }
@@ -57,13 +57,9 @@ test "a long chain of steps is remade once, however many ways lead to each" {
   if is_removed { files.remove("print") }
   files.write("photo", "BBBB")
 
-  remade = files.refresh(["export"], (_, inputs) => {
-    runs += 1
-    inputs[0]
-  })
-
+  (commands, remade) = refresh(edit files, ["export"], first_input)
   expect remade == if is_removed { ["export"] } else { ["print", "export"] }
-  expect runs == many + 1 and files.old_versions().size == many - 1 + Int(is_removed)
+  expect commands.size == many + 1 and files.old_versions().size == many - 1 + Int(is_removed)
 }
 
 test "a long circle is refused" {

@@ -1,29 +1,17 @@
 import remake { FileSystem, OldVersion }
-import ./helpers { describe, emptied, join, old_files, poster_and_exports, recipe, version_of }
-
-data Crashed {}
-
-// Refreshes files, and returns the commands that ran and the names that were remade.
-fn refresh(edit files: FileSystem, names: [Text]) -> (List<Text>, List<Text>) {
-  var commands = List<Text>()
-  remade = files.refresh(names, (command, inputs) => {
-    commands.push(command)
-    join(command, inputs)
-  })
-
-  (commands, remade)
+import ./helpers {
+  Crashed, describe, emptied, join, join_unless, old_files, poster_and_exports, read, recipe,
+  refresh, version_of,
 }
 
 fn refresh_and_crash(edit files: FileSystem, names: [Text], crashes: Str) {
-  expect files.refresh(names, (command, inputs) => {
-    if command == crashes { fail Crashed {} }
-    join(command, inputs)
-  }) fails Crashed {}
+  expect files.refresh(
+    names,
+    (command, inputs) => join_unless(crashes, command, inputs),
+  ) fails Crashed {}
 }
 
 fn never_run(_command: Str, _inputs: [List<u8>]) -> List<u8> { panic("no recipe should run") }
-
-fn read(edit files: FileSystem, name: Str) -> Text { files.open(name, join).utf8_lossy() }
 
 test "a refresh remakes what's named and its inputs, and leaves the rest" {
   var files = poster_and_exports()
@@ -36,13 +24,13 @@ test "a refresh remakes what's named and its inputs, and leaves the rest" {
   expect files.old_versions() == [old_poster]
   expect files.made_from(poster) == ["render", "thumb", "web"]
 
-  expect refresh(edit files, ["web", "logo", "web"]) == (["r", "w"], ["render", "web"])
+  expect refresh(edit files, ["web", "logo", "web"], join) == (["r", "w"], ["render", "web"])
   expect read(edit files, "web") == "wrBAAAAAAALL" and read(edit files, "thumb") == "trAAAAAAAA"
   expect files.out_of_date() == ["thumb"]
   old_render = OldVersion { version: render, file: "render", state: :stored, blocks: 3 }
   expect files.old_versions() == [old_poster, old_render]
 
-  expect refresh(edit files, ["thumb"]) == (["t"], ["thumb"])
+  expect refresh(edit files, ["thumb"], join) == (["t"], ["thumb"])
   expect files.old_versions().is_empty() and files.made_from(poster).is_empty()
   expect files.free_blocks() == 88 and files.available_blocks() == 97
 }
@@ -77,7 +65,7 @@ test "a shared step is remade once, and goes if a failure leaves it unused" {
   refresh_and_crash(edit files, ["web", "thumb"], crashes: "w")
   expect describe(files) == before
 
-  expect refresh(edit files, ["web", "thumb"]) == (["r", "w", "t"], ["web", "thumb"])
+  expect refresh(edit files, ["web", "thumb"], join) == (["r", "w", "t"], ["web", "thumb"])
   expect read(edit files, "thumb") == "trCCCC"
   expect old_files(files) == [(none, :stored, 2)] and files.free_blocks() == 92
 }
@@ -95,7 +83,7 @@ test "a file's own earlier version is remade as a step of that file" {
   expect files.out_of_date().is_empty()
   files.write("poster", "CCCC")
 
-  expect refresh(edit files, ["thumb"]) == (["r", "t", "s"], ["render", "thumb"])
+  expect refresh(edit files, ["thumb"], join) == (["r", "t", "s"], ["render", "thumb"])
   expect read(edit files, "thumb") == "strCCCC" and files.out_of_date() == ["web"]
   expect old_files(files)
     == [("poster", :original, 2), ("render", :stored, 3), ("thumb", :stored, 2)]
@@ -158,7 +146,7 @@ test "an emptied input that's up to date is rebuilt and checked, and not remade"
   expect commands == ["r"] and emptied(files) == ["render"]
   expect files.version("web") == web and read(edit files, "web") == "wrAAAAAAAALL"
 
-  expect refresh(edit files, ["web"]) == (["r", "w"], ["web"])
+  expect refresh(edit files, ["web"], join) == (["r", "w"], ["web"])
   expect read(edit files, "web") == "wrAAAAAAAAMM" and files.version("render") == render
 }
 
@@ -199,7 +187,7 @@ fn with_card_and_new_logo() -> FileSystem {
 
 test "an input that was held in memory isn't stored when blocks come free" {
   var files = with_card_and_new_logo()
-  expect refresh(edit files, ["card", "web"]) == (["r", "c", "w"], ["card", "web"])
+  expect refresh(edit files, ["card", "web"], join) == (["r", "c", "w"], ["card", "web"])
   expect emptied(files) == ["render"] and files.free_blocks() == 3
   expect files.old_versions().is_empty() and read(edit files, "web") == "wrAAAAAAAAMM"
 }
@@ -211,7 +199,7 @@ test "what a failed refresh held is rebuilt by the next" {
   expect files.version("card") != card and files.out_of_date() == ["web"]
   expect emptied(files) == ["render"] and files.free_blocks() == 2
 
-  expect refresh(edit files, ["card", "web"]) == (["r", "w"], ["web"])
+  expect refresh(edit files, ["card", "web"], join) == (["r", "w"], ["web"])
   expect files.free_blocks() == 3 and files.available_blocks() == 12
 }
 
@@ -222,7 +210,7 @@ test "a remade input that doesn't fit is held for its export, which takes the ol
   files.write("poster", "B".repeat(20))
   expect files.free_blocks() == 0 and files.available_blocks() == 3
 
-  expect refresh(edit files, ["web"]) == (["r", "w"], ["render", "web"])
+  expect refresh(edit files, ["web"], join) == (["r", "w"], ["render", "web"])
   expect emptied(files) == ["render"] and files.info("render")?.size == 21
   expect files.info("web")?.state == :stored and read(edit files, "web") == "wr{"B".repeat(20)}MM"
   expect files.old_versions().is_empty()

@@ -4,7 +4,7 @@ import ./helpers { recipe }
 fn lower(_command: Str, inputs: [List<u8>]) -> List<u8> { inputs[0].lower_ascii() }
 
 // The originals "logo" and "photo", and "tmp", which is made from the photo.
-fn studio() -> FileSystem {
+fn originals_and_an_export() -> FileSystem {
   var files = FileSystem.new(10, 4)
   files.write("logo", "LOGOLOGO")
   files.derive("tmp", recipe("", [files.write("photo", "PPPP")]), lower)
@@ -13,7 +13,7 @@ fn studio() -> FileSystem {
 }
 
 test "an export can't be renamed over an original" {
-  var files = studio()
+  var files = originals_and_an_export()
   before = files.list().map(name => files.version(name))
   expect files.rename("tmp", "logo") fails :is_original("logo")
   expect files.rename("nothing", "logo") fails :missing("nothing")
@@ -25,7 +25,7 @@ test "an export can't be renamed over an original" {
 }
 
 test "an emptied export can't be renamed over its own input" {
-  var files = studio()
+  var files = originals_and_an_export()
   files.drop_contents("tmp")
   expect files.rename("tmp", "photo") fails :is_original("photo")
   expect files.info("tmp")?.state == :emptied
@@ -33,7 +33,7 @@ test "an emptied export can't be renamed over its own input" {
 }
 
 test "an export can take the name of an original that has been removed" {
-  var files = studio()
+  var files = originals_and_an_export()
   version = files.version("tmp")
   files.remove("logo")
   files.rename("tmp", "logo")
@@ -42,7 +42,7 @@ test "an export can take the name of an original that has been removed" {
 }
 
 test "any file can be renamed to its own name, and an original over any file" {
-  var files = studio()
+  var files = originals_and_an_export()
   files.rename("tmp", "tmp")
   files.rename("logo", "logo")
   files.rename("photo", "logo")

@@ -86,13 +86,6 @@ test "a step isn't superseded, but passes on that it's out of date" {
   expect files.out_of_date().is_empty()
 }
 
-test "exports follow a file that's renamed as a backup" {
-  var files = poster_and_exports()
-  files.rename("poster", "poster.bak")
-  files.write("poster", "CCCC")
-  expect files.out_of_date().is_empty()
-}
-
 test "a file that's renamed over its own input has that as a step" {
   var files = poster_and_exports()
   files.rename("thumb", "render")

@@ -1,21 +1,10 @@
 // However full the disk is, one refresh runs no version's recipe twice.
 import remake { FileSystem }
-import ./helpers { emptied, numbered, one_block, recipe, write_blocks }
+import ./helpers { emptied, numbered, one_block, recipe, refresh, write_blocks }
 
 // A render takes 100 blocks, and anything else takes one.
 fn run(command: Str, inputs: [List<u8>]) -> List<u8> {
   if command == "render" { List.filled(400, inputs[0][0]) } else { one_block(command, inputs) }
-}
-
-// Returns the commands that ran, and the names that were remade.
-fn refresh(edit files: FileSystem, names: [Text]) -> (List<Text>, List<Text>) {
-  var commands = List<Text>()
-  remade = files.refresh(names, (command, inputs) => {
-    commands.push(command)
-    run(command, inputs)
-  })
-
-  (commands, remade)
 }
 
 fn exports_of_an_emptied_render() -> FileSystem {
@@ -46,7 +35,7 @@ test "a render that 800 exports share is rebuilt and checked once, and not held 
   expect files.refresh(exports, (_, _) => List.filled(400, u8(0))) fails :mismatch(_)
   expect files.out_of_date() == exports and exports.size == 800
 
-  (commands, remade) = refresh(edit files, exports)
+  (commands, remade) = refresh(edit files, exports, run)
   expect commands.count(command => command == "render") == 1
   expect commands[1..] == exports and remade == exports
   expect is_settled(files) and files.available_blocks() == 851
@@ -56,7 +45,7 @@ test "a render that 800 exports share is rebuilt and checked once, and not held 
 test "a render that's remade, and then dropped for its exports, isn't rebuilt" {
   var files = exports_of_an_emptied_render()
   files.write("poster", "BBBB")
-  (commands, remade) = refresh(edit files, files.out_of_date())
+  (commands, remade) = refresh(edit files, files.out_of_date(), run)
   expect commands.count(command => command == "render") == 1
   expect remade.size == 801 and commands == remade and is_settled(files)
 }
@@ -65,7 +54,7 @@ test "a render that was stored, and is dropped for its exports, isn't rebuilt" {
   var files = exports_of_an_emptied_render()
   files.write("logo", "MMMM")
   _ = files.open("render", run)
-  (commands, remade) = refresh(edit files, files.out_of_date())
+  (commands, remade) = refresh(edit files, files.out_of_date(), run)
   expect commands.count(command => command == "render") == 0
   expect remade.size == 800 and commands == remade and is_settled(files)
 }
@@ -87,12 +76,7 @@ test "a mosaic and its thumbnails are rebuilt once for all its tiles" {
   write_blocks(edit files, "scan", 8000)
   expect files.free_blocks() == 0
 
-  var ran = Set<Text>()
-  files.refresh(tiles, (command, inputs) => {
-    expect not ran.has(command)
-    ran.add(command)
-    run(command, inputs)
-  })
-
-  expect ran.size == 16_001 and files.free_blocks() == 1 and files.available_blocks() == 8001
+  (commands, _) = refresh(edit files, tiles, run)
+  expect commands.size == 16_001 and Set.of(commands).size == commands.size
+  expect files.free_blocks() == 1 and files.available_blocks() == 8001
 }

@@ -2,7 +2,7 @@
 // large enough that code which did would reach a test's limit.
 import random
 import remake { FileSystem, VersionId }
-import ./helpers { add_chain, numbered, one_block, recipe, write_blocks }
+import ./helpers { add_chain, numbered, one_block, recipe, refresh, write_blocks }
 
 const many = 40_000
 
@@ -45,17 +45,6 @@ test "describing a link takes no time for those before it" {
   expect total_size(chain_on_a_full_disk()) == 799_992
 }
 
-// Refreshes files, and returns how many recipes ran.
-fn count_runs(edit files: FileSystem, names: [Text]) -> Int {
-  var runs = 0
-  files.refresh(names, (command, inputs) => {
-    runs += 1
-    one_block(command, inputs)
-  })
-
-  runs
-}
-
 test "a refresh that drops tiles doesn't visit their mosaic's thumbnails for each one" {
   var files = tiles_of_a_mosaic()
   logo = files.write("logo", "LLLL")
@@ -69,7 +58,7 @@ test "a refresh that drops tiles doesn't visit their mosaic's thumbnails for eac
   write_blocks(edit files, "scan", 40_002)
   expect files.free_blocks() == 0
 
-  expect count_runs(edit files, exports) == many
+  expect refresh(edit files, exports, one_block).0.size == many
   expect files.list().filter(name => files.info(name)?.state == :stored)
     == exports.sorted() + ["tile 39999"]
   expect files.free_blocks() == 0 and files.available_blocks() == 40_001
@@ -80,7 +69,7 @@ test "a refresh that drops each link of a chain doesn't visit all those before i
   files.write("photo", "BBBB")
   expect files.available_blocks() == 2
 
-  expect count_runs(edit files, ["link 99999"]) == 100_000
+  expect refresh(edit files, ["link 99999"], one_block).0.size == 100_000
   expect files.out_of_date().is_empty() and files.old_versions().is_empty()
   expect files.available_blocks() == 3
 }
@@ -170,5 +159,5 @@ test "a long chain is refreshed in good time, whatever branches off it and howev
 
   files.write("photo", "BBBB")
   write_blocks(edit files, "scan", files.available_blocks() - each(1, 3, 50))
-  expect count_runs(edit files, names) == names.size
+  expect refresh(edit files, names, one_block).0.size == names.size
 }
