@@ -1,14 +1,8 @@
-import ./fingerprint { Fingerprint }
-import ./versions { Derived, Recipe }
-
-fn add_version(edit versions: Versions) -> VersionId {
-  recipe = Recipe { command: "", inputs: [], work: 1 }
-  versions.add(:derived(Derived { recipe, fingerprint: Fingerprint.of(""), contents: none }))
-}
+import ./bare_versions { add_emptied }
 
 test "outdated entries don't pile up while nothing is chosen" {
   var versions = Versions.new(), queue = DropQueue.new()
-  id = add_version(edit versions)
+  id = add_emptied(edit versions)
   for _ in 0..1000 {
     queue.add(versions, id, 1)
     queue.remove(id)
@@ -20,7 +14,7 @@ test "outdated entries don't pile up while nothing is chosen" {
 
 test "the largest sizes and costs are compared exactly" {
   var versions = Versions.new()
-  older = Entry { id: add_version(edit versions), blocks: 0xffff_ffff, work: 1 << 62 }
-  newer = Entry { id: add_version(edit versions), blocks: 0xffff_ffff, work: (1 << 62) - 1 }
+  older = Entry { id: add_emptied(edit versions), blocks: 0xffff_ffff, work: 1 << 62 }
+  newer = Entry { id: add_emptied(edit versions), blocks: 0xffff_ffff, work: (1 << 62) - 1 }
   expect goes_before(newer, older) and not goes_before(older, newer)
 }

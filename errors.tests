@@ -1,10 +1,10 @@
-import ./blocks { Disk }
+import ./bare_versions { add_original }
 import ./remake { FileSystem }
 import ./versions { Versions }
 
 test "each refusal says what was wrong" {
-  var disk = Disk.new(0, 1), versions = Versions.new()
-  version = versions.add(:original(disk.store("")))
+  var versions = Versions.new()
+  version = add_original(edit versions)
 
   // The checksums are XXH64's well-known values for these bytes.
   recorded = Fingerprint.of("123456789")

@@ -1,9 +1,4 @@
-import ./blocks { Disk }
-
-fn Versions.add_original(edit self) -> VersionId {
-  var disk = Disk.new(0, 1)
-  @add(:original(disk.store("")))
-}
+import ./bare_versions { add_original }
 
 // With so few names, steps often use the same one.
 type Name = a | b | c
@@ -14,7 +9,7 @@ test "each version belongs to the file that a plain map says" (steps: List<Step>
   for step in steps {
     match step {
       :put(file) => {
-        id = versions.add_original()
+        id = add_original(edit versions)
         files.put(file.name, id, versions)
         expected[id] = file.name
       }
@@ -38,10 +33,10 @@ test "each version belongs to the file that a plain map says" (steps: List<Step>
 
 test "saving through a temporary name leaves nothing behind, and an old version keeps its file" {
   var files = Files.new(), versions = Versions.new()
-  first = versions.add_original()
+  first = add_original(edit versions)
   files.put("poster", first, versions)
   for _ in 0..10_000 {
-    files.put("tmp", versions.add_original(), versions)
+    files.put("tmp", add_original(edit versions), versions)
     if files.rename("tmp", "poster") is some(id) and id != first { _ = versions.release(id) }
     expect files.positions.size < 100 and files.files.size < 100
   }
@@ -51,11 +46,11 @@ test "saving through a temporary name leaves nothing behind, and an old version 
 
 test "renaming in either direction keeps the chains short" {
   var files = Files.new(), versions = Versions.new()
-  files.put("a", versions.add_original(), versions)
+  files.put("a", add_original(edit versions), versions)
   for _ in 0..100 {
-    files.put("b", versions.add_original(), versions)
+    files.put("b", add_original(edit versions), versions)
     _ = files.rename("a", "b")
-    files.put("a", versions.add_original(), versions)
+    files.put("a", add_original(edit versions), versions)
     _ = files.rename("a", "b")
     _ = files.rename("b", "a")
   }

@@ -1,14 +1,8 @@
-import ./fingerprint { Fingerprint }
-import ./versions { Derived }
-
-fn add_emptied(edit versions: Versions, take inputs: List<VersionId>) -> VersionId {
-  recipe = Recipe { command: "", inputs, work: 1 }
-  versions.add(:derived(Derived { recipe, fingerprint: Fingerprint.of("render"), contents: none }))
-}
+import ./bare_versions { add_emptied }
 
 test "an input is held until its last planned use, and no longer" {
   var versions = Versions.new(), pending = PendingRuns.new()
-  id = add_emptied(edit versions, [])
+  id = add_emptied(edit versions, made: "render")
   (runs, repeats) = (each(1, 2, 5), each(1, 2))
   inputs = List.filled(repeats, id)
   for n in 0..runs { pending.plan(versions, versions.upcoming_id(n), inputs) }
@@ -25,7 +19,10 @@ test "an input is held until its last planned use, and no longer" {
 
 test "an emptied chain that many runs need is held a link at a time" {
   var versions = Versions.new(), pending = PendingRuns.new(), links = List<VersionId>()
-  for _ in 0..10 { links.push(add_emptied(edit versions, links.last_items(1))) }
+  for _ in 0..10 {
+    links.push(add_emptied(edit versions, links.last_items(1), "render"))
+  }
+
   for n in 0..3 { pending.plan(versions, versions.upcoming_id(n), links[9..]) }
   for link in links {
     _ = pending.take_inputs(link, versions.at(link).inputs(), versions, Disk.new(0, 1))
