@@ -1,5 +1,6 @@
 // However full the disk is, one refresh runs no version's recipe twice.
 import remake { FileSystem }
+import ./collage { Collage }
 import ./helpers { emptied, numbered, one_block, recipe, refresh, write_blocks }
 
 // A render takes 100 blocks, and anything else takes one.
@@ -60,23 +61,16 @@ test "a render that was stored, and is dropped for its exports, isn't rebuilt" {
 }
 
 test "a mosaic and its thumbnails are rebuilt once for all its tiles" {
-  var files = FileSystem.new(16_003, 4)
-  photo = files.write("photo", "AAAA")
-  logo = files.write("logo", "LLLL")
-  names = numbered("thumbnail", 8000)
-  thumbnails = names.map(name => files.derive(name, recipe(name, [photo]), run))
-  mosaic = files.derive("mosaic", recipe("mosaic", thumbnails), run)
-  tiles = numbered("tile", 8000)
-  for name in tiles {
-    files.derive(name, recipe(name, [mosaic, logo], work: 5), run)
-  }
-
-  for name in names + ["mosaic"] { files.drop_contents(name) }
+  var collage = Collage.new(16_003)
+  logo = collage.files.write("logo", "LLLL")
+  mosaic = collage.add_base(:mosaic, 8000)
+  collage.add_tiles(8000, mosaic + [logo], work: 5)
+  var files = collage.finish()
   files.write("logo", "MMMM")
   write_blocks(edit files, "scan", 8000)
   expect files.free_blocks() == 0
 
-  (commands, _) = refresh(edit files, tiles, run)
+  (commands, _) = refresh(edit files, numbered("tile", 8000), run)
   expect commands.size == 16_001 and Set.of(commands).size == commands.size
   expect files.free_blocks() == 1 and files.available_blocks() == 8001
 }

@@ -2,28 +2,13 @@
 // large enough that code which did would reach a test's limit.
 import random
 import remake { FileSystem, VersionId }
+import ./collage { Base, Collage, watermarked_tiles }
 import ./helpers { add_chain, numbered, one_block, recipe, refresh, write_blocks }
 
 const many = 40_000
 
 fn total_size(files: FileSystem) -> Int {
   files.list().sum(name => files.info(name)?.size else panic("it was listed"))
-}
-
-// The tiles are stored, and what they're made from is emptied, all the way back to the photo.
-fn tiles_of_a_mosaic() -> FileSystem {
-  var files = FileSystem.new(2 * many + 5, 4)
-  photo = files.write("photo", "AAAA")
-  names = numbered("thumbnail", many)
-  thumbnails = names.map(name => files.derive(name, recipe("", [photo]), one_block))
-  mosaic = files.derive("mosaic", recipe("", thumbnails), one_block)
-  watermark = files.derive("watermark", recipe("", [photo]), one_block)
-  for name in numbered("tile", many) {
-    files.derive(name, recipe("", [mosaic, watermark], work: 5), one_block)
-  }
-
-  for name in names + ["mosaic", "watermark"] { files.drop_contents(name) }
-  files
 }
 
 // All but three of its 100,000 links are emptied.
@@ -35,7 +20,7 @@ fn chain_on_a_full_disk() -> FileSystem {
 }
 
 test "describing a tile takes no time for its mosaic's thumbnails" {
-  files = tiles_of_a_mosaic()
+  files = watermarked_tiles(many)
   expect total_size(files) == 320_012
   expect files.rebuild_work("tile 0") == 40_007
   expect files.rebuild_work("photo") is none and files.rebuild_work("nothing") is none
@@ -46,7 +31,7 @@ test "describing a link takes no time for those before it" {
 }
 
 test "a refresh that drops tiles doesn't visit their mosaic's thumbnails for each one" {
-  var files = tiles_of_a_mosaic()
+  var files = watermarked_tiles(many)
   logo = files.write("logo", "LLLL")
   exports = numbered("export", many)
   for name in exports {
@@ -73,30 +58,6 @@ test "a refresh that drops each link of a chain doesn't visit all those before i
   expect files.out_of_date().is_empty() and files.old_versions().is_empty()
   expect files.available_blocks() == 3
 }
-
-// What the tiles are made from.
-type Base = chain | mosaic | two_mosaics
-
-// Returns the names of the tiles, which have two blocks each. All that's behind them is emptied.
-fn add_tiles(edit files: FileSystem, base: Base) -> List<Text> {
-  var behind = numbered("part", many), inputs = List<VersionId>()
-  if base == :chain {
-    inputs.push(add_chain(edit files, files.write("photo", ""), behind))
-  } else {
-    parts = behind.map(name => files.derive(name, recipe("", []), one_block))
-    for name in numbered("mosaic", if base == :mosaic { 1 } else { 2 }) {
-      inputs.push(files.derive(name, recipe("", parts), one_block))
-      behind.push(name)
-    }
-  }
-
-  tiles = numbered("tile", many)
-  for name in tiles { files.derive(name, recipe("", inputs), two_blocks) }
-  for name in behind { files.drop_contents(name) }
-  tiles
-}
-
-fn two_blocks(_command: Str, _inputs: [List<u8>]) -> List<u8> { List.filled(8, u8(0)) }
 
 // A command is the number of blocks to make, or else says to make as many as the last input has.
 fn sized(command: Str, inputs: [List<u8>]) -> List<u8> {
@@ -126,8 +87,11 @@ fn add_export(edit files: FileSystem, name: Str, upset: Upset, costly: VersionId
 }
 
 test "whatever else a refresh does between drops, it doesn't take time for each pair of files" {
-  var files = FileSystem.new(8 * many, 4)
-  tiles = add_tiles(edit files, each(Base.all))
+  var collage = Collage.new(8 * many)
+  base = collage.add_base(each(Base.all), many)
+  tiles = numbered("tile", many)
+  for name in tiles { collage.files.derive(name, recipe("2", base), sized) }
+  var files = collage.finish()
   costly = files.derive("costly", recipe("10", [], work: 1_000_000), sized)
   logo = files.write("logo", "LLLL")
   exports = numbered("export", many / 2)
