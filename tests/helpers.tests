@@ -23,6 +23,8 @@ pub fn recipe(command: Str, take inputs: List<VersionId>, work: u32 = 1) -> Reci
 // Runs any recipe by making one block of four bytes.
 pub fn one_block(_command: Str, _inputs: [List<u8>]) -> List<u8> { [0, 0, 0, 0] }
 
+pub fn first_input(_command: Str, inputs: [List<u8>]) -> List<u8> { inputs[0] }
+
 // Writes an original of that many blocks of four bytes.
 pub fn write_blocks(edit files: FileSystem, name: Str, count: Size) {
   files.write(name, List.filled(4 * count, u8(0)))
@@ -35,6 +37,35 @@ pub fn add_chain(edit files: FileSystem, first: VersionId, links: [Text]) -> ign
   var last = first
   for name in links { last = files.derive(name, recipe(name, [last]), one_block) }
   last
+}
+
+// All but three of its 100,000 links are emptied.
+pub fn chain_on_a_full_disk() -> FileSystem {
+  var files = FileSystem.new(100_001, 4)
+  add_chain(edit files, files.write("photo", "AAAA"), numbered("link", 100_000))
+  write_blocks(edit files, "scan", 99_997)
+  files
+}
+
+// Has a poster that was saved through a temporary name for each proof, which names that version.
+pub fn poster_with_proofs(proofs: [Text]) -> FileSystem {
+  var files = FileSystem.new(250_000, 4)
+  for name in proofs {
+    version = files.write("tmp", "AAAA")
+    files.rename("tmp", "poster")
+    files.derive(name, recipe("", [version]), first_input)
+  }
+
+  files
+}
+
+// Has a chain that's out of date, since its photo has been replaced. The old photo is returned too.
+pub fn chain_with_a_new_photo(links: [Text]) -> (FileSystem, VersionId) {
+  var files = FileSystem.new(250_000, 4)
+  photo = files.write("photo", "AAAA")
+  add_chain(edit files, photo, links)
+  files.write("photo", "BBBB")
+  (files, photo)
 }
 
 pub fn emptied(files: FileSystem) -> List<Text> {

@@ -1,5 +1,5 @@
 import remake { FileSystem }
-import ./helpers { recipe }
+import ./helpers { numbered, poster_with_proofs, recipe }
 
 fn lower(_command: Str, inputs: [List<u8>]) -> List<u8> { inputs[0].lower_ascii() }
 
@@ -51,4 +51,17 @@ test "any file can be renamed to its own name, and an original over any file" {
   files.rename("logo", "tmp")
   expect files.list() == ["tmp"] and files.info("tmp")?.state == :original
   expect files.open("tmp", lower) == "PPPP".bytes and files.free_blocks() == 9
+}
+
+// If it did, this would reach a test's limit.
+test "renaming a file doesn't visit its old versions, or those of the file that it replaces" {
+  many = 100_000
+  var files = poster_with_proofs(numbered("proof", many))
+  for _ in 0..many {
+    files.write("other", "BBBB")
+    files.rename("poster", "other")
+    files.rename("other", "poster")
+  }
+
+  expect files.old_versions().count(version => version.file == "poster") == many - 1
 }

@@ -1,33 +1,55 @@
-// Describing files and refreshing them mustn't take time for every pair of files. These tests are
-// large enough that code which did would reach a test's limit.
+// A refresh mustn't take time for every pair of files, in planning or in dropping, or fail on a
+// long chain. These tests are large enough that code which did would reach a test's limit.
 import random
 import remake { FileSystem, VersionId }
 import ./collage { Base, Collage, watermarked_tiles }
-import ./helpers { add_chain, numbered, one_block, recipe, refresh, write_blocks }
+import ./helpers {
+  add_chain, chain_on_a_full_disk, chain_with_a_new_photo, first_input, numbered, one_block,
+  poster_with_proofs, recipe, refresh, write_blocks,
+}
 
 const many = 40_000
+const long = 100_000
 
-fn total_size(files: FileSystem) -> Int {
-  files.list().sum(name => files.info(name)?.size else panic("it was listed"))
+test "a long chain is refreshed from first to last" {
+  links = numbered("link", long)
+  var files = chain_with_a_new_photo(links).0
+  expect files.refresh(each(links[long - 1..], links[..]), first_input) == links
+  expect files.old_versions().is_empty() and files.out_of_date().is_empty()
+  expect files.open(links[long - 1], first_input) == "BBBB".bytes
 }
 
-// All but three of its 100,000 links are emptied.
-fn chain_on_a_full_disk() -> FileSystem {
-  var files = FileSystem.new(100_001, 4)
-  add_chain(edit files, files.write("photo", "AAAA"), numbered("link", 100_000))
-  write_blocks(edit files, "scan", 99_997)
-  files
+test "a file's many old versions go when their proofs are refreshed" {
+  var files = poster_with_proofs(numbered("proof", long))
+  proofs = files.out_of_date()
+
+  // A refresh of one file doesn't take time for all the others.
+  for names in proofs.chunks(each(long, 1)) { expect files.refresh(names, first_input) == names }
+  expect files.old_versions().is_empty()
 }
 
-test "describing a tile takes no time for its mosaic's thumbnails" {
-  files = watermarked_tiles(many)
-  expect total_size(files) == 320_012
-  expect files.rebuild_work("tile 0") == 40_007
-  expect files.rebuild_work("photo") is none and files.rebuild_work("nothing") is none
+test "a long chain of steps is remade once, however many ways lead to each" {
+  var files = FileSystem.new(250_000, 4), last = files.write("photo", "AAAA")
+  for _ in 0..long {
+    last = files.derive("print", recipe("", [last, last]), first_input)
+  }
+
+  files.derive("export", recipe("", [last]), first_input)
+  is_removed = each(false, true)
+  if is_removed { files.remove("print") }
+  files.write("photo", "BBBB")
+
+  (commands, remade) = refresh(edit files, ["export"], first_input)
+  expect remade == if is_removed { ["export"] } else { ["print", "export"] }
+  expect commands.size == long + 1 and files.old_versions().size == long - 1 + Int(is_removed)
 }
 
-test "describing a link takes no time for those before it" {
-  expect total_size(chain_on_a_full_disk()) == 799_992
+test "a long circle is refused" {
+  var files = FileSystem.new(250_000, 4)
+  first = files.derive("first", recipe("", [files.write("photo", "AAAA")]), first_input)
+  last = add_chain(edit files, first, numbered("link", long))
+  files.derive("first", recipe("", [last]), first_input)
+  expect files.refresh(["first"], first_input) fails :circle("first")
 }
 
 test "a refresh that drops tiles doesn't visit their mosaic's thumbnails for each one" {
