@@ -1,5 +1,4 @@
-// Makes the package's claims hold for any routine that a caller may pass. Its users can't import
-// it.
+// Makes the claims hold for any routine that a caller may pass. Users of the package never see it.
 //
 // A function that takes a closure is only proved for the closures that it's given. The calls here
 // give each such function one that may return any bytes or fail, differently each time. So a new

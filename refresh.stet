@@ -162,8 +162,10 @@ fn remake<E>(
   proved require progress.is_next(start, id) and progress.are_inputs_for(start, id, inputs)
   proved require storage.is_ready(pending, cache, store.versions)
   proved require pending.is_to_make(store.versions, inputs)
-  claim storage.follows_plan(pending, old pending, cache, store.versions, succeeds)
+  claim storage.is_left_ready(pending, cache, store.versions, succeeds)
+  claim storage.follows_plan(pending, old pending, succeeds)
   claim before Store.run_recipe(_, next) { storage.is_first_run(old pending, next) }
+  claim before Store.drop_contents(now, dropped) { now.versions.is_first_to_drop(dropped) }
   claim progress.is_sound(Snapshot { files, versions: store.versions }, start)
   claim if succeeds {
     progress.remade.get(id) is some(made)
@@ -175,6 +177,7 @@ fn remake<E>(
   }
 
   recipe = Recipe { ..store.versions.derived_at(id).recipe, inputs }
+  spec asked = recipe
   proof progress.has_inputs(before, start, id, inputs)
   replaced = if files.current_name(id) is none { none } else { id }
   added = store.add_derived(recipe, replaced, edit pending, edit cache, run) catch failure {
@@ -182,8 +185,7 @@ fn remake<E>(
     fail failure
   }
 
-  prove has_same_command(store.versions, added, start, id)
-    and progress.are_inputs_for(start, id, store.versions.inputs_of(added))
+  proof progress.has_remade(store.versions, before, start, id, asked, added)
   progress.record(edit files, store.versions, id, added, proof_only(before), start)
 }
 

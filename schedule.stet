@@ -13,6 +13,7 @@ data Job { size: Size, inputs: List<Size> }
 
 // Returns the versions that have to be rebuilt before a recipe can run, in the order to do so.
 pub fn rebuild_order(versions: Versions, recipe: Recipe, held: Held) -> List<VersionId> {
+  proved require every input in recipe.inputs { versions.has(input) }
   claim are_absent_inputs(versions, recipe, held, result)
     and has_inputs_first(versions, held, result)
   claim every id in result {

@@ -140,8 +140,12 @@ pub fn Versions.inputs_where(
   recipe: Recipe,
   passes: pure fn(VersionId) -> Bool,
 ) -> List<VersionId> {
+  proved require every input in recipe.inputs { @has(input) }
   claim result.all_distinct(id => id)
-  claim every id in result { @is_input_of_any(id, recipe, result) and passes(id) }
+  claim every id in result {
+    @has(id) and @is_input_of_any(id, recipe, result) and passes(id)
+  }
+
   claim every id in recipe.inputs { result.has(id) or not passes(id) }
   claim every user in result {
     every id in @inputs_of(user) { result.has(id) or not passes(id) }
@@ -155,7 +159,10 @@ pub fn Versions.inputs_where(
   loop {
     invariant 0 <= done <= found.size
     invariant inputs == if done == 0 { recipe.inputs } else { @inputs_of(found.keys()[done - 1]) }
-    invariant every id in found { @is_input_of_any(id, recipe, found.keys()) and passes(id) }
+    invariant every id in found {
+      @has(id) and @is_input_of_any(id, recipe, found.keys()) and passes(id)
+    }
+
     invariant every id in found {
       any input in recipe.inputs { id.is_at_most(input) }
     }
@@ -168,12 +175,22 @@ pub fn Versions.inputs_where(
     spec so_far = found.keys()
     for at, input in inputs {
       invariant so_far.is_prefix_of(found.keys())
-      invariant every id in found { so_far.has(id) or (inputs.has(id) and passes(id)) }
+      invariant every id in found {
+        so_far.has(id) or (inputs.has(id) and @has(id) and passes(id))
+      }
+
       invariant every id in inputs[..at] { found.has(id) or not passes(id) }
 
       if passes(input) { found.add(input) }
     }
 
+    prove every i in 0..done {
+      every input in @inputs_of(so_far[i]) { found.has(input) or not passes(input) }
+    } by {
+      cases i == done - 1
+    }
+
+    prove every i in 0..done { found.keys()[i] == so_far[i] }
     if done == found.size { return found.into_list() }
     inputs = @at(found.key_at(done)).inputs()
     done += 1

@@ -39,6 +39,7 @@ pub fn rebuild_work(versions: Versions, id: VersionId) -> Int {
 
 // Returns a recipe's emptied inputs, their emptied inputs, and so on.
 fn emptied_inputs(versions: Versions, recipe: Recipe) -> List<VersionId> {
+  proved require every input in recipe.inputs { versions.has(input) }
   claim result.all_distinct(id => id) and versions.are_emptied_behind(recipe, result)
   claim every id: VersionId { result.has(id) == versions.would_run_for(recipe.inputs, id) }
 

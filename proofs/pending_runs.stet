@@ -34,7 +34,7 @@ pub proof fn PendingRuns.has_planned(
 
 // A plan stays sound when the version that it has just made is added, and others are released.
 pub proof fn PendingRuns.stays_sound(self, versions: Versions, before: Versions, added: VersionId) {
-  require @is_sound(before, []), not @is_to_run(added), versions.has_issued_just(before, added)
+  require @is_sound(before, [added]), not @is_to_run(added), versions.has_issued_just(before, added)
   require every id: VersionId {
     id == added or not versions.has(id) or versions.get(id) == before.get(id)
   }

@@ -73,6 +73,27 @@ proof fn Progress.has_inputs(
   }
 }
 
+// The version that has been added has the old one's recipe, with today's inputs.
+proof fn Progress.has_remade(
+  self,
+  versions: Versions,
+  before: Snapshot,
+  start: Snapshot,
+  was: VersionId,
+  recipe: Recipe,
+  added: VersionId,
+) {
+  require before.follows(start),
+    start.is_out_of_date(was),
+    @are_inputs_for(start, was, recipe.inputs)
+  require before.versions.get(was) is some(:derived(had))
+    and had.recipe.command == recipe.command
+    and had.recipe.work == recipe.work
+  require versions.pinned_record(added) is some(:derived(made)) and made.recipe == recipe
+  claim has_same_command(versions, added, start, was)
+  claim @are_inputs_for(start, was, versions.inputs_of(added))
+}
+
 // A remaking that fails changes nothing that matters here.
 proof fn Progress.stays_sound(self, now: Snapshot, before: Snapshot, start: Snapshot) {
   require @is_sound(before, start), identical(now.files, before.files)

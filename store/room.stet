@@ -21,7 +21,7 @@ pub fn Store.make_room(edit self, needed: Size) {
       and @versions.only_empties(old @versions)
     invariant every block: u32 { @disk.holders_of(block) <= (old @disk).holders_of(block) }
 
-    id = @choose_drop(edit cache)
+    id = @queue.best(@versions, edit cache) else panic("there's enough to drop")
     @drop_chosen(id, edit cache)
   }
 }
@@ -49,7 +49,7 @@ fn Store.make_room_between_runs(
     invariant @versions.only_empties_or_fills(old @versions)
       and @versions.only_empties(old @versions)
 
-    id = @choose_drop(edit cache)
+    id = @queue.best(@versions, edit cache) else panic("there's enough to drop")
     if pending.needs(id) and @versions.at(id).contents() is some(contents) {
       pending.hold(id, @disk.read(contents))
     }
@@ -58,15 +58,10 @@ fn Store.make_room_between_runs(
   }
 }
 
-fn Store.choose_drop(edit self, edit cache: WorkCache) -> VersionId {
-  proved require cache.is_right_for(@versions)
-
-  @queue.best(@versions, edit cache) else panic("the caller checked that there's room")
-}
-
+// Drops the version that the queue chose, and keeps the cache right for the next choice.
 fn Store.drop_chosen(edit self, id: VersionId, edit cache: WorkCache) {
   proved require cache.is_right_for(@versions) and @versions.is_first_to_drop(id)
-  claim cache.is_right_for(@versions)
+  claim cache.is_right_for(@versions) and @has_dropped_just(old self, id)
 
   cache.forget(@versions, id)
   @drop_contents(id)
@@ -75,15 +70,7 @@ fn Store.drop_chosen(edit self, id: VersionId, edit cache: WorkCache) {
 
 // Frees a derived version's blocks, if it has any.
 pub fn Store.drop_contents(edit self, id: VersionId) {
-  claim @versions.is_emptied(id)
-  claim @disk.free_blocks() == (old @disk).free_blocks() + (old @versions).droppable_blocks(id)
-  claim @available_blocks() == (old self).available_blocks()
-  claim every block: u32 { @disk.holders_of(block) <= (old @disk).holders_of(block) }
-  claim every other: VersionId {
-    other == id or @versions.get(other) == (old @versions).get(other)
-  }
-
-  claim @versions.only_empties_or_fills(old @versions)
+  claim @has_dropped_just(old self, id)
 
   proof @versions.counts_each_holder()
   @queue.remove(id)

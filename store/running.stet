@@ -25,7 +25,8 @@ pub fn Store.open<E>(
   recipe = copy @versions.derived_at(id).recipe
   var pending = PendingRuns.new(), cache = WorkCache.new()
   pending.plan(@versions, id, recipe.inputs)
-  bytes = @rebuild_inputs_and_run(id, recipe, edit pending, edit cache, run)
+  @rebuild_inputs(id, recipe, edit pending, edit cache, run)
+  bytes = @run_recipe(id, recipe, edit pending, run)
   check_rebuilt(@versions, id, bytes)
   @keep_if_possible(id, bytes, edit pending, edit cache)
   bytes
@@ -63,7 +64,8 @@ pub fn Store.add_derived<E>(
   proved require is_ready(pending, cache, @versions)
     and pending.is_to_make(@versions, recipe.inputs)
   proved require every input in recipe.inputs { @versions.has(input) }
-  claim follows_plan(pending, old pending, cache, @versions, succeeds)
+  claim is_left_ready(pending, cache, @versions, succeeds)
+  claim follows_plan(pending, old pending, succeeds)
   claim before Store.run_recipe(_, next) { is_first_run(old pending, next) }
   claim if succeeds {
     pending.keeps_later_runs(old pending, @versions)
@@ -94,8 +96,9 @@ pub fn Store.add_derived<E>(
     last call_routine(_, _) returned bytes and now.needs_drop_for(bytes.size)
   }
 
-  bytes = @rebuild_inputs_and_run(@versions.upcoming_id(0), recipe, edit pending, edit cache, run)
-
+  planned_id = @versions.upcoming_id(0)
+  @rebuild_inputs(planned_id, recipe, edit pending, edit cache, run)
+  bytes = @run_recipe(planned_id, recipe, edit pending, run)
   spec (earlier, ran) = (@versions, pending)
 
   // The new version is added first, since the one that it replaces may be among its inputs.
@@ -115,45 +118,32 @@ pub fn Store.add_derived<E>(
   id
 }
 
-// Runs the recipe that's planned for a new or an emptied version, after rebuilding and checking
-// each of the inputs that needs it.
-fn Store.rebuild_inputs_and_run<E>(
+// Gets a planned recipe ready to run, by rebuilding each input that's neither stored nor held.
+fn Store.rebuild_inputs<E>(
   edit self,
   id: VersionId,
   recipe: Recipe,
   edit pending: PendingRuns,
   edit cache: WorkCache,
   run: fn(Str, [List<u8>]) -> List<u8> fails E,
-) -> List<u8> {
+) {
   proved require is_ready(pending, cache, @versions) and pending.inputs_for(id) == recipe.inputs
   proved require every input in recipe.inputs { @versions.has(input) and input < id }
-  claim follows_plan(pending, old pending, cache, @versions, succeeds)
+  claim is_left_ready(pending, cache, @versions, succeeds)
+  claim follows_plan(pending, old pending, succeeds)
   claim before Store.run_recipe(_, next) { is_first_run(old pending, next) }
   claim if succeeds {
-    not pending.is_to_run(id) and every other: VersionId {
-      other == id
-        or @versions.has(other)
-        or pending.inputs_for(other) == (old pending).inputs_for(other)
-    }
+    pending.is_next(@versions, id, recipe.inputs)
+      and pending.keeps_later_runs(old pending, @versions)
   }
 
   claim @versions.only_empties_or_fills(old @versions)
-  claim every other: VersionId {
-    @versions.get(other) == (old @versions).get(other)
-      or any input in recipe.inputs { other.is_at_most(input) }
+    and @versions.get(id) == (old @versions).get(id)
+  claim every given: List<List<u8>> {
+    @versions.are_inputs_of(recipe, given) == (old @versions).are_inputs_of(recipe, given)
   }
 
-  claim before call_routine(command, given) {
-    (old @versions).has_recipe(command, given)
-      or (command == recipe.command and (old @versions).are_inputs_of(recipe, given))
-  }
-
-  claim if succeeds {
-    last call_routine(command, given) returned bytes
-      and command == recipe.command
-      and (old @versions).are_inputs_of(recipe, given)
-      and bytes == result
-  }
+  claim before call_routine(command, given) { (old @versions).has_recipe(command, given) }
 
   rebuilds = schedule.rebuild_order(@versions, recipe, pending.held)
   prove every rebuild in rebuilds { pending.is_to_run(rebuild) } by {
@@ -174,19 +164,12 @@ fn Store.rebuild_inputs_and_run<E>(
 
     proof @versions.had_this_recipe(old @versions, rebuild)
     prove rebuilds[at] == rebuild and not rebuilds[..at].has(rebuild)
-    @rebuild_input(rebuild, edit pending, edit cache, run)
+    @rebuild_one(rebuild, edit pending, edit cache, run)
   }
-
-  prove pending.is_next(@versions, id, recipe.inputs)
-  prove every given: List<List<u8>> {
-    @versions.are_inputs_of(recipe, given) == (old @versions).are_inputs_of(recipe, given)
-  }
-
-  @run_recipe(id, recipe, edit pending, run)
 }
 
 // Rebuilds and checks an input, and puts it on the disk if there's room, or else in `pending`.
-fn Store.rebuild_input<E>(
+fn Store.rebuild_one<E>(
   edit self,
   id: VersionId,
   edit pending: PendingRuns,
@@ -195,7 +178,8 @@ fn Store.rebuild_input<E>(
 ) {
   proved require is_ready(pending, cache, @versions) and @versions.has(id)
   proved require pending.is_next(@versions, id, @versions.inputs_of(id))
-  claim follows_plan(pending, old pending, cache, @versions, succeeds)
+  claim is_left_ready(pending, cache, @versions, succeeds)
+  claim follows_plan(pending, old pending, succeeds)
   claim before Store.run_recipe(_, next) { is_first_run(old pending, next) }
   claim @versions.only_empties_or_fills(old @versions)
   claim every other: VersionId {

@@ -35,33 +35,45 @@ pub spec fn Store.needs_drop_for(self, size: Int) -> Bool {
   @disk.free_blocks() < size.ceil_div(@disk.block_size) <= @disk.free_blocks() + @queue.blocks
 }
 
+// This version is emptied, its blocks are free, and nothing else has changed.
+pub spec fn Store.has_dropped_just(self, before: Store, id: VersionId) -> Bool {
+  @versions.is_emptied(id)
+    and @versions.only_empties_or_fills(before.versions)
+    and @disk.free_blocks() == before.disk.free_blocks() + before.versions.droppable_blocks(id)
+    and @disk.free_blocks() + @queue.blocks == before.disk.free_blocks() + before.queue.blocks
+    and (every block: u32 { @disk.holders_of(block) <= before.disk.holders_of(block) })
+    and every other: VersionId {
+      other == id or @versions.get(other) == before.versions.get(other)
+    }
+}
+
 // If the version is emptied, it's too large for what dropping everything else would free.
 pub spec fn Store.is_stored_if_it_fits(self, id: VersionId) -> Bool {
   recorded = @versions.dropped_fingerprint(id) else return true
   recorded.size.ceil_div(@disk.block_size) > @disk.free_blocks() + @queue.blocks
 }
 
-// What each function that runs planned recipes needs: the plan and the cache fit these versions.
+// ---- What every function that runs planned recipes needs, and promises
+
+// The plan and the cache are right for these versions.
 pub spec fn is_ready(pending: PendingRuns, cache: WorkCache, versions: Versions) -> Bool {
   pending.is_sound(versions, []) and cache.is_right_for(versions)
 }
 
-// What each of those promises. It runs only what was `planned`, and nothing twice. It leaves things
-// ready for the next run, unless the routine fails or rebuilds an input wrongly.
-pub spec fn follows_plan(
+// They're still right for the next run, though a failure may leave the plan unfinished.
+pub spec fn is_left_ready(
   pending: PendingRuns,
-  planned: PendingRuns,
   cache: WorkCache,
   versions: Versions,
   has_succeeded: Bool,
 ) -> Bool {
+  cache.is_right_for(versions) and (not has_succeeded or pending.is_sound(versions, []))
+}
+
+// It runs only what was `planned`, and stops only if the routine fails or rebuilds wrongly.
+pub spec fn follows_plan(pending: PendingRuns, planned: PendingRuns, has_succeeded: Bool) -> Bool {
   has_kept_to_plan(pending, planned)
-    and cache.is_right_for(versions)
-    and if has_succeeded {
-      pending.is_sound(versions, [])
-    } else {
-      call_routine failed _ or check_rebuilt failed _
-    }
+    and (has_succeeded or call_routine failed _ or check_rebuilt failed _)
 }
 
 // Each recipe that has been run was on the plan, has left it, and has only been run once.
