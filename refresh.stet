@@ -64,12 +64,17 @@ pub fn remake_all<E>(
   inputs = plan_runs(files, store.versions, order, edit pending)
   spec planned = pending
   for at, id in order {
+    // The files are as the remakings so far should have left them.
     invariant progress.is_sound(Snapshot { files, versions: store.versions }, start)
 
-    // Just the versions so far have been remade, and each new version got the id that was planned.
+    // Just the versions so far have been remade.
     invariant every other: VersionId { progress.remade.has(other) == order[..at].has(other) }
+
+    // Each new version got the id that was planned.
     invariant progress.has_planned_ids(start, order)
     invariant store.versions.issued() == start.versions.issued() + at
+
+    // The runs for the rest are still to come.
     invariant storage.is_ready(pending, cache, store.versions)
     invariant start.has_runs(pending, inputs, at) and storage.has_kept_to_plan(pending, planned)
 

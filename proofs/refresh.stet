@@ -67,10 +67,6 @@ proof fn Progress.has_inputs(
   require @is_sound(now, start), @is_next(start, was), @are_inputs_for(start, was, inputs)
   require now.versions.has(was)
   claim every input in inputs { now.versions.has(input) }
-
-  prove every input in now.versions.inputs_of(was) {
-    now.versions.has(@newest(todays(start.files, input, was)))
-  }
 }
 
 // The version that has been added has the old one's recipe, with today's inputs.

@@ -25,13 +25,6 @@ proof fn puts_inputs_first(
   }
 
   prove every at, id in ids { turns.has(at) and order.has(id) }
-  prove every turn, id in order {
-    every at, input in ids {
-      if versions.inputs_of(id).has(input) {
-        jobs[turns[turn]].inputs.has(at) and turns[..turn].has(at) and order[..turn].has(input)
-      }
-    }
-  }
 }
 
 proof fn has_the_same_inputs(
@@ -52,6 +45,4 @@ proof fn has_the_same_inputs(
       }
     }
   }
-
-  prove every id in ids { versions.is_input_of_any(id, recipe, order) }
 }

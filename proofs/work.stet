@@ -217,12 +217,6 @@ proof fn Versions.still_would_run(
 
   prove @get(id) is some(now) and before.get(id) is some(was) and now.record() == was.record()
   prove @inputs_of(id) == before.inputs_of(id)
-  prove every input in @inputs_of(id) {
-    @is_input(input)
-      and @has(input)
-      and before.has(input)
-      and @own_work(input) == before.own_work(input)
-  }
 
   prove every input in @inputs_of(id) {
     if before.would_run(input, other, also_before) {
