@@ -36,7 +36,7 @@ test "exports follow a file that's renamed as a backup, but not one that's copie
   expect read(edit files, "thumb") == if is_renamed { "trAAAAAAAA" } else { "trCCCC" }
 }
 
-test "exports follow a scratch name to another job, unless it was removed in between" {
+test "exports follow a temporary name to another job, unless it was removed in between" {
   var files = poster_and_exports()
   derive_from(edit files, "tmp", "x", "poster")
   derive_from(edit files, "print", "p", "tmp")
@@ -61,7 +61,7 @@ test "a refresh loses the before of a before-and-after sheet, unless that's a co
   expect read(edit files, "sheet") == if is_copy { "sAAAAAAAABB" } else { "sBBBB" }
 }
 
-test "a touch-up through two scratch names makes a circle" {
+test "a touch-up through two temporary names makes a circle" {
   var files = poster_and_exports()
   derive_from(edit files, "t1", "1", "thumb")
   derive_from(edit files, "t2", "2", "t1")
@@ -72,7 +72,7 @@ test "a touch-up through two scratch names makes a circle" {
   expect files.refresh(["web"], join) == ["web"]
 }
 
-test "a touch-up through one scratch name, or under the file's own, can be refreshed" {
+test "a touch-up through one temporary name, or under the file's own, can be refreshed" {
   var files = poster_and_exports()
   name = each("tmp", "thumb")
   derive_from(edit files, name, "1", "thumb")
